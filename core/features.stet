@@ -1,0 +1,99 @@
+// What the renderer supplies, and the ground that a label covers in each of its positions.
+
+import ./geometry { Area, Coordinate, Extent, Pixels, Rect, Resolution }
+
+// The caller's number for a feature or an obstacle. The two are numbered separately.
+pub type Id = u64
+
+// A zoom level. Level 0 is the farthest out.
+pub type Zoom = Size
+
+pub type TextSize = Int where 1 <= it <= 1_000_000
+pub type Shift = Int where -1_000_000 <= it <= 1_000_000
+
+// The sides of its point that a label can take, from the most preferred to the least.
+pub type Side = north_east | south_east | north_west | south_west | east | west | north | south
+
+// The pixels from a feature's point to the south-west corner of its label.
+pub data Offset { east: Shift, north: Shift }
+
+// Where a label is. Only one that's fixed by hand can have an offset.
+pub type Position = side(Side) | offset(Offset)
+
+// A label is shown in this one position, at `first_zoom` and at every closer level.
+pub data Placement { position: Position, first_zoom: Zoom }
+
+// A named point.
+pub data Feature {
+  id: Id,
+  x: Coordinate,
+  y: Coordinate,
+  // The size of its label in pixels, with any halo or spacing.
+  width: TextSize,
+  height: TextSize,
+  // A label with a larger number is placed first.
+  importance: Int = 0,
+  // Half the width of the square symbol that's drawn on the point along with the label.
+  symbol_radius: Pixels = 0,
+  // An automatic label isn't shown before this level, even if there's room.
+  min_zoom: Zoom = 0,
+  // A placement that's fixed by hand. Without one, the label is automatic.
+  pin: Placement? = none,
+}
+
+// Something that automatic labels keep off, from `first_zoom` to `last_zoom` inclusive.
+pub data Obstacle { id: Id, area: Area, margin: Pixels, first_zoom: Zoom, last_zoom: Zoom }
+  where first_zoom <= last_zoom
+
+pub fn Obstacle.extent(self) -> Extent { Extent { area: @area, margin: @margin } }
+
+// Returns the first level at which the label would be shown if nothing were in its way.
+pub fn Feature.wanted_zoom(self) -> Zoom { @pin?.first_zoom else @min_zoom }
+
+fn Feature.offset(self, position: Position) -> (Int, Int) {
+  beyond = @symbol_radius
+  (left, center) = (-@symbol_radius - @width, -(@width / 2))
+  (below, middle) = (-@symbol_radius - @height, -(@height / 2))
+
+  match position {
+    :side(:north_east) => (beyond, beyond)
+    :side(:south_east) => (beyond, below)
+    :side(:north_west) => (left, beyond)
+    :side(:south_west) => (left, below)
+    :side(:east) => (beyond, middle)
+    :side(:west) => (left, middle)
+    :side(:north) => (center, beyond)
+    :side(:south) => (center, below)
+    :offset(offset) => (offset.east, offset.north)
+  }
+}
+
+// Returns the ground that the label's text covers.
+pub fn Feature.text_box(self, position: Position, resolution: Resolution) -> Rect {
+  (right, up) = @offset(position)
+  Rect {
+    west: @x + right * resolution,
+    south: @y + up * resolution,
+    east: @x + (right + @width) * resolution,
+    north: @y + (up + @height) * resolution,
+  }
+}
+
+// Returns an extent that covers the symbol, and the text in every position that it may take.
+pub fn Feature.reach(self) -> Extent {
+  shift = if @pin?.position is some(:offset(by)) { max(by.east.abs(), by.north.abs()) } else { 0 }
+  Extent.around(@x, @y, max(@symbol_radius, shift) + max(@width, @height))
+}
+
+// The ground that a shown label takes at one zoom level.
+pub data Footprint { text: Rect, symbol: Rect }
+
+pub fn Feature.footprint(self, position: Position, resolution: Resolution) -> Footprint {
+  symbol = Extent.around(@x, @y, @symbol_radius).at(resolution)
+  Footprint { text: @text_box(position, resolution), symbol }
+}
+
+// Text may not cover text or a symbol. Symbols may overlap, so one point can have several names.
+pub fn Footprint.collides(self, other: Footprint) -> Bool {
+  @text.overlaps(other.text) or @text.overlaps(other.symbol) or @symbol.overlaps(other.text)
+}
