@@ -59,3 +59,11 @@ pub fn Extent.union(self, other: Extent) -> Extent {
 
   Extent { area, margin: max(@margin, other.margin) }
 }
+
+pub fn Extent.covers(self, other: Extent) -> Bool {
+  @area.west <= other.area.west
+    and other.area.east <= @area.east
+    and @area.south <= other.area.south
+    and other.area.north <= @area.north
+    and other.margin <= @margin
+}

@@ -1,0 +1,109 @@
+// An R-tree of extents. Since a node keeps its margin in pixels, one tree serves every zoom level.
+
+import ./features { Id }
+import ./geometry { Extent, Resolution }
+
+const max_children = 12
+
+pub data Item { id: Id, extent: Extent }
+
+type Content = item(Id) | group(List<Node>)
+type Node { extent: Extent, content: Content }
+
+// A tree only gets taller by splitting its root, so all of its items are at the same depth.
+pub type Tree { roots: List<Node> }
+
+pub fn Tree.new() -> Tree { Tree { roots: [] } }
+
+pub fn Tree.add(edit self, item: Item) {
+  add_to(edit @roots, item)
+  if @roots.size > max_children {
+    (first, second) = split(replace(edit @roots, []))
+    @roots = [first, second]
+  }
+}
+
+// Returns false if the item isn't there.
+pub fn Tree.remove(edit self, item: Item) -> Bool { remove_from(edit @roots, item) }
+
+// Adds to `found` the id of each item that meets `extent`.
+pub fn Tree.search(self, extent: Extent, resolution: Resolution, edit found: List<Id>) {
+  search_in(@roots, extent, resolution, edit found)
+}
+
+fn search_in(nodes: [Node], extent: Extent, resolution: Resolution, edit found: List<Id>) {
+  for node in nodes {
+    if not node.extent.meets(extent, resolution) { continue }
+    match node.content {
+      :item(id) => found.push(id)
+      :group(children) => search_in(children, extent, resolution, edit found)
+    }
+  }
+}
+
+fn add_to(edit nodes: List<Node>, item: Item) {
+  if nodes.find_min_by(node => cost_of_joining(node.extent, item.extent)) is some(at) {
+    if edit nodes[at].content is :group(children) {
+      add_to(edit children, item)
+      if children.size <= max_children {
+        nodes[at].extent = nodes[at].extent.union(item.extent)
+      } else {
+        (first, second) = split(replace(edit children, []))
+        nodes[at] = first
+        nodes.push(second)
+      }
+
+      return
+    }
+  }
+
+  nodes.push(Node { extent: item.extent, content: :item(item.id) })
+}
+
+// An item joins the group that it enlarges least, and of those the smallest.
+fn cost_of_joining(group: Extent, item: Extent) -> (Int, Int) {
+  (half_perimeter(group.union(item)) - half_perimeter(group), half_perimeter(group))
+}
+
+fn half_perimeter(extent: Extent) -> Int {
+  (extent.area.east - extent.area.west) + (extent.area.north - extent.area.south)
+}
+
+// Cuts the nodes into two equal groups, across their longer direction.
+fn split(take nodes: List<Node>) -> (Node, Node) {
+  area = bounds(nodes).area
+  is_wide = area.east - area.west > area.north - area.south
+  nodes.sort_by(node => if is_wide { node.extent.area.west } else { node.extent.area.south })
+  rest = nodes.split_off(nodes.size / 2)
+  (group(nodes), group(rest))
+}
+
+fn group(take children: List<Node>) -> Node {
+  Node { extent: bounds(children), content: :group(children) }
+}
+
+fn bounds(nodes: [Node]) -> Extent {
+  var extent = nodes[0].extent
+  for node in nodes { extent = extent.union(node.extent) }
+  extent
+}
+
+fn remove_from(edit nodes: List<Node>, item: Item) -> Bool {
+  for at in 0..nodes.size {
+    if not nodes[at].extent.covers(item.extent) { continue }
+    if edit nodes[at].content is :group(children) {
+      if not remove_from(edit children, item) { continue }
+      if not children.is_empty() {
+        nodes[at].extent = bounds(children)
+        return true
+      }
+    } else if nodes[at].content is :item(id) and id != item.id {
+      continue
+    }
+
+    _ = nodes.swap_remove(at)
+    return true
+  }
+
+  false
+}

@@ -1,0 +1,43 @@
+import random
+import ./geometry { Area }
+
+fn random_extent(edit rng: random.Rng, spread: Int) -> Extent {
+  (west, south) = (rng.between(-spread, spread), rng.between(-spread, spread))
+  area = Area { west, south, east: west + rng.below(20), north: south + rng.below(20) }
+  Extent { area, margin: rng.below(6) }
+}
+
+test "a search finds what a scan of a list does, as the tree grows and empties" {
+  spread = each(0, 30, 1000)
+  var rng = random.new(1), tree = Tree.new(), items = List<Item>()
+  for step in 0..2000 {
+    if step < 1000 and rng.chance(0.8) {
+      item = Item { id: Id(step), extent: random_extent(edit rng, spread) }
+      tree.add(item)
+      items.push(item)
+    } else if not items.is_empty() {
+      item = items.remove(rng.below(items.size))
+      expect tree.remove(item)
+      expect not tree.remove(item)
+    }
+
+    (extent, resolution) = (random_extent(edit rng, spread), rng.between(1, 30))
+    var found = List<Id>()
+    tree.search(extent, resolution, edit found)
+    expect found.sorted()
+      == items.filter(item => item.extent.meets(extent, resolution)).map(item => item.id)
+  }
+
+  expect tree.roots.is_empty()
+}
+
+fn depth(nodes: [Node]) -> Int {
+  depths = nodes.map(node => if node.content is :group(children) { depth(children) } else { 0 })
+  1 + (depths.max() else 0)
+}
+
+test "items that arrive in order don't make a deep tree" {
+  var tree = Tree.new()
+  for x in 0..5000 { tree.add(Item { id: Id(x), extent: Extent.around(x, 0, 1) }) }
+  expect depth(tree.roots) <= 5
+}
