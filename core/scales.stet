@@ -1,0 +1,20 @@
+// The supported zoom levels.
+
+import ./features { Zoom }
+import ./geometry { Resolution }
+
+pub type Scales { resolutions: List<Resolution> }
+
+// Returns none unless there's at least one level, and each is closer than the one before.
+pub fn Scales.of(resolutions: [Resolution]) -> Scales? {
+  if resolutions.is_empty() { return none }
+  for zoom in 1..resolutions.size {
+    if resolutions[zoom] >= resolutions[zoom - 1] { return none }
+  }
+
+  Scales { resolutions }
+}
+
+pub fn Scales.count(self) -> Size { @resolutions.size }
+
+pub fn Scales.at(self, zoom: Zoom) -> Resolution { @resolutions[zoom] }
