@@ -1,2 +1,50 @@
 // Places the names on a map, so that they never collide at any zoom level and an edit only moves
 // those near it.
+
+import ./core/board { Board }
+import ./core/edits { Batch, Edit, Problem, check_zoom }
+import ./core/features { Id, Placement, Zoom }
+import ./core/geometry { Area, Extent, Rect, Resolution }
+import ./core/repair { Change }
+import ./core/scales { Scales }
+
+// A map's features and obstacles, and where its labels are.
+pub type Sheet { board: Board }
+
+// A label to draw. Its box is in map units, at the zoom level of the view.
+pub data ShownLabel { id: Id, placement: Placement, box: Rect }
+
+// Makes an empty sheet with a zoom level for each resolution, from the farthest to the closest.
+export fn Sheet.new(resolutions: [Resolution]) -> Sheet fails Problem {
+  Sheet { board: Board.new(Scales.of(resolutions) else fail :bad_resolutions) }
+}
+
+// Makes all of the edits or none of them, and returns the labels that changed, in order of id.
+export fn Sheet.apply(edit self, edits: [Edit]) -> List<Change> fails Problem {
+  batch = Batch.of(edits, @board)
+  repair.apply(batch, edit @board)
+}
+
+// Returns where a feature's label is, or none if it's hidden at every level.
+export fn Sheet.placement(self, id: Id) -> Placement? fails Problem {
+  label = @board.labels.get(id) else fail :unknown_feature(id)
+  label.placement
+}
+
+// Returns the labels that are shown at this level and whose text overlaps the area, in order of id.
+export fn Sheet.view(self, area: Area, zoom: Zoom) -> List<ShownLabel> fails Problem {
+  check_zoom(zoom, @board.scales)
+  (window, resolution) = (Extent { area, margin: 0 }, @board.scales.at(zoom))
+
+  var shown = List<ShownLabel>()
+  for label in @board.shown_at(window, zoom) {
+    placement = label.placement else panic("a label that's shown has a placement")
+    box = label.feature.text_box(placement.position, resolution)
+    if box.overlaps(window.at(resolution)) {
+      shown.push(ShownLabel { id: label.feature.id, placement, box })
+    }
+  }
+
+  shown.sort_by(label => label.id)
+  shown
+}

@@ -1,0 +1,116 @@
+// Makes a batch of edits, and mends the labels around them.
+//
+// If every label could push less important ones, a single edit could run across the sheet like
+// falling dominoes. So a label's right to push depends on how many steps it is from the edit.
+
+import ./board { Board }
+import ./choice
+import ./edits { Batch }
+import ./features { Feature, Id, Placement }
+import ./occupants { Label }
+
+// A label that has to be drawn differently. A placement is none if the label is hidden at every
+// level or its feature isn't on the sheet. The two are equal if it was only moved or resized.
+pub data Change { id: Id, before: Placement?, after: Placement? }
+
+table Ring | manner: choice.Manner {
+  edited   | :pushing
+  // Pushed by something that was edited.
+  touched  | :pushing
+  // Pushed by a label that was touched.
+  outer    | :yielding
+}
+
+// A label's turn to choose. Turns go in order of importance, and a label only pushes those that
+// are less important, so each has one turn at most.
+type Turn { feature: Feature, ring: Ring }
+type Ticket { importance: Int, former_zoom: Size, id: Id }
+
+// Among equals, the label that used to appear first chooses first, so that it keeps its place.
+fn goes_before(a: Ticket, b: Ticket) -> Bool {
+  (b.importance, a.former_zoom, a.id) < (a.importance, b.former_zoom, b.id)
+}
+
+type Repair {
+  turns: Map<Id, Turn> = Map(),
+  queue: Heap<Ticket> = Heap(),
+  // Each label that has been taken off the board, as it was before the batch.
+  before: Map<Id, Label> = Map(),
+}
+
+// Returns the labels that changed, in order of id.
+pub fn apply(batch: Batch, edit board: Board) -> List<Change> {
+  var repair = Repair {}
+  repair.remove_old(batch, edit board)
+  repair.add_new(batch, edit board)
+  repair.take_turns(edit board)
+  repair.changes(batch, board)
+}
+
+fn Repair.remove_old(edit self, batch: Batch, edit board: Board) {
+  for id, _ in batch.features { @lift(id, edit board) }
+  for id, _ in batch.obstacles { _ = board.remove_obstacle(id) }
+}
+
+fn Repair.add_new(edit self, batch: Batch, edit board: Board) {
+  for _, edited in batch.obstacles {
+    if edited is some(obstacle) { @requeue(board.add_obstacle(obstacle), :touched, board) }
+  }
+
+  for _, edited in batch.features {
+    feature = edited else continue
+    if feature.pin is none {
+      @give_turn(feature, :edited, board)
+    } else {
+      @requeue(board.add_label(Label { feature, placement: feature.pin }), :touched, board)
+    }
+  }
+}
+
+fn Repair.take_turns(edit self, edit board: Board) {
+  while @queue.pop(goes_before) is some(ticket) {
+    Turn { feature, ring } = @turns.swap_remove(ticket.id) else panic("each ticket has a turn")
+    placement = choice.choose(board, feature, @former(feature.id)?.position, ring.manner)
+    displaced = board.add_label(Label { feature, placement })
+    @requeue(displaced, if ring is :edited { :touched } else { :outer }, board)
+  }
+}
+
+fn Repair.give_turn(edit self, feature: Feature, ring: Ring, board: Board) {
+  if @turns.has(feature.id) { return }
+
+  @turns[feature.id] = Turn { feature, ring }
+  former_zoom = @former(feature.id)?.first_zoom else board.scales.count()
+  @queue.push(Ticket { importance: feature.importance, former_zoom, id: feature.id }, goes_before)
+}
+
+fn Repair.requeue(edit self, displaced: [Label], ring: Ring, board: Board) {
+  for label in displaced {
+    @remember(label)
+    @give_turn(label.feature, ring, board)
+  }
+}
+
+fn Repair.lift(edit self, id: Id, edit board: Board) {
+  if board.remove_label(id) is some(label) { @remember(label) }
+}
+
+fn Repair.remember(edit self, label: Label) { _ = @before.get_or_insert(label.feature.id, label) }
+
+fn Repair.former(self, id: Id) -> Placement? { @before.get(id)?.placement }
+
+fn Repair.changes(self, batch: Batch, board: Board) -> List<Change> {
+  var ids = (@before.keys() + batch.features.keys()).sorted()
+  ids.dedup()
+  ids.filter_map(id => {
+    (was, now) = (@before.get(id), board.labels.get(id))
+    if appearance(was) == appearance(now) { return none }
+    Change { id, before: was?.placement, after: now?.placement }
+  })
+}
+
+// Returns all that decides how a label is drawn, or none if it never is.
+fn appearance(label: Label?) -> (Placement, [Int; 5])? {
+  Label { feature, placement } = try label
+  (try placement, [feature.x, feature.y, feature.width, feature.height, feature.symbol_radius])
+}

@@ -1,0 +1,73 @@
+import ./core/edits { Pair, Pin }
+import ./core/features { Feature, Obstacle, Offset, Side }
+import ./core/geometry { Coordinate }
+
+const country = Area { west: -100_000, south: -100_000, east: 100_000, north: 100_000 }
+
+fn place(id: Id, x: Coordinate, y: Coordinate, importance: Int) -> Feature {
+  Feature { id, x, y, width: 40, height: 10, importance }
+}
+
+fn on(side: Side, first_zoom: Zoom) -> Placement { Placement { position: :side(side), first_zoom } }
+
+fn sheet_of(features: [Feature]) -> Sheet {
+  var sheet = Sheet.new([100, 10, 1])
+  _ = sheet.apply(features.map(feature => Edit.put_feature(feature)))
+  sheet
+}
+
+// At level 0, the village's point is under the city's name.
+const city = place(1, 0, 0, 9)
+const village = place(2, 1000, 500, 1)
+
+test "a village appears once zooming in has taken it clear of a city" {
+  sheet = sheet_of([village, city])
+  box = Rect { west: 0, south: 0, east: 4000, north: 1000 }
+  expect sheet.view(country, 0) == [ShownLabel { id: 1, placement: on(:north_east, 0), box }]
+  expect sheet.view(country, 1).map(label => label.id) == [1, 2]
+}
+
+test "a view has a label that reaches into it, though its point is outside" {
+  sheet = sheet_of([city])
+  expect sheet.view(Area { ..country, west: 3999 }, 0).size == 1
+  expect sheet.view(Area { ..country, west: 4000 }, 0) == []
+}
+
+test "a new city leaves a village alone if it loses nothing by that" {
+  var sheet = sheet_of([village])
+  expect sheet.apply([:put_feature(city)])
+    == [Change { id: 1, before: none, after: on(:south_east, 0) }]
+}
+
+test "a label fixed by hand moves a more important one, which stays put when it's unpinned" {
+  var sheet = sheet_of([city, village])
+  placement = Placement { position: :offset(Offset { east: 3, north: -1 }), first_zoom: 0 }
+  expect sheet.apply([:pin(Pin { id: 2, placement })]) == [
+    Change { id: 1, before: on(:north_east, 0), after: on(:south_east, 0) },
+    Change { id: 2, before: on(:north_east, 1), after: placement },
+  ]
+
+  expect sheet.apply([:unpin(2)])
+    == [Change { id: 2, before: placement, after: on(:north_east, 0) }]
+}
+
+test "a label is reported if it moves with its point, but not if it looks the same" {
+  var sheet = sheet_of([city])
+  expect sheet.apply([:put_feature(Feature { ..city, importance: 8 })]) == []
+  expect sheet.apply([:put_feature(Feature { ..city, x: 1 })])
+    == [Change { id: 1, before: on(:north_east, 0), after: on(:north_east, 0) }]
+  expect sheet.apply([:remove_feature(1)])
+    == [Change { id: 1, before: on(:north_east, 0), after: none }]
+}
+
+test "a list of edits that's refused changes nothing" {
+  pinned = Feature { ..city, pin: on(:north_east, 0) }
+  var sheet = sheet_of([pinned])
+  edits: List<Edit> = [:put_feature(village), :pin(Pin { id: 2, placement: on(:west, 0) })]
+  expect sheet.apply(edits) fails :pins_collide(Pair { first: 1, second: 2 })
+  expect sheet.placement(2) fails :unknown_feature(2)
+  expect sheet.placement(1) == pinned.pin
+}
+
+expect Sheet.new([1, 10]) fails :bad_resolutions
+expect sheet_of([]).view(country, 3) fails :unsupported_zoom(3)
