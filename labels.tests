@@ -71,3 +71,47 @@ test "a list of edits that's refused changes nothing" {
 
 expect Sheet.new([1, 10]) fails :bad_resolutions
 expect sheet_of([]).view(country, 3) fails :unsupported_zoom(3)
+
+test "a village appears earlier once the city that held it back has gone" {
+  var sheet = sheet_of([city, village])
+  expect sheet.apply([:remove_feature(1)]) == [
+    Change { id: 1, before: on(:north_east, 0), after: none },
+    Change { id: 2, before: on(:north_east, 1), after: on(:north_east, 0) },
+  ]
+}
+
+fn lake(id: Id, south: Coordinate, north: Coordinate) -> Obstacle {
+  Obstacle { id, area: Area { ..country, south, north }, margin: 0, first_zoom: 0, last_zoom: 0 }
+}
+
+test "a label waits for an obstacle, and comes back when that's removed" {
+  var sheet = sheet_of([city])
+  (early, late) = (on(:north_east, 0), on(:north_east, 1))
+  expect sheet.apply([:put_obstacle(lake(1, -5, 5))])
+    == [Change { id: 1, before: early, after: late }]
+  expect sheet.apply([:remove_obstacle(1)]) == [Change { id: 1, before: late, after: early }]
+}
+
+test "a label that's resized keeps its place from an equal that was waiting for it" {
+  incumbent = Feature { ..city, id: 3, importance: village.importance }
+  var sheet = sheet_of([incumbent])
+  _ = sheet.apply([:put_feature(village)])
+  expect sheet.apply([:put_feature(Feature { ..incumbent, width: 41 })]).map(change => change.id)
+    == [3]
+  expect sheet.placement(3) == on(:north_east, 0)
+}
+
+// Between the lakes, a name can only go east or west, and there's room for one between each two
+// points. Placing this row afresh with the first one turned west would turn every one of them.
+test "a row of dominoes doesn't fall" {
+  var sheet = Sheet.new([1])
+  _ = sheet.apply([:put_obstacle(lake(1, 5, 100)), :put_obstacle(lake(2, -100, -5))])
+  _ = sheet.apply(List.filled_by(100, n => Edit.put_feature(place(Id(n), -50 * n, 0, -n))))
+  expect sheet.view(country, 0).count(label => label.placement == on(:east, 0)) == 100
+
+  expect sheet.apply([:pin(Pin { id: 0, placement: on(:west, 0) })]) == [
+    Change { id: 0, before: on(:east, 0), after: on(:west, 0) },
+    Change { id: 1, before: on(:east, 0), after: on(:west, 0) },
+    Change { id: 2, before: on(:east, 0), after: none },
+  ]
+}

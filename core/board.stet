@@ -91,3 +91,11 @@ pub fn Board.shown_from(self, extent: Extent, zoom: Zoom) -> List<Label> {
 pub fn Board.obstacles_at(self, extent: Extent, zoom: Zoom) -> List<Obstacle> {
   @obstacle_index.present_at(extent, zoom, @scales).map(id => @obstacles[id])
 }
+
+// Returns the labels that might appear earlier, now that this has gone.
+pub fn Board.held_back_by(self, gone: Occupant) -> List<Label> {
+  zoom = gone.first_zoom() else return []
+  @label_index.arriving_from(gone.extent(), zoom, @scales)
+    .map(id => @labels[id])
+    .filter(label => gone.holds_back(label, @scales))
+}

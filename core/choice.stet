@@ -29,6 +29,16 @@ pub fn choose(board: Board, feature: Feature, former: Position?, manner: Manner)
   })
 }
 
+// Returns the earliest placement that a label can have without moving or pushing anything. One
+// that's hidden at every level has no side to keep, so it may take any.
+pub fn advance(board: Board, label: Label) -> Placement? {
+  feature = label.feature
+  current = label.placement else return choose(board, feature, none, :yielding)
+  neighbors = board.shown_from(feature.reach(), feature.min_zoom)
+  options = options_among(neighbors, board, feature, :yielding)
+  options.first_where(option => option.position == current.position)
+}
+
 // Returns the earliest placement on each side that has one, in order of preference.
 fn options_among(
   neighbors: [Label],

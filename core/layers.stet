@@ -40,3 +40,13 @@ pub fn Layers.present_from(self, extent: Extent, zoom: Zoom, scales: Scales) -> 
 
   found
 }
+
+// Returns what meets the extent from the level before it appears, at `zoom` or any closer level.
+pub fn Layers.arriving_from(self, extent: Extent, zoom: Zoom, scales: Scales) -> List<Id> {
+  var found = List<Id>()
+  for layer in 1..scales.count() + 1 {
+    @trees[layer].search(extent, scales.at(max(layer - 1, zoom)), edit found)
+  }
+
+  found
+}

@@ -1,6 +1,6 @@
 // The things that take up room on the map, and when one of them blocks a label.
 
-import ./features { Feature, Obstacle, Placement, Position, Zoom }
+import ./features { Feature, Obstacle, Placement, Position, Side, Zoom }
 import ./geometry { Extent }
 import ./scales { Scales }
 
@@ -74,4 +74,15 @@ pub fn Occupant.last_blocked(
 // Says whether this is in the way of a label at some level where that's shown.
 pub fn Occupant.clashes(self, label: Label, scales: Scales) -> Bool {
   label.placement is some(placement) and @last_blocked(label.feature, placement, scales) is not none
+}
+
+// Says whether this keeps a label from appearing a level earlier, on at least one of its sides.
+pub fn Occupant.holds_back(self, label: Label, scales: Scales) -> Bool {
+  earlier = (label.placement?.first_zoom else scales.count()) - 1
+  if earlier < label.feature.wanted_zoom() { return false }
+
+  Side.all.any(side => {
+    placement = Placement { position: :side(side), first_zoom: earlier }
+    @last_blocked(label.feature, placement, scales) is not none
+  })
 }

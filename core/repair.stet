@@ -2,12 +2,14 @@
 //
 // If every label could push less important ones, a single edit could run across the sheet like
 // falling dominoes. So a label's right to push depends on how many steps it is from the edit.
+// Whatever room is left over goes to labels that can use it without moving, which frees no more
+// room. So the repair ends three steps from the edit at most.
 
 import ./board { Board }
 import ./choice
 import ./edits { Batch }
 import ./features { Feature, Id, Placement }
-import ./occupants { Label }
+import ./occupants { Label, Occupant }
 
 // A label that has to be drawn differently. A placement is none if the label is hidden at every
 // level or its feature isn't on the sheet. The two are equal if it was only moved or resized.
@@ -15,7 +17,7 @@ pub data Change { id: Id, before: Placement?, after: Placement? }
 
 table Ring | manner: choice.Manner {
   edited   | :pushing
-  // Pushed by something that was edited.
+  // Pushed by something that was edited, or held back by it until now.
   touched  | :pushing
   // Pushed by a label that was touched.
   outer    | :yielding
@@ -24,11 +26,13 @@ table Ring | manner: choice.Manner {
 // A label's turn to choose. Turns go in order of importance, and a label only pushes those that
 // are less important, so each has one turn at most.
 type Turn { feature: Feature, ring: Ring }
-type Ticket { importance: Int, former_zoom: Size, id: Id }
+type Ticket { importance: Int, ring: Ring, former_zoom: Size, id: Id }
 
-// Among equals, the label that used to appear first chooses first, so that it keeps its place.
+// Among equals, an edited label goes before those that it held back, and a label that used to
+// appear first goes before a later one, so that each keeps its place.
 fn goes_before(a: Ticket, b: Ticket) -> Bool {
-  (b.importance, a.former_zoom, a.id) < (a.importance, b.former_zoom, b.id)
+  (b.importance, Int(a.ring), a.former_zoom, a.id)
+    < (a.importance, Int(b.ring), b.former_zoom, b.id)
 }
 
 type Repair {
@@ -44,12 +48,27 @@ pub fn apply(batch: Batch, edit board: Board) -> List<Change> {
   repair.remove_old(batch, edit board)
   repair.add_new(batch, edit board)
   repair.take_turns(edit board)
+  repair.fill_gaps(edit board)
   repair.changes(batch, board)
 }
 
 fn Repair.remove_old(edit self, batch: Batch, edit board: Board) {
   for id, _ in batch.features { @lift(id, edit board) }
-  for id, _ in batch.obstacles { _ = board.remove_obstacle(id) }
+
+  for id, _ in batch.features {
+    gone = copy @before.get(id) else continue
+    for label in board.held_back_by(:label(gone)) {
+      // A village's going is no reason for a city to move.
+      if not choice.outranks(label.feature, gone.feature) {
+        @give_turn(label.feature, :touched, board)
+      }
+    }
+  }
+
+  for id, _ in batch.obstacles {
+    gone = board.remove_obstacle(id) else continue
+    for label in board.held_back_by(:obstacle(gone)) { @give_turn(label.feature, :touched, board) }
+  }
 }
 
 fn Repair.add_new(edit self, batch: Batch, edit board: Board) {
@@ -70,9 +89,32 @@ fn Repair.add_new(edit self, batch: Batch, edit board: Board) {
 fn Repair.take_turns(edit self, edit board: Board) {
   while @queue.pop(goes_before) is some(ticket) {
     Turn { feature, ring } = @turns.swap_remove(ticket.id) else panic("each ticket has a turn")
-    placement = choice.choose(board, feature, @former(feature.id)?.position, ring.manner)
+    @lift(feature.id, edit board)
+    former = @before.get(feature.id)?.placement?.position
+    placement = choice.choose(board, feature, former, ring.manner)
     displaced = board.add_label(Label { feature, placement })
     @requeue(displaced, if ring is :edited { :touched } else { :outer }, board)
+  }
+}
+
+// Lets labels appear earlier in the room that others have left.
+fn Repair.fill_gaps(edit self, edit board: Board) {
+  var waiting = Set<Id>()
+  for id, was in @before {
+    if board.labels.get(id) == was { continue }
+    for label in board.held_back_by(:label(was)) { waiting.add(label.feature.id) }
+  }
+
+  var tickets = waiting.map(id => @ticket(board.labels[id].feature, :outer, board))
+  tickets.sort_with(goes_before)
+  for ticket in tickets {
+    label = board.labels[ticket.id]
+    placement = choice.advance(board, label)
+    if placement == label.placement { continue }
+
+    @lift(ticket.id, edit board)
+    displaced = board.add_label(Label { ..label, placement })
+    if not displaced.is_empty() { panic("a label only advances into free room") }
   }
 }
 
@@ -80,8 +122,13 @@ fn Repair.give_turn(edit self, feature: Feature, ring: Ring, board: Board) {
   if @turns.has(feature.id) { return }
 
   @turns[feature.id] = Turn { feature, ring }
-  former_zoom = @former(feature.id)?.first_zoom else board.scales.count()
-  @queue.push(Ticket { importance: feature.importance, former_zoom, id: feature.id }, goes_before)
+  @queue.push(@ticket(feature, ring, board), goes_before)
+}
+
+fn Repair.ticket(self, feature: Feature, ring: Ring, board: Board) -> Ticket {
+  was = @before.get(feature.id) else board.labels.get(feature.id)
+  former_zoom = was?.placement?.first_zoom else board.scales.count()
+  Ticket { importance: feature.importance, ring, former_zoom, id: feature.id }
 }
 
 fn Repair.requeue(edit self, displaced: [Label], ring: Ring, board: Board) {
@@ -96,8 +143,6 @@ fn Repair.lift(edit self, id: Id, edit board: Board) {
 }
 
 fn Repair.remember(edit self, label: Label) { _ = @before.get_or_insert(label.feature.id, label) }
-
-fn Repair.former(self, id: Id) -> Placement? { @before.get(id)?.placement }
 
 fn Repair.changes(self, batch: Batch, board: Board) -> List<Change> {
   var ids = (@before.keys() + batch.features.keys()).sorted()
