@@ -3,6 +3,7 @@
 
 import ./core/board { Board }
 import ./core/edits { Batch, Edit, Problem, check_zoom }
+import ./core/explain { Visibility }
 import ./core/features { Id, Placement, Zoom }
 import ./core/geometry { Area, Extent, Rect, Resolution }
 import ./core/repair { Change }
@@ -47,4 +48,21 @@ export fn Sheet.view(self, area: Area, zoom: Zoom) -> List<ShownLabel> fails Pro
 
   shown.sort_by(label => label.id)
   shown
+}
+
+// Returns the features whose points are in the area or on its edge, and whose labels are hidden
+// at this level, in order of id.
+export fn Sheet.hidden(self, area: Area, zoom: Zoom) -> List<Id> fails Problem {
+  check_zoom(zoom, @board.scales)
+  @board.hidden_at(Extent { area, margin: 0 }, zoom)
+    .filter(label => area.has(label.feature.x, label.feature.y))
+    .map(label => label.feature.id)
+    .sorted()
+}
+
+// Says whether a label is shown at this level, and if it isn't, what blocks it.
+export fn Sheet.explain(self, id: Id, zoom: Zoom) -> Visibility fails Problem {
+  check_zoom(zoom, @board.scales)
+  label = @board.labels.get(id) else fail :unknown_feature(id)
+  explain.visibility(@board, label, zoom)
 }

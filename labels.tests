@@ -1,4 +1,5 @@
 import ./core/edits { Pair, Pin }
+import ./core/explain { Blocker }
 import ./core/features { Feature, Obstacle, Offset, Side }
 import ./core/geometry { Coordinate }
 
@@ -114,4 +115,25 @@ test "a row of dominoes doesn't fall" {
     Change { id: 1, before: on(:east, 0), after: on(:west, 0) },
     Change { id: 2, before: on(:east, 0), after: none },
   ]
+}
+
+test "a hidden label names what blocks each of its sides" {
+  sheet = sheet_of([city, village])
+  expect sheet.hidden(country, 0) == [2] and sheet.hidden(country, 1) == []
+  expect sheet.hidden(Area { ..country, east: 1000 }, 0) == [2]
+  expect sheet.hidden(Area { ..country, east: 999 }, 0) == []
+  expect sheet.explain(2, 0)
+    == :blocked(Side.all.map(side => Blocker { side, kind: :label, id: 1, last_zoom: 0 }))
+  expect sheet.explain(2, 1) == :shown(on(:north_east, 1))
+  expect sheet.explain(3, 0) fails :unknown_feature(3)
+  expect sheet.explain(2, 3) fails :unsupported_zoom(3)
+  expect sheet.hidden(country, 3) fails :unsupported_zoom(3)
+}
+
+test "an obstacle that only appears closer in is named too" {
+  var sheet = sheet_of([Feature { ..city, min_zoom: 1 }])
+  _ = sheet.apply([:put_obstacle(Obstacle { ..lake(7, -5, 5), first_zoom: 2, last_zoom: 2 })])
+  expect sheet.explain(1, 0) == :not_wanted_until(1)
+  expect sheet.explain(1, 1)
+    == :blocked(Side.all.map(side => Blocker { side, kind: :obstacle, id: 7, last_zoom: 2 }))
 }

@@ -87,6 +87,11 @@ pub fn Board.shown_from(self, extent: Extent, zoom: Zoom) -> List<Label> {
   @label_index.present_from(extent, zoom, @scales).map(id => @labels[id])
 }
 
+// Returns the labels that are hidden within reach of the extent at `zoom`.
+pub fn Board.hidden_at(self, extent: Extent, zoom: Zoom) -> List<Label> {
+  @label_index.absent_at(extent, zoom, @scales).map(id => @labels[id])
+}
+
 // Returns the obstacles that meet the extent at `zoom`, with any whose last level has passed.
 pub fn Board.obstacles_at(self, extent: Extent, zoom: Zoom) -> List<Obstacle> {
   @obstacle_index.present_at(extent, zoom, @scales).map(id => @obstacles[id])

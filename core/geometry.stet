@@ -25,6 +25,8 @@ pub data Rect { west: Int, south: Int, east: Int, north: Int }
 // An area with a margin in pixels around it, which covers less ground as the map zooms in.
 pub data Extent { area: Area, margin: Margin }
 
+pub fn Area.has(self, x: Int, y: Int) -> Bool { @west <= x <= @east and @south <= y <= @north }
+
 // Rectangles that only touch don't overlap. A line or a point overlaps one that it's inside.
 pub fn Rect.overlaps(self, other: Rect) -> Bool {
   @west < other.east and other.west < @east and @south < other.north and other.south < @north

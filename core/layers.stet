@@ -31,6 +31,13 @@ pub fn Layers.present_at(self, extent: Extent, zoom: Zoom, scales: Scales) -> Li
   found
 }
 
+// Returns what hasn't appeared by `zoom`, and would meet the extent there.
+pub fn Layers.absent_at(self, extent: Extent, zoom: Zoom, scales: Scales) -> List<Id> {
+  var found = List<Id>()
+  for tree in @trees[zoom + 1..] { tree.search(extent, scales.at(zoom), edit found) }
+  found
+}
+
 // Returns what meets the extent after it has appeared, at `zoom` or any closer level.
 pub fn Layers.present_from(self, extent: Extent, zoom: Zoom, scales: Scales) -> List<Id> {
   var found = List<Id>()
