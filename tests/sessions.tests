@@ -1,0 +1,220 @@
+// Edits crowded sheets at random, and checks each rule against the model after every batch.
+
+import random { Rng }
+import ../core/edits { Edit, Pin }
+import ../core/features { Feature, Id, Obstacle, Offset, Placement, Position, Side }
+import ../core/geometry { Area, Resolution }
+import ../core/repair { Change }
+import ../labels { Sheet, ShownLabel }
+import ./model { Model, are_apart, grown }
+
+data World { resolutions: List<Resolution>, width: Int, height: Int }
+
+const worlds: List<World> = [
+  World { resolutions: [1], width: 30, height: 20 },
+  World { resolutions: [16, 8, 4, 2, 1], width: 80, height: 60 },
+  World { resolutions: [250, 50, 25, 10], width: 500, height: 500 },
+  World { resolutions: [5, 4, 3, 2], width: 400, height: 10 },
+  World { resolutions: [9, 1], width: 1, height: 0 },
+]
+
+fn World.area(self, edit rng: Rng, size: Int) -> Area {
+  (west, south) = (rng.between(-@width, @width), rng.between(-@height, @height))
+  Area { west, south, east: west + rng.below(size + 1), north: south + rng.below(size + 1) }
+}
+
+fn World.placement(self, edit rng: Rng) -> Placement {
+  offset = Offset { east: rng.between(-30, 30), north: rng.between(-30, 30) }
+  position: Position = if rng.chance(0.5) { :offset(offset) } else { :side(Side.all[rng.below(8)]) }
+  Placement { position, first_zoom: rng.below(@resolutions.size) }
+}
+
+fn World.feature(self, edit rng: Rng, id: Id) -> Feature {
+  Feature {
+    id,
+    x: rng.between(-@width, @width),
+    y: rng.between(-@height, @height),
+    width: rng.between(1, 14),
+    height: rng.between(1, 6),
+    importance: rng.between(-3, 3),
+    symbol_radius: rng.below(3),
+    min_zoom: if rng.chance(0.7) { 0 } else { rng.below(@resolutions.size) },
+  }
+}
+
+fn World.obstacle(self, edit rng: Rng, id: Id) -> Obstacle {
+  first_zoom = rng.below(@resolutions.size)
+  last_zoom = rng.between(first_zoom, @resolutions.size - 1)
+  Obstacle { id, area: @area(edit rng, @width / 5), margin: rng.below(3), first_zoom, last_zoom }
+}
+
+fn World.populated(self, edit rng: Rng) -> Model {
+  var model = Model { resolutions: @resolutions }
+  for id in 0..40 { model.features[Id(id)] = @feature(edit rng, Id(id)) }
+  for id in 0..4 { model.obstacles[Id(id)] = @obstacle(edit rng, Id(id)) }
+  model.placed_afresh()
+}
+
+// Makes an edit to the model's features or obstacles, and returns it.
+fn World.make_edit(self, edit rng: Rng, edit model: Model) -> Edit {
+  if rng.chance(0.2) {
+    id = Id(rng.below(8))
+    if rng.chance(0.5) and model.obstacles.swap_remove(id) is not none {
+      return :remove_obstacle(id)
+    }
+
+    model.obstacles[id] = @obstacle(edit rng, id)
+    return :put_obstacle(model.obstacles[id])
+  }
+
+  id = Id(rng.below(50))
+  match if model.features.has(id) { rng.below(8) } else { 0 } {
+    0 => model.features[id] = @feature(edit rng, id)
+    1 => model.features[id].width += 2
+    2 => model.features[id].importance = rng.between(-3, 3)
+    3 => {
+      model.features.swap_remove(id)
+      return :remove_feature(id)
+    }
+    4 => {
+      placement = @placement(edit rng)
+      model.features[id].pin = placement
+      return :pin(Pin { id, placement })
+    }
+    else => {
+      model.features[id].pin = none
+      return :unpin(id)
+    }
+  }
+
+  :put_feature(model.features[id])
+}
+
+fn placements_on(sheet: Sheet, model: Model) -> Map<Id, Placement> {
+  Map.of_pairs(model.features.filter_map((id, _) => (id, try sheet.placement(id))))
+}
+
+fn loaded(model: Model, edit rng: Rng) -> Sheet {
+  var edits = model.features.map((_, feature) => Edit.put_feature(feature))
+  edits += model.obstacles.map((_, obstacle) => Edit.put_obstacle(obstacle))
+  rng.shuffle(edit edits)
+  var sheet = Sheet.new(model.resolutions)
+  _ = sheet.apply(edits)
+  sheet
+}
+
+fn check_labels(sheet: Sheet, model: Model) {
+  expect not model.has_collision()
+  for id, feature in model.features {
+    placement = model.placements.get(id)
+    if feature.pin is not none {
+      expect placement == feature.pin
+      continue
+    }
+
+    first_zoom = placement?.first_zoom else model.resolutions.size
+    expect first_zoom >= feature.min_zoom and placement?.position is not some(:offset(_))
+    if first_zoom == feature.min_zoom { continue }
+
+    // It couldn't appear a level earlier on its own side, or on any side if it has none.
+    blockers = model.blockers(feature, first_zoom - 1)
+    expect sheet.explain(id, first_zoom - 1) == :blocked(blockers)
+    for side in Side.all {
+      if placement is none or placement?.position == :side(side) {
+        expect blockers.any(blocker => blocker.side == side)
+      }
+    }
+  }
+}
+
+fn check_views(sheet: Sheet, model: Model, area: Area) {
+  features = model.features.values().sorted_by(feature => feature.id)
+  for zoom in 0..model.resolutions.size {
+    var shown = List<ShownLabel>(), hidden = List<Id>()
+    for feature in features {
+      if model.placements.get(feature.id) is some(placement) and placement.first_zoom <= zoom {
+        box = model.text(feature, placement.position, zoom)
+        if not are_apart(box, grown(area, 0)) {
+          shown.push(ShownLabel { id: feature.id, placement, box })
+        }
+      } else if area.west <= feature.x <= area.east and area.south <= feature.y <= area.north {
+        hidden.push(feature.id)
+      }
+    }
+
+    expect sheet.view(area, zoom) == shown
+    expect sheet.hidden(area, zoom) == hidden
+  }
+}
+
+fn changes_between(was: Model, now: Model) -> List<Change> {
+  Set.of(was.placements.keys() + now.placements.keys()).keys().sorted().filter_map(id => {
+    (before, after) = (was.placements.get(id), now.placements.get(id))
+    if before == after and shape(was.features[id]) == shape(now.features[id]) { return none }
+    Change { id, before, after }
+  })
+}
+
+fn shape(feature: Feature) -> Feature {
+  Feature { ..feature, importance: 0, min_zoom: 0, pin: none }
+}
+
+// An edit to one automatic label never moves or delays a more important one.
+fn check_seniors(was: Model, now: Model, edited: Id) {
+  versions = [was, now].filter_map(model => copy model.features.get(edited))
+  if versions.any(feature => feature.pin is not none) { return }
+  for id, before in was.placements {
+    if versions.any(feature => feature.importance >= was.features[id].importance) { continue }
+    after = now.placements[id]
+    expect after.position == before.position and after.first_zoom <= before.first_zoom
+  }
+}
+
+// In a long, crowded strip, a repair that rippled on would run far past this distance. Two labels
+// can only meet if their points are under 32 pixels apart.
+test "a repair stays within three neighbors of the edit" {
+  strip = World { resolutions: [1], width: 1000, height: 2 }
+  var rng = random.new(1), model = Model { resolutions: [1] }
+  for n in 0..600 {
+    feature = strip.feature(edit rng, Id(n))
+    model.features[feature.id] = Feature { ..feature, width: 14, importance: feature.x }
+  }
+
+  var sheet = loaded(model, edit rng)
+  for id, feature in model.features {
+    changes = sheet.apply([:remove_feature(id)]) + sheet.apply([:put_feature(feature)])
+    expect changes.all(change => (model.features[change.id].x - feature.x).abs() < 3 * 32)
+  }
+}
+
+test "a new sheet is placed in order of importance, whatever order it's given in" {
+  world = each(worlds)
+  var rng = random.new(u64(each(0..10)))
+  model = world.populated(edit rng)
+  expect placements_on(loaded(model, edit rng), model) == model.placements
+}
+
+test "the rules hold after every batch of edits" {
+  world = each(worlds)
+  var rng = random.new(u64(each(0..4)))
+  var model = world.populated(edit rng)
+  var sheet = loaded(model, edit rng)
+  for _ in 0..100 {
+    was = copy model
+    edits = List.filled_by(rng.between(1, 4), _ => world.make_edit(edit rng, edit model))
+    if model.with_only_pins().has_collision() {
+      expect sheet.apply(edits) fails :pins_collide(_)
+      model = was
+      expect placements_on(sheet, model) == model.placements
+    } else {
+      changes = sheet.apply(edits)
+      model.placements = placements_on(sheet, model)
+      expect changes == changes_between(was, model)
+      if edits is [:put_feature(feature)] { check_seniors(was, model, feature.id) }
+      if edits is [:remove_feature(id)] { check_seniors(was, model, id) }
+    }
+
+    check_labels(sheet, model)
+    check_views(sheet, model, world.area(edit rng, world.width))
+  }
+}
