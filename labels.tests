@@ -115,6 +115,13 @@ test "a row of dominoes doesn't fall" {
     Change { id: 1, before: on(:east, 0), after: on(:west, 0) },
     Change { id: 2, before: on(:east, 0), after: none },
   ]
+
+  // The cartographer can ask for the next two to fall.
+  expect sheet.apply([:reconsider(2)]) == [
+    Change { id: 2, before: none, after: on(:west, 0) },
+    Change { id: 3, before: on(:east, 0), after: on(:west, 0) },
+    Change { id: 4, before: on(:east, 0), after: none },
+  ]
 }
 
 test "a hidden label names what blocks each of its sides" {

@@ -15,6 +15,9 @@ pub type Edit =
   | pin(Pin)
   // Makes a label automatic again.
   | unpin(Id)
+  // Lets an automatic label choose again, as if it had been edited. It stays unless it can appear
+  // earlier. A label that's fixed by hand is left alone.
+  | reconsider(Id)
   // Adds an obstacle, or replaces the one with its id.
   | put_obstacle(Obstacle)
   | remove_obstacle(Id)
@@ -43,7 +46,11 @@ pub Problem is Shown {
 }
 
 // What a list of edits changes in the end. An id maps to none if it's removed.
-pub data Batch { features: Map<Id, Feature?> = Map(), obstacles: Map<Id, Obstacle?> = Map() }
+pub data Batch {
+  features: Map<Id, Feature?> = Map(),
+  obstacles: Map<Id, Obstacle?> = Map(),
+  reconsidered: Set<Id> = Set(),
+}
 
 // Follows the edits in order. Only the pins that are left at the end have to be clear of each
 // other, so two can swap places.
@@ -53,6 +60,10 @@ pub fn Batch.of(edits: [Edit], board: Board) -> Batch fails Problem {
 
   batch.features.retain((id, feature) => feature != board.labels.get(id)?.feature)
   batch.obstacles.retain((id, obstacle) => obstacle != board.obstacles.get(id))
+  batch.reconsidered.retain(id => {
+    not batch.features.has(id) and board.labels.get(id) is some(label) and label.feature.pin is none
+  })
+
   batch.check_pins(board)
   batch
 }
@@ -65,6 +76,10 @@ fn Batch.add(edit self, next: Edit, board: Board) fails Problem {
     :remove_feature(id) => {
       _ = @feature(id, board)
       @features[id] = none
+    }
+    :reconsider(id) => {
+      _ = @feature(id, board)
+      @reconsidered.add(id)
     }
     :put_obstacle(obstacle) => {
       check_zoom(obstacle.last_zoom, board.scales)

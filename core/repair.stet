@@ -45,6 +45,7 @@ type Repair {
 // Returns the labels that changed, in order of id.
 pub fn apply(batch: Batch, edit board: Board) -> List<Change> {
   var repair = Repair {}
+  for id in batch.reconsidered { repair.give_turn(board.labels[id].feature, :edited, board) }
   repair.remove_old(batch, edit board)
   repair.add_new(batch, edit board)
   repair.take_turns(edit board)

@@ -81,6 +81,7 @@ fn World.make_edit(self, edit rng: Rng, edit model: Model) -> Edit {
       model.features[id].pin = placement
       return :pin(Pin { id, placement })
     }
+    5 => return :reconsider(id)
     else => {
       model.features[id].pin = none
       return :unpin(id)
@@ -170,6 +171,22 @@ fn check_seniors(was: Model, now: Model, edited: Id) {
   }
 }
 
+// No label waits for less important automatic ones alone, on any of its sides.
+fn check_importance(model: Model) {
+  for id, feature in model.features {
+    first_zoom = model.placements.get(id)?.first_zoom else model.resolutions.size
+    if feature.pin is not none or first_zoom == feature.min_zoom { continue }
+
+    stronger = model.blockers(feature, first_zoom - 1).filter(blocker => {
+      blocker.kind is :obstacle
+        or model.features[blocker.id].pin is not none
+        or model.features[blocker.id].importance >= feature.importance
+    })
+
+    expect Side.all.all(side => stronger.any(blocker => blocker.side == side))
+  }
+}
+
 // In a long, crowded strip, a repair that rippled on would run far past this distance. Two labels
 // can only meet if their points are under 32 pixels apart.
 test "a repair stays within three neighbors of the edit" {
@@ -191,7 +208,9 @@ test "a new sheet is placed in order of importance, whatever order it's given in
   world = each(worlds)
   var rng = random.new(u64(each(0..10)))
   model = world.populated(edit rng)
-  expect placements_on(loaded(model, edit rng), model) == model.placements
+  var sheet = loaded(model, edit rng)
+  expect placements_on(sheet, model) == model.placements
+  expect sheet.apply(model.features.map((id, _) => Edit.reconsider(id))) == []
 }
 
 test "the rules hold after every batch of edits" {
@@ -217,4 +236,9 @@ test "the rules hold after every batch of edits" {
     check_labels(sheet, model)
     check_views(sheet, model, world.area(edit rng, world.width))
   }
+
+  _ = sheet.apply(model.features.map((id, _) => Edit.reconsider(id)))
+  model.placements = placements_on(sheet, model)
+  check_labels(sheet, model)
+  check_importance(model)
 }
