@@ -8,6 +8,7 @@ import ./core/features { Id, Placement, Zoom }
 import ./core/geometry { Area, Extent, Rect, Resolution }
 import ./core/repair { Change }
 import ./core/scales { Scales }
+import ./core/snapshots { Snapshot }
 
 // A map's features and obstacles, and where its labels are.
 pub type Sheet { board: Board }
@@ -65,4 +66,12 @@ export fn Sheet.explain(self, id: Id, zoom: Zoom) -> Visibility fails Problem {
   check_zoom(zoom, @board.scales)
   label = @board.labels.get(id) else fail :unknown_feature(id)
   explain.visibility(@board, label, zoom)
+}
+
+// Returns all that the caller has to save, apart from the resolutions, to restore this sheet.
+export fn Sheet.snapshot(self) -> Snapshot { Snapshot.of(@board) }
+
+// Makes a sheet with each label just where the snapshot has it.
+export fn Sheet.restore(resolutions: [Resolution], snapshot: Snapshot) -> Sheet fails Problem {
+  Sheet { board: snapshot.restore(Scales.of(resolutions) else fail :bad_resolutions) }
 }

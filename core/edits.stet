@@ -32,6 +32,8 @@ pub type Problem =
   | unknown_feature(Id)
   | unknown_obstacle(Id)
   | pins_collide(Pair)
+  | repeated_id(Id)
+  | misplaced_label(Id)
 
 pub Problem is Shown {
   fn text(self) -> Text {
@@ -41,6 +43,8 @@ pub Problem is Shown {
       :unknown_feature(id) => "the sheet has no feature {id}"
       :unknown_obstacle(id) => "the sheet has no obstacle {id}"
       :pins_collide(pair) => "labels {pair.first} and {pair.second} are fixed by hand, and collide"
+      :repeated_id(id) => "the snapshot has the id {id} twice"
+      :misplaced_label(id) => "the snapshot's placement of label {id} breaks a rule"
     }
   }
 }

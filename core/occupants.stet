@@ -15,6 +15,8 @@ pub fn Label.position_at(self, zoom: Zoom) -> Position? {
   if zoom >= placement.first_zoom { placement.position } else { none }
 }
 
+pub fn Label.keeps_its_pin(self) -> Bool { @feature.pin is none or @placement == @feature.pin }
+
 pub fn Occupant.extent(self) -> Extent {
   match self {
     :label(label) => label.feature.reach()

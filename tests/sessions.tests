@@ -226,7 +226,10 @@ test "the rules hold after every batch of edits" {
       model = was
       expect placements_on(sheet, model) == model.placements
     } else {
+      var restored = Sheet.restore(model.resolutions, sheet.snapshot())
       changes = sheet.apply(edits)
+      expect restored.apply(edits) == changes and restored.snapshot() == sheet.snapshot()
+
       model.placements = placements_on(sheet, model)
       expect changes == changes_between(was, model)
       if edits is [:put_feature(feature)] { check_seniors(was, model, feature.id) }
