@@ -75,3 +75,10 @@ export fn Sheet.snapshot(self) -> Snapshot { Snapshot.of(@board) }
 export fn Sheet.restore(resolutions: [Resolution], snapshot: Snapshot) -> Sheet fails Problem {
   Sheet { board: snapshot.restore(Scales.of(resolutions) else fail :bad_resolutions) }
 }
+
+// Says what a problem is, in English.
+export fn describe(problem: Problem) -> Text { problem.text() }
+
+// Returns only if each number in the edit is in its range, as any export does. A call that's
+// stopped loses the sheet that it was editing, so try each edit here before you apply it.
+export fn check_ranges(_edit: Edit) {}

@@ -1,0 +1,13 @@
+// An assertion for the tests, which NDEBUG doesn't turn off.
+#pragma once
+
+#include <cstdio>
+#include <cstdlib>
+
+#define CHECK(...)                                                                   \
+  do {                                                                               \
+    if (!(__VA_ARGS__)) {                                                            \
+      std::fprintf(stderr, "%s:%d: failed: %s\n", __FILE__, __LINE__, #__VA_ARGS__); \
+      std::exit(1);                                                                  \
+    }                                                                                \
+  } while (false)
