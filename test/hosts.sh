@@ -12,3 +12,6 @@ build() {
 
 build tests
 dist/tests
+
+build scale
+dist/scale 100000

@@ -1,0 +1,131 @@
+// Runs each call on a country's worth of names, checks the answers, and prints the times.
+// Its argument is the number of places.
+#include <algorithm>
+#include <chrono>
+#include <cmath>
+#include <random>
+
+#include "check.hpp"
+#include "labels.hpp"
+
+using namespace labels;
+
+namespace {
+
+// In centimeters per pixel, from the whole country on one screen down to a street.
+const std::vector<int64_t> resolutions{102'400, 51'200, 25'600, 12'800, 6400, 3200,
+                                       1600,    800,    400,    200,    100,  50};
+const Zoom closest = 11;
+
+std::mt19937_64 generator(1);
+int64_t below(int64_t limit) { return generator() % limit; }
+
+template <class Work>
+void timed(const char* what, int repeats, Work work) {
+  auto start = std::chrono::steady_clock::now();
+  for (int n = 0; n < repeats; n++) work();
+  std::chrono::duration<double, std::milli> taken = std::chrono::steady_clock::now() - start;
+  std::printf("%-42s %10.3f ms\n", what, taken.count() / repeats);
+}
+
+// Half of the places are scattered, and the rest gather within 3 km of earlier ones.
+std::vector<Feature> make_places(int64_t count, int64_t size) {
+  std::vector<Feature> places;
+  for (int64_t id = 0; id < count; id++) {
+    Feature place = feature(id, below(size), below(size), 30 + below(90), 12 + below(6),
+                            10'000'000 / (1 + below(count)));
+    if (id % 2 == 1) {
+      const Feature& center = places[below(1 + below(1 + below(id)))];
+      place.x = center.x + below(600'000) - 300'000;
+      place.y = center.y + below(600'000) - 300'000;
+    }
+    place.symbol_radius = 2;
+    places.push_back(place);
+  }
+  return places;
+}
+
+Area screen_around(const Feature& place, Zoom zoom) {
+  int64_t across = 960 * resolutions[zoom], up = 540 * resolutions[zoom];
+  return {place.x - across, place.y - up, place.x + across, place.y + up};
+}
+
+void check_no_overlap(std::vector<ShownLabel> shown) {
+  std::sort(shown.begin(), shown.end(), [](auto& a, auto& b) { return a.box.west < b.box.west; });
+  for (auto a = shown.begin(); a != shown.end(); a++) {
+    for (auto b = a + 1; b != shown.end() && b->box.west < a->box.east; b++) {
+      CHECK(a->box.north <= b->box.south || b->box.north <= a->box.south);
+    }
+  }
+}
+
+void run_country(int64_t count) {
+  const int64_t size = 70'000 * std::sqrt(count);  // About two places to a square kilometer.
+  const Area country{-size, -size, 2 * size, 2 * size};
+  std::vector<Feature> places = make_places(count, size);
+  std::vector<Edit> everything;
+  for (const Feature& place : places) everything.push_back(put_feature(place));
+  for (int64_t id = 0; id < count / 10; id++) {
+    int64_t x = below(size), y = below(size);
+    Area area{x, y, x + below(20'000), y + below(20'000)};
+    everything.push_back(put_obstacle({Id(id), area, 2, 6 + below(4), closest}));
+  }
+
+  Sheet sheet(resolutions);
+  timed("place the whole sheet", 1, [&] { sheet.apply(everything); });
+  timed("send it all again", 1, [&] { CHECK(sheet.apply(everything).empty()); });
+
+  const int rounds = 2000;
+  size_t total = 0, most = 0;
+  timed("move three places", rounds, [&] {
+    std::vector<Edit> edits;
+    for (int n = 0; n < 3; n++) {
+      Feature& place = places[below(count)];
+      place.x += below(40'000) - 20'000;
+      place.y += below(40'000) - 20'000;
+      edits.push_back(put_feature(place));
+    }
+    size_t changed = sheet.apply(edits).size();
+    total += changed;
+    most = std::max(most, changed);
+  });
+  std::printf("  which changes %.1f labels, and %zu at most\n", double(total) / rounds, most);
+  CHECK(total < 10 * rounds && most < 100);
+
+  auto somewhere = [&](Zoom zoom) { return screen_around(places[below(count)], zoom); };
+  timed("view a screen", rounds, [&] {
+    Zoom zoom = below(closest + 1);
+    sheet.view(somewhere(zoom), zoom);
+  });
+  timed("list a screen's hidden labels at level 7", rounds, [&] { sheet.hidden(somewhere(7), 7); });
+  timed("explain a label at level 0", rounds, [&] { sheet.explain(below(count), 0); });
+  timed("take a snapshot and restore it", 1, [&] { sheet = Sheet(resolutions, sheet.snapshot()); });
+
+  for (Zoom zoom = 0; zoom <= closest; zoom++) {
+    std::vector<ShownLabel> shown = sheet.view(country, zoom);
+    CHECK(!shown.empty() && shown.size() + sheet.hidden(country, zoom).size() == places.size());
+    check_no_overlap(std::move(shown));
+  }
+}
+
+// A failed import can leave many places on one point, which no spatial index can tell apart.
+void run_pile(int64_t count) {
+  std::vector<Edit> puts, removals;
+  for (int64_t id = 0; id < count; id++) {
+    puts.push_back(put_feature(feature(id, 0, 0, 40, 10, below(100))));
+    removals.push_back(remove_feature(id));
+  }
+
+  Sheet sheet(resolutions);
+  timed("pile a tenth as many on one point", 1, [&] { CHECK(sheet.apply(puts).size() == 4); });
+  timed("remove the pile", 1, [&] { CHECK(sheet.apply(removals).size() == 4); });
+}
+
+}  // namespace
+
+int main(int argc, char** argv) {
+  CHECK(argc == 2);
+  int64_t count = std::stoll(argv[1]);
+  run_country(count);
+  run_pile(count / 10);
+}
