@@ -87,6 +87,11 @@ pub fn Board.shown_from(self, extent: Extent, zoom: Zoom) -> List<Label> {
   @label_index.present_from(extent, zoom, @scales).map(id => @labels[id])
 }
 
+// Returns the part of `shown_from` that first appears at the level `layer`.
+pub fn Board.first_shown_at(self, layer: Zoom, extent: Extent, zoom: Zoom) -> List<Label> {
+  @label_index.in_layer_from(layer, extent, zoom, @scales).map(id => @labels[id])
+}
+
 // Returns the labels that are hidden within reach of the extent at `zoom`.
 pub fn Board.hidden_at(self, extent: Extent, zoom: Zoom) -> List<Label> {
   @label_index.absent_at(extent, zoom, @scales).map(id => @labels[id])

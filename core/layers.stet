@@ -48,6 +48,19 @@ pub fn Layers.present_from(self, extent: Extent, zoom: Zoom, scales: Scales) -> 
   found
 }
 
+// Returns the part of `present_from` that's in one layer.
+pub fn Layers.in_layer_from(
+  self,
+  layer: Zoom,
+  extent: Extent,
+  zoom: Zoom,
+  scales: Scales,
+) -> List<Id> {
+  var found = List<Id>()
+  @trees[layer].search(extent, scales.at(max(layer, zoom)), edit found)
+  found
+}
+
 // Returns what meets the extent from the level before it appears, at `zoom` or any closer level.
 pub fn Layers.arriving_from(self, extent: Extent, zoom: Zoom, scales: Scales) -> List<Id> {
   var found = List<Id>()
