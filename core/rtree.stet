@@ -3,7 +3,7 @@
 import ./features { Id }
 import ./geometry { Extent, Resolution }
 
-const max_children = 12
+const max_children = 24
 
 pub data Item { id: Id, extent: Extent }
 

@@ -27,7 +27,9 @@ pub fn Snapshot.restore(self, scales: Scales) -> Board fails Problem {
     _ = board.add_obstacle(obstacle)
   }
 
-  for label in @labels {
+  // Going from south to north keeps a label's neighbors in the processor's cache.
+  labels = @labels.sorted_by(label => label.feature.y)
+  for label in labels {
     id = label.feature.id
     check_zoom(max(label.feature.min_zoom, label.placement?.first_zoom else 0), scales)
     if board.labels.has(id) { fail :repeated_id(id) }
@@ -39,7 +41,7 @@ pub fn Snapshot.restore(self, scales: Scales) -> Board fails Problem {
   }
 
   // An automatic label is on one of its sides, from just the level where that's clear and wanted.
-  for label in @labels {
+  for label in labels {
     if label.feature.pin is none and choice.advance(board, label) != label.placement {
       fail :misplaced_label(label.feature.id)
     }
