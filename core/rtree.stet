@@ -1,7 +1,7 @@
 // An R-tree of extents. Since a node keeps its margin in pixels, one tree serves every zoom level.
 
 import ./features { Id }
-import ./geometry { Extent, Resolution }
+import ./geometry { Extent, Resolution, cover_meets }
 
 const max_children = 24
 
@@ -13,9 +13,29 @@ type Node { extent: Extent, content: Content }
 // A tree only gets taller by splitting its root, so all of its items are at the same depth.
 pub type Tree { roots: List<Node> }
 
+// An item counts as being under a node only if each node on the way down covers it, since that's
+// what a search relies on.
+spec fn leads_to(node: Node, item: Item) -> Bool {
+  node.extent.covers(item.extent) and match node.content {
+    :item(id) => id == item.id
+    :group(children) => any child in children { leads_to(child, item) }
+  }
+}
+
+spec fn holds(nodes: [Node], item: Item) -> Bool {
+  any node in nodes { leads_to(node, item) }
+}
+
+pub spec fn Tree.has(self, item: Item) -> Bool { holds(@roots, item) }
+
 pub fn Tree.new() -> Tree { Tree { roots: [] } }
 
 pub fn Tree.add(edit self, item: Item) {
+  claim @has(item)
+  claim every other: Item {
+    if (old self).has(other) { @has(other) }
+  }
+
   add_to(edit @roots, item)
   if @roots.size > max_children {
     (first, second) = split(replace(edit @roots, []))
@@ -24,15 +44,55 @@ pub fn Tree.add(edit self, item: Item) {
 }
 
 // Returns false if the item isn't there.
-pub fn Tree.remove(edit self, item: Item) -> Bool { remove_from(edit @roots, item) }
+pub fn Tree.remove(edit self, item: Item) -> Bool {
+  claim every other: Item {
+    if other.id != item.id and (old self).has(other) { @has(other) }
+  }
+
+  remove_from(edit @roots, item)
+}
 
 // Adds to `found` the id of each item that meets `extent`.
 pub fn Tree.search(self, extent: Extent, resolution: Resolution, edit found: List<Id>) {
+  claim every item: Item {
+    if @has(item) and item.extent.meets(extent, resolution) { found.has(item.id) }
+  }
+
+  claim every id: Id {
+    if (old found).has(id) { found.has(id) }
+  }
+
   search_in(@roots, extent, resolution, edit found)
 }
 
 fn search_in(nodes: [Node], extent: Extent, resolution: Resolution, edit found: List<Id>) {
-  for node in nodes {
+  claim every item: Item {
+    if holds(nodes, item) and item.extent.meets(extent, resolution) { found.has(item.id) }
+  }
+
+  claim every id: Id {
+    if (old found).has(id) { found.has(id) }
+  }
+
+  for at, node in nodes {
+    invariant every id: Id {
+      if (old found).has(id) { found.has(id) }
+    }
+
+    invariant every item: Item {
+      every i in 0..at {
+        if leads_to(nodes[i], item) and item.extent.meets(extent, resolution) { found.has(item.id) }
+      }
+    }
+
+    prove every item: Item {
+      if node.extent.covers(item.extent) and item.extent.meets(extent, resolution) {
+        node.extent.meets(extent, resolution)
+      }
+    } by {
+      cover_meets(node.extent, item.extent, extent, resolution)
+    }
+
     if not node.extent.meets(extent, resolution) { continue }
     match node.content {
       :item(id) => found.push(id)
@@ -42,6 +102,11 @@ fn search_in(nodes: [Node], extent: Extent, resolution: Resolution, edit found: 
 }
 
 fn add_to(edit nodes: List<Node>, item: Item) {
+  claim holds(nodes, item)
+  claim every other: Item {
+    if holds(old nodes, other) { holds(nodes, other) }
+  }
+
   if nodes.find_min_by(node => cost_of_joining(node.extent, item.extent)) is some(at) {
     if edit nodes[at].content is :group(children) {
       add_to(edit children, item)
@@ -71,6 +136,10 @@ fn half_perimeter(extent: Extent) -> Int {
 
 // Cuts the nodes into two equal groups, across their longer direction.
 fn split(take nodes: List<Node>) -> (Node, Node) {
+  claim every item: Item {
+    if holds(old nodes, item) { leads_to(result.0, item) or leads_to(result.1, item) }
+  }
+
   area = bounds(nodes).area
   is_wide = area.east - area.west > area.north - area.south
   nodes.sort_by(node => if is_wide { node.extent.area.west } else { node.extent.area.south })
@@ -79,17 +148,31 @@ fn split(take nodes: List<Node>) -> (Node, Node) {
 }
 
 fn group(take children: List<Node>) -> Node {
+  claim every item: Item {
+    if holds(children, item) { leads_to(result, item) }
+  }
+
   Node { extent: bounds(children), content: :group(children) }
 }
 
 fn bounds(nodes: [Node]) -> Extent {
+  claim every node in nodes { result.covers(node.extent) }
+
   var extent = nodes[0].extent
   for node in nodes { extent = extent.union(node.extent) }
   extent
 }
 
 fn remove_from(edit nodes: List<Node>, item: Item) -> Bool {
+  claim every other: Item {
+    if other.id != item.id and holds(old nodes, other) { holds(nodes, other) }
+  }
+
   for at in 0..nodes.size {
+    invariant every other: Item {
+      if other.id != item.id and holds(old nodes, other) { holds(nodes, other) }
+    }
+
     if not nodes[at].extent.covers(item.extent) { continue }
     if edit nodes[at].content is :group(children) {
       if not remove_from(edit children, item) { continue }
