@@ -97,3 +97,22 @@ pub fn Feature.footprint(self, position: Position, resolution: Resolution) -> Fo
 pub fn Footprint.collides(self, other: Footprint) -> Bool {
   @text.overlaps(other.text) or @text.overlaps(other.symbol) or @symbol.overlaps(other.text)
 }
+
+// A label is only ever on a side of its point, or where it's pinned.
+pub spec fn Feature.may_take(self, position: Position) -> Bool {
+  position is :side(_) or (@pin is some(pin) and pin.position == position)
+}
+
+pub spec fn is_within(inner: Rect, outer: Rect) -> Bool {
+  outer.west <= inner.west
+    and inner.east <= outer.east
+    and outer.south <= inner.south
+    and inner.north <= outer.north
+}
+
+pub proof fn stays_in_reach(feature: Feature, position: Position, resolution: Resolution) {
+  require feature.may_take(position)
+
+  claim is_within(feature.text_box(position, resolution), feature.reach().at(resolution))
+  claim is_within(feature.footprint(position, resolution).symbol, feature.reach().at(resolution))
+}

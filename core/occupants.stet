@@ -1,7 +1,7 @@
 // The things that take up room on the map, and when one of them blocks a label.
 
-import ./features { Feature, Obstacle, Placement, Position, Side, Zoom }
-import ./geometry { Extent }
+import ./features { Feature, Obstacle, Placement, Position, Side, Zoom, stays_in_reach }
+import ./geometry { Extent, meets_farther_out }
 import ./scales { Scales }
 
 // A feature and where its name is. It has no placement if it's hidden at every level.
@@ -16,6 +16,14 @@ pub fn Label.position_at(self, zoom: Zoom) -> Position? {
 }
 
 pub fn Label.keeps_its_pin(self) -> Bool { @feature.pin is none or @placement == @feature.pin }
+
+pub spec fn Label.is_valid(self) -> Bool {
+  @keeps_its_pin() and if @placement is some(placement) { @feature.may_take(placement.position) }
+}
+
+pub spec fn Occupant.is_valid(self) -> Bool {
+  if self is :label(label) { label.is_valid() }
+}
 
 pub fn Occupant.extent(self) -> Extent {
   match self {
@@ -55,6 +63,44 @@ pub fn Occupant.blocks(
   }
 }
 
+pub spec fn Occupant.leaves_room(
+  self,
+  feature: Feature,
+  placement: Placement,
+  scales: Scales,
+) -> Bool {
+  every zoom in placement.first_zoom..scales.count() {
+    not @blocks(feature, placement.position, zoom, scales)
+  }
+}
+
+pub spec fn Occupant.is_clear_of(self, label: Label, scales: Scales) -> Bool {
+  if label.placement is some(placement) { @leaves_room(label.feature, placement, scales) }
+}
+
+// What blocks a label is within its reach there and at each level farther out.
+pub proof fn blocker_is_near(
+  occupant: Occupant,
+  feature: Feature,
+  position: Position,
+  zoom: Zoom,
+  far: Zoom,
+  scales: Scales,
+) {
+  require occupant.is_valid(), feature.may_take(position), far <= zoom < scales.count()
+  require occupant.blocks(feature, position, zoom, scales)
+
+  claim occupant.extent().meets(feature.reach(), scales.at(far))
+  claim feature.reach().meets(occupant.extent(), scales.at(far))
+
+  stays_in_reach(feature, position, scales.at(zoom))
+  if occupant is :label(label) and label.placement is some(placement) {
+    stays_in_reach(label.feature, placement.position, scales.at(zoom))
+  }
+
+  meets_farther_out(occupant.extent(), feature.reach(), scales.at(zoom), scales.at(far))
+}
+
 // Returns the closest level at which this is in the way of a placement. Two labels can be clear
 // at one level and collide at a closer one, so a clear level doesn't end the search.
 pub fn Occupant.last_blocked(
@@ -63,9 +109,41 @@ pub fn Occupant.last_blocked(
   placement: Placement,
   scales: Scales,
 ) -> Zoom? {
+  claim if result is some(zoom) {
+    placement.first_zoom <= zoom < scales.count()
+      and @blocks(feature, placement.position, zoom, scales)
+  }
+
+  claim if @is_valid() and feature.may_take(placement.position) {
+    every zoom in placement.first_zoom..scales.count() {
+      if @blocks(feature, placement.position, zoom, scales) {
+        result is some(found) and zoom <= found
+      }
+    }
+  }
+
   (extent, reach) = (@extent(), feature.reach())
   var last: Zoom? = none
   for zoom in max(placement.first_zoom, try @first_zoom())..scales.count() {
+    invariant if last is some(blocked) { placement.first_zoom <= blocked < scales.count() }
+    invariant every done in placement.first_zoom..min(zoom, scales.count()) {
+      if @blocks(feature, placement.position, done, scales) {
+        last is some(blocked) and done <= blocked
+      }
+    }
+
+    invariant if last is some(blocked) { @blocks(feature, placement.position, blocked, scales) }
+
+    prove every closer in zoom..scales.count() {
+      if @is_valid()
+          and feature.may_take(placement.position)
+          and @blocks(feature, placement.position, closer, scales) {
+        extent.meets(reach, scales.at(zoom))
+      }
+    } by {
+      blocker_is_near(self, feature, placement.position, closer, zoom, scales)
+    }
+
     if not extent.meets(reach, scales.at(zoom)) { break }
     if @blocks(feature, placement.position, zoom, scales) { last = zoom }
   }
@@ -75,6 +153,8 @@ pub fn Occupant.last_blocked(
 
 // Says whether this is in the way of a label at some level where that's shown.
 pub fn Occupant.clashes(self, label: Label, scales: Scales) -> Bool {
+  claim if @is_valid() and label.is_valid() { result == not @is_clear_of(label, scales) }
+
   label.placement is some(placement) and @last_blocked(label.feature, placement, scales) is not none
 }
 

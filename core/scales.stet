@@ -4,6 +4,9 @@ import ./features { Zoom }
 import ./geometry { Resolution }
 
 pub type Scales { resolutions: List<Resolution> }
+  claim every close in 0..@resolutions.size {
+    every far in 0..close { @resolutions[close] < @resolutions[far] }
+  }
 
 // Returns none unless there's at least one level, and each is closer than the one before.
 pub fn Scales.of(resolutions: [Resolution]) -> Scales? {
