@@ -4,8 +4,9 @@
 import ./core/board { Board }
 import ./core/edits { Batch, Edit, Problem, check_zoom }
 import ./core/explain { Visibility }
-import ./core/features { Id, Placement, Zoom }
+import ./core/features { Id, Placement, Zoom, stays_in_reach }
 import ./core/geometry { Area, Extent, Rect, Resolution }
+import ./core/occupants { Label, Occupant }
 import ./core/repair { Change }
 import ./core/scales { Scales }
 import ./core/snapshots { Snapshot }
@@ -23,6 +24,9 @@ export fn Sheet.new(resolutions: [Resolution]) -> Sheet fails Problem {
 
 // Makes all of the edits or none of them, and returns the labels that changed, in order of id.
 export fn Sheet.apply(edit self, edits: [Edit]) -> List<Change> fails Problem {
+  // **All or nothing.**
+  claim if fails { identical(self, old self) }
+
   batch = Batch.of(edits, @board)
   repair.apply(batch, edit @board)
 }
@@ -35,20 +39,96 @@ export fn Sheet.placement(self, id: Id) -> Placement? fails Problem {
 
 // Returns the labels that are shown at this level and whose text overlaps the area, in order of id.
 export fn Sheet.view(self, area: Area, zoom: Zoom) -> List<ShownLabel> fails Problem {
-  check_zoom(zoom, @board.scales)
-  (window, resolution) = (Extent { area, margin: 0 }, @board.scales.at(zoom))
+  claim fails == (zoom >= @board.scales.count())
 
-  var shown = List<ShownLabel>()
-  for label in @board.shown_at(window, zoom) {
-    placement = label.placement else panic("a label that's shown has a placement")
-    box = label.feature.text_box(placement.position, resolution)
-    if box.overlaps(window.at(resolution)) {
-      shown.push(ShownLabel { id: label.feature.id, placement, box })
+  // **No overlap.**
+  claim if succeeds {
+    every one in result {
+      every other in result { one.id == other.id or are_apart(one.box, other.box) }
     }
   }
 
-  shown.sort_by(label => label.id)
-  shown
+  // **Steady views.** The area only picks from among the labels that are shown at this level.
+  claim if succeeds {
+    every shown: ShownLabel {
+      result.has(shown) == (@shows(shown, zoom) and is_in_view(shown.box, area))
+    }
+  }
+
+  check_zoom(zoom, @board.scales)
+  (window, resolution) = (Extent { area, margin: 0 }, @board.scales.at(zoom))
+  near = @board.shown_at(window, zoom).filter_map(label => drawn(label, zoom, resolution))
+  prove every shown in near { @shows(shown, zoom) }
+  prove every shown: ShownLabel {
+    if @shows(shown, zoom) and is_in_view(shown.box, area) { near.has(shown) }
+  } by {
+    stays_in_reach(@board.labels[shown.id].feature, shown.placement.position, resolution)
+    prove drawn(@board.labels[shown.id], zoom, resolution) == shown
+  }
+
+  prove every one in near {
+    every other in near { one.id == other.id or are_apart(one.box, other.box) }
+  } by {
+    shown_labels_are_apart(self, one, other, zoom)
+  }
+
+  near.filter(shown => shown.box.overlaps(window.at(resolution))).sorted_by(shown => shown.id)
+}
+
+fn drawn(label: Label, zoom: Zoom, resolution: Resolution) -> ShownLabel? {
+  box = label.feature.text_box(try label.position_at(zoom), resolution)
+  ShownLabel { id: label.feature.id, placement: try label.placement, box }
+}
+
+spec fn Sheet.shows(self, shown: ShownLabel, zoom: Zoom) -> Bool {
+  @board.labels.get(shown.id) is some(label)
+    and label.placement == shown.placement
+    and shown.placement.first_zoom <= zoom < @board.scales.count()
+    and shown.box == label.feature.text_box(shown.placement.position, @board.scales.at(zoom))
+}
+
+spec fn are_apart(a: Rect, b: Rect) -> Bool {
+  a.east <= b.west or b.east <= a.west or a.north <= b.south or b.north <= a.south
+}
+
+spec fn is_in_view(box: Rect, area: Area) -> Bool {
+  not are_apart(box, Rect {
+    west: area.west,
+    south: area.south,
+    east: area.east,
+    north: area.north,
+  })
+}
+
+// **No overlap.** That holds across the sheet, and so between views too.
+pub proof fn shown_labels_are_apart(sheet: Sheet, one: ShownLabel, other: ShownLabel, zoom: Zoom) {
+  require sheet.shows(one, zoom), sheet.shows(other, zoom)
+
+  claim one.id == other.id or are_apart(one.box, other.box)
+
+  (first, second) = (sheet.board.labels[one.id], sheet.board.labels[other.id])
+  prove not Occupant.label(first)
+    .blocks(second.feature, other.placement.position, zoom, sheet.board.scales)
+}
+
+// **Steady views.** A label that's shown is still shown at each closer level, on the same side.
+pub proof fn zooming_in_keeps_labels(sheet: Sheet, shown: ShownLabel, zoom: Zoom, closer: Zoom) {
+  require sheet.shows(shown, zoom), zoom <= closer < sheet.board.scales.count()
+
+  claim any box: Rect { sheet.shows(ShownLabel { ..shown, box }, closer) }
+
+  feature = sheet.board.labels[shown.id].feature
+  smaller = feature.text_box(shown.placement.position, sheet.board.scales.at(closer))
+  prove sheet.shows(ShownLabel { ..shown, box: smaller }, closer)
+}
+
+// **Steady views.** Two views of one level agree on each label that they share.
+pub proof fn panning_moves_nothing(sheet: Sheet, here: Area, there: Area, zoom: Zoom) {
+  claim if sheet.view(here, zoom) returns first and sheet.view(there, zoom) returns second {
+    every one in first {
+      every other in second { one.id != other.id or one == other }
+    }
+  }
 }
 
 // Returns the features whose points are in the area or on its edge, and whose labels are hidden

@@ -4,7 +4,7 @@
 import ./features { Id, Obstacle, Zoom }
 import ./geometry { Extent }
 import ./layers { Layers }
-import ./occupants { Label, Occupant }
+import ./occupants { Label, Occupant, clashing_is_near, clearance_is_mutual, is_near_from }
 import ./rtree { Item }
 import ./scales { Scales }
 
@@ -15,6 +15,15 @@ pub type Board {
   label_index: Layers,
   obstacle_index: Layers,
 }
+  // **No overlap.**
+  claim every _, one in @labels {
+    every _, other in @labels { Occupant.label(one).is_clear_of(other, @scales) }
+  }
+  // **Hands win.** A label that has a pin is just where that says.
+  claim every id, label in @labels { label.feature.id == id and label.is_valid() }
+  claim every _, label in @labels {
+    @label_index.has(layer_of(label, @scales), label_item(label))
+  }
 
 pub fn Board.new(scales: Scales) -> Board {
   Board {
@@ -33,11 +42,18 @@ fn layer_of(label: Label, scales: Scales) -> Size {
 fn label_item(label: Label) -> Item { Item { id: label.feature.id, extent: label.feature.reach() } }
 fn obstacle_item(obstacle: Obstacle) -> Item { Item { id: obstacle.id, extent: obstacle.extent() } }
 
+pub spec fn Board.has(self, label: Label) -> Bool { @labels.get(label.feature.id) == label }
+
 // Adds a label, and returns those that it knocked off.
 pub fn Board.add_label(edit self, label: Label) -> List<Label> {
   require not @labels.has(label.feature.id)
+  proved require label.is_valid()
 
   displaced = @make_room(:label(label))
+  prove every _, other in @labels { Occupant.label(other).is_clear_of(label, @scales) } by {
+    clearance_is_mutual(label, other, @scales)
+  }
+
   @label_index.add(layer_of(label, @scales), label_item(label))
   @labels[label.feature.id] = label
   displaced
@@ -54,12 +70,38 @@ pub fn Board.add_obstacle(edit self, obstacle: Obstacle) -> List<Label> {
 }
 
 fn Board.make_room(edit self, newcomer: Occupant) -> List<Label> {
+  proved require newcomer.is_valid()
+  claim identical(@scales, old @scales) and identical(@obstacles, old @obstacles)
+  claim every id, kept in @labels {
+    (old @labels).get(id) == kept and newcomer.is_clear_of(kept, @scales)
+  }
+
+  claim every id, was in old @labels { @labels.has(id) or result.has(was) }
+  claim every label in result {
+    (old self).has(label) and not newcomer.is_clear_of(label, @scales)
+  }
+
   displaced = @clashing_with(newcomer)
-  for label in displaced { _ = @remove_label(label.feature.id) }
+  for at, label in displaced {
+    invariant identical(@scales, old @scales) and identical(@obstacles, old @obstacles)
+    invariant every i in 0..at { not @labels.has(displaced[i].feature.id) }
+    invariant every id, kept in @labels { (old @labels).get(id) == kept }
+    invariant every id, was in old @labels { @labels.has(id) or displaced.has(was) }
+
+    _ = @remove_label(label.feature.id)
+  }
+
   displaced
 }
 
 pub fn Board.remove_label(edit self, id: Id) -> Label? {
+  claim result == (old @labels).get(id) and not @labels.has(id)
+  claim every other: Id {
+    other == id or @labels.get(other) == (old @labels).get(other)
+  }
+
+  claim identical(@scales, old @scales) and identical(@obstacles, old @obstacles)
+
   label = try @labels.swap_remove(id)
   @label_index.remove(layer_of(label, @scales), label_item(label))
   label
@@ -73,17 +115,44 @@ pub fn Board.remove_obstacle(edit self, id: Id) -> Obstacle? {
 
 // Returns the labels that would be knocked off if this were added.
 pub fn Board.clashing_with(self, newcomer: Occupant) -> List<Label> {
+  claim if newcomer.is_valid() {
+    every label: Label {
+      result.has(label) == (@has(label) and not newcomer.is_clear_of(label, @scales))
+    }
+  }
+
   zoom = newcomer.first_zoom() else return []
+  prove every _, label in @labels {
+    if newcomer.is_valid() and not newcomer.is_clear_of(label, @scales) {
+      is_near_from(label, newcomer.extent(), zoom, @scales)
+    }
+  } by {
+    clashing_is_near(newcomer, label, zoom, @scales)
+  }
+
   @shown_from(newcomer.extent(), zoom).filter(label => newcomer.clashes(label, @scales))
 }
 
 // Returns the labels that are shown within reach of the extent at `zoom`.
 pub fn Board.shown_at(self, extent: Extent, zoom: Zoom) -> List<Label> {
+  claim every label in result { @has(label) }
+  claim every _, label in @labels {
+    if label.position_at(zoom) is not none
+        and label.feature.reach().meets(extent, @scales.at(zoom)) {
+      result.has(label)
+    }
+  }
+
   @label_index.present_at(extent, zoom, @scales).map(id => @labels[id])
 }
 
 // Returns the labels that are shown within reach of the extent at `zoom` or any closer level.
 pub fn Board.shown_from(self, extent: Extent, zoom: Zoom) -> List<Label> {
+  claim every label in result { @has(label) }
+  claim every _, label in @labels {
+    if is_near_from(label, extent, zoom, @scales) { result.has(label) }
+  }
+
   @label_index.present_from(extent, zoom, @scales).map(id => @labels[id])
 }
 

@@ -16,6 +16,8 @@ pub fn outranks(feature: Feature, other: Feature) -> Bool {
 // level. A tie goes to the label's `former` position, then to the side that pushes the fewest
 // labels, and then to the preferred side.
 pub fn choose(board: Board, feature: Feature, former: Position?, manner: Manner) -> Placement? {
+  claim if result is some(placement) { placement.position is :side(_) }
+
   var search = Search.new(feature, Side.all)
   search.avoid_labels(board, manner)
   search.avoid_obstacles(board)
@@ -31,6 +33,8 @@ pub fn choose(board: Board, feature: Feature, former: Position?, manner: Manner)
 // Returns the earliest placement that a label can have without moving or pushing anything. One
 // that has no side to keep may take any.
 pub fn advance(board: Board, label: Label) -> Placement? {
+  claim if result is some(placement) { placement.position is :side(_) }
+
   some(:side(side)) =
     label.placement?.position else return choose(board, label.feature, none, :yielding)
 
@@ -48,6 +52,7 @@ type Search {
   // The neighbors that this label may push.
   juniors: List<Label> = [],
 }
+  claim every option in @options { option.position is :side(_) }
 
 fn Search.new(feature: Feature, sides: [Side]) -> Search {
   first_zoom = feature.min_zoom

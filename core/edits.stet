@@ -64,10 +64,7 @@ pub fn Batch.of(edits: [Edit], board: Board) -> Batch fails Problem {
 
   batch.features.retain((id, feature) => feature != board.labels.get(id)?.feature)
   batch.obstacles.retain((id, obstacle) => obstacle != board.obstacles.get(id))
-  batch.reconsidered.retain(id => {
-    not batch.features.has(id) and board.labels.get(id) is some(label) and label.feature.pin is none
-  })
-
+  batch.reconsidered.retain(id => board.labels.has(id) and not batch.features.has(id))
   batch.check_pins(board)
   batch
 }

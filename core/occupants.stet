@@ -15,10 +15,13 @@ pub fn Label.position_at(self, zoom: Zoom) -> Position? {
   if zoom >= placement.first_zoom { placement.position } else { none }
 }
 
-pub fn Label.keeps_its_pin(self) -> Bool { @feature.pin is none or @placement == @feature.pin }
-
-pub spec fn Label.is_valid(self) -> Bool {
-  @keeps_its_pin() and if @placement is some(placement) { @feature.may_take(placement.position) }
+// A label is just where its pin says. Without one, it's on a side of its point, or hidden.
+pub fn Label.is_valid(self) -> Bool {
+  if @feature.pin is none {
+    @placement?.position is not some(:offset(_))
+  } else {
+    @placement == @feature.pin
+  }
 }
 
 pub spec fn Occupant.is_valid(self) -> Bool {
@@ -167,4 +170,40 @@ pub fn Occupant.holds_back(self, label: Label, scales: Scales) -> Bool {
     placement = Placement { position: :side(side), first_zoom: earlier }
     @last_blocked(label.feature, placement, scales) is not none
   })
+}
+
+// The label is shown, and meets the extent at `zoom` or when it appears, whichever is later.
+pub spec fn is_near_from(label: Label, extent: Extent, zoom: Zoom, scales: Scales) -> Bool {
+  label.placement is some(placement)
+    and max(placement.first_zoom, zoom) < scales.count()
+    and label.feature.reach().meets(extent, scales.at(max(placement.first_zoom, zoom)))
+}
+
+pub proof fn clashing_is_near(occupant: Occupant, label: Label, from: Zoom, scales: Scales) {
+  require occupant.is_valid(), label.is_valid(), occupant.first_zoom() == from
+
+  claim occupant.is_clear_of(label, scales) or is_near_from(label, occupant.extent(), from, scales)
+
+  if label.placement is some(placement) {
+    prove every zoom in placement.first_zoom..scales.count() {
+      if occupant.blocks(label.feature, placement.position, zoom, scales) {
+        is_near_from(label, occupant.extent(), from, scales)
+      }
+    } by {
+      blocker_is_near(
+        occupant,
+        label.feature,
+        placement.position,
+        zoom,
+        max(placement.first_zoom, from),
+        scales,
+      )
+    }
+  }
+}
+
+pub proof fn clearance_is_mutual(one: Label, other: Label, scales: Scales) {
+  claim if Occupant.label(one).is_clear_of(other, scales) {
+    Occupant.label(other).is_clear_of(one, scales)
+  }
 }

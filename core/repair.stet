@@ -26,6 +26,8 @@ table Ring | manner: choice.Manner {
 // A label's turn to choose. Turns go in order of importance, and a label only pushes those that
 // are less important, so each has one turn at most.
 type Turn { feature: Feature, ring: Ring }
+  claim @feature.pin is none
+
 type Ticket { importance: Int, ring: Ring, former_zoom: Size, id: Id }
 
 // Among equals, an edited label goes before those that it held back, and a label that used to
@@ -110,6 +112,8 @@ fn Repair.fill_gaps(edit self, edit board: Board) {
   tickets.sort_with(goes_before)
   for ticket in tickets {
     label = board.labels[ticket.id]
+    if label.feature.pin is not none { panic("nothing holds back a label that's fixed by hand") }
+
     placement = choice.advance(board, label)
     if placement == label.placement { continue }
 
@@ -120,7 +124,7 @@ fn Repair.fill_gaps(edit self, edit board: Board) {
 }
 
 fn Repair.give_turn(edit self, feature: Feature, ring: Ring, board: Board) {
-  if @turns.has(feature.id) { return }
+  if feature.pin is not none or @turns.has(feature.id) { return }
 
   @turns[feature.id] = Turn { feature, ring }
   @queue.push(@ticket(feature, ring, board), goes_before)
@@ -134,6 +138,7 @@ fn Repair.ticket(self, feature: Feature, ring: Ring, board: Board) -> Ticket {
 
 fn Repair.requeue(edit self, displaced: [Label], ring: Ring, board: Board) {
   for label in displaced {
+    if label.feature.pin is not none { panic("nothing displaces a label that's fixed by hand") }
     @remember(label)
     @give_turn(label.feature, ring, board)
   }

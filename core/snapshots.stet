@@ -33,14 +33,14 @@ pub fn Snapshot.restore(self, scales: Scales) -> Board fails Problem {
     id = label.feature.id
     check_zoom(max(label.feature.min_zoom, label.placement?.first_zoom else 0), scales)
     if board.labels.has(id) { fail :repeated_id(id) }
-    if not label.keeps_its_pin() or not board.clashing_with(:label(label)).is_empty() {
+    if not label.is_valid() or not board.clashing_with(:label(label)).is_empty() {
       fail :misplaced_label(id)
     }
 
     _ = board.add_label(label)
   }
 
-  // An automatic label is on one of its sides, from just the level where that's clear and wanted.
+  // An automatic label appears at just the level from which its side is clear and it's wanted.
   for label in labels {
     if label.feature.pin is none and choice.advance(board, label) != label.placement {
       fail :misplaced_label(label.feature.id)
