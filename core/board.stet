@@ -4,7 +4,7 @@
 import ./features { Id, Obstacle, Zoom }
 import ./geometry { Extent }
 import ./layers { Layers }
-import ./occupants { Label, Occupant, clashing_is_near, clearance_is_mutual, is_near_from }
+import ./occupants { Label, Occupant, blocking_is_near, clashing_is_near, clearance_is_mutual }
 import ./rtree { Item }
 import ./scales { Scales }
 
@@ -19,10 +19,17 @@ pub type Board {
   claim every _, one in @labels {
     every _, other in @labels { Occupant.label(one).is_clear_of(other, @scales) }
   }
+  // **Clear obstacles.**
+  claim every _, label in @labels {
+    every _, obstacle in @obstacles { Occupant.obstacle(obstacle).is_clear_of(label, @scales) }
+  }
   // **Hands win.** A label that has a pin is just where that says.
   claim every id, label in @labels { label.feature.id == id and label.is_valid() }
   claim every _, label in @labels {
     @label_index.has(layer_of(label, @scales), label_item(label))
+  }
+  claim every id, obstacle in @obstacles {
+    obstacle.id == id and @obstacle_index.has(obstacle.first_zoom, obstacle_item(obstacle))
   }
 
 pub fn Board.new(scales: Scales) -> Board {
@@ -44,10 +51,19 @@ fn obstacle_item(obstacle: Obstacle) -> Item { Item { id: obstacle.id, extent: o
 
 pub spec fn Board.has(self, label: Label) -> Bool { @labels.get(label.feature.id) == label }
 
+pub spec fn Board.has_no_obstacle_to(self, label: Label) -> Bool {
+  every _, obstacle in @obstacles { Occupant.obstacle(obstacle).is_clear_of(label, @scales) }
+}
+
 // Adds a label, and returns those that it knocked off.
 pub fn Board.add_label(edit self, label: Label) -> List<Label> {
   require not @labels.has(label.feature.id)
-  proved require label.is_valid()
+  proved require label.is_valid() and @has_no_obstacle_to(label)
+  claim @has(label)
+  claim every _, was in old @labels { @has(was) or result.has(was) }
+  claim every was in result {
+    (old self).has(was) and not Occupant.label(label).is_clear_of(was, @scales)
+  }
 
   displaced = @make_room(:label(label))
   prove every _, other in @labels { Occupant.label(other).is_clear_of(label, @scales) } by {
@@ -62,6 +78,7 @@ pub fn Board.add_label(edit self, label: Label) -> List<Label> {
 // Adds an obstacle, and returns the labels that it knocked off.
 pub fn Board.add_obstacle(edit self, obstacle: Obstacle) -> List<Label> {
   require not @obstacles.has(obstacle.id)
+  claim every _, was in old @labels { @has(was) or result.has(was) }
 
   displaced = @make_room(:obstacle(obstacle))
   @obstacle_index.add(obstacle.first_zoom, obstacle_item(obstacle))
@@ -108,6 +125,8 @@ pub fn Board.remove_label(edit self, id: Id) -> Label? {
 }
 
 pub fn Board.remove_obstacle(edit self, id: Id) -> Obstacle? {
+  claim identical(@labels, old @labels)
+
   obstacle = try @obstacles.swap_remove(id)
   @obstacle_index.remove(obstacle.first_zoom, obstacle_item(obstacle))
   obstacle
@@ -124,13 +143,31 @@ pub fn Board.clashing_with(self, newcomer: Occupant) -> List<Label> {
   zoom = newcomer.first_zoom() else return []
   prove every _, label in @labels {
     if newcomer.is_valid() and not newcomer.is_clear_of(label, @scales) {
-      is_near_from(label, newcomer.extent(), zoom, @scales)
+      Occupant.label(label).is_near_from(newcomer.extent(), zoom, @scales)
     }
   } by {
     clashing_is_near(newcomer, label, zoom, @scales)
   }
 
   @shown_from(newcomer.extent(), zoom).filter(label => newcomer.clashes(label, @scales))
+}
+
+// Says whether a label would be clear of all the obstacles and the other labels.
+pub fn Board.has_room_for(self, label: Label) -> Bool {
+  claim if result and label.is_valid() { @has_no_obstacle_to(label) }
+
+  placement = label.placement else return true
+  near = @obstacle_index.present_from(label.feature.reach(), placement.first_zoom, @scales)
+  prove every id, obstacle in @obstacles {
+    if label.is_valid() {
+      near.has(id) or Occupant.obstacle(obstacle).is_clear_of(label, @scales)
+    }
+  } by {
+    blocking_is_near(:obstacle(obstacle), label.feature, placement, placement.first_zoom, @scales)
+  }
+
+  near.all(id => not Occupant.obstacle(@obstacles[id]).clashes(label, @scales))
+    and @clashing_with(:label(label)).is_empty()
 }
 
 // Returns the labels that are shown within reach of the extent at `zoom`.
@@ -150,7 +187,7 @@ pub fn Board.shown_at(self, extent: Extent, zoom: Zoom) -> List<Label> {
 pub fn Board.shown_from(self, extent: Extent, zoom: Zoom) -> List<Label> {
   claim every label in result { @has(label) }
   claim every _, label in @labels {
-    if is_near_from(label, extent, zoom, @scales) { result.has(label) }
+    if Occupant.label(label).is_near_from(extent, zoom, @scales) { result.has(label) }
   }
 
   @label_index.present_from(extent, zoom, @scales).map(id => @labels[id])
@@ -158,6 +195,14 @@ pub fn Board.shown_from(self, extent: Extent, zoom: Zoom) -> List<Label> {
 
 // Returns the part of `shown_from` that first appears at the level `layer`.
 pub fn Board.first_shown_at(self, layer: Zoom, extent: Extent, zoom: Zoom) -> List<Label> {
+  claim every label in result { @has(label) }
+  claim every _, label in @labels {
+    if label.placement?.first_zoom == layer
+        and Occupant.label(label).is_near_from(extent, zoom, @scales) {
+      result.has(label)
+    }
+  }
+
   @label_index.in_layer_from(layer, extent, zoom, @scales).map(id => @labels[id])
 }
 
@@ -168,7 +213,28 @@ pub fn Board.hidden_at(self, extent: Extent, zoom: Zoom) -> List<Label> {
 
 // Returns the obstacles that meet the extent at `zoom`, with any whose last level has passed.
 pub fn Board.obstacles_at(self, extent: Extent, zoom: Zoom) -> List<Obstacle> {
-  @obstacle_index.present_at(extent, zoom, @scales).map(id => @obstacles[id])
+  require zoom < @scales.count()
+  claim every _, obstacle in @obstacles {
+    if obstacle.first_zoom <= zoom and obstacle.extent().meets(extent, @scales.at(zoom)) {
+      result.has(obstacle)
+    }
+  }
+
+  ids = @obstacle_index.present_at(extent, zoom, @scales)
+  prove every id, obstacle in @obstacles {
+    if obstacle.first_zoom <= zoom and obstacle.extent().meets(extent, @scales.at(zoom)) {
+      ids.has(id)
+    }
+  }
+
+  found = ids.map(id => @obstacles[id])
+  prove every id, obstacle in @obstacles {
+    if ids.has(id) { found.has(obstacle) }
+  } by {
+    if ids.find(id) is some(at) { prove found[at] == obstacle }
+  }
+
+  found
 }
 
 // Returns the labels that might appear earlier, now that this has gone.

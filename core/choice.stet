@@ -2,7 +2,7 @@
 
 import ./board { Board }
 import ./features { Feature, Placement, Position, Side, Zoom }
-import ./occupants { Label, Occupant }
+import ./occupants { Label, Occupant, blocker_is_near, blocking_is_near }
 
 // Whether a label may take room from less important ones.
 pub type Manner = pushing | yielding
@@ -17,6 +17,16 @@ pub fn outranks(feature: Feature, other: Feature) -> Bool {
 // labels, and then to the preferred side.
 pub fn choose(board: Board, feature: Feature, former: Position?, manner: Manner) -> Placement? {
   claim if result is some(placement) { placement.position is :side(_) }
+  claim board.has_no_obstacle_to(Label { feature, placement: result })
+
+  // **Hands win.** Nor does a label take room from one that's at least as important.
+  claim every _, other in board.labels {
+    if other.feature.pin is not none
+        or other.feature.importance >= feature.importance
+        or manner is :yielding {
+      Occupant.label(other).is_clear_of(Label { feature, placement: result }, board.scales)
+    }
+  }
 
   var search = Search.new(feature, Side.all)
   search.avoid_labels(board, manner)
@@ -34,6 +44,10 @@ pub fn choose(board: Board, feature: Feature, former: Position?, manner: Manner)
 // that has no side to keep may take any.
 pub fn advance(board: Board, label: Label) -> Placement? {
   claim if result is some(placement) { placement.position is :side(_) }
+  claim board.has_no_obstacle_to(Label { ..label, placement: result })
+  claim every _, other in board.labels {
+    Occupant.label(other).is_clear_of(Label { ..label, placement: result }, board.scales)
+  }
 
   some(:side(side)) =
     label.placement?.position else return choose(board, label.feature, none, :yielding)
@@ -54,12 +68,32 @@ type Search {
 }
   claim every option in @options { option.position is :side(_) }
 
+spec fn Search.avoids(self, occupant: Occupant, board: Board) -> Bool {
+  every option in @options { occupant.leaves_room(@feature, option, board.scales) }
+}
+
+spec fn Search.heeds(self, other: Label, board: Board, manner: Manner) -> Bool {
+  (manner is :pushing and outranks(@feature, other.feature)) or @avoids(:label(other), board)
+}
+
+// Options are only ever put off, so what was avoided stays avoided.
+spec fn Search.follows(self, earlier: Search) -> Bool {
+  @feature == earlier.feature
+    and @options.size == earlier.options.size
+    and every i, option in @options {
+      option.position == earlier.options[i].position
+        and option.first_zoom >= earlier.options[i].first_zoom
+    }
+}
+
 fn Search.new(feature: Feature, sides: [Side]) -> Search {
   first_zoom = feature.min_zoom
   Search { feature, options: sides.map(side => Placement { position: :side(side), first_zoom }) }
 }
 
 fn Search.earliest(self, board: Board) -> Zoom {
+  claim result <= board.scales.count() and every option in @options { result <= option.first_zoom }
+
   var earliest = board.scales.count()
   for option in @options { earliest = min(earliest, option.first_zoom) }
   earliest
@@ -68,11 +102,36 @@ fn Search.earliest(self, board: Board) -> Zoom {
 // Far out, a label has many neighbors. So this starts with those that appear last, and doesn't look
 // at the levels that they rule out.
 fn Search.avoid_labels(edit self, board: Board, manner: Manner) {
+  claim @follows(old self)
+  claim every _, other in board.labels { @heeds(other, board, manner) }
+
   for layer in reverse 0..board.scales.count() {
+    invariant @follows(old self)
+    invariant every _, other in board.labels {
+      if other.placement is some(placement) and placement.first_zoom >= layer {
+        @heeds(other, board, manner)
+      }
+    }
+
     earliest = @earliest(board)
     if earliest == board.scales.count() { return }
 
-    for other in board.first_shown_at(layer, @feature.reach(), earliest) {
+    neighbors = board.first_shown_at(layer, @feature.reach(), earliest)
+    prove every _, other in board.labels {
+      every option in @options {
+        if other.placement?.first_zoom == layer {
+          neighbors.has(other) or Occupant.label(other).leaves_room(@feature, option, board.scales)
+        }
+      }
+    } by {
+      blocking_is_near(:label(other), @feature, option, earliest, board.scales)
+    }
+
+    spec before = self
+    for at, other in neighbors {
+      invariant @follows(before)
+      invariant every i in 0..at { @heeds(neighbors[i], board, manner) }
+
       if manner is :pushing and outranks(@feature, other.feature) {
         @juniors.push(other)
       } else {
@@ -85,9 +144,37 @@ fn Search.avoid_labels(edit self, board: Board, manner: Manner) {
 // Far out, a label's reach may hold every obstacle on the sheet. So this works outward from the
 // closest level, and stops when no side is left.
 fn Search.avoid_obstacles(edit self, board: Board) {
+  claim @follows(old self)
+  claim every _, obstacle in board.obstacles { @avoids(:obstacle(obstacle), board) }
+
   for zoom in reverse 0..board.scales.count() {
+    invariant @follows(old self)
+    invariant every _, obstacle in board.obstacles {
+      every option in @options {
+        every done in max(zoom, option.first_zoom)..board.scales.count() {
+          not Occupant.obstacle(obstacle).blocks(@feature, option.position, done, board.scales)
+        }
+      }
+    }
+
     if zoom < @earliest(board) { return }
-    for obstacle in board.obstacles_at(@feature.reach(), zoom) {
+
+    near = board.obstacles_at(@feature.reach(), zoom)
+    prove every _, obstacle in board.obstacles {
+      every option in @options {
+        if Occupant.obstacle(obstacle).blocks(@feature, option.position, zoom, board.scales) {
+          near.has(obstacle)
+        }
+      }
+    } by {
+      blocker_is_near(:obstacle(obstacle), @feature, option.position, zoom, zoom, board.scales)
+    }
+
+    spec before = self
+    for at, obstacle in near {
+      invariant @follows(before)
+      invariant every i in 0..at { @avoids(:obstacle(near[i]), board) }
+
       @wait_for(:obstacle(obstacle), board)
     }
   }
@@ -95,9 +182,17 @@ fn Search.avoid_obstacles(edit self, board: Board) {
 
 // Puts off each option until the occupant is out of its way for good.
 fn Search.wait_for(edit self, occupant: Occupant, board: Board) {
-  for edit option in @options {
-    if occupant.last_blocked(@feature, option, board.scales) is some(zoom) {
-      option.first_zoom = zoom + 1
+  claim @follows(old self)
+  claim if occupant.is_valid() { @avoids(occupant, board) }
+
+  for at in 0..@options.size {
+    invariant @follows(old self)
+    invariant if occupant.is_valid() {
+      every i in 0..at { occupant.leaves_room(@feature, @options[i], board.scales) }
+    }
+
+    if occupant.last_blocked(@feature, @options[at], board.scales) is some(zoom) {
+      @options[at].first_zoom = zoom + 1
     }
   }
 }

@@ -117,6 +117,8 @@ pub fn check_zoom(zoom: Zoom, scales: Scales) fails Problem {
 fn Batch.check_pins(self, board: Board) fails Problem {
   var new_pins = Board.new(board.scales)
   for id, edited in @features {
+    invariant new_pins.obstacles.is_empty()
+
     feature = edited else continue
     if feature.pin is none { continue }
 

@@ -50,6 +50,9 @@ pub fn Occupant.blocks(
   zoom: Zoom,
   scales: Scales,
 ) -> Bool {
+  require zoom < scales.count()
+  claim never panics
+
   resolution = scales.at(zoom)
   match self {
     :label(label) => {
@@ -172,22 +175,23 @@ pub fn Occupant.holds_back(self, label: Label, scales: Scales) -> Bool {
   })
 }
 
-// The label is shown, and meets the extent at `zoom` or when it appears, whichever is later.
-pub spec fn is_near_from(label: Label, extent: Extent, zoom: Zoom, scales: Scales) -> Bool {
-  label.placement is some(placement)
-    and max(placement.first_zoom, zoom) < scales.count()
-    and label.feature.reach().meets(extent, scales.at(max(placement.first_zoom, zoom)))
+// This meets the extent at `zoom` or when it appears, whichever is later.
+pub spec fn Occupant.is_near_from(self, extent: Extent, zoom: Zoom, scales: Scales) -> Bool {
+  @first_zoom() is some(first)
+    and max(first, zoom) < scales.count()
+    and @extent().meets(extent, scales.at(max(first, zoom)))
 }
 
 pub proof fn clashing_is_near(occupant: Occupant, label: Label, from: Zoom, scales: Scales) {
   require occupant.is_valid(), label.is_valid(), occupant.first_zoom() == from
 
-  claim occupant.is_clear_of(label, scales) or is_near_from(label, occupant.extent(), from, scales)
+  claim occupant.is_clear_of(label, scales)
+    or Occupant.label(label).is_near_from(occupant.extent(), from, scales)
 
   if label.placement is some(placement) {
     prove every zoom in placement.first_zoom..scales.count() {
       if occupant.blocks(label.feature, placement.position, zoom, scales) {
-        is_near_from(label, occupant.extent(), from, scales)
+        Occupant.label(label).is_near_from(occupant.extent(), from, scales)
       }
     } by {
       blocker_is_near(
@@ -205,5 +209,28 @@ pub proof fn clashing_is_near(occupant: Occupant, label: Label, from: Zoom, scal
 pub proof fn clearance_is_mutual(one: Label, other: Label, scales: Scales) {
   claim if Occupant.label(one).is_clear_of(other, scales) {
     Occupant.label(other).is_clear_of(one, scales)
+  }
+}
+
+pub proof fn blocking_is_near(
+  occupant: Occupant,
+  feature: Feature,
+  placement: Placement,
+  from: Zoom,
+  scales: Scales,
+) {
+  require occupant.is_valid(), feature.may_take(placement.position), from <= placement.first_zoom
+
+  claim occupant.leaves_room(feature, placement, scales)
+    or occupant.is_near_from(feature.reach(), from, scales)
+
+  if occupant.first_zoom() is some(first) {
+    prove every zoom in placement.first_zoom..scales.count() {
+      if occupant.blocks(feature, placement.position, zoom, scales) {
+        occupant.is_near_from(feature.reach(), from, scales)
+      }
+    } by {
+      blocker_is_near(occupant, feature, placement.position, zoom, max(first, from), scales)
+    }
   }
 }

@@ -33,9 +33,7 @@ pub fn Snapshot.restore(self, scales: Scales) -> Board fails Problem {
     id = label.feature.id
     check_zoom(max(label.feature.min_zoom, label.placement?.first_zoom else 0), scales)
     if board.labels.has(id) { fail :repeated_id(id) }
-    if not label.is_valid() or not board.clashing_with(:label(label)).is_empty() {
-      fail :misplaced_label(id)
-    }
+    if not label.is_valid() or not board.has_room_for(label) { fail :misplaced_label(id) }
 
     _ = board.add_label(label)
   }
