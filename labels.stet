@@ -24,6 +24,11 @@ export fn Sheet.new(resolutions: [Resolution]) -> Sheet fails Problem {
 
 // Makes all of the edits or none of them, and returns the labels that changed, in order of id.
 export fn Sheet.apply(edit self, edits: [Edit]) -> List<Change> fails Problem {
+  // **Hands win.** A label that's fixed by hand stays as it is, unless it's edited itself.
+  claim every id, label in old @board.labels {
+    label.feature.pin is none or @board.has(label) or any one in edits { one.alters(id) }
+  }
+
   // **All or nothing.**
   claim if fails { identical(self, old self) }
 

@@ -22,6 +22,15 @@ pub type Edit =
   | put_obstacle(Obstacle)
   | remove_obstacle(Id)
 
+pub spec fn Edit.alters(self, id: Id) -> Bool {
+  match self {
+    :put_feature(feature) => feature.id == id
+    :pin(pin) => pin.id == id
+    :remove_feature(named) | :unpin(named) => named == id
+    :reconsider(_) | :put_obstacle(_) | :remove_obstacle(_) => false
+  }
+}
+
 // Two features, the one with the lower id first.
 pub data Pair { first: Id, second: Id }
 
@@ -59,8 +68,20 @@ pub data Batch {
 // Follows the edits in order. Only the pins that are left at the end have to be clear of each
 // other, so two can swap places.
 pub fn Batch.of(edits: [Edit], board: Board) -> Batch fails Problem {
+  claim if succeeds {
+    every id, _ in result.features {
+      any one in edits { one.alters(id) }
+    }
+  }
+
   var batch = Batch {}
-  for next in edits { batch.add(next, board) }
+  for at, next in edits {
+    invariant every id, _ in batch.features {
+      any i in 0..at { edits[i].alters(id) }
+    }
+
+    batch.add(next, board)
+  }
 
   batch.features.retain((id, feature) => feature != board.labels.get(id)?.feature)
   batch.obstacles.retain((id, obstacle) => obstacle != board.obstacles.get(id))
@@ -70,10 +91,12 @@ pub fn Batch.of(edits: [Edit], board: Board) -> Batch fails Problem {
 }
 
 fn Batch.add(edit self, next: Edit, board: Board) fails Problem {
+  claim every id, _ in @features { (old @features).has(id) or next.alters(id) }
+
   match next {
-    :put_feature(feature) => @put(feature, board)
-    :pin(pin) => @put(Feature { ..@feature(pin.id, board), pin: pin.placement }, board)
-    :unpin(id) => @put(Feature { ..@feature(id, board), pin: none }, board)
+    :put_feature(feature) => @put(feature.id, feature, board)
+    :pin(pin) => @put(pin.id, Feature { ..@feature(pin.id, board), pin: pin.placement }, board)
+    :unpin(id) => @put(id, Feature { ..@feature(id, board), pin: none }, board)
     :remove_feature(id) => {
       _ = @feature(id, board)
       @features[id] = none
@@ -105,9 +128,9 @@ fn Batch.feature(self, id: Id, board: Board) -> Feature fails Problem {
   feature else fail :unknown_feature(id)
 }
 
-fn Batch.put(edit self, feature: Feature, board: Board) fails Problem {
+fn Batch.put(edit self, id: Id, feature: Feature, board: Board) fails Problem {
   check_zoom(max(feature.min_zoom, feature.wanted_zoom()), board.scales)
-  @features[feature.id] = feature
+  @features[id] = feature
 }
 
 pub fn check_zoom(zoom: Zoom, scales: Scales) fails Problem {

@@ -9,7 +9,7 @@ import ./board { Board }
 import ./choice
 import ./edits { Batch }
 import ./features { Feature, Id, Placement }
-import ./occupants { Label, Occupant }
+import ./occupants { Label, Occupant, clearance_is_mutual }
 
 // A label that has to be drawn differently. A placement is none if the label is hidden at every
 // level or its feature isn't on the sheet. The two are equal if it was only moved or resized.
@@ -44,8 +44,20 @@ type Repair {
   before: Map<Id, Label> = Map(),
 }
 
+spec fn keeps_pins(was: Board, now: Board) -> Bool {
+  every _, label in was.labels { label.feature.pin is none or now.has(label) }
+}
+
+spec fn keeps_unedited_pins(was: Board, now: Board, batch: Batch) -> Bool {
+  every id, label in was.labels {
+    label.feature.pin is none or batch.features.has(id) or now.has(label)
+  }
+}
+
 // Returns the labels that changed, in order of id.
 pub fn apply(batch: Batch, edit board: Board) -> List<Change> {
+  claim keeps_unedited_pins(old board, board, batch)
+
   var repair = Repair {}
   for id in batch.reconsidered { repair.give_turn(board.labels[id].feature, :edited, board) }
   repair.remove_old(batch, edit board)
@@ -56,7 +68,13 @@ pub fn apply(batch: Batch, edit board: Board) -> List<Change> {
 }
 
 fn Repair.remove_old(edit self, batch: Batch, edit board: Board) {
-  for id, _ in batch.features { @lift(id, edit board) }
+  claim keeps_unedited_pins(old board, board, batch)
+
+  for id, _ in batch.features {
+    invariant keeps_unedited_pins(old board, board, batch)
+
+    if board.remove_label(id) is some(label) { @before[id] = label }
+  }
 
   for id, _ in batch.features {
     gone = copy @before.get(id) else continue
@@ -69,17 +87,25 @@ fn Repair.remove_old(edit self, batch: Batch, edit board: Board) {
   }
 
   for id, _ in batch.obstacles {
+    invariant keeps_unedited_pins(old board, board, batch)
+
     gone = board.remove_obstacle(id) else continue
     for label in board.held_back_by(:obstacle(gone)) { @give_turn(label.feature, :touched, board) }
   }
 }
 
 fn Repair.add_new(edit self, batch: Batch, edit board: Board) {
+  claim keeps_pins(old board, board)
+
   for _, edited in batch.obstacles {
+    invariant keeps_pins(old board, board)
+
     if edited is some(obstacle) { @requeue(board.add_obstacle(obstacle), :touched, board) }
   }
 
   for _, edited in batch.features {
+    invariant keeps_pins(old board, board)
+
     feature = edited else continue
     if feature.pin is none {
       @give_turn(feature, :edited, board)
@@ -90,7 +116,11 @@ fn Repair.add_new(edit self, batch: Batch, edit board: Board) {
 }
 
 fn Repair.take_turns(edit self, edit board: Board) {
+  claim keeps_pins(old board, board)
+
   while @queue.pop(goes_before) is some(ticket) {
+    invariant keeps_pins(old board, board)
+
     Turn { feature, ring } = @turns.swap_remove(ticket.id) else panic("each ticket has a turn")
     @lift(feature.id, edit board)
     former = @before.get(feature.id)?.placement?.position
@@ -102,6 +132,8 @@ fn Repair.take_turns(edit self, edit board: Board) {
 
 // Lets labels appear earlier in the room that others have left.
 fn Repair.fill_gaps(edit self, edit board: Board) {
+  claim keeps_pins(old board, board)
+
   var waiting = Set<Id>()
   for id, was in @before {
     if board.labels.get(id) == was { continue }
@@ -111,6 +143,8 @@ fn Repair.fill_gaps(edit self, edit board: Board) {
   var tickets = waiting.map(id => @ticket(board.labels[id].feature, :outer, board))
   tickets.sort_with(goes_before)
   for ticket in tickets {
+    invariant keeps_pins(old board, board)
+
     label = board.labels[ticket.id]
     if label.feature.pin is not none { panic("nothing holds back a label that's fixed by hand") }
 
@@ -118,8 +152,18 @@ fn Repair.fill_gaps(edit self, edit board: Board) {
     if placement == label.placement { continue }
 
     @lift(ticket.id, edit board)
-    displaced = board.add_label(Label { ..label, placement })
-    if not displaced.is_empty() { panic("a label only advances into free room") }
+    advanced = Label { ..label, placement }
+    prove every _, other in board.labels {
+      Occupant.label(advanced).is_clear_of(other, board.scales)
+    } by {
+      clearance_is_mutual(other, advanced, board.scales)
+    }
+
+    spec lifted = board
+    _ = board.add_label(advanced)
+
+    // It only took free room, so it displaced nothing.
+    prove every _, other in lifted.labels { board.has(other) }
   }
 }
 
@@ -137,18 +181,27 @@ fn Repair.ticket(self, feature: Feature, ring: Ring, board: Board) -> Ticket {
 }
 
 fn Repair.requeue(edit self, displaced: [Label], ring: Ring, board: Board) {
+  claim every label in displaced { label.feature.pin is none }
+
   for label in displaced {
-    if label.feature.pin is not none { panic("nothing displaces a label that's fixed by hand") }
     @remember(label)
     @give_turn(label.feature, ring, board)
   }
 }
 
 fn Repair.lift(edit self, id: Id, edit board: Board) {
+  claim keeps_pins(old board, board)
+
   if board.remove_label(id) is some(label) { @remember(label) }
 }
 
-fn Repair.remember(edit self, label: Label) { _ = @before.get_or_insert(label.feature.id, label) }
+// Each label that the repair takes off the board of its own accord comes through here.
+fn Repair.remember(edit self, label: Label) {
+  claim label.feature.pin is none
+
+  if label.feature.pin is not none { panic("nothing displaces a label that's fixed by hand") }
+  _ = @before.get_or_insert(label.feature.id, label)
+}
 
 fn Repair.changes(self, batch: Batch, board: Board) -> List<Change> {
   var ids = (@before.keys() + batch.features.keys()).sorted()
