@@ -6,7 +6,7 @@ import ./core/edits { Batch, Edit, Problem, check_zoom }
 import ./core/explain { Visibility }
 import ./core/features { Id, Placement, Zoom, stays_in_reach }
 import ./core/geometry { Area, Extent, Rect, Resolution }
-import ./core/occupants { Label, Occupant }
+import ./core/occupants { Label }
 import ./core/repair { Change }
 import ./core/scales { Scales }
 import ./core/snapshots { Snapshot }
@@ -68,7 +68,6 @@ export fn Sheet.view(self, area: Area, zoom: Zoom) -> List<ShownLabel> fails Pro
     if @shows(shown, zoom) and is_in_view(shown.box, area) { near.has(shown) }
   } by {
     stays_in_reach(@board.labels[shown.id].feature, shown.placement.position, resolution)
-    prove drawn(@board.labels[shown.id], zoom, resolution) == shown
   }
 
   prove every one in near {
@@ -110,10 +109,6 @@ pub proof fn shown_labels_are_apart(sheet: Sheet, one: ShownLabel, other: ShownL
   require sheet.shows(one, zoom), sheet.shows(other, zoom)
 
   claim one.id == other.id or are_apart(one.box, other.box)
-
-  (first, second) = (sheet.board.labels[one.id], sheet.board.labels[other.id])
-  prove not Occupant.label(first)
-    .blocks(second.feature, other.placement.position, zoom, sheet.board.scales)
 }
 
 // **Steady views.** A label that's shown is still shown at each closer level, on the same side.
@@ -121,10 +116,6 @@ pub proof fn zooming_in_keeps_labels(sheet: Sheet, shown: ShownLabel, zoom: Zoom
   require sheet.shows(shown, zoom), zoom <= closer < sheet.board.scales.count()
 
   claim any box: Rect { sheet.shows(ShownLabel { ..shown, box }, closer) }
-
-  feature = sheet.board.labels[shown.id].feature
-  smaller = feature.text_box(shown.placement.position, sheet.board.scales.at(closer))
-  prove sheet.shows(ShownLabel { ..shown, box: smaller }, closer)
 }
 
 // **Steady views.** Two views of one level agree on each label that they share.

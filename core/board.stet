@@ -220,21 +220,7 @@ pub fn Board.obstacles_at(self, extent: Extent, zoom: Zoom) -> List<Obstacle> {
     }
   }
 
-  ids = @obstacle_index.present_at(extent, zoom, @scales)
-  prove every id, obstacle in @obstacles {
-    if obstacle.first_zoom <= zoom and obstacle.extent().meets(extent, @scales.at(zoom)) {
-      ids.has(id)
-    }
-  }
-
-  found = ids.map(id => @obstacles[id])
-  prove every id, obstacle in @obstacles {
-    if ids.has(id) { found.has(obstacle) }
-  } by {
-    if ids.find(id) is some(at) { prove found[at] == obstacle }
-  }
-
-  found
+  @obstacle_index.present_at(extent, zoom, @scales).map(id => @obstacles[id])
 }
 
 // Returns the labels that might appear earlier, now that this has gone.

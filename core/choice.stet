@@ -106,7 +106,6 @@ fn Search.avoid_labels(edit self, board: Board, manner: Manner) {
   claim every _, other in board.labels { @heeds(other, board, manner) }
 
   for layer in reverse 0..board.scales.count() {
-    invariant @follows(old self)
     invariant every _, other in board.labels {
       if other.placement is some(placement) and placement.first_zoom >= layer {
         @heeds(other, board, manner)
@@ -148,7 +147,6 @@ fn Search.avoid_obstacles(edit self, board: Board) {
   claim every _, obstacle in board.obstacles { @avoids(:obstacle(obstacle), board) }
 
   for zoom in reverse 0..board.scales.count() {
-    invariant @follows(old self)
     invariant every _, obstacle in board.obstacles {
       every option in @options {
         every done in max(zoom, option.first_zoom)..board.scales.count() {
@@ -186,7 +184,6 @@ fn Search.wait_for(edit self, occupant: Occupant, board: Board) {
   claim if occupant.is_valid() { @avoids(occupant, board) }
 
   for at in 0..@options.size {
-    invariant @follows(old self)
     invariant if occupant.is_valid() {
       every i in 0..at { occupant.leaves_room(@feature, @options[i], board.scales) }
     }

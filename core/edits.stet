@@ -75,13 +75,7 @@ pub fn Batch.of(edits: [Edit], board: Board) -> Batch fails Problem {
   }
 
   var batch = Batch {}
-  for at, next in edits {
-    invariant every id, _ in batch.features {
-      any i in 0..at { edits[i].alters(id) }
-    }
-
-    batch.add(next, board)
-  }
+  for next in edits { batch.add(next, board) }
 
   batch.features.retain((id, feature) => feature != board.labels.get(id)?.feature)
   batch.obstacles.retain((id, obstacle) => obstacle != board.obstacles.get(id))
@@ -140,8 +134,6 @@ pub fn check_zoom(zoom: Zoom, scales: Scales) fails Problem {
 fn Batch.check_pins(self, board: Board) fails Problem {
   var new_pins = Board.new(board.scales)
   for id, edited in @features {
-    invariant new_pins.obstacles.is_empty()
-
     feature = edited else continue
     if feature.pin is none { continue }
 

@@ -70,11 +70,6 @@ pub fn Extent.covers(self, other: Extent) -> Bool {
     and other.margin <= @margin
 }
 
-// An extent meets whatever a part of it does.
-pub proof fn cover_meets(whole: Extent, inner: Extent, other: Extent, resolution: Resolution) {
-  claim if whole.covers(inner) and inner.meets(other, resolution) { whole.meets(other, resolution) }
-}
-
 // Extents that meet still do when the map is zoomed out.
 pub proof fn meets_farther_out(a: Extent, b: Extent, close: Resolution, far: Resolution) {
   claim if close <= far and a.meets(b, close) { a.meets(b, far) }

@@ -1,5 +1,7 @@
 // The things that take up room on the map, and when one of them blocks a label.
 
+part proofs/occupants
+
 import ./features { Feature, Obstacle, Placement, Position, Side, Zoom, stays_in_reach }
 import ./geometry { Extent, meets_farther_out }
 import ./scales { Scales }
@@ -84,29 +86,6 @@ pub spec fn Occupant.is_clear_of(self, label: Label, scales: Scales) -> Bool {
   if label.placement is some(placement) { @leaves_room(label.feature, placement, scales) }
 }
 
-// What blocks a label is within its reach there and at each level farther out.
-pub proof fn blocker_is_near(
-  occupant: Occupant,
-  feature: Feature,
-  position: Position,
-  zoom: Zoom,
-  far: Zoom,
-  scales: Scales,
-) {
-  require occupant.is_valid(), feature.may_take(position), far <= zoom < scales.count()
-  require occupant.blocks(feature, position, zoom, scales)
-
-  claim occupant.extent().meets(feature.reach(), scales.at(far))
-  claim feature.reach().meets(occupant.extent(), scales.at(far))
-
-  stays_in_reach(feature, position, scales.at(zoom))
-  if occupant is :label(label) and label.placement is some(placement) {
-    stays_in_reach(label.feature, placement.position, scales.at(zoom))
-  }
-
-  meets_farther_out(occupant.extent(), feature.reach(), scales.at(zoom), scales.at(far))
-}
-
 // Returns the closest level at which this is in the way of a placement. Two labels can be clear
 // at one level and collide at a closer one, so a clear level doesn't end the search.
 pub fn Occupant.last_blocked(
@@ -131,15 +110,6 @@ pub fn Occupant.last_blocked(
   (extent, reach) = (@extent(), feature.reach())
   var last: Zoom? = none
   for zoom in max(placement.first_zoom, try @first_zoom())..scales.count() {
-    invariant if last is some(blocked) { placement.first_zoom <= blocked < scales.count() }
-    invariant every done in placement.first_zoom..min(zoom, scales.count()) {
-      if @blocks(feature, placement.position, done, scales) {
-        last is some(blocked) and done <= blocked
-      }
-    }
-
-    invariant if last is some(blocked) { @blocks(feature, placement.position, blocked, scales) }
-
     prove every closer in zoom..scales.count() {
       if @is_valid()
           and feature.may_take(placement.position)
@@ -180,57 +150,4 @@ pub spec fn Occupant.is_near_from(self, extent: Extent, zoom: Zoom, scales: Scal
   @first_zoom() is some(first)
     and max(first, zoom) < scales.count()
     and @extent().meets(extent, scales.at(max(first, zoom)))
-}
-
-pub proof fn clashing_is_near(occupant: Occupant, label: Label, from: Zoom, scales: Scales) {
-  require occupant.is_valid(), label.is_valid(), occupant.first_zoom() == from
-
-  claim occupant.is_clear_of(label, scales)
-    or Occupant.label(label).is_near_from(occupant.extent(), from, scales)
-
-  if label.placement is some(placement) {
-    prove every zoom in placement.first_zoom..scales.count() {
-      if occupant.blocks(label.feature, placement.position, zoom, scales) {
-        Occupant.label(label).is_near_from(occupant.extent(), from, scales)
-      }
-    } by {
-      blocker_is_near(
-        occupant,
-        label.feature,
-        placement.position,
-        zoom,
-        max(placement.first_zoom, from),
-        scales,
-      )
-    }
-  }
-}
-
-pub proof fn clearance_is_mutual(one: Label, other: Label, scales: Scales) {
-  claim if Occupant.label(one).is_clear_of(other, scales) {
-    Occupant.label(other).is_clear_of(one, scales)
-  }
-}
-
-pub proof fn blocking_is_near(
-  occupant: Occupant,
-  feature: Feature,
-  placement: Placement,
-  from: Zoom,
-  scales: Scales,
-) {
-  require occupant.is_valid(), feature.may_take(placement.position), from <= placement.first_zoom
-
-  claim occupant.leaves_room(feature, placement, scales)
-    or occupant.is_near_from(feature.reach(), from, scales)
-
-  if occupant.first_zoom() is some(first) {
-    prove every zoom in placement.first_zoom..scales.count() {
-      if occupant.blocks(feature, placement.position, zoom, scales) {
-        occupant.is_near_from(feature.reach(), from, scales)
-      }
-    } by {
-      blocker_is_near(occupant, feature, placement.position, zoom, max(first, from), scales)
-    }
-  }
 }

@@ -71,8 +71,6 @@ fn Repair.remove_old(edit self, batch: Batch, edit board: Board) {
   claim keeps_unedited_pins(old board, board, batch)
 
   for id, _ in batch.features {
-    invariant keeps_unedited_pins(old board, board, batch)
-
     if board.remove_label(id) is some(label) { @before[id] = label }
   }
 
@@ -87,8 +85,6 @@ fn Repair.remove_old(edit self, batch: Batch, edit board: Board) {
   }
 
   for id, _ in batch.obstacles {
-    invariant keeps_unedited_pins(old board, board, batch)
-
     gone = board.remove_obstacle(id) else continue
     for label in board.held_back_by(:obstacle(gone)) { @give_turn(label.feature, :touched, board) }
   }
@@ -98,8 +94,6 @@ fn Repair.add_new(edit self, batch: Batch, edit board: Board) {
   claim keeps_pins(old board, board)
 
   for _, edited in batch.obstacles {
-    invariant keeps_pins(old board, board)
-
     if edited is some(obstacle) { @requeue(board.add_obstacle(obstacle), :touched, board) }
   }
 

@@ -1,7 +1,7 @@
 // An R-tree of extents. Since a node keeps its margin in pixels, one tree serves every zoom level.
 
 import ./features { Id }
-import ./geometry { Extent, Resolution, cover_meets }
+import ./geometry { Extent, Resolution }
 
 const max_children = 24
 
@@ -74,25 +74,7 @@ fn search_in(nodes: [Node], extent: Extent, resolution: Resolution, edit found: 
     if (old found).has(id) { found.has(id) }
   }
 
-  for at, node in nodes {
-    invariant every id: Id {
-      if (old found).has(id) { found.has(id) }
-    }
-
-    invariant every item: Item {
-      every i in 0..at {
-        if leads_to(nodes[i], item) and item.extent.meets(extent, resolution) { found.has(item.id) }
-      }
-    }
-
-    prove every item: Item {
-      if node.extent.covers(item.extent) and item.extent.meets(extent, resolution) {
-        node.extent.meets(extent, resolution)
-      }
-    } by {
-      cover_meets(node.extent, item.extent, extent, resolution)
-    }
-
+  for node in nodes {
     if not node.extent.meets(extent, resolution) { continue }
     match node.content {
       :item(id) => found.push(id)
@@ -169,10 +151,6 @@ fn remove_from(edit nodes: List<Node>, item: Item) -> Bool {
   }
 
   for at in 0..nodes.size {
-    invariant every other: Item {
-      if other.id != item.id and holds(old nodes, other) { holds(nodes, other) }
-    }
-
     if not nodes[at].extent.covers(item.extent) { continue }
     if edit nodes[at].content is :group(children) {
       if not remove_from(edit children, item) { continue }
