@@ -111,6 +111,17 @@ pub proof fn shown_labels_are_apart(sheet: Sheet, one: ShownLabel, other: ShownL
   claim one.id == other.id or are_apart(one.box, other.box)
 }
 
+// **Clear obstacles.**
+pub proof fn automatic_labels_keep_off_obstacles(sheet: Sheet, shown: ShownLabel, zoom: Zoom) {
+  require sheet.shows(shown, zoom), sheet.board.labels[shown.id].feature.pin is none
+
+  claim every _, obstacle in sheet.board.obstacles {
+    if obstacle.first_zoom <= zoom <= obstacle.last_zoom {
+      are_apart(shown.box, obstacle.extent().at(sheet.board.scales.at(zoom)))
+    }
+  }
+}
+
 // **Steady views.** A label that's shown is still shown at each closer level, on the same side.
 pub proof fn zooming_in_keeps_labels(sheet: Sheet, shown: ShownLabel, zoom: Zoom, closer: Zoom) {
   require sheet.shows(shown, zoom), zoom <= closer < sheet.board.scales.count()
