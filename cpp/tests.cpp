@@ -1,4 +1,6 @@
 // Tests the library as a C++ renderer sees it.
+#include <thread>
+
 #include "check.hpp"
 #include "labels.hpp"
 
@@ -116,12 +118,46 @@ void sheets_are_restored_and_moved() {
   CHECK(message_from<std::invalid_argument>([&] { Sheet damaged(resolutions, saved); }) != "");
 }
 
+void threads_share_a_sheet_to_read() {
+  const Sheet sheet = two_places();
+  std::vector<std::thread> renderers;
+  for (int n = 0; n < 4; n++) {
+    renderers.emplace_back([&] {
+      for (int frame = 0; frame < 5000; frame++) {
+        CHECK(sheet.view(country, 1).size() == 2 && sheet.explain(2, 0).blockers.size() == 8);
+      }
+    });
+  }
+  for (std::thread& renderer : renderers) renderer.join();
+}
+
+bool is_memory_full = false;
+const labels_Allocator failing_allocator{
+    [](size_t size) { return is_memory_full ? nullptr : std::malloc(size); },
+    [](size_t size) { return is_memory_full ? nullptr : std::calloc(1, size); },
+    [](void* block, size_t size) { return is_memory_full ? nullptr : std::realloc(block, size); },
+    std::free};
+
+void running_out_of_memory_only_loses_a_sheet_in_an_edit() {
+  Sheet sheet = two_places();
+  is_memory_full = true;
+  CHECK(message_from<std::bad_alloc>([&] { sheet.view(country, 1); }) != "");
+  CHECK(sheet.placement(1));
+  CHECK(message_from<std::bad_alloc>([&] { sheet.apply({remove_feature(1)}); }) != "");
+  is_memory_full = false;
+  CHECK(message_from<std::logic_error>([&] { sheet.placement(1); }) != "");
+}
+
 }  // namespace
 
 int main() {
+  labels_use_allocator(&failing_allocator);
+
   views_and_explanations();
   each_kind_of_edit();
   bad_input_leaves_the_sheet_as_it_was();
   the_largest_numbers_are_exact();
   sheets_are_restored_and_moved();
+  threads_share_a_sheet_to_read();
+  running_out_of_memory_only_loses_a_sheet_in_an_edit();
 }
