@@ -15,3 +15,7 @@ dist/tests
 
 build scale
 dist/scale 100000
+
+build demo
+dist/demo > dist/demo.txt
+diff cpp/demo.expected dist/demo.txt
