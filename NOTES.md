@@ -15,3 +15,17 @@
 5. **Local repair.** An edit changes only labels within three neighbors of what was edited, and reports exactly those that changed.
 6. **No needless hiding.** A label that's wanted is hidden only if something blocks it, and the library says what.
 7. **All or nothing.** A refused edit changes nothing.
+
+## Other rules
+- Boxes that only touch don't overlap. The caller adds any spacing to a label's size.
+- A symbol is taken to appear with its label. Text never covers another shown label's symbol or point, but symbols may overlap each other. Symbols may lie on obstacles.
+- Of the sides that appear equally early, a label takes the one that it had, then the one that pushes the fewest labels, then the first of NE, SE, NW, SW, E, W, N and S.
+- Between labels of equal importance, the one that's already there stays. On a new sheet, the lower id goes first.
+- An edit to an automatic label never moves or delays a more important one.
+- A pin gives the label's first level too, and overrides `min_zoom`. An unpinned label keeps its side unless another lets it appear earlier.
+- `put_feature` replaces the whole feature, including its pin. Sending a feature or an obstacle again unchanged does nothing.
+- A change is reported if a label's position or first level differs, or if it's shown at some level and its point, size or symbol differs.
+- A hidden label is blocked on its own side, or on all eight if it never appears. `explain` may show another side as free, which `reconsider` would then take.
+- Every list of labels is in order of id.
+- A snapshot that breaks a rule is refused, and not mended.
+- Coordinates are within ±10^18, sizes and offsets within 10^6 pixels, and resolutions at most 10^12, so that all arithmetic is exact in 64 bits.
