@@ -187,8 +187,8 @@ fn check_importance(model: Model) {
   }
 }
 
-// In a long, crowded strip, a repair that rippled on would run far past this distance. Two labels
-// can only meet if their points are under 32 pixels apart.
+// In this long, crowded strip, two labels can only meet if their points are under 32 pixels apart.
+// Random places seldom start a long chain, so labels.tests has a row of dominoes too.
 test "a repair stays within three neighbors of the edit" {
   strip = World { resolutions: [1], width: 1000, height: 2 }
   var rng = random.new(1), model = Model { resolutions: [1] }
