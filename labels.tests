@@ -102,6 +102,19 @@ test "a label that's resized keeps its place from an equal that was waiting for 
   expect sheet.placement(3) == on(:north_east, 0)
 }
 
+// The newcomer has its turn first, and waits for the city, which then moves out of its way.
+test "a new label had no placement before, though one repair places it twice" {
+  var sheet = sheet_of([city])
+  northern = Obstacle { ..lake(1, 1, 100), last_zoom: 2 }
+  _ = sheet.apply([:put_obstacle(northern), :put_obstacle(lake(2, -100, -1))])
+
+  newcomer = Feature { ..place(2, 100, -50, city.importance), height: 4 }
+  expect sheet.apply([:remove_obstacle(1), :put_feature(newcomer)]) == [
+    Change { id: 1, before: on(:south_east, 1), after: on(:north_east, 0) },
+    Change { id: 2, before: none, after: on(:north_east, 1) },
+  ]
+}
+
 // Between the lakes, a name can only go east or west, and there's room for one between each two
 // points. Placing this row afresh with the first one turned west would turn every one of them.
 test "a row of dominoes doesn't fall" {

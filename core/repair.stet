@@ -40,8 +40,9 @@ fn goes_before(a: Ticket, b: Ticket) -> Bool {
 type Repair {
   turns: Map<Id, Turn> = Map(),
   queue: Heap<Ticket> = Heap(),
-  // Each label that has been taken off the board, as it was before the batch.
-  before: Map<Id, Label> = Map(),
+  // Each label that has been edited or taken off the board, as it was before the batch. One that's
+  // new maps to none.
+  before: Map<Id, Label?> = Map(),
 }
 
 spec fn keeps_pins(was: Board, now: Board) -> Bool {
@@ -64,18 +65,16 @@ pub fn apply(batch: Batch, edit board: Board) -> List<Change> {
   repair.add_new(batch, edit board)
   repair.take_turns(edit board)
   repair.fill_gaps(edit board)
-  repair.changes(batch, board)
+  repair.changes(board)
 }
 
 fn Repair.remove_old(edit self, batch: Batch, edit board: Board) {
   claim keeps_unedited_pins(old board, board, batch)
 
-  for id, _ in batch.features {
-    if board.remove_label(id) is some(label) { @before[id] = label }
-  }
+  for id, _ in batch.features { @before[id] = board.remove_label(id) }
 
   for id, _ in batch.features {
-    gone = copy @before.get(id) else continue
+    gone = @original(id, board) else continue
     for label in board.held_back_by(:label(gone)) {
       // A village's going is no reason for a city to move.
       if not choice.outranks(label.feature, gone.feature) {
@@ -117,7 +116,7 @@ fn Repair.take_turns(edit self, edit board: Board) {
 
     Turn { feature, ring } = @turns.swap_remove(ticket.id) else panic("each ticket has a turn")
     @lift(feature.id, edit board)
-    former = @before.get(feature.id)?.placement?.position
+    former = @original(feature.id, board)?.placement?.position
     placement = choice.choose(board, feature, former, ring.manner)
     displaced = board.add_label(Label { feature, placement })
     @requeue(displaced, if ring is :edited { :touched } else { :outer }, board)
@@ -129,7 +128,8 @@ fn Repair.fill_gaps(edit self, edit board: Board) {
   claim keeps_pins(old board, board)
 
   var waiting = Set<Id>()
-  for id, was in @before {
+  for id, original in @before {
+    was = original else continue
     if board.labels.get(id) == was { continue }
     for label in board.held_back_by(:label(was)) { waiting.add(label.feature.id) }
   }
@@ -169,9 +169,13 @@ fn Repair.give_turn(edit self, feature: Feature, ring: Ring, board: Board) {
 }
 
 fn Repair.ticket(self, feature: Feature, ring: Ring, board: Board) -> Ticket {
-  was = @before.get(feature.id) else board.labels.get(feature.id)
-  former_zoom = was?.placement?.first_zoom else board.scales.count()
+  former_zoom = @original(feature.id, board)?.placement?.first_zoom else board.scales.count()
   Ticket { importance: feature.importance, ring, former_zoom, id: feature.id }
+}
+
+// Returns a label as it was before the batch.
+fn Repair.original(self, id: Id, board: Board) -> Label? {
+  if @before.get(id) is some(was) { was } else { board.labels.get(id) }
 }
 
 fn Repair.requeue(edit self, displaced: [Label], ring: Ring, board: Board) {
@@ -197,11 +201,9 @@ fn Repair.remember(edit self, label: Label) {
   _ = @before.get_or_insert(label.feature.id, label)
 }
 
-fn Repair.changes(self, batch: Batch, board: Board) -> List<Change> {
-  var ids = (@before.keys() + batch.features.keys()).sorted()
-  ids.dedup()
-  ids.filter_map(id => {
-    (was, now) = (@before.get(id), board.labels.get(id))
+fn Repair.changes(self, board: Board) -> List<Change> {
+  @before.keys().sorted().filter_map(id => {
+    (was, now) = (@before[id], board.labels.get(id))
     if appearance(was) == appearance(now) { return none }
     Change { id, before: was?.placement, after: now?.placement }
   })
