@@ -52,10 +52,19 @@ test "a label fixed by hand moves a more important one, which stays put when it'
     == [Change { id: 2, before: placement, after: on(:north_east, 0) }]
 }
 
-test "a label is reported if it moves with its point, but not if it looks the same" {
+test "a label is reported if it's moved or resized, but not if it looks the same" {
   var sheet = sheet_of([city])
   expect sheet.apply([:put_feature(Feature { ..city, importance: 8 })]) == []
-  expect sheet.apply([:put_feature(Feature { ..city, x: 1 })])
+
+  redrawn = each(
+    Feature { ..city, x: 1 },
+    Feature { ..city, y: 1 },
+    Feature { ..city, width: 41 },
+    Feature { ..city, height: 11 },
+    Feature { ..city, symbol_radius: 1 },
+  )
+
+  expect sheet.apply([:put_feature(redrawn)])
     == [Change { id: 1, before: on(:north_east, 0), after: on(:north_east, 0) }]
   expect sheet.apply([:remove_feature(1)])
     == [Change { id: 1, before: on(:north_east, 0), after: none }]
@@ -117,12 +126,16 @@ test "a new label had no placement before, though one repair places it twice" {
 
 // Between the lakes, a name can only go east or west, and there's room for one between each two
 // points. Placing this row afresh with the first one turned west would turn every one of them.
-test "a row of dominoes doesn't fall" {
+fn dominoes() -> Sheet {
   var sheet = Sheet.new([1])
   _ = sheet.apply([:put_obstacle(lake(1, 5, 100)), :put_obstacle(lake(2, -100, -5))])
   _ = sheet.apply(List.filled_by(100, n => Edit.put_feature(place(Id(n), -50 * n, 0, -n))))
   expect sheet.view(country, 0).count(label => label.placement == on(:east, 0)) == 100
+  sheet
+}
 
+test "a row of dominoes doesn't fall" {
+  var sheet = dominoes()
   expect sheet.apply([:pin(Pin { id: 0, placement: on(:west, 0) })]) == [
     Change { id: 0, before: on(:east, 0), after: on(:west, 0) },
     Change { id: 1, before: on(:east, 0), after: on(:west, 0) },
@@ -134,6 +147,47 @@ test "a row of dominoes doesn't fall" {
     Change { id: 2, before: none, after: on(:west, 0) },
     Change { id: 3, before: on(:east, 0), after: on(:west, 0) },
     Change { id: 4, before: on(:east, 0), after: none },
+  ]
+}
+
+fn well(id: Id, x: Coordinate) -> Obstacle {
+  area = Area { west: x, south: 0, east: x, north: 0 }
+  Obstacle { id, area, margin: 1, first_zoom: 0, last_zoom: 0 }
+}
+
+test "a domino that an obstacle pushes only topples the next one" {
+  var sheet = dominoes()
+  expect sheet.apply([:put_obstacle(well(3, 30))]) == [
+    Change { id: 0, before: on(:east, 0), after: on(:west, 0) },
+    Change { id: 1, before: on(:east, 0), after: none },
+  ]
+}
+
+test "a domino that's freed only topples the next one" {
+  farm = Feature { id: 100, x: -8, y: 0, width: 2, height: 2 }
+  (put, remove) = each(
+    (Edit.put_obstacle(well(4, -5)), Edit.remove_obstacle(4)),
+    (Edit.put_feature(farm), Edit.remove_feature(farm.id)),
+  )
+
+  var sheet = dominoes()
+  expect sheet.apply([:put_obstacle(well(3, 30)), put])[0]
+    == Change { id: 0, before: on(:east, 0), after: none }
+  expect sheet.apply([remove]).filter(change => change.id != farm.id) == [
+    Change { id: 0, before: none, after: on(:west, 0) },
+    Change { id: 1, before: on(:east, 0), after: none },
+  ]
+}
+
+// Past edits have left a town and a city waiting for a farm, and there's room for just one.
+test "room that's left over goes to the most important label" {
+  farm = Label { feature: place(3, -100, -100, 0), placement: on(:north_east, 0) }
+  town = place(each(0, 2), 1000, 500, 5)
+  waiting = [town, city].map(feature => Label { feature, placement: on(:north_east, 1) })
+  var sheet = Sheet.restore([100, 10, 1], Snapshot { labels: waiting + [farm], obstacles: [] })
+  expect sheet.apply([:remove_feature(3)]) == [
+    Change { id: 1, before: on(:north_east, 1), after: on(:north_east, 0) },
+    Change { id: 3, before: on(:north_east, 0), after: none },
   ]
 }
 
