@@ -7,6 +7,7 @@ import ../core/geometry { Area, Resolution }
 import ../core/repair { Change }
 import ../labels { Sheet, ShownLabel }
 import ./model { Model, are_apart, grown }
+import ./repair_model { repaired }
 
 data World { resolutions: List<Resolution>, width: Int, height: Int }
 
@@ -230,7 +231,9 @@ test "the rules hold after every batch of edits" {
       changes = sheet.apply(edits)
       expect restored.apply(edits) == changes and restored.snapshot() == sheet.snapshot()
 
-      model.placements = placements_on(sheet, model)
+      reconsidered = model.features.keys().filter(id => edits.has(:reconsider(id)))
+      model.placements = repaired(was, model, reconsidered)
+      expect placements_on(sheet, model) == model.placements
       expect changes == changes_between(was, model)
       if edits is [:put_feature(feature)] { check_seniors(was, model, feature.id) }
       if edits is [:remove_feature(id)] { check_seniors(was, model, id) }

@@ -1,0 +1,120 @@
+// A slow, plain account of a repair, which says where each label should be after a batch of edits.
+
+import ../core/explain { Blocker, BlockerKind }
+import ../core/features { Feature, Id, Placement, Position, Side }
+import ./model { Model }
+
+fn first_zoom(model: Model, id: Id) -> Size {
+  model.placements.get(id)?.first_zoom else model.resolutions.size
+}
+
+fn may_push(feature: Feature, other: Feature) -> Bool {
+  other.pin is none and other.importance < feature.importance
+}
+
+// Returns each placement that an automatic label might have, the best first.
+fn options(model: Model, feature: Feature) -> List<Placement> {
+  var all = List<Placement>()
+  for zoom in feature.min_zoom..model.resolutions.size {
+    for side in Side.all {
+      all.push(Placement { position: :side(side), first_zoom: zoom })
+    }
+  }
+
+  all
+}
+
+fn is_edited(was: Model, now: Model, kind: BlockerKind, id: Id) -> Bool {
+  match kind {
+    :label => was.features.get(id) != now.features.get(id)
+    :obstacle => was.obstacles.get(id) != now.obstacles.get(id)
+  }
+}
+
+// Says whether a label was waiting for something that it couldn't push, and that's been edited.
+fn is_freed(was: Model, now: Model, feature: Feature) -> Bool {
+  zoom = first_zoom(was, feature.id)
+  zoom > feature.min_zoom and was.blockers(feature, zoom - 1).any(blocker => {
+    is_edited(was, now, blocker.kind, blocker.id)
+      and (blocker.kind is :obstacle or not may_push(feature, was.features[blocker.id]))
+  })
+}
+
+// `edited` has the new features and obstacles, and still has the old placements.
+pub fn repaired(was: Model, edited: Model, reconsidered: [Id]) -> Map<Id, Placement> {
+  var now = edited.with_only_pins()
+  for id, placement in was.placements {
+    if not is_edited(was, now, :label, id) { now.placements[id] = placement }
+  }
+
+  // The labels that have yet to choose, and how many steps each is from an edit.
+  var steps = Map<Id, Int>(), pushed = List<Id>()
+  for id, feature in now.features {
+    if feature.pin is not none { continue }
+    if now.placements.get(id) is some(placement)
+        and not now.in_the_way(feature, placement).is_empty() {
+      pushed.push(id)
+    }
+
+    if is_edited(was, now, :label, id) or reconsidered.has(id) {
+      steps[id] = 0
+    } else if pushed.has(id) or is_freed(was, now, feature) {
+      steps[id] = 1
+    }
+  }
+
+  now.placements.retain((id, _) => not pushed.has(id))
+  while steps.keys().min_by(id => rank(was, now.features[id], steps[id])) is some(id) {
+    step = steps[id]
+    steps.swap_remove(id)
+    for other in choose(edit now, id, was.placements.get(id)?.position, step < 2) {
+      _ = steps.get_or_insert(other, step + 1)
+    }
+  }
+
+  fill_gaps(was, edit now)
+  now.placements
+}
+
+fn rank(was: Model, feature: Feature, step: Int) -> (Int, Int, Size, Id) {
+  (-feature.importance, step, first_zoom(was, feature.id), feature.id)
+}
+
+// Gives a label its best placement, and returns the labels that it pushed off.
+fn choose(edit model: Model, id: Id, former: Position?, is_pushing: Bool) -> List<Id> {
+  feature = model.features[id]
+  open = options(model, feature).filter_map(placement => {
+    rivals = model.in_the_way(feature, placement).keys()
+    is_open = rivals.all(((kind, other)) => {
+      is_pushing and kind is :label and may_push(feature, model.features[other])
+    })
+
+    if is_open { (placement, rivals.map(rival => rival.1)) } else { none }
+  })
+
+  best = open.min_by(((option, rivals)) => {
+    (option.first_zoom, option.position != former, rivals.size)
+  })
+
+  model.placements.swap_remove(id)
+  (chosen, pushed) = best else return []
+  model.placements[id] = chosen
+  model.placements.retain((other, _) => not pushed.has(other))
+  pushed
+}
+
+// Offers the room that's left to every label on the sheet, and not just to those near the edit.
+fn fill_gaps(was: Model, edit now: Model) {
+  for feature in now.features.values().sorted_by(feature => rank(was, feature, 3)) {
+    if feature.pin is not none { continue }
+
+    position = now.placements.get(feature.id)?.position
+    earlier = options(now, feature).first_where(option => {
+      option.first_zoom < first_zoom(now, feature.id)
+        and (position is none or position == option.position)
+        and now.in_the_way(feature, option).is_empty()
+    })
+
+    if earlier is some(placement) { now.placements[feature.id] = placement }
+  }
+}
