@@ -25,7 +25,7 @@
 - A pin gives the label's first level too, and overrides `min_zoom`. An unpinned label keeps its side unless another lets it appear earlier.
 - `put_feature` replaces the whole feature, including its pin. Sending a feature or an obstacle again unchanged does nothing.
 - A change is reported if a label's position or first level differs, or if it's shown at some level and its point, size or symbol differs.
-- A hidden label is blocked on its own side, or on all eight if it never appears. `explain` may show another side as free, which `reconsider` would then take.
+- A hidden label is blocked on its own side, or on all eight if it never appears. `explain` may show another side as free, which `reconsider` would then take. That can be so even just after all labels were reconsidered, if one waited for an equal that then moved.
 - Every list of labels is in order of id.
 - A snapshot that breaks a rule is refused, and not mended.
 - Coordinates are within ±10^18, sizes and offsets within 10^6 pixels, and resolutions at most 10^12, so that all arithmetic is exact in 64 bits.

@@ -80,6 +80,7 @@ test "a list of edits that's refused changes nothing" {
 }
 
 expect Sheet.new([1, 10]) fails :bad_resolutions
+expect Sheet.restore([], sheet_of([]).snapshot()) fails :bad_resolutions
 expect sheet_of([]).view(country, 3) fails :unsupported_zoom(3)
 
 test "a village appears earlier once the city that held it back has gone" {

@@ -9,7 +9,15 @@ import ../labels { Sheet, ShownLabel }
 import ./model { Model, are_apart, grown }
 import ./repair_model { repaired }
 
-data World { resolutions: List<Resolution>, width: Int, height: Int }
+data World { resolutions: List<Resolution>, width: Int, height: Int, top_importance: Int = 3 }
+
+// Here nothing can push, so labels often wait for an equal that then moves.
+const equals_only = World {
+  resolutions: [6, 5, 4, 3, 2, 1],
+  width: 40,
+  height: 30,
+  top_importance: 0,
+}
 
 const worlds: List<World> = [
   World { resolutions: [1], width: 30, height: 20 },
@@ -17,6 +25,7 @@ const worlds: List<World> = [
   World { resolutions: [250, 50, 25, 10], width: 500, height: 500 },
   World { resolutions: [5, 4, 3, 2], width: 400, height: 10 },
   World { resolutions: [9, 1], width: 1, height: 0 },
+  equals_only,
 ]
 
 fn World.area(self, edit rng: Rng, size: Int) -> Area {
@@ -30,6 +39,8 @@ fn World.placement(self, edit rng: Rng) -> Placement {
   Placement { position, first_zoom: rng.below(@resolutions.size) }
 }
 
+fn World.importance(self, edit rng: Rng) -> Int { rng.between(-@top_importance, @top_importance) }
+
 fn World.feature(self, edit rng: Rng, id: Id) -> Feature {
   Feature {
     id,
@@ -37,7 +48,7 @@ fn World.feature(self, edit rng: Rng, id: Id) -> Feature {
     y: rng.between(-@height, @height),
     width: rng.between(1, 14),
     height: rng.between(1, 6),
-    importance: rng.between(-3, 3),
+    importance: @importance(edit rng),
     symbol_radius: rng.below(3),
     min_zoom: if rng.chance(0.7) { 0 } else { rng.below(@resolutions.size) },
   }
@@ -56,6 +67,18 @@ fn World.populated(self, edit rng: Rng) -> Model {
   model.placed_afresh()
 }
 
+// Changes just one field, so that a change to another can't cover for it.
+fn World.nudge(self, edit rng: Rng, edit feature: Feature) {
+  match rng.below(6) {
+    0 => feature.x += rng.between(-5, 5)
+    1 => feature.y += rng.between(-5, 5)
+    2 => feature.width += 2
+    3 => feature.height += 1
+    4 => feature.symbol_radius = rng.below(3)
+    else => feature.min_zoom = rng.below(@resolutions.size)
+  }
+}
+
 // Makes an edit to the model's features or obstacles, and returns it.
 fn World.make_edit(self, edit rng: Rng, edit model: Model) -> Edit {
   if rng.chance(0.2) {
@@ -70,9 +93,12 @@ fn World.make_edit(self, edit rng: Rng, edit model: Model) -> Edit {
 
   id = Id(rng.below(50))
   match if model.features.has(id) { rng.below(8) } else { 0 } {
-    0 => model.features[id] = @feature(edit rng, id)
-    1 => model.features[id].width += 2
-    2 => model.features[id].importance = rng.between(-3, 3)
+    0 => {
+      model.features[id] = @feature(edit rng, id)
+      if rng.chance(0.1) { model.features[id].pin = @placement(edit rng) }
+    }
+    1 => @nudge(edit rng, edit model.features[id])
+    2 => model.features[id].importance = @importance(edit rng)
     3 => {
       model.features.swap_remove(id)
       return :remove_feature(id)
@@ -109,12 +135,19 @@ fn check_labels(sheet: Sheet, model: Model) {
   expect not model.has_collision()
   for id, feature in model.features {
     placement = model.placements.get(id)
+    first_zoom = placement?.first_zoom else model.resolutions.size
+    if placement is some(shown) { expect sheet.explain(id, first_zoom) == :shown(shown) }
+
+    wanted = feature.pin?.first_zoom else feature.min_zoom
+    if wanted > 0 {
+      expect sheet.explain(id, wanted - 1) == :not_wanted_until(wanted)
+    }
+
     if feature.pin is not none {
       expect placement == feature.pin
       continue
     }
 
-    first_zoom = placement?.first_zoom else model.resolutions.size
     expect first_zoom >= feature.min_zoom and placement?.position is not some(:offset(_))
     if first_zoom == feature.min_zoom { continue }
 
@@ -172,8 +205,9 @@ fn check_seniors(was: Model, now: Model, edited: Id) {
   }
 }
 
-// No label waits for less important automatic ones alone, on any of its sides.
-fn check_importance(model: Model) {
+// Once all have been reconsidered, no label waits for less important automatic ones alone, on any
+// of its sides. But at its turn a side may have been taken by an equal, which has moved since.
+fn check_importance(was: Model, model: Model) {
   for id, feature in model.features {
     first_zoom = model.placements.get(id)?.first_zoom else model.resolutions.size
     if feature.pin is not none or first_zoom == feature.min_zoom { continue }
@@ -184,7 +218,11 @@ fn check_importance(model: Model) {
         or model.features[blocker.id].importance >= feature.importance
     })
 
-    expect Side.all.all(side => stronger.any(blocker => blocker.side == side))
+    equals = was.blockers(feature, first_zoom - 1).filter(blocker => {
+      blocker.kind is :label and was.features[blocker.id].importance == feature.importance
+    })
+
+    expect Side.all.all(side => (stronger + equals).any(blocker => blocker.side == side))
   }
 }
 
@@ -215,13 +253,25 @@ test "a new sheet is placed in order of importance, whatever order it's given in
 }
 
 test "the rules hold after every batch of edits" {
-  world = each(worlds)
-  var rng = random.new(u64(each(0..4)))
+  check_session(each(worlds), seed: u64(each(0..4)), batches: 100, most_edits: 4)
+}
+
+// The repairs of a large batch run into each other. `stet test --for 5m` tries more seeds.
+test "the rules hold after large batches" (seed: u64) {
+  for world in worlds { check_session(world, seed, batches: 3, most_edits: 25) }
+}
+
+test "a reconsidered label keeps its side, though an equal then leaves a better one" {
+  check_session(equals_only, seed: 4, batches: 3, most_edits: 25)
+}
+
+fn check_session(world: World, seed: u64, batches: Size, most_edits: Size) {
+  var rng = random.new(seed)
   var model = world.populated(edit rng)
   var sheet = loaded(model, edit rng)
-  for _ in 0..100 {
+  for _ in 0..batches {
     was = copy model
-    edits = List.filled_by(rng.between(1, 4), _ => world.make_edit(edit rng, edit model))
+    edits = List.filled_by(rng.between(1, most_edits), _ => world.make_edit(edit rng, edit model))
     if model.with_only_pins().has_collision() {
       expect sheet.apply(edits) fails :pins_collide(_)
       model = was
@@ -244,7 +294,7 @@ test "the rules hold after every batch of edits" {
   }
 
   _ = sheet.apply(model.features.map((id, _) => Edit.reconsider(id)))
-  model.placements = placements_on(sheet, model)
-  check_labels(sheet, model)
-  check_importance(model)
+  settled = Model { ..model, placements: placements_on(sheet, model) }
+  check_labels(sheet, settled)
+  check_importance(model, settled)
 }
