@@ -10,36 +10,15 @@ import ./choice
 import ./edits { Batch }
 import ./features { Feature, Id, Placement }
 import ./occupants { Label, Occupant, clearance_is_mutual }
+import ./turns { Ring, Turn, Turns }
 
 // A label that has to be drawn differently. A placement is none if the label is hidden at every
 // level or its feature isn't on the sheet. The two are equal if it was only moved or resized.
 pub data Change { id: Id, before: Placement?, after: Placement? }
 
-table Ring | manner: choice.Manner {
-  edited   | :pushing
-  // Pushed by something that was edited, or held back by it until now.
-  touched  | :pushing
-  // Pushed by a label that was touched.
-  outer    | :yielding
-}
-
-// A label's turn to choose. Turns go in order of importance, and a label only pushes those that
-// are less important, so each has one turn at most.
-type Turn { feature: Feature, ring: Ring }
-  claim @feature.pin is none
-
-type Ticket { importance: Int, ring: Ring, former_zoom: Size, id: Id }
-
-// Among equals, an edited label goes before those that it held back, and a label that used to
-// appear first goes before a later one, so that each keeps its place.
-fn goes_before(a: Ticket, b: Ticket) -> Bool {
-  (b.importance, Int(a.ring), a.former_zoom, a.id)
-    < (a.importance, Int(b.ring), b.former_zoom, b.id)
-}
-
 type Repair {
-  turns: Map<Id, Turn> = Map(),
-  queue: Heap<Ticket> = Heap(),
+  // A label only pushes those that are less important, so none is pushed once it has had its turn.
+  turns: Turns = Turns.new(),
   // Each label that has been edited or taken off the board, as it was before the batch. One that's
   // new maps to none.
   before: Map<Id, Label?> = Map(),
@@ -111,10 +90,9 @@ fn Repair.add_new(edit self, batch: Batch, edit board: Board) {
 fn Repair.take_turns(edit self, edit board: Board) {
   claim keeps_pins(old board, board)
 
-  while @queue.pop(goes_before) is some(ticket) {
+  while @turns.pop() is some(Turn { feature, ring }) {
     invariant keeps_pins(old board, board)
 
-    Turn { feature, ring } = @turns.swap_remove(ticket.id) else panic("each ticket has a turn")
     @lift(feature.id, edit board)
     former = @original(feature.id, board)?.placement?.position
     placement = choice.choose(board, feature, former, ring.manner)
@@ -127,25 +105,22 @@ fn Repair.take_turns(edit self, edit board: Board) {
 fn Repair.fill_gaps(edit self, edit board: Board) {
   claim keeps_pins(old board, board)
 
-  var waiting = Set<Id>()
-  for id, original in @before {
-    was = original else continue
+  for id in @before.keys() {
+    was = @before[id] else continue
     if board.labels.get(id) == was { continue }
-    for label in board.held_back_by(:label(was)) { waiting.add(label.feature.id) }
+    for label in board.held_back_by(:label(was)) { @give_turn(label.feature, :outer, board) }
   }
 
-  var tickets = waiting.map(id => @ticket(board.labels[id].feature, :outer, board))
-  tickets.sort_with(goes_before)
-  for ticket in tickets {
+  while @turns.pop() is some(turn) {
     invariant keeps_pins(old board, board)
 
-    label = board.labels[ticket.id]
+    label = board.labels[turn.feature.id]
     if label.feature.pin is not none { panic("nothing holds back a label that's fixed by hand") }
 
     placement = choice.advance(board, label)
     if placement == label.placement { continue }
 
-    @lift(ticket.id, edit board)
+    @lift(turn.feature.id, edit board)
     advanced = Label { ..label, placement }
     prove every _, other in board.labels {
       Occupant.label(advanced).is_clear_of(other, board.scales)
@@ -162,15 +137,8 @@ fn Repair.fill_gaps(edit self, edit board: Board) {
 }
 
 fn Repair.give_turn(edit self, feature: Feature, ring: Ring, board: Board) {
-  if feature.pin is not none or @turns.has(feature.id) { return }
-
-  @turns[feature.id] = Turn { feature, ring }
-  @queue.push(@ticket(feature, ring, board), goes_before)
-}
-
-fn Repair.ticket(self, feature: Feature, ring: Ring, board: Board) -> Ticket {
   former_zoom = @original(feature.id, board)?.placement?.first_zoom else board.scales.count()
-  Ticket { importance: feature.importance, ring, former_zoom, id: feature.id }
+  @turns.add(Turn { feature, ring }, former_zoom)
 }
 
 // Returns a label as it was before the batch.

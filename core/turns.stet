@@ -1,0 +1,73 @@
+// The labels that are waiting to choose a place, from the most important to the least.
+
+import ./choice { Manner }
+import ./features { Feature, Id }
+
+// How many steps a label is from an edit.
+pub table Ring | manner: Manner {
+  edited       | :pushing
+  // Pushed by something that was edited, or held back by it until now.
+  touched      | :pushing
+  // Pushed by a label that was touched, or offered the room that's left over.
+  outer        | :yielding
+}
+
+pub data Turn { feature: Feature, ring: Ring }
+
+type Ticket { importance: Int, ring: Ring, former_zoom: Size, id: Id }
+
+// Among equals, an edited label goes before those that it held back, and a label that used to
+// appear first goes before a later one, so that each keeps its place.
+fn goes_before(a: Ticket, b: Ticket) -> Bool {
+  (b.importance, Int(a.ring), a.former_zoom, a.id)
+    < (a.importance, Int(b.ring), b.former_zoom, b.id)
+}
+
+pub type Turns { pub readonly waiting: Map<Id, Turn>, queue: Heap<Ticket> }
+  // **Hands win.** A label that's fixed by hand never has a turn.
+  claim every id, turn in @waiting { turn.feature.id == id and turn.feature.pin is none }
+  claim is_heap(@queue.items(), goes_before)
+  claim every ticket in @queue.items() {
+    @waiting.get(ticket.id)?.feature.importance == ticket.importance
+  }
+  claim every id, _ in @waiting { @queue.items().count(ticket => ticket.id == id) == 1 }
+
+pub fn Turns.new() -> Turns { Turns { waiting: Map(), queue: Heap() } }
+
+// A label that's already waiting keeps the turn that it has.
+pub fn Turns.add(edit self, turn: Turn, former_zoom: Size) {
+  claim every id: Id {
+    if id == turn.feature.id and turn.feature.pin is none and not (old @waiting).has(id) {
+      @waiting.get(id) == turn
+    } else {
+      @waiting.get(id) == (old @waiting).get(id)
+    }
+  }
+
+  Turn { feature, ring } = turn
+  if feature.pin is not none or @waiting.has(feature.id) { return }
+
+  spec queued = @queue.items()
+  prove queued.count(each => each.id == feature.id) == 0
+  @waiting[feature.id] = turn
+  ticket = Ticket { importance: feature.importance, ring, former_zoom, id: feature.id }
+  @queue.push(ticket, goes_before)
+  prove every id: Id {
+    @queue.items().count(each => each.id == id) == (queued + [ticket]).count(each => each.id == id)
+  }
+}
+
+pub fn Turns.pop(edit self) -> Turn? {
+  claim if result is some(turn) { (old @waiting).get(turn.feature.id) == turn }
+  claim every id: Id {
+    @waiting.get(id) == if result?.feature.id == id { none } else { (old @waiting).get(id) }
+  }
+
+  // No label goes before a more important one.
+  claim every _, other in old @waiting {
+    result is some(turn) and other.feature.importance <= turn.feature.importance
+  }
+
+  ticket = try @queue.pop(goes_before)
+  @waiting.swap_remove(ticket.id)
+}
