@@ -2,7 +2,7 @@
 // those near it.
 
 import ./core/board { Board }
-import ./core/edits { Batch, Edit, Problem, check_zoom }
+import ./core/edits { Batch, Edit, Problem, are_acceptable, check_zoom }
 import ./core/explain { Visibility }
 import ./core/features { Id, Placement, Zoom, stays_in_reach }
 import ./core/geometry { Area, Extent, Rect, Resolution }
@@ -29,7 +29,8 @@ export fn Sheet.apply(edit self, edits: [Edit]) -> List<Change> fails Problem {
     label.feature.pin is none or @board.has(label) or any one in edits { one.alters(id) }
   }
 
-  // **All or nothing.**
+  // **All or nothing.** Edits are refused only if one names what isn't there, or two pins collide.
+  claim succeeds == are_acceptable(edits, old @board)
   claim if fails { identical(self, old self) }
 
   batch = Batch.of(edits, @board)

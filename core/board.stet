@@ -60,6 +60,9 @@ pub fn Board.add_label(edit self, label: Label) -> List<Label> {
   require not @labels.has(label.feature.id)
   proved require label.is_valid() and @has_no_obstacle_to(label)
   claim @has(label)
+  claim identical(@scales, old @scales) and identical(@obstacles, old @obstacles)
+  claim every _, now in @labels { now == label or (old self).has(now) }
+  claim every was in result { not @labels.has(was.feature.id) }
   claim every _, was in old @labels { @has(was) or result.has(was) }
   claim every was in result {
     (old self).has(was) and not Occupant.label(label).is_clear_of(was, @scales)
@@ -94,6 +97,7 @@ fn Board.make_room(edit self, newcomer: Occupant) -> List<Label> {
   }
 
   claim every id, was in old @labels { @labels.has(id) or result.has(was) }
+  claim every was in result { not @labels.has(was.feature.id) }
   claim every label in result {
     (old self).has(label) and not newcomer.is_clear_of(label, @scales)
   }

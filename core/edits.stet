@@ -2,7 +2,7 @@
 
 import ./board { Board }
 import ./features { Feature, Id, Obstacle, Placement, Zoom }
-import ./occupants { Label }
+import ./occupants { Label, Occupant, clearance_is_mutual }
 import ./scales { Scales }
 
 pub data Pin { id: Id, placement: Placement }
@@ -28,6 +28,63 @@ pub spec fn Edit.alters(self, id: Id) -> Bool {
     :pin(pin) => pin.id == id
     :remove_feature(named) | :unpin(named) => named == id
     :reconsider(_) | :put_obstacle(_) | :remove_obstacle(_) => false
+  }
+}
+
+// What these edits leave of the feature with this id.
+pub spec fn feature_after(edits: [Edit], id: Id, board: Board) -> Feature? {
+  last = edits.last() else return board.labels.get(id)?.feature
+  was = feature_after(edits[..edits.size - 1], id, board)
+  match last {
+    :put_feature(feature) if feature.id == id => feature
+    :remove_feature(named) if named == id => none
+    :pin(pin) if pin.id == id => Feature { ..try was, pin: pin.placement }
+    :unpin(named) if named == id => Feature { ..try was, pin: none }
+    else => was
+  }
+}
+
+pub spec fn obstacle_after(edits: [Edit], id: Id, board: Board) -> Obstacle? {
+  last = edits.last() else return board.obstacles.get(id)
+  match last {
+    :put_obstacle(obstacle) if obstacle.id == id => obstacle
+    :remove_obstacle(named) if named == id => none
+    else => obstacle_after(edits[..edits.size - 1], id, board)
+  }
+}
+
+// An edit names only levels that the sheet has, and things that the earlier edits have left on it.
+pub spec fn Edit.may_follow(self, earlier: [Edit], board: Board) -> Bool {
+  match self {
+    :put_feature(feature) => board.scales.suit(feature)
+    :pin(pin) => {
+      feature_after(earlier, pin.id, board) is some(feature)
+        and max(feature.min_zoom, pin.placement.first_zoom) < board.scales.count()
+    }
+    :unpin(id) =>
+      feature_after(earlier, id, board) is some(feature) and feature.min_zoom < board.scales.count()
+    :remove_feature(id) | :reconsider(id) => feature_after(earlier, id, board) is not none
+    :put_obstacle(obstacle) => obstacle.last_zoom < board.scales.count()
+    :remove_obstacle(id) => obstacle_after(earlier, id, board) is not none
+  }
+}
+
+pub spec fn pins_are_clear(one: Feature?, other: Feature?, scales: Scales) -> Bool {
+  if one is some(a) and other is some(b) and a.pin is not none and b.pin is not none {
+    Occupant.label(Label { feature: a, placement: a.pin })
+      .is_clear_of(Label { feature: b, placement: b.pin }, scales)
+  }
+}
+
+pub spec fn are_acceptable(edits: [Edit], board: Board) -> Bool {
+  (every at, next in edits { next.may_follow(edits[..at], board) }) and every one: Id {
+    every other: Id {
+      pins_are_clear(
+        feature_after(edits, one, board),
+        feature_after(edits, other, board),
+        board.scales,
+      )
+    }
   }
 }
 
@@ -65,6 +122,38 @@ pub data Batch {
   reconsidered: Set<Id> = Set(),
 }
 
+pub spec fn Batch.feature_after(self, id: Id, board: Board) -> Feature? {
+  if @features.get(id) is some(edited) { edited } else { board.labels.get(id)?.feature }
+}
+
+pub spec fn Batch.obstacle_after(self, id: Id, board: Board) -> Obstacle? {
+  if @obstacles.get(id) is some(edited) { edited } else { board.obstacles.get(id) }
+}
+
+pub spec fn Batch.records(self, edits: [Edit], board: Board) -> Bool {
+  (every id: Id { @feature_after(id, board) == feature_after(edits, id, board) }) and every id: Id {
+    @obstacle_after(id, board) == obstacle_after(edits, id, board)
+  }
+}
+
+// Each thing is under its own id, and names only levels that the sheet has.
+pub spec fn Batch.is_well_formed(self, scales: Scales) -> Bool {
+  (every id, edited in @features {
+    if edited is some(feature) { feature.id == id and scales.suit(feature) }
+  })
+    and every id, edited in @obstacles {
+      if edited is some(obstacle) { obstacle.id == id and obstacle.last_zoom < scales.count() }
+    }
+}
+
+pub spec fn Batch.leaves_pins_clear(self, board: Board) -> Bool {
+  every one: Id {
+    every other: Id {
+      pins_are_clear(@feature_after(one, board), @feature_after(other, board), board.scales)
+    }
+  }
+}
+
 // Follows the edits in order. Only the pins that are left at the end have to be clear of each
 // other, so two can swap places.
 pub fn Batch.of(edits: [Edit], board: Board) -> Batch fails Problem {
@@ -74,8 +163,24 @@ pub fn Batch.of(edits: [Edit], board: Board) -> Batch fails Problem {
     }
   }
 
+  claim succeeds == are_acceptable(edits, board)
+  claim if succeeds { result.records(edits, board) }
+  claim if succeeds {
+    result.is_well_formed(board.scales) and result.leaves_pins_clear(board)
+  }
+
+  claim if succeeds {
+    every id in result.reconsidered { board.labels.has(id) and not result.features.has(id) }
+  }
+
   var batch = Batch {}
-  for next in edits { batch.add(next, board) }
+  for at, next in edits {
+    invariant batch.records(edits[..at], board) and batch.is_well_formed(board.scales)
+    invariant every i in 0..at { edits[i].may_follow(edits[..i], board) }
+
+    batch.add(next, proof_only(edits[..at]), board)
+    prove edits[..at + 1] == edits[..at] + [next]
+  }
 
   batch.features.retain((id, feature) => feature != board.labels.get(id)?.feature)
   batch.obstacles.retain((id, obstacle) => obstacle != board.obstacles.get(id))
@@ -84,7 +189,13 @@ pub fn Batch.of(edits: [Edit], board: Board) -> Batch fails Problem {
   batch
 }
 
-fn Batch.add(edit self, next: Edit, board: Board) fails Problem {
+fn Batch.add(edit self, next: Edit, earlier: ProofOnly<List<Edit>>, board: Board) fails Problem {
+  proved require @records(earlier, board) and @is_well_formed(board.scales)
+  claim succeeds == next.may_follow(earlier, board)
+  claim if succeeds {
+    @records(earlier + [next], board) and @is_well_formed(board.scales)
+  }
+
   claim every id, _ in @features { (old @features).has(id) or next.alters(id) }
 
   match next {
@@ -132,8 +243,31 @@ pub fn check_zoom(zoom: Zoom, scales: Scales) fails Problem {
 }
 
 fn Batch.check_pins(self, board: Board) fails Problem {
+  proved require @is_well_formed(board.scales)
+  claim succeeds == @leaves_pins_clear(board)
+
   var new_pins = Board.new(board.scales)
   for id, edited in @features {
+    invariant identical(new_pins.scales, board.scales) and new_pins.obstacles.is_empty()
+    invariant every done, label in new_pins.labels {
+      not _rest.has(done)
+        and label.feature.pin is not none
+        and @features.has(done)
+        and @feature_after(done, board) == label.feature
+    }
+
+    invariant every done, checked in @features {
+      if not _rest.has(done) and checked?.pin is not none { new_pins.labels.has(done) }
+    }
+
+    invariant every _, label in new_pins.labels {
+      every kept, other in board.labels {
+        other.feature.pin is none
+          or @features.has(kept)
+          or Occupant.label(label).is_clear_of(other, board.scales)
+      }
+    }
+
     feature = edited else continue
     if feature.pin is none { continue }
 
@@ -142,9 +276,48 @@ fn Batch.check_pins(self, board: Board) fails Problem {
       other.feature.pin is not none and not @features.has(other.feature.id)
     })
 
+    prove every kept, other in board.labels {
+      other.feature.pin is none
+        or @features.has(kept)
+        or staying.has(other)
+        or Occupant.label(label).is_clear_of(other, board.scales)
+    }
+
     rivals = staying + new_pins.add_label(label)
+    prove every kept, other in board.labels {
+      other.feature.pin is none
+        or @features.has(kept)
+        or rivals.has(other)
+        or Occupant.label(label).is_clear_of(other, board.scales)
+    }
+
     if rivals.map(other => other.feature.id).min() is some(rival) {
+      prove every other in rivals {
+        not pins_are_clear(
+          @feature_after(id, board),
+          @feature_after(other.feature.id, board),
+          board.scales,
+        )
+      }
+
+      prove not pins_are_clear(
+        @feature_after(id, board),
+        @feature_after(rival, board),
+        board.scales,
+      )
       fail :pins_collide(Pair { first: min(id, rival), second: max(id, rival) })
     }
+
+    prove rivals.is_empty()
+  }
+
+  prove every _, label in new_pins.labels {
+    every kept, other in board.labels {
+      other.feature.pin is none
+        or @features.has(kept)
+        or Occupant.label(other).is_clear_of(label, board.scales)
+    }
+  } by {
+    clearance_is_mutual(label, other, board.scales)
   }
 }

@@ -1,6 +1,6 @@
 // The supported zoom levels.
 
-import ./features { Zoom }
+import ./features { Feature, Zoom }
 import ./geometry { Resolution }
 
 pub type Scales { resolutions: List<Resolution> }
@@ -21,3 +21,8 @@ pub fn Scales.of(resolutions: [Resolution]) -> Scales? {
 pub fn Scales.count(self) -> Size { @resolutions.size }
 
 pub fn Scales.at(self, zoom: Zoom) -> Resolution { @resolutions[zoom] }
+
+// The feature names only these levels.
+pub spec fn Scales.suit(self, feature: Feature) -> Bool {
+  feature.min_zoom < @count() and if feature.pin is some(pin) { pin.first_zoom < @count() }
+}
