@@ -2,7 +2,9 @@
 // those near it.
 
 import ./core/board { Board }
-import ./core/edits { Batch, Edit, Problem, are_acceptable, check_zoom }
+import ./core/edits {
+  Batch, Edit, Problem, are_acceptable, check_zoom, feature_after, obstacle_after,
+}
 import ./core/explain { Visibility }
 import ./core/features { Id, Placement, Zoom, stays_in_reach }
 import ./core/geometry { Area, Extent, Rect, Resolution }
@@ -27,6 +29,20 @@ export fn Sheet.apply(edit self, edits: [Edit]) -> List<Change> fails Problem {
   // **Hands win.** A label that's fixed by hand stays as it is, unless it's edited itself.
   claim every id, label in old @board.labels {
     label.feature.pin is none or @board.has(label) or any one in edits { one.alters(id) }
+  }
+
+  // The sheet has just what the edits say, and a pin that was accepted is where its label is.
+  claim if succeeds {
+    every id: Id {
+      @board.labels.get(id)?.feature == feature_after(edits, id, old @board)
+        and @board.obstacles.get(id) == obstacle_after(edits, id, old @board)
+    }
+  }
+
+  claim if succeeds {
+    every id: Id {
+      if feature_after(edits, id, old @board)?.pin is some(pin) { @placement(id) == pin }
+    }
   }
 
   // **All or nothing.** Edits are refused only if one names what isn't there, or two pins collide.

@@ -81,6 +81,19 @@ pub fn Board.add_label(edit self, label: Label) -> List<Label> {
 // Adds an obstacle, and returns the labels that it knocked off.
 pub fn Board.add_obstacle(edit self, obstacle: Obstacle) -> List<Label> {
   require not @obstacles.has(obstacle.id)
+  claim identical(@scales, old @scales)
+  claim every id: Id {
+    @obstacles.get(id) == if id == obstacle.id { obstacle } else { (old @obstacles).get(id) }
+  }
+
+  claim every _, now in @labels { (old self).has(now) }
+  claim every was in result {
+    (old self).has(was)
+      and not @labels.has(was.feature.id)
+      and not Occupant.obstacle(obstacle).is_clear_of(was, @scales)
+  }
+
+  claim every was in result { was.feature.pin is none }
   claim every _, was in old @labels { @has(was) or result.has(was) }
 
   displaced = @make_room(:obstacle(obstacle))
@@ -129,7 +142,11 @@ pub fn Board.remove_label(edit self, id: Id) -> Label? {
 }
 
 pub fn Board.remove_obstacle(edit self, id: Id) -> Obstacle? {
-  claim identical(@labels, old @labels)
+  claim identical(@labels, old @labels) and identical(@scales, old @scales)
+  claim result == (old @obstacles).get(id)
+  claim every other: Id {
+    @obstacles.get(other) == if other == id { none } else { (old @obstacles).get(other) }
+  }
 
   obstacle = try @obstacles.swap_remove(id)
   @obstacle_index.remove(obstacle.first_zoom, obstacle_item(obstacle))
@@ -229,6 +246,8 @@ pub fn Board.obstacles_at(self, extent: Extent, zoom: Zoom) -> List<Obstacle> {
 
 // Returns the labels that might appear earlier, now that this has gone.
 pub fn Board.held_back_by(self, gone: Occupant) -> List<Label> {
+  claim every label in result { @has(label) }
+
   zoom = gone.first_zoom() else return []
   @label_index.arriving_from(gone.extent(), zoom, @scales)
     .map(id => @labels[id])

@@ -7,8 +7,8 @@
 
 import ./board { Board }
 import ./choice
-import ./edits { Batch }
-import ./features { Feature, Id, Placement }
+import ./edits { Batch, pins_are_clear }
+import ./features { Feature, Id, Obstacle, Placement }
 import ./occupants { Label, Occupant, clearance_is_mutual }
 import ./turns { Ring, Turn, Turns }
 
@@ -22,123 +22,301 @@ type Repair {
   // Each label that has been edited or taken off the board, as it was before the batch. One that's
   // new maps to none.
   before: Map<Id, Label?> = Map(),
+  start: ProofOnly<Board>,
+  batch: ProofOnly<Batch>,
 }
 
-spec fn keeps_pins(was: Board, now: Board) -> Bool {
-  every _, label in was.labels { label.feature.pin is none or now.has(label) }
+// The board and the turns have only what the batch should leave.
+spec fn Repair.agrees_with(self, board: Board) -> Bool {
+  identical(board.scales, @start.scales)
+    and (every id, label in board.labels { @batch.feature_after(id, @start) == label.feature })
+    and every id, turn in @turns.waiting { @batch.feature_after(id, @start) == turn.feature }
 }
 
-spec fn keeps_unedited_pins(was: Board, now: Board, batch: Batch) -> Bool {
-  every id, label in was.labels {
-    label.feature.pin is none or batch.features.has(id) or now.has(label)
+spec fn Repair.holds(self, id: Id, board: Board) -> Bool {
+  board.labels.has(id) or @turns.waiting.has(id)
+}
+
+spec fn Repair.loses_nothing(self, board: Board, earlier: Repair, was: Board) -> Bool {
+  every id: Id {
+    if earlier.holds(id, was) { @holds(id, board) }
   }
 }
 
 // Returns the labels that changed, in order of id.
 pub fn apply(batch: Batch, edit board: Board) -> List<Change> {
-  claim keeps_unedited_pins(old board, board, batch)
+  proved require batch.is_well_formed(board.scales) and batch.leaves_pins_clear(board)
+  claim identical(board.scales, old board.scales)
+  claim every id: Id {
+    board.labels.get(id)?.feature == batch.feature_after(id, old board)
+  }
 
-  var repair = Repair {}
-  for id in batch.reconsidered { repair.give_turn(board.labels[id].feature, :edited, board) }
-  repair.remove_old(batch, edit board)
-  repair.add_new(batch, edit board)
+  claim every id: Id {
+    board.obstacles.get(id) == batch.obstacle_after(id, old board)
+  }
+
+  var repair = Repair.new(batch, edit board)
+  repair.reconsider(batch, board)
+  repair.free_neighbors(batch, board)
+  repair.remove_obstacles(batch, edit board)
+  repair.add_obstacles(batch, edit board)
+  repair.add_features(batch, edit board)
   repair.take_turns(edit board)
+  repair.find_gaps(board)
   repair.fill_gaps(edit board)
   repair.changes(board)
 }
 
-fn Repair.remove_old(edit self, batch: Batch, edit board: Board) {
-  claim keeps_unedited_pins(old board, board, batch)
+// Takes the edited labels off the board.
+fn Repair.new(batch: Batch, edit board: Board) -> Repair {
+  claim identical(result.start, old board) and identical(result.batch, batch)
+  claim result.agrees_with(board) and identical(board.obstacles, old board.obstacles)
+  claim every id, _ in old board.labels { batch.features.has(id) or board.labels.has(id) }
+  claim every id, _ in batch.features { not board.labels.has(id) }
 
-  for id, _ in batch.features { @before[id] = board.remove_label(id) }
-
+  var repair = Repair { start: proof_only(board), batch: proof_only(batch) }
   for id, _ in batch.features {
-    gone = @original(id, board) else continue
-    for label in board.held_back_by(:label(gone)) {
-      // A village's going is no reason for a city to move.
-      if not choice.outranks(label.feature, gone.feature) {
-        @give_turn(label.feature, :touched, board)
-      }
+    invariant identical(board.scales, old board.scales)
+      and identical(board.obstacles, old board.obstacles)
+    invariant every other: Id {
+      board.labels.get(other)
+        == if batch.features.has(other) and not _rest.has(other) {
+          none
+        } else {
+          (old board.labels).get(other)
+        }
     }
+
+    repair.before[id] = board.remove_label(id)
   }
 
-  for id, _ in batch.obstacles {
-    gone = board.remove_obstacle(id) else continue
-    for label in board.held_back_by(:obstacle(gone)) { @give_turn(label.feature, :touched, board) }
+  repair
+}
+
+fn Repair.reconsider(edit self, batch: Batch, board: Board) {
+  proved require @agrees_with(board)
+  claim @agrees_with(board)
+
+  for id in batch.reconsidered {
+    invariant @agrees_with(board)
+
+    @give_turn(board.labels[id].feature, :edited, board)
   }
 }
 
-fn Repair.add_new(edit self, batch: Batch, edit board: Board) {
-  claim keeps_pins(old board, board)
+// Gives a turn to each label that was waiting for an edited one.
+fn Repair.free_neighbors(edit self, batch: Batch, board: Board) {
+  proved require @agrees_with(board)
+  claim @agrees_with(board)
 
-  for _, edited in batch.obstacles {
-    if edited is some(obstacle) { @requeue(board.add_obstacle(obstacle), :touched, board) }
+  for id, _ in batch.features {
+    invariant @agrees_with(board)
+
+    gone = @original(id, board) else continue
+
+    // A village's going is no reason for a city to move.
+    freed = board.held_back_by(:label(gone))
+      .filter(label => not choice.outranks(label.feature, gone.feature))
+    @give_turns(freed, :touched, board)
+  }
+}
+
+fn Repair.remove_obstacles(edit self, batch: Batch, edit board: Board) {
+  proved require @agrees_with(board)
+  claim @agrees_with(board) and identical(board.labels, old board.labels)
+  claim every id: Id {
+    board.obstacles.get(id)
+      == if batch.obstacles.has(id) { none } else { (old board.obstacles).get(id) }
   }
 
+  for id, _ in batch.obstacles {
+    invariant @agrees_with(board) and identical(board.labels, old board.labels)
+    invariant every other: Id {
+      board.obstacles.get(other)
+        == if batch.obstacles.has(other) and not _rest.has(other) {
+          none
+        } else {
+          (old board.obstacles).get(other)
+        }
+    }
+
+    gone = board.remove_obstacle(id) else continue
+    @give_turns(board.held_back_by(:obstacle(gone)), :touched, board)
+  }
+}
+
+fn Repair.add_obstacles(edit self, batch: Batch, edit board: Board) {
+  proved require @agrees_with(board) and batch.is_well_formed(board.scales)
+  claim @agrees_with(board) and @loses_nothing(board, old self, old board)
+  claim every id: Id {
+    board.obstacles.get(id)
+      == if batch.obstacles.get(id) is some(some(obstacle)) {
+        obstacle
+      } else {
+        (old board.obstacles).get(id)
+      }
+  }
+
+  for _, edited in batch.obstacles {
+    invariant @agrees_with(board) and @loses_nothing(board, old self, old board)
+    invariant every id: Id {
+      board.obstacles.get(id)
+        == if batch.obstacles.get(id) is some(some(added)) and not _rest.has(id) {
+          added
+        } else {
+          (old board.obstacles).get(id)
+        }
+    }
+
+    if edited is some(obstacle) { @place_obstacle(obstacle, edit board) }
+  }
+}
+
+fn Repair.add_features(edit self, batch: Batch, edit board: Board) {
+  proved require @agrees_with(board) and identical(batch, @batch)
+  proved require batch.is_well_formed(board.scales) and batch.leaves_pins_clear(@start)
+  claim @agrees_with(board) and @loses_nothing(board, old self, old board)
+  claim identical(board.obstacles, old board.obstacles)
+  claim every id, edited in batch.features { edited is none or @holds(id, board) }
+
   for _, edited in batch.features {
-    invariant keeps_pins(old board, board)
+    invariant @agrees_with(board) and @loses_nothing(board, old self, old board)
+    invariant identical(board.obstacles, old board.obstacles)
+    invariant every id, done in batch.features {
+      _rest.has(id) or done is none or @holds(id, board)
+    }
 
     feature = edited else continue
     if feature.pin is none {
       @give_turn(feature, :edited, board)
     } else {
-      @requeue(board.add_label(Label { feature, placement: feature.pin }), :touched, board)
+      label = Label { feature, placement: feature.pin }
+      prove every id, _ in board.labels {
+        pins_are_clear(
+          batch.feature_after(feature.id, @start),
+          batch.feature_after(id, @start),
+          board.scales,
+        )
+      }
+
+      @place(label, :touched, edit board)
     }
   }
 }
 
 fn Repair.take_turns(edit self, edit board: Board) {
-  claim keeps_pins(old board, board)
+  proved require @agrees_with(board)
+  claim @agrees_with(board) and @loses_nothing(board, old self, old board)
+  claim identical(board.obstacles, old board.obstacles) and @turns.is_empty()
 
-  while @turns.pop() is some(Turn { feature, ring }) {
-    invariant keeps_pins(old board, board)
+  while @turns.pop() is some(turn) {
+    invariant @agrees_with(board) and @loses_nothing(board, old self, old board)
+    invariant identical(board.obstacles, old board.obstacles)
 
-    @lift(feature.id, edit board)
-    former = @original(feature.id, board)?.placement?.position
-    placement = choice.choose(board, feature, former, ring.manner)
-    displaced = board.add_label(Label { feature, placement })
-    @requeue(displaced, if ring is :edited { :touched } else { :outer }, board)
+    @take_turn(turn, edit board)
   }
 }
 
-// Lets labels appear earlier in the room that others have left.
-fn Repair.fill_gaps(edit self, edit board: Board) {
-  claim keeps_pins(old board, board)
+fn Repair.take_turn(edit self, turn: Turn, edit board: Board) {
+  proved require @agrees_with(board) and turn.feature.pin is none
+  proved require @batch.feature_after(turn.feature.id, @start) == turn.feature
+  claim @agrees_with(board) and @loses_nothing(board, old self, old board)
+  claim identical(board.obstacles, old board.obstacles) and board.labels.has(turn.feature.id)
+
+  Turn { feature, ring } = turn
+  @lift(feature.id, edit board)
+  former = @original(feature.id, board)?.placement?.position
+  placement = choice.choose(board, feature, former, ring.manner)
+  @place(Label { feature, placement }, if ring is :edited { :touched } else { :outer }, edit board)
+}
+
+// Gives a turn to each label that might use the room that others have left.
+fn Repair.find_gaps(edit self, board: Board) {
+  proved require @agrees_with(board)
+  claim @agrees_with(board)
 
   for id in @before.keys() {
+    invariant @agrees_with(board)
+
     was = @before[id] else continue
-    if board.labels.get(id) == was { continue }
-    for label in board.held_back_by(:label(was)) { @give_turn(label.feature, :outer, board) }
+    if board.labels.get(id) != was { @give_turns(board.held_back_by(:label(was)), :outer, board) }
   }
+}
+
+// Lets those labels appear earlier, if they can without moving or pushing.
+fn Repair.fill_gaps(edit self, edit board: Board) {
+  proved require @agrees_with(board)
+  claim @agrees_with(board) and @loses_nothing(board, old self, old board)
+  claim identical(board.obstacles, old board.obstacles) and @turns.is_empty()
 
   while @turns.pop() is some(turn) {
-    invariant keeps_pins(old board, board)
+    invariant @agrees_with(board) and @loses_nothing(board, old self, old board)
+    invariant identical(board.obstacles, old board.obstacles)
 
-    label = board.labels[turn.feature.id]
-    if label.feature.pin is not none { panic("nothing holds back a label that's fixed by hand") }
-
-    placement = choice.advance(board, label)
-    if placement == label.placement { continue }
-
-    @lift(turn.feature.id, edit board)
-    advanced = Label { ..label, placement }
-    prove every _, other in board.labels {
-      Occupant.label(advanced).is_clear_of(other, board.scales)
-    } by {
-      clearance_is_mutual(other, advanced, board.scales)
-    }
-
-    spec lifted = board
-    _ = board.add_label(advanced)
-
-    // It only took free room, so it displaced nothing.
-    prove every _, other in lifted.labels { board.has(other) }
+    @advance(board.labels[turn.feature.id], edit board)
   }
+}
+
+fn Repair.advance(edit self, label: Label, edit board: Board) {
+  proved require @agrees_with(board) and board.has(label) and label.feature.pin is none
+  claim @agrees_with(board) and @loses_nothing(board, old self, old board)
+  claim identical(board.obstacles, old board.obstacles)
+
+  advanced = Label { ..label, placement: choice.advance(board, label) }
+  if advanced == label { return }
+
+  @lift(label.feature.id, edit board)
+  prove every _, other in board.labels { Occupant.label(other).is_clear_of(advanced, board.scales) }
+  prove every _, other in board.labels {
+    Occupant.label(advanced).is_clear_of(other, board.scales)
+  } by {
+    clearance_is_mutual(other, advanced, board.scales)
+  }
+
+  spec lifted = board
+  _ = board.add_label(advanced)
+
+  // It only took free room, so it displaced nothing.
+  prove every _, other in lifted.labels { board.has(other) }
+}
+
+// Puts a label on the board, and gives a turn to each that it pushes off.
+fn Repair.place(edit self, label: Label, ring: Ring, edit board: Board) {
+  proved require @agrees_with(board)
+    and @batch.feature_after(label.feature.id, @start) == label.feature
+  proved require label.is_valid() and board.has_no_obstacle_to(label)
+  proved require every _, other in board.labels {
+    other.feature.pin is none or Occupant.label(other).is_clear_of(label, board.scales)
+  }
+
+  claim @agrees_with(board) and @loses_nothing(board, old self, old board)
+  claim identical(board.obstacles, old board.obstacles) and board.has(label)
+
+  prove every _, other in board.labels {
+    other.feature.pin is none or Occupant.label(label).is_clear_of(other, board.scales)
+  } by {
+    clearance_is_mutual(other, label, board.scales)
+  }
+
+  @requeue(board.add_label(label), ring, board)
+}
+
+fn Repair.place_obstacle(edit self, obstacle: Obstacle, edit board: Board) {
+  proved require @agrees_with(board)
+  claim @agrees_with(board) and @loses_nothing(board, old self, old board)
+
+  @requeue(board.add_obstacle(obstacle), :touched, board)
 }
 
 fn Repair.give_turn(edit self, feature: Feature, ring: Ring, board: Board) {
   former_zoom = @original(feature.id, board)?.placement?.first_zoom else board.scales.count()
   @turns.add(Turn { feature, ring }, former_zoom)
+}
+
+fn Repair.give_turns(edit self, labels: [Label], ring: Ring, board: Board) {
+  claim @turns.extends(old @turns, labels, ring)
+
+  for label in labels { @give_turn(label.feature, ring, board) }
 }
 
 // Returns a label as it was before the batch.
@@ -147,25 +325,24 @@ fn Repair.original(self, id: Id, board: Board) -> Label? {
 }
 
 fn Repair.requeue(edit self, displaced: [Label], ring: Ring, board: Board) {
-  claim every label in displaced { label.feature.pin is none }
+  proved require every label in displaced { label.feature.pin is none }
+  claim @turns.extends(old @turns, displaced, ring)
 
-  for label in displaced {
-    @remember(label)
-    @give_turn(label.feature, ring, board)
-  }
+  for label in displaced { @remember(label) }
+  @give_turns(displaced, ring, board)
 }
 
 fn Repair.lift(edit self, id: Id, edit board: Board) {
-  claim keeps_pins(old board, board)
+  proved require board.labels.get(id)?.feature.pin is none
 
   if board.remove_label(id) is some(label) { @remember(label) }
 }
 
-// Each label that the repair takes off the board of its own accord comes through here.
+// **Hands win.** Each label that the repair takes off the board of its own accord comes through
+// here.
 fn Repair.remember(edit self, label: Label) {
-  claim label.feature.pin is none
+  proved require label.feature.pin is none
 
-  if label.feature.pin is not none { panic("nothing displaces a label that's fixed by hand") }
   _ = @before.get_or_insert(label.feature.id, label)
 }
 

@@ -2,6 +2,7 @@
 
 import ./choice { Manner }
 import ./features { Feature, Id }
+import ./occupants { Label }
 
 // How many steps a label is from an edit.
 pub table Ring | manner: Manner {
@@ -33,6 +34,22 @@ pub type Turns { pub readonly waiting: Map<Id, Turn>, queue: Heap<Ticket> }
   claim every id, _ in @waiting { @queue.items().count(ticket => ticket.id == id) == 1 }
 
 pub fn Turns.new() -> Turns { Turns { waiting: Map(), queue: Heap() } }
+
+pub spec fn Turns.is_empty(self) -> Bool {
+  every id: Id { not @waiting.has(id) }
+}
+
+// These are the earlier turns, and one in this ring for each automatic label that had none.
+pub spec fn Turns.extends(self, earlier: Turns, labels: [Label], ring: Ring) -> Bool {
+  (every id, turn in earlier.waiting { @waiting.get(id) == turn })
+    and (every label in labels {
+      label.feature.pin is not none or @waiting.has(label.feature.id)
+    })
+    and every id, turn in @waiting {
+      earlier.waiting.get(id) == turn
+        or (turn.ring == ring and any label in labels { label.feature == turn.feature })
+    }
+}
 
 // A label that's already waiting keeps the turn that it has.
 pub fn Turns.add(edit self, turn: Turn, former_zoom: Size) {
