@@ -9,7 +9,8 @@ import ./core/explain { Visibility }
 import ./core/features { Id, Placement, Zoom, stays_in_reach }
 import ./core/geometry { Area, Extent, Rect, Resolution }
 import ./core/occupants { Label }
-import ./core/repair { Change }
+import ./core/repair
+import ./core/changes { Change, are_changes_between }
 import ./core/scales { Scales }
 import ./core/snapshots { Snapshot }
 
@@ -44,6 +45,9 @@ export fn Sheet.apply(edit self, edits: [Edit]) -> List<Change> fails Problem {
       if feature_after(edits, id, old @board)?.pin is some(pin) { @placement(id) == pin }
     }
   }
+
+  // **Local repair.** It reports exactly the labels that changed.
+  claim if succeeds { are_changes_between(result, old @board, @board) }
 
   // **All or nothing.** Edits are refused only if one names what isn't there, or two pins collide.
   claim succeeds == are_acceptable(edits, old @board)

@@ -6,15 +6,12 @@
 // room. So the repair ends three steps from the edit at most.
 
 import ./board { Board }
+import ./changes { Change, are_changes_between, has_originals, list_changes }
 import ./choice
 import ./edits { Batch, pins_are_clear }
-import ./features { Feature, Id, Obstacle, Placement }
+import ./features { Feature, Id, Obstacle }
 import ./occupants { Label, Occupant, clearance_is_mutual }
 import ./turns { Ring, Turn, Turns }
-
-// A label that has to be drawn differently. A placement is none if the label is hidden at every
-// level or its feature isn't on the sheet. The two are equal if it was only moved or resized.
-pub data Change { id: Id, before: Placement?, after: Placement? }
 
 type Repair {
   // A label only pushes those that are less important, so none is pushed once it has had its turn.
@@ -29,6 +26,8 @@ type Repair {
 // The board and the turns have only what the batch should leave.
 spec fn Repair.agrees_with(self, board: Board) -> Bool {
   identical(board.scales, @start.scales)
+    and has_originals(@before, @start, board)
+    and (every id, _ in @batch.features { @before.has(id) })
     and (every id, label in board.labels { @batch.feature_after(id, @start) == label.feature })
     and every id, turn in @turns.waiting { @batch.feature_after(id, @start) == turn.feature }
 }
@@ -47,6 +46,7 @@ spec fn Repair.loses_nothing(self, board: Board, earlier: Repair, was: Board) ->
 pub fn apply(batch: Batch, edit board: Board) -> List<Change> {
   proved require batch.is_well_formed(board.scales) and batch.leaves_pins_clear(board)
   claim identical(board.scales, old board.scales)
+  claim are_changes_between(result, old board, board)
   claim every id: Id {
     board.labels.get(id)?.feature == batch.feature_after(id, old board)
   }
@@ -64,7 +64,7 @@ pub fn apply(batch: Batch, edit board: Board) -> List<Change> {
   repair.take_turns(edit board)
   repair.find_gaps(board)
   repair.fill_gaps(edit board)
-  repair.changes(board)
+  list_changes(repair.before, repair.start, board)
 }
 
 // Takes the edited labels off the board.
@@ -86,6 +86,12 @@ fn Repair.new(batch: Batch, edit board: Board) -> Repair {
           (old board.labels).get(other)
         }
     }
+
+    invariant every other: Id {
+      repair.before.has(other) == (batch.features.has(other) and not _rest.has(other))
+    }
+
+    invariant every other, was in repair.before { was == (old board.labels).get(other) }
 
     repair.before[id] = board.remove_label(id)
   }
@@ -327,6 +333,15 @@ fn Repair.original(self, id: Id, board: Board) -> Label? {
 fn Repair.requeue(edit self, displaced: [Label], ring: Ring, board: Board) {
   proved require every label in displaced { label.feature.pin is none }
   claim @turns.extends(old @turns, displaced, ring)
+  claim every id, _ in old @before { @before.has(id) }
+  claim every label in displaced { @before.has(label.feature.id) }
+  claim every id, was in @before {
+    if (old @before).has(id) {
+      was == (old @before)[id]
+    } else {
+      was is some(label) and label.feature.id == id and displaced.has(label)
+    }
+  }
 
   for label in displaced { @remember(label) }
   @give_turns(displaced, ring, board)
@@ -344,18 +359,4 @@ fn Repair.remember(edit self, label: Label) {
   proved require label.feature.pin is none
 
   _ = @before.get_or_insert(label.feature.id, label)
-}
-
-fn Repair.changes(self, board: Board) -> List<Change> {
-  @before.keys().sorted().filter_map(id => {
-    (was, now) = (@before[id], board.labels.get(id))
-    if appearance(was) == appearance(now) { return none }
-    Change { id, before: was?.placement, after: now?.placement }
-  })
-}
-
-// Returns all that decides how a label is drawn, or none if it never is.
-fn appearance(label: Label?) -> (Placement, [Int; 5])? {
-  Label { feature, placement } = try label
-  (try placement, [feature.x, feature.y, feature.width, feature.height, feature.symbol_radius])
 }

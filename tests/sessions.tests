@@ -4,7 +4,7 @@ import random { Rng }
 import ../core/edits { Edit, Pin }
 import ../core/features { Feature, Id, Obstacle, Offset, Placement, Position, Side }
 import ../core/geometry { Area, Resolution }
-import ../core/repair { Change }
+import ../core/changes { Change }
 import ../labels { Sheet, ShownLabel }
 import ./model { Model, are_apart, grown }
 import ./repair_model { repaired }
