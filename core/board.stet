@@ -25,6 +25,8 @@ pub type Board {
   }
   // **Hands win.** A label that has a pin is just where that says.
   claim every id, label in @labels { label.feature.id == id and label.is_valid() }
+  claim every _, label in @labels { label.fits(@scales) }
+  claim every _, obstacle in @obstacles { obstacle.last_zoom < @scales.count() }
   claim every _, label in @labels {
     @label_index.has(layer_of(label, @scales), label_item(label))
   }
@@ -58,7 +60,7 @@ pub spec fn Board.has_no_obstacle_to(self, label: Label) -> Bool {
 // Adds a label, and returns those that it knocked off.
 pub fn Board.add_label(edit self, label: Label) -> List<Label> {
   require not @labels.has(label.feature.id)
-  proved require label.is_valid() and @has_no_obstacle_to(label)
+  proved require label.is_valid() and label.fits(@scales) and @has_no_obstacle_to(label)
   claim @has(label)
   claim identical(@scales, old @scales) and identical(@obstacles, old @obstacles)
   claim every _, now in @labels { now == label or (old self).has(now) }
@@ -81,6 +83,7 @@ pub fn Board.add_label(edit self, label: Label) -> List<Label> {
 // Adds an obstacle, and returns the labels that it knocked off.
 pub fn Board.add_obstacle(edit self, obstacle: Obstacle) -> List<Label> {
   require not @obstacles.has(obstacle.id)
+  proved require obstacle.last_zoom < @scales.count()
   claim identical(@scales, old @scales)
   claim every id: Id {
     @obstacles.get(id) == if id == obstacle.id { obstacle } else { (old @obstacles).get(id) }
@@ -235,6 +238,7 @@ pub fn Board.hidden_at(self, extent: Extent, zoom: Zoom) -> List<Label> {
 // Returns the obstacles that meet the extent at `zoom`, with any whose last level has passed.
 pub fn Board.obstacles_at(self, extent: Extent, zoom: Zoom) -> List<Obstacle> {
   require zoom < @scales.count()
+  claim every obstacle in result { @obstacles.get(obstacle.id) == obstacle }
   claim every _, obstacle in @obstacles {
     if obstacle.first_zoom <= zoom and obstacle.extent().meets(extent, @scales.at(zoom)) {
       result.has(obstacle)

@@ -12,11 +12,40 @@ pub fn outranks(feature: Feature, other: Feature) -> Bool {
   other.pin is none and other.importance < feature.importance
 }
 
+// All that's in the way of this placement may be pushed.
+pub spec fn is_open(board: Board, feature: Feature, placement: Placement, manner: Manner) -> Bool {
+  board.has_no_obstacle_to(Label { feature, placement }) and every _, other in board.labels {
+    Occupant.label(other).leaves_room(feature, placement, board.scales)
+      or (manner is :pushing
+        and other.feature.pin is none
+        and other.feature.importance < feature.importance)
+  }
+}
+
+// In this position, no level at which the label is wanted is open before `zoom`.
+pub spec fn is_shut_before(
+  board: Board,
+  feature: Feature,
+  position: Position,
+  zoom: Zoom,
+  manner: Manner,
+) -> Bool {
+  every earlier: Placement {
+    if earlier.position == position and feature.min_zoom <= earlier.first_zoom < zoom {
+      not is_open(board, feature, earlier, manner)
+    }
+  }
+}
+
 // Returns the placement that appears earliest, or none if every side is blocked at the closest
 // level. A tie goes to the label's `former` position, then to the side that pushes the fewest
 // labels, and then to the preferred side.
 pub fn choose(board: Board, feature: Feature, former: Position?, manner: Manner) -> Placement? {
-  claim if result is some(placement) { placement.position is :side(_) }
+  claim if result is some(placement) {
+    placement.position is :side(_)
+      and feature.min_zoom <= placement.first_zoom < board.scales.count()
+  }
+
   claim board.has_no_obstacle_to(Label { feature, placement: result })
 
   // **Hands win.** Nor does a label take room from one that's at least as important.
@@ -28,11 +57,29 @@ pub fn choose(board: Board, feature: Feature, former: Position?, manner: Manner)
     }
   }
 
-  var search = Search.new(feature, Side.all)
-  search.avoid_labels(board, manner)
+  // **No needless hiding.** No side would let it appear earlier.
+  claim every side: Side {
+    is_shut_before(
+      board,
+      feature,
+      :side(side),
+      result?.first_zoom else board.scales.count(),
+      manner,
+    )
+  }
+
+  var search = Search.new(feature, Side.all, manner)
+  search.avoid_labels(board)
   search.avoid_obstacles(board)
 
   earliest = search.earliest(board)
+  prove every side: Side { search.options[Int(side)].position == :side(side) }
+  prove every side: Side {
+    is_shut_before(board, feature, :side(side), earliest, manner)
+  } by {
+    prove search.options[Int(side)].position == :side(side)
+  }
+
   if earliest == board.scales.count() { return none }
 
   best = search.options.filter(option => option.first_zoom == earliest)
@@ -43,7 +90,27 @@ pub fn choose(board: Board, feature: Feature, former: Position?, manner: Manner)
 // Returns the earliest placement that a label can have without moving or pushing anything. One
 // that has no side to keep may take any.
 pub fn advance(board: Board, label: Label) -> Placement? {
-  claim if result is some(placement) { placement.position is :side(_) }
+  claim if result is some(placement) {
+    placement.position is :side(_)
+      and label.feature.min_zoom <= placement.first_zoom < board.scales.count()
+  }
+
+  claim if label.placement?.position is some(:side(side)) and result is some(placement) {
+    placement.position == :side(side)
+  }
+
+  claim every side: Side {
+    if label.placement is none or label.placement?.position == :side(side) {
+      is_shut_before(
+        board,
+        label.feature,
+        :side(side),
+        result?.first_zoom else board.scales.count(),
+        :yielding,
+      )
+    }
+  }
+
   claim board.has_no_obstacle_to(Label { ..label, placement: result })
   claim every _, other in board.labels {
     Occupant.label(other).is_clear_of(Label { ..label, placement: result }, board.scales)
@@ -52,33 +119,37 @@ pub fn advance(board: Board, label: Label) -> Placement? {
   some(:side(side)) =
     label.placement?.position else return choose(board, label.feature, none, :yielding)
 
-  var search = Search.new(label.feature, [side])
-  search.avoid_labels(board, :yielding)
+  var search = Search.new(label.feature, [side], :yielding)
+  search.avoid_labels(board)
   search.avoid_obstacles(board)
   search.options.first_where(option => option.first_zoom < board.scales.count())
 }
 
 type Search {
   feature: Feature,
+  manner: Manner,
   // The earliest placement on each side that hasn't been ruled out. A side that's of no use at
   // all starts just after the last level.
   options: List<Placement>,
   // The neighbors that this label may push.
   juniors: List<Label> = [],
 }
-  claim every option in @options { option.position is :side(_) }
+  claim every option in @options {
+    option.position is :side(_) and option.first_zoom >= @feature.min_zoom
+  }
 
 spec fn Search.avoids(self, occupant: Occupant, board: Board) -> Bool {
   every option in @options { occupant.leaves_room(@feature, option, board.scales) }
 }
 
-spec fn Search.heeds(self, other: Label, board: Board, manner: Manner) -> Bool {
-  (manner is :pushing and outranks(@feature, other.feature)) or @avoids(:label(other), board)
+spec fn Search.heeds(self, other: Label, board: Board) -> Bool {
+  (@manner is :pushing and outranks(@feature, other.feature)) or @avoids(:label(other), board)
 }
 
 // Options are only ever put off, so what was avoided stays avoided.
 spec fn Search.follows(self, earlier: Search) -> Bool {
   @feature == earlier.feature
+    and @manner == earlier.manner
     and @options.size == earlier.options.size
     and every i, option in @options {
       option.position == earlier.options[i].position
@@ -86,9 +157,20 @@ spec fn Search.follows(self, earlier: Search) -> Bool {
     }
 }
 
-fn Search.new(feature: Feature, sides: [Side]) -> Search {
+// No option has been put off for longer than it had to be.
+spec fn Search.is_prompt(self, board: Board) -> Bool {
+  every option in @options {
+    is_shut_before(board, @feature, option.position, option.first_zoom, @manner)
+  }
+}
+
+fn Search.new(feature: Feature, sides: [Side], manner: Manner) -> Search {
   first_zoom = feature.min_zoom
-  Search { feature, options: sides.map(side => Placement { position: :side(side), first_zoom }) }
+  Search {
+    feature,
+    manner,
+    options: sides.map(side => Placement { position: :side(side), first_zoom }),
+  }
 }
 
 fn Search.earliest(self, board: Board) -> Zoom {
@@ -101,14 +183,16 @@ fn Search.earliest(self, board: Board) -> Zoom {
 
 // Far out, a label has many neighbors. So this starts with those that appear last, and doesn't look
 // at the levels that they rule out.
-fn Search.avoid_labels(edit self, board: Board, manner: Manner) {
-  claim @follows(old self)
-  claim every _, other in board.labels { @heeds(other, board, manner) }
+fn Search.avoid_labels(edit self, board: Board) {
+  proved require @is_prompt(board)
+  claim @follows(old self) and @is_prompt(board)
+  claim every _, other in board.labels { @heeds(other, board) }
 
   for layer in reverse 0..board.scales.count() {
+    invariant @is_prompt(board)
     invariant every _, other in board.labels {
       if other.placement is some(placement) and placement.first_zoom >= layer {
-        @heeds(other, board, manner)
+        @heeds(other, board)
       }
     }
 
@@ -128,10 +212,10 @@ fn Search.avoid_labels(edit self, board: Board, manner: Manner) {
 
     spec before = self
     for at, other in neighbors {
-      invariant @follows(before)
-      invariant every i in 0..at { @heeds(neighbors[i], board, manner) }
+      invariant @follows(before) and @is_prompt(board)
+      invariant every i in 0..at { @heeds(neighbors[i], board) }
 
-      if manner is :pushing and outranks(@feature, other.feature) {
+      if @manner is :pushing and outranks(@feature, other.feature) {
         @juniors.push(other)
       } else {
         @wait_for(:label(other), board)
@@ -143,10 +227,12 @@ fn Search.avoid_labels(edit self, board: Board, manner: Manner) {
 // Far out, a label's reach may hold every obstacle on the sheet. So this works outward from the
 // closest level, and stops when no side is left.
 fn Search.avoid_obstacles(edit self, board: Board) {
-  claim @follows(old self)
+  proved require @is_prompt(board)
+  claim @follows(old self) and @is_prompt(board)
   claim every _, obstacle in board.obstacles { @avoids(:obstacle(obstacle), board) }
 
   for zoom in reverse 0..board.scales.count() {
+    invariant @is_prompt(board)
     invariant every _, obstacle in board.obstacles {
       every option in @options {
         every done in max(zoom, option.first_zoom)..board.scales.count() {
@@ -170,7 +256,7 @@ fn Search.avoid_obstacles(edit self, board: Board) {
 
     spec before = self
     for at, obstacle in near {
-      invariant @follows(before)
+      invariant @follows(before) and @is_prompt(board)
       invariant every i in 0..at { @avoids(:obstacle(near[i]), board) }
 
       @wait_for(:obstacle(obstacle), board)
@@ -180,10 +266,18 @@ fn Search.avoid_obstacles(edit self, board: Board) {
 
 // Puts off each option until the occupant is out of its way for good.
 fn Search.wait_for(edit self, occupant: Occupant, board: Board) {
-  claim @follows(old self)
+  proved require match occupant {
+    :label(other) =>
+      board.has(other) and not (@manner is :pushing and outranks(@feature, other.feature))
+    :obstacle(obstacle) => board.obstacles.get(obstacle.id) == obstacle
+  }
+
+  proved require @is_prompt(board)
+  claim @follows(old self) and @is_prompt(board)
   claim if occupant.is_valid() { @avoids(occupant, board) }
 
   for at in 0..@options.size {
+    invariant @is_prompt(board)
     invariant if occupant.is_valid() {
       every i in 0..at { occupant.leaves_room(@feature, @options[i], board.scales) }
     }

@@ -26,6 +26,23 @@ pub fn Label.is_valid(self) -> Bool {
   }
 }
 
+// A label appears at one of the sheet's levels if at all, and not before it's wanted.
+pub spec fn Label.fits(self, scales: Scales) -> Bool {
+  scales.suit(@feature)
+    and if @placement is some(placement) {
+      @feature.wanted_zoom() <= placement.first_zoom < scales.count()
+    }
+}
+
+// An automatic label is wanted a level earlier, on its own side or on any if it never appears.
+pub spec fn Label.wants(self, earlier: Placement, scales: Scales) -> Bool {
+  @feature.pin is none
+    and earlier.position is :side(_)
+    and (@placement is none or @placement?.position == earlier.position)
+    and earlier.first_zoom >= @feature.min_zoom
+    and earlier.first_zoom + 1 == (@placement?.first_zoom else scales.count())
+}
+
 pub spec fn Occupant.is_valid(self) -> Bool {
   if self is :label(label) { label.is_valid() }
 }

@@ -26,6 +26,7 @@ type Repair {
 // The board and the turns have only what the batch should leave.
 spec fn Repair.agrees_with(self, board: Board) -> Bool {
   identical(board.scales, @start.scales)
+    and @batch.is_well_formed(board.scales)
     and has_originals(@before, @start, board)
     and (every id, _ in @batch.features { @before.has(id) })
     and (every id, label in board.labels { @batch.feature_after(id, @start) == label.feature })
@@ -69,6 +70,7 @@ pub fn apply(batch: Batch, edit board: Board) -> List<Change> {
 
 // Takes the edited labels off the board.
 fn Repair.new(batch: Batch, edit board: Board) -> Repair {
+  proved require batch.is_well_formed(board.scales)
   claim identical(result.start, old board) and identical(result.batch, batch)
   claim result.agrees_with(board) and identical(board.obstacles, old board.obstacles)
   claim every id, _ in old board.labels { batch.features.has(id) or board.labels.has(id) }
@@ -152,7 +154,7 @@ fn Repair.remove_obstacles(edit self, batch: Batch, edit board: Board) {
 }
 
 fn Repair.add_obstacles(edit self, batch: Batch, edit board: Board) {
-  proved require @agrees_with(board) and batch.is_well_formed(board.scales)
+  proved require @agrees_with(board) and identical(batch, @batch)
   claim @agrees_with(board) and @loses_nothing(board, old self, old board)
   claim every id: Id {
     board.obstacles.get(id)
@@ -180,7 +182,7 @@ fn Repair.add_obstacles(edit self, batch: Batch, edit board: Board) {
 
 fn Repair.add_features(edit self, batch: Batch, edit board: Board) {
   proved require @agrees_with(board) and identical(batch, @batch)
-  proved require batch.is_well_formed(board.scales) and batch.leaves_pins_clear(@start)
+  proved require batch.leaves_pins_clear(@start)
   claim @agrees_with(board) and @loses_nothing(board, old self, old board)
   claim identical(board.obstacles, old board.obstacles)
   claim every id, edited in batch.features { edited is none or @holds(id, board) }
@@ -290,7 +292,7 @@ fn Repair.advance(edit self, label: Label, edit board: Board) {
 fn Repair.place(edit self, label: Label, ring: Ring, edit board: Board) {
   proved require @agrees_with(board)
     and @batch.feature_after(label.feature.id, @start) == label.feature
-  proved require label.is_valid() and board.has_no_obstacle_to(label)
+  proved require label.is_valid() and label.fits(board.scales) and board.has_no_obstacle_to(label)
   proved require every _, other in board.labels {
     other.feature.pin is none or Occupant.label(other).is_clear_of(label, board.scales)
   }
@@ -308,7 +310,7 @@ fn Repair.place(edit self, label: Label, ring: Ring, edit board: Board) {
 }
 
 fn Repair.place_obstacle(edit self, obstacle: Obstacle, edit board: Board) {
-  proved require @agrees_with(board)
+  proved require @agrees_with(board) and @batch.obstacles.get(obstacle.id) == some(obstacle)
   claim @agrees_with(board) and @loses_nothing(board, old self, old board)
 
   @requeue(board.add_obstacle(obstacle), :touched, board)

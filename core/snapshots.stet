@@ -33,7 +33,11 @@ pub fn Snapshot.restore(self, scales: Scales) -> Board fails Problem {
     id = label.feature.id
     check_zoom(max(label.feature.min_zoom, label.placement?.first_zoom else 0), scales)
     if board.labels.has(id) { fail :repeated_id(id) }
-    if not label.is_valid() or not board.has_room_for(label) { fail :misplaced_label(id) }
+
+    is_too_early = label.placement is some(shown) and shown.first_zoom < label.feature.wanted_zoom()
+    if is_too_early or not label.is_valid() or not board.has_room_for(label) {
+      fail :misplaced_label(id)
+    }
 
     _ = board.add_label(label)
   }
