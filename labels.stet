@@ -16,6 +16,8 @@ import ./core/snapshots { Snapshot }
 
 // A map's features and obstacles, and where its labels are.
 pub type Sheet { board: Board }
+  // **No needless hiding.**
+  claim @board.has_no_gaps()
 
 // A label to draw. Its box is in map units, at the zoom level of the view.
 pub data ShownLabel { id: Id, placement: Placement, box: Rect }

@@ -1,10 +1,12 @@
 // Holds the labels and the obstacles, and keeps them from overlapping: whatever is put on the
 // board knocks off the labels that are in its way. Choosing where a label goes is left to others.
 
-import ./features { Id, Obstacle, Zoom }
+import ./features { Feature, Id, Obstacle, Placement, Zoom }
 import ./geometry { Extent }
 import ./layers { Layers }
-import ./occupants { Label, Occupant, blocking_is_near, clashing_is_near, clearance_is_mutual }
+import ./occupants {
+  Label, Occupant, blocking_is_near, clashing_is_near, clearance_is_mutual, holding_back_is_near,
+}
 import ./rtree { Item }
 import ./scales { Scales }
 
@@ -55,6 +57,27 @@ pub spec fn Board.has(self, label: Label) -> Bool { @labels.get(label.feature.id
 
 pub spec fn Board.has_no_obstacle_to(self, label: Label) -> Bool {
   every _, obstacle in @obstacles { Occupant.obstacle(obstacle).is_clear_of(label, @scales) }
+}
+
+pub spec fn Board.labels_leave_room(self, feature: Feature, placement: Placement) -> Bool {
+  every _, other in @labels {
+    Occupant.label(other).leaves_room(feature, placement, @scales)
+  }
+}
+
+pub spec fn Board.is_free_for(self, feature: Feature, placement: Placement) -> Bool {
+  @labels_leave_room(feature, placement) and @has_no_obstacle_to(Label { feature, placement })
+}
+
+// The label couldn't appear a level earlier, unless it changed side or something made way.
+pub spec fn Board.is_settled(self, label: Label) -> Bool {
+  every earlier: Placement {
+    if label.wants(earlier, @scales) { not @is_free_for(label.feature, earlier) }
+  }
+}
+
+pub spec fn Board.has_no_gaps(self) -> Bool {
+  every _, label in @labels { @is_settled(label) }
 }
 
 // Adds a label, and returns those that it knocked off.
@@ -251,9 +274,17 @@ pub fn Board.obstacles_at(self, extent: Extent, zoom: Zoom) -> List<Obstacle> {
 // Returns the labels that might appear earlier, now that this has gone.
 pub fn Board.held_back_by(self, gone: Occupant) -> List<Label> {
   claim every label in result { @has(label) }
+  claim if gone.is_valid() {
+    every _, label in @labels { gone.lets_advance(label, @scales) or result.has(label) }
+  }
 
   zoom = gone.first_zoom() else return []
-  @label_index.arriving_from(gone.extent(), zoom, @scales)
-    .map(id => @labels[id])
-    .filter(label => gone.holds_back(label, @scales))
+  near = @label_index.arriving_from(gone.extent(), zoom, @scales)
+  prove every id, label in @labels {
+    if gone.is_valid() { gone.lets_advance(label, @scales) or near.has(id) }
+  } by {
+    holding_back_is_near(gone, label, zoom, @scales)
+  }
+
+  near.map(id => @labels[id]).filter(label => gone.holds_back(label, @scales))
 }

@@ -116,6 +116,18 @@ pub fn advance(board: Board, label: Label) -> Placement? {
     Occupant.label(other).is_clear_of(Label { ..label, placement: result }, board.scales)
   }
 
+  claim if label.is_valid() and (label.placement is none or result is not none) {
+    board.is_settled(Label { ..label, placement: result })
+  }
+
+  claim if board.has(label) and label.feature.pin is none and label.placement is some(was) {
+    result is some(now) and now.position == was.position and now.first_zoom <= was.first_zoom
+  }
+
+  prove if board.has(label) and label.placement is some(was) {
+    is_open(board, label.feature, was, :yielding)
+  }
+
   some(:side(side)) =
     label.placement?.position else return choose(board, label.feature, none, :yielding)
 

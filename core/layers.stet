@@ -103,6 +103,10 @@ pub fn Layers.in_layer_from(
 
 // Returns what meets the extent from the level before it appears, at `zoom` or any closer level.
 pub fn Layers.arriving_from(self, extent: Extent, zoom: Zoom, scales: Scales) -> List<Id> {
+  claim every layer in 1..scales.count() + 1 {
+    @finds(layer, extent, scales.at(max(layer - 1, zoom)), result)
+  }
+
   var found = List<Id>()
   for layer in 1..scales.count() + 1 {
     @trees[layer].search(extent, scales.at(max(layer - 1, zoom)), edit found)

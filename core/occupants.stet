@@ -43,6 +43,16 @@ pub spec fn Label.wants(self, earlier: Placement, scales: Scales) -> Bool {
     and earlier.first_zoom + 1 == (@placement?.first_zoom else scales.count())
 }
 
+// This is the same label, and is shown wherever and whenever the other is.
+pub spec fn Label.covers(self, other: Label) -> Bool {
+  @feature == other.feature
+    and if other.placement is some(late) {
+      @placement is some(early)
+        and early.position == late.position
+        and early.first_zoom <= late.first_zoom
+    }
+}
+
 pub spec fn Occupant.is_valid(self) -> Bool {
   if self is :label(label) { label.is_valid() }
 }
@@ -151,8 +161,17 @@ pub fn Occupant.clashes(self, label: Label, scales: Scales) -> Bool {
   label.placement is some(placement) and @last_blocked(label.feature, placement, scales) is not none
 }
 
+pub spec fn Occupant.lets_advance(self, label: Label, scales: Scales) -> Bool {
+  every earlier: Placement {
+    if label.wants(earlier, scales) { @leaves_room(label.feature, earlier, scales) }
+  }
+}
+
 // Says whether this keeps a label from appearing a level earlier, on at least one of its sides.
 pub fn Occupant.holds_back(self, label: Label, scales: Scales) -> Bool {
+  claim if @is_valid() { result or @lets_advance(label, scales) }
+
+  prove every side: Side { Side.all[Int(side)] == side }
   earlier = (label.placement?.first_zoom else scales.count()) - 1
   if earlier < label.feature.wanted_zoom() { return false }
 

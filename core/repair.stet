@@ -5,12 +5,14 @@
 // Whatever room is left over goes to labels that can use it without moving, which frees no more
 // room. So the repair ends three steps from the edit at most.
 
+part proofs/repair
+
 import ./board { Board }
 import ./changes { Change, are_changes_between, has_originals, list_changes }
 import ./choice
 import ./edits { Batch, pins_are_clear }
-import ./features { Feature, Id, Obstacle }
-import ./occupants { Label, Occupant, clearance_is_mutual }
+import ./features { Feature, Id, Obstacle, Placement }
+import ./occupants { Label, Occupant, clearance_is_mutual, covering_blocks_as_much }
 import ./turns { Ring, Turn, Turns }
 
 type Repair {
@@ -46,7 +48,8 @@ spec fn Repair.loses_nothing(self, board: Board, earlier: Repair, was: Board) ->
 // Returns the labels that changed, in order of id.
 pub fn apply(batch: Batch, edit board: Board) -> List<Change> {
   proved require batch.is_well_formed(board.scales) and batch.leaves_pins_clear(board)
-  claim identical(board.scales, old board.scales)
+  proved require board.has_no_gaps()
+  claim board.has_no_gaps() and identical(board.scales, old board.scales)
   claim are_changes_between(result, old board, board)
   claim every id: Id {
     board.labels.get(id)?.feature == batch.feature_after(id, old board)
@@ -71,10 +74,12 @@ pub fn apply(batch: Batch, edit board: Board) -> List<Change> {
 // Takes the edited labels off the board.
 fn Repair.new(batch: Batch, edit board: Board) -> Repair {
   proved require batch.is_well_formed(board.scales)
+  proved require board.has_no_gaps()
   claim identical(result.start, old board) and identical(result.batch, batch)
   claim result.agrees_with(board) and identical(board.obstacles, old board.obstacles)
   claim every id, _ in old board.labels { batch.features.has(id) or board.labels.has(id) }
   claim every id, _ in batch.features { not board.labels.has(id) }
+  claim result.hides_for_cause(board) and only_pins_are_new(old board, board)
 
   var repair = Repair { start: proof_only(board), batch: proof_only(batch) }
   for id, _ in batch.features {
@@ -98,15 +103,20 @@ fn Repair.new(batch: Batch, edit board: Board) -> Repair {
     repair.before[id] = board.remove_label(id)
   }
 
+  prove every _, label in old board.labels { has_cause(label, old board, old board) }
+  proof causes_remain(old board, old board, board)
   repair
 }
 
 fn Repair.reconsider(edit self, batch: Batch, board: Board) {
   proved require @agrees_with(board)
+  proved require @hides_for_cause(board)
   claim @agrees_with(board)
+  claim @hides_for_cause(board)
 
   for id in batch.reconsidered {
     invariant @agrees_with(board)
+    invariant @hides_for_cause(board)
 
     @give_turn(board.labels[id].feature, :edited, board)
   }
@@ -115,10 +125,13 @@ fn Repair.reconsider(edit self, batch: Batch, board: Board) {
 // Gives a turn to each label that was waiting for an edited one.
 fn Repair.free_neighbors(edit self, batch: Batch, board: Board) {
   proved require @agrees_with(board)
+  proved require @hides_for_cause(board)
   claim @agrees_with(board)
+  claim @hides_for_cause(board)
 
   for id, _ in batch.features {
     invariant @agrees_with(board)
+    invariant @hides_for_cause(board)
 
     gone = @original(id, board) else continue
 
@@ -131,11 +144,14 @@ fn Repair.free_neighbors(edit self, batch: Batch, board: Board) {
 
 fn Repair.remove_obstacles(edit self, batch: Batch, edit board: Board) {
   proved require @agrees_with(board)
+  proved require @hides_for_cause(board)
   claim @agrees_with(board) and identical(board.labels, old board.labels)
   claim every id: Id {
     board.obstacles.get(id)
       == if batch.obstacles.has(id) { none } else { (old board.obstacles).get(id) }
   }
+
+  claim @hides_for_cause(board)
 
   for id, _ in batch.obstacles {
     invariant @agrees_with(board) and identical(board.labels, old board.labels)
@@ -148,13 +164,26 @@ fn Repair.remove_obstacles(edit self, batch: Batch, edit board: Board) {
         }
     }
 
+    invariant @hides_for_cause(board)
+
+    spec was = board
     gone = board.remove_obstacle(id) else continue
+    prove every _, label in board.labels {
+      if has_cause(label, @start, was)
+          and Occupant.obstacle(gone).lets_advance(label, board.scales) {
+        has_cause(label, @start, board)
+      }
+    } by {
+      cause_outlasts_obstacle(label, gone, @start, was, board)
+    }
+
     @give_turns(board.held_back_by(:obstacle(gone)), :touched, board)
   }
 }
 
 fn Repair.add_obstacles(edit self, batch: Batch, edit board: Board) {
   proved require @agrees_with(board) and identical(batch, @batch)
+  proved require @hides_for_cause(board) and only_pins_are_new(@start, board)
   claim @agrees_with(board) and @loses_nothing(board, old self, old board)
   claim every id: Id {
     board.obstacles.get(id)
@@ -164,6 +193,8 @@ fn Repair.add_obstacles(edit self, batch: Batch, edit board: Board) {
         (old board.obstacles).get(id)
       }
   }
+
+  claim @hides_for_cause(board) and only_pins_are_new(@start, board)
 
   for _, edited in batch.obstacles {
     invariant @agrees_with(board) and @loses_nothing(board, old self, old board)
@@ -176,6 +207,8 @@ fn Repair.add_obstacles(edit self, batch: Batch, edit board: Board) {
         }
     }
 
+    invariant @hides_for_cause(board) and only_pins_are_new(@start, board)
+
     if edited is some(obstacle) { @place_obstacle(obstacle, edit board) }
   }
 }
@@ -183,9 +216,11 @@ fn Repair.add_obstacles(edit self, batch: Batch, edit board: Board) {
 fn Repair.add_features(edit self, batch: Batch, edit board: Board) {
   proved require @agrees_with(board) and identical(batch, @batch)
   proved require batch.leaves_pins_clear(@start)
+  proved require @hides_for_cause(board) and only_pins_are_new(@start, board)
   claim @agrees_with(board) and @loses_nothing(board, old self, old board)
   claim identical(board.obstacles, old board.obstacles)
   claim every id, edited in batch.features { edited is none or @holds(id, board) }
+  claim @hides_for_cause(board) and only_pins_are_new(@start, board)
 
   for _, edited in batch.features {
     invariant @agrees_with(board) and @loses_nothing(board, old self, old board)
@@ -193,6 +228,8 @@ fn Repair.add_features(edit self, batch: Batch, edit board: Board) {
     invariant every id, done in batch.features {
       _rest.has(id) or done is none or @holds(id, board)
     }
+
+    invariant @hides_for_cause(board) and only_pins_are_new(@start, board)
 
     feature = edited else continue
     if feature.pin is none {
@@ -214,52 +251,93 @@ fn Repair.add_features(edit self, batch: Batch, edit board: Board) {
 
 fn Repair.take_turns(edit self, edit board: Board) {
   proved require @agrees_with(board)
+  proved require @hides_for_cause(board) and @is_in_order(board)
   claim @agrees_with(board) and @loses_nothing(board, old self, old board)
   claim identical(board.obstacles, old board.obstacles) and @turns.is_empty()
+  claim @hides_for_cause(board)
 
-  while @turns.pop() is some(turn) {
+  while @start_turn(edit board) is some(turn) {
     invariant @agrees_with(board) and @loses_nothing(board, old self, old board)
     invariant identical(board.obstacles, old board.obstacles)
+    invariant @hides_for_cause(board) and @is_in_order(board)
 
     @take_turn(turn, edit board)
   }
 }
 
+// Takes the next label off the board.
+fn Repair.start_turn(edit self, edit board: Board) -> Turn? {
+  proved require @agrees_with(board) and @hides_for_cause(board) and @is_in_order(board)
+  claim @agrees_with(board) and @hides_for_cause(board) and @is_in_order(board)
+  claim identical(board.obstacles, old board.obstacles)
+  claim every id: Id {
+    if (old self).holds(id, old board) { @holds(id, board) or result?.feature.id == id }
+  }
+
+  claim if result is some(turn) { @is_next(turn, board) } else { @turns.is_empty() }
+
+  turn = try @turns.pop()
+  @lift(turn.feature.id, edit board)
+  proof causes_remain(@start, old board, board)
+  turn
+}
+
 fn Repair.take_turn(edit self, turn: Turn, edit board: Board) {
-  proved require @agrees_with(board) and turn.feature.pin is none
-  proved require @batch.feature_after(turn.feature.id, @start) == turn.feature
+  proved require @agrees_with(board) and @is_next(turn, board)
+  proved require @hides_for_cause(board) and @is_in_order(board)
   claim @agrees_with(board) and @loses_nothing(board, old self, old board)
   claim identical(board.obstacles, old board.obstacles) and board.labels.has(turn.feature.id)
+  claim @hides_for_cause(board) and @is_in_order(board)
 
   Turn { feature, ring } = turn
-  @lift(feature.id, edit board)
   former = @original(feature.id, board)?.placement?.position
   placement = choice.choose(board, feature, former, ring.manner)
+  prove board.is_settled(Label { feature, placement })
   @place(Label { feature, placement }, if ring is :edited { :touched } else { :outer }, edit board)
 }
 
 // Gives a turn to each label that might use the room that others have left.
 fn Repair.find_gaps(edit self, board: Board) {
   proved require @agrees_with(board)
+  proved require @hides_for_cause(board)
   claim @agrees_with(board)
+  claim @knows_gaps(board)
 
-  for id in @before.keys() {
+  ids = @before.keys()
+  for at, id in ids {
     invariant @agrees_with(board)
+    invariant @hides_for_cause(board)
+    invariant every i in 0..at {
+      if @before[ids[i]] is some(left) and not board.has(left) {
+        every other, label in board.labels {
+          @turns.waiting.has(other) or Occupant.label(left).lets_advance(label, board.scales)
+        }
+      }
+    }
 
     was = @before[id] else continue
     if board.labels.get(id) != was { @give_turns(board.held_back_by(:label(was)), :outer, board) }
+  }
+
+  prove every id, label in board.labels {
+    if not @turns.waiting.has(id) { board.is_settled(label) }
+  } by {
+    cause_is_still_there(label, @start, board)
   }
 }
 
 // Lets those labels appear earlier, if they can without moving or pushing.
 fn Repair.fill_gaps(edit self, edit board: Board) {
   proved require @agrees_with(board)
+  proved require @knows_gaps(board)
   claim @agrees_with(board) and @loses_nothing(board, old self, old board)
   claim identical(board.obstacles, old board.obstacles) and @turns.is_empty()
+  claim board.has_no_gaps()
 
   while @turns.pop() is some(turn) {
     invariant @agrees_with(board) and @loses_nothing(board, old self, old board)
     invariant identical(board.obstacles, old board.obstacles)
+    invariant @knows_gaps(board)
 
     @advance(board.labels[turn.feature.id], edit board)
   }
@@ -269,6 +347,13 @@ fn Repair.advance(edit self, label: Label, edit board: Board) {
   proved require @agrees_with(board) and board.has(label) and label.feature.pin is none
   claim @agrees_with(board) and @loses_nothing(board, old self, old board)
   claim identical(board.obstacles, old board.obstacles)
+  claim every id, now in board.labels {
+    if id == label.feature.id { board.is_settled(now) } else { (old board).has(now) }
+  }
+
+  claim every other: Label {
+    if (old board).is_settled(other) { board.is_settled(other) }
+  }
 
   advanced = Label { ..label, placement: choice.advance(board, label) }
   if advanced == label { return }
@@ -286,6 +371,7 @@ fn Repair.advance(edit self, label: Label, edit board: Board) {
 
   // It only took free room, so it displaced nothing.
   prove every _, other in lifted.labels { board.has(other) }
+  proof advancing_frees_nothing(old board, board)
 }
 
 // Puts a label on the board, and gives a turn to each that it pushes off.
@@ -294,26 +380,43 @@ fn Repair.place(edit self, label: Label, ring: Ring, edit board: Board) {
     and @batch.feature_after(label.feature.id, @start) == label.feature
   proved require label.is_valid() and label.fits(board.scales) and board.has_no_obstacle_to(label)
   proved require every _, other in board.labels {
-    other.feature.pin is none or Occupant.label(other).is_clear_of(label, board.scales)
+    (other.feature.pin is none and @start.has(other))
+      or Occupant.label(other).is_clear_of(label, board.scales)
   }
 
+  proved require @hides_for_cause(board) and board.is_settled(label)
   claim @agrees_with(board) and @loses_nothing(board, old self, old board)
   claim identical(board.obstacles, old board.obstacles) and board.has(label)
+  claim @hides_for_cause(board) and builds_on(@start, old board, board)
+  claim every _, now in board.labels { now == label or (old board).has(now) }
+  claim every id, turn in @turns.waiting {
+    (old @turns.waiting).get(id) == turn
+      or (turn.ring == ring
+        and (old board.labels).get(id) is some(pushed)
+        and not Occupant.label(pushed).is_clear_of(label, board.scales))
+  }
 
   prove every _, other in board.labels {
-    other.feature.pin is none or Occupant.label(label).is_clear_of(other, board.scales)
+    if Occupant.label(other).is_clear_of(label, board.scales) {
+      Occupant.label(label).is_clear_of(other, board.scales)
+    }
   } by {
     clearance_is_mutual(other, label, board.scales)
   }
 
+  prove has_cause(label, @start, board)
   @requeue(board.add_label(label), ring, board)
+  proof causes_remain(@start, old board, board)
 }
 
 fn Repair.place_obstacle(edit self, obstacle: Obstacle, edit board: Board) {
   proved require @agrees_with(board) and @batch.obstacles.get(obstacle.id) == some(obstacle)
+  proved require @hides_for_cause(board) and only_pins_are_new(@start, board)
   claim @agrees_with(board) and @loses_nothing(board, old self, old board)
+  claim @hides_for_cause(board) and only_pins_are_new(@start, board)
 
   @requeue(board.add_obstacle(obstacle), :touched, board)
+  proof causes_remain(@start, old board, board)
 }
 
 fn Repair.give_turn(edit self, feature: Feature, ring: Ring, board: Board) {

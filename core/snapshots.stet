@@ -20,6 +20,8 @@ pub fn Snapshot.of(board: Board) -> Snapshot {
 
 // A snapshot that breaks a rule is refused, since mending it would move names without saying so.
 pub fn Snapshot.restore(self, scales: Scales) -> Board fails Problem {
+  claim if succeeds { result.has_no_gaps() }
+
   var board = Board.new(scales)
   for obstacle in @obstacles {
     check_zoom(obstacle.last_zoom, scales)
@@ -30,6 +32,8 @@ pub fn Snapshot.restore(self, scales: Scales) -> Board fails Problem {
   // Going from south to north keeps a label's neighbors in the processor's cache.
   labels = @labels.sorted_by(label => label.feature.y)
   for label in labels {
+    invariant every _, added in board.labels { labels.has(added) }
+
     id = label.feature.id
     check_zoom(max(label.feature.min_zoom, label.placement?.first_zoom else 0), scales)
     if board.labels.has(id) { fail :repeated_id(id) }
@@ -43,7 +47,9 @@ pub fn Snapshot.restore(self, scales: Scales) -> Board fails Problem {
   }
 
   // An automatic label appears at just the level from which its side is clear and it's wanted.
-  for label in labels {
+  for at, label in labels {
+    invariant every i in 0..at { board.is_settled(labels[i]) }
+
     if label.feature.pin is none and choice.advance(board, label) != label.placement {
       fail :misplaced_label(label.feature.id)
     }

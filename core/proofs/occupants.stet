@@ -79,3 +79,34 @@ pub proof fn blocking_is_near(
     }
   }
 }
+
+// A search around an occupant, a level before a label appears, finds it if it's held back.
+pub proof fn holding_back_is_near(occupant: Occupant, label: Label, from: Zoom, scales: Scales) {
+  require occupant.is_valid(), occupant.first_zoom() == from
+
+  spec layer = label.placement?.first_zoom else scales.count()
+  claim occupant.lets_advance(label, scales)
+    or (layer > 0
+      and max(layer - 1, from) < scales.count()
+      and label.feature.reach().meets(occupant.extent(), scales.at(max(layer - 1, from))))
+
+  prove every earlier: Placement {
+    if label.wants(earlier, scales) and not occupant.leaves_room(label.feature, earlier, scales) {
+      layer > 0 and occupant.is_near_from(label.feature.reach(), layer - 1, scales)
+    }
+  } by {
+    blocking_is_near(occupant, label.feature, earlier, earlier.first_zoom, scales)
+  }
+}
+
+pub proof fn covering_blocks_as_much(
+  early: Label,
+  late: Label,
+  feature: Feature,
+  placement: Placement,
+  scales: Scales,
+) {
+  claim if early.covers(late) and Occupant.label(early).leaves_room(feature, placement, scales) {
+    Occupant.label(late).leaves_room(feature, placement, scales)
+  }
+}

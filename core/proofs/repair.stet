@@ -1,0 +1,119 @@
+// Why a repair leaves no label hidden for nothing.
+
+part of repair
+
+// What the label waits for is on the board, or is a label that was there at the start. The room
+// that those have left is handed out at the end.
+spec fn has_cause(label: Label, start: Board, board: Board) -> Bool {
+  every earlier: Placement {
+    if label.wants(earlier, board.scales) {
+      not board.is_free_for(label.feature, earlier)
+        or not start.labels_leave_room(label.feature, earlier)
+    }
+  }
+}
+
+spec fn Repair.hides_for_cause(self, board: Board) -> Bool {
+  every id, label in board.labels { @turns.waiting.has(id) or has_cause(label, @start, board) }
+}
+
+spec fn Repair.knows_gaps(self, board: Board) -> Bool {
+  every id, label in board.labels { @turns.waiting.has(id) or board.is_settled(label) }
+}
+
+// Only labels that were there at the start have been taken off.
+spec fn builds_on(start: Board, was: Board, now: Board) -> Bool {
+  identical(was.scales, now.scales)
+    and (every _, label in was.labels { start.has(label) or now.has(label) })
+    and every id, obstacle in was.obstacles { now.obstacles.get(id) == obstacle }
+}
+
+spec fn only_pins_are_new(start: Board, board: Board) -> Bool {
+  every _, label in board.labels { start.has(label) or label.feature.pin is not none }
+}
+
+// A turn for this feature can't disturb a label that the repair has already placed.
+spec fn is_in_order(feature: Feature, start: Board, board: Board) -> Bool {
+  every id, label in board.labels {
+    start.has(label)
+      or label.feature.pin is not none
+      or (id != feature.id and label.feature.importance >= feature.importance)
+  }
+}
+
+spec fn Repair.is_in_order(self, board: Board) -> Bool {
+  every _, turn in @turns.waiting { is_in_order(turn.feature, @start, board) }
+}
+
+proof fn causes_remain(start: Board, was: Board, now: Board) {
+  require builds_on(start, was, now), identical(start.scales, was.scales)
+
+  claim every label: Label {
+    if has_cause(label, start, was) { has_cause(label, start, now) }
+  }
+}
+
+proof fn cause_outlasts_obstacle(
+  label: Label,
+  gone: Obstacle,
+  start: Board,
+  was: Board,
+  now: Board,
+) {
+  require identical(was.scales, now.scales), identical(was.labels, now.labels)
+  require every id, obstacle in was.obstacles {
+    obstacle == gone or now.obstacles.get(id) == obstacle
+  }
+
+  claim if has_cause(label, start, was)
+      and Occupant.obstacle(gone).lets_advance(label, now.scales) {
+    has_cause(label, start, now)
+  }
+}
+
+proof fn cause_is_still_there(label: Label, start: Board, board: Board) {
+  require identical(start.scales, board.scales), has_cause(label, start, board)
+  require every _, was in start.labels {
+    board.has(was) or Occupant.label(was).lets_advance(label, board.scales)
+  }
+
+  claim board.is_settled(label)
+}
+
+// Each label is still where it was, and appears no later.
+spec fn only_advances(was: Board, now: Board) -> Bool {
+  identical(was.scales, now.scales)
+    and identical(was.obstacles, now.obstacles)
+    and every id, label in was.labels {
+      now.labels.get(id) is some(advanced) and advanced.covers(label)
+    }
+}
+
+proof fn advancing_frees_nothing(was: Board, now: Board) {
+  require only_advances(was, now)
+
+  claim every label: Label {
+    if was.is_settled(label) { now.is_settled(label) }
+  }
+
+  prove every feature: Feature {
+    every placement: Placement {
+      if now.labels_leave_room(feature, placement) { was.labels_leave_room(feature, placement) }
+    }
+  } by {
+    prove every id, label in was.labels {
+      Occupant.label(label).leaves_room(feature, placement, was.scales)
+    } by {
+      covering_blocks_as_much(now.labels[id], label, feature, placement, was.scales)
+    }
+  }
+}
+
+spec fn Repair.is_next(self, turn: Turn, board: Board) -> Bool {
+  turn.feature.pin is none
+    and @batch.feature_after(turn.feature.id, @start) == turn.feature
+    and is_in_order(turn.feature, @start, board)
+    and every id, other in @turns.waiting {
+      id != turn.feature.id and other.feature.importance <= turn.feature.importance
+    }
+}
