@@ -179,10 +179,28 @@ export fn Sheet.explain(self, id: Id, zoom: Zoom) -> Visibility fails Problem {
 }
 
 // Returns all that the caller has to save, apart from the resolutions, to restore this sheet.
-export fn Sheet.snapshot(self) -> Snapshot { Snapshot.of(@board) }
+export fn Sheet.snapshot(self) -> Snapshot {
+  claim result.describes(@board)
+
+  Snapshot.of(@board)
+}
 
 // Makes a sheet with each label just where the snapshot has it.
 export fn Sheet.restore(resolutions: [Resolution], snapshot: Snapshot) -> Sheet fails Problem {
+  claim if succeeds {
+    snapshot.describes(result.board) and result.board.scales.resolutions == resolutions
+  }
+
+  // **A saved sheet opens,** with the same labels and obstacles.
+  claim every saved: Sheet {
+    if snapshot.describes(saved.board) and saved.board.scales.resolutions == resolutions {
+      succeeds and every id: Id {
+        result.board.labels.get(id) == saved.board.labels.get(id)
+          and result.board.obstacles.get(id) == saved.board.obstacles.get(id)
+      }
+    }
+  }
+
   Sheet { board: snapshot.restore(Scales.of(resolutions) else fail :bad_resolutions) }
 }
 

@@ -201,7 +201,11 @@ pub fn Board.clashing_with(self, newcomer: Occupant) -> List<Label> {
 
 // Says whether a label would be clear of all the obstacles and the other labels.
 pub fn Board.has_room_for(self, label: Label) -> Bool {
-  claim if result and label.is_valid() { @has_no_obstacle_to(label) }
+  claim if label.is_valid() {
+    result
+      == (@has_no_obstacle_to(label)
+        and every _, other in @labels { Occupant.label(label).is_clear_of(other, @scales) })
+  }
 
   placement = label.placement else return true
   near = @obstacle_index.present_from(label.feature.reach(), placement.first_zoom, @scales)

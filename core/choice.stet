@@ -124,8 +124,27 @@ pub fn advance(board: Board, label: Label) -> Placement? {
     result is some(now) and now.position == was.position and now.first_zoom <= was.first_zoom
   }
 
+  claim if board.has(label) and label.feature.pin is none and board.is_settled(label) {
+    result == label.placement
+  }
+
   prove if board.has(label) and label.placement is some(was) {
     is_open(board, label.feature, was, :yielding)
+  }
+
+  prove every better: Placement {
+    if label.placement is none
+        and label.feature.pin is none
+        and board.is_settled(label)
+        and better.position is :side(_)
+        and label.feature.min_zoom <= better.first_zoom < board.scales.count() {
+      not board.is_free_for(label.feature, better)
+    }
+  } by {
+    prove not board.is_free_for(label.feature, Placement {
+      ..better,
+      first_zoom: board.scales.count() - 1,
+    })
   }
 
   some(:side(side)) =
@@ -134,6 +153,13 @@ pub fn advance(board: Board, label: Label) -> Placement? {
   var search = Search.new(label.feature, [side], :yielding)
   search.avoid_labels(board)
   search.avoid_obstacles(board)
+  prove if label.placement is some(was)
+      and was.first_zoom > label.feature.min_zoom
+      and label.feature.pin is none {
+    label.wants(Placement { ..was, first_zoom: was.first_zoom - 1 }, board.scales)
+  }
+
+  prove board.is_free_for(label.feature, search.options[0])
   search.options.first_where(option => option.first_zoom < board.scales.count())
 }
 
