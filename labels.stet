@@ -8,6 +8,7 @@ import ./core/edits {
 import ./core/explain { Visibility }
 import ./core/features { Id, Placement, Zoom, stays_in_reach }
 import ./core/geometry { Area, Extent, Rect, Resolution }
+import ./core/locality { is_within_steps }
 import ./core/occupants { Label }
 import ./core/repair
 import ./core/changes { Change, are_changes_between }
@@ -48,15 +49,18 @@ export fn Sheet.apply(edit self, edits: [Edit]) -> List<Change> fails Problem {
     }
   }
 
-  // **Local repair.** It reports exactly the labels that changed.
+  // **Local repair.** It reports exactly the labels that changed, and each is near an edit.
   claim if succeeds { are_changes_between(result, old @board, @board) }
+  claim if succeeds {
+    every change in result { is_within_steps(3, change.id, edits, old @board, @board) }
+  }
 
   // **All or nothing.** Edits are refused only if one names what isn't there, or two pins collide.
   claim succeeds == are_acceptable(edits, old @board)
   claim if fails { identical(self, old self) }
 
   batch = Batch.of(edits, @board)
-  repair.apply(batch, edit @board)
+  repair.apply(batch, proof_only(edits), edit @board)
 }
 
 // Returns where a feature's label is, or none if it's hidden at every level.

@@ -277,7 +277,7 @@ pub fn Board.obstacles_at(self, extent: Extent, zoom: Zoom) -> List<Obstacle> {
 
 // Returns the labels that might appear earlier, now that this has gone.
 pub fn Board.held_back_by(self, gone: Occupant) -> List<Label> {
-  claim every label in result { @has(label) }
+  claim every label in result { @has(label) and gone.is_neighbor_of(label.feature, @scales) }
   claim if gone.is_valid() {
     every _, label in @labels { gone.lets_advance(label, @scales) or result.has(label) }
   }

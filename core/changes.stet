@@ -43,6 +43,7 @@ pub spec fn has_originals(before: Map<Id, Label?>, was: Board, now: Board) -> Bo
 pub fn list_changes(before: Map<Id, Label?>, was: ProofOnly<Board>, now: Board) -> List<Change> {
   proved require has_originals(before, was, now)
   claim are_changes_between(result, was, now)
+  claim every change in result { before.has(change.id) }
 
   changed = before.keys().filter(id => appearance(before[id]) != appearance(now.labels.get(id)))
   prove every id: Id {

@@ -31,6 +31,21 @@ pub spec fn Edit.alters(self, id: Id) -> Bool {
   }
 }
 
+pub spec fn names_feature(edits: [Edit], id: Id) -> Bool {
+  any one in edits { one.alters(id) or one == :reconsider(id) }
+}
+
+// An edit adds this obstacle, or takes it off the board.
+pub spec fn names_obstacle(edits: [Edit], obstacle: Obstacle, board: Board) -> Bool {
+  any one in edits {
+    match one {
+      :put_obstacle(added) => added == obstacle or board.obstacles.get(added.id) == obstacle
+      :remove_obstacle(id) => board.obstacles.get(id) == obstacle
+      else => false
+    }
+  }
+}
+
 // What these edits leave of the feature with this id.
 pub spec fn feature_after(edits: [Edit], id: Id, board: Board) -> Feature? {
   last = edits.last() else return board.labels.get(id)?.feature
@@ -136,6 +151,15 @@ pub spec fn Batch.records(self, edits: [Edit], board: Board) -> Bool {
   }
 }
 
+pub spec fn Batch.comes_from(self, edits: [Edit], board: Board) -> Bool {
+  (every id, _ in @features { names_feature(edits, id) })
+    and (every id in @reconsidered { names_feature(edits, id) })
+    and every id, edited in @obstacles {
+      (if edited is some(added) { names_obstacle(edits, added, board) })
+        and if board.obstacles.get(id) is some(gone) { names_obstacle(edits, gone, board) }
+    }
+}
+
 // Each thing is under its own id, and names only levels that the sheet has.
 pub spec fn Batch.is_well_formed(self, scales: Scales) -> Bool {
   (every id, edited in @features {
@@ -164,7 +188,10 @@ pub fn Batch.of(edits: [Edit], board: Board) -> Batch fails Problem {
   }
 
   claim succeeds == are_acceptable(edits, board)
-  claim if succeeds { result.records(edits, board) }
+  claim if succeeds {
+    result.records(edits, board) and result.comes_from(edits, board)
+  }
+
   claim if succeeds {
     result.is_well_formed(board.scales) and result.leaves_pins_clear(board)
   }
@@ -176,6 +203,7 @@ pub fn Batch.of(edits: [Edit], board: Board) -> Batch fails Problem {
   var batch = Batch {}
   for at, next in edits {
     invariant batch.records(edits[..at], board) and batch.is_well_formed(board.scales)
+    invariant batch.comes_from(edits, board)
     invariant every i in 0..at { edits[i].may_follow(edits[..i], board) }
 
     batch.add(next, proof_only(edits[..at]), board)

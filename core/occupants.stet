@@ -161,6 +161,13 @@ pub fn Occupant.clashes(self, label: Label, scales: Scales) -> Bool {
   label.placement is some(placement) and @last_blocked(label.feature, placement, scales) is not none
 }
 
+// This is in the way of some side of the feature's label, at some level.
+pub spec fn Occupant.is_neighbor_of(self, feature: Feature, scales: Scales) -> Bool {
+  any placement: Placement {
+    placement.position is :side(_) and not @leaves_room(feature, placement, scales)
+  }
+}
+
 pub spec fn Occupant.lets_advance(self, label: Label, scales: Scales) -> Bool {
   every earlier: Placement {
     if label.wants(earlier, scales) { @leaves_room(label.feature, earlier, scales) }
@@ -170,6 +177,7 @@ pub spec fn Occupant.lets_advance(self, label: Label, scales: Scales) -> Bool {
 // Says whether this keeps a label from appearing a level earlier, on at least one of its sides.
 pub fn Occupant.holds_back(self, label: Label, scales: Scales) -> Bool {
   claim if @is_valid() { result or @lets_advance(label, scales) }
+  claim if result { @is_neighbor_of(label.feature, scales) }
 
   prove every side: Side { Side.all[Int(side)] == side }
   earlier = (label.placement?.first_zoom else scales.count()) - 1

@@ -10,8 +10,12 @@ part proofs/repair
 import ./board { Board }
 import ./changes { Change, are_changes_between, has_originals, list_changes }
 import ./choice
-import ./edits { Batch, pins_are_clear }
+import ./edits { Batch, Edit, pins_are_clear }
 import ./features { Feature, Id, Obstacle, Placement }
+import ./locality {
+  an_obstacle_is_one_step, chains_remain, is_within_steps, keeps_placed,
+  neighbors_are_a_step_farther,
+}
 import ./occupants { Label, Occupant, clearance_is_mutual, covering_blocks_as_much }
 import ./turns { Ring, Turn, Turns }
 
@@ -23,34 +27,17 @@ type Repair {
   before: Map<Id, Label?> = Map(),
   start: ProofOnly<Board>,
   batch: ProofOnly<Batch>,
-}
-
-// The board and the turns have only what the batch should leave.
-spec fn Repair.agrees_with(self, board: Board) -> Bool {
-  identical(board.scales, @start.scales)
-    and @batch.is_well_formed(board.scales)
-    and has_originals(@before, @start, board)
-    and (every id, _ in @batch.features { @before.has(id) })
-    and (every id, label in board.labels { @batch.feature_after(id, @start) == label.feature })
-    and every id, turn in @turns.waiting { @batch.feature_after(id, @start) == turn.feature }
-}
-
-spec fn Repair.holds(self, id: Id, board: Board) -> Bool {
-  board.labels.has(id) or @turns.waiting.has(id)
-}
-
-spec fn Repair.loses_nothing(self, board: Board, earlier: Repair, was: Board) -> Bool {
-  every id: Id {
-    if earlier.holds(id, was) { @holds(id, board) }
-  }
+  edits: ProofOnly<List<Edit>>,
 }
 
 // Returns the labels that changed, in order of id.
-pub fn apply(batch: Batch, edit board: Board) -> List<Change> {
+pub fn apply(batch: Batch, edits: ProofOnly<List<Edit>>, edit board: Board) -> List<Change> {
+  proved require batch.comes_from(edits, board)
   proved require batch.is_well_formed(board.scales) and batch.leaves_pins_clear(board)
   proved require board.has_no_gaps()
   claim board.has_no_gaps() and identical(board.scales, old board.scales)
   claim are_changes_between(result, old board, board)
+  claim every change in result { is_within_steps(3, change.id, edits, old board, board) }
   claim every id: Id {
     board.labels.get(id)?.feature == batch.feature_after(id, old board)
   }
@@ -59,7 +46,7 @@ pub fn apply(batch: Batch, edit board: Board) -> List<Change> {
     board.obstacles.get(id) == batch.obstacle_after(id, old board)
   }
 
-  var repair = Repair.new(batch, edit board)
+  var repair = Repair.new(batch, edits, edit board)
   repair.reconsider(batch, board)
   repair.free_neighbors(batch, board)
   repair.remove_obstacles(batch, edit board)
@@ -68,20 +55,23 @@ pub fn apply(batch: Batch, edit board: Board) -> List<Change> {
   repair.take_turns(edit board)
   repair.find_gaps(board)
   repair.fill_gaps(edit board)
+  prove identical(repair.edits, edits) and identical(repair.start, old board)
+  prove every id, _ in repair.before { is_within_steps(3, id, edits, old board, board) }
   list_changes(repair.before, repair.start, board)
 }
 
 // Takes the edited labels off the board.
-fn Repair.new(batch: Batch, edit board: Board) -> Repair {
-  proved require batch.is_well_formed(board.scales)
+fn Repair.new(batch: Batch, edits: ProofOnly<List<Edit>>, edit board: Board) -> Repair {
+  proved require batch.is_well_formed(board.scales) and batch.comes_from(edits, board)
   proved require board.has_no_gaps()
   claim identical(result.start, old board) and identical(result.batch, batch)
-  claim result.agrees_with(board) and identical(board.obstacles, old board.obstacles)
+  claim identical(result.edits, edits)
+  claim result.is_under_way(board) and identical(board.obstacles, old board.obstacles)
   claim every id, _ in old board.labels { batch.features.has(id) or board.labels.has(id) }
   claim every id, _ in batch.features { not board.labels.has(id) }
-  claim result.hides_for_cause(board) and only_pins_are_new(old board, board)
+  claim only_pins_are_new(old board, board)
 
-  var repair = Repair { start: proof_only(board), batch: proof_only(batch) }
+  var repair = Repair { start: proof_only(board), batch: proof_only(batch), edits }
   for id, _ in batch.features {
     invariant identical(board.scales, old board.scales)
       and identical(board.obstacles, old board.obstacles)
@@ -105,18 +95,16 @@ fn Repair.new(batch: Batch, edit board: Board) -> Repair {
 
   prove every _, label in old board.labels { has_cause(label, old board, old board) }
   proof causes_remain(old board, old board, board)
+  prove every id, _ in batch.features { repair.is_within(2, id, board) }
   repair
 }
 
 fn Repair.reconsider(edit self, batch: Batch, board: Board) {
-  proved require @agrees_with(board)
-  proved require @hides_for_cause(board)
-  claim @agrees_with(board)
-  claim @hides_for_cause(board)
+  proved require @is_under_way(board) and identical(batch, @batch)
+  claim @is_under_way(board)
 
   for id in batch.reconsidered {
-    invariant @agrees_with(board)
-    invariant @hides_for_cause(board)
+    invariant @is_under_way(board)
 
     @give_turn(board.labels[id].feature, :edited, board)
   }
@@ -124,16 +112,15 @@ fn Repair.reconsider(edit self, batch: Batch, board: Board) {
 
 // Gives a turn to each label that was waiting for an edited one.
 fn Repair.free_neighbors(edit self, batch: Batch, board: Board) {
-  proved require @agrees_with(board)
-  proved require @hides_for_cause(board)
-  claim @agrees_with(board)
-  claim @hides_for_cause(board)
+  proved require @is_under_way(board) and identical(batch, @batch)
+  claim @is_under_way(board)
 
   for id, _ in batch.features {
-    invariant @agrees_with(board)
-    invariant @hides_for_cause(board)
+    invariant @is_under_way(board)
 
     gone = @original(id, board) else continue
+    prove @is_within(0, id, board)
+    proof neighbors_are_a_step_farther(1, gone, @edits, @start, board)
 
     // A village's going is no reason for a city to move.
     freed = board.held_back_by(:label(gone))
@@ -143,18 +130,16 @@ fn Repair.free_neighbors(edit self, batch: Batch, board: Board) {
 }
 
 fn Repair.remove_obstacles(edit self, batch: Batch, edit board: Board) {
-  proved require @agrees_with(board)
-  proved require @hides_for_cause(board)
-  claim @agrees_with(board) and identical(board.labels, old board.labels)
+  proved require @is_under_way(board) and identical(batch, @batch)
+  proved require identical(board.obstacles, @start.obstacles)
+  claim @is_under_way(board) and identical(board.labels, old board.labels)
   claim every id: Id {
     board.obstacles.get(id)
       == if batch.obstacles.has(id) { none } else { (old board.obstacles).get(id) }
   }
 
-  claim @hides_for_cause(board)
-
   for id, _ in batch.obstacles {
-    invariant @agrees_with(board) and identical(board.labels, old board.labels)
+    invariant @is_under_way(board) and identical(board.labels, old board.labels)
     invariant every other: Id {
       board.obstacles.get(other)
         == if batch.obstacles.has(other) and not _rest.has(other) {
@@ -163,8 +148,6 @@ fn Repair.remove_obstacles(edit self, batch: Batch, edit board: Board) {
           (old board.obstacles).get(other)
         }
     }
-
-    invariant @hides_for_cause(board)
 
     spec was = board
     gone = board.remove_obstacle(id) else continue
@@ -177,14 +160,16 @@ fn Repair.remove_obstacles(edit self, batch: Batch, edit board: Board) {
       cause_outlasts_obstacle(label, gone, @start, was, board)
     }
 
+    proof distances_remain(@edits, @start, was, board)
+    proof an_obstacle_is_one_step(gone, @edits, @start, board)
     @give_turns(board.held_back_by(:obstacle(gone)), :touched, board)
   }
 }
 
 fn Repair.add_obstacles(edit self, batch: Batch, edit board: Board) {
-  proved require @agrees_with(board) and identical(batch, @batch)
-  proved require @hides_for_cause(board) and only_pins_are_new(@start, board)
-  claim @agrees_with(board) and @loses_nothing(board, old self, old board)
+  proved require @is_under_way(board) and identical(batch, @batch)
+  proved require only_pins_are_new(@start, board)
+  claim @is_under_way(board) and @loses_nothing(board, old self, old board)
   claim every id: Id {
     board.obstacles.get(id)
       == if batch.obstacles.get(id) is some(some(obstacle)) {
@@ -194,10 +179,10 @@ fn Repair.add_obstacles(edit self, batch: Batch, edit board: Board) {
       }
   }
 
-  claim @hides_for_cause(board) and only_pins_are_new(@start, board)
+  claim only_pins_are_new(@start, board)
 
   for _, edited in batch.obstacles {
-    invariant @agrees_with(board) and @loses_nothing(board, old self, old board)
+    invariant @is_under_way(board) and @loses_nothing(board, old self, old board)
     invariant every id: Id {
       board.obstacles.get(id)
         == if batch.obstacles.get(id) is some(some(added)) and not _rest.has(id) {
@@ -207,29 +192,29 @@ fn Repair.add_obstacles(edit self, batch: Batch, edit board: Board) {
         }
     }
 
-    invariant @hides_for_cause(board) and only_pins_are_new(@start, board)
+    invariant only_pins_are_new(@start, board)
 
     if edited is some(obstacle) { @place_obstacle(obstacle, edit board) }
   }
 }
 
 fn Repair.add_features(edit self, batch: Batch, edit board: Board) {
-  proved require @agrees_with(board) and identical(batch, @batch)
+  proved require @is_under_way(board) and identical(batch, @batch)
   proved require batch.leaves_pins_clear(@start)
-  proved require @hides_for_cause(board) and only_pins_are_new(@start, board)
-  claim @agrees_with(board) and @loses_nothing(board, old self, old board)
+  proved require only_pins_are_new(@start, board)
+  claim @is_under_way(board) and @loses_nothing(board, old self, old board)
   claim identical(board.obstacles, old board.obstacles)
   claim every id, edited in batch.features { edited is none or @holds(id, board) }
-  claim @hides_for_cause(board) and only_pins_are_new(@start, board)
+  claim only_pins_are_new(@start, board)
 
   for _, edited in batch.features {
-    invariant @agrees_with(board) and @loses_nothing(board, old self, old board)
+    invariant @is_under_way(board) and @loses_nothing(board, old self, old board)
     invariant identical(board.obstacles, old board.obstacles)
     invariant every id, done in batch.features {
       _rest.has(id) or done is none or @holds(id, board)
     }
 
-    invariant @hides_for_cause(board) and only_pins_are_new(@start, board)
+    invariant only_pins_are_new(@start, board)
 
     feature = edited else continue
     if feature.pin is none {
@@ -250,16 +235,15 @@ fn Repair.add_features(edit self, batch: Batch, edit board: Board) {
 }
 
 fn Repair.take_turns(edit self, edit board: Board) {
-  proved require @agrees_with(board)
-  proved require @hides_for_cause(board) and @is_in_order(board)
-  claim @agrees_with(board) and @loses_nothing(board, old self, old board)
+  proved require @is_under_way(board)
+  proved require @is_in_order(board)
+  claim @is_under_way(board) and @loses_nothing(board, old self, old board)
   claim identical(board.obstacles, old board.obstacles) and @turns.is_empty()
-  claim @hides_for_cause(board)
 
   while @start_turn(edit board) is some(turn) {
-    invariant @agrees_with(board) and @loses_nothing(board, old self, old board)
+    invariant @is_under_way(board) and @loses_nothing(board, old self, old board)
     invariant identical(board.obstacles, old board.obstacles)
-    invariant @hides_for_cause(board) and @is_in_order(board)
+    invariant @is_in_order(board)
 
     @take_turn(turn, edit board)
   }
@@ -267,8 +251,8 @@ fn Repair.take_turns(edit self, edit board: Board) {
 
 // Takes the next label off the board.
 fn Repair.start_turn(edit self, edit board: Board) -> Turn? {
-  proved require @agrees_with(board) and @hides_for_cause(board) and @is_in_order(board)
-  claim @agrees_with(board) and @hides_for_cause(board) and @is_in_order(board)
+  proved require @is_under_way(board) and @is_in_order(board)
+  claim @is_under_way(board) and @is_in_order(board)
   claim identical(board.obstacles, old board.obstacles)
   claim every id: Id {
     if (old self).holds(id, old board) { @holds(id, board) or result?.feature.id == id }
@@ -279,15 +263,16 @@ fn Repair.start_turn(edit self, edit board: Board) -> Turn? {
   turn = try @turns.pop()
   @lift(turn.feature.id, edit board)
   proof causes_remain(@start, old board, board)
+  proof distances_remain(@edits, @start, old board, board)
   turn
 }
 
 fn Repair.take_turn(edit self, turn: Turn, edit board: Board) {
-  proved require @agrees_with(board) and @is_next(turn, board)
-  proved require @hides_for_cause(board) and @is_in_order(board)
-  claim @agrees_with(board) and @loses_nothing(board, old self, old board)
+  proved require @is_under_way(board) and @is_next(turn, board)
+  proved require @is_in_order(board)
+  claim @is_under_way(board) and @loses_nothing(board, old self, old board)
   claim identical(board.obstacles, old board.obstacles) and board.labels.has(turn.feature.id)
-  claim @hides_for_cause(board) and @is_in_order(board)
+  claim @is_in_order(board)
 
   Turn { feature, ring } = turn
   former = @original(feature.id, board)?.placement?.position
@@ -298,15 +283,13 @@ fn Repair.take_turn(edit self, turn: Turn, edit board: Board) {
 
 // Gives a turn to each label that might use the room that others have left.
 fn Repair.find_gaps(edit self, board: Board) {
-  proved require @agrees_with(board)
-  proved require @hides_for_cause(board)
-  claim @agrees_with(board)
-  claim @knows_gaps(board)
+  proved require @is_under_way(board)
+  claim @is_finishing(board)
 
+  proof distances_remain(@edits, @start, board, board)
   ids = @before.keys()
   for at, id in ids {
-    invariant @agrees_with(board)
-    invariant @hides_for_cause(board)
+    invariant @agrees_with(board) and @hides_for_cause(board) and @is_local(board)
     invariant every i in 0..at {
       if @before[ids[i]] is some(left) and not board.has(left) {
         every other, label in board.labels {
@@ -316,28 +299,35 @@ fn Repair.find_gaps(edit self, board: Board) {
     }
 
     was = @before[id] else continue
+    proof neighbors_are_a_step_farther(3, was, @edits, @start, board)
     if board.labels.get(id) != was { @give_turns(board.held_back_by(:label(was)), :outer, board) }
   }
 
   prove every id, label in board.labels {
     if not @turns.waiting.has(id) { board.is_settled(label) }
   } by {
+    prove every was_id, was in @start.labels {
+      board.has(was) or (ids.has(was_id) and @before[was_id] == was)
+    }
+
+    prove every _, was in @start.labels {
+      board.has(was) or Occupant.label(was).lets_advance(label, board.scales)
+    }
+
     cause_is_still_there(label, @start, board)
   }
 }
 
 // Lets those labels appear earlier, if they can without moving or pushing.
 fn Repair.fill_gaps(edit self, edit board: Board) {
-  proved require @agrees_with(board)
-  proved require @knows_gaps(board)
-  claim @agrees_with(board) and @loses_nothing(board, old self, old board)
+  proved require @is_finishing(board)
+  claim @is_finishing(board) and @loses_nothing(board, old self, old board)
   claim identical(board.obstacles, old board.obstacles) and @turns.is_empty()
   claim board.has_no_gaps()
 
   while @turns.pop() is some(turn) {
-    invariant @agrees_with(board) and @loses_nothing(board, old self, old board)
+    invariant @is_finishing(board) and @loses_nothing(board, old self, old board)
     invariant identical(board.obstacles, old board.obstacles)
-    invariant @knows_gaps(board)
 
     @advance(board.labels[turn.feature.id], edit board)
   }
@@ -345,6 +335,7 @@ fn Repair.fill_gaps(edit self, edit board: Board) {
 
 fn Repair.advance(edit self, label: Label, edit board: Board) {
   proved require @agrees_with(board) and board.has(label) and label.feature.pin is none
+  proved require @is_local(board) and @is_within(3, label.feature.id, board)
   claim @agrees_with(board) and @loses_nothing(board, old self, old board)
   claim identical(board.obstacles, old board.obstacles)
   claim every id, now in board.labels {
@@ -354,6 +345,8 @@ fn Repair.advance(edit self, label: Label, edit board: Board) {
   claim every other: Label {
     if (old board).is_settled(other) { board.is_settled(other) }
   }
+
+  claim @is_local(board)
 
   advanced = Label { ..label, placement: choice.advance(board, label) }
   if advanced == label { return }
@@ -371,12 +364,13 @@ fn Repair.advance(edit self, label: Label, edit board: Board) {
 
   // It only took free room, so it displaced nothing.
   prove every _, other in lifted.labels { board.has(other) }
+  proof distances_remain(@edits, @start, old board, board)
   proof advancing_frees_nothing(old board, board)
 }
 
 // Puts a label on the board, and gives a turn to each that it pushes off.
 fn Repair.place(edit self, label: Label, ring: Ring, edit board: Board) {
-  proved require @agrees_with(board)
+  proved require @is_under_way(board)
     and @batch.feature_after(label.feature.id, @start) == label.feature
   proved require label.is_valid() and label.fits(board.scales) and board.has_no_obstacle_to(label)
   proved require every _, other in board.labels {
@@ -384,10 +378,13 @@ fn Repair.place(edit self, label: Label, ring: Ring, edit board: Board) {
       or Occupant.label(other).is_clear_of(label, board.scales)
   }
 
-  proved require @hides_for_cause(board) and board.is_settled(label)
-  claim @agrees_with(board) and @loses_nothing(board, old self, old board)
+  proved require board.is_settled(label)
+  proved require ring is not :edited
+  proved require @is_within(Int(ring) - 1, label.feature.id, board)
+    or every _, other in board.labels { Occupant.label(other).is_clear_of(label, board.scales) }
+  claim @is_under_way(board) and @loses_nothing(board, old self, old board)
   claim identical(board.obstacles, old board.obstacles) and board.has(label)
-  claim @hides_for_cause(board) and builds_on(@start, old board, board)
+  claim builds_on(@start, old board, board)
   claim every _, now in board.labels { now == label or (old board).has(now) }
   claim every id, turn in @turns.waiting {
     (old @turns.waiting).get(id) == turn
@@ -405,18 +402,38 @@ fn Repair.place(edit self, label: Label, ring: Ring, edit board: Board) {
   }
 
   prove has_cause(label, @start, board)
-  @requeue(board.add_label(label), ring, board)
+  displaced = board.add_label(label)
+  @requeue(displaced, ring, board)
   proof causes_remain(@start, old board, board)
+  proof distances_remain(@edits, @start, old board, board)
+  proof distances_remain(@edits, @start, board, board)
+  proof neighbors_are_a_step_farther(Int(ring), label, @edits, @start, board)
+  prove every pushed in displaced {
+    Occupant.label(label).is_neighbor_of(pushed.feature, board.scales)
+  }
+
+  prove every pushed in displaced { @is_within(Int(ring), pushed.feature.id, board) }
+  prove every pushed in displaced { @is_within(2, pushed.feature.id, board) }
 }
 
 fn Repair.place_obstacle(edit self, obstacle: Obstacle, edit board: Board) {
-  proved require @agrees_with(board) and @batch.obstacles.get(obstacle.id) == some(obstacle)
-  proved require @hides_for_cause(board) and only_pins_are_new(@start, board)
-  claim @agrees_with(board) and @loses_nothing(board, old self, old board)
-  claim @hides_for_cause(board) and only_pins_are_new(@start, board)
+  proved require @is_under_way(board) and @batch.obstacles.get(obstacle.id) == some(obstacle)
+  proved require only_pins_are_new(@start, board)
+  claim @is_under_way(board) and @loses_nothing(board, old self, old board)
+  claim only_pins_are_new(@start, board)
 
-  @requeue(board.add_obstacle(obstacle), :touched, board)
+  displaced = board.add_obstacle(obstacle)
+  @requeue(displaced, :touched, board)
   proof causes_remain(@start, old board, board)
+  proof distances_remain(@edits, @start, old board, board)
+  proof distances_remain(@edits, @start, board, board)
+  proof an_obstacle_is_one_step(obstacle, @edits, @start, board)
+  prove every pushed in displaced {
+    Occupant.obstacle(obstacle).is_neighbor_of(pushed.feature, board.scales)
+  }
+
+  prove every pushed in displaced { @is_within(1, pushed.feature.id, board) }
+  prove every pushed in displaced { @is_within(2, pushed.feature.id, board) }
 }
 
 fn Repair.give_turn(edit self, feature: Feature, ring: Ring, board: Board) {

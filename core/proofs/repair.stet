@@ -1,6 +1,49 @@
-// Why a repair leaves no label hidden for nothing.
+// Why a repair makes each edit, stays local, and leaves no label hidden for nothing.
 
 part of repair
+
+// What holds until the last label has chosen its place.
+spec fn Repair.is_under_way(self, board: Board) -> Bool {
+  @agrees_with(board)
+    and @hides_for_cause(board)
+    and (every id, turn in @turns.waiting { @is_within(Int(turn.ring), id, board) })
+    and every id, _ in @before { @is_within(2, id, board) }
+}
+
+// What holds while the room that's left over is handed out.
+spec fn Repair.is_finishing(self, board: Board) -> Bool {
+  @agrees_with(board) and @knows_gaps(board) and @is_local(board)
+}
+
+spec fn Repair.is_local(self, board: Board) -> Bool {
+  (every id, _ in @turns.waiting { @is_within(3, id, board) })
+    and every id, _ in @before { @is_within(3, id, board) }
+}
+
+spec fn Repair.is_within(self, steps: Int, id: Id, board: Board) -> Bool {
+  is_within_steps(steps, id, @edits, @start, board)
+}
+
+// The board and the turns have only what the batch should leave.
+spec fn Repair.agrees_with(self, board: Board) -> Bool {
+  identical(board.scales, @start.scales)
+    and @batch.is_well_formed(board.scales)
+    and @batch.comes_from(@edits, @start)
+    and has_originals(@before, @start, board)
+    and (every id, _ in @batch.features { @before.has(id) })
+    and (every id, label in board.labels { @batch.feature_after(id, @start) == label.feature })
+    and every id, turn in @turns.waiting { @batch.feature_after(id, @start) == turn.feature }
+}
+
+spec fn Repair.holds(self, id: Id, board: Board) -> Bool {
+  board.labels.has(id) or @turns.waiting.has(id)
+}
+
+spec fn Repair.loses_nothing(self, board: Board, earlier: Repair, was: Board) -> Bool {
+  every id: Id {
+    if earlier.holds(id, was) { @holds(id, board) }
+  }
+}
 
 // What the label waits for is on the board, or is a label that was there at the start. The room
 // that those have left is handed out at the end.
@@ -113,7 +156,24 @@ spec fn Repair.is_next(self, turn: Turn, board: Board) -> Bool {
   turn.feature.pin is none
     and @batch.feature_after(turn.feature.id, @start) == turn.feature
     and is_in_order(turn.feature, @start, board)
+    and @is_within(Int(turn.ring), turn.feature.id, board)
     and every id, other in @turns.waiting {
       id != turn.feature.id and other.feature.importance <= turn.feature.importance
     }
+}
+
+proof fn distances_remain(edits: [Edit], start: Board, was: Board, now: Board) {
+  require keeps_placed(start, was, now)
+
+  claim every steps in 0..4 {
+    every more in steps..4 {
+      every id: Id {
+        if is_within_steps(steps, id, edits, start, was) {
+          is_within_steps(more, id, edits, start, now)
+        }
+      }
+    }
+  } by {
+    chains_remain(steps, more, edits, start, was, now)
+  }
 }
