@@ -168,6 +168,17 @@ pub proof fn panning_moves_nothing(sheet: Sheet, here: Area, there: Area, zoom: 
 // Returns the features whose points are in the area or on its edge, and whose labels are hidden
 // at this level, in order of id.
 export fn Sheet.hidden(self, area: Area, zoom: Zoom) -> List<Id> fails Problem {
+  claim fails == (zoom >= @board.scales.count())
+  claim if succeeds {
+    every id: Id {
+      result.has(id)
+        == (@board.labels.get(id) is some(label)
+          and zoom < (label.placement?.first_zoom else @board.scales.count())
+          and area.west <= label.feature.x <= area.east
+          and area.south <= label.feature.y <= area.north)
+    }
+  }
+
   check_zoom(zoom, @board.scales)
   @board.hidden_at(Extent { area, margin: 0 }, zoom)
     .filter(label => area.has(label.feature.x, label.feature.y))

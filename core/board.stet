@@ -35,6 +35,18 @@ pub type Board {
   claim every id, obstacle in @obstacles {
     obstacle.id == id and @obstacle_index.has(obstacle.first_zoom, obstacle_item(obstacle))
   }
+  // The indexes have nothing else.
+  claim every layer: Size {
+    every id: Id {
+      @label_index.copies(layer, id)
+        == Int(@labels.get(id) is some(label) and layer_of(label, @scales) == layer)
+    }
+  }
+  claim every layer: Size {
+    every id: Id {
+      @obstacle_index.copies(layer, id) == Int(@obstacles.get(id)?.first_zoom == layer)
+    }
+  }
 
 pub fn Board.new(scales: Scales) -> Board {
   Board {
@@ -259,6 +271,15 @@ pub fn Board.first_shown_at(self, layer: Zoom, extent: Extent, zoom: Zoom) -> Li
 
 // Returns the labels that are hidden within reach of the extent at `zoom`.
 pub fn Board.hidden_at(self, extent: Extent, zoom: Zoom) -> List<Label> {
+  claim every label in result { @has(label) and label.position_at(zoom) is none }
+  claim every _, label in @labels {
+    if zoom < @scales.count()
+        and label.position_at(zoom) is none
+        and label.feature.reach().meets(extent, @scales.at(zoom)) {
+      result.has(label)
+    }
+  }
+
   @label_index.absent_at(extent, zoom, @scales).map(id => @labels[id])
 }
 

@@ -16,6 +16,10 @@ pub spec fn Layers.has(self, layer: Int, item: Item) -> Bool {
   0 <= layer < @trees.size and @trees[layer].has(item)
 }
 
+pub spec fn Layers.copies(self, layer: Int, id: Id) -> Int {
+  if 0 <= layer < @trees.size { @trees[layer].copies(id) } else { 0 }
+}
+
 // `found` has all that meets the extent in one layer.
 pub spec fn Layers.finds(
   self,
@@ -30,10 +34,20 @@ pub spec fn Layers.finds(
 }
 
 pub fn Layers.new(scales: Scales) -> Layers {
+  claim every at: Size {
+    every id: Id { result.copies(at, id) == 0 }
+  }
+
   Layers { trees: List.filled(scales.count() + 1, Tree.new()) }
 }
 
 pub fn Layers.add(edit self, layer: Size, item: Item) {
+  claim every at: Size {
+    every id: Id {
+      @copies(at, id) == (old self).copies(at, id) + Int(at == layer and id == item.id)
+    }
+  }
+
   claim @has(layer, item)
   claim every at: Size {
     every other: Item {
@@ -45,19 +59,28 @@ pub fn Layers.add(edit self, layer: Size, item: Item) {
 }
 
 pub fn Layers.remove(edit self, layer: Size, item: Item) {
+  proved require @has(layer, item)
+  claim every at: Size {
+    every id: Id {
+      @copies(at, id) == (old self).copies(at, id) - Int(at == layer and id == item.id)
+    }
+  }
+
   claim every at: Size {
     every other: Item {
       if other.id != item.id and (old self).has(at, other) { @has(at, other) }
     }
   }
 
-  if not @trees[layer].remove(item) {
-    panic("an item is removed from the layer that it was added to")
-  }
+  _ = @trees[layer].remove(item)
 }
 
 // Returns what has appeared by `zoom`, and meets the extent there.
 pub fn Layers.present_at(self, extent: Extent, zoom: Zoom, scales: Scales) -> List<Id> {
+  claim every id in result {
+    any at: Size { @copies(at, id) > 0 }
+  }
+
   claim every layer in 0..zoom + 1 { @finds(layer, extent, scales.at(zoom), result) }
 
   var found = List<Id>()
@@ -67,13 +90,24 @@ pub fn Layers.present_at(self, extent: Extent, zoom: Zoom, scales: Scales) -> Li
 
 // Returns what hasn't appeared by `zoom`, and would meet the extent there.
 pub fn Layers.absent_at(self, extent: Extent, zoom: Zoom, scales: Scales) -> List<Id> {
+  require zoom < scales.count()
+  claim every id in result {
+    any at: Size { at > zoom and @copies(at, id) > 0 }
+  }
+
+  claim every at: Size { at <= zoom or @finds(at, extent, scales.at(zoom), result) }
+
   var found = List<Id>()
-  for tree in @trees[zoom + 1..] { tree.search(extent, scales.at(zoom), edit found) }
+  for layer in zoom + 1..@trees.size { @trees[layer].search(extent, scales.at(zoom), edit found) }
   found
 }
 
 // Returns what meets the extent after it has appeared, at `zoom` or any closer level.
 pub fn Layers.present_from(self, extent: Extent, zoom: Zoom, scales: Scales) -> List<Id> {
+  claim every id in result {
+    any at: Size { @copies(at, id) > 0 }
+  }
+
   claim every layer in 0..scales.count() {
     @finds(layer, extent, scales.at(max(layer, zoom)), result)
   }
@@ -94,6 +128,10 @@ pub fn Layers.in_layer_from(
   zoom: Zoom,
   scales: Scales,
 ) -> List<Id> {
+  claim every id in result {
+    any at: Size { @copies(at, id) > 0 }
+  }
+
   claim @finds(layer, extent, scales.at(max(layer, zoom)), result)
 
   var found = List<Id>()
@@ -103,6 +141,10 @@ pub fn Layers.in_layer_from(
 
 // Returns what meets the extent from the level before it appears, at `zoom` or any closer level.
 pub fn Layers.arriving_from(self, extent: Extent, zoom: Zoom, scales: Scales) -> List<Id> {
+  claim every id in result {
+    any at: Size { @copies(at, id) > 0 }
+  }
+
   claim every layer in 1..scales.count() + 1 {
     @finds(layer, extent, scales.at(max(layer - 1, zoom)), result)
   }

@@ -401,10 +401,9 @@ fn Repair.place(edit self, label: Label, ring: Ring, edit board: Board) {
     clearance_is_mutual(other, label, board.scales)
   }
 
-  prove has_cause(label, @start, board)
   displaced = board.add_label(label)
   @requeue(displaced, ring, board)
-  proof causes_remain(@start, old board, board)
+  proof pushing_keeps_causes(old self, old board, self, board)
   proof distances_remain(@edits, @start, old board, board)
   proof distances_remain(@edits, @start, board, board)
   proof neighbors_are_a_step_farther(Int(ring), label, @edits, @start, board)
@@ -424,7 +423,7 @@ fn Repair.place_obstacle(edit self, obstacle: Obstacle, edit board: Board) {
 
   displaced = board.add_obstacle(obstacle)
   @requeue(displaced, :touched, board)
-  proof causes_remain(@start, old board, board)
+  proof pushing_keeps_causes(old self, old board, self, board)
   proof distances_remain(@edits, @start, old board, board)
   proof distances_remain(@edits, @start, board, board)
   proof an_obstacle_is_one_step(obstacle, @edits, @start, board)

@@ -28,9 +28,24 @@ spec fn holds(nodes: [Node], item: Item) -> Bool {
 
 pub spec fn Tree.has(self, item: Item) -> Bool { holds(@roots, item) }
 
+spec fn copies_under(node: Node, id: Id) -> Int {
+  claim result >= 0
+
+  match node.content {
+    :item(held) => if held == id { 1 } else { 0 }
+    :group(children) => children.sum(child => copies_under(child, id))
+  }
+}
+
+spec fn copies_in(nodes: [Node], id: Id) -> Int { nodes.sum(node => copies_under(node, id)) }
+
+// The number of items with this id.
+pub spec fn Tree.copies(self, id: Id) -> Int { copies_in(@roots, id) }
+
 pub fn Tree.new() -> Tree { Tree { roots: [] } }
 
 pub fn Tree.add(edit self, item: Item) {
+  claim every id: Id { @copies(id) == (old self).copies(id) + Int(id == item.id) }
   claim @has(item)
   claim every other: Item {
     if (old self).has(other) { @has(other) }
@@ -45,6 +60,11 @@ pub fn Tree.add(edit self, item: Item) {
 
 // Returns false if the item isn't there.
 pub fn Tree.remove(edit self, item: Item) -> Bool {
+  claim if (old self).has(item) { result }
+  claim every id: Id {
+    @copies(id) == (old self).copies(id) - Int(result and id == item.id)
+  }
+
   claim every other: Item {
     if other.id != item.id and (old self).has(other) { @has(other) }
   }
@@ -54,6 +74,7 @@ pub fn Tree.remove(edit self, item: Item) -> Bool {
 
 // Adds to `found` the id of each item that meets `extent`.
 pub fn Tree.search(self, extent: Extent, resolution: Resolution, edit found: List<Id>) {
+  claim every id in found { (old found).has(id) or @copies(id) > 0 }
   claim every item: Item {
     if @has(item) and item.extent.meets(extent, resolution) { found.has(item.id) }
   }
@@ -66,6 +87,7 @@ pub fn Tree.search(self, extent: Extent, resolution: Resolution, edit found: Lis
 }
 
 fn search_in(nodes: [Node], extent: Extent, resolution: Resolution, edit found: List<Id>) {
+  claim every id in found { (old found).has(id) or copies_in(nodes, id) > 0 }
   claim every item: Item {
     if holds(nodes, item) and item.extent.meets(extent, resolution) { found.has(item.id) }
   }
@@ -84,6 +106,10 @@ fn search_in(nodes: [Node], extent: Extent, resolution: Resolution, edit found: 
 }
 
 fn add_to(edit nodes: List<Node>, item: Item) {
+  claim every id: Id {
+    copies_in(nodes, id) == copies_in(old nodes, id) + Int(id == item.id)
+  }
+
   claim holds(nodes, item)
   claim every other: Item {
     if holds(old nodes, other) { holds(nodes, other) }
@@ -118,6 +144,10 @@ fn half_perimeter(extent: Extent) -> Int {
 
 // Cuts the nodes into two equal groups, across their longer direction.
 fn split(take nodes: List<Node>) -> (Node, Node) {
+  claim every id: Id {
+    copies_under(result.0, id) + copies_under(result.1, id) == copies_in(old nodes, id)
+  }
+
   claim every item: Item {
     if holds(old nodes, item) { leads_to(result.0, item) or leads_to(result.1, item) }
   }
@@ -130,6 +160,7 @@ fn split(take nodes: List<Node>) -> (Node, Node) {
 }
 
 fn group(take children: List<Node>) -> Node {
+  claim every id: Id { copies_under(result, id) == copies_in(children, id) }
   claim every item: Item {
     if holds(children, item) { leads_to(result, item) }
   }
@@ -146,11 +177,19 @@ fn bounds(nodes: [Node]) -> Extent {
 }
 
 fn remove_from(edit nodes: List<Node>, item: Item) -> Bool {
+  claim if holds(old nodes, item) { result }
+  claim result or identical(nodes, old nodes)
+  claim every id: Id {
+    copies_in(nodes, id) == copies_in(old nodes, id) - Int(result and id == item.id)
+  }
+
   claim every other: Item {
     if other.id != item.id and holds(old nodes, other) { holds(nodes, other) }
   }
 
   for at in 0..nodes.size {
+    invariant identical(nodes, old nodes) and every i in 0..at { not leads_to(nodes[i], item) }
+
     if not nodes[at].extent.covers(item.extent) { continue }
     if edit nodes[at].content is :group(children) {
       if not remove_from(edit children, item) { continue }

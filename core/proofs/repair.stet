@@ -177,3 +177,18 @@ proof fn distances_remain(edits: [Edit], start: Board, was: Board, now: Board) {
     chains_remain(steps, more, edits, start, was, now)
   }
 }
+
+proof fn pushing_keeps_causes(earlier: Repair, was: Board, repair: Repair, now: Board) {
+  require earlier.hides_for_cause(was), identical(repair.start, earlier.start)
+  require builds_on(repair.start, was, now), identical(repair.start.scales, was.scales)
+  require every id, _ in earlier.turns.waiting { repair.turns.waiting.has(id) }
+  require every _, label in now.labels { was.has(label) or was.is_settled(label) }
+
+  claim repair.hides_for_cause(now)
+
+  prove every id, label in now.labels {
+    repair.turns.waiting.has(id) or has_cause(label, repair.start, was)
+  }
+
+  causes_remain(repair.start, was, now)
+}
