@@ -1,6 +1,9 @@
 // Places the names on a map, so that they never collide at any zoom level and an edit only moves
 // those near it.
 
+// A panic in an edit would cost the caller its sheet.
+must only panic explicitly
+
 import ./core/board { Board }
 import ./core/edits {
   Batch, Edit, Problem, are_acceptable, check_zoom, feature_after, obstacle_after,

@@ -35,6 +35,7 @@ pub type Board {
   claim every id, obstacle in @obstacles {
     obstacle.id == id and @obstacle_index.has(obstacle.first_zoom, obstacle_item(obstacle))
   }
+  claim @label_index.count() > @scales.count() and @obstacle_index.count() > @scales.count()
   // The indexes have nothing else.
   claim every layer: Size {
     every id: Id {
@@ -141,7 +142,7 @@ pub fn Board.add_obstacle(edit self, obstacle: Obstacle) -> List<Label> {
 }
 
 fn Board.make_room(edit self, newcomer: Occupant) -> List<Label> {
-  proved require newcomer.is_valid()
+  proved require newcomer.is_valid() and newcomer.fits(@scales)
   claim identical(@scales, old @scales) and identical(@obstacles, old @obstacles)
   claim every id, kept in @labels {
     (old @labels).get(id) == kept and newcomer.is_clear_of(kept, @scales)
@@ -193,6 +194,7 @@ pub fn Board.remove_obstacle(edit self, id: Id) -> Obstacle? {
 
 // Returns the labels that would be knocked off if this were added.
 pub fn Board.clashing_with(self, newcomer: Occupant) -> List<Label> {
+  proved require newcomer.fits(@scales)
   claim if newcomer.is_valid() {
     every label: Label {
       result.has(label) == (@has(label) and not newcomer.is_clear_of(label, @scales))
@@ -213,6 +215,7 @@ pub fn Board.clashing_with(self, newcomer: Occupant) -> List<Label> {
 
 // Says whether a label would be clear of all the obstacles and the other labels.
 pub fn Board.has_room_for(self, label: Label) -> Bool {
+  proved require label.fits(@scales)
   claim if label.is_valid() {
     result
       == (@has_no_obstacle_to(label)
@@ -235,6 +238,7 @@ pub fn Board.has_room_for(self, label: Label) -> Bool {
 
 // Returns the labels that are shown within reach of the extent at `zoom`.
 pub fn Board.shown_at(self, extent: Extent, zoom: Zoom) -> List<Label> {
+  require zoom < @scales.count()
   claim every label in result { @has(label) }
   claim every _, label in @labels {
     if label.position_at(zoom) is not none
@@ -248,6 +252,7 @@ pub fn Board.shown_at(self, extent: Extent, zoom: Zoom) -> List<Label> {
 
 // Returns the labels that are shown within reach of the extent at `zoom` or any closer level.
 pub fn Board.shown_from(self, extent: Extent, zoom: Zoom) -> List<Label> {
+  require zoom < @scales.count()
   claim every label in result { @has(label) }
   claim every _, label in @labels {
     if Occupant.label(label).is_near_from(extent, zoom, @scales) { result.has(label) }
@@ -258,6 +263,7 @@ pub fn Board.shown_from(self, extent: Extent, zoom: Zoom) -> List<Label> {
 
 // Returns the part of `shown_from` that first appears at the level `layer`.
 pub fn Board.first_shown_at(self, layer: Zoom, extent: Extent, zoom: Zoom) -> List<Label> {
+  require max(layer, zoom) < @scales.count()
   claim every label in result { @has(label) }
   claim every _, label in @labels {
     if label.placement?.first_zoom == layer
@@ -271,11 +277,10 @@ pub fn Board.first_shown_at(self, layer: Zoom, extent: Extent, zoom: Zoom) -> Li
 
 // Returns the labels that are hidden within reach of the extent at `zoom`.
 pub fn Board.hidden_at(self, extent: Extent, zoom: Zoom) -> List<Label> {
+  require zoom < @scales.count()
   claim every label in result { @has(label) and label.position_at(zoom) is none }
   claim every _, label in @labels {
-    if zoom < @scales.count()
-        and label.position_at(zoom) is none
-        and label.feature.reach().meets(extent, @scales.at(zoom)) {
+    if label.position_at(zoom) is none and label.feature.reach().meets(extent, @scales.at(zoom)) {
       result.has(label)
     }
   }
@@ -298,6 +303,7 @@ pub fn Board.obstacles_at(self, extent: Extent, zoom: Zoom) -> List<Obstacle> {
 
 // Returns the labels that might appear earlier, now that this has gone.
 pub fn Board.held_back_by(self, gone: Occupant) -> List<Label> {
+  proved require gone.fits(@scales)
   claim every label in result { @has(label) and gone.is_neighbor_of(label.feature, @scales) }
   claim if gone.is_valid() {
     every _, label in @labels { gone.lets_advance(label, @scales) or result.has(label) }

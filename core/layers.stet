@@ -12,6 +12,8 @@ import ./scales { Scales }
 // After the tree for each level comes one for what never appears.
 pub type Layers { trees: List<Tree> }
 
+pub spec fn Layers.count(self) -> Int { @trees.size }
+
 pub spec fn Layers.has(self, layer: Int, item: Item) -> Bool {
   0 <= layer < @trees.size and @trees[layer].has(item)
 }
@@ -42,6 +44,8 @@ pub fn Layers.new(scales: Scales) -> Layers {
 }
 
 pub fn Layers.add(edit self, layer: Size, item: Item) {
+  proved require layer < @count()
+  claim @count() == (old self).count()
   claim every at: Size {
     every id: Id {
       @copies(at, id) == (old self).copies(at, id) + Int(at == layer and id == item.id)
@@ -60,6 +64,7 @@ pub fn Layers.add(edit self, layer: Size, item: Item) {
 
 pub fn Layers.remove(edit self, layer: Size, item: Item) {
   proved require @has(layer, item)
+  claim @count() == (old self).count()
   claim every at: Size {
     every id: Id {
       @copies(at, id) == (old self).copies(at, id) - Int(at == layer and id == item.id)
@@ -77,6 +82,7 @@ pub fn Layers.remove(edit self, layer: Size, item: Item) {
 
 // Returns what has appeared by `zoom`, and meets the extent there.
 pub fn Layers.present_at(self, extent: Extent, zoom: Zoom, scales: Scales) -> List<Id> {
+  proved require zoom < scales.count() < @count()
   claim every id in result {
     any at: Size { @copies(at, id) > 0 }
   }
@@ -90,7 +96,7 @@ pub fn Layers.present_at(self, extent: Extent, zoom: Zoom, scales: Scales) -> Li
 
 // Returns what hasn't appeared by `zoom`, and would meet the extent there.
 pub fn Layers.absent_at(self, extent: Extent, zoom: Zoom, scales: Scales) -> List<Id> {
-  require zoom < scales.count()
+  proved require zoom < scales.count() < @count()
   claim every id in result {
     any at: Size { at > zoom and @copies(at, id) > 0 }
   }
@@ -104,6 +110,7 @@ pub fn Layers.absent_at(self, extent: Extent, zoom: Zoom, scales: Scales) -> Lis
 
 // Returns what meets the extent after it has appeared, at `zoom` or any closer level.
 pub fn Layers.present_from(self, extent: Extent, zoom: Zoom, scales: Scales) -> List<Id> {
+  proved require zoom < scales.count() < @count()
   claim every id in result {
     any at: Size { @copies(at, id) > 0 }
   }
@@ -128,6 +135,7 @@ pub fn Layers.in_layer_from(
   zoom: Zoom,
   scales: Scales,
 ) -> List<Id> {
+  proved require max(layer, zoom) < scales.count() < @count()
   claim every id in result {
     any at: Size { @copies(at, id) > 0 }
   }
@@ -141,6 +149,7 @@ pub fn Layers.in_layer_from(
 
 // Returns what meets the extent from the level before it appears, at `zoom` or any closer level.
 pub fn Layers.arriving_from(self, extent: Extent, zoom: Zoom, scales: Scales) -> List<Id> {
+  proved require zoom < scales.count() < @count()
   claim every id in result {
     any at: Size { @copies(at, id) > 0 }
   }

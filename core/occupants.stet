@@ -57,6 +57,10 @@ pub spec fn Occupant.is_valid(self) -> Bool {
   if self is :label(label) { label.is_valid() }
 }
 
+pub spec fn Occupant.fits(self, scales: Scales) -> Bool {
+  if @first_zoom() is some(zoom) { zoom < scales.count() }
+}
+
 pub fn Occupant.extent(self) -> Extent {
   match self {
     :label(label) => label.feature.reach()

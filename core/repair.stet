@@ -32,6 +32,10 @@ type Repair {
 
 // Returns the labels that changed, in order of id.
 pub fn apply(batch: Batch, edits: ProofOnly<List<Edit>>, edit board: Board) -> List<Change> {
+  proved require every id in batch.reconsidered {
+    board.labels.has(id) and not batch.features.has(id)
+  }
+
   proved require batch.comes_from(edits, board)
   proved require batch.is_well_formed(board.scales) and batch.leaves_pins_clear(board)
   proved require board.has_no_gaps()
@@ -101,6 +105,7 @@ fn Repair.new(batch: Batch, edits: ProofOnly<List<Edit>>, edit board: Board) -> 
 
 fn Repair.reconsider(edit self, batch: Batch, board: Board) {
   proved require @is_under_way(board) and identical(batch, @batch)
+  proved require every id in batch.reconsidered { board.labels.has(id) }
   claim @is_under_way(board)
 
   for id in batch.reconsidered {
@@ -169,6 +174,7 @@ fn Repair.remove_obstacles(edit self, batch: Batch, edit board: Board) {
 fn Repair.add_obstacles(edit self, batch: Batch, edit board: Board) {
   proved require @is_under_way(board) and identical(batch, @batch)
   proved require only_pins_are_new(@start, board)
+  proved require every id, _ in batch.obstacles { not board.obstacles.has(id) }
   claim @is_under_way(board) and @loses_nothing(board, old self, old board)
   claim every id: Id {
     board.obstacles.get(id)
@@ -180,6 +186,7 @@ fn Repair.add_obstacles(edit self, batch: Batch, edit board: Board) {
   }
 
   claim only_pins_are_new(@start, board)
+  claim every id, _ in board.labels { (old board.labels).has(id) }
 
   for _, edited in batch.obstacles {
     invariant @is_under_way(board) and @loses_nothing(board, old self, old board)
@@ -193,6 +200,7 @@ fn Repair.add_obstacles(edit self, batch: Batch, edit board: Board) {
     }
 
     invariant only_pins_are_new(@start, board)
+    invariant every id, _ in board.labels { (old board.labels).has(id) }
 
     if edited is some(obstacle) { @place_obstacle(obstacle, edit board) }
   }
@@ -202,6 +210,7 @@ fn Repair.add_features(edit self, batch: Batch, edit board: Board) {
   proved require @is_under_way(board) and identical(batch, @batch)
   proved require batch.leaves_pins_clear(@start)
   proved require only_pins_are_new(@start, board)
+  proved require every id, _ in batch.features { not board.labels.has(id) }
   claim @is_under_way(board) and @loses_nothing(board, old self, old board)
   claim identical(board.obstacles, old board.obstacles)
   claim every id, edited in batch.features { edited is none or @holds(id, board) }
@@ -215,6 +224,7 @@ fn Repair.add_features(edit self, batch: Batch, edit board: Board) {
     }
 
     invariant only_pins_are_new(@start, board)
+    invariant every id, _ in board.labels { not _rest.has(id) }
 
     feature = edited else continue
     if feature.pin is none {
@@ -283,39 +293,21 @@ fn Repair.take_turn(edit self, turn: Turn, edit board: Board) {
 
 // Gives a turn to each label that might use the room that others have left.
 fn Repair.find_gaps(edit self, board: Board) {
-  proved require @is_under_way(board)
+  proved require @is_under_way(board) and @turns.is_empty()
   claim @is_finishing(board)
 
   proof distances_remain(@edits, @start, board, board)
   ids = @before.keys()
   for at, id in ids {
-    invariant @agrees_with(board) and @hides_for_cause(board) and @is_local(board)
-    invariant every i in 0..at {
-      if @before[ids[i]] is some(left) and not board.has(left) {
-        every other, label in board.labels {
-          @turns.waiting.has(other) or Occupant.label(left).lets_advance(label, board.scales)
-        }
-      }
-    }
+    invariant @agrees_with(board) and @is_local(board)
+    invariant every i in 0..at { @has_offered_room_of(ids[i], board) }
 
     was = @before[id] else continue
     proof neighbors_are_a_step_farther(3, was, @edits, @start, board)
     if board.labels.get(id) != was { @give_turns(board.held_back_by(:label(was)), :outer, board) }
   }
 
-  prove every id, label in board.labels {
-    if not @turns.waiting.has(id) { board.is_settled(label) }
-  } by {
-    prove every was_id, was in @start.labels {
-      board.has(was) or (ids.has(was_id) and @before[was_id] == was)
-    }
-
-    prove every _, was in @start.labels {
-      board.has(was) or Occupant.label(was).lets_advance(label, board.scales)
-    }
-
-    cause_is_still_there(label, @start, board)
-  }
+  proof all_gaps_are_found(self, board)
 }
 
 // Lets those labels appear earlier, if they can without moving or pushing.
@@ -364,6 +356,9 @@ fn Repair.advance(edit self, label: Label, edit board: Board) {
 
   // It only took free room, so it displaced nothing.
   prove every _, other in lifted.labels { board.has(other) }
+  prove advanced.covers(label)
+  prove every id, other in old board.labels { id == label.feature.id or board.has(other) }
+  proof one_label_advances(label, advanced, @start, old board, board)
   proof distances_remain(@edits, @start, old board, board)
   proof advancing_frees_nothing(old board, board)
 }
@@ -382,6 +377,7 @@ fn Repair.place(edit self, label: Label, ring: Ring, edit board: Board) {
   proved require ring is not :edited
   proved require @is_within(Int(ring) - 1, label.feature.id, board)
     or every _, other in board.labels { Occupant.label(other).is_clear_of(label, board.scales) }
+  proved require not board.labels.has(label.feature.id)
   claim @is_under_way(board) and @loses_nothing(board, old self, old board)
   claim identical(board.obstacles, old board.obstacles) and board.has(label)
   claim builds_on(@start, old board, board)
@@ -418,8 +414,10 @@ fn Repair.place(edit self, label: Label, ring: Ring, edit board: Board) {
 fn Repair.place_obstacle(edit self, obstacle: Obstacle, edit board: Board) {
   proved require @is_under_way(board) and @batch.obstacles.get(obstacle.id) == some(obstacle)
   proved require only_pins_are_new(@start, board)
+  proved require not board.obstacles.has(obstacle.id)
   claim @is_under_way(board) and @loses_nothing(board, old self, old board)
   claim only_pins_are_new(@start, board)
+  claim every id, _ in board.labels { (old board.labels).has(id) }
 
   displaced = board.add_obstacle(obstacle)
   @requeue(displaced, :touched, board)

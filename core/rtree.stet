@@ -144,6 +144,7 @@ fn half_perimeter(extent: Extent) -> Int {
 
 // Cuts the nodes into two equal groups, across their longer direction.
 fn split(take nodes: List<Node>) -> (Node, Node) {
+  require nodes.size >= 2
   claim every id: Id {
     copies_under(result.0, id) + copies_under(result.1, id) == copies_in(old nodes, id)
   }
@@ -160,6 +161,7 @@ fn split(take nodes: List<Node>) -> (Node, Node) {
 }
 
 fn group(take children: List<Node>) -> Node {
+  require not children.is_empty()
   claim every id: Id { copies_under(result, id) == copies_in(children, id) }
   claim every item: Item {
     if holds(children, item) { leads_to(result, item) }
@@ -169,6 +171,7 @@ fn group(take children: List<Node>) -> Node {
 }
 
 fn bounds(nodes: [Node]) -> Extent {
+  require not nodes.is_empty()
   claim every node in nodes { result.covers(node.extent) }
 
   var extent = nodes[0].extent

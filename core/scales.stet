@@ -26,7 +26,11 @@ pub fn Scales.of(resolutions: [Resolution]) -> Scales? {
 
 pub fn Scales.count(self) -> Size { @resolutions.size }
 
-pub fn Scales.at(self, zoom: Zoom) -> Resolution { @resolutions[zoom] }
+pub fn Scales.at(self, zoom: Zoom) -> Resolution {
+  require zoom < @count()
+
+  @resolutions[zoom]
+}
 
 // The feature names only these levels.
 pub spec fn Scales.suit(self, feature: Feature) -> Bool {

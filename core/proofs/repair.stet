@@ -16,7 +16,7 @@ spec fn Repair.is_finishing(self, board: Board) -> Bool {
 }
 
 spec fn Repair.is_local(self, board: Board) -> Bool {
-  (every id, _ in @turns.waiting { @is_within(3, id, board) })
+  (every id, _ in @turns.waiting { board.labels.has(id) and @is_within(3, id, board) })
     and every id, _ in @before { @is_within(3, id, board) }
 }
 
@@ -123,6 +123,31 @@ proof fn cause_is_still_there(label: Label, start: Board, board: Board) {
   claim board.is_settled(label)
 }
 
+// If this label has left its place, each one that it held back there has a turn.
+spec fn Repair.has_offered_room_of(self, id: Id, board: Board) -> Bool {
+  if @start.labels.get(id) is some(was) and not board.has(was) {
+    every other, label in board.labels {
+      @turns.waiting.has(other) or Occupant.label(was).lets_advance(label, board.scales)
+    }
+  }
+}
+
+proof fn all_gaps_are_found(repair: Repair, board: Board) {
+  require identical(repair.start.scales, board.scales),
+    has_originals(repair.before, repair.start, board)
+  require every _, label in board.labels { has_cause(label, repair.start, board) }
+  require every id, _ in repair.before { repair.has_offered_room_of(id, board) }
+
+  claim repair.knows_gaps(board)
+
+  prove every id, _ in repair.start.labels { repair.has_offered_room_of(id, board) }
+  prove every id, label in board.labels {
+    if not repair.turns.waiting.has(id) { board.is_settled(label) }
+  } by {
+    cause_is_still_there(label, repair.start, board)
+  }
+}
+
 // Each label is still where it was, and appears no later.
 spec fn only_advances(was: Board, now: Board) -> Bool {
   identical(was.scales, now.scales)
@@ -130,6 +155,14 @@ spec fn only_advances(was: Board, now: Board) -> Bool {
     and every id, label in was.labels {
       now.labels.get(id) is some(advanced) and advanced.covers(label)
     }
+}
+
+proof fn one_label_advances(label: Label, advanced: Label, start: Board, was: Board, now: Board) {
+  require identical(was.scales, now.scales), identical(was.obstacles, now.obstacles)
+  require was.has(label), now.has(advanced), advanced.covers(label)
+  require every id, other in was.labels { id == label.feature.id or now.has(other) }
+
+  claim only_advances(was, now) and keeps_placed(start, was, now)
 }
 
 proof fn advancing_frees_nothing(was: Board, now: Board) {
@@ -154,6 +187,7 @@ proof fn advancing_frees_nothing(was: Board, now: Board) {
 
 spec fn Repair.is_next(self, turn: Turn, board: Board) -> Bool {
   turn.feature.pin is none
+    and not board.labels.has(turn.feature.id)
     and @batch.feature_after(turn.feature.id, @start) == turn.feature
     and is_in_order(turn.feature, @start, board)
     and @is_within(Int(turn.ring), turn.feature.id, board)
