@@ -191,6 +191,11 @@ export fn Sheet.hidden(self, area: Area, zoom: Zoom) -> List<Id> fails Problem {
 
 // Says whether a label is shown at this level, and if it isn't, what blocks it.
 export fn Sheet.explain(self, id: Id, zoom: Zoom) -> Visibility fails Problem {
+  claim succeeds == (@board.labels.has(id) and zoom < @board.scales.count())
+
+  // **No needless hiding.** A label that's wanted and hidden has a blocker, and each one is named.
+  claim if succeeds { result.is_true_of(@board.labels[id], zoom, @board) }
+
   check_zoom(zoom, @board.scales)
   label = @board.labels.get(id) else fail :unknown_feature(id)
   explain.visibility(@board, label, zoom)
