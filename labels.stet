@@ -28,6 +28,8 @@ pub data ShownLabel { id: Id, placement: Placement, box: Rect }
 
 // Makes an empty sheet with a zoom level for each resolution, from the farthest to the closest.
 export fn Sheet.new(resolutions: [Resolution]) -> Sheet fails Problem {
+  claim if succeeds { result.board.scales.resolutions == resolutions }
+
   Sheet { board: Board.new(Scales.of(resolutions) else fail :bad_resolutions) }
 }
 
@@ -134,6 +136,13 @@ spec fn is_in_view(box: Rect, area: Area) -> Bool {
   })
 }
 
+spec fn keeps_off(box: Rect, area: Area, margin: Int) -> Bool {
+  box.east + margin <= area.west
+    or area.east + margin <= box.west
+    or box.north + margin <= area.south
+    or area.north + margin <= box.south
+}
+
 // **No overlap.** That holds across the sheet, and so between views too.
 pub proof fn shown_labels_are_apart(sheet: Sheet, one: ShownLabel, other: ShownLabel, zoom: Zoom) {
   require sheet.shows(one, zoom), sheet.shows(other, zoom)
@@ -147,7 +156,7 @@ pub proof fn automatic_labels_keep_off_obstacles(sheet: Sheet, shown: ShownLabel
 
   claim every _, obstacle in sheet.board.obstacles {
     if obstacle.first_zoom <= zoom <= obstacle.last_zoom {
-      are_apart(shown.box, obstacle.extent().at(sheet.board.scales.at(zoom)))
+      keeps_off(shown.box, obstacle.area, obstacle.margin * sheet.board.scales.resolutions[zoom])
     }
   }
 }

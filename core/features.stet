@@ -68,8 +68,35 @@ fn Feature.offset(self, position: Position) -> (Int, Int) {
   }
 }
 
+// The box touches the symbol on that side. If it isn't on a corner, it's centered on the point to
+// within half a pixel.
+spec fn Feature.is_beside(self, box: Rect, side: Side, resolution: Resolution) -> Bool {
+  gap = @symbol_radius * resolution
+  across = match side {
+    :north_east | :east | :south_east => box.west == @x + gap
+    :north_west | :west | :south_west => box.east == @x - gap
+    :north | :south => 0 <= box.west + box.east - 2 * @x <= resolution
+  }
+
+  along = match side {
+    :north_west | :north | :north_east => box.south == @y + gap
+    :south_west | :south | :south_east => box.north == @y - gap
+    :west | :east => 0 <= box.south + box.north - 2 * @y <= resolution
+  }
+
+  across and along
+}
+
 // Returns the ground that the label's text covers.
 pub fn Feature.text_box(self, position: Position, resolution: Resolution) -> Rect {
+  claim result.east - result.west == @width * resolution
+  claim result.north - result.south == @height * resolution
+  claim match position {
+    :side(side) => @is_beside(result, side, resolution)
+    :offset(by) =>
+      result.west - @x == by.east * resolution and result.south - @y == by.north * resolution
+  }
+
   (right, up) = @offset(position)
   Rect {
     west: @x + right * resolution,
