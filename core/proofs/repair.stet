@@ -208,7 +208,7 @@ proof fn distances_remain(edits: [Edit], start: Board, was: Board, now: Board) {
       }
     }
   } by {
-    chains_remain(steps, more, edits, start, was, now)
+    chains_remain(steps, more, id, edits, start, was, now)
   }
 }
 
