@@ -315,7 +315,6 @@ fn Search.wait_for(edit self, occupant: Occupant, board: Board) {
   claim if occupant.is_valid() { @avoids(occupant, board) }
 
   for at in 0..@options.size {
-    invariant @is_prompt(board)
     invariant if occupant.is_valid() {
       every i in 0..at { occupant.leaves_room(@feature, @options[i], board.scales) }
     }

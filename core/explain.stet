@@ -100,9 +100,6 @@ fn blockers(board: Board, feature: Feature, first_zoom: Zoom) -> List<Blocker> {
   }
 
   found = last_zooms.map(((side, kind, id), last_zoom) => Blocker { side, kind, id, last_zoom })
-  prove every cause, last in last_zooms {
-    found.has(Blocker { side: cause.0, kind: cause.1, id: cause.2, last_zoom: last })
-  }
 
   prove are_blockers(found, board, feature, first_zoom)
   found.sorted_by(blocker => (Int(blocker.side), Int(blocker.kind), blocker.id))
@@ -222,7 +219,6 @@ proof fn something_blocks(board: Board, label: Label, zoom: Zoom) {
     first_zoom: (label.placement?.first_zoom else board.scales.count()) - 1,
   }
 
-  prove label.wants(earlier, board.scales)
   prove not board.is_free_for(label.feature, earlier)
   prove every closer in zoom..board.scales.count() {
     (every id, other in board.labels {

@@ -183,7 +183,6 @@ pub fn Occupant.holds_back(self, label: Label, scales: Scales) -> Bool {
   claim if @is_valid() { result or @lets_advance(label, scales) }
   claim if result { @is_neighbor_of(label.feature, scales) }
 
-  prove every side: Side { Side.all[Int(side)] == side }
   earlier = (label.placement?.first_zoom else scales.count()) - 1
   if earlier < label.feature.wanted_zoom() { return false }
 

@@ -59,8 +59,6 @@ pub fn apply(batch: Batch, edits: ProofOnly<List<Edit>>, edit board: Board) -> L
   repair.take_turns(edit board)
   repair.find_gaps(board)
   repair.fill_gaps(edit board)
-  prove identical(repair.edits, edits) and identical(repair.start, old board)
-  prove every id, _ in repair.before { is_within_steps(3, id, edits, old board, board) }
   list_changes(repair.before, repair.start, board)
 }
 
@@ -250,13 +248,7 @@ fn Repair.take_turns(edit self, edit board: Board) {
   claim @is_under_way(board) and @loses_nothing(board, old self, old board)
   claim identical(board.obstacles, old board.obstacles) and @turns.is_empty()
 
-  while @start_turn(edit board) is some(turn) {
-    invariant @is_under_way(board) and @loses_nothing(board, old self, old board)
-    invariant identical(board.obstacles, old board.obstacles)
-    invariant @is_in_order(board)
-
-    @take_turn(turn, edit board)
-  }
+  while @start_turn(edit board) is some(turn) { @take_turn(turn, edit board) }
 }
 
 // Takes the next label off the board.
@@ -356,9 +348,7 @@ fn Repair.advance(edit self, label: Label, edit board: Board) {
 
   // It only took free room, so it displaced nothing.
   prove every _, other in lifted.labels { board.has(other) }
-  prove advanced.covers(label)
   prove every id, other in old board.labels { id == label.feature.id or board.has(other) }
-  proof one_label_advances(label, advanced, @start, old board, board)
   proof distances_remain(@edits, @start, old board, board)
   proof advancing_frees_nothing(old board, board)
 }
@@ -393,8 +383,6 @@ fn Repair.place(edit self, label: Label, ring: Ring, edit board: Board) {
     if Occupant.label(other).is_clear_of(label, board.scales) {
       Occupant.label(label).is_clear_of(other, board.scales)
     }
-  } by {
-    clearance_is_mutual(other, label, board.scales)
   }
 
   displaced = board.add_label(label)

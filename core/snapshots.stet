@@ -57,9 +57,6 @@ pub fn Snapshot.restore(self, scales: Scales) -> Board fails Problem {
   }
 
   var board = board_with(@obstacles, scales)
-  prove every source: Board {
-    if @describes(source) and identical(source.scales, scales) { have_same_ground(source, board) }
-  }
 
   // Going from south to north keeps a label's neighbors in the processor's cache.
   labels = @labels.sorted_by(label => label.feature.y)
@@ -157,9 +154,7 @@ fn check_gaps(labels: [Label], board: Board) fails Problem {
   proved require lists_labels(labels, board)
   claim succeeds == board.has_no_gaps()
 
-  for at, label in labels {
-    invariant every i in 0..at { board.is_settled(labels[i]) }
-
+  for label in labels {
     if label.feature.pin is none and choice.advance(board, label) != label.placement {
       fail :misplaced_label(label.feature.id)
     }

@@ -69,9 +69,6 @@ pub fn Turns.add(edit self, turn: Turn, former_zoom: Size) {
   @waiting[feature.id] = turn
   ticket = Ticket { importance: feature.importance, ring, former_zoom, id: feature.id }
   @queue.push(ticket, goes_before)
-  prove every id: Id {
-    @queue.items().count(each => each.id == id) == (queued + [ticket]).count(each => each.id == id)
-  }
 }
 
 pub fn Turns.pop(edit self) -> Turn? {

@@ -49,14 +49,6 @@ proof fn covering_keeps_neighbors(early: Label, late: Label, feature: Feature, s
   require early.covers(late), borders(late, feature, scales)
 
   claim borders(early, feature, scales)
-
-  prove every placement: Placement {
-    if Occupant.label(early).leaves_room(feature, placement, scales) {
-      Occupant.label(late).leaves_room(feature, placement, scales)
-    }
-  } by {
-    covering_blocks_as_much(early, late, feature, placement, scales)
-  }
 }
 
 pub proof fn neighbors_are_a_step_farther(

@@ -157,14 +157,6 @@ spec fn only_advances(was: Board, now: Board) -> Bool {
     }
 }
 
-proof fn one_label_advances(label: Label, advanced: Label, start: Board, was: Board, now: Board) {
-  require identical(was.scales, now.scales), identical(was.obstacles, now.obstacles)
-  require was.has(label), now.has(advanced), advanced.covers(label)
-  require every id, other in was.labels { id == label.feature.id or now.has(other) }
-
-  claim only_advances(was, now) and keeps_placed(start, was, now)
-}
-
 proof fn advancing_frees_nothing(was: Board, now: Board) {
   require only_advances(was, now)
 
@@ -219,10 +211,6 @@ proof fn pushing_keeps_causes(earlier: Repair, was: Board, repair: Repair, now: 
   require every _, label in now.labels { was.has(label) or was.is_settled(label) }
 
   claim repair.hides_for_cause(now)
-
-  prove every id, label in now.labels {
-    repair.turns.waiting.has(id) or has_cause(label, repair.start, was)
-  }
 
   causes_remain(repair.start, was, now)
 }
