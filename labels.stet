@@ -5,6 +5,7 @@
 must only panic explicitly
 
 import ./core/board { Board }
+import ./core/changes { Change, are_changes_between }
 import ./core/edits {
   Batch, Edit, Problem, are_acceptable, check_zoom, feature_after, obstacle_after,
 }
@@ -14,7 +15,6 @@ import ./core/geometry { Area, Extent, Rect, Resolution }
 import ./core/locality { is_within_steps }
 import ./core/occupants { Label }
 import ./core/repair
-import ./core/changes { Change, are_changes_between }
 import ./core/scales { Scales }
 import ./core/snapshots { Snapshot }
 
@@ -41,6 +41,7 @@ export fn Sheet.apply(edit self, edits: [Edit]) -> List<Change> fails Problem {
   }
 
   // The sheet has just what the edits say, and a pin that was accepted is where its label is.
+  claim identical(@board.scales, old @board.scales)
   claim if succeeds {
     every id: Id {
       @board.labels.get(id)?.feature == feature_after(edits, id, old @board)

@@ -1,5 +1,7 @@
 // The caller's edits, and the checks that they pass before anything is changed.
 
+part proofs/edits
+
 import ./board { Board }
 import ./features { Feature, Id, Obstacle, Placement, Zoom }
 import ./occupants { Label, Occupant, clearance_is_mutual }
@@ -213,6 +215,8 @@ pub fn Batch.of(edits: [Edit], board: Board) -> Batch fails Problem {
   batch.features.retain((id, feature) => feature != board.labels.get(id)?.feature)
   batch.obstacles.retain((id, obstacle) => obstacle != board.obstacles.get(id))
   batch.reconsidered.retain(id => board.labels.has(id) and not batch.features.has(id))
+  prove batch.records(edits, board)
+  proof same_pins_are_clear(batch, edits, board)
   batch.check_pins(board)
   batch
 }
@@ -339,13 +343,5 @@ fn Batch.check_pins(self, board: Board) fails Problem {
     prove rivals.is_empty()
   }
 
-  prove every _, label in new_pins.labels {
-    every kept, other in board.labels {
-      other.feature.pin is none
-        or @features.has(kept)
-        or Occupant.label(other).is_clear_of(label, board.scales)
-    }
-  } by {
-    clearance_is_mutual(label, other, board.scales)
-  }
+  proof all_pins_are_clear(self, new_pins, board)
 }

@@ -25,6 +25,7 @@ type Repair {
   // Each label that has been edited or taken off the board, as it was before the batch. One that's
   // new maps to none.
   before: Map<Id, Label?> = Map(),
+  // The board before the batch, and what was asked of it.
   start: ProofOnly<Board>,
   batch: ProofOnly<Batch>,
   edits: ProofOnly<List<Edit>>,
@@ -154,15 +155,7 @@ fn Repair.remove_obstacles(edit self, batch: Batch, edit board: Board) {
 
     spec was = board
     gone = board.remove_obstacle(id) else continue
-    prove every _, label in board.labels {
-      if has_cause(label, @start, was)
-          and Occupant.obstacle(gone).lets_advance(label, board.scales) {
-        has_cause(label, @start, board)
-      }
-    } by {
-      cause_outlasts_obstacle(label, gone, @start, was, board)
-    }
-
+    proof causes_outlast_obstacle(gone, @start, was, board)
     proof distances_remain(@edits, @start, was, board)
     proof an_obstacle_is_one_step(gone, @edits, @start, board)
     @give_turns(board.held_back_by(:obstacle(gone)), :touched, board)
@@ -355,19 +348,22 @@ fn Repair.advance(edit self, label: Label, edit board: Board) {
 
 // Puts a label on the board, and gives a turn to each that it pushes off.
 fn Repair.place(edit self, label: Label, ring: Ring, edit board: Board) {
-  proved require @is_under_way(board)
-    and @batch.feature_after(label.feature.id, @start) == label.feature
-  proved require label.is_valid() and label.fits(board.scales) and board.has_no_obstacle_to(label)
+  proved require @is_under_way(board) and not board.labels.has(label.feature.id)
+  proved require @batch.feature_after(label.feature.id, @start) == label.feature
+  proved require label.is_valid() and label.fits(board.scales)
+  proved require board.has_no_obstacle_to(label) and board.is_settled(label)
+
+  // It pushes no pin, and nothing that this repair has placed.
   proved require every _, other in board.labels {
     (other.feature.pin is none and @start.has(other))
       or Occupant.label(other).is_clear_of(label, board.scales)
   }
 
-  proved require board.is_settled(label)
+  // If it pushes anything, `ring` is the next one out from its own.
   proved require ring is not :edited
   proved require @is_within(Int(ring) - 1, label.feature.id, board)
     or every _, other in board.labels { Occupant.label(other).is_clear_of(label, board.scales) }
-  proved require not board.labels.has(label.feature.id)
+
   claim @is_under_way(board) and @loses_nothing(board, old self, old board)
   claim identical(board.obstacles, old board.obstacles) and board.has(label)
   claim builds_on(@start, old board, board)
@@ -387,16 +383,11 @@ fn Repair.place(edit self, label: Label, ring: Ring, edit board: Board) {
 
   displaced = board.add_label(label)
   @requeue(displaced, ring, board)
+
   proof pushing_keeps_causes(old self, old board, self, board)
   proof distances_remain(@edits, @start, old board, board)
-  proof distances_remain(@edits, @start, board, board)
   proof neighbors_are_a_step_farther(Int(ring), label, @edits, @start, board)
-  prove every pushed in displaced {
-    Occupant.label(label).is_neighbor_of(pushed.feature, board.scales)
-  }
-
-  prove every pushed in displaced { @is_within(Int(ring), pushed.feature.id, board) }
-  prove every pushed in displaced { @is_within(2, pushed.feature.id, board) }
+  proof pushed_labels_are_near(:label(label), displaced, ring, self, board)
 }
 
 fn Repair.place_obstacle(edit self, obstacle: Obstacle, edit board: Board) {
@@ -409,16 +400,11 @@ fn Repair.place_obstacle(edit self, obstacle: Obstacle, edit board: Board) {
 
   displaced = board.add_obstacle(obstacle)
   @requeue(displaced, :touched, board)
+
   proof pushing_keeps_causes(old self, old board, self, board)
   proof distances_remain(@edits, @start, old board, board)
-  proof distances_remain(@edits, @start, board, board)
   proof an_obstacle_is_one_step(obstacle, @edits, @start, board)
-  prove every pushed in displaced {
-    Occupant.obstacle(obstacle).is_neighbor_of(pushed.feature, board.scales)
-  }
-
-  prove every pushed in displaced { @is_within(1, pushed.feature.id, board) }
-  prove every pushed in displaced { @is_within(2, pushed.feature.id, board) }
+  proof pushed_labels_are_near(:obstacle(obstacle), displaced, :touched, self, board)
 }
 
 fn Repair.give_turn(edit self, feature: Feature, ring: Ring, board: Board) {

@@ -96,21 +96,16 @@ proof fn causes_remain(start: Board, was: Board, now: Board) {
   }
 }
 
-proof fn cause_outlasts_obstacle(
-  label: Label,
-  gone: Obstacle,
-  start: Board,
-  was: Board,
-  now: Board,
-) {
+proof fn causes_outlast_obstacle(gone: Obstacle, start: Board, was: Board, now: Board) {
   require identical(was.scales, now.scales), identical(was.labels, now.labels)
   require every id, obstacle in was.obstacles {
     obstacle == gone or now.obstacles.get(id) == obstacle
   }
 
-  claim if has_cause(label, start, was)
-      and Occupant.obstacle(gone).lets_advance(label, now.scales) {
-    has_cause(label, start, now)
+  claim every _, label in now.labels {
+    if has_cause(label, start, was) and Occupant.obstacle(gone).lets_advance(label, now.scales) {
+      has_cause(label, start, now)
+    }
   }
 }
 
@@ -213,4 +208,28 @@ proof fn pushing_keeps_causes(earlier: Repair, was: Board, repair: Repair, now: 
   claim repair.hides_for_cause(now)
 
   causes_remain(repair.start, was, now)
+}
+
+proof fn pushed_labels_are_near(
+  pusher: Occupant,
+  pushed: [Label],
+  ring: Ring,
+  repair: Repair,
+  board: Board,
+) {
+  require every label in pushed {
+    label.is_valid()
+      and label.feature.pin is none
+      and not pusher.is_clear_of(label, board.scales)
+      and if pusher.is_neighbor_of(label.feature, board.scales) {
+        repair.is_within(Int(ring), label.feature.id, board)
+      }
+  }
+
+  claim every label in pushed { repair.is_within(Int(ring), label.feature.id, board) }
+  claim every label in pushed { repair.is_within(2, label.feature.id, board) }
+
+  prove every label in pushed { pusher.is_neighbor_of(label.feature, board.scales) }
+
+  distances_remain(repair.edits, repair.start, board, board)
 }
