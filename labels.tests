@@ -192,6 +192,16 @@ test "room that's left over goes to the most important label" {
   ]
 }
 
+test "a city takes the room that a farm leaves, though the farm keeps its side and level" {
+  farm = Label { feature: place(3, -100, -100, 0), placement: on(:north_east, 0) }
+  waiting = Label { feature: city, placement: on(:north_east, 1) }
+  var sheet = Sheet.restore([100, 10, 1], Snapshot { labels: [waiting, farm], obstacles: [] })
+  expect sheet.apply([:put_feature(Feature { ..farm.feature, y: -9000 })]) == [
+    Change { id: 1, before: on(:north_east, 1), after: on(:north_east, 0) },
+    Change { id: 3, before: farm.placement, after: farm.placement },
+  ]
+}
+
 test "a hidden label names what blocks each of its sides" {
   sheet = sheet_of([city, village])
   expect sheet.hidden(country, 0) == [2] and sheet.hidden(country, 1) == []
@@ -248,4 +258,7 @@ test "a snapshot with a repeated id or a missing level is refused" {
   }) fails :repeated_id(1)
 
   expect Sheet.restore([100], Snapshot { labels: [], obstacles: lakes }) fails :repeated_id(7)
+
+  deep = Obstacle { ..lakes[0], last_zoom: 1 }
+  expect Sheet.restore([100], Snapshot { labels: [], obstacles: [deep] }) fails :unsupported_zoom(1)
 }

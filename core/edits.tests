@@ -27,6 +27,7 @@ test "edits that change nothing in the end are dropped" {
 }
 
 test "an edit to something that isn't there is refused" {
+  expect batch_of([:reconsider(2)]) fails :unknown_feature(2)
   expect batch_of([:unpin(2)]) fails :unknown_feature(2)
   expect batch_of([:pin(Pin { id: 2, placement: eastward })]) fails :unknown_feature(2)
   expect batch_of([:remove_feature(1), :remove_feature(1)]) fails :unknown_feature(1)
@@ -48,4 +49,11 @@ test "pins are refused if they'd collide once all of the edits are made" {
     :put_feature(Feature { ..town, id: 3 }),
     :put_feature(twin),
   ]) fails :pins_collide(Pair { first: 2, second: 3 })
+}
+
+test "a pin that collides with several names the one with the lowest id" {
+  expect batch_of([
+    :put_feature(Feature { ..twin, x: 500 }),
+    :put_feature(Feature { ..town, id: 3, x: 250 }),
+  ]) fails :pins_collide(Pair { first: 1, second: 3 })
 }

@@ -1,10 +1,11 @@
 // Edits crowded sheets at random, and checks each rule against the model after every batch.
 
 import random { Rng }
+import ../core/changes { Change }
 import ../core/edits { Edit, Pin }
 import ../core/features { Feature, Id, Obstacle, Offset, Placement, Position, Side }
 import ../core/geometry { Area, Resolution }
-import ../core/changes { Change }
+import ../core/occupants { Label }
 import ../labels { Sheet, ShownLabel }
 import ./model { Model, are_apart, grown }
 import ./repair_model { repaired }
@@ -182,6 +183,14 @@ fn check_views(sheet: Sheet, model: Model, area: Area) {
   }
 }
 
+fn check_snapshot(sheet: Sheet, model: Model) {
+  snapshot = sheet.snapshot()
+  expect snapshot.obstacles == model.obstacles.keys().sorted().map(id => model.obstacles[id])
+  expect snapshot.labels == model.features.keys().sorted().map(id => {
+    Label { feature: model.features[id], placement: model.placements.get(id) }
+  })
+}
+
 fn changes_between(was: Model, now: Model) -> List<Change> {
   Set.of(was.placements.keys() + now.placements.keys()).keys().sorted().filter_map(id => {
     (before, after) = (was.placements.get(id), now.placements.get(id))
@@ -290,6 +299,7 @@ fn check_session(world: World, seed: u64, batches: Size, most_edits: Size) {
     }
 
     check_labels(sheet, model)
+    check_snapshot(sheet, model)
     check_views(sheet, model, world.area(edit rng, world.width))
   }
 
