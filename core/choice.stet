@@ -74,11 +74,6 @@ pub fn choose(board: Board, feature: Feature, former: Position?, manner: Manner)
 
   earliest = search.earliest(board)
   prove every side: Side { search.options[Int(side)].position == :side(side) }
-  prove every side: Side {
-    is_shut_before(board, feature, :side(side), earliest, manner)
-  } by {
-    prove search.options[Int(side)].position == :side(side)
-  }
 
   if earliest == board.scales.count() { return none }
 
@@ -227,7 +222,6 @@ fn Search.avoid_labels(edit self, board: Board) {
   claim every _, other in board.labels { @heeds(other, board) }
 
   for layer in reverse 0..board.scales.count() {
-    invariant @is_prompt(board)
     invariant every _, other in board.labels {
       if other.placement is some(placement) and placement.first_zoom >= layer {
         @heeds(other, board)
@@ -270,7 +264,6 @@ fn Search.avoid_obstacles(edit self, board: Board) {
   claim every _, obstacle in board.obstacles { @avoids(:obstacle(obstacle), board) }
 
   for zoom in reverse 0..board.scales.count() {
-    invariant @is_prompt(board)
     invariant every _, obstacle in board.obstacles {
       every option in @options {
         every done in max(zoom, option.first_zoom)..board.scales.count() {

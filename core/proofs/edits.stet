@@ -38,8 +38,5 @@ proof fn all_pins_are_clear(batch: Batch, new_pins: Board, board: Board) {
     if new_pins.labels.get(other) is some(added) and board.labels.get(one) is some(kept) {
       clearance_is_mutual(added, kept, board.scales)
     }
-
-    cases batch.features.has(one)
-    cases batch.features.has(other)
   }
 }

@@ -229,7 +229,5 @@ proof fn pushed_labels_are_near(
   claim every label in pushed { repair.is_within(Int(ring), label.feature.id, board) }
   claim every label in pushed { repair.is_within(2, label.feature.id, board) }
 
-  prove every label in pushed { pusher.is_neighbor_of(label.feature, board.scales) }
-
   distances_remain(repair.edits, repair.start, board, board)
 }
