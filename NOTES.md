@@ -14,7 +14,8 @@
 4. **Clear obstacles.** No automatic label lies on an obstacle.
 5. **Local repair.** An edit changes only labels within three neighbors of what was edited, and reports exactly those that changed.
 6. **No needless hiding.** A label that's wanted is hidden only if something blocks it, and the library says what.
-7. **All or nothing.** A refused edit changes nothing.
+7. **All or nothing.** A refused edit changes nothing, and accepted ones are all made.
+8. **Saved sheets.** Every snapshot that the library gives can be restored, with each label where it was.
 
 ## Other rules
 - Boxes that only touch don't overlap. The caller adds any spacing to a label's size.
@@ -23,6 +24,7 @@
 - Between labels of equal importance, the one that's already there stays. On a new sheet, the lower id goes first.
 - An edit to an automatic label never moves or delays a more important one.
 - A pin gives the label's first level too, and overrides `min_zoom`. An unpinned label keeps its side unless another lets it appear earlier.
+- If a pin collides with several, the refusal names the lowest id among those that were there or came earlier in the batch.
 - `put_feature` replaces the whole feature, including its pin. Sending a feature or an obstacle again unchanged does nothing.
 - A change is reported if a label's position or first level differs, or if it's shown at some level and its point, size or symbol differs.
 - A hidden label is blocked on its own side, or on all eight if it never appears. `explain` may show another side as free, which `reconsider` would then take. That can be so even just after all labels were reconsidered, if one waited for an equal that then moved.

@@ -60,19 +60,27 @@ After that, an edited label may push less important ones. A label that the edit 
 
 ## What's proved, and what isn't
 
-Proved, for every sheet and every call that returns:
-- No two shown labels' boxes overlap at any supported level.
-- A label that's shown is still shown at every closer level, on the same side.
-- A view has just the shown labels whose boxes overlap its area, and two views of one level agree on each label that they share.
-- No automatic label's box lies on an obstacle at a level where both are shown.
-- A label that has a pin is in that position from that level on, and no automatic label chooses a place that collides with it.
-- Edits that the library refuses change nothing.
+The claims are in labels.stet. Proved, for every sheet and every call that returns:
+- **No overlap.** No two shown labels' boxes overlap at any supported level. A box has its label's size, and is where its side or offset says.
+- **Steady views.** A label that's shown is still shown at every closer level, on the same side. A view has just the shown labels whose boxes overlap its area, and two views of one level agree on each label that they share.
+- **Hands win.** Once `apply` accepts a pin, the label is in that position from that level on, until an edit to that label changes it.
+- **Clear obstacles.** No automatic label's box lies on an obstacle or its margin at a level where both are shown.
+- **Local repair.** `apply` lists exactly the labels that are drawn differently, in order of id, with their old and new placements. Each is three neighbors at most from something that was edited. Here a label's neighbor is anything that's in the way of one of its eight sides at some level, before the edit or after it. That limits how far a change travels, and not how many labels change.
+- **No needless hiding.** An automatic label never appears before its `min_zoom`. If it appears later, its side is blocked from the level before, and if it never appears, all eight are.
+- **Explanations.** `explain` says truly whether a label is shown, not yet wanted or blocked. For one that's blocked it names at least one blocker, and just those that are in the way. `hidden` has just the features in its area whose labels are hidden.
+- **All or nothing.** Edits are refused just when one names a feature, an obstacle or a level that isn't there, or when two pins would collide in the end. Then nothing changes. Otherwise the sheet has just the features and obstacles that the edits, taken in order, leave on it.
+- **Saved sheets.** Given the same resolutions, `restore` accepts any sheet's snapshot, and gives the same features, placements and obstacles.
 
-Checked on every call: a repair never takes a label that's fixed by hand off the sheet. Given that check, it's proved that only an edit to such a label changes it.
+It's also proved that no index, lookup or sum in the library's Stet code goes out of range, and that code has no `panic` of its own.
 
-Only tested, mostly by random editing sessions against a plain model in tests/:
-- That a side, an offset or a margin gives the right box, that each edit is recorded as it was given, and that only bad edits are refused.
-- That automatic labels are shown when there's room, in order of importance.
-- That a repair stays local, and that its list of changes is exact.
-- What `hidden` and `explain` return, and that a restored sheet behaves as the original did.
-- That no call panics, and all of cpp/labels.hpp, including its handling of numbers that are out of range. test/hosts.sh builds and runs the C++ programs.
+Where the proofs stop:
+- "Blocked", "in the way" and "collide" mean what the code's own test, `Occupant.blocks`, says. It's proved to catch boxes that overlap each other or an obstacle. That it keeps text off symbols, and objects to nothing else, is only tested.
+- No call is proved to finish, or to have enough memory. Running out of memory in `apply` loses the sheet.
+- The R-tree's stack depth, and the ranges of the caller's numbers, are checked at run time.
+- Order of importance is proved only in parts: the most important waiting label is next, and it chooses the earliest level that it can have without pushing a pin or a label that's at least as important. Where each label ends up after a whole repair is only tested.
+
+Only tested, by examples and by random editing sessions in tests/, which compare every placement with a plain model of the repair:
+- Which labels an edit lets choose again, how ties between labels and sides are settled, and that an edit to an automatic label never moves or delays a more important one.
+- The order of the other lists, that they have no repeats, and which problem a refusal names.
+- That a restored sheet takes later edits as the original would.
+- All of cpp/labels.hpp, including its handling of numbers that are out of range. test/hosts.sh builds and runs the C++ programs.
