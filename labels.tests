@@ -112,6 +112,21 @@ test "a label that's resized keeps its place from an equal that was waiting for 
   expect sheet.placement(3) == on(:north_east, 0)
 }
 
+test "a label that's edited keeps its place from an equal that's moved there in the same batch" {
+  var sheet = sheet_of([place(1, 90_000, 0, village.importance), village])
+  edited = each(Feature { ..village, width: 39 }, Feature { ..village, x: 1001 })
+  _ = sheet.apply([:put_feature(place(1, 0, 0, village.importance)), :put_feature(edited)])
+  expect sheet.placement(2) == on(:north_east, 0)
+  expect sheet.placement(1) == on(:south_east, 0)
+}
+
+test "a new city leaves a village alone though the same batch resizes it" {
+  var sheet = sheet_of([village])
+  _ = sheet.apply([:put_feature(city), :put_feature(Feature { ..village, width: 39 })])
+  expect sheet.placement(2) == on(:north_east, 0)
+  expect sheet.placement(1) == on(:south_east, 0)
+}
+
 // The newcomer has its turn first, and waits for the city, which then moves out of its way.
 test "a new label had no placement before, though one repair places it twice" {
   var sheet = sheet_of([city])
