@@ -214,6 +214,26 @@ fn check_seniors(was: Model, now: Model, edited: Id) {
   }
 }
 
+// A label of the same shape only loses its side, or a level on it, to something stronger.
+fn check_incumbents(was: Model, now: Model) {
+  for id, before in was.placements {
+    feature = now.features.get(id) else continue
+    if feature.pin is not none or before.position is :offset(_) { continue }
+    if shape(feature) != shape(was.features[id]) { continue }
+
+    after = now.placements.get(id)
+    for first_zoom in max(before.first_zoom, feature.min_zoom)..now.resolutions.size {
+      kept = Placement { ..before, first_zoom }
+      if after is some(taken) and (taken == kept or taken.first_zoom < first_zoom) { break }
+      expect now.in_the_way(feature, kept).any(((kind, other), _) => {
+        kind is :obstacle
+          or now.features[other].pin is not none
+          or now.features[other].importance > feature.importance
+      })
+    }
+  }
+}
+
 // Once all have been reconsidered, no label waits for less important automatic ones alone, on any
 // of its sides. But at its turn a side may have been taken by an equal, which has moved since.
 fn check_importance(was: Model, model: Model) {
@@ -274,6 +294,17 @@ test "a reconsidered label keeps its side, though an equal then leaves a better 
   check_session(equals_only, seed: 4, batches: 3, most_edits: 25)
 }
 
+test "no label loses its place when all are promoted together" (seed: u64) {
+  for world in worlds {
+    var rng = random.new(seed)
+    was = world.populated(edit rng)
+    var sheet = loaded(was, edit rng), now = copy was
+    for id, _ in was.features { now.features[id].importance += 1 }
+    _ = sheet.apply(now.features.map((_, feature) => Edit.put_feature(feature)))
+    check_incumbents(was, Model { ..now, placements: placements_on(sheet, now) })
+  }
+}
+
 fn check_session(world: World, seed: u64, batches: Size, most_edits: Size) {
   var rng = random.new(seed)
   var model = world.populated(edit rng)
@@ -294,6 +325,7 @@ fn check_session(world: World, seed: u64, batches: Size, most_edits: Size) {
       model.placements = repaired(was, model, reconsidered)
       expect placements_on(sheet, model) == model.placements
       expect changes == changes_between(was, model)
+      check_incumbents(was, model)
       if edits is [:put_feature(feature)] { check_seniors(was, model, feature.id) }
       if edits is [:remove_feature(id)] { check_seniors(was, model, id) }
     }
