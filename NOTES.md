@@ -21,7 +21,7 @@
 - Boxes that only touch don't overlap. The caller adds any spacing to a label's size.
 - A symbol is taken to appear with its label. Text never covers another shown label's symbol or point, but symbols may overlap each other. Symbols may lie on obstacles.
 - Of the sides that appear equally early, a label takes the one that it had, then the one that pushes the fewest labels, then the first of NE, SE, NW, SW, E, W, N and S.
-- Between labels of equal importance, the one that's already there stays. On a new sheet, the lower id goes first.
+- Between labels of equal importance, the one that's already there stays, even if the same batch edits it or something stronger delays it. One that's moved or resized counts as being there only where it would be in the way both before and after. On a new sheet, the lower id goes first.
 - An edit to an automatic label never moves or delays a more important one.
 - A pin gives the label's first level too, and overrides `min_zoom`. An unpinned label keeps its side unless another lets it appear earlier.
 - If a pin collides with several, the refusal names the lowest id among those that were there or came earlier in the batch.

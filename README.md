@@ -77,7 +77,7 @@ Where the proofs stop:
 - "Blocked", "in the way" and "collide" mean what the code's own test, `Occupant.blocks`, says. It's proved to catch boxes that overlap each other or an obstacle. That it keeps text off symbols, and objects to nothing else, is only tested.
 - No call is proved to finish, or to have enough memory. Running out of memory in `apply` loses the sheet.
 - The R-tree's stack depth, and the ranges of the caller's numbers, are checked at run time.
-- Order of importance is proved only in parts: the most important waiting label is next, and it chooses the earliest level that it can have without pushing a pin or a label that's at least as important. Where each label ends up after a whole repair is only tested.
+- Order of importance is proved only in parts: the most important waiting label is next, and it chooses the earliest level that it can have without pushing a pin or a label that's at least as important, or taking the old place of an equal that has yet to choose. Where each label ends up after a whole repair is only tested.
 
 Only tested, by examples and by random editing sessions in tests/, which compare every placement with a plain model of the repair:
 - Which labels an edit lets choose again, how ties between labels and sides are settled, and that an edit to an automatic label never moves or delays a more important one.

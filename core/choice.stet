@@ -2,6 +2,7 @@
 
 import ./board { Board }
 import ./features { Feature, Placement, Position, Side, Zoom }
+import ./holds { Hold }
 import ./occupants { Label, Occupant, blocker_is_near, blocking_is_near }
 
 // Whether a label may take room from less important ones.
@@ -22,17 +23,26 @@ pub spec fn is_open(board: Board, feature: Feature, placement: Placement, manner
   }
 }
 
-// In this position, no level at which the label is wanted is open before `zoom`.
+// An equal that has a hold was in the way of this placement.
+pub spec fn is_held(holds: [Hold], feature: Feature, placement: Placement, board: Board) -> Bool {
+  any hold in holds {
+    hold.staying.feature.importance >= feature.importance
+      and not Occupant.label(hold.was).leaves_room(feature, placement, board.scales)
+  }
+}
+
+// In this position, each level before `zoom` at which the label is wanted is held or isn't open.
 pub spec fn is_shut_before(
   board: Board,
   feature: Feature,
   position: Position,
   zoom: Zoom,
   manner: Manner,
+  holds: [Hold],
 ) -> Bool {
   every earlier: Placement {
     if earlier.position == position and feature.min_zoom <= earlier.first_zoom < zoom {
-      not is_open(board, feature, earlier, manner)
+      not is_open(board, feature, earlier, manner) or is_held(holds, feature, earlier, board)
     }
   }
 }
@@ -40,7 +50,13 @@ pub spec fn is_shut_before(
 // Returns the placement that appears earliest, or none if every side is blocked at the closest
 // level. A tie goes to the label's `former` position, then to the side that pushes the fewest
 // labels, and then to the preferred side.
-pub fn choose(board: Board, feature: Feature, former: Position?, manner: Manner) -> Placement? {
+pub fn choose(
+  board: Board,
+  feature: Feature,
+  former: Position?,
+  manner: Manner,
+  holds: [Hold] = [],
+) -> Placement? {
   claim if result is some(placement) {
     placement.position is :side(_)
       and feature.min_zoom <= placement.first_zoom < board.scales.count()
@@ -65,11 +81,13 @@ pub fn choose(board: Board, feature: Feature, former: Position?, manner: Manner)
       :side(side),
       result?.first_zoom else board.scales.count(),
       manner,
+      holds,
     )
   }
 
-  var search = Search.new(feature, Side.all, manner)
+  var search = Search.new(feature, Side.all, manner, holds)
   search.avoid_labels(board)
+  search.avoid_holds(board)
   search.avoid_obstacles(board)
 
   earliest = search.earliest(board)
@@ -102,6 +120,7 @@ pub fn advance(board: Board, label: Label) -> Placement? {
         :side(side),
         result?.first_zoom else board.scales.count(),
         :yielding,
+        [],
       )
     }
   }
@@ -145,7 +164,7 @@ pub fn advance(board: Board, label: Label) -> Placement? {
   some(:side(side)) =
     label.placement?.position else return choose(board, label.feature, none, :yielding)
 
-  var search = Search.new(label.feature, [side], :yielding)
+  var search = Search.new(label.feature, [side], :yielding, [])
   search.avoid_labels(board)
   search.avoid_obstacles(board)
   prove if label.placement is some(was)
@@ -161,6 +180,7 @@ pub fn advance(board: Board, label: Label) -> Placement? {
 type Search {
   feature: Feature,
   manner: Manner,
+  holds: [Hold],
   // The earliest placement on each side that hasn't been ruled out. A side that's of no use at
   // all starts just after the last level.
   options: List<Placement>,
@@ -183,6 +203,7 @@ spec fn Search.heeds(self, other: Label, board: Board) -> Bool {
 spec fn Search.follows(self, earlier: Search) -> Bool {
   @feature == earlier.feature
     and @manner == earlier.manner
+    and identical(@holds, earlier.holds)
     and @options.size == earlier.options.size
     and every i, option in @options {
       option.position == earlier.options[i].position
@@ -193,15 +214,16 @@ spec fn Search.follows(self, earlier: Search) -> Bool {
 // No option has been put off for longer than it had to be.
 spec fn Search.is_prompt(self, board: Board) -> Bool {
   every option in @options {
-    is_shut_before(board, @feature, option.position, option.first_zoom, @manner)
+    is_shut_before(board, @feature, option.position, option.first_zoom, @manner, @holds)
   }
 }
 
-fn Search.new(feature: Feature, sides: [Side], manner: Manner) -> Search {
+fn Search.new(feature: Feature, sides: [Side], manner: Manner, holds: [Hold]) -> Search {
   first_zoom = feature.min_zoom
   Search {
     feature,
     manner,
+    holds,
     options: sides.map(side => Placement { position: :side(side), first_zoom }),
   }
 }
@@ -251,6 +273,25 @@ fn Search.avoid_labels(edit self, board: Board) {
         @juniors.push(other)
       } else {
         @wait_for(:label(other), board)
+      }
+    }
+  }
+}
+
+// Between equals, the one that has a hold stays.
+fn Search.avoid_holds(edit self, board: Board) {
+  proved require @is_prompt(board)
+  claim @follows(old self) and @is_prompt(board)
+
+  for hold in @holds {
+    invariant @follows(old self) and @is_prompt(board)
+
+    if hold.staying.feature.importance < @feature.importance { continue }
+    for at in 0..@options.size {
+      invariant @follows(old self) and @is_prompt(board)
+
+      if hold.last_blocked(@feature, @options[at], board.scales) is some(zoom) {
+        @options[at].first_zoom = zoom + 1
       }
     }
   }
@@ -318,7 +359,8 @@ fn Search.wait_for(edit self, occupant: Occupant, board: Board) {
   }
 }
 
-fn Search.count_pushed(self, placement: Placement, board: Board) -> Size {
+fn Search.count_pushed(self, placement: Placement, board: Board) -> Int {
   label = Label { feature: @feature, placement }
   @juniors.count(other => Occupant.label(other).clashes(label, board.scales))
+    + @holds.count(hold => hold.last_blocked(@feature, placement, board.scales) is not none)
 }

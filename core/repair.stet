@@ -12,6 +12,7 @@ import ./changes { Change, are_changes_between, has_originals, list_changes }
 import ./choice
 import ./edits { Batch, Edit, pins_are_clear }
 import ./features { Feature, Id, Obstacle, Placement }
+import ./holds { Hold, Vacated }
 import ./locality {
   an_obstacle_is_one_step, chains_remain, is_within_steps, keeps_placed,
   neighbors_are_a_step_farther,
@@ -25,6 +26,7 @@ type Repair {
   // Each label that has been edited or taken off the board, as it was before the batch. One that's
   // new maps to none.
   before: Map<Id, Label?> = Map(),
+  vacated: Vacated,
   // The board before the batch, and what was asked of it.
   start: ProofOnly<Board>,
   batch: ProofOnly<Batch>,
@@ -74,7 +76,13 @@ fn Repair.new(batch: Batch, edits: ProofOnly<List<Edit>>, edit board: Board) -> 
   claim every id, _ in batch.features { not board.labels.has(id) }
   claim only_pins_are_new(old board, board)
 
-  var repair = Repair { start: proof_only(board), batch: proof_only(batch), edits }
+  var repair = Repair {
+    vacated: Vacated.new(board.scales),
+    start: proof_only(board),
+    batch: proof_only(batch),
+    edits,
+  }
+
   for id, _ in batch.features {
     invariant identical(board.scales, old board.scales)
       and identical(board.obstacles, old board.obstacles)
@@ -92,8 +100,11 @@ fn Repair.new(batch: Batch, edits: ProofOnly<List<Edit>>, edit board: Board) -> 
     }
 
     invariant every other, was in repair.before { was == (old board.labels).get(other) }
+    invariant repair.vacated.levels() == board.scales.count()
 
-    repair.before[id] = board.remove_label(id)
+    original = board.remove_label(id)
+    repair.before[id] = original
+    if original is some(label) { repair.vacated.add(label) }
   }
 
   prove every _, label in old board.labels { has_cause(label, old board, old board) }
@@ -204,14 +215,14 @@ fn Repair.add_features(edit self, batch: Batch, edit board: Board) {
   proved require every id, _ in batch.features { not board.labels.has(id) }
   claim @is_under_way(board) and @loses_nothing(board, old self, old board)
   claim identical(board.obstacles, old board.obstacles)
-  claim every id, edited in batch.features { edited is none or @holds(id, board) }
+  claim every id, edited in batch.features { edited is none or @keeps_track_of(id, board) }
   claim only_pins_are_new(@start, board)
 
   for _, edited in batch.features {
     invariant @is_under_way(board) and @loses_nothing(board, old self, old board)
     invariant identical(board.obstacles, old board.obstacles)
     invariant every id, done in batch.features {
-      _rest.has(id) or done is none or @holds(id, board)
+      _rest.has(id) or done is none or @keeps_track_of(id, board)
     }
 
     invariant only_pins_are_new(@start, board)
@@ -250,7 +261,9 @@ fn Repair.start_turn(edit self, edit board: Board) -> Turn? {
   claim @is_under_way(board) and @is_in_order(board)
   claim identical(board.obstacles, old board.obstacles)
   claim every id: Id {
-    if (old self).holds(id, old board) { @holds(id, board) or result?.feature.id == id }
+    if (old self).keeps_track_of(id, old board) {
+      @keeps_track_of(id, board) or result?.feature.id == id
+    }
   }
 
   claim if result is some(turn) { @is_next(turn, board) } else { @turns.is_empty() }
@@ -271,9 +284,20 @@ fn Repair.take_turn(edit self, turn: Turn, edit board: Board) {
 
   Turn { feature, ring } = turn
   former = @original(feature.id, board)?.placement?.position
-  placement = choice.choose(board, feature, former, ring.manner)
-  prove board.is_settled(Label { feature, placement })
+  placement = choice.choose(board, feature, former, ring.manner, @holds_near(feature, board))
+  prove has_cause(Label { feature, placement }, @start, board)
   @place(Label { feature, placement }, if ring is :edited { :touched } else { :outer }, edit board)
+}
+
+// A hold lasts until its label has had its turn.
+fn Repair.holds_near(self, feature: Feature, board: Board) -> List<Hold> {
+  proved require @agrees_with(board) and board.scales.suit(feature)
+  claim every hold in result { @start.has(hold.was) }
+
+  @vacated.near(feature).filter_map(id => {
+    turn = try @turns.waiting.get(id)
+    Hold.of(try @original(id, board), turn.feature)
+  })
 }
 
 // Gives a turn to each label that might use the room that others have left.
@@ -351,7 +375,7 @@ fn Repair.place(edit self, label: Label, ring: Ring, edit board: Board) {
   proved require @is_under_way(board) and not board.labels.has(label.feature.id)
   proved require @batch.feature_after(label.feature.id, @start) == label.feature
   proved require label.is_valid() and label.fits(board.scales)
-  proved require board.has_no_obstacle_to(label) and board.is_settled(label)
+  proved require board.has_no_obstacle_to(label) and has_cause(label, @start, board)
 
   // It pushes no pin, and nothing that this repair has placed.
   proved require every _, other in board.labels {
@@ -424,7 +448,9 @@ fn Repair.original(self, id: Id, board: Board) -> Label? {
 }
 
 fn Repair.requeue(edit self, displaced: [Label], ring: Ring, board: Board) {
-  proved require every label in displaced { label.feature.pin is none }
+  proved require every label in displaced { label.feature.pin is none and label.fits(board.scales) }
+  proved require @vacated.levels() == board.scales.count()
+  claim @vacated.levels() == board.scales.count()
   claim @turns.extends(old @turns, displaced, ring)
   claim every id, _ in old @before { @before.has(id) }
   claim every label in displaced { @before.has(label.feature.id) }
@@ -436,7 +462,11 @@ fn Repair.requeue(edit self, displaced: [Label], ring: Ring, board: Board) {
     }
   }
 
-  for label in displaced { @remember(label) }
+  for label in displaced {
+    @remember(label)
+    @vacated.add(label)
+  }
+
   @give_turns(displaced, ring, board)
 }
 

@@ -67,7 +67,7 @@ pub fn repaired(was: Model, edited: Model, reconsidered: [Id]) -> Map<Id, Placem
   while steps.keys().min_by(id => rank(was, now.features[id], steps[id])) is some(id) {
     step = steps[id]
     steps.swap_remove(id)
-    for other in choose(edit now, id, was.placements.get(id)?.position, step < 2) {
+    for other in choose(was, edit now, id, steps.keys(), step < 2) {
       _ = steps.get_or_insert(other, step + 1)
     }
   }
@@ -80,16 +80,33 @@ fn rank(was: Model, feature: Feature, step: Int) -> (Int, Int, Size, Id) {
   (-feature.importance, step, first_zoom(was, feature.id), feature.id)
 }
 
+// Shows only the labels that are waiting off the sheet, each on the side that it had.
+fn if_they_stay(was: Model, now: Model, waiting: [Id]) -> Model {
+  placements = Map.of_pairs(waiting.filter_map(id => {
+    former = try was.placements.get(id)
+    if now.placements.has(id) or former.position is :offset(_) { return none }
+    (id, Placement { ..former, first_zoom: max(former.first_zoom, now.features[id].min_zoom) })
+  }))
+
+  Model { resolutions: now.resolutions, features: now.features, placements }
+}
+
 // Gives a label its best placement, and returns the labels that it pushed off.
-fn choose(edit model: Model, id: Id, former: Position?, is_pushing: Bool) -> List<Id> {
-  feature = model.features[id]
+fn choose(was: Model, edit model: Model, id: Id, waiting: [Id], is_pushing: Bool) -> List<Id> {
+  (feature, former) = (model.features[id], was.placements.get(id)?.position)
+  staying = if_they_stay(was, model, waiting)
   open = options(model, feature).filter_map(placement => {
     rivals = model.in_the_way(feature, placement).keys()
     is_open = rivals.all(((kind, other)) => {
       is_pushing and kind is :label and may_push(feature, model.features[other])
     })
 
-    if is_open { (placement, rivals.map(rival => rival.1)) } else { none }
+    if not is_open { return none }
+    holders = staying.in_the_way(feature, placement)
+      .keys()
+      .filter(holder => was.in_the_way(feature, placement).has(holder))
+    if not holders.all(((_, other)) => may_push(feature, model.features[other])) { return none }
+    (placement, (rivals + holders).map(rival => rival.1))
   })
 
   best = open.min_by(((option, rivals)) => {

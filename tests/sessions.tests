@@ -294,14 +294,13 @@ test "a reconsidered label keeps its side, though an equal then leaves a better 
   check_session(equals_only, seed: 4, batches: 3, most_edits: 25)
 }
 
-test "no label loses its place when all are promoted together" (seed: u64) {
+test "nothing changes on a new sheet when all of its labels are promoted together" (seed: u64) {
   for world in worlds {
     var rng = random.new(seed)
-    was = world.populated(edit rng)
-    var sheet = loaded(was, edit rng), now = copy was
-    for id, _ in was.features { now.features[id].importance += 1 }
-    _ = sheet.apply(now.features.map((_, feature) => Edit.put_feature(feature)))
-    check_incumbents(was, Model { ..now, placements: placements_on(sheet, now) })
+    var model = world.populated(edit rng)
+    var sheet = loaded(model, edit rng)
+    for id in model.features.keys() { model.features[id].importance += 1 }
+    expect sheet.apply(model.features.map((_, feature) => Edit.put_feature(feature))) == []
   }
 }
 

@@ -27,6 +27,7 @@ spec fn Repair.is_within(self, steps: Int, id: Id, board: Board) -> Bool {
 // The board and the turns have only what the batch should leave.
 spec fn Repair.agrees_with(self, board: Board) -> Bool {
   identical(board.scales, @start.scales)
+    and @vacated.levels() == board.scales.count()
     and @batch.is_well_formed(board.scales)
     and @batch.comes_from(@edits, @start)
     and has_originals(@before, @start, board)
@@ -35,13 +36,13 @@ spec fn Repair.agrees_with(self, board: Board) -> Bool {
     and every id, turn in @turns.waiting { @batch.feature_after(id, @start) == turn.feature }
 }
 
-spec fn Repair.holds(self, id: Id, board: Board) -> Bool {
+spec fn Repair.keeps_track_of(self, id: Id, board: Board) -> Bool {
   board.labels.has(id) or @turns.waiting.has(id)
 }
 
 spec fn Repair.loses_nothing(self, board: Board, earlier: Repair, was: Board) -> Bool {
   every id: Id {
-    if earlier.holds(id, was) { @holds(id, board) }
+    if earlier.keeps_track_of(id, was) { @keeps_track_of(id, board) }
   }
 }
 
@@ -203,7 +204,7 @@ proof fn pushing_keeps_causes(earlier: Repair, was: Board, repair: Repair, now: 
   require earlier.hides_for_cause(was), identical(repair.start, earlier.start)
   require builds_on(repair.start, was, now), identical(repair.start.scales, was.scales)
   require every id, _ in earlier.turns.waiting { repair.turns.waiting.has(id) }
-  require every _, label in now.labels { was.has(label) or was.is_settled(label) }
+  require every _, label in now.labels { was.has(label) or has_cause(label, repair.start, was) }
 
   claim repair.hides_for_cause(now)
 
