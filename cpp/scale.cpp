@@ -21,11 +21,12 @@ std::mt19937_64 generator(1);
 int64_t below(int64_t limit) { return generator() % limit; }
 
 template <class Work>
-void timed(const char* what, int repeats, Work work) {
+double timed(const char* what, int repeats, Work work) {
   auto start = std::chrono::steady_clock::now();
   for (int n = 0; n < repeats; n++) work();
   std::chrono::duration<double, std::milli> taken = std::chrono::steady_clock::now() - start;
   std::printf("%-42s %10.3f ms\n", what, taken.count() / repeats);
+  return taken.count() / repeats;
 }
 
 // Half of the places are scattered, and the rest gather within 3 km of earlier ones.
@@ -59,7 +60,8 @@ void check_no_overlap(std::vector<ShownLabel> shown) {
   }
 }
 
-void run_country(int64_t count) {
+// Returns the time to place the sheet, which is the yardstick for odder sheets of this size.
+double run_country(int64_t count) {
   const int64_t size = 70'000 * std::sqrt(count);  // About two places to a square kilometer.
   const Area country{-size, -size, 2 * size, 2 * size};
   std::vector<Feature> places = make_places(count, size);
@@ -72,7 +74,7 @@ void run_country(int64_t count) {
   }
 
   Sheet sheet(resolutions);
-  timed("place the whole sheet", 1, [&] { sheet.apply(everything); });
+  double yardstick = timed("place the whole sheet", 1, [&] { sheet.apply(everything); });
   timed("send it all again", 1, [&] { CHECK(sheet.apply(everything).empty()); });
 
   const int rounds = 2000;
@@ -106,19 +108,21 @@ void run_country(int64_t count) {
     CHECK(!shown.empty() && shown.size() + sheet.hidden(country, zoom).size() == places.size());
     check_no_overlap(std::move(shown));
   }
+  return yardstick;
 }
 
 // A failed import can leave many places on one point, which no spatial index can tell apart.
-void run_pile(int64_t count) {
+void run_pile(int64_t count, double limit) {
   std::vector<Edit> puts, removals;
   for (int64_t id = 0; id < count; id++) {
     puts.push_back(put_feature(feature(id, 0, 0, 40, 10, below(100))));
     removals.push_back(remove_feature(id));
   }
+  std::shuffle(removals.begin(), removals.end(), generator);
 
   Sheet sheet(resolutions);
-  timed("pile a tenth as many on one point", 1, [&] { CHECK(sheet.apply(puts).size() == 4); });
-  timed("remove the pile", 1, [&] { CHECK(sheet.apply(removals).size() == 4); });
+  timed("pile twice as many on one point", 1, [&] { CHECK(sheet.apply(puts).size() == 4); });
+  CHECK(timed("remove the pile", 1, [&] { CHECK(sheet.apply(removals).size() == 4); }) < limit);
 }
 
 }  // namespace
@@ -126,6 +130,6 @@ void run_pile(int64_t count) {
 int main(int argc, char** argv) {
   CHECK(argc == 2);
   int64_t count = std::stoll(argv[1]);
-  run_country(count);
-  run_pile(count / 10);
+  double limit = 3 * run_country(count);
+  run_pile(2 * count, limit);
 }
