@@ -41,3 +41,23 @@ test "items that arrive in order don't make a deep tree" {
   for x in 0..5000 { tree.add(Item { id: Id(x), extent: Extent.around(x, 0, 1) }) }
   expect depth(tree.roots) <= 5
 }
+
+// The number of groups that removing an item may have to look in.
+fn groups_to_open(nodes: [Node], item: Item) -> Int {
+  nodes.sum(node => {
+    :group(children) = node.content else return 0
+    if node.extent.covers(item.extent) { 1 + groups_to_open(children, item) } else { 0 }
+  })
+}
+
+test "an item is found in a few steps, however many others share its place" {
+  (count, place_count, spread) = (4000, each(1, 2, 7, 100), each(0, 1000))
+  var rng = random.new(1), tree = Tree.new()
+  places = List.filled_by(place_count, _ => random_extent(edit rng, spread))
+  var items =
+    List.filled_by(count, id => Item { id: Id(id), extent: places[rng.below(place_count)] })
+  if each(false, true) { rng.shuffle(edit items) }
+
+  for item in items { tree.add(item) }
+  expect items.sum(item => groups_to_open(tree.roots, item)) / count <= 20
+}
