@@ -1,5 +1,6 @@
 // An R-tree of extents. Since a node keeps its margin in pixels, one tree serves every zoom level.
 
+import ./curve { CurvePlace, place_on_curve }
 import ./features { Id }
 import ./geometry { Extent, Resolution }
 
@@ -8,7 +9,30 @@ const max_children = 24
 pub data Item { id: Id, extent: Extent }
 
 type Content = item(Id) | group(List<Node>)
-type Node { extent: Extent, content: Content }
+type Node { bounds: Bounds, content: Content }
+
+// Items are grouped in order of their place on a curve that visits the whole plane, and then of id.
+// So neighbors share a group, and just one path leads to an item, however many are on its spot.
+type Rank = (CurvePlace, Id)
+
+data Bounds { extent: Extent, first: Rank, last: Rank }
+
+fn Item.bounds(self) -> Bounds {
+  rank = (place_on_curve(@extent.area), @id)
+  Bounds { extent: @extent, first: rank, last: rank }
+}
+
+fn Bounds.covers(self, other: Bounds) -> Bool {
+  @extent.covers(other.extent) and @first <= other.first and other.last <= @last
+}
+
+fn Bounds.union(self, other: Bounds) -> Bounds {
+  Bounds {
+    extent: @extent.union(other.extent),
+    first: min(@first, other.first),
+    last: max(@last, other.last),
+  }
+}
 
 // A tree only gets taller by splitting its root, so all of its items are at the same depth.
 pub type Tree { roots: List<Node> }
@@ -16,7 +40,7 @@ pub type Tree { roots: List<Node> }
 // An item counts as being under a node only if each node on the way down covers it, since that's
 // what a search relies on.
 spec fn leads_to(node: Node, item: Item) -> Bool {
-  node.extent.covers(item.extent) and match node.content {
+  node.bounds.covers(item.bounds()) and match node.content {
     :item(id) => id == item.id
     :group(children) => any child in children { leads_to(child, item) }
   }
@@ -97,7 +121,7 @@ fn search_in(nodes: [Node], extent: Extent, resolution: Resolution, edit found: 
   }
 
   for node in nodes {
-    if not node.extent.meets(extent, resolution) { continue }
+    if not node.bounds.extent.meets(extent, resolution) { continue }
     match node.content {
       :item(id) => found.push(id)
       :group(children) => search_in(children, extent, resolution, edit found)
@@ -115,11 +139,12 @@ fn add_to(edit nodes: List<Node>, item: Item) {
     if holds(old nodes, other) { holds(nodes, other) }
   }
 
-  if nodes.find_min_by(node => cost_of_joining(node.extent, item.extent)) is some(at) {
+  bounds = item.bounds()
+  if find_home(nodes, bounds.first) is some(at) {
     if edit nodes[at].content is :group(children) {
       add_to(edit children, item)
       if children.size <= max_children {
-        nodes[at].extent = nodes[at].extent.union(item.extent)
+        nodes[at].bounds = nodes[at].bounds.union(bounds)
       } else {
         (first, second) = split(replace(edit children, []))
         nodes[at] = first
@@ -130,19 +155,22 @@ fn add_to(edit nodes: List<Node>, item: Item) {
     }
   }
 
-  nodes.push(Node { extent: item.extent, content: :item(item.id) })
+  nodes.push(Node { bounds, content: :item(item.id) })
 }
 
-// An item joins the group that it enlarges least, and of those the smallest.
-fn cost_of_joining(group: Extent, item: Extent) -> (Int, Int) {
-  (half_perimeter(group.union(item)) - half_perimeter(group), half_perimeter(group))
+// Finds the last node that starts by this rank, or else the first of all.
+fn find_home(nodes: [Node], rank: Rank) -> Size? {
+  claim if result is some(at) { at < nodes.size }
+
+  var home = try nodes.find_min_by(node => node.bounds.first)
+  for at, node in nodes {
+    if nodes[home].bounds.first < node.bounds.first <= rank { home = at }
+  }
+
+  home
 }
 
-fn half_perimeter(extent: Extent) -> Int {
-  (extent.area.east - extent.area.west) + (extent.area.north - extent.area.south)
-}
-
-// Cuts the nodes into two equal groups, across their longer direction.
+// Cuts the nodes into two equal groups.
 fn split(take nodes: List<Node>) -> (Node, Node) {
   require nodes.size >= 2
   claim every id: Id {
@@ -153,9 +181,7 @@ fn split(take nodes: List<Node>) -> (Node, Node) {
     if holds(old nodes, item) { leads_to(result.0, item) or leads_to(result.1, item) }
   }
 
-  area = bounds(nodes).area
-  is_wide = area.east - area.west > area.north - area.south
-  nodes.sort_by(node => if is_wide { node.extent.area.west } else { node.extent.area.south })
+  nodes.sort_by(node => node.bounds.first)
   rest = nodes.split_off(nodes.size / 2)
   (group(nodes), group(rest))
 }
@@ -167,16 +193,16 @@ fn group(take children: List<Node>) -> Node {
     if holds(children, item) { leads_to(result, item) }
   }
 
-  Node { extent: bounds(children), content: :group(children) }
+  Node { bounds: bounds_of(children), content: :group(children) }
 }
 
-fn bounds(nodes: [Node]) -> Extent {
+fn bounds_of(nodes: [Node]) -> Bounds {
   require not nodes.is_empty()
-  claim every node in nodes { result.covers(node.extent) }
+  claim every node in nodes { result.covers(node.bounds) }
 
-  var extent = nodes[0].extent
-  for node in nodes { extent = extent.union(node.extent) }
-  extent
+  var bounds = nodes[0].bounds
+  for node in nodes { bounds = bounds.union(node.bounds) }
+  bounds
 }
 
 fn remove_from(edit nodes: List<Node>, item: Item) -> Bool {
@@ -190,14 +216,15 @@ fn remove_from(edit nodes: List<Node>, item: Item) -> Bool {
     if other.id != item.id and holds(old nodes, other) { holds(nodes, other) }
   }
 
+  bounds = item.bounds()
   for at in 0..nodes.size {
     invariant identical(nodes, old nodes) and every i in 0..at { not leads_to(nodes[i], item) }
 
-    if not nodes[at].extent.covers(item.extent) { continue }
+    if not nodes[at].bounds.covers(bounds) { continue }
     if edit nodes[at].content is :group(children) {
       if not remove_from(edit children, item) { continue }
       if not children.is_empty() {
-        nodes[at].extent = bounds(children)
+        nodes[at].bounds = bounds_of(children)
         return true
       }
     } else if nodes[at].content is :item(id) and id != item.id {

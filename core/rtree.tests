@@ -46,7 +46,7 @@ test "items that arrive in order don't make a deep tree" {
 fn groups_to_open(nodes: [Node], item: Item) -> Int {
   nodes.sum(node => {
     :group(children) = node.content else return 0
-    if node.extent.covers(item.extent) { 1 + groups_to_open(children, item) } else { 0 }
+    if node.bounds.covers(item.bounds()) { 1 + groups_to_open(children, item) } else { 0 }
   })
 }
 
@@ -59,5 +59,6 @@ test "an item is found in a few steps, however many others share its place" {
   if each(false, true) { rng.shuffle(edit items) }
 
   for item in items { tree.add(item) }
-  expect items.sum(item => groups_to_open(tree.roots, item)) / count <= 20
+  expect items.map(item => groups_to_open(tree.roots, item)).max() == depth(tree.roots) - 1
+  expect depth(tree.roots) <= 4
 }
