@@ -125,6 +125,24 @@ void run_pile(int64_t count, double limit) {
   CHECK(timed("remove the pile", 1, [&] { CHECK(sheet.apply(removals).size() == 4); }) < limit);
 }
 
+// On an overview, each name in a built-up area has thousands of buildings within its reach.
+void run_built_up_area(int64_t count, double limit) {
+  const int64_t size = 70 * std::sqrt(count);
+  std::vector<Edit> puts, removals;
+  for (int64_t id = 0; id < count; id++) {
+    int64_t x = below(size), y = below(size);
+    puts.push_back(put_feature(feature(id, below(size), below(size), 40, 10, below(100))));
+    puts.push_back(put_obstacle({Id(id), {x, y, x + 10, y + 10}, 0, 0, 1}));
+    removals.push_back(remove_obstacle(id));
+  }
+
+  const std::vector<int64_t> meters{50, 1};
+  Sheet sheet(meters);
+  CHECK(timed("place as many among as many buildings", 1, [&] { sheet.apply(puts); }) < limit);
+  CHECK(timed("restore them", 1, [&] { sheet = Sheet(meters, sheet.snapshot()); }) < limit);
+  CHECK(timed("remove the buildings", 1, [&] { sheet.apply(removals); }) < limit);
+}
+
 }  // namespace
 
 int main(int argc, char** argv) {
@@ -132,4 +150,5 @@ int main(int argc, char** argv) {
   int64_t count = std::stoll(argv[1]);
   double limit = 3 * run_country(count);
   run_pile(2 * count, limit);
+  run_built_up_area(count, limit);
 }
