@@ -126,21 +126,39 @@ void run_pile(int64_t count, double limit) {
 }
 
 // On an overview, each name in a built-up area has thousands of buildings within its reach.
-void run_built_up_area(int64_t count, double limit) {
+void run_built_up_area(int64_t count, const std::vector<int64_t>& meters, Zoom last_zoom,
+                       double limit) {
   const int64_t size = 70 * std::sqrt(count);
-  std::vector<Edit> puts, removals;
-  for (int64_t id = 0; id < count; id++) {
+  auto building = [&](Id id) {
     int64_t x = below(size), y = below(size);
+    return put_obstacle({id, {x, y, x + 10, y + 10}, 0, 0, last_zoom});
+  };
+
+  std::vector<Edit> puts, reconsiderations, moves, removals;
+  for (int64_t id = 0; id < count; id++) {
     puts.push_back(put_feature(feature(id, below(size), below(size), 40, 10, below(100))));
-    puts.push_back(put_obstacle({Id(id), {x, y, x + 10, y + 10}, 0, 0, 1}));
+    puts.push_back(building(id));
+    reconsiderations.push_back(reconsider(id));
+    moves.push_back(building(id));
     removals.push_back(remove_obstacle(id));
   }
 
-  const std::vector<int64_t> meters{50, 1};
   Sheet sheet(meters);
-  CHECK(timed("place as many among as many buildings", 1, [&] { sheet.apply(puts); }) < limit);
-  CHECK(timed("restore them", 1, [&] { sheet = Sheet(meters, sheet.snapshot()); }) < limit);
-  CHECK(timed("remove the buildings", 1, [&] { sheet.apply(removals); }) < limit);
+  CHECK(timed("place names among buildings", 1, [&] { sheet.apply(puts); }) < limit);
+  CHECK(timed("  restore them", 1, [&] { sheet = Sheet(meters, sheet.snapshot()); }) < limit);
+  CHECK(timed("  reconsider them", 1, [&] { sheet.apply(reconsiderations); }) < limit);
+  CHECK(timed("  move the buildings", 1, [&] { sheet.apply(moves); }) < limit);
+  CHECK(timed("  remove the buildings", 1, [&] { sheet.apply(removals); }) < limit);
+}
+
+// Tries wide and narrow steps between levels, with the buildings shown down to each level in turn.
+void run_built_up_areas(int64_t count, double limit) {
+  const std::vector<std::vector<int64_t>> series{{200, 1}, {200}, {200, 100, 1}, {200, 50, 25}};
+  for (const auto& meters : series) {
+    for (size_t last_zoom = 0; last_zoom < meters.size(); last_zoom++) {
+      run_built_up_area(count, meters, last_zoom, limit);
+    }
+  }
 }
 
 }  // namespace
@@ -150,5 +168,5 @@ int main(int argc, char** argv) {
   int64_t count = std::stoll(argv[1]);
   double limit = 3 * run_country(count);
   run_pile(2 * count, limit);
-  run_built_up_area(count, limit);
+  run_built_up_areas(count / 4, limit);
 }
