@@ -1,13 +1,15 @@
 // Holds the labels and the obstacles, and keeps them from overlapping: whatever is put on the
 // board knocks off the labels that are in its way. Choosing where a label goes is left to others.
 
-import ./features { Feature, Id, Obstacle, Placement, Zoom }
-import ./geometry { Extent }
+part proofs/board
+
+import ./features { Feature, Id, Obstacle, Placement, Position, Side, Zoom, stays_in_reach }
+import ./geometry { Extent, Rect }
 import ./layers { Layers }
 import ./occupants {
   Label, Occupant, blocking_is_near, clashing_is_near, clearance_is_mutual, holding_back_is_near,
 }
-import ./rtree { Item }
+import ./rtree { Item, Window }
 import ./scales { Scales }
 
 pub type Board {
@@ -64,7 +66,10 @@ fn layer_of(label: Label, scales: Scales) -> Size {
 }
 
 fn label_item(label: Label) -> Item { Item { id: label.feature.id, extent: label.feature.reach() } }
-fn obstacle_item(obstacle: Obstacle) -> Item { Item { id: obstacle.id, extent: obstacle.extent() } }
+
+fn obstacle_item(obstacle: Obstacle) -> Item {
+  Item { id: obstacle.id, extent: obstacle.extent(), last_zoom: obstacle.last_zoom }
+}
 
 pub spec fn Board.has(self, label: Label) -> Bool { @labels.get(label.feature.id) == label }
 
@@ -223,17 +228,7 @@ pub fn Board.has_room_for(self, label: Label) -> Bool {
   }
 
   placement = label.placement else return true
-  near = @obstacle_index.present_from(label.feature.reach(), placement.first_zoom, @scales)
-  prove every id, obstacle in @obstacles {
-    if label.is_valid() {
-      near.has(id) or Occupant.obstacle(obstacle).is_clear_of(label, @scales)
-    }
-  } by {
-    blocking_is_near(:obstacle(obstacle), label.feature, placement, placement.first_zoom, @scales)
-  }
-
-  near.all(id => not Occupant.obstacle(@obstacles[id]).clashes(label, @scales))
-    and @clashing_with(:label(label)).is_empty()
+  @last_obstructed(label.feature, placement) is none and @clashing_with(:label(label)).is_empty()
 }
 
 // Returns the labels that are shown within reach of the extent at `zoom`.
@@ -318,4 +313,109 @@ pub fn Board.held_back_by(self, gone: Occupant) -> List<Label> {
   }
 
   near.map(id => @labels[id]).filter(label => gone.holds_back(label, @scales))
+}
+
+// Returns the labels that might appear earlier, now that all of the other board's obstacles have
+// gone. Far out, many labels are near the same obstacles, so this doesn't take those one by one.
+pub fn Board.held_back_by_obstacles(self, gone: Board) -> List<Label> {
+  proved require identical(gone.scales, @scales)
+  claim every label in result {
+    @has(label) and any _, obstacle in gone.obstacles {
+      Occupant.obstacle(obstacle).is_neighbor_of(label.feature, @scales)
+    }
+  }
+
+  claim every _, label in @labels {
+    every _, obstacle in gone.obstacles {
+      Occupant.obstacle(obstacle).lets_advance(label, @scales) or result.has(label)
+    }
+  }
+
+  near = @label_index.arriving_near(gone.obstacle_index, @scales)
+  prove every id, label in @labels {
+    every _, obstacle in gone.obstacles {
+      Occupant.obstacle(obstacle).lets_advance(label, @scales) or near.has(id)
+    }
+  } by {
+    waiting_label_is_found(label, obstacle, self, gone, near)
+  }
+
+  near.keys().map(id => @labels[id]).filter(label => gone.obstacles_hold_back(label))
+}
+
+// Says whether an obstacle keeps a label from appearing a level earlier, on at least one side.
+fn Board.obstacles_hold_back(self, label: Label) -> Bool {
+  claim result
+    or every _, obstacle in @obstacles { Occupant.obstacle(obstacle).lets_advance(label, @scales) }
+  claim if result {
+    any _, obstacle in @obstacles {
+      Occupant.obstacle(obstacle).is_neighbor_of(label.feature, @scales)
+    }
+  }
+
+  earlier = layer_of(label, @scales) - 1
+  if earlier < label.feature.wanted_zoom() { return false }
+
+  for side in Side.all {
+    placement = Placement { position: :side(side), first_zoom: earlier }
+    if @last_obstructed(label.feature, placement) is not none { return true }
+  }
+
+  false
+}
+
+// Returns the closest level at which an obstacle is in the way of a placement.
+fn Board.last_obstructed(self, feature: Feature, placement: Placement) -> Zoom? {
+  claim if result is some(zoom) {
+    placement.first_zoom <= zoom < @scales.count() and @obstructs(feature, placement.position, zoom)
+  }
+
+  claim every zoom in placement.first_zoom..@scales.count() {
+    if @obstructs(feature, placement.position, zoom) { result is some(last) and zoom <= last }
+  }
+
+  for zoom in reverse placement.first_zoom..@scales.count() {
+    if @is_obstructed(feature, placement.position, zoom) { return zoom }
+  }
+
+  none
+}
+
+pub spec fn Board.obstructs(self, feature: Feature, position: Position, zoom: Zoom) -> Bool {
+  any _, obstacle in @obstacles {
+    Occupant.obstacle(obstacle).blocks(feature, position, zoom, @scales)
+  }
+}
+
+pub fn Board.is_obstructed(self, feature: Feature, position: Position, zoom: Zoom) -> Bool {
+  proved require zoom < @scales.count()
+  claim result == @obstructs(feature, position, zoom)
+
+  feature.pin is none and @has_obstacle_in(feature.text_box(position, @scales.at(zoom)), zoom)
+}
+
+// Says whether an obstacle is near enough that it might be in the way of one of the label's sides.
+pub fn Board.has_obstacle_near(self, feature: Feature, zoom: Zoom) -> Bool {
+  proved require zoom < @scales.count()
+  claim every side: Side { result or not @obstructs(feature, :side(side), zoom) } by {
+    stays_in_reach(feature, :side(side), @scales.at(zoom))
+  }
+
+  @has_obstacle_in(feature.reach().at(@scales.at(zoom)), zoom)
+}
+
+// Far out, a label may cover every obstacle on the sheet, so this stops at the first.
+fn Board.has_obstacle_in(self, box: Rect, zoom: Zoom) -> Bool {
+  proved require zoom < @scales.count()
+  claim result == any _, obstacle in @obstacles {
+    obstacle.first_zoom <= zoom <= obstacle.last_zoom
+      and obstacle.extent().at(@scales.at(zoom)).overlaps(box)
+  }
+
+  window = Window { box, zoom, resolution: @scales.at(zoom) }
+  @obstacle_index.has_any_in(window, id => {
+    @obstacles.get(id) is some(obstacle)
+      and obstacle.first_zoom <= zoom
+      and window.shows(obstacle.extent(), obstacle.last_zoom)
+  })
 }

@@ -3,7 +3,7 @@
 import ./board { Board }
 import ./features { Feature, Placement, Position, Side, Zoom }
 import ./holds { Hold }
-import ./occupants { Label, Occupant, blocker_is_near, blocking_is_near }
+import ./occupants { Label, Occupant, blocking_is_near }
 
 // Whether a label may take room from less important ones.
 pub type Manner = pushing | yielding
@@ -272,7 +272,7 @@ fn Search.avoid_labels(edit self, board: Board) {
       if @manner is :pushing and outranks(@feature, other.feature) {
         @juniors.push(other)
       } else {
-        @wait_for(:label(other), board)
+        @wait_for(other, board)
       }
     }
   }
@@ -297,61 +297,55 @@ fn Search.avoid_holds(edit self, board: Board) {
   }
 }
 
-// Far out, a label's reach may hold every obstacle on the sheet. So this works outward from the
-// closest level, and stops when no side is left.
+// Works outward from the closest level, and stops when no side is left.
 fn Search.avoid_obstacles(edit self, board: Board) {
   proved require @is_prompt(board)
   claim @follows(old self) and @is_prompt(board)
   claim every _, obstacle in board.obstacles { @avoids(:obstacle(obstacle), board) }
 
   for zoom in reverse 0..board.scales.count() {
-    invariant every _, obstacle in board.obstacles {
-      every option in @options {
-        every done in max(zoom, option.first_zoom)..board.scales.count() {
-          not Occupant.obstacle(obstacle).blocks(@feature, option.position, done, board.scales)
-        }
+    invariant every option in @options {
+      every done in max(zoom, option.first_zoom)..board.scales.count() {
+        not board.obstructs(@feature, option.position, done)
       }
     }
 
     if zoom < @earliest(board) { return }
+    if board.has_obstacle_near(@feature, zoom) { @avoid_obstacles_at(zoom, board) }
+  }
+}
 
-    near = board.obstacles_at(@feature.reach(), zoom)
-    prove every _, obstacle in board.obstacles {
-      every option in @options {
-        if Occupant.obstacle(obstacle).blocks(@feature, option.position, zoom, board.scales) {
-          near.has(obstacle)
-        }
-      }
-    } by {
-      blocker_is_near(:obstacle(obstacle), @feature, option.position, zoom, zoom, board.scales)
+fn Search.avoid_obstacles_at(edit self, zoom: Zoom, board: Board) {
+  proved require @is_prompt(board) and zoom < board.scales.count()
+  claim @follows(old self) and @is_prompt(board)
+  claim every option in @options {
+    zoom < option.first_zoom or not board.obstructs(@feature, option.position, zoom)
+  }
+
+  for at in 0..@options.size {
+    invariant @follows(old self) and @is_prompt(board)
+    invariant every i in 0..at {
+      zoom < @options[i].first_zoom or not board.obstructs(@feature, @options[i].position, zoom)
     }
 
-    spec before = self
-    for at, obstacle in near {
-      invariant @follows(before) and @is_prompt(board)
-      invariant every i in 0..at { @avoids(:obstacle(near[i]), board) }
-
-      @wait_for(:obstacle(obstacle), board)
+    Placement { position, first_zoom } = @options[at]
+    if first_zoom <= zoom and board.is_obstructed(@feature, position, zoom) {
+      @options[at].first_zoom = zoom + 1
     }
   }
 }
 
-// Puts off each option until the occupant is out of its way for good.
-fn Search.wait_for(edit self, occupant: Occupant, board: Board) {
-  proved require match occupant {
-    :label(other) =>
-      board.has(other) and not (@manner is :pushing and outranks(@feature, other.feature))
-    :obstacle(obstacle) => board.obstacles.get(obstacle.id) == obstacle
-  }
-
+// Puts off each option until the other label is out of its way for good.
+fn Search.wait_for(edit self, other: Label, board: Board) {
+  proved require board.has(other)
+    and not (@manner is :pushing and outranks(@feature, other.feature))
   proved require @is_prompt(board)
   claim @follows(old self) and @is_prompt(board)
-  claim if occupant.is_valid() { @avoids(occupant, board) }
+  claim @avoids(:label(other), board)
 
+  occupant = Occupant.label(other)
   for at in 0..@options.size {
-    invariant if occupant.is_valid() {
-      every i in 0..at { occupant.leaves_room(@feature, @options[i], board.scales) }
-    }
+    invariant every i in 0..at { occupant.leaves_room(@feature, @options[i], board.scales) }
 
     if occupant.last_blocked(@feature, @options[at], board.scales) is some(zoom) {
       @options[at].first_zoom = zoom + 1

@@ -6,7 +6,7 @@
 
 import ./features { Id, Zoom }
 import ./geometry { Extent, Resolution }
-import ./rtree { Item, Tree }
+import ./rtree { Item, Tree, Window }
 import ./scales { Scales }
 
 // After the tree for each level comes one for what never appears.
@@ -164,4 +164,67 @@ pub fn Layers.arriving_from(self, extent: Extent, zoom: Zoom, scales: Scales) ->
   }
 
   found
+}
+
+// Returns what's `arriving_from` any of the other index's items, at the level where that appears.
+pub fn Layers.arriving_near(self, other: Layers, scales: Scales) -> Set<Id> {
+  proved require scales.count() < @count() and scales.count() < other.count()
+  claim every id in result {
+    any at: Size { @copies(at, id) > 0 }
+  }
+
+  claim every zoom in 0..scales.count() {
+    every layer in 1..scales.count() + 1 { @finds_near(layer, other, zoom, scales, result) }
+  }
+
+  var found = Set<Id>()
+  for zoom in 0..scales.count() {
+    for layer in 1..scales.count() + 1 {
+      @trees[layer].search_near(other.trees[zoom], scales.at(max(layer - 1, zoom)), edit found)
+    }
+  }
+
+  found
+}
+
+// `found` has all of one layer that arrives near what the other index has at `zoom`.
+pub spec fn Layers.finds_near(
+  self,
+  layer: Int,
+  other: Layers,
+  zoom: Int,
+  scales: Scales,
+  found: Set<Id>,
+) -> Bool {
+  every item: Item {
+    every near: Item {
+      if @has(layer, item)
+          and other.has(zoom, near)
+          and item.extent.meets(near.extent, scales.at(max(layer - 1, zoom))) {
+        found.has(item.id)
+      }
+    }
+  }
+}
+
+// Says whether the window shows something that's wanted.
+pub fn Layers.has_any_in(self, window: Window, is_wanted: pure fn(Id) -> Bool) -> Bool {
+  proved require window.zoom < @count()
+  claim if result {
+    any id: Id { is_wanted(id) }
+  }
+
+  claim every layer in 0..window.zoom + 1 {
+    every item: Item {
+      if @has(layer, item) and window.shows(item.extent, item.last_zoom) and is_wanted(item.id) {
+        result
+      }
+    }
+  }
+
+  for layer in 0..window.zoom + 1 {
+    if @trees[layer].has_any_in(window, is_wanted) { return true }
+  }
+
+  false
 }

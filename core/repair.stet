@@ -153,8 +153,16 @@ fn Repair.remove_obstacles(edit self, batch: Batch, edit board: Board) {
       == if batch.obstacles.has(id) { none } else { (old board.obstacles).get(id) }
   }
 
+  var gone = Board.new(board.scales)
   for id, _ in batch.obstacles {
-    invariant @is_under_way(board) and identical(board.labels, old board.labels)
+    invariant identical(board.labels, old board.labels)
+      and identical(board.scales, old board.scales)
+    invariant identical(gone.scales, board.scales)
+    invariant every other: Id {
+      gone.obstacles.get(other)
+        == if board.obstacles.has(other) { none } else { (old board.obstacles).get(other) }
+    }
+
     invariant every other: Id {
       board.obstacles.get(other)
         == if batch.obstacles.has(other) and not _rest.has(other) {
@@ -164,13 +172,22 @@ fn Repair.remove_obstacles(edit self, batch: Batch, edit board: Board) {
         }
     }
 
-    spec was = board
-    gone = board.remove_obstacle(id) else continue
-    proof causes_outlast_obstacle(gone, @start, was, board)
-    proof distances_remain(@edits, @start, was, board)
-    proof an_obstacle_is_one_step(gone, @edits, @start, board)
-    @give_turns(board.held_back_by(:obstacle(gone)), :touched, board)
+    if board.remove_obstacle(id) is some(obstacle) { _ = gone.add_obstacle(obstacle) }
   }
+
+  proof causes_outlast_obstacles(gone, @start, old board, board)
+  proof distances_remain(@edits, @start, old board, board)
+  prove every _, obstacle in gone.obstacles {
+    every id, label in @start.labels {
+      if Occupant.obstacle(obstacle).is_neighbor_of(label.feature, board.scales) {
+        @is_within(1, id, board)
+      }
+    }
+  } by {
+    an_obstacle_is_one_step(obstacle, @edits, @start, board)
+  }
+
+  @give_turns(board.held_back_by_obstacles(gone), :touched, board)
 }
 
 fn Repair.add_obstacles(edit self, batch: Batch, edit board: Board) {

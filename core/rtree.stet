@@ -1,12 +1,22 @@
 // An R-tree of extents. Since a node keeps its margin in pixels, one tree serves every zoom level.
 
 import ./curve { CurvePlace, place_on_curve }
-import ./features { Id }
-import ./geometry { Extent, Resolution }
+import ./features { Id, Zoom }
+import ./geometry { Extent, Rect, Resolution }
 
 const max_children = 24
 
-pub data Item { id: Id, extent: Extent }
+const every_zoom: Zoom = 1 << 56
+
+// Only an obstacle has a last level.
+pub data Item { id: Id, extent: Extent, last_zoom: Zoom = every_zoom }
+
+// A rectangle of the map at one zoom level.
+pub data Window { box: Rect, zoom: Zoom, resolution: Resolution }
+
+pub fn Window.shows(self, extent: Extent, last_zoom: Zoom) -> Bool {
+  @zoom <= last_zoom and extent.at(@resolution).overlaps(@box)
+}
 
 type Content = item(Id) | group(List<Node>)
 type Node { bounds: Bounds, content: Content }
@@ -15,20 +25,24 @@ type Node { bounds: Bounds, content: Content }
 // So neighbors share a group, and just one path leads to an item, however many are on its spot.
 type Rank = (CurvePlace, Id)
 
-data Bounds { extent: Extent, first: Rank, last: Rank }
+data Bounds { extent: Extent, last_zoom: Zoom, first: Rank, last: Rank }
 
 fn Item.bounds(self) -> Bounds {
   rank = (place_on_curve(@extent.area), @id)
-  Bounds { extent: @extent, first: rank, last: rank }
+  Bounds { extent: @extent, last_zoom: @last_zoom, first: rank, last: rank }
 }
 
 fn Bounds.covers(self, other: Bounds) -> Bool {
-  @extent.covers(other.extent) and @first <= other.first and other.last <= @last
+  @extent.covers(other.extent)
+    and other.last_zoom <= @last_zoom
+    and @first <= other.first
+    and other.last <= @last
 }
 
 fn Bounds.union(self, other: Bounds) -> Bounds {
   Bounds {
     extent: @extent.union(other.extent),
+    last_zoom: max(@last_zoom, other.last_zoom),
     first: min(@first, other.first),
     last: max(@last, other.last),
   }
@@ -125,6 +139,77 @@ fn search_in(nodes: [Node], extent: Extent, resolution: Resolution, edit found: 
     match node.content {
       :item(id) => found.push(id)
       :group(children) => search_in(children, extent, resolution, edit found)
+    }
+  }
+}
+
+// Says whether the window shows an item that's wanted, and looks no further than the first.
+pub fn Tree.has_any_in(self, window: Window, is_wanted: pure fn(Id) -> Bool) -> Bool {
+  claim if result {
+    any id: Id { is_wanted(id) }
+  }
+
+  claim every item: Item {
+    if @has(item) and window.shows(item.extent, item.last_zoom) and is_wanted(item.id) { result }
+  }
+
+  any_in(@roots, window, is_wanted)
+}
+
+fn any_in(nodes: [Node], window: Window, is_wanted: pure fn(Id) -> Bool) -> Bool {
+  claim if result {
+    any id: Id { is_wanted(id) }
+  }
+
+  claim every item: Item {
+    if holds(nodes, item) and window.shows(item.extent, item.last_zoom) and is_wanted(item.id) {
+      result
+    }
+  }
+
+  for node in nodes {
+    if not window.shows(node.bounds.extent, node.bounds.last_zoom) { continue }
+    is_found = match node.content {
+      :item(id) => is_wanted(id)
+      :group(children) => any_in(children, window, is_wanted)
+    }
+
+    if is_found { return true }
+  }
+
+  false
+}
+
+spec fn Tree.meets(self, extent: Extent, resolution: Resolution) -> Bool {
+  any item: Item { @has(item) and extent.meets(item.extent, resolution) }
+}
+
+// Adds to `found` the id of each item that meets any of the other tree's.
+pub fn Tree.search_near(self, other: Tree, resolution: Resolution, edit found: Set<Id>) {
+  claim every id in found { (old found).has(id) or @copies(id) > 0 }
+  claim every item: Item {
+    if @has(item) and other.meets(item.extent, resolution) { found.has(item.id) }
+  }
+
+  claim every id in old found { found.has(id) }
+
+  if not other.roots.is_empty() { search_near_in(@roots, other, resolution, edit found) }
+}
+
+fn search_near_in(nodes: [Node], other: Tree, resolution: Resolution, edit found: Set<Id>) {
+  claim every id in found { (old found).has(id) or copies_in(nodes, id) > 0 }
+  claim every item: Item {
+    if holds(nodes, item) and other.meets(item.extent, resolution) { found.has(item.id) }
+  }
+
+  claim every id in old found { found.has(id) }
+
+  for node in nodes {
+    window = Window { box: node.bounds.extent.at(resolution), zoom: 0, resolution }
+    if not other.has_any_in(window, _ => true) { continue }
+    match node.content {
+      :item(id) => found.add(id)
+      :group(children) => search_near_in(children, other, resolution, edit found)
     }
   }
 }

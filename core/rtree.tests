@@ -62,3 +62,25 @@ test "an item is found in a few steps, however many others share its place" {
   expect items.map(item => groups_to_open(tree.roots, item)).max() == depth(tree.roots) - 1
   expect depth(tree.roots) <= 4
 }
+
+test "two trees find what a scan of every pair does" {
+  var rng = random.new(u64(each(0..5))), tree = Tree.new(), other = Tree.new()
+  items = List.filled_by(600, id => {
+    Item { id: Id(id), extent: random_extent(edit rng, 500), last_zoom: rng.below(3) }
+  })
+
+  (ours, theirs) = (items[..300], items[300..])
+  for item in ours { tree.add(item) }
+  for item in theirs { other.add(item) }
+
+  var found = Set<Id>()
+  tree.search_near(other, 3, edit found)
+  for item in ours {
+    near = theirs.filter(their => their.extent.meets(item.extent, 3))
+    expect found.has(item.id) == not near.is_empty()
+
+    window = Window { box: item.extent.at(3), zoom: 1, resolution: 3 }
+    expect other.has_any_in(window, id => id % 2 == 0)
+      == near.any(their => their.last_zoom >= 1 and their.id % 2 == 0)
+  }
+}

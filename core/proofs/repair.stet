@@ -97,14 +97,17 @@ proof fn causes_remain(start: Board, was: Board, now: Board) {
   }
 }
 
-proof fn causes_outlast_obstacle(gone: Obstacle, start: Board, was: Board, now: Board) {
+proof fn causes_outlast_obstacles(gone: Board, start: Board, was: Board, now: Board) {
   require identical(was.scales, now.scales), identical(was.labels, now.labels)
   require every id, obstacle in was.obstacles {
-    obstacle == gone or now.obstacles.get(id) == obstacle
+    gone.obstacles.get(id) == obstacle or now.obstacles.get(id) == obstacle
   }
 
   claim every _, label in now.labels {
-    if has_cause(label, start, was) and Occupant.obstacle(gone).lets_advance(label, now.scales) {
+    if has_cause(label, start, was)
+        and (every _, obstacle in gone.obstacles {
+          Occupant.obstacle(obstacle).lets_advance(label, now.scales)
+        }) {
       has_cause(label, start, now)
     }
   }
