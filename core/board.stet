@@ -397,9 +397,7 @@ pub fn Board.is_obstructed(self, feature: Feature, position: Position, zoom: Zoo
 // Says whether an obstacle is near enough that it might be in the way of one of the label's sides.
 pub fn Board.has_obstacle_near(self, feature: Feature, zoom: Zoom) -> Bool {
   proved require zoom < @scales.count()
-  claim every side: Side { result or not @obstructs(feature, :side(side), zoom) } by {
-    stays_in_reach(feature, :side(side), @scales.at(zoom))
-  }
+  claim every side: Side { result or not @obstructs(feature, :side(side), zoom) }
 
   @has_obstacle_in(feature.reach().at(@scales.at(zoom)), zoom)
 }

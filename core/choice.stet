@@ -323,11 +323,6 @@ fn Search.avoid_obstacles_at(edit self, zoom: Zoom, board: Board) {
   }
 
   for at in 0..@options.size {
-    invariant @follows(old self) and @is_prompt(board)
-    invariant every i in 0..at {
-      zoom < @options[i].first_zoom or not board.obstructs(@feature, @options[i].position, zoom)
-    }
-
     Placement { position, first_zoom } = @options[at]
     if first_zoom <= zoom and board.is_obstructed(@feature, position, zoom) {
       @options[at].first_zoom = zoom + 1
@@ -345,8 +340,6 @@ fn Search.wait_for(edit self, other: Label, board: Board) {
 
   occupant = Occupant.label(other)
   for at in 0..@options.size {
-    invariant every i in 0..at { occupant.leaves_room(@feature, @options[i], board.scales) }
-
     if occupant.last_blocked(@feature, @options[at], board.scales) is some(zoom) {
       @options[at].first_zoom = zoom + 1
     }

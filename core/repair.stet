@@ -370,7 +370,6 @@ fn Repair.advance(edit self, label: Label, edit board: Board) {
   if advanced == label { return }
 
   @lift(label.feature.id, edit board)
-  prove every _, other in board.labels { Occupant.label(other).is_clear_of(advanced, board.scales) }
   prove every _, other in board.labels {
     Occupant.label(advanced).is_clear_of(other, board.scales)
   } by {

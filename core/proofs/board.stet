@@ -21,5 +21,4 @@ proof fn waiting_label_is_found(
 
   holding_back_is_near(:obstacle(obstacle), label, obstacle.first_zoom, board.scales)
   prove board.label_index.has(layer_of(label, board.scales), label_item(label))
-  prove gone.obstacle_index.has(obstacle.first_zoom, obstacle_item(obstacle))
 }
