@@ -1,10 +1,13 @@
 # Notes
 
 ## Open questions about the spec
-- **What if two labels that are fixed by hand collide?** Neither can give way without undoing a cartographer's choice, so the edit is refused, and names the two.
+- **What if two labels that are fixed by hand collide?** Neither can give way without undoing a cartographer's choice, so the edit is refused, and names the two. That's so even if one's text only covers the other's point. Such a pair could be allowed instead.
 - **May a label that's fixed by hand lie on an obstacle?** Yes. The cartographer's choice wins.
-- **Which wins, steadiness or importance?** Strict order of importance would let one edit ripple across the sheet, so steadiness wins. After edits, a label can be left waiting for a less important one, or on a side that's no longer its best, until the caller asks to reconsider it.
-- **Is zoom continuous?** The supported levels are taken to be a list of scales that the caller gives. Nothing is promised between them.
+- **Which wins, steadiness or importance?** Strict order of importance would let one edit ripple across the sheet, so steadiness wins. After edits, a label can be left waiting for a less important one, or on a side that's no longer its best, until the caller asks to reconsider it. If what it waits for is removed, a still less important label may take the room first.
+- **How far may a small edit beside a city reach?** Three neighbors, however far off they are. An obstacle or a pin that's under a city's name only at the closest level turns that name at every level, which can move names a third of the way across a sheet. The alternative is that such a city may only take free room, and may then appear much later.
+- **Should a view have a label whose symbol is in it, but whose text isn't?** It doesn't, and nor does `hidden`. So a renderer that draws symbols from `view` has to ask for a wider area than its tile. The alternative is to list those too.
+- **Should a snapshot carry its resolutions?** It doesn't, so `restore` accepts a different list if no rule is broken by it.
+- **Is zoom continuous?** The supported levels are taken to be a list of scales that the caller gives. Nothing is promised between them, and a few names do overlap there.
 - **What shape is an obstacle?** An upright rectangle on the ground, with a margin in pixels. A winding road is a row of them.
 
 ## Rules that always hold
@@ -22,9 +25,10 @@
 - A symbol is taken to appear with its label. Text never covers another shown label's symbol or point, but symbols may overlap each other. Symbols may lie on obstacles.
 - Of the sides that appear equally early, a label takes the one that it had, then the one that pushes the fewest labels, then the first of NE, SE, NW, SW, E, W, N and S.
 - Between labels of equal importance, the one that's already there stays, even if the same batch edits it or something stronger delays it. One that's moved or resized counts as being there only where it would be in the way both before and after. On a new sheet, the lower id goes first.
-- An edit to an automatic label never moves or delays a more important one.
+- A label that has yet to choose holds its old side against its equals, even if it then goes elsewhere. They may appear earlier once it has gone, but don't change side for that.
+- An edit to an automatic label never moves or delays one that's more important than it, both before the edit and after.
 - A pin gives the label's first level too, and overrides `min_zoom`. An unpinned label keeps its side unless another lets it appear earlier.
-- If a pin collides with several, the refusal names the lowest id among those that were there or came earlier in the batch.
+- New pins are checked in the order in which the batch first changes their features. If one collides with several, the refusal names the lowest id among those that were there or have been checked.
 - `put_feature` replaces the whole feature, including its pin. Sending a feature or an obstacle again unchanged does nothing.
 - A change is reported if a label's position or first level differs, or if it's shown at some level and its point, size or symbol differs.
 - A hidden label is blocked on its own side, or on all eight if it never appears. `explain` may show another side as free, which `reconsider` would then take. That can be so even just after all labels were reconsidered, if one waited for an equal that then moved.

@@ -35,7 +35,7 @@ int main() {
 
 | Call | What it does |
 |-|-|
-| `Sheet(resolutions)` | Makes an empty sheet. Any list of ever smaller resolutions will do. |
+| `Sheet(resolutions)` | Makes an empty sheet. Any list of ever smaller resolutions will do, though each level adds to the time that edits take. |
 | `apply(edits)` | Makes all of the edits or none, and returns the labels that changed. The edits are `put_feature`, `remove_feature`, `pin`, `unpin`, `reconsider`, `put_obstacle` and `remove_obstacle`. |
 | `view(area, zoom)` | Returns the labels to draw, each with its box in map units. |
 | `hidden(area, zoom)` | Returns the features there whose labels are hidden. |
@@ -53,9 +53,9 @@ After that, an edited label may push less important ones. A label that the edit 
 
 | With a million names, 100,000 obstacles and 12 levels (cpp/scale.cpp) | Time |
 |-|-|
-| Place the whole sheet, in about 1 GB | 42 s |
-| Take a snapshot and restore it | 28 s |
-| Move three places, which changes 6 labels on average, and changed 58 at most | 1.2 ms |
+| Place the whole sheet | 38 s |
+| Take a snapshot and restore it, with 1.3 GB for both sheets | 28 s |
+| Move three places, which changes 6 labels on average, and changed 58 at most | 1.3 ms |
 | View a screen, or explain a label | 0.1 ms |
 
 ## What's proved, and what isn't
@@ -80,7 +80,8 @@ Where the proofs stop:
 - Order of importance is proved only in parts: the most important waiting label is next, and it chooses the earliest level that it can have without pushing a pin or a label that's at least as important, or taking the old place of an equal that has yet to choose. Where each label ends up after a whole repair is only tested.
 
 Only tested, by examples and by random editing sessions in tests/, which compare every placement with a plain model of the repair:
-- Which labels an edit lets choose again, how ties between labels and sides are settled, and that an edit to an automatic label never moves or delays a more important one.
+- Which labels an edit lets choose again, how ties between labels and sides are settled, that a label keeps its place from its equals, and that an edit to an automatic label never moves or delays a more important one.
 - The order of the other lists, that they have no repeats, and which problem a refusal names.
 - That a restored sheet takes later edits as the original would.
+- That a pile of places on one point, or an area that's dense with obstacles, isn't much slower than an ordinary sheet. cpp/scale.cpp times them.
 - All of cpp/labels.hpp, including its handling of numbers that are out of range. test/hosts.sh builds and runs the C++ programs.
