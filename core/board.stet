@@ -3,12 +3,10 @@
 
 part proofs/board
 
-import ./features { Feature, Id, Obstacle, Placement, Position, Side, Zoom, stays_in_reach }
+import ./features { Feature, Id, Obstacle, Placement, Position, Side, Zoom }
 import ./geometry { Extent, Rect }
 import ./layers { Layers }
-import ./occupants {
-  Label, Occupant, blocking_is_near, clashing_is_near, clearance_is_mutual, holding_back_is_near,
-}
+import ./occupants { Label, Occupant, clashing_is_near, clearance_is_mutual, holding_back_is_near }
 import ./rtree { Item, Window }
 import ./scales { Scales }
 
