@@ -34,6 +34,28 @@ test "a view has a label that reaches into it, though its point is outside" {
   expect sheet.view(Area { ..country, west: 4000 }, 0) == []
 }
 
+fn strip_to(east: Coordinate) -> Area { Area { west: -100, south: -100, east, north: 100 } }
+
+test "a view has a label whose symbol is in it, though its text is outside" {
+  var sheet = Sheet.new([10, 1])
+  _ = sheet.apply([:put_feature(Feature { ..city, symbol_radius: 3 })])
+  box = Rect { west: 30, south: 30, east: 430, north: 130 }
+  expect sheet.view(strip_to(0), 0) == [ShownLabel { id: 1, placement: on(:north_east, 0), box }]
+  expect sheet.view(strip_to(-30), 0) == [] and sheet.view(strip_to(-3), 1) == []
+}
+
+test "a view has a label that's pinned far from it only if its symbol has a size" {
+  placement = Placement { position: :offset(Offset { east: 200, north: 0 }), first_zoom: 0 }
+  area = Area { west: -50, south: -50, east: 50, north: 50 }
+  var sheet = Sheet.new([10, 1])
+  _ = sheet.apply([:put_feature(Feature { ..city, symbol_radius: 3, pin: placement })])
+  box = Rect { west: 2000, south: 0, east: 2400, north: 100 }
+  expect sheet.view(area, 0) == [ShownLabel { id: 1, placement, box }]
+
+  _ = sheet.apply([:put_feature(Feature { ..city, pin: placement })])
+  expect sheet.view(area, 0) == []
+}
+
 test "a new city leaves a village alone if it loses nothing by that" {
   var sheet = sheet_of([village])
   expect sheet.apply([:put_feature(city)])
