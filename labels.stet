@@ -10,7 +10,7 @@ import ./core/edits {
   Batch, Edit, Problem, are_acceptable, check_zoom, feature_after, obstacle_after,
 }
 import ./core/explain { Visibility }
-import ./core/features { Id, Placement, Zoom, stays_in_reach }
+import ./core/features { Feature, Id, Placement, Zoom, stays_in_reach }
 import ./core/geometry { Area, Extent, Rect, Resolution }
 import ./core/locality { is_within_steps }
 import ./core/occupants { Label }
@@ -89,7 +89,7 @@ export fn Sheet.view(self, area: Area, zoom: Zoom) -> List<ShownLabel> fails Pro
   // **Steady views.** The area only picks from among the labels that are shown at this level.
   claim if succeeds {
     every shown: ShownLabel {
-      result.has(shown) == (@shows(shown, zoom) and is_in_view(shown.box, area))
+      result.has(shown) == (@shows(shown, zoom) and @draws_in(area, shown, zoom))
     }
   }
 
@@ -122,6 +122,16 @@ spec fn Sheet.shows(self, shown: ShownLabel, zoom: Zoom) -> Bool {
     and label.placement == shown.placement
     and shown.placement.first_zoom <= zoom < @board.scales.count()
     and shown.box == label.feature.text_box(shown.placement.position, @board.scales.at(zoom))
+}
+
+// Some of the label's text, or of its symbol if it has one, is in the area.
+spec fn Sheet.draws_in(self, area: Area, shown: ShownLabel, zoom: Zoom) -> Bool {
+  Feature { x, y, symbol_radius, .. } = @board.labels[shown.id].feature
+  radius = symbol_radius * @board.scales.resolutions[zoom]
+  is_in_view(shown.box, area)
+    or (radius > 0
+      and area.west - radius < x < area.east + radius
+      and area.south - radius < y < area.north + radius)
 }
 
 spec fn are_apart(a: Rect, b: Rect) -> Bool {
@@ -176,6 +186,25 @@ pub proof fn panning_moves_nothing(sheet: Sheet, here: Area, there: Area, zoom: 
       every other in second { one.id != other.id or one == other }
     }
   }
+}
+
+// **Whole tiles.** If an area is cut in two, either way, its parts have just the labels that it
+// has.
+pub proof fn tiles_add_up(sheet: Sheet, whole: Area, one: Area, other: Area, zoom: Zoom) {
+  require is_cut_into(whole, one, other)
+
+  claim if sheet.view(whole, zoom) returns all
+      and sheet.view(one, zoom) returns first
+      and sheet.view(other, zoom) returns second {
+    every shown: ShownLabel { all.has(shown) == (first.has(shown) or second.has(shown)) }
+  }
+}
+
+spec fn is_cut_into(whole: Area, one: Area, other: Area) -> Bool {
+  (one.west, one.south, other.east, other.north)
+      == (whole.west, whole.south, whole.east, whole.north)
+    and ((one.east, one.north, other.south) == (other.west, whole.north, whole.south)
+      or (one.north, one.east, other.west) == (other.south, whole.east, whole.west))
 }
 
 // Returns the features whose points are in the area or on its edge, and whose labels are hidden

@@ -54,7 +54,7 @@ pub fn Model.text(self, feature: Feature, position: Position, zoom: Zoom) -> Rec
   Rect { west, south, east: west + feature.width * pixel, north: south + feature.height * pixel }
 }
 
-fn Model.symbol(self, feature: Feature, zoom: Zoom) -> Rect {
+pub fn Model.symbol(self, feature: Feature, zoom: Zoom) -> Rect {
   point = Area { west: feature.x, south: feature.y, east: feature.x, north: feature.y }
   grown(point, feature.symbol_radius * @resolutions[zoom])
 }

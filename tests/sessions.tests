@@ -4,7 +4,7 @@ import random { Rng }
 import ../core/changes { Change }
 import ../core/edits { Edit, Pin }
 import ../core/features { Feature, Id, Obstacle, Offset, Placement, Position, Side }
-import ../core/geometry { Area, Resolution }
+import ../core/geometry { Area, Rect, Resolution }
 import ../core/occupants { Label }
 import ../labels { Sheet, ShownLabel }
 import ./model { Model, are_apart, grown }
@@ -170,7 +170,9 @@ fn check_views(sheet: Sheet, model: Model, area: Area) {
     for feature in features {
       if model.placements.get(feature.id) is some(placement) and placement.first_zoom <= zoom {
         box = model.text(feature, placement.position, zoom)
-        if not are_apart(box, grown(area, 0)) {
+        var drawn: List<Rect> = [box]
+        if feature.symbol_radius > 0 { drawn.push(model.symbol(feature, zoom)) }
+        if drawn.any(part => not are_apart(part, grown(area, 0))) {
           shown.push(ShownLabel { id: feature.id, placement, box })
         }
       } else if area.west <= feature.x <= area.east and area.south <= feature.y <= area.north {
