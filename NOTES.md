@@ -5,7 +5,6 @@
 - **May a label that's fixed by hand lie on an obstacle?** Yes. The cartographer's choice wins.
 - **Which wins, steadiness or importance?** Strict order of importance would let one edit ripple across the sheet, so steadiness wins. After edits, a label can be left waiting for a less important one, or on a side that's no longer its best, until the caller asks to reconsider it. If what it waits for is removed, a still less important label may take the room first.
 - **How far may a small edit beside a city reach?** Three neighbors, however far off they are. An obstacle or a pin that's under a city's name only at the closest level turns that name at every level, which can move names a third of the way across a sheet. The alternative is that such a city may only take free room, and may then appear much later.
-- **Should a view have a label whose symbol is in it, but whose text isn't?** It doesn't, and nor does `hidden`. So a renderer that draws symbols from `view` has to ask for a wider area than its tile. The alternative is to list those too.
 - **Should a snapshot carry its resolutions?** It doesn't, so `restore` accepts a different list if no rule is broken by it.
 - **Is zoom continuous?** The supported levels are taken to be a list of scales that the caller gives. Nothing is promised between them, and a few names do overlap there.
 - **What shape is an obstacle?** An upright rectangle on the ground, with a margin in pixels. A winding road is a row of them.
@@ -19,6 +18,7 @@
 6. **No needless hiding.** A label that's wanted is hidden only if something blocks it, and the library says what.
 7. **All or nothing.** A refused edit changes nothing, and accepted ones are all made.
 8. **Saved sheets.** Every snapshot that the library gives can be restored, with each label where it was.
+9. **Whole tiles.** Tiles drawn one by one show the same text and symbols as one view of their whole area.
 
 ## Other rules
 - Boxes that only touch don't overlap. The caller adds any spacing to a label's size.

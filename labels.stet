@@ -10,7 +10,7 @@ import ./core/edits {
   Batch, Edit, Problem, are_acceptable, check_zoom, feature_after, obstacle_after,
 }
 import ./core/explain { Visibility }
-import ./core/features { Feature, Id, Placement, Zoom, stays_in_reach }
+import ./core/features { Feature, Footprint, Id, Placement, Zoom, stays_in_reach }
 import ./core/geometry { Area, Extent, Rect, Resolution }
 import ./core/locality { is_within_steps }
 import ./core/occupants { Label }
@@ -23,7 +23,7 @@ pub type Sheet { board: Board }
   // **No needless hiding.**
   claim @board.has_no_gaps()
 
-// A label to draw. Its box is in map units, at the zoom level of the view.
+// A label to draw. Its box is that of its text, in map units at the zoom level of the view.
 pub data ShownLabel { id: Id, placement: Placement, box: Rect }
 
 // Makes an empty sheet with a zoom level for each resolution, from the farthest to the closest.
@@ -75,7 +75,8 @@ export fn Sheet.placement(self, id: Id) -> Placement? fails Problem {
   label.placement
 }
 
-// Returns the labels that are shown at this level and whose text overlaps the area, in order of id.
+// Returns the labels that are shown at this level and whose text or symbol overlaps the area, in
+// order of id. A feature whose symbol radius is 0 goes by its text alone.
 export fn Sheet.view(self, area: Area, zoom: Zoom) -> List<ShownLabel> fails Problem {
   claim fails == (zoom >= @board.scales.count())
 
@@ -95,26 +96,31 @@ export fn Sheet.view(self, area: Area, zoom: Zoom) -> List<ShownLabel> fails Pro
 
   check_zoom(zoom, @board.scales)
   (window, resolution) = (Extent { area, margin: 0 }, @board.scales.at(zoom))
-  near = @board.shown_at(window, zoom).filter_map(label => drawn(label, zoom, resolution))
-  prove every shown in near { @shows(shown, zoom) }
+  visible = @board.shown_at(window, zoom)
+    .filter_map(label => drawn_in(window.at(resolution), label, zoom, resolution))
+  prove every shown in visible { @shows(shown, zoom) and @draws_in(area, shown, zoom) }
   prove every shown: ShownLabel {
-    if @shows(shown, zoom) and is_in_view(shown.box, area) { near.has(shown) }
+    if @shows(shown, zoom) and @draws_in(area, shown, zoom) { visible.has(shown) }
   } by {
     stays_in_reach(@board.labels[shown.id].feature, shown.placement.position, resolution)
   }
 
-  prove every one in near {
-    every other in near { one.id == other.id or are_apart(one.box, other.box) }
+  prove every one in visible {
+    every other in visible { one.id == other.id or are_apart(one.box, other.box) }
   } by {
     shown_labels_are_apart(self, one, other, zoom)
   }
 
-  near.filter(shown => shown.box.overlaps(window.at(resolution))).sorted_by(shown => shown.id)
+  visible.sorted_by(shown => shown.id)
 }
 
-fn drawn(label: Label, zoom: Zoom, resolution: Resolution) -> ShownLabel? {
-  box = label.feature.text_box(try label.position_at(zoom), resolution)
-  ShownLabel { id: label.feature.id, placement: try label.placement, box }
+// Returns none if nothing of the label is drawn in the window.
+fn drawn_in(window: Rect, label: Label, zoom: Zoom, resolution: Resolution) -> ShownLabel? {
+  Footprint { text, symbol } = label.feature.footprint(try label.position_at(zoom), resolution)
+  has_symbol = label.feature.symbol_radius > 0
+  if not (text.overlaps(window) or (has_symbol and symbol.overlaps(window))) { return none }
+
+  ShownLabel { id: label.feature.id, placement: try label.placement, box: text }
 }
 
 spec fn Sheet.shows(self, shown: ShownLabel, zoom: Zoom) -> Bool {
