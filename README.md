@@ -63,7 +63,7 @@ After that, an edited label may push less important ones. A label that the edit 
 The claims are in labels.stet. Proved, for every sheet and every call that returns:
 - **No overlap.** No two shown labels' boxes overlap at any supported level. A box has its label's size, and is where its side or offset says.
 - **Steady views.** A label that's shown is still shown at every closer level, on the same side. Two views of one level agree on each label that they share.
-- **Whole tiles.** A view has just the shown labels whose text overlaps its area, or whose symbol does and has a radius above 0. Touching isn't overlapping. If an area is cut in two, the views of its parts together have just the labels of the whole.
+- **Whole tiles.** A view has just the shown labels whose text overlaps its area, or whose symbol does and has a radius above 0, each once and in order of id. Touching isn't overlapping. If an area is cut in two, the views of its parts together have just the labels of the whole.
 - **Hands win.** Once `apply` accepts a pin, the label is in that position from that level on, until an edit to that label changes it.
 - **Clear obstacles.** No automatic label's box lies on an obstacle or its margin at a level where both are shown.
 - **Local repair.** `apply` lists exactly the labels that are drawn differently, in order of id, with their old and new placements. Each is three neighbors at most from something that was edited. Here a label's neighbor is anything that's in the way of one of its eight sides at some level, before the edit or after it. That limits how far a change travels, and not how many labels change.

@@ -94,6 +94,11 @@ export fn Sheet.view(self, area: Area, zoom: Zoom) -> List<ShownLabel> fails Pro
     }
   }
 
+  // Each is listed once, in order of id.
+  claim if succeeds {
+    every at in 1..result.size { result[at - 1].id < result[at].id }
+  }
+
   check_zoom(zoom, @board.scales)
   (window, resolution) = (Extent { area, margin: 0 }, @board.scales.at(zoom))
   visible = @board.shown_at(window, zoom)
@@ -111,6 +116,7 @@ export fn Sheet.view(self, area: Area, zoom: Zoom) -> List<ShownLabel> fails Pro
     shown_labels_are_apart(self, one, other, zoom)
   }
 
+  prove visible.all_distinct(shown => shown.id)
   visible.sorted_by(shown => shown.id)
 }
 

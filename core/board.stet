@@ -240,7 +240,17 @@ pub fn Board.shown_at(self, extent: Extent, zoom: Zoom) -> List<Label> {
     }
   }
 
-  @label_index.present_at(extent, zoom, @scales).map(id => @labels[id])
+  claim result.all_distinct(label => label.feature.id)
+
+  ids = @label_index.present_at(extent, zoom, @scales)
+  prove @label_index.has_no_repeats()
+  prove every j in 0..ids.size {
+    every i in 0..j { ids[i] != ids[j] }
+  } by {
+    if ids[i] == ids[j] { count_of_repeated(ids, i, j) }
+  }
+
+  ids.map(id => @labels[id])
 }
 
 // Returns the labels that are shown within reach of the extent at `zoom` or any closer level.

@@ -22,6 +22,16 @@ pub spec fn Layers.copies(self, layer: Int, id: Id) -> Int {
   if 0 <= layer < @trees.size { @trees[layer].copies(id) } else { 0 }
 }
 
+// No id is in two layers, or twice in one.
+pub spec fn Layers.has_no_repeats(self) -> Bool {
+  every id: Id {
+    every one: Size {
+      @copies(one, id) <= 1
+        and every other in 0..one { @copies(one, id) <= 0 or @copies(other, id) <= 0 }
+    }
+  }
+}
+
 // `found` has all that meets the extent in one layer.
 pub spec fn Layers.finds(
   self,
@@ -88,9 +98,21 @@ pub fn Layers.present_at(self, extent: Extent, zoom: Zoom, scales: Scales) -> Li
   }
 
   claim every layer in 0..zoom + 1 { @finds(layer, extent, scales.at(zoom), result) }
+  claim if @has_no_repeats() {
+    every id: Id { result.count_of(id) <= 1 }
+  }
 
   var found = List<Id>()
-  for layer in 0..zoom + 1 { @trees[layer].search(extent, scales.at(zoom), edit found) }
+  for layer in 0..zoom + 1 {
+    invariant if @has_no_repeats() {
+      every id: Id {
+        found.count_of(id) <= Int(any at in 0..layer { @copies(at, id) > 0 })
+      }
+    }
+
+    @trees[layer].search(extent, scales.at(zoom), edit found)
+  }
+
   found
 }
 

@@ -113,6 +113,7 @@ pub fn Tree.remove(edit self, item: Item) -> Bool {
 // Adds to `found` the id of each item that meets `extent`.
 pub fn Tree.search(self, extent: Extent, resolution: Resolution, edit found: List<Id>) {
   claim every id in found { (old found).has(id) or @copies(id) > 0 }
+  claim every id: Id { found.count_of(id) <= (old found).count_of(id) + @copies(id) }
   claim every item: Item {
     if @has(item) and item.extent.meets(extent, resolution) { found.has(item.id) }
   }
@@ -126,6 +127,10 @@ pub fn Tree.search(self, extent: Extent, resolution: Resolution, edit found: Lis
 
 fn search_in(nodes: [Node], extent: Extent, resolution: Resolution, edit found: List<Id>) {
   claim every id in found { (old found).has(id) or copies_in(nodes, id) > 0 }
+  claim every id: Id {
+    found.count_of(id) <= (old found).count_of(id) + copies_in(nodes, id)
+  }
+
   claim every item: Item {
     if holds(nodes, item) and item.extent.meets(extent, resolution) { found.has(item.id) }
   }
@@ -134,7 +139,11 @@ fn search_in(nodes: [Node], extent: Extent, resolution: Resolution, edit found: 
     if (old found).has(id) { found.has(id) }
   }
 
-  for node in nodes {
+  for at, node in nodes {
+    invariant every id: Id {
+      found.count_of(id) <= (old found).count_of(id) + copies_in(nodes[..at], id)
+    }
+
     if not node.bounds.extent.meets(extent, resolution) { continue }
     match node.content {
       :item(id) => found.push(id)
