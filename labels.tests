@@ -239,6 +239,30 @@ test "a city takes the room that a farm leaves, though the farm keeps its side a
   ]
 }
 
+fn automatic(id: Id, x: Coordinate, importance: Int, first_zoom: Zoom) -> Label {
+  Label { feature: place(id, x, 0, importance), placement: on(:north_east, first_zoom) }
+}
+
+fn restored(labels: [Label]) -> Sheet { Sheet.restore([10, 1], Snapshot { labels, obstacles: [] }) }
+
+test "pinning a label where it is changes no other" {
+  town = automatic(1, 0, 900, 0)
+  pinned = Label { ..town, feature: Feature { ..town.feature, pin: town.placement } }
+  waiting = automatic(2, 100, 5, 1)
+  var edits: List<Edit> = [
+    each(Edit.pin(Pin { id: 1, placement: on(:north_east, 0) }), Edit.put_feature(pinned.feature)),
+  ]
+
+  area = Area { west: 10, south: 2, east: 11, north: 3 }
+  if each(false, true) {
+    edits.push(:put_obstacle(Obstacle { id: 1, area, margin: 0, first_zoom: 1, last_zoom: 1 }))
+  }
+
+  var sheet = restored([town, waiting])
+  expect sheet.apply(edits) == []
+  expect sheet.snapshot().labels == [pinned, waiting]
+}
+
 test "a hidden label names what blocks each of its sides" {
   sheet = sheet_of([city, village])
   expect sheet.hidden(country, 0) == [2] and sheet.hidden(country, 1) == []
