@@ -31,12 +31,20 @@ fn is_edited(was: Model, now: Model, kind: BlockerKind, id: Id) -> Bool {
   }
 }
 
+fn is_pinned_in_place(was: Model, now: Model, id: Id) -> Bool {
+  now.features.get(id) is some(feature)
+    and feature.pin == was.placements.get(id)
+    and Feature { ..feature, pin: none } == was.features.get(id)
+}
+
 // Says whether a label was waiting for something that it couldn't push, and that's been edited.
 fn is_freed(was: Model, now: Model, feature: Feature) -> Bool {
   zoom = first_zoom(was, feature.id)
   zoom > feature.min_zoom and was.blockers(feature, zoom - 1).any(blocker => {
     is_edited(was, now, blocker.kind, blocker.id)
-      and (blocker.kind is :obstacle or not may_push(feature, was.features[blocker.id]))
+      and (blocker.kind is :obstacle
+        or not (may_push(feature, was.features[blocker.id])
+          or is_pinned_in_place(was, now, blocker.id)))
   })
 }
 

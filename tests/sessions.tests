@@ -6,6 +6,7 @@ import ../core/edits { Edit, Pin }
 import ../core/features { Feature, Id, Obstacle, Offset, Placement, Position, Side }
 import ../core/geometry { Area, Rect, Resolution }
 import ../core/occupants { Label }
+import ../core/snapshots { Snapshot }
 import ../labels { Sheet, ShownLabel }
 import ./model { Model, are_apart, grown }
 import ./repair_model { repaired }
@@ -66,6 +67,13 @@ fn World.populated(self, edit rng: Rng) -> Model {
   for id in 0..40 { model.features[Id(id)] = @feature(edit rng, Id(id)) }
   for id in 0..4 { model.obstacles[Id(id)] = @obstacle(edit rng, Id(id)) }
   model.placed_afresh()
+}
+
+// As after many edits, labels often wait for less important ones, or aren't on their best side.
+fn World.much_edited(self, edit rng: Rng) -> Model {
+  var model = @populated(edit rng)
+  for id in model.features.keys() { model.features[id].importance = @importance(edit rng) }
+  model
 }
 
 // Changes just one field, so that a change to another can't cover for it.
@@ -132,6 +140,17 @@ fn loaded(model: Model, edit rng: Rng) -> Sheet {
   sheet
 }
 
+fn snapshot_of(model: Model) -> Snapshot {
+  Snapshot {
+    labels: model.features.keys().sorted().map(id => {
+      Label { feature: model.features[id], placement: model.placements.get(id) }
+    }),
+    obstacles: model.obstacles.keys().sorted().map(id => model.obstacles[id]),
+  }
+}
+
+fn restored(model: Model) -> Sheet { Sheet.restore(model.resolutions, snapshot_of(model)) }
+
 fn check_labels(sheet: Sheet, model: Model) {
   expect not model.has_collision()
   for id, feature in model.features {
@@ -183,14 +202,6 @@ fn check_views(sheet: Sheet, model: Model, area: Area) {
     expect sheet.view(area, zoom) == shown
     expect sheet.hidden(area, zoom) == hidden
   }
-}
-
-fn check_snapshot(sheet: Sheet, model: Model) {
-  snapshot = sheet.snapshot()
-  expect snapshot.obstacles == model.obstacles.keys().sorted().map(id => model.obstacles[id])
-  expect snapshot.labels == model.features.keys().sorted().map(id => {
-    Label { feature: model.features[id], placement: model.placements.get(id) }
-  })
 }
 
 fn changes_between(was: Model, now: Model) -> List<Change> {
@@ -306,6 +317,53 @@ test "nothing changes on a new sheet when all of its labels are promoted togethe
   }
 }
 
+test "pinning labels where they are changes nothing, alone or in a batch of other edits" {
+  world = each(worlds)
+  var rng = random.new(u64(each(0..20)))
+  was = world.much_edited(edit rng)
+  var frozen = copy was, freezes = List<Edit>()
+  for id, placement in was.placements {
+    if not rng.chance(0.3) { continue }
+    frozen.features[id].pin = placement
+    freezes.push(
+      if rng.chance(0.5) { :pin(Pin { id, placement }) } else { :put_feature(frozen.features[id]) }
+    )
+  }
+
+  var in_two = restored(was)
+  expect in_two.apply(freezes) == []
+  expect in_two.snapshot() == snapshot_of(frozen)
+
+  var model = copy frozen
+  edits = List.filled_by(3, _ => world.make_edit(edit rng, edit model))
+  is_thawed = frozen.features.any((id, feature) => {
+    feature != was.features[id] and feature != model.features.get(id)
+  })
+
+  if is_thawed or model.with_only_pins().has_collision() { return }
+
+  var in_one = restored(was)
+  check_batch(freezes + edits, was, edit model, edit in_one)
+  _ = in_two.apply(edits)
+  expect in_one.snapshot() == in_two.snapshot()
+}
+
+// Applies edits that turn the features and obstacles of `was` into the model's, and updates the
+// model's placements.
+fn check_batch(edits: [Edit], was: Model, edit model: Model, edit sheet: Sheet) {
+  var reopened = Sheet.restore(model.resolutions, sheet.snapshot())
+  changes = sheet.apply(edits)
+  expect reopened.apply(edits) == changes and reopened.snapshot() == sheet.snapshot()
+
+  reconsidered = model.features.keys().filter(id => edits.has(:reconsider(id)))
+  model.placements = repaired(was, model, reconsidered)
+  expect placements_on(sheet, model) == model.placements
+  expect changes == changes_between(was, model)
+  check_incumbents(was, model)
+  if edits is [:put_feature(feature)] { check_seniors(was, model, feature.id) }
+  if edits is [:remove_feature(id)] { check_seniors(was, model, id) }
+}
+
 fn check_session(world: World, seed: u64, batches: Size, most_edits: Size) {
   var rng = random.new(seed)
   var model = world.populated(edit rng)
@@ -318,21 +376,11 @@ fn check_session(world: World, seed: u64, batches: Size, most_edits: Size) {
       model = was
       expect placements_on(sheet, model) == model.placements
     } else {
-      var restored = Sheet.restore(model.resolutions, sheet.snapshot())
-      changes = sheet.apply(edits)
-      expect restored.apply(edits) == changes and restored.snapshot() == sheet.snapshot()
-
-      reconsidered = model.features.keys().filter(id => edits.has(:reconsider(id)))
-      model.placements = repaired(was, model, reconsidered)
-      expect placements_on(sheet, model) == model.placements
-      expect changes == changes_between(was, model)
-      check_incumbents(was, model)
-      if edits is [:put_feature(feature)] { check_seniors(was, model, feature.id) }
-      if edits is [:remove_feature(id)] { check_seniors(was, model, id) }
+      check_batch(edits, was, edit model, edit sheet)
     }
 
     check_labels(sheet, model)
-    check_snapshot(sheet, model)
+    expect sheet.snapshot() == snapshot_of(model)
     check_views(sheet, model, world.area(edit rng, world.width))
   }
 
