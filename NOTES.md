@@ -19,6 +19,7 @@
 7. **All or nothing.** A refused edit changes nothing, and accepted ones are all made.
 8. **Saved sheets.** Every snapshot that the library gives can be restored, with each label where it was.
 9. **Whole tiles.** Tiles drawn one by one show the same text and symbols as one view of their whole area.
+10. **Quiet pins.** Pinning a name where it is changes nothing that's drawn.
 
 ## Other rules
 - Boxes that only touch don't overlap. The caller adds any spacing to a label's size.
@@ -28,6 +29,7 @@
 - A label that has yet to choose holds its old side against its equals, even if it then goes elsewhere. They may appear earlier once it has gone, but don't change side for that.
 - An edit to an automatic label never moves or delays one that's more important than it, both before the edit and after.
 - A pin gives the label's first level too, and overrides `min_zoom`. An unpinned label keeps its side unless another lets it appear earlier.
+- If a batch changes nothing in a feature but its pin, and the pin gives the side and first level that the label has, that gives no other label a reason to choose again. It's so by `pin` or by `put_feature`.
 - New pins are checked in the order in which the batch first changes their features. If one collides with several, the refusal names the lowest id among those that were there or have been checked.
 - `put_feature` replaces the whole feature, including its pin. Sending a feature or an obstacle again unchanged does nothing.
 - A change is reported if a label's position or first level differs, or if it's shown at some level and its point, size or symbol differs.

@@ -82,6 +82,7 @@ Where the proofs stop:
 
 Only tested, by examples and by random editing sessions in tests/, which compare every placement with a plain model of the repair:
 - Which labels an edit lets choose again, how ties between labels and sides are settled, that a label keeps its place from its equals, and that an edit to an automatic label never moves or delays a more important one.
+- That pinning a label where it is changes no other.
 - The order of the other lists, that they have no repeats, and which problem a refusal names.
 - That a restored sheet takes later edits as the original would.
 - That a pile of places on one point, or an area that's dense with obstacles, isn't much slower than an ordinary sheet. cpp/scale.cpp times them.

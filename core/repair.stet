@@ -130,10 +130,14 @@ fn Repair.free_neighbors(edit self, batch: Batch, board: Board) {
   proved require @is_under_way(board) and identical(batch, @batch)
   claim @is_under_way(board)
 
-  for id, _ in batch.features {
+  for id, edited in batch.features {
     invariant @is_under_way(board)
 
     gone = @original(id, board) else continue
+
+    // A label that's only pinned where it was leaves no room.
+    if edited == Feature { ..gone.feature, pin: gone.placement } { continue }
+
     prove @is_within(0, id, board)
     proof neighbors_are_a_step_farther(1, gone, @edits, @start, board)
 
