@@ -149,6 +149,14 @@ test "a new city leaves a village alone though the same batch resizes it" {
   expect sheet.placement(1) == on(:south_east, 0)
 }
 
+test "a label that's unpinned from an offset holds no place there" {
+  pin = Placement { position: :offset(Offset { east: 0, north: 20 }), first_zoom: 0 }
+  var sheet = Sheet.new([1])
+  _ = sheet.apply([:put_feature(Feature { ..place(2, 0, 0, 5), pin })])
+  _ = sheet.apply([:unpin(2), :put_feature(place(1, 10, 20, 9))])
+  expect sheet.placement(1) == on(:north_east, 0) and sheet.placement(2) == on(:north_east, 0)
+}
+
 // The newcomer has its turn first, and waits for the city, which then moves out of its way.
 test "a new label had no placement before, though one repair places it twice" {
   var sheet = sheet_of([city])

@@ -14,6 +14,9 @@ pub data Hold { was: Label, staying: Label }
 
 // Returns none if the label had no side to keep.
 pub fn Hold.of(was: Label, feature: Feature) -> Hold? {
+  // An automatic label can only stay on a side, so it holds no place at an offset.
+  claim (result is not none) == (was.placement?.position is some(:side(_)))
+
   Placement { position, first_zoom } = try was.placement
   if position is :offset(_) { return none }
 
