@@ -253,6 +253,30 @@ fn automatic(id: Id, x: Coordinate, importance: Int, first_zoom: Zoom) -> Label 
 
 fn restored(labels: [Label]) -> Sheet { Sheet.restore([10, 1], Snapshot { labels, obstacles: [] }) }
 
+// Past edits have left a city waiting for a farm, and a hamlet is waiting for it too.
+const waiting_city = automatic(1, 0, 900, 1)
+const shown_farm = automatic(2, 100, 50, 0)
+const waiting_hamlet = automatic(3, 200, 5, 1)
+
+fn move_farm(x: Coordinate) -> Edit { :put_feature(Feature { ..shown_farm.feature, x }) }
+
+test "a city gets the room that it was waiting for, ahead of a hamlet" {
+  going = each(Edit.remove_feature(2), move_farm(9000))
+  after = if going is :remove_feature(_) { none } else { shown_farm.placement }
+  var sheet = restored([waiting_city, shown_farm, waiting_hamlet])
+  expect sheet.apply([going]) == [
+    Change { id: 1, before: on(:north_east, 1), after: on(:north_east, 0) },
+    Change { id: 2, before: on(:north_east, 0), after },
+    Change { id: 3, before: on(:north_east, 1), after: on(:south_east, 0) },
+  ]
+}
+
+test "a city doesn't take the place of a farm that's moved, and is still in its way" {
+  var sheet = restored([waiting_city, shown_farm])
+  expect sheet.apply([move_farm(101)])
+    == [Change { id: 2, before: on(:north_east, 0), after: on(:north_east, 0) }]
+}
+
 test "pinning a label where it is changes no other" {
   town = automatic(1, 0, 900, 0)
   pinned = Label { ..town, feature: Feature { ..town.feature, pin: town.placement } }
