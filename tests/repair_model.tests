@@ -48,6 +48,37 @@ fn is_freed(was: Model, now: Model, feature: Feature) -> Bool {
   })
 }
 
+// Says whether a label has been removed, or moved by its point or by a pin.
+pub fn has_left(was: Model, now: Model, id: Id) -> Bool {
+  (before, after) = (was.features[id], now.features.get(id) else return true)
+  before.x != after.x
+    or before.y != after.y
+    or (after.pin is some(pin) and pin.position != was.placements.get(id)?.position)
+}
+
+// Returns the placements that would let a label appear earlier without changing side, the best
+// first.
+pub fn earlier_options(model: Model, feature: Feature) -> List<Placement> {
+  position = model.placements.get(feature.id)?.position
+  options(model, feature).filter(option => {
+    option.first_zoom < first_zoom(model, feature.id)
+      and (position is none or position == option.position)
+  })
+}
+
+// Returns the automatic labels that weren't edited, and were waiting for one that has left.
+pub fn heirs(was: Model, now: Model) -> List<Feature> {
+  was.features.values().filter(feature => {
+    feature.pin is none
+      and not is_edited(was, now, :label, feature.id)
+      and earlier_options(was, feature).any(option => {
+        option.first_zoom + 1 == first_zoom(was, feature.id)
+          and was.in_the_way(feature, option)
+            .any(((kind, id), _) => kind is :label and has_left(was, now, id))
+      })
+  })
+}
+
 // `edited` has the new features and obstacles, and still has the old placements.
 pub fn repaired(was: Model, edited: Model, reconsidered: [Id]) -> Map<Id, Placement> {
   var now = edited.with_only_pins()
@@ -133,13 +164,8 @@ fn fill_gaps(was: Model, edit now: Model) {
   for feature in now.features.values().sorted_by(feature => rank(was, feature, 3)) {
     if feature.pin is not none { continue }
 
-    position = now.placements.get(feature.id)?.position
-    earlier = options(now, feature).first_where(option => {
-      option.first_zoom < first_zoom(now, feature.id)
-        and (position is none or position == option.position)
-        and now.in_the_way(feature, option).is_empty()
-    })
-
+    earlier = earlier_options(now, feature)
+      .first_where(option => now.in_the_way(feature, option).is_empty())
     if earlier is some(placement) { now.placements[feature.id] = placement }
   }
 }

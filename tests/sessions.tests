@@ -9,7 +9,7 @@ import ../core/occupants { Label }
 import ../core/snapshots { Snapshot }
 import ../labels { Sheet, ShownLabel }
 import ./model { Model, are_apart, grown }
-import ./repair_model { repaired }
+import ./repair_model { earlier_options, has_left, heirs, repaired }
 
 data World { resolutions: List<Resolution>, width: Int, height: Int, top_importance: Int = 3 }
 
@@ -122,6 +122,24 @@ fn World.make_edit(self, edit rng: Rng, edit model: Model) -> Edit {
       model.features[id].pin = none
       return :unpin(id)
     }
+  }
+
+  :put_feature(model.features[id])
+}
+
+// Removes one of the model's labels, or moves it a little way, and returns the edit.
+fn World.make_departure(self, edit rng: Rng, edit model: Model, id: Id) -> Edit {
+  if rng.chance(0.25) {
+    model.features.swap_remove(id)
+    return :remove_feature(id)
+  }
+
+  if rng.chance(0.1) {
+    model.features[id].pin = @placement(edit rng)
+  } else {
+    step = 4 * @resolutions[rng.below(@resolutions.size)]
+    model.features[id].x += rng.between(-step, step)
+    model.features[id].y += rng.between(-step, step)
   }
 
   :put_feature(model.features[id])
@@ -247,6 +265,42 @@ fn check_incumbents(was: Model, now: Model) {
   }
 }
 
+// A label that was waiting for one that has left gets the room, unless something as strong is
+// there, or it would have had to push. In most batches a moved label `may_be_pushed` by another
+// before its turn, so it's enough that it might have stayed in the way.
+fn check_heirs(was: Model, now: Model, may_be_pushed: Bool) {
+  for heir in heirs(was, now) {
+    side = was.placements.get(heir.id)?.position
+    if side is not none and side != now.placements.get(heir.id)?.position { continue }
+
+    for option in earlier_options(now, heir) {
+      is_there = now.in_the_way(heir, option)
+      is_taken = is_there.any(((kind, id), _) => {
+        kind is :obstacle
+          or now.features[id].pin is not none
+          or now.features[id].importance >= heir.importance
+      })
+
+      expect is_taken or was.in_the_way(heir, option).any(((kind, id), _) => {
+        kind is :label
+          and (not has_left(was, now, id)
+            or is_there.has((kind, id))
+            or (may_be_pushed and might_block(now, id, heir, option)))
+      })
+    }
+  }
+}
+
+// Says whether an automatic label would be in the way of a placement, on any of its sides.
+fn might_block(model: Model, id: Id, feature: Feature, placement: Placement) -> Bool {
+  other = model.features.get(id) else return false
+  other.pin is none and Side.all.any(side => {
+    placements =
+      Map.of_pairs([(id, Placement { position: :side(side), first_zoom: other.min_zoom })])
+    Model { ..model, placements }.in_the_way(feature, placement).has((:label, id))
+  })
+}
+
 // Once all have been reconsidered, no label waits for less important automatic ones alone, on any
 // of its sides. But at its turn a side may have been taken by an equal, which has moved since.
 fn check_importance(was: Model, model: Model) {
@@ -348,6 +402,20 @@ test "pinning labels where they are changes nothing, alone or in a batch of othe
   expect in_one.snapshot() == in_two.snapshot()
 }
 
+test "room that a label gives up goes first to those that were waiting for it" {
+  (world, batch_size) = (each(worlds), each(1, 4))
+  var rng = random.new(u64(each(0..10)))
+  was = world.much_edited(edit rng)
+  for ids in was.placements.keys().chunks(batch_size) {
+    var model = copy was, sheet = restored(was)
+    edits = ids.map(id => world.make_departure(edit rng, edit model, id))
+    if model.with_only_pins().has_collision() { continue }
+
+    check_batch(edits, was, edit model, edit sheet)
+    if edits.size == 1 { check_heirs(was, model, may_be_pushed: false) }
+  }
+}
+
 // Applies edits that turn the features and obstacles of `was` into the model's, and updates the
 // model's placements.
 fn check_batch(edits: [Edit], was: Model, edit model: Model, edit sheet: Sheet) {
@@ -360,6 +428,7 @@ fn check_batch(edits: [Edit], was: Model, edit model: Model, edit sheet: Sheet) 
   expect placements_on(sheet, model) == model.placements
   expect changes == changes_between(was, model)
   check_incumbents(was, model)
+  check_heirs(was, model, may_be_pushed: true)
   if edits is [:put_feature(feature)] { check_seniors(was, model, feature.id) }
   if edits is [:remove_feature(id)] { check_seniors(was, model, id) }
 }
