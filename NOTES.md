@@ -1,9 +1,11 @@
 # Notes
 
 ## Open questions about the spec
+- **Does a name that shrinks give up room, as a moved one does?** Rule 11 is taken to cover a name whose feature is removed, whose point is moved, or that's pinned in another position. If it's only made smaller, wanted later or unpinned, a lesser name may get its room ahead of a greater one.
+- **Has a moved name given up its room if the same batch then pushes it away?** It's taken not to have, since a name that was waiting would have had to push it. So a lesser name that chose in the meantime may keep that room. This can't happen in a batch that only moves one automatic name.
 - **What if two labels that are fixed by hand collide?** Neither can give way without undoing a cartographer's choice, so the edit is refused, and names the two. That's so even if one's text only covers the other's point. Such a pair could be allowed instead.
 - **May a label that's fixed by hand lie on an obstacle?** Yes. The cartographer's choice wins.
-- **Which wins, steadiness or importance?** Strict order of importance would let one edit ripple across the sheet, so steadiness wins. After edits, a label can be left waiting for a less important one, or on a side that's no longer its best, until the caller asks to reconsider it. If what it waits for is removed, a still less important label may take the room first.
+- **Which wins, steadiness or importance?** Strict order of importance would let one edit ripple across the sheet, so steadiness wins. After edits, a label can be left waiting for a less important one, or on a side that's no longer its best, until the caller asks to reconsider it.
 - **How far may a small edit beside a city reach?** Three neighbors, however far off they are. An obstacle or a pin that's under a city's name only at the closest level turns that name at every level, which can move names a third of the way across a sheet. The alternative is that such a city may only take free room, and may then appear much later.
 - **Should a snapshot carry its resolutions?** It doesn't, so `restore` accepts a different list if no rule is broken by it.
 - **Is zoom continuous?** The supported levels are taken to be a list of scales that the caller gives. Nothing is promised between them, and a few names do overlap there.
@@ -20,6 +22,7 @@
 8. **Saved sheets.** Every snapshot that the library gives can be restored, with each label where it was.
 9. **Whole tiles.** Tiles drawn one by one show the same text and symbols as one view of their whole area.
 10. **Quiet pins.** Pinning a name where it is changes nothing that's drawn.
+11. **Room goes to those who waited.** Room that a removed or moved name gives up never goes to a lesser automatic name ahead of a greater one that was waiting for it and could use it without turning or pushing.
 
 ## Other rules
 - Boxes that only touch don't overlap. The caller adds any spacing to a label's size.
@@ -27,6 +30,8 @@
 - Of the sides that appear equally early, a label takes the one that it had, then the one that pushes the fewest labels, then the first of NE, SE, NW, SW, E, W, N and S.
 - Between labels of equal importance, the one that's already there stays, even if the same batch edits it or something stronger delays it. One that's moved or resized counts as being there only where it would be in the way both before and after. On a new sheet, the lower id goes first.
 - A label that has yet to choose holds its old side against its equals, even if it then goes elsewhere. They may appear earlier once it has gone, but don't change side for that.
+- A name was waiting for another if that kept it from appearing a level earlier on its own side, or on any if it never appeared. Once the other is removed or moved, it appears as early as it can on that side without pushing anything. That's no reason for it to change side.
+- Nor does it take the place of an edited or pushed name that's still in its way: one that was in its way before, would be on its old side, and would be on the side that it then chooses. A moved name whose old side is out of the way of all who waited can't turn into their room.
 - An edit to an automatic label never moves or delays one that's more important than it, both before the edit and after.
 - A pin gives the label's first level too, and overrides `min_zoom`. An unpinned label keeps its side unless another lets it appear earlier.
 - If a batch changes nothing in a feature but its pin, and the pin gives the side and first level that the label has, that gives no other label a reason to choose again. It's so by `pin` or by `put_feature`.

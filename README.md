@@ -49,7 +49,7 @@ Coordinates are whole numbers in a unit of your choice, and y grows to the north
 
 A new sheet is placed in order of importance. Each label takes the side on which it can appear earliest and stay clear at every closer level.
 
-After that, an edited label may push less important ones. A label that the edit pushed or freed may push in turn, but the next ones only take free room. Last, labels may appear earlier in what's left over, without changing side. So a change travels three neighbors at most. Neighbors are labels that could meet at some level, so a city's are farther off than a village's.
+After that, an edited label may push less important ones. A label that the edit pushed or freed may push in turn, but the next ones only take free room. A label that was waiting for one that's removed or moved takes the room that it can use without turning or pushing, before any less important label chooses. Last, labels may appear earlier in what's left over, without changing side. So a change travels three neighbors at most. Neighbors are labels that could meet at some level, so a city's are farther off than a village's.
 
 | With a million names, 100,000 obstacles and 12 levels (cpp/scale.cpp) | Time |
 |-|-|
@@ -82,6 +82,7 @@ Where the proofs stop:
 
 Only tested, by examples and by random editing sessions in tests/, which compare every placement with a plain model of the repair:
 - Which labels an edit lets choose again, how ties between labels and sides are settled, that a label keeps its place from its equals, and that an edit to an automatic label never moves or delays a more important one.
+- That room which a removed or moved label gives up goes first to those that were waiting for it. The proofs of no overlap, local repair and no needless hiding cover that step too.
 - That pinning a label where it is changes no other.
 - The order of the other lists, that they have no repeats, and which problem a refusal names.
 - That a restored sheet takes later edits as the original would.

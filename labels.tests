@@ -277,6 +277,40 @@ test "a city doesn't take the place of a farm that's moved, and is still in its 
     == [Change { id: 2, before: on(:north_east, 0), after: on(:north_east, 0) }]
 }
 
+test "a city that never appeared has its pick of the sides that a farm leaves" {
+  farm = Label { feature: place(2, -20, -5, 50), placement: on(:north_east, 0) }
+  hidden =
+    [waiting_city.feature, place(3, 1, 0, 5)].map(feature => Label { feature, placement: none })
+  var sheet = Sheet.restore([1], Snapshot { labels: hidden + [farm], obstacles: [] })
+  _ = sheet.apply([:remove_feature(2)])
+  expect sheet.placement(1) == on(:north_east, 0) and sheet.placement(3) == on(:south_east, 0)
+}
+
+// This is just east of a point at `x`, at level 1 only.
+fn shed_beside(x: Coordinate, south: Coordinate = 2) -> Edit {
+  area = Area { west: x + 10, south, east: x + 11, north: 3 }
+  :put_obstacle(Obstacle { id: 1, area, margin: 0, first_zoom: 1, last_zoom: 1 })
+}
+
+// On its old side, the farm would still be in the city's way, but not in the other's.
+test "a city gets the room that a moved farm turns away from, ahead of a town or a hamlet" {
+  var sheet = restored([waiting_city, shown_farm, automatic(3, 350, each(500, 5), 1)])
+  _ = sheet.apply([move_farm(-100), shed_beside(-100)])
+  expect sheet.placement(1) == on(:north_east, 0) and sheet.placement(2) == on(:south_east, 0)
+}
+
+test "a farm that's moved can't turn into the room that it gave up" {
+  var sheet = restored([waiting_city, shown_farm])
+  _ = sheet.apply([move_farm(450), shed_beside(450, south: -3)])
+  expect sheet.placement(1) == on(:north_east, 0) and sheet.placement(2) == on(:south_west, 0)
+}
+
+test "a city that's waiting for a farm still turns if the same batch pushes it" {
+  var sheet = restored([waiting_city, shown_farm, waiting_hamlet])
+  _ = sheet.apply([:remove_feature(2), shed_beside(0)])
+  expect sheet.placement(1) == on(:south_east, 0) and sheet.placement(3) == on(:north_east, 0)
+}
+
 test "pinning a label where it is changes no other" {
   town = automatic(1, 0, 900, 0)
   pinned = Label { ..town, feature: Feature { ..town.feature, pin: town.placement } }
@@ -285,10 +319,7 @@ test "pinning a label where it is changes no other" {
     each(Edit.pin(Pin { id: 1, placement: on(:north_east, 0) }), Edit.put_feature(pinned.feature)),
   ]
 
-  area = Area { west: 10, south: 2, east: 11, north: 3 }
-  if each(false, true) {
-    edits.push(:put_obstacle(Obstacle { id: 1, area, margin: 0, first_zoom: 1, last_zoom: 1 }))
-  }
+  if each(false, true) { edits.push(shed_beside(0)) }
 
   var sheet = restored([town, waiting])
   expect sheet.apply(edits) == []

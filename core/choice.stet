@@ -5,8 +5,9 @@ import ./features { Feature, Placement, Position, Side, Zoom }
 import ./holds { Hold }
 import ./occupants { Label, Occupant, blocking_is_near }
 
-// Whether a label may take room from less important ones.
-pub type Manner = pushing | yielding
+// Whether a label may take room from less important ones. One that's yielding may still take a
+// place that they only have a hold on, and one that's deferring may not.
+pub type Manner = pushing | yielding | deferring
 
 // Between equals, whichever is already there stays.
 pub fn outranks(feature: Feature, other: Feature) -> Bool {
@@ -23,10 +24,16 @@ pub spec fn is_open(board: Board, feature: Feature, placement: Placement, manner
   }
 }
 
-// An equal that has a hold was in the way of this placement.
-pub spec fn is_held(holds: [Hold], feature: Feature, placement: Placement, board: Board) -> Bool {
+// A label whose hold has to be respected was in the way of this placement.
+pub spec fn is_held(
+  holds: [Hold],
+  feature: Feature,
+  placement: Placement,
+  manner: Manner,
+  board: Board,
+) -> Bool {
   any hold in holds {
-    hold.staying.feature.importance >= feature.importance
+    (manner is :deferring or hold.staying.feature.importance >= feature.importance)
       and not Occupant.label(hold.was).leaves_room(feature, placement, board.scales)
   }
 }
@@ -42,7 +49,8 @@ pub spec fn is_shut_before(
 ) -> Bool {
   every earlier: Placement {
     if earlier.position == position and feature.min_zoom <= earlier.first_zoom < zoom {
-      not is_open(board, feature, earlier, manner) or is_held(holds, feature, earlier, board)
+      not is_open(board, feature, earlier, manner)
+        or is_held(holds, feature, earlier, manner, board)
     }
   }
 }
@@ -68,7 +76,7 @@ pub fn choose(
   claim every _, other in board.labels {
     if other.feature.pin is not none
         or other.feature.importance >= feature.importance
-        or manner is :yielding {
+        or manner is not :pushing {
       Occupant.label(other).is_clear_of(Label { feature, placement: result }, board.scales)
     }
   }
@@ -100,9 +108,9 @@ pub fn choose(
   best.min_by(option => search.count_pushed(option, board))
 }
 
-// Returns the earliest placement that a label can have without moving or pushing anything. One
-// that has no side to keep may take any.
-pub fn advance(board: Board, label: Label) -> Placement? {
+// Returns the earliest placement that a label can have without moving, pushing anything or taking
+// a place that's held. One that has no side to keep may take any.
+pub fn advance(board: Board, label: Label, holds: [Hold] = []) -> Placement? {
   claim if result is some(placement) {
     placement.position is :side(_)
       and label.feature.min_zoom <= placement.first_zoom < board.scales.count()
@@ -119,8 +127,8 @@ pub fn advance(board: Board, label: Label) -> Placement? {
         label.feature,
         :side(side),
         result?.first_zoom else board.scales.count(),
-        :yielding,
-        [],
+        :deferring,
+        holds,
       )
     }
   }
@@ -130,15 +138,23 @@ pub fn advance(board: Board, label: Label) -> Placement? {
     Occupant.label(other).is_clear_of(Label { ..label, placement: result }, board.scales)
   }
 
-  claim if label.is_valid() and (label.placement is none or result is not none) {
+  claim if holds.is_empty()
+      and label.is_valid()
+      and (label.placement is none or result is not none) {
     board.is_settled(Label { ..label, placement: result })
   }
 
-  claim if board.has(label) and label.feature.pin is none and label.placement is some(was) {
+  claim if holds.is_empty()
+      and board.has(label)
+      and label.feature.pin is none
+      and label.placement is some(was) {
     result is some(now) and now.position == was.position and now.first_zoom <= was.first_zoom
   }
 
-  claim if board.has(label) and label.feature.pin is none and board.is_settled(label) {
+  claim if holds.is_empty()
+      and board.has(label)
+      and label.feature.pin is none
+      and board.is_settled(label) {
     result == label.placement
   }
 
@@ -162,10 +178,11 @@ pub fn advance(board: Board, label: Label) -> Placement? {
   }
 
   some(:side(side)) =
-    label.placement?.position else return choose(board, label.feature, none, :yielding)
+    label.placement?.position else return choose(board, label.feature, none, :deferring, holds)
 
-  var search = Search.new(label.feature, [side], :yielding, [])
+  var search = Search.new(label.feature, [side], :deferring, holds)
   search.avoid_labels(board)
+  search.avoid_holds(board)
   search.avoid_obstacles(board)
   prove if label.placement is some(was)
       and was.first_zoom > label.feature.min_zoom
@@ -278,7 +295,7 @@ fn Search.avoid_labels(edit self, board: Board) {
   }
 }
 
-// Between equals, the one that has a hold stays.
+// Between equals, the one that has a hold stays. A label that's deferring waits for any hold.
 fn Search.avoid_holds(edit self, board: Board) {
   proved require @is_prompt(board)
   claim @follows(old self) and @is_prompt(board)
@@ -286,7 +303,10 @@ fn Search.avoid_holds(edit self, board: Board) {
   for hold in @holds {
     invariant @follows(old self) and @is_prompt(board)
 
-    if hold.staying.feature.importance < @feature.importance { continue }
+    if @manner is not :deferring and hold.staying.feature.importance < @feature.importance {
+      continue
+    }
+
     for at in 0..@options.size {
       invariant @follows(old self) and @is_prompt(board)
 

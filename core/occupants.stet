@@ -192,6 +192,22 @@ pub fn Occupant.holds_back(self, label: Label, scales: Scales) -> Bool {
   })
 }
 
+// Says whether this keeps a label from appearing at `first_zoom` on its own side, or on one of the
+// eight if it has none.
+pub fn Occupant.delays(self, label: Label, first_zoom: Zoom, scales: Scales) -> Bool {
+  Side.all.any(side => {
+    placement = Placement { position: :side(side), first_zoom }
+    (label.placement is none or label.placement?.position == placement.position)
+      and @last_blocked(label.feature, placement, scales) is not none
+  })
+}
+
+// Says whether this delays a label at the level before it appears.
+pub fn Occupant.keeps_waiting(self, label: Label, scales: Scales) -> Bool {
+  earlier = (label.placement?.first_zoom else scales.count()) - 1
+  earlier >= label.feature.wanted_zoom() and @delays(label, earlier, scales)
+}
+
 // This meets the extent at `zoom` or when it appears, whichever is later.
 pub spec fn Occupant.is_near_from(self, extent: Extent, zoom: Zoom, scales: Scales) -> Bool {
   @first_zoom() is some(first)

@@ -5,7 +5,7 @@
 // Whatever room is left over goes to labels that can use it without moving, which frees no more
 // room. So the repair ends three steps from the edit at most.
 
-part proofs/repair
+part heirs, proofs/repair
 
 import ./board { Board }
 import ./changes { Change, are_changes_between, has_originals, list_changes }
@@ -27,6 +27,12 @@ type Repair {
   // new maps to none.
   before: Map<Id, Label?> = Map(),
   vacated: Vacated,
+  // The labels that were waiting for one that's been removed or moved.
+  heirs: Set<Id> = Set(),
+  // The heirs that may have more room than when they last looked.
+  offers: Turns = Turns.new(),
+  // The labels whose holds have been in an heir's way.
+  contested: Set<Id> = Set(),
   // The board before the batch, and what was asked of it.
   start: ProofOnly<Board>,
   batch: ProofOnly<Batch>,
@@ -74,7 +80,7 @@ fn Repair.new(batch: Batch, edits: ProofOnly<List<Edit>>, edit board: Board) -> 
   claim result.is_under_way(board) and identical(board.obstacles, old board.obstacles)
   claim every id, _ in old board.labels { batch.features.has(id) or board.labels.has(id) }
   claim every id, _ in batch.features { not board.labels.has(id) }
-  claim only_pins_are_new(old board, board)
+  claim only_pins_are_new(old board, board) and result.knows_heirs()
 
   var repair = Repair {
     vacated: Vacated.new(board.scales),
@@ -128,10 +134,11 @@ fn Repair.reconsider(edit self, batch: Batch, board: Board) {
 // Gives a turn to each label that was waiting for an edited one.
 fn Repair.free_neighbors(edit self, batch: Batch, board: Board) {
   proved require @is_under_way(board) and identical(batch, @batch)
-  claim @is_under_way(board)
+  proved require @knows_heirs() and every id, _ in batch.features { not board.labels.has(id) }
+  claim @is_under_way(board) and @knows_heirs()
 
   for id, edited in batch.features {
-    invariant @is_under_way(board)
+    invariant @is_under_way(board) and @knows_heirs()
 
     gone = @original(id, board) else continue
 
@@ -140,10 +147,13 @@ fn Repair.free_neighbors(edit self, batch: Batch, board: Board) {
 
     prove @is_within(0, id, board)
     proof neighbors_are_a_step_farther(1, gone, @edits, @start, board)
+    proof neighbors_are_a_step_farther(1, gone, @edits, @start, @start)
+
+    waiting = board.held_back_by(:label(gone))
+    if has_left(gone, edited) { @name_heirs(gone, waiting, board) }
 
     // A village's going is no reason for a city to move.
-    freed = board.held_back_by(:label(gone))
-      .filter(label => not choice.outranks(label.feature, gone.feature))
+    freed = waiting.filter(label => not choice.outranks(label.feature, gone.feature))
     @give_turns(freed, :touched, board)
   }
 }
@@ -270,10 +280,20 @@ fn Repair.add_features(edit self, batch: Batch, edit board: Board) {
 fn Repair.take_turns(edit self, edit board: Board) {
   proved require @is_under_way(board)
   proved require @is_in_order(board)
+  proved require @knows_heirs() and every id in @heirs { @keeps_track_of(id, board) }
   claim @is_under_way(board) and @loses_nothing(board, old self, old board)
   claim identical(board.obstacles, old board.obstacles) and @turns.is_empty()
 
-  while @start_turn(edit board) is some(turn) { @take_turn(turn, edit board) }
+  loop {
+    invariant @is_under_way(board) and @is_in_order(board) and @knows_heirs()
+    invariant @loses_nothing(board, old self, old board)
+    invariant identical(board.obstacles, old board.obstacles)
+
+    @serve_heirs(edit board)
+    turn = @start_turn(edit board) else return
+    @take_turn(turn, edit board)
+    @renew_offers(board.labels[turn.feature.id], board)
+  }
 }
 
 // Takes the next label off the board.
@@ -303,17 +323,27 @@ fn Repair.take_turn(edit self, turn: Turn, edit board: Board) {
   claim identical(board.obstacles, old board.obstacles) and board.labels.has(turn.feature.id)
   claim @is_in_order(board)
 
+  label = @choice_for(turn, board)
+  prove has_cause(label, @start, board)
+  @place(label, if turn.ring is :edited { :touched } else { :outer }, edit board)
+}
+
+// Returns where a label that's off the board would go, if it had its turn now.
+fn Repair.choice_for(self, turn: Turn, board: Board) -> Label {
+  proved require @agrees_with(board) and board.scales.suit(turn.feature)
+
   Turn { feature, ring } = turn
   former = @original(feature.id, board)?.placement?.position
   placement = choice.choose(board, feature, former, ring.manner, @holds_near(feature, board))
-  prove has_cause(Label { feature, placement }, @start, board)
-  @place(Label { feature, placement }, if ring is :edited { :touched } else { :outer }, edit board)
+  Label { feature, placement }
 }
 
 // A hold lasts until its label has had its turn.
 fn Repair.holds_near(self, feature: Feature, board: Board) -> List<Hold> {
   proved require @agrees_with(board) and board.scales.suit(feature)
-  claim every hold in result { @start.has(hold.was) }
+  claim every hold in result {
+    @start.has(hold.was) and @turns.waiting.has(hold.was.feature.id)
+  }
 
   @vacated.near(feature).filter_map(id => {
     turn = try @turns.waiting.get(id)
@@ -351,11 +381,11 @@ fn Repair.fill_gaps(edit self, edit board: Board) {
     invariant @is_finishing(board) and @loses_nothing(board, old self, old board)
     invariant identical(board.obstacles, old board.obstacles)
 
-    @advance(board.labels[turn.feature.id], edit board)
+    @fill_gap(board.labels[turn.feature.id], edit board)
   }
 }
 
-fn Repair.advance(edit self, label: Label, edit board: Board) {
+fn Repair.fill_gap(edit self, label: Label, edit board: Board) {
   proved require @agrees_with(board) and board.has(label) and label.feature.pin is none
   proved require @is_local(board) and @is_within(3, label.feature.id, board)
   claim @agrees_with(board) and @loses_nothing(board, old self, old board)
@@ -370,8 +400,26 @@ fn Repair.advance(edit self, label: Label, edit board: Board) {
 
   claim @is_local(board)
 
-  advanced = Label { ..label, placement: choice.advance(board, label) }
-  if advanced == label { return }
+  @advance(label, [], edit board)
+  proof distances_remain(@edits, @start, old board, board)
+  proof advancing_frees_nothing(old board, board)
+}
+
+// Lets a label appear earlier, in room that's free and isn't held.
+fn Repair.advance(edit self, label: Label, holds: [Hold], edit board: Board) {
+  proved require @agrees_with(board) and board.has(label) and label.feature.pin is none
+  proved require every hold in holds { @start.has(hold.was) }
+  claim @agrees_with(board) and @loses_nothing(board, old self, old board)
+  claim only_advances(old board, board)
+  claim every id, _ in @before { (old @before).has(id) or id == label.feature.id }
+  claim every id, now in board.labels { id == label.feature.id or (old board).has(now) }
+  claim board.labels.get(label.feature.id) is some(now)
+    and (if holds.is_empty() { (old board).is_settled(now) })
+    and (now == label or has_cause(now, @start, old board))
+
+  advanced = Label { ..label, placement: choice.advance(board, label, holds) }
+  earlier = advanced.placement else return
+  if label.placement is some(shown) and shown.first_zoom <= earlier.first_zoom { return }
 
   @lift(label.feature.id, edit board)
   prove every _, other in board.labels {
@@ -386,8 +434,6 @@ fn Repair.advance(edit self, label: Label, edit board: Board) {
   // It only took free room, so it displaced nothing.
   prove every _, other in lifted.labels { board.has(other) }
   prove every id, other in old board.labels { id == label.feature.id or board.has(other) }
-  proof distances_remain(@edits, @start, old board, board)
-  proof advancing_frees_nothing(old board, board)
 }
 
 // Puts a label on the board, and gives a turn to each that it pushes off.
@@ -452,8 +498,11 @@ fn Repair.place_obstacle(edit self, obstacle: Obstacle, edit board: Board) {
 }
 
 fn Repair.give_turn(edit self, feature: Feature, ring: Ring, board: Board) {
-  former_zoom = @original(feature.id, board)?.placement?.first_zoom else board.scales.count()
-  @turns.add(Turn { feature, ring }, former_zoom)
+  @turns.add(Turn { feature, ring }, @former_zoom(feature.id, board))
+}
+
+fn Repair.former_zoom(self, id: Id, board: Board) -> Size {
+  @original(id, board)?.placement?.first_zoom else board.scales.count()
 }
 
 fn Repair.give_turns(edit self, labels: [Label], ring: Ring, board: Board) {

@@ -71,6 +71,19 @@ pub fn Turns.add(edit self, turn: Turn, former_zoom: Size) {
   @queue.push(ticket, goes_before)
 }
 
+// Returns the next turn, if it's more important than all of the others.
+pub fn Turns.pop_ahead_of(edit self, others: Turns) -> Turn? {
+  claim every id, turn in @waiting { (old @waiting).get(id) == turn }
+  claim if result is some(turn) {
+    (old @waiting).get(turn.feature.id) == turn
+      and every _, other in others.waiting { other.feature.importance < turn.feature.importance }
+  }
+
+  next = try @queue.peek()
+  if others.queue.peek() is some(rival) and rival.importance >= next.importance { return none }
+  @pop()
+}
+
 pub fn Turns.pop(edit self) -> Turn? {
   claim if result is some(turn) { (old @waiting).get(turn.feature.id) == turn }
   claim every id: Id {

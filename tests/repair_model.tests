@@ -103,12 +103,16 @@ pub fn repaired(was: Model, edited: Model, reconsidered: [Id]) -> Map<Id, Placem
   }
 
   now.placements.retain((id, _) => not pushed.has(id))
-  while steps.keys().min_by(id => rank(was, now.features[id], steps[id])) is some(id) {
+  var line = Line { heirs: heirs(was, edited).sorted_by(heir => rank(was, heir, 3)) }
+  loop {
+    next = steps.keys().min_by(id => rank(was, now.features[id], steps[id]))
+    line.serve(was, edit now, steps, ahead_of: next)
+    id = next else break
     step = steps[id]
     steps.swap_remove(id)
-    for other in choose(was, edit now, id, steps.keys(), step < 2) {
-      _ = steps.get_or_insert(other, step + 1)
-    }
+    others = choose(was, edit now, id, steps.keys(), step < 2)
+    for other in others { _ = steps.get_or_insert(other, step + 1) }
+    for moved in others + [id] { line.recall(was, now, moved) }
   }
 
   fill_gaps(was, edit now)
@@ -130,6 +134,19 @@ fn if_they_stay(was: Model, now: Model, waiting: [Id]) -> Model {
   Model { resolutions: now.resolutions, features: now.features, placements }
 }
 
+// Returns the labels of `staying` that are in the way of a placement, and were before the batch.
+fn still_in_the_way(
+  was: Model,
+  staying: Model,
+  feature: Feature,
+  placement: Placement,
+) -> List<Id> {
+  staying.in_the_way(feature, placement)
+    .keys()
+    .filter(holder => was.in_the_way(feature, placement).has(holder))
+    .map(holder => holder.1)
+}
+
 // Gives a label its best placement, and returns the labels that it pushed off.
 fn choose(was: Model, edit model: Model, id: Id, waiting: [Id], is_pushing: Bool) -> List<Id> {
   (feature, former) = (model.features[id], was.placements.get(id)?.position)
@@ -141,11 +158,9 @@ fn choose(was: Model, edit model: Model, id: Id, waiting: [Id], is_pushing: Bool
     })
 
     if not is_open { return none }
-    holders = staying.in_the_way(feature, placement)
-      .keys()
-      .filter(holder => was.in_the_way(feature, placement).has(holder))
-    if not holders.all(((_, other)) => may_push(feature, model.features[other])) { return none }
-    (placement, (rivals + holders).map(rival => rival.1))
+    holders = still_in_the_way(was, staying, feature, placement)
+    if not holders.all(other => may_push(feature, model.features[other])) { return none }
+    (placement, rivals.map(rival => rival.1) + holders)
   })
 
   best = open.min_by(((option, rivals)) => {
@@ -157,6 +172,55 @@ fn choose(was: Model, edit model: Model, id: Id, waiting: [Id], is_pushing: Bool
   model.placements[id] = chosen
   model.placements.retain((other, _) => not pushed.has(other))
   pushed
+}
+
+// The heirs in order of importance, those that have had their look at the room, and the labels that
+// have been in an heir's way while they were waiting to choose.
+data Line { heirs: List<Feature>, served: Set<Id> = Set(), contested: Set<Id> = Set() }
+
+fn Line.serve(edit self, was: Model, edit now: Model, steps: Map<Id, Int>, ahead_of: Id?) {
+  for heir in copy @heirs {
+    if ahead_of is some(id) and now.features[id].importance >= heir.importance { return }
+    if @served.has(heir.id) { continue }
+    @served.add(heir.id)
+
+    free = earlier_options(now, heir).filter(option => now.in_the_way(heir, option).is_empty())
+    best = free.first() else continue
+    var expected = if_they_stay(was, now, steps.keys())
+    soonest = earlier_options(now, heir).filter(option => option.first_zoom == best.first_zoom)
+    @contested.extend(expected.placements.keys().filter(id => {
+      [was, expected].all(
+        model => soonest.any(option => model.in_the_way(heir, option).has((:label, id)))
+      )
+    }))
+
+    for id in expected.placements.keys() {
+      if not @contested.has(id) { continue }
+      var chosen = copy now
+      _ = choose(was, edit chosen, id, steps.keys(), steps[id] < 2)
+      expected.placements.swap_remove(id)
+      if chosen.placements.get(id) is some(placement) { expected.placements[id] = placement }
+    }
+
+    taken = free.first_where(option => still_in_the_way(was, expected, heir, option).is_empty())
+    if taken is some(placement) { now.placements[heir.id] = placement }
+  }
+}
+
+// An heir has another look when a label that used to hold it back has changed.
+fn Line.recall(edit self, was: Model, now: Model, id: Id) {
+  if not is_edited(was, now, :label, id) and was.placements.get(id) == now.placements.get(id) {
+    return
+  }
+
+  for heir in @heirs {
+    zoom = first_zoom(now, heir.id)
+    if zoom > heir.min_zoom
+        and was.blockers(heir, zoom - 1)
+          .any(blocker => (blocker.kind, blocker.id) == (:label, id)) {
+      @served.swap_remove(heir.id)
+    }
+  }
 }
 
 // Offers the room that's left to every label on the sheet, and not just to those near the edit.

@@ -46,6 +46,17 @@ spec fn Repair.loses_nothing(self, board: Board, earlier: Repair, was: Board) ->
   }
 }
 
+// The batch leaves this label's feature alone, and edits a neighbor.
+spec fn Repair.may_inherit(self, id: Id) -> Bool {
+  @start.labels.has(id) and not @batch.features.has(id) and @is_within(1, id, @start)
+}
+
+spec fn Repair.knows_heirs(self) -> Bool {
+  (every id in @heirs { @may_inherit(id) }) and every id, offer in @offers.waiting {
+    @heirs.has(id) and @batch.feature_after(id, @start) == offer.feature
+  }
+}
+
 // What the label waits for is on the board, or is a label that was there at the start. The room
 // that those have left is handed out at the end.
 spec fn has_cause(label: Label, start: Board, board: Board) -> Bool {
@@ -161,6 +172,12 @@ proof fn advancing_frees_nothing(was: Board, now: Board) {
 
   claim every label: Label {
     if was.is_settled(label) { now.is_settled(label) }
+  }
+
+  claim every start: Board {
+    every label: Label {
+      if has_cause(label, start, was) { has_cause(label, start, now) }
+    }
   }
 
   prove every feature: Feature {

@@ -1,0 +1,117 @@
+// A label that was waiting for one that's removed or moved is its heir. An heir doesn't have to
+// make do with what's left over: before any lesser label has a turn, it takes the room that it can
+// use without moving or pushing.
+
+part of repair
+
+// Says whether an edit removes a label, moves its point or pins it in another position.
+fn has_left(was: Label, edited: Feature?) -> Bool {
+  feature = edited else return true
+  (feature.x, feature.y) != (was.feature.x, was.feature.y)
+    or (feature.pin is some(pin) and pin.position != was.placement?.position)
+}
+
+fn Repair.name_heirs(edit self, gone: Label, waiting: [Label], board: Board) {
+  proved require @agrees_with(board) and @knows_heirs()
+  proved require every label in waiting { board.has(label) and @may_inherit(label.feature.id) }
+  claim @knows_heirs()
+
+  for label in waiting {
+    invariant @knows_heirs()
+
+    if not Occupant.label(gone).keeps_waiting(label, board.scales) { continue }
+    @heirs.add(label.feature.id)
+    @make_offer(label.feature, board)
+  }
+}
+
+fn Repair.make_offer(edit self, heir: Feature, board: Board) {
+  @offers.add(Turn { feature: heir, ring: :outer }, @former_zoom(heir.id, board))
+}
+
+// Makes the offers to heirs that are more important than all who have yet to choose.
+fn Repair.serve_heirs(edit self, edit board: Board) {
+  proved require @is_under_way(board) and @is_in_order(board)
+  proved require @knows_heirs() and every id in @heirs { @keeps_track_of(id, board) }
+  claim @is_under_way(board) and @is_in_order(board) and @knows_heirs()
+  claim @loses_nothing(board, old self, old board)
+  claim identical(board.obstacles, old board.obstacles)
+
+  while @offers.pop_ahead_of(@turns) is some(offer) {
+    invariant @is_under_way(board) and @is_in_order(board) and @knows_heirs()
+    invariant @loses_nothing(board, old self, old board)
+    invariant identical(board.obstacles, old board.obstacles)
+
+    @inherit(board.labels[offer.feature.id], edit board)
+  }
+}
+
+// Lets an heir appear earlier, in room that's free and that no label will come back to.
+fn Repair.inherit(edit self, heir: Label, edit board: Board) {
+  proved require @is_under_way(board) and @is_in_order(board)
+  proved require board.has(heir) and heir.feature.pin is none and @may_inherit(heir.feature.id)
+  proved require every _, turn in @turns.waiting {
+    turn.feature.importance < heir.feature.importance
+  }
+
+  claim @is_under_way(board) and @is_in_order(board)
+  claim @loses_nothing(board, old self, old board)
+  claim identical(board.obstacles, old board.obstacles)
+
+  free = choice.advance(board, heir) else return
+  if free == heir.placement { return }
+
+  holds = @holds_near(heir.feature, board)
+    .filter(hold => Occupant.label(hold.was).delays(heir, free.first_zoom, board.scales))
+  for hold in holds {
+    if Occupant.label(hold.staying).delays(heir, free.first_zoom, board.scales) {
+      @contested.add(hold.was.feature.id)
+    }
+  }
+
+  @advance(heir, holds.map(hold => @as_expected(hold, board)), edit board)
+  proof advancing_frees_nothing(old board, board)
+  proof distances_remain(@edits, @start, @start, board)
+  proof distances_remain(@edits, @start, old board, board)
+}
+
+// A label that's in an heir's way may not stay there, and then a lesser heir mustn't get the room
+// first. So from then on, heirs take it to be where it would go if it chose now.
+fn Repair.as_expected(self, hold: Hold, board: Board) -> Hold {
+  proved require @agrees_with(board) and @turns.waiting.has(hold.was.feature.id)
+  claim result.was == hold.was
+
+  id = hold.was.feature.id
+  if not @contested.has(id) { return hold }
+  Hold { ..hold, staying: @choice_for(@turns.waiting[id], board) }
+}
+
+// A turn may free the old place of the label that had it, and of each that it pushed or whose hold
+// it took. The heirs that were held back by those may look again.
+fn Repair.renew_offers(edit self, label: Label, board: Board) {
+  proved require @agrees_with(board) and @knows_heirs() and board.has(label)
+  claim @knows_heirs()
+
+  if @heirs.is_empty() { return }
+
+  if @original(label.feature.id, board) is some(was) and was != label { @offer_room_of(was, board) }
+  placement = label.placement else return
+  for hold in @holds_near(label.feature, board) {
+    invariant @knows_heirs()
+
+    if hold.last_blocked(label.feature, placement, board.scales) is not none {
+      @offer_room_of(hold.was, board)
+    }
+  }
+}
+
+fn Repair.offer_room_of(edit self, was: Label, board: Board) {
+  proved require @agrees_with(board) and @knows_heirs() and @start.has(was)
+  claim @knows_heirs()
+
+  for label in board.held_back_by(:label(was)) {
+    invariant @knows_heirs()
+
+    if @heirs.has(label.feature.id) { @make_offer(label.feature, board) }
+  }
+}
