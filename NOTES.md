@@ -3,13 +3,6 @@
 ## Open questions about the spec
 - **Does a name that shrinks give up room, as a moved one does?** Rule 11 is taken to cover a name whose feature is removed, whose point is moved, or that's pinned in another position. If it's only made smaller, wanted later or unpinned, a lesser name may get its room ahead of a greater one.
 - **Has a moved name given up its room if the same batch then pushes it away?** It's taken not to have, since a name that was waiting would have had to push it. So a lesser name that chose in the meantime may keep that room. This can't happen in a batch that only moves one automatic name.
-- **What if two labels that are fixed by hand collide?** Neither can give way without undoing a cartographer's choice, so the edit is refused, and names the two. That's so even if one's text only covers the other's point. Such a pair could be allowed instead.
-- **May a label that's fixed by hand lie on an obstacle?** Yes. The cartographer's choice wins.
-- **Which wins, steadiness or importance?** Strict order of importance would let one edit ripple across the sheet, so steadiness wins. After edits, a label can be left waiting for a less important one, or on a side that's no longer its best, until the caller asks to reconsider it.
-- **How far may a small edit beside a city reach?** Three neighbors, however far off they are. An obstacle or a pin that's under a city's name only at the closest level turns that name at every level, which can move names a third of the way across a sheet. The alternative is that such a city may only take free room, and may then appear much later.
-- **Should a snapshot carry its resolutions?** It doesn't, so `restore` accepts a different list if no rule is broken by it.
-- **Is zoom continuous?** The supported levels are taken to be a list of scales that the caller gives. Nothing is promised between them, and a few names do overlap there.
-- **What shape is an obstacle?** An upright rectangle on the ground, with a margin in pixels. A winding road is a row of them.
 
 ## Rules that always hold
 1. **No overlap.** No two shown labels overlap at any supported zoom level.
@@ -25,6 +18,11 @@
 11. **Room goes to those who waited.** Room that a removed or moved name gives up never goes to a lesser automatic name ahead of a greater one that was waiting for it and could use it without turning or pushing.
 
 ## Other rules
+- An edit that leaves two pins colliding is refused, and names the two. That's so even if one's text only covers the other's point. A pin may lie on an obstacle.
+- Steadiness beats importance, apart from rule 11. After edits, a label can be left waiting for a less important one, or on a side that's no longer its best, until the caller asks to reconsider it.
+- A small obstacle under a city's name turns it, and may reach three neighbors however far off they are. That's better than hiding the city.
+- The supported levels are the resolutions that the caller lists. Nothing is promised between them.
+- An obstacle is an upright rectangle on the ground, with a margin in pixels. A winding road is a row of them.
 - Boxes that only touch don't overlap. The caller adds any spacing to a label's size.
 - A symbol is taken to appear with its label. Text never covers another shown label's symbol or point, but symbols may overlap each other. Symbols may lie on obstacles.
 - Of the sides that appear equally early, a label takes the one that it had, then the one that pushes the fewest labels, then the first of NE, SE, NW, SW, E, W, N and S.
@@ -40,5 +38,5 @@
 - A change is reported if a label's position or first level differs, or if it's shown at some level and its point, size or symbol differs.
 - A hidden label is blocked on its own side, or on all eight if it never appears. `explain` may show another side as free, which `reconsider` would then take. That can be so even just after all labels were reconsidered, if one waited for an equal that then moved.
 - Every list of labels is in order of id.
-- A snapshot that breaks a rule is refused, and not mended.
+- A snapshot that breaks a rule is refused, and not mended. It may be restored with other resolutions if it breaks no rule.
 - Coordinates are within ±10^18, sizes and offsets within 10^6 pixels, and resolutions at most 10^12, so that all arithmetic is exact in 64 bits.

@@ -326,6 +326,20 @@ test "pinning a label where it is changes no other" {
   expect sheet.snapshot().labels == [pinned, waiting]
 }
 
+test "a small obstacle turns a city, unless the same batch pins the city where it is" {
+  town = automatic(1, 0, 900, 0)
+  var turned = restored([town]), pinned = restored([town])
+  expect turned.apply([shed_beside(0)])
+    == [Change { id: 1, before: on(:north_east, 0), after: on(:south_east, 0) }]
+  expect pinned.apply([shed_beside(0), :pin(Pin { id: 1, placement: on(:north_east, 0) })]) == []
+}
+
+test "two pins are refused though one's text only covers the other's point" {
+  far_off = Placement { position: :offset(Offset { east: 500, north: 500 }), first_zoom: 0 }
+  var sheet = sheet_of([Feature { ..city, pin: on(:north_east, 0) }])
+  expect sheet.apply([:put_feature(Feature { ..village, pin: far_off })]) fails :pins_collide(_)
+}
+
 test "a hidden label names what blocks each of its sides" {
   sheet = sheet_of([city, village])
   expect sheet.hidden(country, 0) == [2] and sheet.hidden(country, 1) == []
@@ -370,6 +384,12 @@ test "a snapshot that breaks a rule is refused" {
   }
 
   expect Sheet.restore([100, 10, 1], snapshot) fails :misplaced_label(2)
+}
+
+test "a snapshot can be restored with other resolutions, if it breaks no rule" {
+  snapshot = sheet_of([city, village]).snapshot()
+  expect Sheet.restore([90, 9], snapshot).snapshot() == snapshot
+  expect Sheet.restore([100, 90], snapshot) fails :misplaced_label(2)
 }
 
 test "a snapshot with a repeated id or a missing level is refused" {
