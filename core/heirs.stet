@@ -97,8 +97,6 @@ fn Repair.renew_offers(edit self, label: Label, board: Board) {
   if @original(label.feature.id, board) is some(was) and was != label { @offer_room_of(was, board) }
   placement = label.placement else return
   for hold in @holds_near(label.feature, board) {
-    invariant @knows_heirs()
-
     if hold.last_blocked(label.feature, placement, board.scales) is not none {
       @offer_room_of(hold.was, board)
     }

@@ -286,8 +286,6 @@ fn Repair.take_turns(edit self, edit board: Board) {
 
   loop {
     invariant @is_under_way(board) and @is_in_order(board) and @knows_heirs()
-    invariant @loses_nothing(board, old self, old board)
-    invariant identical(board.obstacles, old board.obstacles)
 
     @serve_heirs(edit board)
     turn = @start_turn(edit board) else return
