@@ -299,6 +299,17 @@ test "a city gets the room that a moved farm turns away from, ahead of a town or
   expect sheet.placement(1) == on(:north_east, 0) and sheet.placement(2) == on(:south_east, 0)
 }
 
+// The cottage was waiting for the farm too, and a pond keeps it from appearing early on its own
+// side.
+test "a city gets a farm's room ahead of a hamlet, once a cottage has turned out of its way" {
+  (farm, cottage) = (automatic(2, -200, 50, 0), automatic(4, 300, 20, 1))
+  labels: List<Label> = [automatic(1, 0, 900, 2), farm, automatic(3, 100, 5, 2), cottage]
+  pond = Obstacle { ..lake(1, 0, 0), area: Area { west: 4200, south: 500, east: 4201, north: 501 } }
+  var sheet = Sheet.restore([100, 10, 1], Snapshot { labels, obstacles: [pond] })
+  _ = sheet.apply([:remove_feature(2)])
+  expect sheet.placement(4) == on(:south_east, 0) and sheet.placement(1) == on(:north_east, 0)
+}
+
 test "a farm that's moved can't turn into the room that it gave up" {
   var sheet = restored([waiting_city, shown_farm])
   _ = sheet.apply([move_farm(450), shed_beside(450, south: -3)])
