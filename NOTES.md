@@ -29,7 +29,7 @@
 - Between labels of equal importance, the one that's already there stays, even if the same batch edits it or something stronger delays it. One that's moved or resized counts as being there only where it would be in the way both before and after. On a new sheet, the lower id goes first.
 - A label that has yet to choose holds its old side against its equals, even if it then goes elsewhere. They may appear earlier once it has gone, but don't change side for that.
 - A name was waiting for another if that kept it from appearing a level earlier on its own side, or on any if it never appeared. Once the other is removed or moved, it appears as early as it can on that side without pushing anything. That's no reason for it to change side.
-- Nor does it take the place of an edited or pushed name that's still in its way: one that was in its way before, would be on its old side, and would be on the side that it then chooses. A moved name whose old side is out of the way of all who waited can't turn into their room.
+- A name that was waiting doesn't take the place of an edited or pushed name that's still in its way: one that was in its way before, would be on its old side, and would be on the side that it then chooses. A moved name whose old side is out of the way of all who waited can't turn into their room.
 - An edit to an automatic label never moves or delays one that's more important than it, both before the edit and after.
 - A pin gives the label's first level too, and overrides `min_zoom`. An unpinned label keeps its side unless another lets it appear earlier.
 - If a batch changes nothing in a feature but its pin, and the pin gives the side and first level that the label has, that gives no other label a reason to choose again. It's so by `pin` or by `put_feature`.

@@ -49,7 +49,7 @@ Coordinates are whole numbers in a unit of your choice, and y grows to the north
 
 A new sheet is placed in order of importance. Each label takes the side on which it can appear earliest and stay clear at every closer level.
 
-After that, an edited label may push less important ones. A label that the edit pushed or freed may push in turn, but the next ones only take free room. A label that was waiting for one that's removed or moved takes the room that it can use without turning or pushing, before any less important label chooses. Last, labels may appear earlier in what's left over, without changing side. So a change travels three neighbors at most. Neighbors are labels that could meet at some level, so a city's are farther off than a village's.
+After that, an edited label may push less important ones. A label that the edit pushed or freed may push in turn, but the next ones only take free room. A label that was waiting for one that's removed or moved takes the room that it can use without turning or pushing, before any less important label chooses. NOTES.md says just when a moved label has given up its room. Last, labels may appear earlier in what's left over, without changing side. So a change travels three neighbors at most. Neighbors are labels that could meet at some level, so a city's are farther off than a village's.
 
 So three neighbors can be a long way. A small obstacle under a city's name, even at the closest level only, turns that name at every level, and may change three neighbors however far off they are. To avoid that, pin the city where it is, in the same batch as the obstacle. A pin may lie on an obstacle, and pinning a name where it is changes no other.
 

@@ -71,7 +71,7 @@ pub fn Turns.add(edit self, turn: Turn, former_zoom: Size) {
   @queue.push(ticket, goes_before)
 }
 
-// Returns the next turn, if it's more important than all of the others.
+// Returns the next turn, if it's more important than every turn in `others`.
 pub fn Turns.pop_ahead_of(edit self, others: Turns) -> Turn? {
   claim every id, turn in @waiting { (old @waiting).get(id) == turn }
   claim if result is some(turn) {
