@@ -1,8 +1,7 @@
 # Notes
 
 ## Open questions about the spec
-- **Does a name that shrinks give up room, as a moved one does?** Rule 11 is taken to cover a name whose feature is removed, whose point is moved, or that's pinned in another position. If it's only made smaller, wanted later or unpinned, a lesser name may get its room ahead of a greater one.
-- **Has a moved name given up its room if the same batch then pushes it away?** It's taken not to have, since a name that was waiting would have had to push it. So a lesser name that chose in the meantime may keep that room. This can't happen in a batch that only moves one automatic name.
+- **When a receipt is taken back, which of two equals gets leftover room?** A repair prefers the one that appeared earlier before the batch. That's taken to mean just before the receipt is taken back, and not the level that the receipt returns a label to. So the one that's on the map keeps its place, and one that returns from removal counts as never having appeared.
 
 ## Rules that always hold
 1. **No overlap.** No two shown labels overlap at any supported zoom level.
@@ -15,7 +14,10 @@
 8. **Saved sheets.** Every snapshot that the library gives can be restored, with each label where it was.
 9. **Whole tiles.** Tiles drawn one by one show the same text and symbols as one view of their whole area.
 10. **Quiet pins.** Pinning a name where it is changes nothing that's drawn.
-11. **Room goes to those who waited.** Room that a removed or moved name gives up never goes to a lesser automatic name ahead of a greater one that was waiting for it and could use it without turning or pushing.
+11. **Room goes to those who waited.** Room that a removed or moved name gives up never goes to a lesser automatic name ahead of a greater one that was waiting for it and could use it without turning or pushing. Going back by a receipt comes ahead of this, and of importance.
+12. **Exact undo.** Taking back the latest batches, newest first, always succeeds, and leaves every feature, pin, placement and obstacle exactly as it was before them. Redoing them in order is just as exact.
+13. **Later work is kept.** Outside a receipt that's taken back, no feature, pin or obstacle changes, and no label changes side or appears later.
+14. **Any receipt is safe.** Whatever sheet or hand a receipt came from, taking it back leaves no overlaps, clear obstacles, no needless hiding and a snapshot that can be restored. A refused one changes nothing.
 
 ## Other rules
 - An edit that leaves two pins colliding is refused, and names the two. That's so even if one's text only covers the other's point. A pin may lie on an obstacle.
@@ -29,6 +31,8 @@
 - Between labels of equal importance, the one that's already there stays, even if the same batch edits it or something stronger delays it. One that's moved or resized counts as being there only where it would be in the way both before and after. On a new sheet, the lower id goes first.
 - A label that has yet to choose holds its old side against its equals, even if it then goes elsewhere. They may appear earlier once it has gone, but don't change side for that.
 - A name was waiting for another if that kept it from appearing a level earlier on its own side, or on any if it never appeared. Once the other is removed or moved, it appears as early as it can on that side without pushing anything. That's no reason for it to change side.
+- A name gives up room only if its feature is removed, its point is moved, or it's pinned in another position. If it's only made smaller, wanted later or unpinned, a lesser name may get its room ahead of a greater one.
+- A moved name that the same batch then pushes away hasn't given up its room, since a name that was waiting would have had to push it. So a lesser name that chose in the meantime may keep that room. This can't happen in a batch that only moves one automatic name.
 - A name that was waiting doesn't take the place of an edited or pushed name that's still in its way: one that was in its way before, would be on its old side, and would be on the side that it then chooses. A moved name whose old side is out of the way of all who waited can't turn into their room.
 - An edit to an automatic label never moves or delays one that's more important than it, both before the edit and after.
 - A pin gives the label's first level too, and overrides `min_zoom`. An unpinned label keeps its side unless another lets it appear earlier.
@@ -39,4 +43,9 @@
 - A hidden label is blocked on its own side, or on all eight if it never appears. `explain` may show another side as free, which `reconsider` would then take. That can be so even just after all labels were reconsidered, if one waited for an equal that then moved.
 - Every list of labels is in order of id.
 - A snapshot that breaks a rule is refused, and not mended. It may be restored with other resolutions if it breaks no rule.
+- A receipt has just the features, placements and obstacles that ended up different, drawn or not, as they were before and after. Asking for one doesn't affect the batch.
+- Taking a receipt back returns all that's in it to what it was, and pushes nothing. Then each automatic label that has nothing to keep it hidden appears as early as it can in free room, on its own side, or on any if it never appeared or went back to that.
+- Leftover room goes to the most important label first, then to the one that appeared earlier before the call, and then to the lower id.
+- A receipt is refused if it's damaged, on either of its sides. Next it's refused if something in it isn't now as the batch left it, which names the lowest such feature, or else the lowest such obstacle. Last it's refused if going back would leave two labels colliding or an automatic label on an obstacle, which names two such things.
+- A receipt that's made by hand may be in any order. Something that's the same on both of its sides still has to be so on the sheet.
 - Coordinates are within ±10^18, sizes and offsets within 10^6 pixels, and resolutions at most 10^12, so that all arithmetic is exact in 64 bits.
