@@ -5,7 +5,7 @@
 must only panic explicitly
 
 import ./core/board { Board }
-import ./core/changes { Change, are_changes_between }
+import ./core/changes { Change, are_changes_between, list_changes }
 import ./core/edits {
   Batch, Edit, Problem, are_acceptable, check_zoom, feature_after, obstacle_after,
 }
@@ -14,6 +14,7 @@ import ./core/features { Feature, Footprint, Id, Placement, Zoom, stays_in_reach
 import ./core/geometry { Area, Extent, Rect, Resolution }
 import ./core/locality { is_within_steps }
 import ./core/occupants { Label }
+import ./core/receipts { Outcome, Versions }
 import ./core/repair
 import ./core/scales { Scales }
 import ./core/snapshots { Snapshot }
@@ -66,7 +67,19 @@ export fn Sheet.apply(edit self, edits: [Edit]) -> List<Change> fails Problem {
   claim if fails { identical(self, old self) }
 
   batch = Batch.of(edits, @board)
-  repair.apply(batch, proof_only(edits), edit @board)
+  spec start = @board
+  originals = repair.apply(batch, proof_only(edits), edit @board)
+  list_changes(originals, proof_only(start), @board)
+}
+
+// Does just what `apply` does, and also returns a receipt for the edits.
+export fn Sheet.apply_with_receipt(edit self, edits: [Edit]) -> Outcome fails Problem {
+  batch = Batch.of(edits, @board)
+  spec start = @board
+  var originals = Versions {}
+  for id, _ in batch.obstacles { originals.obstacles[id] = @board.obstacles.get(id) }
+  originals.labels = repair.apply(batch, proof_only(edits), edit @board)
+  Outcome.of(originals, proof_only(start), @board)
 }
 
 // Returns where a feature's label is, or none if it's hidden at every level.

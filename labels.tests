@@ -2,6 +2,7 @@ import ./core/edits { Pair, Pin }
 import ./core/explain { Blocker }
 import ./core/features { Feature, Obstacle, Offset, Side }
 import ./core/geometry { Coordinate }
+import ./core/receipts { Receipt }
 
 const country = Area { west: -100_000, south: -100_000, east: 100_000, north: 100_000 }
 
@@ -416,4 +417,32 @@ test "a snapshot with a repeated id or a missing level is refused" {
 
   deep = Obstacle { ..lakes[0], last_zoom: 1 }
   expect Sheet.restore([100], Snapshot { labels: [], obstacles: [deep] }) fails :unsupported_zoom(1)
+}
+
+const first_of_pair = automatic(1, 0, 900, 0)
+const second_of_pair = automatic(2, 100, 5, 1)
+
+fn only(labels: [Label]) -> Snapshot { Snapshot { labels, obstacles: [] } }
+
+fn pinned_at(label: Label, placement: Placement) -> Label {
+  Label { feature: Feature { ..label.feature, pin: placement }, placement }
+}
+
+test "a receipt has what was edited and what the repair changed, as it was before and after" {
+  var sheet = restored([first_of_pair, second_of_pair, automatic(3, 9000, 5, 0)])
+  placement = on(:south_west, 0)
+  expect sheet.apply_with_receipt([:pin(Pin { id: 1, placement }), :reconsider(3)]).receipt
+    == Receipt {
+      before: only([first_of_pair, second_of_pair]),
+      after: only([pinned_at(first_of_pair, placement), automatic(2, 100, 5, 0)]),
+    }
+}
+
+test "a receipt has differences that aren't drawn" {
+  demoted = automatic(1, 0, 899, 0)
+  var sheet = restored([first_of_pair])
+  expect sheet.apply_with_receipt([:put_feature(demoted.feature)]) == Outcome {
+    changes: [],
+    receipt: Receipt { before: only([first_of_pair]), after: only([demoted]) },
+  }
 }

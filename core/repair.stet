@@ -8,7 +8,7 @@
 part heirs, proofs/repair
 
 import ./board { Board }
-import ./changes { Change, are_changes_between, has_originals, list_changes }
+import ./changes { has_originals }
 import ./choice
 import ./edits { Batch, Edit, pins_are_clear }
 import ./features { Feature, Id, Obstacle, Placement }
@@ -39,8 +39,8 @@ type Repair {
   edits: ProofOnly<List<Edit>>,
 }
 
-// Returns the labels that changed, in order of id.
-pub fn apply(batch: Batch, edits: ProofOnly<List<Edit>>, edit board: Board) -> List<Change> {
+// Returns each label that may have changed, as it was before. One that's new maps to none.
+pub fn apply(batch: Batch, edits: ProofOnly<List<Edit>>, edit board: Board) -> Map<Id, Label?> {
   proved require every id in batch.reconsidered {
     board.labels.has(id) and not batch.features.has(id)
   }
@@ -49,8 +49,8 @@ pub fn apply(batch: Batch, edits: ProofOnly<List<Edit>>, edit board: Board) -> L
   proved require batch.is_well_formed(board.scales) and batch.leaves_pins_clear(board)
   proved require board.has_no_gaps()
   claim board.has_no_gaps() and identical(board.scales, old board.scales)
-  claim are_changes_between(result, old board, board)
-  claim every change in result { is_within_steps(3, change.id, edits, old board, board) }
+  claim has_originals(result, old board, board)
+  claim every id, _ in result { is_within_steps(3, id, edits, old board, board) }
   claim every id: Id {
     board.labels.get(id)?.feature == batch.feature_after(id, old board)
   }
@@ -68,7 +68,7 @@ pub fn apply(batch: Batch, edits: ProofOnly<List<Edit>>, edit board: Board) -> L
   repair.take_turns(edit board)
   repair.find_gaps(board)
   repair.fill_gaps(edit board)
-  list_changes(repair.before, repair.start, board)
+  repair.before
 }
 
 // Takes the edited labels off the board.

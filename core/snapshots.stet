@@ -8,7 +8,7 @@ import ./features { Id, Obstacle }
 import ./occupants { Label }
 import ./scales { Scales }
 
-// All of a sheet's labels and obstacles, in order of id.
+// A sheet's labels and obstacles, in order of id. It has all of them, unless it's in a receipt.
 pub data Snapshot { labels: List<Label>, obstacles: List<Obstacle> }
 
 spec fn lists_labels(labels: [Label], board: Board) -> Bool {

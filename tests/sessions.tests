@@ -6,6 +6,7 @@ import ../core/edits { Edit, Pin }
 import ../core/features { Feature, Id, Obstacle, Offset, Placement, Position, Side }
 import ../core/geometry { Area, Rect, Resolution }
 import ../core/occupants { Label }
+import ../core/receipts { Receipt }
 import ../core/snapshots { Snapshot }
 import ../labels { Sheet, ShownLabel }
 import ./model { Model, are_apart, grown }
@@ -230,6 +231,18 @@ fn changes_between(was: Model, now: Model) -> List<Change> {
   })
 }
 
+fn receipt_between(was: Model, now: Model) -> Receipt {
+  (before, after) = (snapshot_of(was), snapshot_of(now))
+  Receipt { before: without(before, after), after: without(after, before) }
+}
+
+fn without(snapshot: Snapshot, other: Snapshot) -> Snapshot {
+  Snapshot {
+    labels: snapshot.labels.filter(label => not other.labels.has(label)),
+    obstacles: snapshot.obstacles.filter(obstacle => not other.obstacles.has(obstacle)),
+  }
+}
+
 fn shape(feature: Feature) -> Feature {
   Feature { ..feature, importance: 0, min_zoom: 0, pin: none }
 }
@@ -421,12 +434,14 @@ test "room that a label gives up goes first to those that were waiting for it" {
 fn check_batch(edits: [Edit], was: Model, edit model: Model, edit sheet: Sheet) {
   var reopened = Sheet.restore(model.resolutions, sheet.snapshot())
   changes = sheet.apply(edits)
-  expect reopened.apply(edits) == changes and reopened.snapshot() == sheet.snapshot()
+  outcome = reopened.apply_with_receipt(edits)
+  expect outcome.changes == changes and reopened.snapshot() == sheet.snapshot()
 
   reconsidered = model.features.keys().filter(id => edits.has(:reconsider(id)))
   model.placements = repaired(was, model, reconsidered)
   expect placements_on(sheet, model) == model.placements
   expect changes == changes_between(was, model)
+  expect outcome.receipt == receipt_between(was, model)
   check_incumbents(was, model)
   check_heirs(was, model, may_be_pushed: true)
   if edits is [:put_feature(feature)] { check_seniors(was, model, feature.id) }
