@@ -70,7 +70,7 @@ fn Repair.inherit(edit self, heir: Label, edit board: Board) {
   }
 
   @advance(heir, holds.map(hold => @as_expected(hold, board)), edit board)
-  proof advancing_frees_nothing(old board, board)
+  proof advancing_keeps_causes(old board, board)
   proof distances_remain(@edits, @start, @start, board)
   proof distances_remain(@edits, @start, old board, board)
 }

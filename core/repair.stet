@@ -12,12 +12,13 @@ import ./changes { has_originals }
 import ./choice
 import ./edits { Batch, Edit, pins_are_clear }
 import ./features { Feature, Id, Obstacle, Placement }
+import ./gaps { advancing_frees_nothing, only_advances }
 import ./holds { Hold, Vacated }
 import ./locality {
   an_obstacle_is_one_step, chains_remain, is_within_steps, keeps_placed,
   neighbors_are_a_step_farther,
 }
-import ./occupants { Label, Occupant, clearance_is_mutual, covering_blocks_as_much }
+import ./occupants { Label, Occupant }
 import ./turns { Ring, Turn, Turns }
 
 type Repair {
@@ -415,23 +416,7 @@ fn Repair.advance(edit self, label: Label, holds: [Hold], edit board: Board) {
     and (if holds.is_empty() { (old board).is_settled(now) })
     and (now == label or has_cause(now, @start, old board))
 
-  advanced = Label { ..label, placement: choice.advance(board, label, holds) }
-  earlier = advanced.placement else return
-  if label.placement is some(shown) and shown.first_zoom <= earlier.first_zoom { return }
-
-  @lift(label.feature.id, edit board)
-  prove every _, other in board.labels {
-    Occupant.label(advanced).is_clear_of(other, board.scales)
-  } by {
-    clearance_is_mutual(other, advanced, board.scales)
-  }
-
-  spec lifted = board
-  _ = board.add_label(advanced)
-
-  // It only took free room, so it displaced nothing.
-  prove every _, other in lifted.labels { board.has(other) }
-  prove every id, other in old board.labels { id == label.feature.id or board.has(other) }
+  if gaps.advance(label, holds, edit board) { @remember(label) }
 }
 
 // Puts a label on the board, and gives a turn to each that it pushes off.

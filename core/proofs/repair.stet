@@ -158,21 +158,8 @@ proof fn all_gaps_are_found(repair: Repair, board: Board) {
   }
 }
 
-// Each label is still where it was, and appears no later.
-spec fn only_advances(was: Board, now: Board) -> Bool {
-  identical(was.scales, now.scales)
-    and identical(was.obstacles, now.obstacles)
-    and every id, label in was.labels {
-      now.labels.get(id) is some(advanced) and advanced.covers(label)
-    }
-}
-
-proof fn advancing_frees_nothing(was: Board, now: Board) {
+proof fn advancing_keeps_causes(was: Board, now: Board) {
   require only_advances(was, now)
-
-  claim every label: Label {
-    if was.is_settled(label) { now.is_settled(label) }
-  }
 
   claim every start: Board {
     every label: Label {
@@ -180,17 +167,7 @@ proof fn advancing_frees_nothing(was: Board, now: Board) {
     }
   }
 
-  prove every feature: Feature {
-    every placement: Placement {
-      if now.labels_leave_room(feature, placement) { was.labels_leave_room(feature, placement) }
-    }
-  } by {
-    prove every id, label in was.labels {
-      Occupant.label(label).leaves_room(feature, placement, was.scales)
-    } by {
-      covering_blocks_as_much(now.labels[id], label, feature, placement, was.scales)
-    }
-  }
+  advancing_frees_nothing(was, now)
 }
 
 spec fn Repair.is_next(self, turn: Turn, board: Board) -> Bool {
