@@ -14,10 +14,11 @@ import ./core/features { Feature, Footprint, Id, Placement, Zoom, stays_in_reach
 import ./core/geometry { Area, Extent, Rect, Resolution }
 import ./core/locality { is_within_steps }
 import ./core/occupants { Label }
-import ./core/receipts { Outcome, Versions }
+import ./core/receipts { Outcome, Receipt, Versions }
 import ./core/repair
 import ./core/scales { Scales }
 import ./core/snapshots { Snapshot }
+import ./core/undo
 
 // A map's features and obstacles, and where its labels are.
 pub type Sheet { board: Board }
@@ -80,6 +81,12 @@ export fn Sheet.apply_with_receipt(edit self, edits: [Edit]) -> Outcome fails Pr
   for id, _ in batch.obstacles { originals.obstacles[id] = @board.obstacles.get(id) }
   originals.labels = repair.apply(batch, proof_only(edits), edit @board)
   Outcome.of(originals, proof_only(start), @board)
+}
+
+// Returns all that's in a receipt to what it was, and lets labels that have nothing left to keep
+// them hidden appear earlier. Taking back the receipt that this returns is a redo.
+export fn Sheet.take_back(edit self, receipt: Receipt) -> Outcome fails Problem {
+  undo.take_back(receipt, edit @board)
 }
 
 // Returns where a feature's label is, or none if it's hidden at every level.

@@ -229,6 +229,17 @@ pub fn Board.has_room_for(self, label: Label) -> Bool {
   @last_obstructed(label.feature, placement) is none and @clashing_with(:label(label)).is_empty()
 }
 
+// Returns an obstacle that's in a label's way: the lowest id, at the closest level that has one.
+pub fn Board.obstacle_under(self, label: Label) -> Id? {
+  Label { feature, placement } = label
+  position = try placement?.position
+  zoom = try @last_obstructed(feature, try placement)
+  @obstacles_at(feature.reach(), zoom)
+    .filter(obstacle => Occupant.obstacle(obstacle).blocks(feature, position, zoom, @scales))
+    .map(obstacle => obstacle.id)
+    .min()
+}
+
 // Returns the labels that are shown within reach of the extent at `zoom`.
 pub fn Board.shown_at(self, extent: Extent, zoom: Zoom) -> List<Label> {
   require zoom < @scales.count()

@@ -108,6 +108,9 @@ pub spec fn are_acceptable(edits: [Edit], board: Board) -> Bool {
 // Two features, the one with the lower id first.
 pub data Pair { first: Id, second: Id }
 
+// An automatic label, and an obstacle that it would lie on.
+pub data Obstruction { label: Id, obstacle: Id }
+
 // Why a call was refused. A refused call changes nothing.
 pub type Problem =
   | bad_resolutions
@@ -117,6 +120,16 @@ pub type Problem =
   | pins_collide(Pair)
   | repeated_id(Id)
   | misplaced_label(Id)
+  // A receipt is damaged. One that has a level that the sheet lacks gives `unsupported_zoom`.
+  | repeated_feature(Id)
+  | repeated_obstacle(Id)
+  | impossible_placement(Id)
+  // Something in a receipt isn't now as its batch left it.
+  | feature_changed(Id)
+  | obstacle_changed(Id)
+  // There's no room to go back.
+  | labels_collide(Pair)
+  | label_on_obstacle(Obstruction)
 
 pub Problem is Shown {
   fn text(self) -> Text {
@@ -128,6 +141,13 @@ pub Problem is Shown {
       :pins_collide(pair) => "labels {pair.first} and {pair.second} are fixed by hand, and collide"
       :repeated_id(id) => "the snapshot has the id {id} twice"
       :misplaced_label(id) => "the snapshot's placement of label {id} breaks a rule"
+      :repeated_feature(id) => "the receipt has feature {id} twice"
+      :repeated_obstacle(id) => "the receipt has obstacle {id} twice"
+      :impossible_placement(id) => "the receipt has a placement that feature {id} couldn't have"
+      :feature_changed(id) => "feature {id} isn't as the receipt's batch left it"
+      :obstacle_changed(id) => "obstacle {id} isn't as the receipt's batch left it"
+      :labels_collide(pair) => "going back would make labels {pair.first} and {pair.second} collide"
+      :label_on_obstacle(on) => "going back would leave label {on.label} on obstacle {on.obstacle}"
     }
   }
 }
