@@ -224,7 +224,7 @@ fn Line.recall(edit self, was: Model, now: Model, id: Id) {
 }
 
 // Offers the room that's left to every label on the sheet, and not just to those near the edit.
-fn fill_gaps(was: Model, edit now: Model) {
+pub fn fill_gaps(was: Model, edit now: Model) {
   for feature in now.features.values().sorted_by(feature => rank(was, feature, 3)) {
     if feature.pin is not none { continue }
 

@@ -11,6 +11,7 @@ import ../core/snapshots { Snapshot }
 import ../labels { Sheet, ShownLabel }
 import ./model { Model, are_apart, grown }
 import ./repair_model { earlier_options, has_left, heirs, repaired }
+import ./undo_model { refusals, taken_back }
 
 data World { resolutions: List<Resolution>, width: Int, height: Int, top_importance: Int = 3 }
 
@@ -472,4 +473,135 @@ fn check_session(world: World, seed: u64, batches: Size, most_edits: Size) {
   settled = Model { ..model, placements: placements_on(sheet, model) }
   check_labels(sheet, settled)
   check_importance(model, settled)
+}
+
+// Makes a random batch of edits, and returns its receipt unless two pins would have collided.
+fn World.try_batch(self, edit rng: Rng, edit model: Model, edit sheet: Sheet) -> Receipt? {
+  var edited = copy model
+  edits = List.filled_by(rng.between(1, 4), _ => @make_edit(edit rng, edit edited))
+  if edited.with_only_pins().has_collision() { return none }
+
+  outcome = sheet.apply_with_receipt(edits)
+  model = Model { ..edited, placements: placements_on(sheet, edited) }
+  outcome.receipt
+}
+
+// Takes a receipt back, and updates the model. Returns the new receipt, or none if it was refused.
+fn check_taking_back(receipt: Receipt, edit model: Model, edit sheet: Sheet) -> Receipt? {
+  was = copy model
+  expected = refusals(was, receipt)
+  var reopened = restored(was)
+  outcome = sheet.take_back(receipt) catch problem {
+    expect expected.has(problem) and sheet.snapshot() == snapshot_of(was)
+    _ = reopened.take_back(receipt) catch again {
+      expect again == problem
+      return none
+    }
+
+    panic("only the restored sheet accepted the receipt")
+  }
+
+  model = taken_back(was, receipt)
+  expect expected == [] and sheet.snapshot() == snapshot_of(model)
+  expect outcome.changes == changes_between(was, model)
+  expect outcome.receipt == receipt_between(was, model)
+  expect reopened.take_back(receipt) == outcome
+  check_later_work(receipt, was, model)
+  check_labels(sheet, model)
+  outcome.receipt
+}
+
+fn check_later_work(receipt: Receipt, was: Model, now: Model) {
+  named = (receipt.before.labels + receipt.after.labels).map(label => label.feature.id)
+  for id, feature in was.features {
+    if named.has(id) { continue }
+    expect now.features.get(id) == feature
+    before = was.placements.get(id) else continue
+    after = now.placements[id]
+    expect after.position == before.position and after.first_zoom <= before.first_zoom
+  }
+}
+
+test "the rules hold when receipts are taken back in any order, among other edits" {
+  world = each(worlds)
+  var rng = random.new(u64(each(0..6)))
+  var model = world.much_edited(edit rng), receipts = List<Receipt>()
+  var sheet = restored(model)
+  for _ in 0..100 {
+    receipt = if rng.chance(0.5) and rng.choice(receipts.last_items(8)) is some(earlier) {
+      check_taking_back(earlier, edit model, edit sheet)
+    } else {
+      world.try_batch(edit rng, edit model, edit sheet)
+    }
+
+    if receipt is some(latest) { receipts.push(latest) }
+  }
+}
+
+// Some of the calls that are undone here took an older receipt back themselves.
+test "undoing the latest calls is exact, and so is redoing them" {
+  world = each(worlds)
+  var rng = random.new(u64(each(0..10)))
+  var model = world.much_edited(edit rng), receipts = List<Receipt>()
+  var sheet = restored(model)
+  var states: List<Snapshot> = [sheet.snapshot()]
+  for _ in 0..30 {
+    receipt = if rng.chance(0.3) and rng.choice(receipts) is some(earlier) {
+      check_taking_back(earlier, edit model, edit sheet)
+    } else {
+      world.try_batch(edit rng, edit model, edit sheet)
+    }
+
+    receipts.push(receipt else continue)
+    states.push(sheet.snapshot())
+  }
+
+  for at in reverse 0..receipts.size {
+    receipts[at] = sheet.take_back(receipts[at]).receipt
+    expect sheet.snapshot() == states[at]
+  }
+
+  for at, receipt in receipts {
+    _ = sheet.take_back(receipt)
+    expect sheet.snapshot() == states[at + 1]
+  }
+}
+
+// Its `after` is true of the sheet, so that it gets as far as going back. Its `before` is made up.
+fn World.forged_receipt(self, edit rng: Rng, model: Model) -> Receipt {
+  var ids = List.filled_by(50, n => Id(n))
+  rng.shuffle(edit ids)
+  ids.truncate(rng.between(1, 6))
+
+  var before = Snapshot { labels: [], obstacles: [] }
+  for id in ids {
+    if rng.chance(0.1) { before.obstacles.push(@obstacle(edit rng, id)) }
+    if rng.chance(0.3) { continue }
+
+    feature = @feature(edit rng, id)
+    placement = @placement(edit rng)
+    is_possible = placement.position is :side(_) and placement.first_zoom >= feature.min_zoom
+    before.labels.push(
+      if rng.chance(0.1) {
+        Label { feature: Feature { ..feature, pin: placement }, placement }
+      } else {
+        Label { feature, placement: if is_possible { placement } else { none } }
+      }
+    )
+  }
+
+  var after = snapshot_of(model)
+  after.labels.retain(label => ids.has(label.feature.id))
+  after.obstacles.retain(obstacle => ids.has(obstacle.id))
+  Receipt { before, after }
+}
+
+test "the rules hold for receipts that are made by hand" {
+  world = each(worlds)
+  var rng = random.new(u64(each(0..6)))
+  var model = world.much_edited(edit rng)
+  var sheet = restored(model)
+  for _ in 0..50 {
+    _ = check_taking_back(world.forged_receipt(edit rng, model), edit model, edit sheet)
+  }
 }

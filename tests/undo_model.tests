@@ -1,0 +1,62 @@
+// A slow, plain account of taking back a receipt that isn't damaged.
+
+import ../core/edits { Obstruction, Pair, Problem }
+import ../core/features { Id }
+import ../core/occupants { Label }
+import ../core/receipts { Receipt }
+import ./model { Model }
+import ./repair_model { fill_gaps }
+
+fn label_in(model: Model, id: Id) -> Label? {
+  Label { feature: try model.features.get(id), placement: model.placements.get(id) }
+}
+
+// Has all that's in the receipt as it was, whether or not it fits.
+fn gone_back(now: Model, receipt: Receipt) -> Model {
+  var model = copy now
+  for label in receipt.before.labels + receipt.after.labels {
+    model.features.swap_remove(label.feature.id)
+    model.placements.swap_remove(label.feature.id)
+  }
+
+  for obstacle in receipt.after.obstacles { model.obstacles.swap_remove(obstacle.id) }
+  for obstacle in receipt.before.obstacles { model.obstacles[obstacle.id] = obstacle }
+  for label in receipt.before.labels {
+    model.features[label.feature.id] = label.feature
+    if label.placement is some(placement) { model.placements[label.feature.id] = placement }
+  }
+
+  model
+}
+
+// Returns each problem that a refusal may name. There are none if the receipt has to be accepted.
+pub fn refusals(now: Model, receipt: Receipt) -> List<Problem> {
+  Receipt { before, after } = receipt
+  for id in (before.labels + after.labels).map(label => label.feature.id).sorted() {
+    if label_in(now, id) != after.labels.first_where(label => label.feature.id == id) {
+      return [:feature_changed(id)]
+    }
+  }
+
+  for id in (before.obstacles + after.obstacles).map(obstacle => obstacle.id).sorted() {
+    if now.obstacles.get(id) != after.obstacles.first_where(obstacle => obstacle.id == id) {
+      return [:obstacle_changed(id)]
+    }
+  }
+
+  model = gone_back(now, receipt)
+  model.placements.keys().flat_map(id => {
+    model.in_the_way(model.features[id], model.placements[id]).map(((kind, other), _) => {
+      match kind {
+        :label => Problem.labels_collide(Pair { first: min(id, other), second: max(id, other) })
+        :obstacle => Problem.label_on_obstacle(Obstruction { label: id, obstacle: other })
+      }
+    })
+  })
+}
+
+pub fn taken_back(now: Model, receipt: Receipt) -> Model {
+  var model = gone_back(now, receipt)
+  fill_gaps(now, edit model)
+  model
+}
