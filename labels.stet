@@ -304,3 +304,6 @@ export fn describe(problem: Problem) -> Text { problem.text() }
 // Returns only if each number in the edit is in its range, as any export does. A call that's
 // stopped loses the sheet that it was editing, so try each edit here before you apply it.
 export fn check_ranges(_edit: Edit) {}
+
+// Does the same for a receipt, before you take it back.
+export fn check_receipt_ranges(_receipt: Receipt) {}

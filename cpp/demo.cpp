@@ -61,9 +61,14 @@ int main() {
               << " blocks its " << side_names[blocker.side] << " side\n";
   }
 
-  report("Fix Castlerigg by hand",
-         sheet.apply({labels::pin(castlerigg, labels::on_side(labels_Side_south, 1))}));
+  const labels::Outcome fixed =
+      sheet.apply_with_receipt({labels::pin(castlerigg, labels::on_side(labels_Side_south, 1))});
+  report("Fix Castlerigg by hand", fixed.changes);
 
   const labels::Obstacle quarry{1, {332'200, 525'450, 332'500, 525'700}, 0, 2, 3};
   report("Open a quarry by Threlkeld", sheet.apply({labels::put_obstacle(quarry)}));
+
+  const labels::Outcome undone = sheet.take_back(fixed.receipt);
+  report("Undo the fix, and keep the quarry", undone.changes);
+  report("Redo the fix", sheet.take_back(undone.receipt).changes);
 }

@@ -16,3 +16,7 @@ Fix Castlerigg by hand
   Castlerigg: south from level 1
 Open a quarry by Threlkeld
   Threlkeld: south-east from level 1
+Undo the fix, and keep the quarry
+  Castlerigg: south-east from level 0
+Redo the fix
+  Castlerigg: south from level 1

@@ -142,7 +142,49 @@ struct Snapshot {
   std::vector<Obstacle> obstacles;
 };
 
-// Several threads may read a sheet at once, but none may use it while another is in `apply`.
+// All that ended up different. What was added is only in `after`, and what went only in `before`.
+struct Receipt {
+  Snapshot before, after;
+};
+
+struct Outcome {
+  std::vector<Change> changes;
+  Receipt receipt;
+};
+
+namespace detail {
+
+// The library only reads a list whose capacity is 0.
+inline labels_Snapshot lend(const Snapshot& saved) {
+  return {{const_cast<Label*>(saved.labels.data()), saved.labels.size(), 0},
+          {const_cast<Obstacle*>(saved.obstacles.data()), saved.obstacles.size(), 0}};
+}
+
+inline Snapshot copy_of(const labels_Snapshot& made) {
+  return {{made.labels.data, made.labels.data + made.labels.size},
+          {made.obstacles.data, made.obstacles.data + made.obstacles.size}};
+}
+
+inline Outcome into_outcome(labels_Outcome made) {
+  std::unique_ptr<labels_Outcome, void (*)(labels_Outcome*)> owner(&made, labels_drop_Outcome);
+  return {{made.changes.data, made.changes.data + made.changes.size},
+          {copy_of(made.receipt.before), copy_of(made.receipt.after)}};
+}
+
+inline void check_ranges(const std::vector<Edit>& edits) {
+  for (size_t at = 0; at < edits.size(); at++) {
+    try {
+      attempt([&] { labels_check_ranges(&edits[at]); });
+    } catch (const std::invalid_argument& error) {
+      throw std::invalid_argument("edit " + std::to_string(at) + ": " + error.what());
+    }
+  }
+}
+
+}  // namespace detail
+
+// Several threads may read a sheet at once, but none may use it while another is changing it. That
+// includes a `take_back` that's refused.
 class Sheet {
  public:
   explicit Sheet(const std::vector<int64_t>& resolutions) {
@@ -151,9 +193,7 @@ class Sheet {
   }
 
   Sheet(const std::vector<int64_t>& resolutions, const Snapshot& saved) {
-    // The library only reads a list whose capacity is 0.
-    labels_Snapshot lent{{const_cast<Label*>(saved.labels.data()), saved.labels.size(), 0},
-                         {const_cast<Obstacle*>(saved.obstacles.data()), saved.obstacles.size(), 0}};
+    labels_Snapshot lent = detail::lend(saved);
     labels_IntSlice levels{resolutions.data(), resolutions.size()};
     handle_ = detail::result_of([&] { return labels_Sheet_restore(levels, &lent); });
   }
@@ -172,24 +212,31 @@ class Sheet {
   // If the edits are refused or have a number that's out of range, the sheet is as it was. If
   // memory runs out during the repair, the sheet is lost, and later calls throw.
   std::vector<Change> apply(const std::vector<Edit>& edits) {
-    for (size_t at = 0; at < edits.size(); at++) {
-      try {
-        detail::attempt([&] { labels_check_ranges(&edits[at]); });
-      } catch (const std::invalid_argument& error) {
-        throw std::invalid_argument("edit " + std::to_string(at) + ": " + error.what());
-      }
-    }
-
-    auto* sheet = const_cast<labels_Sheet*>(handle());
-    try {
+    detail::check_ranges(edits);
+    return change<std::vector<Change>>([&](labels_Sheet* sheet) {
       auto call = [&] { return labels_Sheet_apply(sheet, {edits.data(), edits.size()}); };
       return detail::into_vector(detail::result_of(call), labels_drop_ChangeList);
-    } catch (const Refused&) {
-      throw;
-    } catch (...) {
-      handle_.reset();  // It may be half edited, so it isn't even safe to free.
-      throw;
-    }
+    });
+  }
+
+  // Does just what `apply` does, and also returns a receipt.
+  Outcome apply_with_receipt(const std::vector<Edit>& edits) {
+    detail::check_ranges(edits);
+    return change<Outcome>([&](labels_Sheet* sheet) {
+      labels_EditSlice batch{edits.data(), edits.size()};
+      auto call = [&] { return labels_Sheet_apply_with_receipt(sheet, batch); };
+      return detail::into_outcome(detail::result_of(call));
+    });
+  }
+
+  // Taking back the receipt that this returns is a redo. It throws in the same ways as `apply`.
+  Outcome take_back(const Receipt& receipt) {
+    labels_Receipt lent{detail::lend(receipt.before), detail::lend(receipt.after)};
+    detail::attempt([&] { labels_check_receipt_ranges(&lent); });
+    return change<Outcome>([&](labels_Sheet* sheet) {
+      auto call = [&] { return labels_Sheet_take_back(sheet, &lent); };
+      return detail::into_outcome(detail::result_of(call));
+    });
   }
 
   std::optional<Placement> placement(Id id) const {
@@ -220,14 +267,26 @@ class Sheet {
     labels_Snapshot made{};
     detail::attempt([&, sheet = handle()] { made = labels_Sheet_snapshot(sheet); });
     std::unique_ptr<labels_Snapshot, void (*)(labels_Snapshot*)> owner(&made, labels_drop_Snapshot);
-    return {{made.labels.data, made.labels.data + made.labels.size},
-            {made.obstacles.data, made.obstacles.data + made.obstacles.size}};
+    return detail::copy_of(made);
   }
 
  private:
   const labels_Sheet* handle() const {
     if (!handle_) throw std::logic_error("this sheet was moved or lost");
     return &*handle_;
+  }
+
+  template <class Result, class Call>
+  Result change(Call call) {
+    auto* sheet = const_cast<labels_Sheet*>(handle());
+    try {
+      return call(sheet);
+    } catch (const Refused&) {
+      throw;
+    } catch (...) {
+      handle_.reset();  // It may be half edited, so it isn't even safe to free.
+      throw;
+    }
   }
 
   std::optional<labels_Sheet> handle_;

@@ -118,6 +118,50 @@ void sheets_are_restored_and_moved() {
   CHECK(message_from<std::invalid_argument>([&] { Sheet damaged(resolutions, saved); }) != "");
 }
 
+void receipts_are_taken_back_and_redone() {
+  Sheet sheet = two_places();
+  Outcome done = sheet.apply_with_receipt({remove_feature(1), put_obstacle({7, country, 0, 0, 0})});
+  CHECK(done.changes.size() == 1 && done.changes[0].id == 1);
+  CHECK(done.receipt.before.labels.size() == 1 && done.receipt.before.obstacles.empty());
+  CHECK(done.receipt.after.labels.empty() && done.receipt.after.obstacles.at(0).id == 7);
+
+  sheet = Sheet(resolutions, sheet.snapshot());
+  Outcome undone = sheet.take_back(done.receipt);
+  CHECK(undone.changes.size() == 1 && sheet.view(country, 0).at(0).id == 1);
+  CHECK(sheet.take_back(undone.receipt).changes.size() == 1 && sheet.view(country, 0).empty());
+  CHECK(sheet.take_back({}).changes.empty());
+}
+
+void a_bad_receipt_leaves_the_sheet_as_it_was() {
+  Sheet sheet = two_places();
+  Receipt receipt = sheet.apply_with_receipt({remove_feature(1)}).receipt;
+  auto refusal_of = [&](const Receipt& bad) {
+    return message_from<Refused>([&] { sheet.take_back(bad); });
+  };
+
+  CHECK(refusal_of({receipt.after, receipt.before}) ==
+        "feature 1 isn't as the receipt's batch left it");
+  CHECK(refusal_of({{{receipt.before.labels[0]}, {}}, {}}) ==
+        "going back would make labels 1 and 2 collide");
+  CHECK(refusal_of({{{}, {{7, country, 0, 0, 0}}}, {}}) ==
+        "going back would leave label 2 on obstacle 7");
+
+  using Invalid = std::invalid_argument;
+  std::vector<Receipt> bad(5, receipt);
+  bad[0].before.labels[0].feature.width = 0;
+  bad[1].before.labels[0].placement.value = on_side(8, 0);
+  bad[2].after.labels[0].placement.value.first_zoom = -1;
+  bad[3].before.obstacles.push_back({7, {5, 0, 4, 0}, 0, 0, 0});
+  bad[4].after.obstacles.push_back({7, country, 0, 2, 1});
+  for (const Receipt& one : bad) {
+    CHECK(message_from<Invalid>([&] { sheet.take_back(one); }) == "a value is out of its range");
+  }
+
+  CHECK(message_from<Invalid>([&] { sheet.apply_with_receipt({pin(2, on_side(8, 0))}); }) ==
+        "edit 0: a value is out of its range");
+  CHECK(sheet.take_back(receipt).changes.size() == 2);
+}
+
 void threads_share_a_sheet_to_read() {
   const Sheet sheet = two_places();
   std::vector<std::thread> renderers;
@@ -158,6 +202,8 @@ int main() {
   bad_input_leaves_the_sheet_as_it_was();
   the_largest_numbers_are_exact();
   sheets_are_restored_and_moved();
+  receipts_are_taken_back_and_redone();
+  a_bad_receipt_leaves_the_sheet_as_it_was();
   threads_share_a_sheet_to_read();
   running_out_of_memory_only_loses_a_sheet_in_an_edit();
 }
