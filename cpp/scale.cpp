@@ -60,6 +60,58 @@ void check_no_overlap(std::vector<ShownLabel> shown) {
   }
 }
 
+// Makes small batches, takes them all back, newest first, and then redoes them.
+template <class MakeBatch>
+void run_undo(const char* what, Sheet& sheet, MakeBatch make_batch) {
+  const int rounds = 1000;
+  std::vector<Receipt> done, undone;
+  double forward = timed(what, rounds, [&] {
+    done.push_back(sheet.apply_with_receipt(make_batch()).receipt);
+  });
+
+  size_t total = 0;
+  for (const Receipt& one : done) total += one.before.labels.size() + one.after.labels.size();
+  std::printf("  which has %zu bytes of labels\n", total * sizeof(Label) / rounds);
+  CHECK(total < 20 * rounds);
+
+  auto take_back_last = [&](std::vector<Receipt>& from, std::vector<Receipt>& to) {
+    to.push_back(sheet.take_back(from.back()).receipt);
+    from.pop_back();
+  };
+  CHECK(timed("  undo that", rounds, [&] { take_back_last(done, undone); }) < 3 * forward);
+  CHECK(timed("  redo it", rounds, [&] { take_back_last(undone, done); }) < 3 * forward);
+}
+
+void run_undos(Sheet& sheet, const std::vector<Feature>& places) {
+  auto near_a_place = [&] {
+    Feature place = places[below(places.size())];
+    place.x += below(40'000) - 20'000;
+    place.y += below(40'000) - 20'000;
+    return place;
+  };
+
+  using Batch = std::vector<Edit>;
+  run_undo("move three places, with a receipt", sheet, [&] {
+    return Batch{put_feature(near_a_place()), put_feature(near_a_place()),
+                 put_feature(near_a_place())};
+  });
+
+  Id next = places.size();
+  run_undo("add a place, with a receipt", sheet, [&] {
+    Feature place = near_a_place();
+    place.id = next++;
+    return Batch{put_feature(place)};
+  });
+  run_undo("add an obstacle, with a receipt", sheet, [&] {
+    Feature at = near_a_place();
+    Area area{at.x, at.y, at.x + 10'000, at.y + 10'000};
+    return Batch{put_obstacle({next++, area, 2, 6 + below(4), closest})};
+  });
+
+  Id added = places.size();
+  run_undo("remove a place, with a receipt", sheet, [&] { return Batch{remove_feature(added++)}; });
+}
+
 // Returns the time to place the sheet, which is the yardstick for odder sheets of this size.
 double run_country(int64_t count) {
   const int64_t size = 70'000 * std::sqrt(count);  // About two places to a square kilometer.
@@ -108,6 +160,8 @@ double run_country(int64_t count) {
     CHECK(!shown.empty() && shown.size() + sheet.hidden(country, zoom).size() == places.size());
     check_no_overlap(std::move(shown));
   }
+
+  run_undos(sheet, places);
   return yardstick;
 }
 
@@ -122,7 +176,11 @@ void run_pile(int64_t count, double limit) {
 
   Sheet sheet(resolutions);
   timed("pile twice as many on one point", 1, [&] { CHECK(sheet.apply(puts).size() == 4); });
-  CHECK(timed("remove the pile", 1, [&] { CHECK(sheet.apply(removals).size() == 4); }) < limit);
+  Outcome last;
+  CHECK(timed("remove the pile", 1, [&] { last = sheet.apply_with_receipt(removals); }) < limit);
+  CHECK(last.changes.size() == 4);
+  CHECK(timed("  undo that", 1, [&] { last = sheet.take_back(last.receipt); }) < limit);
+  CHECK(last.changes.size() == 4);
 }
 
 // On an overview, each name in a built-up area has thousands of buildings within its reach.
@@ -147,7 +205,10 @@ void run_built_up_area(int64_t count, const std::vector<int64_t>& meters, Zoom l
   CHECK(timed("place names among buildings", 1, [&] { sheet.apply(puts); }) < limit);
   CHECK(timed("  restore them", 1, [&] { sheet = Sheet(meters, sheet.snapshot()); }) < limit);
   CHECK(timed("  reconsider them", 1, [&] { sheet.apply(reconsiderations); }) < limit);
-  CHECK(timed("  move the buildings", 1, [&] { sheet.apply(moves); }) < limit);
+  Outcome last;
+  CHECK(timed("  move the buildings", 1, [&] { last = sheet.apply_with_receipt(moves); }) < limit);
+  CHECK(timed("  undo that", 1, [&] { last = sheet.take_back(last.receipt); }) < limit);
+  CHECK(timed("  redo it", 1, [&] { sheet.take_back(last.receipt); }) < limit);
   CHECK(timed("  remove the buildings", 1, [&] { sheet.apply(removals); }) < limit);
 }
 
