@@ -75,6 +75,14 @@ export fn Sheet.apply(edit self, edits: [Edit]) -> List<Change> fails Problem {
 
 // Does just what `apply` does, and also returns a receipt for the edits.
 export fn Sheet.apply_with_receipt(edit self, edits: [Edit]) -> Outcome fails Problem {
+  claim succeeds == are_acceptable(edits, old @board)
+  claim if fails { identical(self, old self) }
+  claim if applied(old self, edits) returns plain { identical(self, plain) }
+  claim if succeeds { are_changes_between(result.changes, old @board, @board) }
+
+  // **Receipts.** It has all that ended up different, as it was before and after, and nothing else.
+  claim if succeeds { result.receipt.is_between(old @board, @board) }
+
   batch = Batch.of(edits, @board)
   spec start = @board
   var originals = Versions {}
@@ -83,9 +91,54 @@ export fn Sheet.apply_with_receipt(edit self, edits: [Edit]) -> Outcome fails Pr
   Outcome.of(originals, proof_only(start), @board)
 }
 
+spec fn applied(sheet: Sheet, edits: [Edit]) -> Sheet fails Problem {
+  var edited = copy sheet
+  _ = edited.apply(edits)
+  edited
+}
+
 // Returns all that's in a receipt to what it was, and lets labels that have nothing left to keep
 // them hidden appear earlier. Taking back the receipt that this returns is a redo.
 export fn Sheet.take_back(edit self, receipt: Receipt) -> Outcome fails Problem {
+  claim identical(@board.scales, old @board.scales)
+
+  // **Exact undo.** If the sheet is as a receipt's call left it, it goes back to just what it was.
+  claim every earlier: Sheet {
+    if receipt.is_between(earlier.board, old @board)
+        and identical(earlier.board.scales, @board.scales) {
+      succeeds and @board.is_same_as(earlier.board)
+    }
+  }
+
+  // The new receipt is as exact as a batch's, so that goes for a redo too.
+  claim if succeeds {
+    are_changes_between(result.changes, old @board, @board)
+      and result.receipt.is_between(old @board, @board)
+  }
+
+  // All that's in the receipt goes back, and then labels only appear earlier.
+  claim if succeeds { undo.has_gone_back(receipt, old @board, @board) }
+
+  // **Later work is kept.**
+  claim every id: Id {
+    if not undo.has_feature(receipt, id) {
+      @board.labels.get(id)?.feature == (old @board.labels).get(id)?.feature
+        and if (old @board.labels).get(id)?.placement is some(was) {
+          @board.labels.get(id)?.placement is some(now)
+            and now.position == was.position
+            and now.first_zoom <= was.first_zoom
+        }
+    }
+  }
+
+  claim every id: Id {
+    undo.has_obstacle(receipt, id) or @board.obstacles.get(id) == (old @board.obstacles).get(id)
+  }
+
+  // **Any receipt is safe.** It's refused just if it's damaged, out of date or has no room.
+  claim succeeds == undo.is_acceptable(receipt, old @board)
+  claim if fails { @board.is_same_as(old @board) }
+
   undo.take_back(receipt, edit @board)
 }
 

@@ -6,7 +6,9 @@ part proofs/board
 import ./features { Feature, Id, Obstacle, Placement, Position, Side, Zoom }
 import ./geometry { Extent, Rect }
 import ./layers { Layers }
-import ./occupants { Label, Occupant, clashing_is_near, clearance_is_mutual, holding_back_is_near }
+import ./occupants {
+  Label, Occupant, blocker_is_near, clashing_is_near, clearance_is_mutual, holding_back_is_near,
+}
 import ./rtree { Item, Window }
 import ./scales { Scales }
 
@@ -70,6 +72,13 @@ fn obstacle_item(obstacle: Obstacle) -> Item {
 }
 
 pub spec fn Board.has(self, label: Label) -> Bool { @labels.get(label.feature.id) == label }
+
+// The two may still differ in how their indexes are arranged.
+pub spec fn Board.is_same_as(self, other: Board) -> Bool {
+  identical(@scales, other.scales)
+    and (every id: Id { @labels.get(id) == other.labels.get(id) })
+    and every id: Id { @obstacles.get(id) == other.obstacles.get(id) }
+}
 
 pub spec fn Board.has_no_obstacle_to(self, label: Label) -> Bool {
   every _, obstacle in @obstacles { Occupant.obstacle(obstacle).is_clear_of(label, @scales) }
@@ -231,9 +240,20 @@ pub fn Board.has_room_for(self, label: Label) -> Bool {
 
 // Returns an obstacle that's in a label's way: the lowest id, at the closest level that has one.
 pub fn Board.obstacle_under(self, label: Label) -> Id? {
+  proved require label.is_valid()
+  claim (result is none) == @has_no_obstacle_to(label)
+
   Label { feature, placement } = label
   position = try placement?.position
   zoom = try @last_obstructed(feature, try placement)
+  prove every _, obstacle in @obstacles {
+    if Occupant.obstacle(obstacle).blocks(feature, position, zoom, @scales) {
+      obstacle.extent().meets(feature.reach(), @scales.at(zoom))
+    }
+  } by {
+    blocker_is_near(:obstacle(obstacle), feature, position, zoom, zoom, @scales)
+  }
+
   @obstacles_at(feature.reach(), zoom)
     .filter(obstacle => Occupant.obstacle(obstacle).blocks(feature, position, zoom, @scales))
     .map(obstacle => obstacle.id)

@@ -20,6 +20,7 @@ pub fn advance(label: Label, holds: [Hold], edit board: Board) -> Bool {
   proved require board.has(label) and label.feature.pin is none
   claim only_advances(old board, board)
   claim result or identical(board, old board)
+  claim if holds.is_empty() and (old board).is_settled(label) { not result }
   claim every id, now in board.labels { id == label.feature.id or (old board).has(now) }
   claim board.labels.get(label.feature.id) is some(now)
     and (now == label or now.placement == choice.advance(old board, label, holds))

@@ -32,6 +32,15 @@ pub spec fn Snapshot.describes(self, board: Board) -> Bool {
   lists_labels(@labels, board) and lists_obstacles(@obstacles, board)
 }
 
+pub spec fn Snapshot.has_no_repeats(self) -> Bool {
+  (every j in 0..@labels.size {
+    every i in 0..j { @labels[i].feature.id != @labels[j].feature.id }
+  })
+    and every j in 0..@obstacles.size {
+      every i in 0..j { @obstacles[i].id != @obstacles[j].id }
+    }
+}
+
 spec fn have_same_ground(one: Board, other: Board) -> Bool {
   identical(one.scales, other.scales)
     and every id: Id { one.obstacles.get(id) == other.obstacles.get(id) }

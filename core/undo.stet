@@ -1,55 +1,214 @@
 // Takes a receipt back. Nothing chooses or is pushed: each thing returns to where it was, or the
 // receipt is refused. Then whatever room is left over goes to labels that can use it.
 
+part proofs/undo
+
 import ./board { Board }
+import ./changes { are_changes_between, has_originals }
 import ./edits { Obstruction, Pair, Problem, check_zoom }
-import ./features { Id, Obstacle }
-import ./gaps
-import ./occupants { Label }
-import ./receipts { Outcome, Receipt, Versions }
+import ./features { Id, Obstacle, Placement }
+import ./gaps { advancing_frees_nothing, only_advances }
+import ./occupants { Label, Occupant, clearance_is_mutual }
+import ./receipts { Outcome, Receipt, Versions, is_difference }
 import ./scales { Scales }
 import ./snapshots { Snapshot }
 import ./turns { Turn, Turns }
 
+spec fn label_in(side: Snapshot, id: Id) -> Label? {
+  side.labels.first_where(label => label.feature.id == id)
+}
+
+spec fn obstacle_in(side: Snapshot, id: Id) -> Obstacle? {
+  side.obstacles.first_where(obstacle => obstacle.id == id)
+}
+
+pub spec fn has_feature(receipt: Receipt, id: Id) -> Bool {
+  label_in(receipt.before, id) is not none or label_in(receipt.after, id) is not none
+}
+
+pub spec fn has_obstacle(receipt: Receipt, id: Id) -> Bool {
+  obstacle_in(receipt.before, id) is not none or obstacle_in(receipt.after, id) is not none
+}
+
+// What going back leaves of the label with this id, before any appears earlier.
+spec fn label_back(receipt: Receipt, id: Id, board: Board) -> Label? {
+  if has_feature(receipt, id) { label_in(receipt.before, id) } else { board.labels.get(id) }
+}
+
+spec fn obstacle_back(receipt: Receipt, id: Id, board: Board) -> Obstacle? {
+  if has_obstacle(receipt, id) { obstacle_in(receipt.before, id) } else { board.obstacles.get(id) }
+}
+
+spec fn is_sound(side: Snapshot, scales: Scales) -> Bool {
+  side.has_no_repeats()
+    and (every label in side.labels { label.is_valid() and label.fits(scales) })
+    and every obstacle in side.obstacles { obstacle.last_zoom < scales.count() }
+}
+
+spec fn is_current(receipt: Receipt, board: Board) -> Bool {
+  (every id: Id {
+    if has_feature(receipt, id) { board.labels.get(id) == label_in(receipt.after, id) }
+  })
+    and every id: Id {
+      if has_obstacle(receipt, id) { board.obstacles.get(id) == obstacle_in(receipt.after, id) }
+    }
+}
+
+// Neither this label nor this obstacle is in the way of the last label.
+spec fn leave_clear(other: Label?, obstacle: Obstacle?, last: Label?, scales: Scales) -> Bool {
+  label = last else return true
+  (if other is some(rival) { Occupant.label(rival).is_clear_of(label, scales) })
+    and if obstacle is some(ground) { Occupant.obstacle(ground).is_clear_of(label, scales) }
+}
+
+spec fn has_room(receipt: Receipt, board: Board) -> Bool {
+  every one: Id {
+    every other: Id {
+      leave_clear(
+        label_back(receipt, other, board),
+        obstacle_back(receipt, other, board),
+        label_back(receipt, one, board),
+        board.scales,
+      )
+    }
+  }
+}
+
+pub spec fn is_acceptable(receipt: Receipt, board: Board) -> Bool {
+  is_sound(receipt.before, board.scales)
+    and is_sound(receipt.after, board.scales)
+    and is_current(receipt, board)
+    and has_room(receipt, board)
+}
+
+// Everything is as going back leaves it, except that a label may appear earlier.
+pub spec fn has_gone_back(receipt: Receipt, was: Board, now: Board) -> Bool {
+  (every id: Id { now.obstacles.get(id) == obstacle_back(receipt, id, was) }) and every id: Id {
+    if label_back(receipt, id, was) is some(back) {
+      now.labels.get(id) is some(label) and label.covers(back)
+    } else {
+      not now.labels.has(id)
+    }
+  }
+}
+
 pub fn take_back(receipt: Receipt, edit board: Board) -> Outcome fails Problem {
+  proved require board.has_no_gaps()
+  claim board.has_no_gaps() and identical(board.scales, old board.scales)
+  claim succeeds == is_acceptable(receipt, old board)
+  claim if fails { board.is_same_as(old board) }
+  claim if succeeds {
+    has_gone_back(receipt, old board, board)
+      and are_changes_between(result.changes, old board, board)
+      and result.receipt.is_between(old board, board)
+  }
+
+  claim every goal: Board {
+    if receipt.is_between(goal, old board)
+        and identical(goal.scales, board.scales)
+        and goal.has_no_gaps() {
+      succeeds and board.is_same_as(goal)
+    }
+  }
+
+  spec start = board
+  prove every goal: Board {
+    if receipt.is_between(goal, start) and identical(goal.scales, start.scales) {
+      is_acceptable(receipt, start) and leads_back(receipt, start, goal)
+    }
+  } by {
+    a_true_receipt_leads_back(receipt, start, goal)
+  }
+
   earlier = read_side(receipt.before, receipt.after, board.scales)
   var present = read_side(receipt.after, receipt.before, board.scales)
+  proof sides_agree(receipt, earlier, present, board)
   check_present(present, board)
 
   // Far out, a label may be on thousands of obstacles that are about to go. So it's much quicker to
   // try the exchange and reverse it than to work out first whether it would fit.
-  spec start = board
   exchange(earlier, edit board) catch problem {
+    proof originals_fit(present, start, board)
     exchange(present, edit board)
+    proof same_boards_are_settled(start, board)
     fail problem
   }
 
-  fill_gaps(find_gaps(present, board), edit present.labels, edit board)
+  spec back = board
+  prove leads_back(receipt, start, back) and present.are_originals(start, back)
+  prove every goal: Board {
+    if leads_back(receipt, start, goal) and goal.has_no_gaps() {
+      back.is_same_as(goal) and back.has_no_gaps()
+    }
+  } by {
+    same_boards_are_settled(goal, back)
+  }
+
+  turns = find_gaps(present, proof_only(start), board)
+  fill_gaps(turns, edit present.labels, proof_only(start), edit board)
   Outcome.of(present, proof_only(start), board)
 }
 
 // Returns what one side of a receipt says of each id that's on either.
 fn read_side(side: Snapshot, other: Snapshot, scales: Scales) -> Versions fails Problem {
+  claim succeeds == is_sound(side, scales)
+  claim if succeeds { is_side(result, side, other) and are_sound(result, scales) }
+
   var versions = Versions {}
-  for label in side.labels {
+  for at, label in side.labels {
+    invariant versions.obstacles.is_empty() and are_sound(versions, scales)
+    invariant is_sound(Snapshot { labels: side.labels[..at], obstacles: [] }, scales)
+    invariant every i in 0..at {
+      versions.labels.get(side.labels[i].feature.id) == some(side.labels[i])
+    }
+
+    invariant every id, version in versions.labels {
+      any i in 0..at {
+        side.labels[i].feature.id == id and version == side.labels[i]
+      }
+    }
+
     check_label(label, scales)
     id = label.feature.id
     if versions.labels.has(id) { fail :repeated_feature(id) }
     versions.labels[id] = label
   }
 
-  for obstacle in side.obstacles {
+  for at, obstacle in side.obstacles {
+    invariant are_sound(versions, scales)
+    invariant is_sound(Snapshot { labels: side.labels, obstacles: side.obstacles[..at] }, scales)
+    invariant every i in 0..at {
+      versions.obstacles.get(side.obstacles[i].id) == some(side.obstacles[i])
+    }
+
+    invariant every id, version in versions.obstacles {
+      any i in 0..at { side.obstacles[i].id == id and version == side.obstacles[i] }
+    }
+
     check_zoom(obstacle.last_zoom, scales)
     if versions.obstacles.has(obstacle.id) { fail :repeated_obstacle(obstacle.id) }
     versions.obstacles[obstacle.id] = obstacle
   }
 
-  for label in other.labels { _ = versions.labels.get_or_insert(label.feature.id, none) }
-  for obstacle in other.obstacles { _ = versions.obstacles.get_or_insert(obstacle.id, none) }
+  prove is_side(versions, side, Snapshot { labels: [], obstacles: [] })
+  for at, label in other.labels {
+    invariant is_side(versions, side, Snapshot { labels: other.labels[..at], obstacles: [] })
+
+    _ = versions.labels.get_or_insert(label.feature.id, none)
+  }
+
+  for at, obstacle in other.obstacles {
+    invariant is_side(versions, side, Snapshot { ..other, obstacles: other.obstacles[..at] })
+
+    _ = versions.obstacles.get_or_insert(obstacle.id, none)
+  }
+
   versions
 }
 
 fn check_label(label: Label, scales: Scales) fails Problem {
+  claim succeeds == (label.is_valid() and label.fits(scales))
+
   Label { feature, placement } = label
   first_zoom = placement?.first_zoom else feature.wanted_zoom()
   check_zoom(max(max(feature.min_zoom, feature.wanted_zoom()), first_zoom), scales)
@@ -59,6 +218,8 @@ fn check_label(label: Label, scales: Scales) fails Problem {
 }
 
 fn check_present(versions: Versions, board: Board) fails Problem {
+  claim succeeds == versions.are_originals(board, board)
+
   Versions { labels, obstacles } = versions
   if labels.keys().filter(id => labels[id] != board.labels.get(id)).min() is some(id) {
     fail :feature_changed(id)
@@ -72,18 +233,63 @@ fn check_present(versions: Versions, board: Board) fails Problem {
 // Puts these versions in place of the board's. It stops at the first that doesn't fit, and never
 // touches anything else.
 fn exchange(versions: Versions, edit board: Board) fails Problem {
-  for id, _ in versions.labels { _ = board.remove_label(id) }
-  for id, _ in versions.obstacles { _ = board.remove_obstacle(id) }
+  proved require are_sound(versions, board.scales)
+  claim differ_only_in(versions, old board, board)
+  claim succeeds == fit(versions, old board)
+  claim if succeeds { versions.are_originals(board, old board) }
+
+  for id, _ in versions.labels {
+    invariant differ_only_in(versions, old board, board)
+    invariant every done, _ in versions.labels { _rest.has(done) or not board.labels.has(done) }
+
+    _ = board.remove_label(id)
+  }
+
+  for id, _ in versions.obstacles {
+    invariant differ_only_in(versions, old board, board)
+    invariant every done, _ in versions.labels { not board.labels.has(done) }
+    invariant every done, _ in versions.obstacles {
+      _rest.has(done) or not board.obstacles.has(done)
+    }
+
+    _ = board.remove_obstacle(id)
+  }
+
   for _, version in versions.obstacles {
+    invariant differ_only_in(versions, old board, board)
+    invariant every id, _ in versions.labels { not board.labels.has(id) }
+    invariant every id, wanted in versions.obstacles {
+      board.obstacles.get(id) == if _rest.has(id) { none } else { wanted }
+    }
+
+    proof parts_fit(versions, old board, board)
     if version is some(obstacle) { return_obstacle(obstacle, edit board) }
   }
 
   for _, version in versions.labels {
+    invariant differ_only_in(versions, old board, board)
+    invariant every id, wanted in versions.obstacles { board.obstacles.get(id) == wanted }
+    invariant every id, wanted in versions.labels {
+      board.labels.get(id) == if _rest.has(id) { none } else { wanted }
+    }
+
+    proof parts_fit(versions, old board, board)
     if version is some(label) { return_label(label, edit board) }
   }
+
+  proof originals_fit(versions, board, old board)
 }
 
 fn return_obstacle(obstacle: Obstacle, edit board: Board) fails Problem {
+  proved require not board.obstacles.has(obstacle.id) and obstacle.last_zoom < board.scales.count()
+  claim succeeds == has_room_for(:obstacle(obstacle), old board)
+  claim identical(board.scales, old board.scales)
+  claim every id: Id { board.labels.get(id) == (old board.labels).get(id) }
+  claim every id: Id {
+    board.obstacles.get(id)
+      == if succeeds and id == obstacle.id { obstacle } else { (old board.obstacles).get(id) }
+  }
+
   if lowest_id(board.clashing_with(:obstacle(obstacle))) is some(label) {
     fail :label_on_obstacle(Obstruction { label, obstacle: obstacle.id })
   }
@@ -92,6 +298,17 @@ fn return_obstacle(obstacle: Obstacle, edit board: Board) fails Problem {
 }
 
 fn return_label(label: Label, edit board: Board) fails Problem {
+  proved require not board.labels.has(label.feature.id)
+  proved require label.is_valid() and label.fits(board.scales)
+  claim succeeds
+    == (has_room_for(:label(label), old board) and (old board).has_no_obstacle_to(label))
+  claim identical(board.scales, old board.scales)
+    and identical(board.obstacles, old board.obstacles)
+  claim every id: Id {
+    board.labels.get(id)
+      == if succeeds and id == label.feature.id { label } else { (old board.labels).get(id) }
+  }
+
   id = label.feature.id
   if lowest_id(board.clashing_with(:label(label))) is some(rival) {
     fail :labels_collide(Pair { first: min(id, rival), second: max(id, rival) })
@@ -105,30 +322,66 @@ fn return_label(label: Label, edit board: Board) fails Problem {
 }
 
 // A refusal mustn't depend on the order in which the index finds things.
-fn lowest_id(labels: [Label]) -> Id? { labels.map(label => label.feature.id).min() }
+fn lowest_id(labels: [Label]) -> Id? {
+  claim (result is none) == labels.is_empty()
+
+  labels.map(label => label.feature.id).min()
+}
 
 // Gives a turn to each label that has gone back, or was held back by something that's been
 // replaced.
-fn find_gaps(replaced: Versions, board: Board) -> Turns {
+fn find_gaps(replaced: Versions, start: ProofOnly<Board>, board: Board) -> Turns {
+  proved require replaced.are_originals(start, board)
+  proved require identical(start.scales, board.scales) and start.has_no_gaps()
+  claim has_all_gaps(result, board)
+
   var turns = Turns.new()
   for id, version in replaced.labels {
+    invariant every waiting, turn in turns.waiting {
+      board.labels.get(waiting)?.feature == turn.feature
+    }
+
+    invariant every done, _ in replaced.labels {
+      _rest.has(done) or has_gaps_from(done, turns, start, board)
+    }
+
+    spec earlier = turns
     if board.labels.get(id) is some(label) { give_turns([label], replaced, board, edit turns) }
+    prove if board.labels.get(id) is some(label) { needs_no_turn(label, turns) }
     if version is some(was) {
       give_turns(board.held_back_by(:label(was)), replaced, board, edit turns)
     }
+
+    prove has_gaps_from(id, turns, start, board)
+    proof more_turns_keep_gaps(earlier, turns, start, board)
   }
 
   var gone = Board.new(board.scales)
   for _, version in replaced.obstacles {
+    invariant identical(gone.scales, board.scales)
+    invariant every id: Id {
+      gone.obstacles.get(id)
+        == if replaced.obstacles.has(id) and not _rest.has(id) {
+          start.obstacles.get(id)
+        } else {
+          none
+        }
+    }
+
     if version is some(obstacle) { _ = gone.add_obstacle(obstacle) }
   }
 
+  spec for_labels = turns
   give_turns(board.held_back_by_obstacles(gone), replaced, board, edit turns)
+  proof more_turns_keep_gaps(for_labels, turns, start, board)
+  proof all_gaps_are_found(turns, gone, start, board)
   turns
 }
 
 // As in a repair, equals go by the level at which they appeared before the call.
 fn give_turns(labels: [Label], replaced: Versions, board: Board, edit turns: Turns) {
+  claim turns.extends(old turns, labels, :outer)
+
   for label in labels {
     original = if replaced.labels.get(label.feature.id) is some(was) { was } else { label }
     former_zoom = original?.placement?.first_zoom else board.scales.count()
@@ -136,9 +389,24 @@ fn give_turns(labels: [Label], replaced: Versions, board: Board, edit turns: Tur
   }
 }
 
-fn fill_gaps(take turns: Turns, edit originals: Map<Id, Label?>, edit board: Board) {
+fn fill_gaps(
+  take turns: Turns,
+  edit originals: Map<Id, Label?>,
+  start: ProofOnly<Board>,
+  edit board: Board,
+) {
+  proved require has_all_gaps(turns, board) and has_originals(originals, start, board)
+  claim board.has_no_gaps() and has_originals(originals, start, board)
+  claim only_fills_gaps(old board, board)
+
   while turns.pop() is some(turn) {
+    invariant has_all_gaps(turns, board) and has_originals(originals, start, board)
+    invariant only_fills_gaps(old board, board)
+
+    spec before = board
+    proof advancing_frees_nothing(old board, board)
     label = board.labels[turn.feature.id]
     if gaps.advance(label, [], edit board) { _ = originals.get_or_insert(turn.feature.id, label) }
+    proof advancing_frees_nothing(before, board)
   }
 }
