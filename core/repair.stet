@@ -286,6 +286,7 @@ fn Repair.take_turns(edit self, edit board: Board) {
   claim identical(board.obstacles, old board.obstacles) and @turns.is_empty()
 
   loop {
+    // Turns go by importance, so none disturbs a label that an earlier one placed.
     invariant @is_under_way(board) and @is_in_order(board) and @knows_heirs()
 
     @serve_heirs(edit board)

@@ -140,8 +140,6 @@ pub fn take_back(receipt: Receipt, edit board: Board) -> Outcome fails Problem {
     if leads_back(receipt, start, goal) and goal.has_no_gaps() {
       back.is_same_as(goal) and back.has_no_gaps()
     }
-  } by {
-    same_boards_are_settled(goal, back)
   }
 
   turns = find_gaps(present, proof_only(start), board)
