@@ -277,6 +277,12 @@ test "a city doesn't take the place of a farm that's moved, and is still in its 
     == [Change { id: 2, before: on(:north_east, 0), after: on(:north_east, 0) }]
 }
 
+test "a farm that's only wanted later gives up no room, so a hamlet may get it" {
+  var sheet = restored([waiting_city, shown_farm, waiting_hamlet])
+  _ = sheet.apply([:put_feature(Feature { ..shown_farm.feature, min_zoom: 1 })])
+  expect sheet.placement(1) == on(:north_east, 1) and sheet.placement(3) == on(:north_east, 0)
+}
+
 test "a city that never appeared has its pick of the sides that a farm leaves" {
   farm = Label { feature: place(2, -20, -5, 50), placement: on(:north_east, 0) }
   hidden =
