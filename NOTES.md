@@ -44,7 +44,7 @@
 - Every list of labels is in order of id.
 - A snapshot that breaks a rule is refused, and not mended. It may be restored with other resolutions if it breaks no rule.
 - A receipt has just the features, placements and obstacles that ended up different, drawn or not, as they were before and after. Asking for one doesn't affect the batch.
-- Taking a receipt back returns all that's in it to what it was, and pushes nothing. Then each automatic label that has nothing to keep it hidden appears as early as it can in free room, on its own side, or on any if it never appeared or went back to that.
+- Taking a receipt back returns all that's in it to what it was, and pushes nothing. Then each automatic label that has nothing to keep it hidden appears as early as it can in free room, on its own side, or on any if it's hidden at every level.
 - Leftover room goes to the most important label first, then to the one that appeared earlier before the call, and then to the lower id.
 - A receipt is refused if it's damaged, on either of its sides. Next it's refused if something in it isn't now as the batch left it, which names the lowest such feature, or else the lowest such obstacle. Last it's refused if going back would leave two labels colliding or an automatic label on an obstacle, which names two such things.
 - A receipt that's made by hand may be in any order. Something that's the same on both of its sides still has to be so on the sheet.

@@ -37,6 +37,8 @@ int main() {
 |-|-|
 | `Sheet(resolutions)` | Makes an empty sheet. Any list of ever smaller resolutions will do, though each level adds to the time that edits take. |
 | `apply(edits)` | Makes all of the edits or none, and returns the labels that changed. The edits are `put_feature`, `remove_feature`, `pin`, `unpin`, `reconsider`, `put_obstacle` and `remove_obstacle`. |
+| `apply_with_receipt(edits)` | Does the same, and returns the `changes` with a `receipt`. |
+| `take_back(receipt)` | Returns all that's in a receipt to what it was. It gives the `changes` and a `receipt` of its own, and taking that one back is a redo. |
 | `view(area, zoom)` | Returns the labels whose text or symbol overlaps the area, each with its text's box in map units. A feature whose symbol radius is 0 goes by its text alone. |
 | `hidden(area, zoom)` | Returns the features whose points are there and whose labels are hidden. |
 | `explain(id, zoom)` | Returns the labels and obstacles that block each side of a hidden label. |
@@ -44,6 +46,24 @@ int main() {
 | `snapshot()`, `Sheet(resolutions, snapshot)` | Carry a sheet to the next run, as plain structs for you to store. Placement depends on past edits, so placing the same features afresh would move names. |
 
 Coordinates are whole numbers in a unit of your choice, and y grows to the north. A pixel is a whole number of units, so choose a small one, such as the millimeter. dist/labels.h describes each field and gives its range. A number that's out of range throws `std::invalid_argument`, and any other refusal throws `labels::Refused`. Either leaves the sheet as it was.
+
+## Undo and redo
+
+```cpp
+auto done = sheet.apply_with_receipt({labels::remove_feature(1)});
+auto undone = sheet.take_back(done.receipt);  // Redraw undone.changes.
+sheet.take_back(undone.receipt);              // Redo.
+```
+
+A receipt has each label and obstacle that ended up different, drawn or not, in two lists like a snapshot's: `before` and `after`. What was added is only in `after`, and what was removed is only in `before`. It's plain data for you to store, and works on a restored sheet. The sheet keeps no history.
+
+The receipt needn't be the latest. No label chooses a side afresh, and nothing is pushed. If that leaves an automatic label with nothing to keep it hidden, it appears as early as it can in free room, on its own side, or on any if it has none. Nothing else changes.
+
+| A receipt is refused, in this order, if | `Refused::problem` |
+|-|-|
+| It's damaged | `unsupported_zoom`, `repeated_feature`, `repeated_obstacle` or `impossible_placement` |
+| Something in it isn't now as its batch left it | `feature_changed` with the lowest such id, or else `obstacle_changed` |
+| Going back would leave two labels colliding, or an automatic label on an obstacle | `labels_collide` or `label_on_obstacle`, with both ids |
 
 ## How it stays steady
 
@@ -55,10 +75,12 @@ So three neighbors can be a long way. A small obstacle under a city's name, even
 
 | With a million names, 100,000 obstacles and 12 levels (cpp/scale.cpp) | Time |
 |-|-|
-| Place the whole sheet | 38 s |
-| Take a snapshot and restore it, with 1.3 GB for both sheets | 28 s |
-| Move three places, which changes 6 labels on average, and changed 58 at most | 1.3 ms |
-| View a screen, or explain a label | 0.1 ms |
+| Place the whole sheet | 54 s |
+| Take a snapshot and restore it, with 1.3 GB for both sheets | 37 s |
+| Move three places, which changes 6 labels on average, and changed 58 at most | 1.7 ms |
+| The same with a receipt, which has 1.8 kB on average | 1.7 ms |
+| Take that back, or redo it | 0.9 ms |
+| View a screen, or explain a label | 0.1 to 0.2 ms |
 
 ## What's proved, and what isn't
 
@@ -66,27 +88,32 @@ The claims are in labels.stet. Proved, for every sheet and every call that retur
 - **No overlap.** No two shown labels' boxes overlap at any supported level. A box has its label's size, and is where its side or offset says.
 - **Steady views.** A label that's shown is still shown at every closer level, on the same side. Two views of one level agree on each label that they share.
 - **Whole tiles.** A view has just the shown labels whose text overlaps its area, or whose symbol does and has a radius above 0, each once and in order of id. Touching isn't overlapping. If an area is cut in two, the views of its parts together have just the labels of the whole.
-- **Hands win.** Once `apply` accepts a pin, the label is in that position from that level on, until an edit to that label changes it.
+- **Hands win.** Once `apply` accepts a pin, the label is in that position from that level on, until an edit to that label changes it, or a receipt that has the label is taken back.
 - **Clear obstacles.** No automatic label's box lies on an obstacle or its margin at a level where both are shown.
 - **Local repair.** `apply` lists exactly the labels that are drawn differently, in order of id, with their old and new placements. Each is three neighbors at most from something that was edited. Here a label's neighbor is anything that's in the way of one of its eight sides at some level, before the edit or after it. That limits how far a change travels, and not how many labels change.
 - **No needless hiding.** An automatic label never appears before its `min_zoom`. If it appears later, its side is blocked from the level before, and if it never appears, all eight are.
 - **Explanations.** `explain` says truly whether a label is shown, not yet wanted or blocked. For one that's blocked it names at least one blocker, and just those that are in the way. `hidden` has just the features in its area whose labels are hidden.
 - **All or nothing.** Edits are refused just when one names a feature, an obstacle or a level that isn't there, or when two pins would collide in the end. Then nothing changes. Otherwise the sheet has just the features and obstacles that the edits, taken in order, leave on it.
 - **Saved sheets.** Given the same resolutions, `restore` accepts any sheet's snapshot, and gives the same features, placements and obstacles.
+- **Receipts.** `apply_with_receipt` accepts the same edits as `apply`, leaves the same sheet and lists the same changes. Its receipt has just the labels and obstacles that differ, as they were before and after, each once. So does the one from `take_back`, which also lists exactly the labels that are drawn differently.
+- **Exact undo.** If a sheet's features, placements and obstacles are as a receipt's call left them, and its resolutions are the same, `take_back` succeeds and makes them just what they were before that call. So undoing the latest calls, newest first, is exact, and so is redoing them in order.
+- **Later work is kept.** Outside the receipt, no feature, pin or obstacle changes, and no label changes side or appears later. All that's in the receipt goes back, except that an automatic label may appear earlier.
+- **Any receipt is safe.** A receipt is refused just for the three reasons above, and then every feature, placement and obstacle is as it was. No overlap, clear obstacles, no needless hiding and saved sheets hold after any `take_back`.
 
 It's also proved that no index, lookup or sum in the library's Stet code goes out of range, and that code has no `panic` of its own.
 
 Where the proofs stop:
 - "Blocked", "in the way" and "collide" mean what the code's own test, `Occupant.blocks`, says. It's proved to catch boxes that overlap each other or an obstacle. That it keeps text off symbols, and objects to nothing else, is only tested.
-- No call is proved to finish, or to have enough memory. Running out of memory in `apply` loses the sheet.
+- No call is proved to finish, or to have enough memory. Running out of memory in a call that edits the sheet loses it.
 - The R-tree's stack depth, and the ranges of the caller's numbers, are checked at run time.
 - Order of importance is proved only in parts: the most important waiting label is next, and it chooses the earliest level that it can have without pushing a pin or a label that's at least as important, or taking the old place of an equal that has yet to choose. Where each label ends up after a whole repair is only tested.
 
-Only tested, by examples and by random editing sessions in tests/, which compare every placement with a plain model of the repair:
+Only tested, by examples and by random editing sessions in tests/, which compare every placement with plain models of the repair and of taking back:
 - Which labels an edit lets choose again, how ties between labels and sides are settled, that a label keeps its place from its equals, and that an edit to an automatic label never moves or delays a more important one.
 - That room which a removed or moved label gives up goes first to those that were waiting for it. The proofs of no overlap, local repair and no needless hiding cover that step too.
 - That pinning a label where it is changes no other.
+- Which label gets the room that's left when a receipt is taken back, and the order in which a receipt's problems are checked.
 - The order of the other lists, that they have no repeats, and which problem a refusal names.
 - That a restored sheet takes later edits as the original would.
-- That a pile of places on one point, or an area that's dense with obstacles, isn't much slower than an ordinary sheet. cpp/scale.cpp times them.
+- That a pile of places on one point, or an area that's dense with obstacles, isn't much slower than an ordinary sheet. cpp/scale.cpp times them, and checks that taking a small batch back isn't much slower than making it.
 - All of cpp/labels.hpp, including its handling of numbers that are out of range. test/hosts.sh builds and runs the C++ programs.
