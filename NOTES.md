@@ -1,7 +1,8 @@
 # Notes
 
 ## Open questions about the spec
-- **When a receipt is taken back, which of two equals gets leftover room?** A repair prefers the one that appeared earlier before the batch. That's taken to mean just before the receipt is taken back, and not the level that the receipt returns a label to. So the one that's on the map keeps its place, and one that returns from removal counts as never having appeared.
+- **May a name be pinned on a side that its feature rules out?** The ticket says that a name isn't drawn on such a side, but doesn't mention pins, and rule 3 says that nothing displaces one. So a pin overrides the ruled-out sides, as it does `min_zoom`, and a snapshot or a receipt may have such a pin. The name leaves that side once it's unpinned.
+- **Does a name give up room when its side is ruled out?** It isn't removed, moved to another point or pinned, so rule 11 is taken not to apply. A lesser name may get that room ahead of a greater one that was waiting.
 
 ## Rules that always hold
 1. **No overlap.** No two shown labels overlap at any supported zoom level.
@@ -18,6 +19,7 @@
 12. **Exact undo.** Taking back the latest batches, newest first, always succeeds, and leaves every feature, pin, placement and obstacle exactly as it was before them. Redoing them in order is just as exact.
 13. **Later work is kept.** Outside a receipt that's taken back, no feature, pin or obstacle changes, and no label changes side or appears later.
 14. **Any receipt is safe.** Whatever sheet or hand a receipt came from, taking it back leaves no overlaps, clear obstacles, no needless hiding and a snapshot that can be restored. A refused one changes nothing.
+15. **Ruled-out sides.** The library never chooses a side that's ruled out, whether it's placing a sheet, repairing one or taking a receipt back.
 
 ## Other rules
 - An edit that leaves two pins colliding is refused, and names the two. That's so even if one's text only covers the other's point. A pin may lie on an obstacle.
@@ -27,9 +29,13 @@
 - An obstacle is an upright rectangle on the ground, with a margin in pixels. A winding road is a row of them.
 - Boxes that only touch don't overlap. The caller adds any spacing to a label's size.
 - A symbol is taken to appear with its label. Text never covers another shown label's symbol or point, but symbols may overlap each other. Symbols may lie on obstacles.
+- A label's sides are those that its feature doesn't rule out, and "any side" means any of those. What's only in the way of a ruled-out side isn't holding the label back, so its going is no reason to choose again.
+- Changing the ruled-out sides is an edit like any other. Allowing a side again moves the name only if it can then appear earlier.
+- A feature that rules out all eight sides is refused, and named, in an edit, a snapshot or a receipt. That's so even if it's pinned, or a later edit in the batch replaces it.
+- A snapshot or a receipt that has an automatic label on a ruled-out side is refused, as a placement that the feature couldn't have.
 - Of the sides that appear equally early, a label takes the one that it had, then the one that pushes the fewest labels, then the first of NE, SE, NW, SW, E, W, N and S.
 - Between labels of equal importance, the one that's already there stays, even if the same batch edits it or something stronger delays it. One that's moved or resized counts as being there only where it would be in the way both before and after. On a new sheet, the lower id goes first.
-- A label that has yet to choose holds its old side against its equals, even if it then goes elsewhere. They may appear earlier once it has gone, but don't change side for that.
+- A label that has yet to choose holds its old side against its equals, even if it then goes elsewhere. They may appear earlier once it has gone, but don't change side for that. A label whose old side is now ruled out holds no place there, against an equal or a name that was waiting.
 - A name was waiting for another if that kept it from appearing a level earlier on its own side, or on any if it never appeared. Once the other is removed or moved, it appears as early as it can on that side without pushing anything. That's no reason for it to change side.
 - A name gives up room only if its feature is removed, its point is moved, or it's pinned in another position. If it's only made smaller, wanted later or unpinned, a lesser name may get its room ahead of a greater one.
 - A moved name that the same batch then pushes away hasn't given up its room, since a name that was waiting would have had to push it. So a lesser name that chose in the meantime may keep that room. This can't happen in a batch that only moves one automatic name.
@@ -40,12 +46,12 @@
 - New pins are checked in the order in which the batch first changes their features. If one collides with several, the refusal names the lowest id among those that were there or have been checked.
 - `put_feature` replaces the whole feature, including its pin. Sending a feature or an obstacle again unchanged does nothing.
 - A change is reported if a label's position or first level differs, or if it's shown at some level and its point, size or symbol differs.
-- A hidden label is blocked on its own side, or on all eight if it never appears. `explain` may show another side as free, which `reconsider` would then take. That can be so even just after all labels were reconsidered, if one waited for an equal that then moved.
+- A hidden label is blocked on its own side, or on all of its sides if it never appears. `explain` may show another side as free, which `reconsider` would then take. That can be so even just after all labels were reconsidered, if one waited for an equal that then moved.
 - Every list of labels is in order of id.
 - A snapshot that breaks a rule is refused, and not mended. It may be restored with other resolutions if it breaks no rule.
 - A receipt has just the features, placements and obstacles that ended up different, drawn or not, as they were before and after. Asking for one doesn't affect the batch.
 - Taking a receipt back returns all that's in it to what it was, and pushes nothing. Then each automatic label that has nothing to keep it hidden appears as early as it can in free room, on its own side, or on any if it's hidden at every level.
-- Leftover room goes to the most important label first, then to the one that appeared earlier before the call, and then to the lower id.
+- Leftover room goes to the most important label first, then to the one that appeared earlier before the call, and then to the lower id. When a receipt is taken back, that's the level just before the take-back, and not the one that the receipt returns a label to. So of two equals, the one that's on the map keeps its place, and one that returns from removal counts as never having appeared.
 - A receipt is refused if it's damaged, on either of its sides. Next it's refused if something in it isn't now as the batch left it, which names the lowest such feature, or else the lowest such obstacle. Last it's refused if going back would leave two labels colliding or an automatic label on an obstacle, which names two such things.
 - A receipt that's made by hand may be in any order. Something that's the same on both of its sides still has to be so on the sheet.
 - Coordinates are within ±10^18, sizes and offsets within 10^6 pixels, and resolutions at most 10^12, so that all arithmetic is exact in 64 bits.
