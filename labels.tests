@@ -628,3 +628,33 @@ test "room that's left by going back goes by importance, and then to the label t
   _ = sheet.take_back(receipt)
   expect sheet.view(country, 0).map(label => label.id) == [winner]
 }
+
+const riverside = first_of_pair.feature
+
+fn Feature.ruling_out(self, sides: [Side]) -> Feature {
+  Feature { ..self, ruled_out: u8(sides.sum(side => 1 << Int(side))) }
+}
+
+test "a receipt has a change to the ruled-out sides, though nothing is drawn differently" {
+  limited = Label { ..first_of_pair, feature: riverside.ruling_out([:south_west]) }
+  var sheet = restored([first_of_pair])
+  outcome = sheet.apply_with_receipt([:put_feature(limited.feature)])
+  expect outcome.changes == [] and sheet.snapshot() == only([limited])
+  expect outcome.receipt == Receipt { before: only([first_of_pair]), after: only([limited]) }
+  expect sheet.take_back(outcome.receipt).changes == []
+  expect sheet.snapshot() == only([first_of_pair])
+}
+
+test "a feature that rules out all eight sides is refused in an edit, a snapshot or a receipt" {
+  placement = each(none, some(on(:north_east, 0)))
+  feature = Feature { ..place(2, 9000, 0, 5).ruling_out(Side.all), pin: each(none, placement) }
+  var sheet = restored([])
+  expect sheet.apply([:put_feature(riverside), :put_feature(feature)]) fails :no_side_left(2)
+  expect sheet.apply([:put_feature(feature), :remove_feature(2)]) fails :no_side_left(2)
+
+  saved = only([Label { feature, placement }])
+  expect Sheet.restore([10, 1], saved) fails :no_side_left(2)
+  expect sheet.take_back(Receipt { before: saved, after: only([]) }) fails :no_side_left(2)
+  expect sheet.take_back(Receipt { before: only([]), after: saved }) fails :no_side_left(2)
+  expect sheet.snapshot() == only([])
+}

@@ -17,6 +17,7 @@ spec fn look_alike(was: Label?, now: Label?) -> Bool {
         importance: b.feature.importance,
         min_zoom: b.feature.min_zoom,
         pin: b.feature.pin,
+        ruled_out: b.feature.ruled_out,
       }
     }
 }

@@ -73,7 +73,7 @@ pub spec fn obstacle_after(edits: [Edit], id: Id, board: Board) -> Obstacle? {
 // An edit names only levels that the sheet has, and things that the earlier edits have left on it.
 pub spec fn Edit.may_follow(self, earlier: [Edit], board: Board) -> Bool {
   match self {
-    :put_feature(feature) => board.scales.suit(feature)
+    :put_feature(feature) => board.scales.suit(feature) and feature.has_a_side()
     :pin(pin) => {
       feature_after(earlier, pin.id, board) is some(feature)
         and max(feature.min_zoom, pin.placement.first_zoom) < board.scales.count()
@@ -130,6 +130,8 @@ pub type Problem =
   // There's no room to go back.
   | labels_collide(Pair)
   | label_on_obstacle(Obstruction)
+  // A feature rules out all eight sides, in an edit, a snapshot or a receipt.
+  | no_side_left(Id)
 
 pub Problem is Shown {
   fn text(self) -> Text {
@@ -148,6 +150,7 @@ pub Problem is Shown {
       :obstacle_changed(id) => "obstacle {id} isn't as the receipt's batch left it"
       :labels_collide(pair) => "going back would make labels {pair.first} and {pair.second} collide"
       :label_on_obstacle(on) => "going back would leave label {on.label} on obstacle {on.obstacle}"
+      :no_side_left(id) => "feature {id} rules out all eight sides"
     }
   }
 }
@@ -182,10 +185,12 @@ pub spec fn Batch.comes_from(self, edits: [Edit], board: Board) -> Bool {
     }
 }
 
-// Each thing is under its own id, and names only levels that the sheet has.
+// Each thing is under its own id, and names only levels that the sheet has. A feature has a side.
 pub spec fn Batch.is_well_formed(self, scales: Scales) -> Bool {
   (every id, edited in @features {
-    if edited is some(feature) { feature.id == id and scales.suit(feature) }
+    if edited is some(feature) {
+      feature.id == id and scales.suit(feature) and feature.has_a_side()
+    }
   })
     and every id, edited in @obstacles {
       if edited is some(obstacle) { obstacle.id == id and obstacle.last_zoom < scales.count() }
@@ -251,7 +256,10 @@ fn Batch.add(edit self, next: Edit, earlier: ProofOnly<List<Edit>>, board: Board
   claim every id, _ in @features { (old @features).has(id) or next.alters(id) }
 
   match next {
-    :put_feature(feature) => @put(feature.id, feature, board)
+    :put_feature(feature) => {
+      check_sides(feature)
+      @put(feature.id, feature, board)
+    }
     :pin(pin) => @put(pin.id, Feature { ..@feature(pin.id, board), pin: pin.placement }, board)
     :unpin(id) => @put(id, Feature { ..@feature(id, board), pin: none }, board)
     :remove_feature(id) => {
@@ -292,6 +300,10 @@ fn Batch.put(edit self, id: Id, feature: Feature, board: Board) fails Problem {
 
 pub fn check_zoom(zoom: Zoom, scales: Scales) fails Problem {
   if zoom >= scales.count() { fail :unsupported_zoom(zoom) }
+}
+
+pub fn check_sides(feature: Feature) fails Problem {
+  if not feature.has_a_side() { fail :no_side_left(feature.id) }
 }
 
 fn Batch.check_pins(self, board: Board) fails Problem {

@@ -14,6 +14,11 @@ pub type Shift = Int where -1_000_000 <= it <= 1_000_000
 // The sides of its point that a label can take, from the most preferred to the least.
 pub type Side = north_east | south_east | north_west | south_west | east | west | north | south
 
+// A set of sides, with a bit for each in that order: 1 is north-east, and 128 is south.
+pub type Sides = u8
+
+const all_sides: Sides = 0xff
+
 // The pixels from a feature's point to the south-west corner of its label.
 pub data Offset { east: Shift, north: Shift }
 
@@ -39,6 +44,8 @@ pub data Feature {
   min_zoom: Zoom = 0,
   // A placement that's fixed by hand. Without one, the label is automatic.
   pin: Placement? = none,
+  // The sides that an automatic label may not take. At least one has to be left.
+  ruled_out: Sides = 0,
 }
 
 // Something that automatic labels keep off, from `first_zoom` to `last_zoom` inclusive.
@@ -49,6 +56,8 @@ pub fn Obstacle.extent(self) -> Extent { Extent { area: @area, margin: @margin }
 
 // Returns the first level at which the label would be shown if nothing were in its way.
 pub fn Feature.wanted_zoom(self) -> Zoom { @pin?.first_zoom else @min_zoom }
+
+pub fn Feature.has_a_side(self) -> Bool { @ruled_out != all_sides }
 
 fn Feature.offset(self, position: Position) -> (Int, Int) {
   beyond = @symbol_radius

@@ -19,6 +19,8 @@ pub fn Label.position_at(self, zoom: Zoom) -> Position? {
 
 // A label is just where its pin says. Without one, it's on a side of its point, or hidden.
 pub fn Label.is_valid(self) -> Bool {
+  if not @feature.has_a_side() { return false }
+
   if @feature.pin is none {
     @placement?.position is not some(:offset(_))
   } else {

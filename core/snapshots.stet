@@ -3,7 +3,7 @@
 
 import ./board { Board }
 import ./choice
-import ./edits { Problem, check_zoom }
+import ./edits { Problem, check_sides, check_zoom }
 import ./features { Id, Obstacle }
 import ./occupants { Label }
 import ./scales { Scales }
@@ -147,6 +147,7 @@ fn add_label(label: Label, edit board: Board) fails Problem {
   }
 
   id = label.feature.id
+  check_sides(label.feature)
   check_zoom(max(label.feature.min_zoom, label.placement?.first_zoom else 0), board.scales)
   if board.labels.has(id) { fail :repeated_id(id) }
 

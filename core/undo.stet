@@ -5,7 +5,7 @@ part proofs/undo
 
 import ./board { Board }
 import ./changes { are_changes_between, has_originals }
-import ./edits { Obstruction, Pair, Problem, check_zoom }
+import ./edits { Obstruction, Pair, Problem, check_sides, check_zoom }
 import ./features { Id, Obstacle, Placement }
 import ./gaps { advancing_frees_nothing, only_advances }
 import ./occupants { Label, Occupant, clearance_is_mutual }
@@ -208,6 +208,7 @@ fn check_label(label: Label, scales: Scales) fails Problem {
   claim succeeds == (label.is_valid() and label.fits(scales))
 
   Label { feature, placement } = label
+  check_sides(feature)
   first_zoom = placement?.first_zoom else feature.wanted_zoom()
   check_zoom(max(max(feature.min_zoom, feature.wanted_zoom()), first_zoom), scales)
   if first_zoom < feature.wanted_zoom() or not label.is_valid() {
