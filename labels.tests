@@ -658,3 +658,92 @@ test "a feature that rules out all eight sides is refused in an edit, a snapshot
   expect sheet.take_back(Receipt { before: only([]), after: saved }) fails :no_side_left(2)
   expect sheet.snapshot() == only([])
 }
+
+fn Feature.leaving(self, sides: [Side]) -> Feature {
+  @ruling_out(Side.all.filter(side => not sides.has(side)))
+}
+
+// This covers all that's north of `south`, around the origin.
+fn flood(south: Coordinate, last_zoom: Zoom) -> Edit {
+  area = Area { west: -5000, south, east: 5000, north: 5000 }
+  :put_obstacle(Obstacle { id: 7, area, margin: 0, first_zoom: 0, last_zoom })
+}
+
+test "a name takes the first of the sides that are left" {
+  (feature, side) = each(
+    (riverside.ruling_out([:north_east, :south_east, :east]), Side.north_west),
+    (riverside.leaving([:south]), Side.south),
+  )
+
+  var sheet = restored([])
+  expect sheet.apply([:put_feature(feature)])
+    == [Change { id: 1, before: none, after: on(side, 0) }]
+}
+
+test "a name leaves a side that's ruled out, and doesn't return just because it's allowed" {
+  var sheet = restored([first_of_pair])
+  expect sheet.apply([:put_feature(riverside.ruling_out([:north_east]))])
+    == [Change { id: 1, before: on(:north_east, 0), after: on(:south_east, 0) }]
+  expect sheet.apply([:put_feature(riverside)]) == [] and sheet.placement(1) == on(:south_east, 0)
+}
+
+test "a name waits for what blocks the sides that are left, however free the others are" {
+  left: List<Side> = [:north_east, :north_west]
+  var sheet = restored([])
+  _ = sheet.apply([flood(1, last_zoom: 0), :put_feature(riverside.leaving(left))])
+  expect sheet.explain(1, 0)
+    == :blocked(left.map(side => Blocker { side, kind: :obstacle, id: 7, last_zoom: 0 }))
+  expect sheet.apply([:put_feature(riverside)])
+    == [Change { id: 1, before: on(:north_east, 1), after: on(:south_east, 0) }]
+}
+
+test "a name stays hidden until one of the sides that are left comes free" {
+  var sheet = restored([])
+  _ = sheet.apply([flood(1, last_zoom: 1), :put_feature(riverside.leaving([:north_west, :north]))])
+  expect sheet.placement(1) is none
+  expect Sheet.restore([10, 1], sheet.snapshot()).snapshot() == sheet.snapshot()
+  expect sheet.apply([:remove_obstacle(7)])
+    == [Change { id: 1, before: none, after: on(:north_west, 0) }]
+}
+
+test "a greater name doesn't make way for one that has only one side left" {
+  var sheet = restored([])
+  _ = sheet.apply([
+    :put_feature(riverside),
+    :put_feature(place(2, 100, 0, 5).leaving([:north_east])),
+  ])
+  expect sheet.placement(1) == on(:north_east, 0) and sheet.placement(2) == on(:north_east, 1)
+}
+
+test "a hidden name takes a side that's left when a receipt is taken back on a restored sheet" {
+  var sheet = restored([])
+  receipt = sheet.receipt_for([flood(-5000, last_zoom: 1)])
+  _ = sheet.apply([:put_feature(riverside.ruling_out([:north_east, :south_east]))])
+  var reopened = Sheet.restore([10, 1], sheet.snapshot())
+  expect reopened.take_back(receipt).changes
+    == [Change { id: 1, before: none, after: on(:north_west, 0) }]
+}
+
+test "a snapshot or a receipt that has a name on a ruled-out side is refused" {
+  var sheet = restored([first_of_pair])
+  sound = sheet.snapshot()
+  altered = only([Label { ..first_of_pair, feature: riverside.ruling_out([:north_east]) }])
+  expect Sheet.restore([10, 1], altered) fails :misplaced_label(1)
+  expect sheet.take_back(Receipt { before: altered, after: sound }) fails :impossible_placement(1)
+  expect sheet.take_back(Receipt { before: sound, after: altered }) fails :impossible_placement(1)
+  expect sheet.snapshot() == sound
+}
+
+test "a pin holds a name on a ruled-out side, until it's unpinned" {
+  placement = on(:north_east, 0)
+  limited = riverside.ruling_out([:north_east])
+  var sheet = restored([first_of_pair])
+  expect sheet.apply([:put_feature(limited), :pin(Pin { id: 1, placement })]) == []
+
+  pinned = sheet.snapshot()
+  var reopened = Sheet.restore([10, 1], pinned)
+  unpinning = reopened.apply_with_receipt([:unpin(1)])
+  expect unpinning.changes == [Change { id: 1, before: placement, after: on(:south_east, 0) }]
+  _ = reopened.take_back(unpinning.receipt)
+  expect reopened.snapshot() == pinned
+}

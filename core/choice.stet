@@ -66,7 +66,7 @@ pub fn choose(
   holds: [Hold] = [],
 ) -> Placement? {
   claim if result is some(placement) {
-    placement.position is :side(_)
+    feature.allows(placement.position)
       and feature.min_zoom <= placement.first_zoom < board.scales.count()
   }
 
@@ -81,16 +81,17 @@ pub fn choose(
     }
   }
 
-  // **No needless hiding.** No side would let it appear earlier.
+  // **No needless hiding.** No side that's left would let it appear earlier.
   claim every side: Side {
-    is_shut_before(
-      board,
-      feature,
-      :side(side),
-      result?.first_zoom else board.scales.count(),
-      manner,
-      holds,
-    )
+    not feature.allows(:side(side))
+      or is_shut_before(
+        board,
+        feature,
+        :side(side),
+        result?.first_zoom else board.scales.count(),
+        manner,
+        holds,
+      )
   }
 
   var search = Search.new(feature, Side.all, manner, holds)
@@ -99,8 +100,6 @@ pub fn choose(
   search.avoid_obstacles(board)
 
   earliest = search.earliest(board)
-  prove every side: Side { search.options[Int(side)].position == :side(side) }
-
   if earliest == board.scales.count() { return none }
 
   best = search.options.filter(option => option.first_zoom == earliest)
@@ -112,7 +111,7 @@ pub fn choose(
 // a place that's held. One that has no side to keep may take any.
 pub fn advance(board: Board, label: Label, holds: [Hold] = []) -> Placement? {
   claim if result is some(placement) {
-    placement.position is :side(_)
+    label.feature.allows(placement.position)
       and label.feature.min_zoom <= placement.first_zoom < board.scales.count()
   }
 
@@ -121,7 +120,8 @@ pub fn advance(board: Board, label: Label, holds: [Hold] = []) -> Placement? {
   }
 
   claim every side: Side {
-    if label.placement is none or label.placement?.position == :side(side) {
+    if label.feature.allows(:side(side))
+        and (label.placement is none or label.placement?.position == :side(side)) {
       is_shut_before(
         board,
         label.feature,
@@ -166,7 +166,7 @@ pub fn advance(board: Board, label: Label, holds: [Hold] = []) -> Placement? {
     if label.placement is none
         and label.feature.pin is none
         and board.is_settled(label)
-        and better.position is :side(_)
+        and label.feature.allows(better.position)
         and label.feature.min_zoom <= better.first_zoom < board.scales.count() {
       not board.is_free_for(label.feature, better)
     }
@@ -198,14 +198,14 @@ type Search {
   feature: Feature,
   manner: Manner,
   holds: [Hold],
-  // The earliest placement on each side that hasn't been ruled out. A side that's of no use at
-  // all starts just after the last level.
+  // The earliest placement on each side that the label may take. A side that's of no use at all
+  // starts just after the last level.
   options: List<Placement>,
   // The neighbors that this label may push.
   juniors: List<Label> = [],
 }
   claim every option in @options {
-    option.position is :side(_) and option.first_zoom >= @feature.min_zoom
+    @feature.allows(option.position) and option.first_zoom >= @feature.min_zoom
   }
 
 spec fn Search.avoids(self, occupant: Occupant, board: Board) -> Bool {
@@ -236,13 +236,9 @@ spec fn Search.is_prompt(self, board: Board) -> Bool {
 }
 
 fn Search.new(feature: Feature, sides: [Side], manner: Manner, holds: [Hold]) -> Search {
-  first_zoom = feature.min_zoom
-  Search {
-    feature,
-    manner,
-    holds,
-    options: sides.map(side => Placement { position: :side(side), first_zoom }),
-  }
+  var options = sides.map(side => Placement { position: :side(side), first_zoom: feature.min_zoom })
+  options.retain(option => feature.allows(option.position))
+  Search { feature, manner, holds, options }
 }
 
 fn Search.earliest(self, board: Board) -> Zoom {

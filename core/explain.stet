@@ -15,7 +15,8 @@ pub type Visibility =
   | shown(Placement)
   // Its `min_zoom` or its pin doesn't ask for it before this level.
   | not_wanted_until(Zoom)
-  // All that's in the way of each side, at this level or a closer one, by side, kind and id.
+  // All that's in the way of each side that isn't ruled out, at this level or a closer one, by
+  // side, kind and id.
   | blocked(List<Blocker>)
 
 // A side of a label, and the kind and id of what might block it.
@@ -31,6 +32,7 @@ spec fn occupant_named(board: Board, kind: BlockerKind, id: Id) -> Occupant? {
 spec fn is_in_the_way(board: Board, feature: Feature, cause: Cause, zoom: Zoom) -> Bool {
   (side, kind, id) = cause
   zoom < board.scales.count()
+    and feature.allows(:side(side))
     and occupant_named(board, kind, id) is some(occupant)
     and occupant.blocks(feature, :side(side), zoom, board.scales)
 }
@@ -179,6 +181,7 @@ fn add_causes(
     causes.has(cause)
       == ((old causes).has(cause)
         or (name_of(occupant) == (cause.1, cause.2)
+          and feature.allows(:side(cause.0))
           and occupant.blocks(feature, :side(cause.0), zoom, board.scales)))
   }
 
@@ -189,9 +192,11 @@ fn add_causes(
         == ((old causes).has(cause)
           or (Int(cause.0) < at
             and (kind, id) == (cause.1, cause.2)
+            and feature.allows(:side(cause.0))
             and occupant.blocks(feature, :side(cause.0), zoom, board.scales)))
     }
 
+    if not feature.allows(:side(side)) { continue }
     if occupant.blocks(feature, :side(side), zoom, board.scales) { causes.push((side, kind, id)) }
   }
 }

@@ -57,6 +57,11 @@ pub fn Obstacle.extent(self) -> Extent { Extent { area: @area, margin: @margin }
 // Returns the first level at which the label would be shown if nothing were in its way.
 pub fn Feature.wanted_zoom(self) -> Zoom { @pin?.first_zoom else @min_zoom }
 
+// Says whether the library may choose this position: it's a side that isn't ruled out.
+pub fn Feature.allows(self, position: Position) -> Bool {
+  position is :side(side) and ((@ruled_out >> Int(side)) & 1) == 0
+}
+
 pub fn Feature.has_a_side(self) -> Bool { @ruled_out != all_sides }
 
 fn Feature.offset(self, position: Position) -> (Int, Int) {

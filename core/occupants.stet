@@ -17,12 +17,13 @@ pub fn Label.position_at(self, zoom: Zoom) -> Position? {
   if zoom >= placement.first_zoom { placement.position } else { none }
 }
 
-// A label is just where its pin says. Without one, it's on a side of its point, or hidden.
+// A label is just where its pin says. Without one, it's on a side that's left, or hidden.
 pub fn Label.is_valid(self) -> Bool {
   if not @feature.has_a_side() { return false }
 
   if @feature.pin is none {
-    @placement?.position is not some(:offset(_))
+    placement = @placement else return true
+    @feature.allows(placement.position)
   } else {
     @placement == @feature.pin
   }
@@ -39,7 +40,7 @@ pub spec fn Label.fits(self, scales: Scales) -> Bool {
 // An automatic label is wanted a level earlier, on its own side or on any if it never appears.
 pub spec fn Label.wants(self, earlier: Placement, scales: Scales) -> Bool {
   @feature.pin is none
-    and earlier.position is :side(_)
+    and @feature.allows(earlier.position)
     and (@placement is none or @placement?.position == earlier.position)
     and earlier.first_zoom >= @feature.min_zoom
     and earlier.first_zoom + 1 == (@placement?.first_zoom else scales.count())
