@@ -747,3 +747,37 @@ test "a pin holds a name on a ruled-out side, until it's unpinned" {
   _ = reopened.take_back(unpinning.receipt)
   expect reopened.snapshot() == pinned
 }
+
+// With a turn, the second of the pair would go south-east. These are only on its south-west side.
+test "the going of what only blocked a ruled-out side is no reason to choose again" {
+  hut = Feature { id: 3, x: -250, y: -90, width: 2, height: 2, importance: 50 }
+  pond = Obstacle { ..lake(7, 0, 0), area: Area { west: -200, south: -90, east: -190, north: -80 } }
+  limited = Label { ..second_of_pair, feature: second_of_pair.feature.ruling_out([:south_west]) }
+  labels: List<Label> = [first_of_pair, limited, Label { ..first_of_pair, feature: hut }]
+  var sheet = Sheet.restore([10, 1], Snapshot { labels, obstacles: [pond] })
+  _ = sheet.apply([each(Edit.remove_feature(3), Edit.remove_obstacle(7))])
+  expect sheet.placement(2) == on(:north_east, 1)
+}
+
+test "a name holds no place against an equal on a side that's now ruled out" {
+  equal = automatic(0, 9000, 900, 0)
+  var sheet = restored([equal, first_of_pair])
+  _ = sheet.apply([
+    :put_feature(Feature { ..equal.feature, x: 100 }),
+    :put_feature(riverside.ruling_out([:north_east])),
+  ])
+
+  expect sheet.placement(0) == on(:north_east, 0) and sheet.placement(1) == on(:south_east, 0)
+}
+
+test "a city gets the room of a moved farm that can't stay on its old side" {
+  var sheet = restored([waiting_city, shown_farm, waiting_hamlet])
+  _ = sheet.apply([:put_feature(Feature { ..shown_farm.feature, x: 101 }.leaving([:north]))])
+  expect sheet.placement(1) == on(:north_east, 0) and sheet.placement(2) == on(:north, 1)
+}
+
+test "a farm that only has its side ruled out gives up no room, so a hamlet may get it" {
+  var sheet = restored([waiting_city, shown_farm, waiting_hamlet])
+  _ = sheet.apply([:put_feature(shown_farm.feature.ruling_out([:north_east]))])
+  expect sheet.placement(1) == on(:north_east, 1) and sheet.placement(3) == on(:north_east, 0)
+}

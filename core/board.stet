@@ -397,6 +397,7 @@ fn Board.obstacles_hold_back(self, label: Label) -> Bool {
 
   for side in Side.all {
     placement = Placement { position: :side(side), first_zoom: earlier }
+    if not label.feature.allows(placement.position) { continue }
     if @last_obstructed(label.feature, placement) is not none { return true }
   }
 

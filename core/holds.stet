@@ -14,11 +14,11 @@ pub data Hold { was: Label, staying: Label }
 
 // Returns none if the label had no side to keep.
 pub fn Hold.of(was: Label, feature: Feature) -> Hold? {
-  // An automatic label can only stay on a side, so it holds no place at an offset.
-  claim (result is not none) == (was.placement?.position is some(:side(_)))
+  // An automatic label can only stay on a side that's left, so it holds no place anywhere else.
+  claim (result is not none) == (was.placement?.position is some(kept) and feature.allows(kept))
 
   Placement { position, first_zoom } = try was.placement
-  if position is :offset(_) { return none }
+  if not feature.allows(position) { return none }
 
   placement = Placement { position, first_zoom: max(first_zoom, feature.min_zoom) }
   Hold { was, staying: Label { feature, placement } }

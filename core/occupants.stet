@@ -168,10 +168,10 @@ pub fn Occupant.clashes(self, label: Label, scales: Scales) -> Bool {
   label.placement is some(placement) and @last_blocked(label.feature, placement, scales) is not none
 }
 
-// This is in the way of some side of the feature's label, at some level.
+// This is in the way of the feature's label on some side that's left, at some level.
 pub spec fn Occupant.is_neighbor_of(self, feature: Feature, scales: Scales) -> Bool {
   any placement: Placement {
-    placement.position is :side(_) and not @leaves_room(feature, placement, scales)
+    feature.allows(placement.position) and not @leaves_room(feature, placement, scales)
   }
 }
 
@@ -191,16 +191,18 @@ pub fn Occupant.holds_back(self, label: Label, scales: Scales) -> Bool {
 
   Side.all.any(side => {
     placement = Placement { position: :side(side), first_zoom: earlier }
-    @last_blocked(label.feature, placement, scales) is not none
+    label.feature.allows(placement.position)
+      and @last_blocked(label.feature, placement, scales) is not none
   })
 }
 
-// Says whether this keeps a label from appearing at `first_zoom` on its own side, or on one of the
-// eight if it has none.
+// Says whether this keeps a label from appearing at `first_zoom` on its own side, or on one that's
+// left if it has none.
 pub fn Occupant.delays(self, label: Label, first_zoom: Zoom, scales: Scales) -> Bool {
   Side.all.any(side => {
     placement = Placement { position: :side(side), first_zoom }
     (label.placement is none or label.placement?.position == placement.position)
+      and label.feature.allows(placement.position)
       and @last_blocked(label.feature, placement, scales) is not none
   })
 }
