@@ -24,6 +24,25 @@ pub fn grown(area: Area, by: Int) -> Rect {
   }
 }
 
+pub table bit(side: Side) -> u8 {
+  :north_east => 1
+  :south_east => 2
+  :north_west => 4
+  :south_west => 8
+  :east       => 16
+  :west       => 32
+  :north      => 64
+  :south      => 128
+}
+
+pub fn is_allowed(feature: Feature, position: Position) -> Bool {
+  position is :side(side) and (feature.ruled_out & bit(side)) == 0
+}
+
+pub fn sides_left(feature: Feature) -> List<Side> {
+  Side.all.filter(side => is_allowed(feature, :side(side)))
+}
+
 table compass(side: Side) -> (Int, Int) {
   :north      => (0, 1)
   :north_east => (1, 1)
@@ -92,7 +111,7 @@ pub fn Model.in_the_way(
 }
 
 pub fn Model.blockers(self, feature: Feature, first_zoom: Zoom) -> List<Blocker> {
-  Side.all.flat_map(side => {
+  sides_left(feature).flat_map(side => {
     @in_the_way(feature, Placement { position: :side(side), first_zoom })
       .map(((kind, id), last_zoom) => Blocker { side, kind, id, last_zoom })
       .sorted_by(blocker => (blocker.kind is :obstacle, blocker.id))
@@ -115,7 +134,7 @@ pub fn Model.placed_afresh(self) -> Model {
   var model = @with_only_pins()
   for feature in @features.values().sorted_by(feature => (-feature.importance, feature.id)) {
     for first_zoom in feature.min_zoom..@resolutions.size {
-      for side in Side.all {
+      for side in sides_left(feature) {
         placement = Placement { position: :side(side), first_zoom }
         if not model.placements.has(feature.id)
             and model.in_the_way(feature, placement).is_empty() {

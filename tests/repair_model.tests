@@ -1,8 +1,8 @@
 // A slow, plain account of a repair, which says where each label should be after a batch of edits.
 
 import ../core/explain { Blocker, BlockerKind }
-import ../core/features { Feature, Id, Placement, Position, Side }
-import ./model { Model }
+import ../core/features { Feature, Id, Placement, Position }
+import ./model { Model, is_allowed, sides_left }
 
 fn first_zoom(model: Model, id: Id) -> Size {
   model.placements.get(id)?.first_zoom else model.resolutions.size
@@ -16,7 +16,7 @@ fn may_push(feature: Feature, other: Feature) -> Bool {
 fn options(model: Model, feature: Feature) -> List<Placement> {
   var all = List<Placement>()
   for zoom in feature.min_zoom..model.resolutions.size {
-    for side in Side.all {
+    for side in sides_left(feature) {
       all.push(Placement { position: :side(side), first_zoom: zoom })
     }
   }
@@ -127,7 +127,7 @@ fn rank(was: Model, feature: Feature, step: Int) -> (Int, Int, Size, Id) {
 fn if_they_stay(was: Model, now: Model, waiting: [Id]) -> Model {
   placements = Map.of_pairs(waiting.filter_map(id => {
     former = try was.placements.get(id)
-    if now.placements.has(id) or former.position is :offset(_) { return none }
+    if now.placements.has(id) or not is_allowed(now.features[id], former.position) { return none }
     (id, Placement { ..former, first_zoom: max(former.first_zoom, now.features[id].min_zoom) })
   }))
 

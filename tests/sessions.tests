@@ -3,17 +3,23 @@
 import random { Rng }
 import ../core/changes { Change }
 import ../core/edits { Edit, Pin }
-import ../core/features { Feature, Id, Obstacle, Offset, Placement, Position, Side }
+import ../core/features { Feature, Id, Obstacle, Offset, Placement, Position, Side, Sides }
 import ../core/geometry { Area, Rect, Resolution }
 import ../core/occupants { Label }
 import ../core/receipts { Receipt }
 import ../core/snapshots { Snapshot }
 import ../labels { Sheet, ShownLabel }
-import ./model { Model, are_apart, grown }
+import ./model { Model, are_apart, bit, grown, is_allowed, sides_left }
 import ./repair_model { earlier_options, has_left, heirs, repaired }
 import ./undo_model { refusals, taken_back }
 
-data World { resolutions: List<Resolution>, width: Int, height: Int, top_importance: Int = 3 }
+data World {
+  resolutions: List<Resolution>,
+  width: Int,
+  height: Int,
+  top_importance: Int = 3,
+  rules_out_sides: Bool = false,
+}
 
 // Here nothing can push, so labels often wait for an equal that then moves.
 const equals_only = World {
@@ -30,6 +36,9 @@ const worlds: List<World> = [
   World { resolutions: [5, 4, 3, 2], width: 400, height: 10 },
   World { resolutions: [9, 1], width: 1, height: 0 },
   equals_only,
+  World { resolutions: [1], width: 30, height: 20, rules_out_sides: true },
+  World { resolutions: [16, 8, 4, 2, 1], width: 80, height: 60, rules_out_sides: true },
+  World { ..equals_only, rules_out_sides: true },
 ]
 
 fn World.area(self, edit rng: Rng, size: Int) -> Area {
@@ -45,6 +54,13 @@ fn World.placement(self, edit rng: Rng) -> Placement {
 
 fn World.importance(self, edit rng: Rng) -> Int { rng.between(-@top_importance, @top_importance) }
 
+// Returns anything from none of the sides to all but one.
+fn some_sides(edit rng: Rng) -> Sides {
+  var sides = Side.all.map(side => bit(side))
+  rng.shuffle(edit sides)
+  u8(sides[..rng.below(8)].sum())
+}
+
 fn World.feature(self, edit rng: Rng, id: Id) -> Feature {
   Feature {
     id,
@@ -55,6 +71,7 @@ fn World.feature(self, edit rng: Rng, id: Id) -> Feature {
     importance: @importance(edit rng),
     symbol_radius: rng.below(3),
     min_zoom: if rng.chance(0.7) { 0 } else { rng.below(@resolutions.size) },
+    ruled_out: if @rules_out_sides { some_sides(edit rng) } else { 0 },
   }
 }
 
@@ -103,6 +120,11 @@ fn World.make_edit(self, edit rng: Rng, edit model: Model) -> Edit {
   }
 
   id = Id(rng.below(50))
+  if @rules_out_sides and model.features.has(id) and rng.chance(0.3) {
+    model.features[id].ruled_out = some_sides(edit rng)
+    return :put_feature(model.features[id])
+  }
+
   match if model.features.has(id) { rng.below(8) } else { 0 } {
     0 => {
       model.features[id] = @feature(edit rng, id)
@@ -142,6 +164,7 @@ fn World.make_departure(self, edit rng: Rng, edit model: Model, id: Id) -> Edit 
     step = 4 * @resolutions[rng.below(@resolutions.size)]
     model.features[id].x += rng.between(-step, step)
     model.features[id].y += rng.between(-step, step)
+    if @rules_out_sides and rng.chance(0.3) { model.features[id].ruled_out = some_sides(edit rng) }
   }
 
   :put_feature(model.features[id])
@@ -189,12 +212,13 @@ fn check_labels(sheet: Sheet, model: Model) {
     }
 
     expect first_zoom >= feature.min_zoom and placement?.position is not some(:offset(_))
+    if placement is some(chosen) { expect is_allowed(feature, chosen.position) }
     if first_zoom == feature.min_zoom { continue }
 
     // It couldn't appear a level earlier on its own side, or on any side if it has none.
     blockers = model.blockers(feature, first_zoom - 1)
     expect sheet.explain(id, first_zoom - 1) == :blocked(blockers)
-    for side in Side.all {
+    for side in sides_left(feature) {
       if placement is none or placement?.position == :side(side) {
         expect blockers.any(blocker => blocker.side == side)
       }
@@ -245,7 +269,7 @@ fn without(snapshot: Snapshot, other: Snapshot) -> Snapshot {
 }
 
 fn shape(feature: Feature) -> Feature {
-  Feature { ..feature, importance: 0, min_zoom: 0, pin: none }
+  Feature { ..feature, importance: 0, min_zoom: 0, pin: none, ruled_out: 0 }
 }
 
 // An edit to one automatic label never moves or delays a more important one.
@@ -259,11 +283,11 @@ fn check_seniors(was: Model, now: Model, edited: Id) {
   }
 }
 
-// A label of the same shape only loses its side, or a level on it, to something stronger.
+// A label of the same shape only loses a side that's left, or a level on it, to something stronger.
 fn check_incumbents(was: Model, now: Model) {
   for id, before in was.placements {
     feature = now.features.get(id) else continue
-    if feature.pin is not none or before.position is :offset(_) { continue }
+    if feature.pin is not none or not is_allowed(feature, before.position) { continue }
     if shape(feature) != shape(was.features[id]) { continue }
 
     after = now.placements.get(id)
@@ -308,7 +332,7 @@ fn check_heirs(was: Model, now: Model, may_be_pushed: Bool) {
 // Says whether an automatic label would be in the way of a placement, on any of its sides.
 fn might_block(model: Model, id: Id, feature: Feature, placement: Placement) -> Bool {
   other = model.features.get(id) else return false
-  other.pin is none and Side.all.any(side => {
+  other.pin is none and sides_left(other).any(side => {
     placements =
       Map.of_pairs([(id, Placement { position: :side(side), first_zoom: other.min_zoom })])
     Model { ..model, placements }.in_the_way(feature, placement).has((:label, id))
@@ -332,7 +356,7 @@ fn check_importance(was: Model, model: Model) {
       blocker.kind is :label and was.features[blocker.id].importance == feature.importance
     })
 
-    expect Side.all.all(side => (stronger + equals).any(blocker => blocker.side == side))
+    expect sides_left(feature).all(side => (stronger + equals).any(blocker => blocker.side == side))
   }
 }
 

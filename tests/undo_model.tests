@@ -1,10 +1,11 @@
-// A slow, plain account of taking back a receipt that isn't damaged.
+// A slow, plain account of taking back a receipt. The only damage that it knows of is a name on a
+// side that's ruled out.
 
 import ../core/edits { Obstruction, Pair, Problem }
 import ../core/features { Id }
 import ../core/occupants { Label }
 import ../core/receipts { Receipt }
-import ./model { Model }
+import ./model { Model, is_allowed }
 import ./repair_model { fill_gaps }
 
 fn label_in(model: Model, id: Id) -> Label? {
@@ -32,6 +33,16 @@ fn gone_back(now: Model, receipt: Receipt) -> Model {
 // Returns each problem that a refusal may name. There are none if the receipt has to be accepted.
 pub fn refusals(now: Model, receipt: Receipt) -> List<Problem> {
   Receipt { before, after } = receipt
+  impossible = before.labels.filter(label => {
+    label.feature.pin is none
+      and label.placement is some(shown)
+      and not is_allowed(label.feature, shown.position)
+  })
+
+  if not impossible.is_empty() {
+    return impossible.map(label => Problem.impossible_placement(label.feature.id))
+  }
+
   for id in (before.labels + after.labels).map(label => label.feature.id).sorted() {
     if label_in(now, id) != after.labels.first_where(label => label.feature.id == id) {
       return [:feature_changed(id)]
