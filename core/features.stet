@@ -44,7 +44,8 @@ pub data Feature {
   min_zoom: Zoom = 0,
   // A placement that's fixed by hand. Without one, the label is automatic.
   pin: Placement? = none,
-  // The sides that an automatic label may not take. At least one has to be left.
+  // The sides that an automatic label may not take, each as the bit `1 << side`. At least one has
+  // to be left.
   ruled_out: Sides = 0,
 }
 

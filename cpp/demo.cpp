@@ -20,6 +20,14 @@ const std::vector<Place> places{
 const char* const side_names[] = {"north-east", "south-east", "north-west", "south-west",
                                   "east",       "west",       "north",      "south"};
 
+labels::Feature feature_for(labels::Id id) {
+  const Place& place = places[id];
+  int64_t width = 7 * place.name.size();  // A real renderer would ask its font.
+  auto feature = labels::feature(id, place.easting, place.northing, width, 12, place.population);
+  feature.symbol_radius = 2;
+  return feature;
+}
+
 std::string describe(const labels_PlacementOrNone& placement) {
   if (!placement.is_some) return "hidden";
   const labels_Position& position = placement.value.position;
@@ -41,11 +49,7 @@ int main() {
 
   std::vector<labels::Edit> edits;
   for (labels::Id id = 0; id < places.size(); id++) {
-    const Place& place = places[id];
-    int64_t width = 7 * place.name.size();  // A real renderer would ask its font.
-    auto feature = labels::feature(id, place.easting, place.northing, width, 12, place.population);
-    feature.symbol_radius = 2;
-    edits.push_back(labels::put_feature(feature));
+    edits.push_back(labels::put_feature(feature_for(id)));
   }
   report("Place the valley", sheet.apply(edits));
 
@@ -71,4 +75,10 @@ int main() {
   const labels::Outcome undone = sheet.take_back(fixed.receipt);
   report("Undo the fix, and keep the quarry", undone.changes);
   report("Redo the fix", sheet.take_back(undone.receipt).changes);
+
+  labels::Feature west_bank = feature_for(threlkeld);
+  west_bank.ruled_out =
+      labels::sides({labels_Side_north_east, labels_Side_east, labels_Side_south_east});
+  report("Rule out the east for Threlkeld", sheet.apply({labels::put_feature(west_bank)}));
+  report("Allow the east again", sheet.apply({labels::put_feature(feature_for(threlkeld))}));
 }

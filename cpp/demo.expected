@@ -20,3 +20,6 @@ Undo the fix, and keep the quarry
   Castlerigg: south-east from level 0
 Redo the fix
   Castlerigg: south from level 1
+Rule out the east for Threlkeld
+  Threlkeld: north-west from level 1
+Allow the east again

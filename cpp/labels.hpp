@@ -42,7 +42,17 @@ inline Placement at_offset(int64_t east, int64_t north, Zoom first_zoom) {
   return placement;
 }
 
-// Returns an automatic feature that has no symbol, and is wanted from level 0.
+// Returns a set of sides, for a feature's `ruled_out`.
+inline uint8_t sides(const std::vector<labels_Side>& members) {
+  uint8_t set = 0;
+  for (labels_Side side : members) {
+    if (side > labels_Side_south) throw std::invalid_argument("a value is out of its range");
+    set |= 1 << side;
+  }
+  return set;
+}
+
+// Returns an automatic feature that has no symbol, is wanted from level 0 and rules out no side.
 inline Feature feature(Id id, int64_t x, int64_t y, int64_t width, int64_t height,
                        int64_t importance) {
   Feature made{};

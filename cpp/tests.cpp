@@ -162,6 +162,29 @@ void a_bad_receipt_leaves_the_sheet_as_it_was() {
   CHECK(sheet.take_back(receipt).changes.size() == 2);
 }
 
+void sides_are_ruled_out() {
+  for (labels_Side left = 0; left < 8; left++) {
+    Feature limited = city;
+    limited.ruled_out = ~sides({left});
+    Sheet sheet(resolutions);
+    Receipt receipt = sheet.apply_with_receipt({put_feature(limited)}).receipt;
+    CHECK(sheet.placement(1).value().position.side == left);
+    CHECK(receipt.after.labels.at(0).feature.ruled_out == limited.ruled_out);
+
+    sheet = Sheet(resolutions, sheet.snapshot());
+    sheet.apply({put_obstacle({7, country, 0, 0, 0})});
+    auto blockers = sheet.explain(1, 0).blockers;
+    CHECK(blockers.size() == 1 && blockers[0].side == left);
+
+    limited.ruled_out |= sides({left});
+    CHECK(message_from<Refused>([&] { sheet.apply({put_feature(limited)}); }) ==
+          "feature 1 rules out all eight sides");
+    CHECK(sheet.placement(1).value().position.side == left);
+  }
+
+  CHECK(message_from<std::invalid_argument>([] { sides({8}); }) != "");
+}
+
 void threads_share_a_sheet_to_read() {
   const Sheet sheet = two_places();
   std::vector<std::thread> renderers;
@@ -204,6 +227,7 @@ int main() {
   sheets_are_restored_and_moved();
   receipts_are_taken_back_and_redone();
   a_bad_receipt_leaves_the_sheet_as_it_was();
+  sides_are_ruled_out();
   threads_share_a_sheet_to_read();
   running_out_of_memory_only_loses_a_sheet_in_an_edit();
 }
