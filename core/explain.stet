@@ -196,8 +196,8 @@ fn add_causes(
             and occupant.blocks(feature, :side(cause.0), zoom, board.scales)))
     }
 
-    if not feature.allows(:side(side)) { continue }
-    if occupant.blocks(feature, :side(side), zoom, board.scales) { causes.push((side, kind, id)) }
+    if not occupant.blocks(feature, :side(side), zoom, board.scales) { continue }
+    if feature.allows(:side(side)) { causes.push((side, kind, id)) }
   }
 }
 

@@ -191,8 +191,8 @@ pub fn Occupant.holds_back(self, label: Label, scales: Scales) -> Bool {
 
   Side.all.any(side => {
     placement = Placement { position: :side(side), first_zoom: earlier }
-    label.feature.allows(placement.position)
-      and @last_blocked(label.feature, placement, scales) is not none
+    @last_blocked(label.feature, placement, scales) is not none
+      and label.feature.allows(placement.position)
   })
 }
 
@@ -202,8 +202,8 @@ pub fn Occupant.delays(self, label: Label, first_zoom: Zoom, scales: Scales) -> 
   Side.all.any(side => {
     placement = Placement { position: :side(side), first_zoom }
     (label.placement is none or label.placement?.position == placement.position)
-      and label.feature.allows(placement.position)
       and @last_blocked(label.feature, placement, scales) is not none
+      and label.feature.allows(placement.position)
   })
 }
 
