@@ -257,6 +257,18 @@ pub proof fn automatic_labels_keep_off_obstacles(sheet: Sheet, shown: ShownLabel
   }
 }
 
+// **Ruled-out sides.** This holds of every sheet, whichever call made it or last changed it.
+pub proof fn automatic_labels_keep_off_ruled_out_sides(
+  sheet: Sheet,
+  shown: ShownLabel,
+  zoom: Zoom,
+) {
+  require sheet.shows(shown, zoom), sheet.board.labels[shown.id].feature.pin is none
+
+  claim shown.placement.position is :side(side)
+    and not sheet.board.labels[shown.id].feature.rules_out(side)
+}
+
 // **Steady views.** A label that's shown is still shown at each closer level, on the same side.
 pub proof fn zooming_in_keeps_labels(sheet: Sheet, shown: ShownLabel, zoom: Zoom, closer: Zoom) {
   require sheet.shows(shown, zoom), zoom <= closer < sheet.board.scales.count()

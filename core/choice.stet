@@ -95,14 +95,34 @@ pub fn choose(
   }
 
   var search = Search.new(feature, Side.all, manner, holds)
+  prove every side: Side {
+    if feature.allows(:side(side)) {
+      search.options.has(Placement { position: :side(side), first_zoom: feature.min_zoom })
+    }
+  }
+
   search.avoid_labels(board)
   search.avoid_holds(board)
   search.avoid_obstacles(board)
 
   earliest = search.earliest(board)
+  prove every side: Side {
+    if feature.allows(:side(side)) {
+      any option in search.options { option.position == :side(side) }
+    }
+  }
+
+  prove every _, other in board.labels { search.heeds(other, board) }
+  prove every side: Side {
+    if feature.allows(:side(side)) {
+      is_shut_before(board, feature, :side(side), earliest, manner, holds)
+    }
+  }
+
   if earliest == board.scales.count() { return none }
 
   best = search.options.filter(option => option.first_zoom == earliest)
+  prove not best.is_empty()
   if best.first_where(option => option.position == former) is some(unmoved) { return unmoved }
   best.min_by(option => search.count_pushed(option, board))
 }
@@ -186,11 +206,12 @@ pub fn advance(board: Board, label: Label, holds: [Hold] = []) -> Placement? {
   search.avoid_obstacles(board)
   prove if label.placement is some(was)
       and was.first_zoom > label.feature.min_zoom
-      and label.feature.pin is none {
+      and label.feature.pin is none
+      and label.is_valid() {
     label.wants(Placement { ..was, first_zoom: was.first_zoom - 1 }, board.scales)
   }
 
-  prove board.is_free_for(label.feature, search.options[0])
+  prove every option in search.options { board.is_free_for(label.feature, option) }
   search.options.first_where(option => option.first_zoom < board.scales.count())
 }
 
@@ -243,6 +264,7 @@ fn Search.new(feature: Feature, sides: [Side], manner: Manner, holds: [Hold]) ->
 
 fn Search.earliest(self, board: Board) -> Zoom {
   claim result <= board.scales.count() and every option in @options { result <= option.first_zoom }
+  claim result == board.scales.count() or any option in @options { result == option.first_zoom }
 
   var earliest = board.scales.count()
   for option in @options { earliest = min(earliest, option.first_zoom) }

@@ -218,7 +218,9 @@ proof fn something_blocks(board: Board, label: Label, zoom: Zoom) {
     any closer in zoom..board.scales.count() { is_in_the_way(board, label.feature, cause, closer) }
   }
 
-  side = if label.placement?.position is some(:side(own)) { own } else { Side.east }
+  left = Side.all.filter(side => label.feature.allows(:side(side)))
+  prove not left.is_empty()
+  side = if label.placement?.position is some(:side(own)) { own } else { left[0] }
   earlier = Placement {
     position: :side(side),
     first_zoom: (label.placement?.first_zoom else board.scales.count()) - 1,

@@ -58,12 +58,33 @@ pub fn Obstacle.extent(self) -> Extent { Extent { area: @area, margin: @margin }
 // Returns the first level at which the label would be shown if nothing were in its way.
 pub fn Feature.wanted_zoom(self) -> Zoom { @pin?.first_zoom else @min_zoom }
 
+pub spec fn Feature.rules_out(self, side: Side) -> Bool {
+  bit: u8 = match side {
+    :north_east => 1
+    :south_east => 2
+    :north_west => 4
+    :south_west => 8
+    :east => 16
+    :west => 32
+    :north => 64
+    :south => 128
+  }
+
+  (@ruled_out & bit) != 0
+}
+
 // Says whether the library may choose this position: it's a side that isn't ruled out.
 pub fn Feature.allows(self, position: Position) -> Bool {
+  claim result == (position is :side(side) and not @rules_out(side))
+
   position is :side(side) and ((@ruled_out >> Int(side)) & 1) == 0
 }
 
-pub fn Feature.has_a_side(self) -> Bool { @ruled_out != all_sides }
+pub fn Feature.has_a_side(self) -> Bool {
+  claim result == any side: Side { @allows(:side(side)) }
+
+  @ruled_out != all_sides
+}
 
 fn Feature.offset(self, position: Position) -> (Int, Int) {
   beyond = @symbol_radius
