@@ -180,6 +180,7 @@ export fn Sheet.view(self, area: Area, zoom: Zoom) -> List<ShownLabel> fails Pro
   prove every shown: ShownLabel {
     if @shows(shown, zoom) and @draws_in(area, shown, zoom) { visible.has(shown) }
   } by {
+    // All that a label draws is within its reach, which is what the index goes by.
     stays_in_reach(@board.labels[shown.id].feature, shown.placement.position, resolution)
   }
 

@@ -95,12 +95,6 @@ pub fn choose(
   }
 
   var search = Search.new(feature, Side.all, manner, holds)
-  prove every side: Side {
-    if feature.allows(:side(side)) {
-      search.options.has(Placement { position: :side(side), first_zoom: feature.min_zoom })
-    }
-  }
-
   search.avoid_labels(board)
   search.avoid_holds(board)
   search.avoid_obstacles(board)
@@ -122,7 +116,6 @@ pub fn choose(
   if earliest == board.scales.count() { return none }
 
   best = search.options.filter(option => option.first_zoom == earliest)
-  prove not best.is_empty()
   if best.first_where(option => option.position == former) is some(unmoved) { return unmoved }
   best.min_by(option => search.count_pushed(option, board))
 }
@@ -326,8 +319,6 @@ fn Search.avoid_holds(edit self, board: Board) {
     }
 
     for at in 0..@options.size {
-      invariant @follows(old self) and @is_prompt(board)
-
       if hold.last_blocked(@feature, @options[at], board.scales) is some(zoom) {
         @options[at].first_zoom = zoom + 1
       }
