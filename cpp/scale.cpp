@@ -112,6 +112,25 @@ void run_undos(Sheet& sheet, const std::vector<Feature>& places) {
   run_undo("remove a place, with a receipt", sheet, [&] { return Batch{remove_feature(added++)}; });
 }
 
+// Names prefer the east, so this turns most of the sheet.
+void run_ruling_out(Sheet& sheet, double limit) {
+  const uint8_t east = sides({labels_Side_north_east, labels_Side_east, labels_Side_south_east});
+  std::vector<Edit> edits;
+  for (Label& label : sheet.snapshot().labels) {
+    label.feature.ruled_out = east;
+    edits.push_back(put_feature(label.feature));
+  }
+
+  run_undo("rule out a place's east, with a receipt", sheet,
+           [&] { return std::vector{edits[below(edits.size())]}; });
+  CHECK(timed("rule out every place's east", 1, [&] { sheet.apply(edits); }) < limit);
+  CHECK(timed("  restore that", 1, [&] { sheet = Sheet(resolutions, sheet.snapshot()); }) < limit);
+  timed("  explain a label at level 0", 2000, [&] { sheet.explain(below(edits.size()), 0); });
+  for (const Label& label : sheet.snapshot().labels) {
+    CHECK(!label.placement.is_some || (sides({label.placement.value.position.side}) & east) == 0);
+  }
+}
+
 // Returns the time to place the sheet, which is the yardstick for odder sheets of this size.
 double run_country(int64_t count) {
   const int64_t size = 70'000 * std::sqrt(count);  // About two places to a square kilometer.
@@ -162,6 +181,7 @@ double run_country(int64_t count) {
   }
 
   run_undos(sheet, places);
+  run_ruling_out(sheet, 10 * yardstick);
   return yardstick;
 }
 
