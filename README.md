@@ -1,6 +1,6 @@
 # labels
 
-A library that places the names on a map for a C++ renderer. The renderer supplies points, label sizes, importance, obstacles and positions fixed by hand. The library gives each label one of eight sides and the zoom level at which it first appears, and after an edit it mends only the labels nearby.
+A library that places the names on a map for a C++ renderer. The renderer supplies points, label sizes, importance, obstacles, sides that are ruled out and positions fixed by hand. The library gives each label one of eight sides and the zoom level at which it first appears, and after an edit it mends only the labels nearby.
 
 ## Build and run
 
@@ -41,11 +41,23 @@ int main() {
 | `take_back(receipt)` | Returns all that's in a receipt to what it was. It gives the `changes` and a `receipt` of its own, and taking that one back is a redo. |
 | `view(area, zoom)` | Returns the labels whose text or symbol overlaps the area, each with its text's box in map units. A feature whose symbol radius is 0 goes by its text alone. |
 | `hidden(area, zoom)` | Returns the features whose points are there and whose labels are hidden. |
-| `explain(id, zoom)` | Returns the labels and obstacles that block each side of a hidden label. |
+| `explain(id, zoom)` | Returns the labels and obstacles that block each side of a hidden label, apart from sides that are ruled out. |
 | `placement(id)` | Returns a label's side and first level. |
 | `snapshot()`, `Sheet(resolutions, snapshot)` | Carry a sheet to the next run, as plain structs for you to store. Placement depends on past edits, so placing the same features afresh would move names. |
 
 Coordinates are whole numbers in a unit of your choice, and y grows to the north. A pixel is a whole number of units, so choose a small one, such as the millimeter. dist/labels.h describes each field and gives its range. A number that's out of range throws `std::invalid_argument`, and any other refusal throws `labels::Refused`. Either leaves the sheet as it was.
+
+## Ruling out sides
+
+```cpp
+auto town = labels::feature(1, 0, 0, 40, 10, 900);
+town.ruled_out = labels::sides({labels_Side_north_east, labels_Side_east, labels_Side_south_east});
+sheet.apply({labels::put_feature(town)});  // Not to the east.
+```
+
+The name chooses among the sides that are left. If those are blocked, it appears later or stays hidden, however free the others are. To change the sides, send the feature again. A name leaves a side that's ruled out, and allowing a side again moves it only if it can then appear earlier. A pin overrides the ruled-out sides until it's removed. In the rest of this page, a label's sides are those that are left.
+
+`ruled_out` is one byte, with the bit `1 << side` for each side, and is 0 by default. Store it with the other fields of a snapshot or a receipt, and leave it 0 for one that was saved without it. A feature that rules out all eight is refused with `no_side_left`. An automatic label on a ruled-out side is refused with `misplaced_label` in a snapshot, and `impossible_placement` in a receipt.
 
 ## Undo and redo
 
@@ -61,7 +73,7 @@ The receipt needn't be the latest. No label chooses a side afresh, and nothing i
 
 | A receipt is refused, in this order, if | `Refused::problem` |
 |-|-|
-| It's damaged | `unsupported_zoom`, `repeated_feature`, `repeated_obstacle` or `impossible_placement` |
+| It's damaged | `unsupported_zoom`, `repeated_feature`, `repeated_obstacle`, `no_side_left` or `impossible_placement` |
 | Something in it isn't now as its batch left it | `feature_changed` with the lowest such id, or else `obstacle_changed` |
 | Going back would leave two labels colliding, or an automatic label on an obstacle | `labels_collide` or `label_on_obstacle`, with both ids |
 
@@ -75,12 +87,14 @@ So three neighbors can be a long way. A small obstacle under a city's name, even
 
 | With a million names, 100,000 obstacles and 12 levels (cpp/scale.cpp) | Time |
 |-|-|
-| Place the whole sheet | 54 s |
-| Take a snapshot and restore it, with 1.3 GB for both sheets | 37 s |
-| Move three places, which changes 6 labels on average, and changed 58 at most | 1.7 ms |
-| The same with a receipt, which has 1.8 kB on average | 1.7 ms |
-| Take that back, or redo it | 0.9 ms |
-| View a screen, or explain a label | 0.1 to 0.2 ms |
+| Place the whole sheet | 48 s |
+| Take a snapshot and restore it, with 1.5 GB at most for both sheets | 31 s |
+| Move three places, which changes 6 labels on average, and changed 58 at most | 1.5 ms |
+| The same with a receipt, which has 1.9 kB on average | 1.5 ms |
+| Take that back, or redo it | 0.8 ms |
+| Rule out the east for one place | 0.4 ms |
+| Rule it out for every place, in one batch | 181 s |
+| View a screen, or explain a label | 0.1 ms |
 
 ## What's proved, and what isn't
 
@@ -90,10 +104,11 @@ The claims are in labels.stet. Proved, for every sheet and every call that retur
 - **Whole tiles.** A view has just the shown labels whose text overlaps its area, or whose symbol does and has a radius above 0, each once and in order of id. Touching isn't overlapping. If an area is cut in two, the views of its parts together have just the labels of the whole.
 - **Hands win.** Once `apply` accepts a pin, the label is in that position from that level on, until an edit to that label changes it, or a receipt that has the label is taken back.
 - **Clear obstacles.** No automatic label's box lies on an obstacle or its margin at a level where both are shown.
-- **Local repair.** `apply` lists exactly the labels that are drawn differently, in order of id, with their old and new placements. Each is three neighbors at most from something that was edited. Here a label's neighbor is anything that's in the way of one of its eight sides at some level, before the edit or after it. That limits how far a change travels, and not how many labels change.
-- **No needless hiding.** An automatic label never appears before its `min_zoom`. If it appears later, its side is blocked from the level before, and if it never appears, all eight are.
-- **Explanations.** `explain` says truly whether a label is shown, not yet wanted or blocked. For one that's blocked it names at least one blocker, and just those that are in the way. `hidden` has just the features in its area whose labels are hidden.
-- **All or nothing.** Edits are refused just when one names a feature, an obstacle or a level that isn't there, or when two pins would collide in the end. Then nothing changes. Otherwise the sheet has just the features and obstacles that the edits, taken in order, leave on it.
+- **Ruled-out sides.** No automatic label is shown on a side that its feature rules out, whether the sheet was placed, repaired, restored or had a receipt taken back.
+- **Local repair.** `apply` lists exactly the labels that are drawn differently, in order of id, with their old and new placements. Each is three neighbors at most from something that was edited. Here a label's neighbor is anything that's in the way of one of its sides at some level, before the edit or after it. That limits how far a change travels, and not how many labels change.
+- **No needless hiding.** An automatic label never appears before its `min_zoom`. If it appears later, its side is blocked from the level before, and if it never appears, all of its sides are.
+- **Explanations.** `explain` says truly whether a label is shown, not yet wanted or blocked. For one that's blocked it names at least one blocker, and just those that are in the way of a side that's left. `hidden` has just the features in its area whose labels are hidden.
+- **All or nothing.** Edits are refused just when one names a feature, an obstacle or a level that isn't there, when one rules out all eight sides, or when two pins would collide in the end. Then nothing changes. Otherwise the sheet has just the features and obstacles that the edits, taken in order, leave on it.
 - **Saved sheets.** Given the same resolutions, `restore` accepts any sheet's snapshot, and gives the same features, placements and obstacles.
 - **Receipts.** `apply_with_receipt` accepts the same edits as `apply`, leaves the same sheet and lists the same changes. Its receipt has just the labels and obstacles that differ, as they were before and after, each once. So does the one from `take_back`, which also lists exactly the labels that are drawn differently.
 - **Exact undo.** If a sheet's features, placements and obstacles are as a receipt's call left them, and its resolutions are the same, `take_back` succeeds and makes them just what they were before that call. So undoing the latest calls, newest first, is exact, and so is redoing them in order.
@@ -112,6 +127,7 @@ Only tested, by examples and by random editing sessions in tests/, which compare
 - Which labels an edit lets choose again, how ties between labels and sides are settled, that a label keeps its place from its equals, and that an edit to an automatic label never moves or delays a more important one.
 - That room which a removed or moved label gives up goes first to those that were waiting for it. The proofs of no overlap, local repair and no needless hiding cover that step too.
 - That pinning a label where it is changes no other.
+- That allowing a side again moves a name only if it can then appear earlier.
 - Which label gets the room that's left when a receipt is taken back, and the order in which a receipt's problems are checked.
 - The order of the other lists, that they have no repeats, and which problem a refusal names.
 - That a restored sheet takes later edits as the original would.
