@@ -105,9 +105,9 @@ The claims are in labels.stet. Proved, for every sheet and every call that retur
 - **Hands win.** Once `apply` accepts a pin, the label is in that position from that level on, until an edit to that label changes it, or a receipt that has the label is taken back.
 - **Clear obstacles.** No automatic label's box lies on an obstacle or its margin at a level where both are shown.
 - **Ruled-out sides.** No automatic label is shown on a side that its feature rules out, whether the sheet was placed, repaired, restored or had a receipt taken back.
-- **Local repair.** `apply` lists exactly the labels that are drawn differently, in order of id, with their old and new placements. Each is three neighbors at most from something that was edited. Here a label's neighbor is anything that's in the way of one of its sides at some level, before the edit or after it. That limits how far a change travels, and not how many labels change.
-- **No needless hiding.** An automatic label never appears before its `min_zoom`. If it appears later, its side is blocked from the level before, and if it never appears, all of its sides are.
-- **Explanations.** `explain` says truly whether a label is shown, not yet wanted or blocked. For one that's blocked it names at least one blocker, and just those that are in the way of a side that's left. `hidden` has just the features in its area whose labels are hidden.
+- **Local repair.** `apply` lists exactly the labels that are drawn differently, in order of id, with their old and new placements. Each is three neighbors at most from something that the batch names, even if that was sent unchanged. A label's neighbor is anything that's in the way of one of its sides at some level, before the edit or after it. Far out, a city's name has a whole region for neighbors, so this sets no fixed limit on distance, or on how many labels change.
+- **No needless hiding.** An automatic label never appears before its `min_zoom`. If it appears later, its own side is blocked at the level before, though another side may be free. If it never appears, all of its sides are blocked. What blocks it may be a less important name.
+- **Explanations.** `explain` says truly whether a label is shown, not yet wanted or blocked. For one that's blocked it names at least one blocker, and just those that are in the way of one of its sides, at that level or a closer one. `hidden` has just the features in its area whose labels are hidden.
 - **All or nothing.** Edits are refused just when one names a feature, an obstacle or a level that isn't there, when one rules out all eight sides, or when two pins would collide in the end. Then nothing changes. Otherwise the sheet has just the features and obstacles that the edits, taken in order, leave on it.
 - **Saved sheets.** Given the same resolutions, `restore` accepts any sheet's snapshot, and gives the same features, placements and obstacles.
 - **Receipts.** `apply_with_receipt` accepts the same edits as `apply`, leaves the same sheet and lists the same changes. Its receipt has just the labels and obstacles that differ, as they were before and after, each once. So does the one from `take_back`, which also lists exactly the labels that are drawn differently.
@@ -121,15 +121,16 @@ Where the proofs stop:
 - "Blocked", "in the way" and "collide" mean what the code's own test, `Occupant.blocks`, says. It's proved to catch boxes that overlap each other or an obstacle. That it keeps text off symbols, and objects to nothing else, is only tested.
 - No call is proved to finish, or to have enough memory. Running out of memory in a call that edits the sheet loses it.
 - The R-tree's stack depth, and the ranges of the caller's numbers, are checked at run time.
-- Order of importance is proved only in parts: the most important waiting label is next, and it chooses the earliest level that it can have without pushing a pin or a label that's at least as important, or taking the old place of an equal that has yet to choose. Where each label ends up after a whole repair is only tested.
+- It isn't proved that the more important name gets the room, even on a new sheet. What's proved is that, of the labels that have yet to choose, the most important goes next, and that it never pushes a pin or a label that's at least as important. Where each label ends up is only tested.
 
 Only tested, by examples and by random editing sessions in tests/, which compare every placement with plain models of the repair and of taking back:
 - Which labels an edit lets choose again, how ties between labels and sides are settled, that a label keeps its place from its equals, and that an edit to an automatic label never moves or delays a more important one.
-- That room which a removed or moved label gives up goes first to those that were waiting for it. The proofs of no overlap, local repair and no needless hiding cover that step too.
-- That pinning a label where it is changes no other.
+- That room which a removed or moved label gives up goes first to those that were waiting for it. This can fail if the same batch edits the one that was waiting (bug 1 in REVIEWS.md).
+- That sending a feature or an obstacle again unchanged does nothing.
+- That pinning a label on the side and from the level that it has changes no other. A pin by offset may change others, even if the box is the same.
 - That allowing a side again moves a name only if it can then appear earlier.
 - Which label gets the room that's left when a receipt is taken back, and the order in which a receipt's problems are checked.
 - The order of the other lists, that they have no repeats, and which problem a refusal names.
 - That a restored sheet takes later edits as the original would.
-- That a pile of places on one point, or an area that's dense with obstacles, isn't much slower than an ordinary sheet. cpp/scale.cpp times them, and checks that taking a small batch back isn't much slower than making it.
+- That a pile of places on one point, or an area that's dense with obstacles, isn't much slower than an ordinary sheet when it's edited in one batch. cpp/scale.cpp times them, and checks that taking a small batch back isn't much slower than making it. Clearing a pile one place at a time can take minutes (bug 2 in REVIEWS.md).
 - All of cpp/labels.hpp, including its handling of numbers that are out of range. test/hosts.sh builds and runs the C++ programs.
