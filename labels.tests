@@ -781,3 +781,67 @@ test "a farm that only has its side ruled out gives up no room, so a hamlet may 
   _ = sheet.apply([:put_feature(shown_farm.feature.ruling_out([:north_east]))])
   expect sheet.placement(1) == on(:north_east, 1) and sheet.placement(3) == on(:north_east, 0)
 }
+
+const market_town = automatic(1, 0, 50, 0)
+const pinned_town = pinned_at(market_town, on(:south_west, 0))
+const pinned_port = pinned_at(automatic(2, 9000, 50, 0), on(:south_west, 0))
+
+test "a town that's sent again without its pin isn't displaced by a new city" {
+  placement = on(:south_west, 0)
+  limited = market_town.feature.ruling_out([:north_east, :east, :south_east])
+  var sheet = restored([])
+  _ = sheet.apply([:put_feature(market_town.feature), :pin(Pin { id: 1, placement })])
+  expect sheet.apply([:put_feature(limited)]) == []
+  expect sheet.snapshot() == only([pinned_at(Label { feature: limited, placement }, placement)])
+  expect sheet.apply([:put_feature(place(2, -200, -50, 900))])
+    == [Change { id: 2, before: none, after: on(:north_east, 1) }]
+}
+
+test "sending a pinned feature again without its pin does nothing" {
+  var sheet = restored([pinned_town, pinned_port])
+  expect sheet.apply_with_receipt([:put_feature(market_town.feature)])
+    == Outcome { changes: [], receipt: Receipt { before: only([]), after: only([]) } }
+}
+
+test "a pin moves with its feature, unless it would then collide with another" {
+  var sheet = restored([pinned_town, pinned_port])
+  too_near = place(1, 8900, 0, 50)
+  expect sheet.apply([:put_feature(too_near)]) fails :pins_collide(Pair { first: 1, second: 2 })
+  expect sheet.snapshot() == only([pinned_town, pinned_port])
+  expect sheet.apply([:put_feature(place(1, 500, 0, 50))])
+    == [Change { id: 1, before: on(:south_west, 0), after: on(:south_west, 0) }]
+  expect sheet.snapshot().labels[0].feature == Feature { ..pinned_town.feature, x: 500 }
+}
+
+test "a pin is kept when its side is ruled out, but not past an unpinning or a removal" {
+  ruling = Edit.put_feature(market_town.feature.ruling_out([:south_west]))
+  var sheet = restored([pinned_town, pinned_port])
+  changes = if each(false, true) {
+    sheet.apply([each(Edit.unpin(1), Edit.remove_feature(1)), ruling])
+  } else {
+    expect sheet.apply([ruling]) == []
+    sheet.apply([:unpin(1)])
+  }
+
+  expect changes == [Change { id: 1, before: on(:south_west, 0), after: on(:north_east, 0) }]
+  expect sheet.snapshot().labels[0].feature.pin is none
+}
+
+test "a feature that's sent with a pin takes that one" {
+  var sheet = restored([pinned_town])
+  _ = sheet.apply([:put_feature(Feature { ..market_town.feature, pin: on(:north, 1) })])
+  expect sheet.snapshot() == only([pinned_at(market_town, on(:north, 1))])
+}
+
+test "a pin from earlier in the batch is kept, and goes when the batch is taken back" {
+  var sheet = restored([market_town])
+  receipt = sheet.receipt_for([
+    :pin(Pin { id: 1, placement: on(:south_west, 0) }),
+    :put_feature(Feature { ..market_town.feature, width: 41 }),
+  ])
+
+  expect sheet.snapshot()
+    == only([Label { ..pinned_town, feature: Feature { ..pinned_town.feature, width: 41 } }])
+  _ = sheet.take_back(receipt)
+  expect sheet.snapshot() == only([market_town])
+}
