@@ -42,6 +42,13 @@ export fn Sheet.apply(edit self, edits: [Edit]) -> List<Change> fails Problem {
     label.feature.pin is none or @board.has(label) or any one in edits { one.alters(id) }
   }
 
+  // **Pins stay,** however a label is edited, until it's unpinned, given another pin or removed.
+  claim every id, label in old @board.labels {
+    if label.feature.pin is some(pin) and not any one in edits { one.ends_pin(id, pin) } {
+      @board.labels.get(id)?.feature.pin == pin and @placement(id) == pin
+    }
+  }
+
   // The sheet has just what the edits say, and a pin that was accepted is where its label is.
   claim identical(@board.scales, old @board.scales)
   claim if succeeds {

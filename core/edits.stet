@@ -33,6 +33,16 @@ pub spec fn Edit.alters(self, id: Id) -> Bool {
   }
 }
 
+// The caller asks for this pin to go.
+pub spec fn Edit.ends_pin(self, id: Id, pin: Placement) -> Bool {
+  match self {
+    :put_feature(feature) => feature.id == id and feature.pin is some(other) and other != pin
+    :pin(other) => other.id == id and other.placement != pin
+    :remove_feature(named) | :unpin(named) => named == id
+    :reconsider(_) | :put_obstacle(_) | :remove_obstacle(_) => false
+  }
+}
+
 pub spec fn names_feature(edits: [Edit], id: Id) -> Bool {
   any one in edits { one.alters(id) or one == :reconsider(id) }
 }
