@@ -1,7 +1,6 @@
 # Notes
 
 ## Open questions about the spec
-- **May a name be pinned on a side that its feature rules out?** The ticket says that a name isn't drawn on such a side, but doesn't mention pins, and rule 3 says that nothing displaces one. So a pin overrides the ruled-out sides, as it does `min_zoom`, and a snapshot or a receipt may have such a pin. The name leaves that side once it's unpinned.
 - **Does a name give up room when its side is ruled out?** It isn't removed, moved to another point or pinned, so rule 11 is taken not to apply. A lesser name may get that room ahead of a greater one that was waiting.
 
 ## Rules that always hold
@@ -20,6 +19,7 @@
 13. **Later work is kept.** Outside a receipt that's taken back, no feature, pin or obstacle changes, and no label changes side or appears later.
 14. **Any receipt is safe.** Whatever sheet or hand a receipt came from, taking it back leaves no overlaps, clear obstacles, no needless hiding and a snapshot that can be restored. A refused one changes nothing.
 15. **Ruled-out sides.** The library never chooses a side that's ruled out, whether it's placing a sheet, repairing one or taking a receipt back.
+16. **Pins stay.** A pin stays until the caller unpins the name, gives it another pin, removes its feature, or takes back a receipt that changed it.
 
 ## Other rules
 - An edit that leaves two pins colliding is refused, and names the two. That's so even if one's text only covers the other's point. A pin may lie on an obstacle.
@@ -31,6 +31,7 @@
 - A symbol is taken to appear with its label. Text never covers another shown label's symbol or point, but symbols may overlap each other. Symbols may lie on obstacles.
 - A label's sides are those that its feature doesn't rule out, and "any side" means any of those. What's only in the way of a ruled-out side isn't holding the label back, so its going is no reason to choose again.
 - Changing the ruled-out sides is an edit like any other. Allowing a side again moves the name only if it can then appear earlier.
+- A pin overrides the ruled-out sides, and a snapshot or a receipt may have such a pin. The name leaves that side once it's unpinned.
 - A feature that rules out all eight sides is refused, and named, in an edit, a snapshot or a receipt. That's so even if it's pinned, or a later edit in the batch replaces it.
 - A snapshot or a receipt that has an automatic label on a ruled-out side is refused, as a placement that the feature couldn't have.
 - Of the sides that appear equally early, a label takes the one that it had, then the one that pushes the fewest labels, then the first of NE, SE, NW, SW, E, W, N and S.
@@ -44,7 +45,8 @@
 - A pin gives the label's first level too, and overrides `min_zoom`. An unpinned label keeps its side unless another lets it appear earlier.
 - If a batch changes nothing in a feature but its pin, and the pin gives the side and first level that the label has, that gives no other label a reason to choose again. It's so by `pin` or by `put_feature`.
 - New pins are checked in the order in which the batch first changes their features. If one collides with several, the refusal names the lowest id among those that were there or have been checked.
-- `put_feature` replaces the whole feature, including its pin. Sending a feature or an obstacle again unchanged does nothing.
+- A feature that's sent without a pin keeps the one that it has at that point in the batch, even if it's moved or resized, and that pin may collide like any other. One that's sent with a pin takes it. Snapshots and receipts give whole features, so there a feature without a pin is automatic.
+- Sending a feature or an obstacle again unchanged does nothing.
 - A change is reported if a label's position or first level differs, or if it's shown at some level and its point, size or symbol differs.
 - A hidden label is blocked on its own side, or on all of its sides if it never appears. `explain` may show another side as free, which `reconsider` would then take. That can be so even just after all labels were reconsidered, if one waited for an equal that then moved.
 - Every list of labels is in order of id.

@@ -45,6 +45,8 @@ int main() {
 | `placement(id)` | Returns a label's side and first level. |
 | `snapshot()`, `Sheet(resolutions, snapshot)` | Carry a sheet to the next run, as plain structs for you to store. Placement depends on past edits, so placing the same features afresh would move names. |
 
+A feature that's sent without a pin keeps the one that it has, even if it's moved or resized, so a refresh from your source data loses no hand work. If that leaves two pins colliding, the batch is refused. To drop a pin, use `unpin`.
+
 Coordinates are whole numbers in a unit of your choice, and y grows to the north. A pixel is a whole number of units, so choose a small one, such as the millimeter. dist/labels.h describes each field and gives its range. A number that's out of range throws `std::invalid_argument`, and any other refusal throws `labels::Refused`. Either leaves the sheet as it was.
 
 ## Ruling out sides
@@ -102,7 +104,7 @@ The claims are in labels.stet. Proved, for every sheet and every call that retur
 - **No overlap.** No two shown labels' boxes overlap at any supported level. A box has its label's size, and is where its side or offset says.
 - **Steady views.** A label that's shown is still shown at every closer level, on the same side. Two views of one level agree on each label that they share.
 - **Whole tiles.** A view has just the shown labels whose text overlaps its area, or whose symbol does and has a radius above 0, each once and in order of id. Touching isn't overlapping. If an area is cut in two, the views of its parts together have just the labels of the whole.
-- **Hands win.** Once `apply` accepts a pin, the label is in that position from that level on, until an edit to that label changes it, or a receipt that has the label is taken back.
+- **Hands win.** Once `apply` accepts a pin, the label is in that position from that level on, until it's unpinned, given another pin or removed, or a receipt that has the label is taken back. Sending its feature without a pin leaves it pinned.
 - **Clear obstacles.** No automatic label's box lies on an obstacle or its margin at a level where both are shown.
 - **Ruled-out sides.** No automatic label is shown on a side that its feature rules out, whether the sheet was placed, repaired, restored or had a receipt taken back.
 - **Local repair.** `apply` lists exactly the labels that are drawn differently, in order of id, with their old and new placements. Each is three neighbors at most from something that the batch names, even if that was sent unchanged. A label's neighbor is anything that's in the way of one of its sides at some level, before the edit or after it. Far out, a city's name has a whole region for neighbors, so this sets no fixed limit on distance, or on how many labels change.

@@ -10,7 +10,8 @@ import ./scales { Scales }
 pub data Pin { id: Id, placement: Placement }
 
 pub type Edit =
-  // Adds a feature, or replaces all of the one with its id, including any pin.
+  // Adds a feature, or replaces the one with its id. If it's sent without a pin, it keeps any that
+  // it has.
   | put_feature(Feature)
   | remove_feature(Id)
   // Fixes a label by hand.
@@ -60,10 +61,17 @@ pub spec fn names_obstacle(edits: [Edit], obstacle: Obstacle, board: Board) -> B
 
 // What these edits leave of the feature with this id.
 pub spec fn feature_after(edits: [Edit], id: Id, board: Board) -> Feature? {
+  claim if board.labels.get(id)?.feature.pin is some(pin) {
+    result?.pin == pin or any one in edits { one.ends_pin(id, pin) }
+  }
+
   last = edits.last() else return board.labels.get(id)?.feature
   was = feature_after(edits[..edits.size - 1], id, board)
   match last {
-    :put_feature(feature) if feature.id == id => feature
+    :put_feature(feature) if feature.id == id => Feature {
+      ..feature,
+      pin: feature.pin else was?.pin,
+    }
     :remove_feature(named) if named == id => none
     :pin(pin) if pin.id == id => Feature { ..try was, pin: pin.placement }
     :unpin(named) if named == id => Feature { ..try was, pin: none }
@@ -268,7 +276,8 @@ fn Batch.add(edit self, next: Edit, earlier: ProofOnly<List<Edit>>, board: Board
   match next {
     :put_feature(feature) => {
       check_sides(feature)
-      @put(feature.id, feature, board)
+      pin = feature.pin else @find(feature.id, board)?.pin
+      @put(feature.id, Feature { ..feature, pin }, board)
     }
     :pin(pin) => @put(pin.id, Feature { ..@feature(pin.id, board), pin: pin.placement }, board)
     :unpin(id) => @put(id, Feature { ..@feature(id, board), pin: none }, board)
@@ -298,9 +307,12 @@ fn Batch.add(edit self, next: Edit, earlier: ProofOnly<List<Edit>>, board: Board
 }
 
 // Returns a feature as the edits so far have left it.
+fn Batch.find(self, id: Id, board: Board) -> Feature? {
+  if @features.get(id) is some(edited) { edited } else { board.labels.get(id)?.feature }
+}
+
 fn Batch.feature(self, id: Id, board: Board) -> Feature fails Problem {
-  feature = if @features.get(id) is some(edited) { edited } else { board.labels.get(id)?.feature }
-  feature else fail :unknown_feature(id)
+  @find(id, board) else fail :unknown_feature(id)
 }
 
 fn Batch.put(edit self, id: Id, feature: Feature, board: Board) fails Problem {

@@ -42,7 +42,8 @@ pub data Feature {
   symbol_radius: Pixels = 0,
   // An automatic label isn't shown before this level, even if there's room.
   min_zoom: Zoom = 0,
-  // A placement that's fixed by hand. Without one, the label is automatic.
+  // A placement that's fixed by hand. Without one, the label is automatic. Leaving it out of
+  // `put_feature` doesn't unpin a label.
   pin: Placement? = none,
   // The sides that an automatic label may not take, each as the bit `1 << side`. At least one has
   // to be left.

@@ -107,6 +107,11 @@ fn World.nudge(self, edit rng: Rng, edit feature: Feature) {
   }
 }
 
+// Like a refresh from the source data, this may leave out a pin that the feature already has.
+fn refresh(feature: Feature) -> Edit {
+  :put_feature(if feature.id % 2 == 0 { feature } else { Feature { ..feature, pin: none } })
+}
+
 // Makes an edit to the model's features or obstacles, and returns it.
 fn World.make_edit(self, edit rng: Rng, edit model: Model) -> Edit {
   if rng.chance(0.2) {
@@ -122,13 +127,16 @@ fn World.make_edit(self, edit rng: Rng, edit model: Model) -> Edit {
   id = Id(rng.below(50))
   if @rules_out_sides and model.features.has(id) and rng.chance(0.3) {
     model.features[id].ruled_out = some_sides(edit rng)
-    return :put_feature(model.features[id])
+    return refresh(model.features[id])
   }
 
   match if model.features.has(id) { rng.below(8) } else { 0 } {
     0 => {
-      model.features[id] = @feature(edit rng, id)
-      if rng.chance(0.1) { model.features[id].pin = @placement(edit rng) }
+      model.features[id] = Feature { ..@feature(edit rng, id), pin: model.features.get(id)?.pin }
+      if rng.chance(0.1) {
+        model.features[id].pin = @placement(edit rng)
+        return :put_feature(model.features[id])
+      }
     }
     1 => @nudge(edit rng, edit model.features[id])
     2 => model.features[id].importance = @importance(edit rng)
@@ -148,7 +156,7 @@ fn World.make_edit(self, edit rng: Rng, edit model: Model) -> Edit {
     }
   }
 
-  :put_feature(model.features[id])
+  refresh(model.features[id])
 }
 
 // Removes one of the model's labels, or moves it a little way, and returns the edit.
