@@ -845,3 +845,37 @@ test "a pin from earlier in the batch is kept, and goes when the batch is taken 
   _ = sheet.take_back(receipt)
   expect sheet.snapshot() == only([market_town])
 }
+
+// With a turn, the second of the pair would go south-east.
+test "ruling out a side that a name isn't on, or allowing it again, turns no neighbor" {
+  var sheet = restored([first_of_pair, automatic(2, 100, 50, 1)])
+  expect sheet.apply([:put_feature(riverside.ruling_out([:south_west]))]) == []
+  expect sheet.apply([:put_feature(riverside)]) == []
+
+  pinning = Edit.pin(Pin { id: 1, placement: on(:north_east, 0) })
+  edits: List<Edit> = [pinning, :put_feature(riverside.ruling_out([:north_east]))]
+  for batch in edits.chunks(each(1, 2)) { expect sheet.apply(batch) == [] }
+  expect sheet.apply([:put_feature(riverside)]) == [] and sheet.placement(2) == on(:north_east, 1)
+}
+
+test "ruling out a side that a name isn't on doesn't turn it, unless it's also reconsidered" {
+  ruling = Edit.put_feature(second_of_pair.feature.ruling_out([:south_west]))
+  var alone = pair(), reconsidered = pair()
+  expect alone.apply([ruling]) == []
+  expect reconsidered.apply([ruling, :reconsider(2)])
+    == [Change { id: 2, before: on(:north_east, 1), after: on(:south_east, 0) }]
+}
+
+// A lake keeps a city from level 0 on its one side, and the village is waiting for the city.
+test "allowing a side lets neighbors choose only if the batch lets the name appear earlier" {
+  limited = Label { feature: riverside.leaving([:north_east]), placement: on(:north_east, 1) }
+  labels: List<Label> = [limited, automatic(2, 100, 5, 2)]
+  var sheet = Sheet.restore([100, 10, 1], Snapshot { labels, obstacles: [lake(1, 1, 100)] })
+  allowing = Edit.put_feature(riverside.leaving([:north_east, :south_west]))
+  if each(false, true) {
+    expect sheet.apply([allowing, :put_obstacle(lake(2, -100, -1))]) == []
+  } else {
+    _ = sheet.apply([allowing])
+    expect sheet.placement(1) == on(:south_west, 0) and sheet.placement(2) == on(:south_east, 0)
+  }
+}
