@@ -10,7 +10,7 @@ import ./core/edits {
   Batch, Edit, Problem, are_acceptable, check_zoom, feature_after, obstacle_after,
 }
 import ./core/explain { Visibility }
-import ./core/features { Feature, Footprint, Id, Placement, Zoom, stays_in_reach }
+import ./core/features { Feature, Footprint, Id, Placement, Side, Zoom, stays_in_reach }
 import ./core/geometry { Area, Extent, Rect, Resolution }
 import ./core/locality { is_within_steps }
 import ./core/occupants { Label }
@@ -70,6 +70,10 @@ export fn Sheet.apply(edit self, edits: [Edit]) -> List<Change> fails Problem {
     every change in result { is_within_steps(3, change.id, edits, old @board, @board) }
   }
 
+  // **Quiet sides.** Ruling out sides that names aren't on changes nothing that's drawn, and nor
+  // does any change to the sides of pinned names.
+  claim if succeeds and only_rule_out_unused_sides(edits, old @board) { result.is_empty() }
+
   // **All or nothing.** Edits are refused only if one names what isn't there, or two pins collide.
   claim succeeds == are_acceptable(edits, old @board)
   claim if fails { identical(self, old self) }
@@ -78,6 +82,23 @@ export fn Sheet.apply(edit self, edits: [Edit]) -> List<Change> fails Problem {
   spec start = @board
   originals = repair.apply(batch, proof_only(edits), edit @board)
   list_changes(originals, proof_only(start), @board)
+}
+
+spec fn only_rule_out_unused_sides(edits: [Edit], board: Board) -> Bool {
+  (every one in edits { one is not :reconsider(_) })
+    and (every id: Id { obstacle_after(edits, id, board) == board.obstacles.get(id) })
+    and every id: Id {
+      loses_only_unused_sides(board.labels.get(id), feature_after(edits, id, board))
+    }
+}
+
+spec fn loses_only_unused_sides(label: Label?, edited: Feature?) -> Bool {
+  Label { feature: was, placement } = label else return edited is none
+  now = edited else return false
+  now == Feature { ..was, ruled_out: now.ruled_out }
+    and (was.pin is not none or every side: Side {
+      if now.rules_out(side) { placement?.position != :side(side) } else { not was.rules_out(side) }
+    })
 }
 
 // Does just what `apply` does, and also returns a receipt for the edits.

@@ -4,7 +4,7 @@ import ../core/explain { Blocker, BlockerKind }
 import ../core/features { Feature, Id, Placement, Position }
 import ./model { Model, is_allowed, sides_left }
 
-fn first_zoom(model: Model, id: Id) -> Size {
+pub fn first_zoom(model: Model, id: Id) -> Size {
   model.placements.get(id)?.first_zoom else model.resolutions.size
 }
 

@@ -10,7 +10,7 @@ import ../core/receipts { Receipt }
 import ../core/snapshots { Snapshot }
 import ../labels { Sheet, ShownLabel }
 import ./model { Model, are_apart, bit, grown, is_allowed, sides_left }
-import ./repair_model { earlier_options, has_left, heirs, repaired }
+import ./repair_model { earlier_options, first_zoom, has_left, heirs, repaired }
 import ./undo_model { refusals, taken_back }
 
 data World {
@@ -448,6 +448,43 @@ test "pinning labels where they are changes nothing, alone or in a batch of othe
   expect in_one.snapshot() == in_two.snapshot()
 }
 
+// Gives some features other ruled-out sides, but takes no automatic label off its own.
+fn with_other_sides(was: Model, edit rng: Rng, may_allow: Bool) -> Model {
+  var model = copy was
+  for id, feature in was.features {
+    if not rng.chance(if may_allow { 0.1 } else { 0.5 }) { continue }
+    kept: Sides = if may_allow or feature.pin is not none { 0 } else { feature.ruled_out }
+    edited = Feature { ..feature, ruled_out: kept | some_sides(edit rng) }
+    must_leave = feature.pin is none
+      and was.placements.get(id) is some(placement)
+      and not is_allowed(edited, placement.position)
+    if not (must_leave or sides_left(edited).is_empty()) { model.features[id] = edited }
+  }
+
+  model
+}
+
+// So the batch has to end as the rest of it would, on a sheet that had those sides all along.
+test "a change of sides that lets no name appear earlier has no effect, in any batch" {
+  (world, may_allow, other_edits) = (each(worlds), each(false, true), each(0, 6))
+  var rng = random.new(u64(each(0..15)))
+  var was = world.much_edited(edit rng)
+  for id in was.placements.keys() {
+    if rng.chance(0.1) { was.features[id].pin = was.placements[id] }
+  }
+
+  amended = with_other_sides(was, edit rng, may_allow)
+  ids = was.features.keys().filter(id => was.features[id] != amended.features[id])
+  var model = copy amended, sheet = restored(was)
+  others = List.filled_by(other_edits, _ => world.make_edit(edit rng, edit model))
+  if model.with_only_pins().has_collision() { return }
+  check_batch(ids.map(id => refresh(amended.features[id])) + others, was, edit model, edit sheet)
+
+  if ids.any(id => model.features.get(id) != amended.features[id]) { return }
+  if may_allow and ids.any(id => first_zoom(model, id) < first_zoom(was, id)) { return }
+  expect model.placements == repaired(amended, model, reconsidered_by(others))
+}
+
 test "room that a label gives up goes first to those that were waiting for it" {
   (world, batch_size) = (each(worlds), each(1, 4))
   var rng = random.new(u64(each(0..10)))
@@ -462,6 +499,10 @@ test "room that a label gives up goes first to those that were waiting for it" {
   }
 }
 
+fn reconsidered_by(edits: [Edit]) -> List<Id> {
+  edits.filter_map(one => if one is :reconsider(id) { id } else { none })
+}
+
 // Applies edits that turn the features and obstacles of `was` into the model's, and updates the
 // model's placements.
 fn check_batch(edits: [Edit], was: Model, edit model: Model, edit sheet: Sheet) {
@@ -470,8 +511,7 @@ fn check_batch(edits: [Edit], was: Model, edit model: Model, edit sheet: Sheet) 
   outcome = reopened.apply_with_receipt(edits)
   expect outcome.changes == changes and reopened.snapshot() == sheet.snapshot()
 
-  reconsidered = model.features.keys().filter(id => edits.has(:reconsider(id)))
-  model.placements = repaired(was, model, reconsidered)
+  model.placements = repaired(was, model, reconsidered_by(edits))
   expect placements_on(sheet, model) == model.placements
   expect changes == changes_between(was, model)
   expect outcome.receipt == receipt_between(was, model)
