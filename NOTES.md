@@ -1,6 +1,7 @@
 # Notes
 
 ## Open questions about the spec
+- **Must a name gain by the very side that's allowed again?** The ticket lets it choose again if it "can then appear earlier". That's taken to mean on any of its sides, pushing lesser names if need be. So a name that wasn't on its best side may turn to that, though the side that was allowed is blocked.
 - **Does a name give up room when its side is ruled out?** It isn't removed, moved to another point or pinned, so rule 11 is taken not to apply. A lesser name may get that room ahead of a greater one that was waiting.
 
 ## Rules that always hold
@@ -20,6 +21,7 @@
 14. **Any receipt is safe.** Whatever sheet or hand a receipt came from, taking it back leaves no overlaps, clear obstacles, no needless hiding and a snapshot that can be restored. A refused one changes nothing.
 15. **Ruled-out sides.** The library never chooses a side that's ruled out, whether it's placing a sheet, repairing one or taking a receipt back.
 16. **Pins stay.** A pin stays until the caller unpins the name, gives it another pin, removes its feature, or takes back a receipt that changed it.
+17. **Quiet sides.** Ruling out a side that a name isn't on changes nothing that's drawn.
 
 ## Other rules
 - An edit that leaves two pins colliding is refused, and names the two. That's so even if one's text only covers the other's point. A pin may lie on an obstacle.
@@ -30,7 +32,8 @@
 - Boxes that only touch don't overlap. The caller adds any spacing to a label's size.
 - A symbol is taken to appear with its label. Text never covers another shown label's symbol or point, but symbols may overlap each other. Symbols may lie on obstacles.
 - A label's sides are those that its feature doesn't rule out, and "any side" means any of those. What's only in the way of a ruled-out side isn't holding the label back, so its going is no reason to choose again.
-- Changing the ruled-out sides is an edit like any other. Allowing a side again moves the name only if it can then appear earlier.
+- If a batch changes nothing in a feature but to rule out sides that its name isn't on, that gives no label a reason to choose again, not even its own. Nor does any change to just a pinned name's sides. The rest of the batch goes as if the feature had always had those sides.
+- The same goes for allowing a side again, unless the name can appear earlier when its turn comes. Then it's an edit like any other.
 - A pin overrides the ruled-out sides, and a snapshot or a receipt may have such a pin. The name leaves that side once it's unpinned.
 - A feature that rules out all eight sides is refused, and named, in an edit, a snapshot or a receipt. That's so even if it's pinned, or a later edit in the batch replaces it.
 - A snapshot or a receipt that has an automatic label on a ruled-out side is refused, as a placement that the feature couldn't have.
@@ -43,7 +46,7 @@
 - A name that was waiting doesn't take the place of an edited or pushed name that's still in its way: one that was in its way before, would be on its old side, and would be on the side that it then chooses. A moved name whose old side is out of the way of all who waited can't turn into their room.
 - An edit to an automatic label never moves or delays one that's more important than it, both before the edit and after.
 - A pin gives the label's first level too, and overrides `min_zoom`. An unpinned label keeps its side unless another lets it appear earlier.
-- If a batch changes nothing in a feature but its pin, and the pin gives the side and first level that the label has, that gives no other label a reason to choose again. It's so by `pin` or by `put_feature`.
+- If a batch changes nothing in a feature but its pin, and the pin gives the side and first level that the label has, that gives no other label a reason to choose again. It's so by `pin` or by `put_feature`, and even if the batch also changes its ruled-out sides.
 - New pins are checked in the order in which the batch first changes their features. If one collides with several, the refusal names the lowest id among those that were there or have been checked.
 - A feature that's sent without a pin keeps the one that it has at that point in the batch, even if it's moved or resized, and that pin may collide like any other. One that's sent with a pin takes it. Snapshots and receipts give whole features, so there a feature without a pin is automatic.
 - Sending a feature or an obstacle again unchanged does nothing.

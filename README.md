@@ -57,7 +57,7 @@ town.ruled_out = labels::sides({labels_Side_north_east, labels_Side_east, labels
 sheet.apply({labels::put_feature(town)});  // Not to the east.
 ```
 
-The name chooses among the sides that are left. If those are blocked, it appears later or stays hidden, however free the others are. To change the sides, send the feature again. A name leaves a side that's ruled out, and allowing a side again moves it only if it can then appear earlier. A pin overrides the ruled-out sides until it's removed. In the rest of this page, a label's sides are those that are left.
+The name chooses among the sides that are left. If those are blocked, it appears later or stays hidden, however free the others are. To change the sides, send the feature again. A name leaves a side that's ruled out. Ruling out one that it isn't on moves no name, and nor does allowing one again, unless the name can then appear earlier. A pin overrides the ruled-out sides until it's removed, so changing a pinned name's sides moves nothing either. In the rest of this page, a label's sides are those that are left.
 
 `ruled_out` is one byte, with the bit `1 << side` for each side, and is 0 by default. Store it with the other fields of a snapshot or a receipt, and leave it 0 for one that was saved without it. A feature that rules out all eight is refused with `no_side_left`. An automatic label on a ruled-out side is refused with `misplaced_label` in a snapshot, and `impossible_placement` in a receipt.
 

@@ -179,6 +179,19 @@ fn Board.make_room(edit self, newcomer: Occupant) -> List<Label> {
   displaced
 }
 
+// Gives a label another feature, which takes just the same room.
+pub fn Board.amend(edit self, feature: Feature) {
+  proved require @labels.get(feature.id) is some(label) and label.is_amended_by(feature)
+  claim @has(Label { ..(old @labels)[feature.id], feature })
+  claim every other: Id {
+    other == feature.id or @labels.get(other) == (old @labels).get(other)
+  }
+
+  claim identical(@scales, old @scales) and identical(@obstacles, old @obstacles)
+
+  @labels[feature.id].feature = feature
+}
+
 pub fn Board.remove_label(edit self, id: Id) -> Label? {
   claim result == (old @labels).get(id) and not @labels.has(id)
   claim every other: Id {

@@ -241,10 +241,6 @@ pub fn Batch.of(edits: [Edit], board: Board) -> Batch fails Problem {
     result.is_well_formed(board.scales) and result.leaves_pins_clear(board)
   }
 
-  claim if succeeds {
-    every id in result.reconsidered { board.labels.has(id) and not result.features.has(id) }
-  }
-
   var batch = Batch {}
   for at, next in edits {
     invariant batch.records(edits[..at], board) and batch.is_well_formed(board.scales)
@@ -257,7 +253,6 @@ pub fn Batch.of(edits: [Edit], board: Board) -> Batch fails Problem {
 
   batch.features.retain((id, feature) => feature != board.labels.get(id)?.feature)
   batch.obstacles.retain((id, obstacle) => obstacle != board.obstacles.get(id))
-  batch.reconsidered.retain(id => board.labels.has(id) and not batch.features.has(id))
   prove batch.records(edits, board)
   proof same_pins_are_clear(batch, edits, board)
   batch.check_pins(board)

@@ -87,6 +87,12 @@ pub fn Feature.has_a_side(self) -> Bool {
   @ruled_out != all_sides
 }
 
+pub fn Feature.allows_more_than(self, other: Feature) -> Bool {
+  claim result == any side: Side { other.rules_out(side) and not @rules_out(side) }
+
+  (other.ruled_out & ~@ruled_out) != 0
+}
+
 fn Feature.offset(self, position: Position) -> (Int, Int) {
   beyond = @symbol_radius
   (left, center) = (-@symbol_radius - @width, -(@width / 2))

@@ -83,7 +83,9 @@ fn Repair.as_expected(self, hold: Hold, board: Board) -> Hold {
 
   id = hold.was.feature.id
   if not @contested.has(id) { return hold }
-  Hold { ..hold, staying: @choice_for(@turns.waiting[id], board) }
+
+  turn = @turns.waiting[id]
+  Hold { ..hold, staying: @choice_for(@fallback_for(turn, board) else turn, board) }
 }
 
 // A turn may free the old place of the label that had it, and of each that it pushed or whose hold

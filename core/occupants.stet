@@ -29,6 +29,14 @@ pub fn Label.is_valid(self) -> Bool {
   }
 }
 
+// Says whether an edit does no more than pin a label where it is, or change sides that it can do
+// without.
+pub fn Label.is_amended_by(self, feature: Feature) -> Bool {
+  pin = @feature.pin else feature.pin
+  feature == Feature { ..@feature, pin, ruled_out: feature.ruled_out }
+    and Label { ..self, feature }.is_valid()
+}
+
 // A label appears at one of the sheet's levels if at all, and not before it's wanted.
 pub spec fn Label.fits(self, scales: Scales) -> Bool {
   scales.suit(@feature)

@@ -5,8 +5,9 @@
 // Whatever room is left over goes to labels that can use it without moving, which frees no more
 // room. So the repair ends three steps from the edit at most.
 
-part heirs, proofs/repair
+part heirs, trials, proofs/repair
 
+import ./amendments
 import ./board { Board }
 import ./changes { has_originals }
 import ./choice
@@ -34,18 +35,20 @@ type Repair {
   offers: Turns = Turns.new(),
   // The labels whose holds have been in an heir's way.
   contested: Set<Id> = Set(),
-  // The board before the batch, and what was asked of it.
+  // The labels that are on trial, each with the ring of any other turn that it's been given.
+  trials: Map<Id, Ring?> = Map(),
+  // The board before the repair, and what was asked of it.
   start: ProofOnly<Board>,
   batch: ProofOnly<Batch>,
   edits: ProofOnly<List<Edit>>,
 }
 
 // Returns each label that may have changed, as it was before. One that's new maps to none.
-pub fn apply(batch: Batch, edits: ProofOnly<List<Edit>>, edit board: Board) -> Map<Id, Label?> {
-  proved require every id in batch.reconsidered {
-    board.labels.has(id) and not batch.features.has(id)
-  }
-
+pub fn apply(
+  take batch: Batch,
+  edits: ProofOnly<List<Edit>>,
+  edit board: Board,
+) -> Map<Id, Label?> {
   proved require batch.comes_from(edits, board)
   proved require batch.is_well_formed(board.scales) and batch.leaves_pins_clear(board)
   proved require board.has_no_gaps()
@@ -60,7 +63,25 @@ pub fn apply(batch: Batch, edits: ProofOnly<List<Edit>>, edit board: Board) -> M
     board.obstacles.get(id) == batch.obstacle_after(id, old board)
   }
 
+  amended = amendments.make(edit batch, edit board)
+  on_trial = amended.keys().filter(id => {
+    feature = board.labels[id].feature
+    feature.pin is none and feature.allows_more_than(amended[id].feature)
+  })
+
+  var originals = run(batch, on_trial, edits, edit board)
+  for id, was in amended { originals[id] = was }
+  originals
+}
+
+fn run(
+  batch: Batch,
+  on_trial: [Id],
+  edits: ProofOnly<List<Edit>>,
+  edit board: Board,
+) -> Map<Id, Label?> {
   var repair = Repair.new(batch, edits, edit board)
+  repair.start_trials(on_trial, board)
   repair.reconsider(batch, board)
   repair.free_neighbors(batch, board)
   repair.remove_obstacles(batch, edit board)
@@ -122,13 +143,13 @@ fn Repair.new(batch: Batch, edits: ProofOnly<List<Edit>>, edit board: Board) -> 
 
 fn Repair.reconsider(edit self, batch: Batch, board: Board) {
   proved require @is_under_way(board) and identical(batch, @batch)
-  proved require every id in batch.reconsidered { board.labels.has(id) }
   claim @is_under_way(board)
 
   for id in batch.reconsidered {
     invariant @is_under_way(board)
 
-    @give_turn(board.labels[id].feature, :edited, board)
+    // One that's off the board has been edited or removed.
+    if board.labels.get(id) is some(label) { @give_turn(label.feature, :edited, board) }
   }
 }
 
@@ -142,21 +163,19 @@ fn Repair.free_neighbors(edit self, batch: Batch, board: Board) {
     invariant @is_under_way(board) and @knows_heirs()
 
     gone = @original(id, board) else continue
-
-    // A label that's only pinned where it was leaves no room.
-    if edited == Feature { ..gone.feature, pin: gone.placement } { continue }
-
     prove @is_within(0, id, board)
     proof neighbors_are_a_step_farther(1, gone, @edits, @start, board)
     proof neighbors_are_a_step_farther(1, gone, @edits, @start, @start)
 
     waiting = board.held_back_by(:label(gone))
     if has_left(gone, edited) { @name_heirs(gone, waiting, board) }
-
-    // A village's going is no reason for a city to move.
-    freed = waiting.filter(label => not choice.outranks(label.feature, gone.feature))
-    @give_turns(freed, :touched, board)
+    @give_turns(freed_by(gone, waiting), :touched, board)
   }
+}
+
+// A village's going is no reason for a city to move.
+fn freed_by(gone: Label, waiting: [Label]) -> List<Label> {
+  waiting.filter(label => not choice.outranks(label.feature, gone.feature))
 }
 
 fn Repair.remove_obstacles(edit self, batch: Batch, edit board: Board) {
@@ -290,9 +309,13 @@ fn Repair.take_turns(edit self, edit board: Board) {
     invariant @is_under_way(board) and @is_in_order(board) and @knows_heirs()
 
     @serve_heirs(edit board)
+    @postpone_failed_trials(board)
     turn = @start_turn(edit board) else return
     @take_turn(turn, edit board)
-    @renew_offers(board.labels[turn.feature.id], board)
+
+    label = board.labels[turn.feature.id]
+    @end_trial(label, board)
+    @renew_offers(label, board)
   }
 }
 
@@ -482,6 +505,7 @@ fn Repair.place_obstacle(edit self, obstacle: Obstacle, edit board: Board) {
 }
 
 fn Repair.give_turn(edit self, feature: Feature, ring: Ring, board: Board) {
+  if @trials.get(feature.id) is some(none) { @trials[feature.id] = ring }
   @turns.add(Turn { feature, ring }, @former_zoom(feature.id, board))
 }
 

@@ -71,6 +71,8 @@ pub fn Turns.add(edit self, turn: Turn, former_zoom: Size) {
   @queue.push(ticket, goes_before)
 }
 
+pub fn Turns.peek(self) -> Turn? { @waiting.get((try @queue.peek()).id) }
+
 // Returns the next turn, if it's more important than every turn in `others`.
 pub fn Turns.pop_ahead_of(edit self, others: Turns) -> Turn? {
   claim every id, turn in @waiting { (old @waiting).get(id) == turn }

@@ -31,21 +31,48 @@ fn is_edited(was: Model, now: Model, kind: BlockerKind, id: Id) -> Bool {
   }
 }
 
-fn is_pinned_in_place(was: Model, now: Model, id: Id) -> Bool {
-  now.features.get(id) is some(feature)
-    and feature.pin == was.placements.get(id)
-    and Feature { ..feature, pin: none } == was.features.get(id)
+// Says whether a label has at most been pinned where it was, or had sides changed that it needn't
+// leave.
+fn stays_put(was: Model, after: Feature) -> Bool {
+  before = was.features.get(after.id) else return false
+  if before != Feature { ..after, pin: before.pin, ruled_out: before.ruled_out } { return false }
+
+  placement = was.placements.get(after.id)
+  if after.pin is not none { return after.pin == placement }
+  before.pin is none and not must_leave_side(was, after)
 }
 
-// Says whether a label was waiting for something that it couldn't push, and that's been edited.
-fn is_freed(was: Model, now: Model, feature: Feature) -> Bool {
+pub fn must_leave_side(was: Model, after: Feature) -> Bool {
+  after.pin is none
+    and was.placements.get(after.id)?.position is some(:side(side))
+    and not sides_left(after).has(side)
+}
+
+// Returns what a label was waiting for, and couldn't push.
+fn awaited(was: Model, feature: Feature) -> List<Blocker> {
   zoom = first_zoom(was, feature.id)
-  zoom > feature.min_zoom and was.blockers(feature, zoom - 1).any(blocker => {
-    is_edited(was, now, blocker.kind, blocker.id)
-      and (blocker.kind is :obstacle
-        or not (may_push(feature, was.features[blocker.id])
-          or is_pinned_in_place(was, now, blocker.id)))
+  if feature.pin is not none or zoom <= feature.min_zoom { return [] }
+  was.blockers(feature, zoom - 1).filter(blocker => {
+    blocker.kind is :obstacle or not may_push(feature, was.features[blocker.id])
   })
+}
+
+fn is_freed(was: Model, now: Model, feature: Feature) -> Bool {
+  awaited(was, feature).any(blocker => is_edited(was, now, blocker.kind, blocker.id))
+}
+
+fn is_unchanged(was: Model, now: Model, id: Id) -> Bool {
+  not is_edited(was, now, :label, id) and was.placements.get(id) == now.placements.get(id)
+}
+
+// Returns the sheet with just those edits made that give no label a reason to choose again.
+pub fn quietly_edited(was: Model, edited: Model) -> Model {
+  var model = copy was
+  for id, feature in edited.features {
+    if stays_put(was, feature) { model.features[id] = feature }
+  }
+
+  model
 }
 
 // Says whether a label has been removed, or moved by its point or by a pin.
@@ -80,14 +107,14 @@ pub fn heirs(was: Model, now: Model) -> List<Feature> {
 }
 
 // `edited` has the new features and obstacles, and still has the old placements.
-pub fn repaired(was: Model, edited: Model, reconsidered: [Id]) -> Map<Id, Placement> {
+pub fn repaired(original: Model, edited: Model, reconsidered: [Id]) -> Map<Id, Placement> {
+  was = quietly_edited(original, edited)
   var now = edited.with_only_pins()
   for id, placement in was.placements {
     if not is_edited(was, now, :label, id) { now.placements[id] = placement }
   }
 
-  // The labels that have yet to choose, and how many steps each is from an edit.
-  var steps = Map<Id, Int>(), pushed = List<Id>()
+  var pending = Pending {}, pushed = List<Id>()
   for id, feature in now.features {
     if feature.pin is not none { continue }
     if now.placements.get(id) is some(placement)
@@ -96,27 +123,63 @@ pub fn repaired(was: Model, edited: Model, reconsidered: [Id]) -> Map<Id, Placem
     }
 
     if is_edited(was, now, :label, id) or reconsidered.has(id) {
-      steps[id] = 0
+      pending.steps[id] = 0
     } else if pushed.has(id) or is_freed(was, now, feature) {
-      steps[id] = 1
+      pending.steps[id] = 1
+    }
+
+    if not is_edited(was, now, :label, id)
+        and sides_left(feature).any(side => not sides_left(original.features[id]).has(side)) {
+      pending.allowed.add(id)
     }
   }
 
   now.placements.retain((id, _) => not pushed.has(id))
   var line = Line { heirs: heirs(was, edited).sorted_by(heir => rank(was, heir, 3)) }
   loop {
-    next = steps.keys().min_by(id => rank(was, now.features[id], steps[id]))
-    line.serve(was, edit now, steps, ahead_of: next)
+    next = pending.next(was, now)
+    line.serve(was, edit now, pending, ahead_of: next)
     id = next else break
-    step = steps[id]
-    steps.swap_remove(id)
-    others = choose(was, edit now, id, steps.keys(), step < 2)
-    for other in others { _ = steps.get_or_insert(other, step + 1) }
+    is_gaining = pending.gains_by_side(was, now, id)
+    if pending.allowed.swap_remove(id) and not is_gaining { continue }
+
+    step = if is_gaining { 0 } else { pending.steps[id] }
+    pending.steps.swap_remove(id)
+    others = choose(was, edit now, id, pending.steps.keys(), step < 2)
+    for other in others { _ = pending.steps.get_or_insert(other, step + 1) }
+    if is_gaining { pending.free_neighbors(was, now, id) }
     for moved in others + [id] { line.recall(was, now, moved) }
   }
 
   fill_gaps(was, edit now)
   now.placements
+}
+
+// The labels that have yet to choose, with how many steps each is from an edit, and those that have
+// had a side allowed again and have yet to see whether they gain by it.
+data Pending { steps: Map<Id, Int> = Map(), allowed: Set<Id> = Set() }
+
+fn Pending.next(self, was: Model, now: Model) -> Id? {
+  (@steps.keys() + @allowed.keys()).min_by(
+    id => rank(was, now.features[id], if @allowed.has(id) { 0 } else { @steps[id] })
+  )
+}
+
+fn Pending.gains_by_side(self, was: Model, now: Model, id: Id) -> Bool {
+  if not @allowed.has(id) { return false }
+
+  var tried = copy now
+  _ = choose(was, edit tried, id, @steps.keys(), is_pushing: true)
+  first_zoom(tried, id) < first_zoom(was, id)
+}
+
+fn Pending.free_neighbors(edit self, was: Model, now: Model, moved: Id) {
+  for id, feature in now.features {
+    if is_unchanged(was, now, id)
+        and awaited(was, feature).any(blocker => (blocker.kind, blocker.id) == (:label, moved)) {
+      _ = @steps.get_or_insert(id, 1)
+    }
+  }
 }
 
 fn rank(was: Model, feature: Feature, step: Int) -> (Int, Int, Size, Id) {
@@ -178,7 +241,7 @@ fn choose(was: Model, edit model: Model, id: Id, waiting: [Id], is_pushing: Bool
 // have been in an heir's way while they were waiting to choose.
 data Line { heirs: List<Feature>, served: Set<Id> = Set(), contested: Set<Id> = Set() }
 
-fn Line.serve(edit self, was: Model, edit now: Model, steps: Map<Id, Int>, ahead_of: Id?) {
+fn Line.serve(edit self, was: Model, edit now: Model, pending: Pending, ahead_of: Id?) {
   for heir in copy @heirs {
     if ahead_of is some(id) and now.features[id].importance >= heir.importance { return }
     if @served.has(heir.id) { continue }
@@ -186,7 +249,7 @@ fn Line.serve(edit self, was: Model, edit now: Model, steps: Map<Id, Int>, ahead
 
     free = earlier_options(now, heir).filter(option => now.in_the_way(heir, option).is_empty())
     best = free.first() else continue
-    var expected = if_they_stay(was, now, steps.keys())
+    var expected = if_they_stay(was, now, pending.steps.keys())
     soonest = earlier_options(now, heir).filter(option => option.first_zoom == best.first_zoom)
     @contested.extend(expected.placements.keys().filter(id => {
       [was, expected].all(
@@ -197,7 +260,8 @@ fn Line.serve(edit self, was: Model, edit now: Model, steps: Map<Id, Int>, ahead
     for id in expected.placements.keys() {
       if not @contested.has(id) { continue }
       var chosen = copy now
-      _ = choose(was, edit chosen, id, steps.keys(), steps[id] < 2)
+      is_pushing = pending.steps[id] < 2 or pending.gains_by_side(was, now, id)
+      _ = choose(was, edit chosen, id, pending.steps.keys(), is_pushing)
       expected.placements.swap_remove(id)
       if chosen.placements.get(id) is some(placement) { expected.placements[id] = placement }
     }
@@ -209,9 +273,7 @@ fn Line.serve(edit self, was: Model, edit now: Model, steps: Map<Id, Int>, ahead
 
 // An heir has another look when a label that used to hold it back has changed.
 fn Line.recall(edit self, was: Model, now: Model, id: Id) {
-  if not is_edited(was, now, :label, id) and was.placements.get(id) == now.placements.get(id) {
-    return
-  }
+  if is_unchanged(was, now, id) { return }
 
   for heir in @heirs {
     zoom = first_zoom(now, heir.id)

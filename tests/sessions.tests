@@ -10,7 +10,7 @@ import ../core/receipts { Receipt }
 import ../core/snapshots { Snapshot }
 import ../labels { Sheet, ShownLabel }
 import ./model { Model, are_apart, bit, grown, is_allowed, sides_left }
-import ./repair_model { earlier_options, first_zoom, has_left, heirs, repaired }
+import ./repair_model { earlier_options, first_zoom, has_left, heirs, must_leave_side, repaired }
 import ./undo_model { refusals, taken_back }
 
 data World {
@@ -455,10 +455,8 @@ fn with_other_sides(was: Model, edit rng: Rng, may_allow: Bool) -> Model {
     if not rng.chance(if may_allow { 0.1 } else { 0.5 }) { continue }
     kept: Sides = if may_allow or feature.pin is not none { 0 } else { feature.ruled_out }
     edited = Feature { ..feature, ruled_out: kept | some_sides(edit rng) }
-    must_leave = feature.pin is none
-      and was.placements.get(id) is some(placement)
-      and not is_allowed(edited, placement.position)
-    if not (must_leave or sides_left(edited).is_empty()) { model.features[id] = edited }
+    if must_leave_side(was, edited) or sides_left(edited).is_empty() { continue }
+    model.features[id] = edited
   }
 
   model

@@ -1,0 +1,43 @@
+// A label that has only had a side allowed again is on trial. If it can appear earlier when its
+// turn comes, it counts as edited. Otherwise the repair goes on as if it had always had that side.
+
+part of repair
+
+fn Repair.start_trials(edit self, ids: [Id], board: Board) {
+  for id in ids {
+    @give_turn(board.labels[id].feature, :edited, board)
+    @trials[id] = none
+  }
+}
+
+// Returns the turn that a label on trial was given for another reason, if it has to make do with
+// that. One that was given none can take its own turn, since it will stay where it is.
+fn Repair.fallback_for(self, turn: Turn, board: Board) -> Turn? {
+  id = turn.feature.id
+  some(some(ring)) = @trials.get(id) else return none
+  if @appears_earlier(@choice_for(turn, board), board) { none } else { Turn { ..turn, ring } }
+}
+
+fn Repair.postpone_failed_trials(edit self, board: Board) {
+  while @turns.peek() is some(next) and @fallback_for(next, board) is some(turn) {
+    _ = @turns.pop()
+    _ = @trials.swap_remove(turn.feature.id)
+    @give_turn(turn.feature, turn.ring, board)
+  }
+}
+
+// If the label that has just chosen was on trial and has moved, those that waited for it choose
+// too.
+fn Repair.end_trial(edit self, label: Label, board: Board) {
+  id = label.feature.id
+  if @trials.swap_remove(id) is none or not @appears_earlier(label, board) { return }
+
+  was = @original(id, board) else return
+  waiting =
+    board.held_back_by(:label(was)).filter(other => @original(other.feature.id, board) == other)
+  @give_turns(freed_by(was, waiting), :touched, board)
+}
+
+fn Repair.appears_earlier(self, label: Label, board: Board) -> Bool {
+  label.placement is some(now) and now.first_zoom < @former_zoom(label.feature.id, board)
+}
