@@ -260,6 +260,13 @@ const waiting_hamlet = automatic(3, 200, 5, 1)
 
 fn move_farm(x: Coordinate) -> Edit { :put_feature(Feature { ..shown_farm.feature, x }) }
 
+test "a farm that's moved only north or south gives up its room" {
+  var sheet = restored([waiting_city, shown_farm, waiting_hamlet])
+  _ = sheet.apply([:put_feature(Feature { ..shown_farm.feature, y: each(9000, -9000) })])
+  expect sheet.placement(1) == on(:north_east, 0) and sheet.placement(2) == on(:north_east, 0)
+  expect sheet.placement(3) == on(:south_east, 0)
+}
+
 test "a city gets the room that it was waiting for, ahead of a hamlet" {
   going = each(Edit.remove_feature(2), move_farm(9000))
   after = if going is :remove_feature(_) { none } else { shown_farm.placement }
