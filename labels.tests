@@ -783,10 +783,18 @@ test "a city gets the room of a moved farm that can't stay on its old side" {
   expect sheet.placement(1) == on(:north_east, 0) and sheet.placement(2) == on(:north, 1)
 }
 
-test "a farm that only has its side ruled out gives up no room, so a hamlet may get it" {
-  var sheet = restored([waiting_city, shown_farm, waiting_hamlet])
-  _ = sheet.apply([:put_feature(shown_farm.feature.ruling_out([:north_east]))])
-  expect sheet.placement(1) == on(:north_east, 1) and sheet.placement(3) == on(:north_east, 0)
+test "a farm that has to leave a ruled-out side gives up its room, at once or when it's unpinned" {
+  limited = Label { ..shown_farm, feature: shown_farm.feature.ruling_out([:north_east]) }
+  (farm, leaving) = each(
+    (shown_farm, Edit.put_feature(limited.feature)),
+    (pinned_at(limited, on(:north_east, 0)), Edit.unpin(2)),
+  )
+
+  var sheet = restored([waiting_city, farm, waiting_hamlet])
+  expect sheet.apply([leaving]) == [
+    Change { id: 1, before: on(:north_east, 1), after: on(:north_east, 0) },
+    Change { id: 2, before: on(:north_east, 0), after: on(:south_east, 0) },
+  ]
 }
 
 const market_town = automatic(1, 0, 50, 0)

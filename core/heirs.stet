@@ -4,11 +4,15 @@
 
 part of repair
 
-// Says whether an edit removes a label, moves its point or pins it in another position.
+// Says whether an edit removes a label, moves its point, pins it in another position or leaves it
+// automatic on a side that's ruled out.
 fn has_left(was: Label, edited: Feature?) -> Bool {
   feature = edited else return true
-  (feature.x, feature.y) != (was.feature.x, was.feature.y)
-    or (feature.pin is some(pin) and pin.position != was.placement?.position)
+  if (feature.x, feature.y) != (was.feature.x, was.feature.y) { return true }
+
+  position = was.placement?.position
+  if feature.pin is some(pin) { return pin.position != position }
+  position is some(:side(side)) and not feature.allows(:side(side))
 }
 
 fn Repair.name_heirs(edit self, gone: Label, waiting: [Label], board: Board) {

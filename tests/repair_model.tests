@@ -75,12 +75,13 @@ pub fn quietly_edited(was: Model, edited: Model) -> Model {
   model
 }
 
-// Says whether a label has been removed, or moved by its point or by a pin.
+// Says whether a label has been removed, or moved by its point, by a pin or off a ruled-out side.
 pub fn has_left(was: Model, now: Model, id: Id) -> Bool {
   (before, after) = (was.features[id], now.features.get(id) else return true)
   before.x != after.x
     or before.y != after.y
     or (after.pin is some(pin) and pin.position != was.placements.get(id)?.position)
+    or must_leave_side(was, after)
 }
 
 // Returns the placements that would let a label appear earlier without changing side, the best
