@@ -894,3 +894,22 @@ test "allowing a side lets neighbors choose only if the batch lets the name appe
     expect sheet.placement(1) == on(:south_west, 0) and sheet.placement(2) == on(:south_east, 0)
   }
 }
+
+// The rival is in the city's way too, until the same batch floods it at level 0.
+test "a city gets the room that it was waiting for, though the same batch edits it" {
+  rival = Label { feature: place(4, 90, 70, 900), placement: on(:north_west, 0) }
+  labels: List<Label> = [waiting_city, shown_farm, waiting_hamlet, rival]
+  area = Area { west: -5000, south: -5000, east: 5000, north: 0 }
+  sea = Obstacle { ..lake(8, 0, 0), area }
+  river = Obstacle { ..sea, id: 7, area: Area { ..area, south: 110, north: 120 } }
+  edited = each(
+    Feature { ..waiting_city.feature, width: 39 },
+    Feature { ..waiting_city.feature, x: 1 },
+    waiting_city.feature.ruling_out([:south_west]),
+  )
+
+  var sheet = Sheet.restore([10, 1], Snapshot { labels, obstacles: [sea] })
+  _ = sheet.apply([:remove_feature(2), :put_obstacle(river), :put_feature(edited)])
+  expect sheet.placement(1) == on(:north_east, 0) and sheet.placement(3) == on(:north_east, 1)
+  expect sheet.placement(4) == on(:north_west, 1)
+}
