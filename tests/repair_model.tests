@@ -94,16 +94,15 @@ pub fn earlier_options(model: Model, feature: Feature) -> List<Placement> {
   })
 }
 
-// Returns the automatic labels that weren't edited, and were waiting for one that has left.
+// Returns the automatic labels that were waiting for one that has left, as they are now.
 pub fn heirs(was: Model, now: Model) -> List<Feature> {
-  was.features.values().filter(feature => {
-    feature.pin is none
-      and not is_edited(was, now, :label, feature.id)
-      and earlier_options(was, feature).any(option => {
-        option.first_zoom + 1 == first_zoom(was, feature.id)
-          and was.in_the_way(feature, option)
-            .any(((kind, id), _) => kind is :label and has_left(was, now, id))
-      })
+  now.features.values().filter(edited => {
+    feature = was.features.get(edited.id) else return false
+    feature.pin is none and edited.pin is none and earlier_options(was, feature).any(option => {
+      option.first_zoom + 1 == first_zoom(was, feature.id)
+        and was.in_the_way(feature, option)
+          .any(((kind, id), _) => kind is :label and has_left(was, now, id))
+    })
   })
 }
 

@@ -10,7 +10,9 @@ import ../core/receipts { Receipt }
 import ../core/snapshots { Snapshot }
 import ../labels { Sheet, ShownLabel }
 import ./model { Model, are_apart, bit, grown, is_allowed, sides_left }
-import ./repair_model { earlier_options, first_zoom, has_left, heirs, must_leave_side, repaired }
+import ./repair_model {
+  earlier_options, first_zoom, has_left, heirs, must_leave_side, quietly_edited, repaired,
+}
 import ./undo_model { refusals, taken_back }
 
 data World {
@@ -315,26 +317,28 @@ fn check_incumbents(was: Model, now: Model) {
 // there, or it would have had to push. In most batches a moved label `may_be_pushed` by another
 // before its turn, so it's enough that it might have stayed in the way.
 fn check_heirs(was: Model, now: Model, may_be_pushed: Bool) {
-  for heir in heirs(was, now) {
+  for heir in heirs(quietly_edited(was, now), now) {
     side = was.placements.get(heir.id)?.position
     if side is not none and side != now.placements.get(heir.id)?.position { continue }
 
-    for option in earlier_options(now, heir) {
-      is_there = now.in_the_way(heir, option)
-      is_taken = is_there.any(((kind, id), _) => {
-        kind is :obstacle
-          or now.features[id].pin is not none
-          or now.features[id].importance >= heir.importance
-      })
-
-      expect is_taken or was.in_the_way(heir, option).any(((kind, id), _) => {
-        kind is :label
-          and (not has_left(was, now, id)
-            or is_there.has((kind, id))
-            or (may_be_pushed and might_block(now, id, heir, option)))
-      })
-    }
+    for option in earlier_options(now, heir) { check_room(was, now, heir, option, may_be_pushed) }
   }
+}
+
+fn check_room(was: Model, now: Model, heir: Feature, option: Placement, may_be_pushed: Bool) {
+  is_there = now.in_the_way(heir, option)
+  is_taken = is_there.any(((kind, id), _) => kind is :obstacle or not is_lesser(now, id, heir))
+  expect is_taken or was.in_the_way(heir, option).any(((kind, id), _) => {
+    kind is :label
+      and is_lesser(now, id, heir)
+      and (not has_left(was, now, id)
+        or is_there.has((kind, id))
+        or (may_be_pushed and might_block(now, id, heir, option)))
+  })
+}
+
+fn is_lesser(model: Model, id: Id, than: Feature) -> Bool {
+  model.features.get(id) is some(other) and other.pin is none and other.importance < than.importance
 }
 
 // Says whether an automatic label would be in the way of a placement, on any of its sides.
@@ -494,6 +498,36 @@ test "room that a label gives up goes first to those that were waiting for it" {
 
     check_batch(edits, was, edit model, edit sheet)
     if edits.size == 1 { check_heirs(was, model, may_be_pushed: false) }
+  }
+}
+
+// With few ranks, a name often has an equal in its way that has yet to choose, and then goes.
+test "room goes first to those that were waiting for it, though the same batch edits them" {
+  world = World { ..each(worlds), top_importance: 1 }
+  var rng = random.new(u64(each(0..150)))
+  was = world.much_edited(edit rng)
+  var model = copy was, sheet = restored(was), edits = List<Edit>()
+  for id in was.features.keys() {
+    if rng.chance(0.2) {
+      edits.push(world.make_departure(edit rng, edit model, id))
+    } else if rng.chance(0.7) {
+      world.nudge(edit rng, edit model.features[id])
+      if rng.chance(0.2) { model.features[id].importance = world.importance(edit rng) }
+      if rng.chance(0.2) { model.features[id].ruled_out = some_sides(edit rng) }
+      edits.push(:put_feature(model.features[id]))
+    }
+  }
+
+  if model.with_only_pins().has_collision() { return }
+  check_batch(edits, was, edit model, edit sheet)
+
+  // Nor does an edit make a name turn to a worse side, and so leave the room to a lesser one.
+  for heir in heirs(was, model) {
+    for option in earlier_options(was, heir) {
+      is_lost = option.first_zoom < first_zoom(model, heir.id)
+        and not model.in_the_way(heir, option).is_empty()
+      if is_lost { check_room(was, model, heir, option, may_be_pushed: true) }
+    }
   }
 }
 
