@@ -2,6 +2,7 @@
 
 ## Open questions about the spec
 - **Must a name gain by the very side that's allowed again?** The ticket lets it choose again if it "can then appear earlier". That's taken to mean on any of its sides, pushing lesser names if need be. So a name that wasn't on its best side may turn to that, though the side that was allowed is blocked.
+- **Is a name that has turned still waiting on its old side?** Rule 11 is taken not to cover that, since it would have to turn back. So a name that the batch doesn't edit may turn to appear earlier, just before an equal leaves its old side to a lesser name. An edited name lets such equals go first, as is said below. Doing so for every name would change today's answers to plain removals.
 
 ## Rules that always hold
 1. **No overlap.** No two shown labels overlap at any supported zoom level.
@@ -14,7 +15,7 @@
 8. **Saved sheets.** Every snapshot that the library gives can be restored, with each label where it was.
 9. **Whole tiles.** Tiles drawn one by one show the same text and symbols as one view of their whole area.
 10. **Quiet pins.** Pinning a name where it is changes nothing that's drawn.
-11. **Room goes to those who waited.** Room that a removed or moved name gives up never goes to a lesser automatic name ahead of a greater one that was waiting for it and could use it without turning or pushing. Going back by a receipt comes ahead of this, and of importance.
+11. **Room goes to those who waited.** Room that a removed or moved name gives up never goes to a lesser automatic name ahead of a greater one that was waiting for it and could use it without turning or pushing, even if the same batch edits the one that was waiting. Going back by a receipt comes ahead of this, and of importance.
 12. **Exact undo.** Taking back the latest batches, newest first, always succeeds, and leaves every feature, pin, placement and obstacle exactly as it was before them. Redoing them in order is just as exact.
 13. **Later work is kept.** Outside a receipt that's taken back, no feature, pin or obstacle changes, and no label changes side or appears later.
 14. **Any receipt is safe.** Whatever sheet or hand a receipt came from, taking it back leaves no overlaps, clear obstacles, no needless hiding and a snapshot that can be restored. A refused one changes nothing.
@@ -40,6 +41,7 @@
 - Between labels of equal importance, the one that's already there stays, even if the same batch edits it or something stronger delays it. One that's moved or resized counts as being there only where it would be in the way both before and after. On a new sheet, the lower id goes first.
 - A label that has yet to choose holds its old side against its equals, even if it then goes elsewhere. They may appear earlier once it has gone, but don't change side for that. A label whose old side is now ruled out holds no place there, against an equal or a name that was waiting.
 - A name was waiting for another if that kept it from appearing a level earlier on its own side, or on any if it never appeared. Once the other is removed or moved, it appears as early as it can on that side without pushing anything. That's no reason for it to change side.
+- An edited name was waiting if it was so before the batch. It chooses as any edited name does, but if it would turn while only equals that have yet to choose keep it from appearing earlier where it waited, it lets them choose first, once. If it then turns, it waits on its new side.
 - A name gives up room only if its feature is removed, its point is moved, it's pinned in another position, or it has to leave a ruled-out side, which it may on being unpinned. Otherwise, if it's only made smaller, wanted later, allowed a side or unpinned, a lesser name may get its room ahead of a greater one.
 - A moved name that the same batch then pushes away hasn't given up its room, since a name that was waiting would have had to push it. So a lesser name that chose in the meantime may keep that room. This can't happen in a batch that only moves one automatic name.
 - A name that was waiting doesn't take the place of an edited or pushed name that's still in its way: one that was in its way before, would be on its old side, and would be on the side that it then chooses. A moved name whose old side is out of the way of all who waited can't turn into their room.

@@ -83,7 +83,7 @@ The receipt needn't be the latest. No label chooses a side afresh, and nothing i
 
 A new sheet is placed in order of importance. Each label takes the side on which it can appear earliest and stay clear at every closer level.
 
-After that, an edited label may push less important ones. A label that the edit pushed or freed may push in turn, but the next ones only take free room. A label that was waiting for one that's removed or moved takes the room that it can use without turning or pushing, before any less important label chooses. NOTES.md says just when a moved label has given up its room. Last, labels may appear earlier in what's left over, without changing side. So a change travels three neighbors at most. Neighbors are labels that could meet at some level, so a city's are farther off than a village's.
+After that, an edited label may push less important ones. A label that the edit pushed or freed may push in turn, but the next ones only take free room. A label that was waiting for one that's removed, moved or has to leave a ruled-out side takes the room that it can use without turning or pushing, before any less important label chooses, even if it's edited itself. NOTES.md says just when a moved label has given up its room. Last, labels may appear earlier in what's left over, without changing side. So a change travels three neighbors at most. Neighbors are labels that could meet at some level, so a city's are farther off than a village's.
 
 So three neighbors can be a long way. A small obstacle under a city's name, even at the closest level only, turns that name at every level, and may change three neighbors however far off they are. To avoid that, pin the city where it is, in the same batch as the obstacle. A pin may lie on an obstacle, and pinning a name where it is changes no other.
 
@@ -127,7 +127,7 @@ Where the proofs stop:
 
 Only tested, by examples and by random editing sessions in tests/, which compare every placement with plain models of the repair and of taking back:
 - Which labels an edit lets choose again, how ties between labels and sides are settled, that a label keeps its place from its equals, and that an edit to an automatic label never moves or delays a more important one.
-- That room which a removed or moved label gives up goes first to those that were waiting for it. This can fail if the same batch edits the one that was waiting (bug 1 in REVIEWS.md).
+- That room which a label gives up goes first to those that were waiting for it, even if the same batch edits them.
 - That sending a feature or an obstacle again unchanged does nothing.
 - That pinning a label on the side and from the level that it has changes no other. A pin by offset may change others, even if the box is the same.
 - That allowing a side again moves a name only if it can then appear earlier.

@@ -913,3 +913,24 @@ test "a city gets the room that it was waiting for, though the same batch edits 
   expect sheet.placement(1) == on(:north_east, 0) and sheet.placement(3) == on(:north_east, 1)
   expect sheet.placement(4) == on(:north_west, 1)
 }
+
+// While the rival holds its place, the best that the city can do is south-east from level 1.
+test "an edited city doesn't turn away from its room because of an equal that's about to go" {
+  limited = riverside.leaving([:north_east, :south_east])
+  rival = place(4, 90, 70, 900).leaving([:north_west])
+  labels: List<Label> = [
+    Label { feature: limited, placement: on(:north_east, 2) },
+    shown_farm,
+    automatic(3, 2000, 5, 1),
+    Label { feature: rival, placement: on(:north_west, 0) },
+  ]
+
+  var sheet = Sheet.restore([100, 10, 1], Snapshot { labels, obstacles: [lake(8, -5000, 0)] })
+  _ = sheet.apply([
+    :remove_feature(2),
+    :put_obstacle(Obstacle { ..lake(7, 110, 120), first_zoom: 1, last_zoom: 1 }),
+    :put_feature(Feature { ..limited, width: 39 }),
+  ])
+
+  expect sheet.placement(1) == on(:north_east, 0) and sheet.placement(3) == on(:north_east, 1)
+}

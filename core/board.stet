@@ -405,9 +405,7 @@ fn Board.obstacles_hold_back(self, label: Label) -> Bool {
     }
   }
 
-  earlier = layer_of(label, @scales) - 1
-  if earlier < label.feature.wanted_zoom() { return false }
-
+  earlier = label.earlier_zoom(@scales) else return false
   for side in Side.all {
     placement = Placement { position: :side(side), first_zoom: earlier }
     if not label.feature.allows(placement.position) { continue }
@@ -418,7 +416,7 @@ fn Board.obstacles_hold_back(self, label: Label) -> Bool {
 }
 
 // Returns the closest level at which an obstacle is in the way of a placement.
-fn Board.last_obstructed(self, feature: Feature, placement: Placement) -> Zoom? {
+pub fn Board.last_obstructed(self, feature: Feature, placement: Placement) -> Zoom? {
   claim if result is some(zoom) {
     placement.first_zoom <= zoom < @scales.count() and @obstructs(feature, placement.position, zoom)
   }

@@ -29,6 +29,59 @@ fn Repair.name_heirs(edit self, gone: Label, waiting: [Label], board: Board) {
   }
 }
 
+// An edited label is off the board, where it can't be found, so it looks for what it waited for.
+fn Repair.name_edited_heirs(edit self, batch: Batch, board: Board) {
+  for id, edited in batch.features {
+    feature = edited else continue
+    was = @original(id, board) else continue
+    if feature.pin is none and @was_waiting(was, batch, board) {
+      @heirs.add(id)
+      @make_offer(feature, board)
+    }
+  }
+}
+
+// Says whether a label was waiting for one that has left.
+fn Repair.was_waiting(self, label: Label, batch: Batch, board: Board) -> Bool {
+  proved require label.fits(board.scales) and @vacated.levels() == board.scales.count()
+
+  earlier = label.earlier_zoom(board.scales) else return false
+  @vacated.near(label.feature, earlier).any(id => {
+    @original(id, board) is some(gone)
+      and batch.features.get(id) is some(edited)
+      and has_left(gone, edited)
+      and Occupant.label(gone).keeps_waiting(label, board.scales)
+  })
+}
+
+// An edited heir chooses before its equals, so it may mistake one that's about to go for one that
+// stays. This says whether its choice would turn it away from earlier room that only those block.
+fn Repair.turns_too_soon(self, turn: Turn, chosen: Label, board: Board) -> Bool {
+  Turn { feature, ring, is_late } = turn
+  if is_late or ring is not :edited or not @heirs.has(feature.id) { return false }
+
+  taken = chosen.placement?.position else return false
+  first_zoom = chosen.earlier_zoom(board.scales) else return false
+  former = @original(feature.id, board)?.placement?.position
+  Side.all.any(side => {
+    position = Position.side(side)
+    position != taken
+      and (former is none or former == position)
+      and feature.allows(position)
+      and @may_come_open(feature, Placement { position, first_zoom }, board)
+  })
+}
+
+// Says whether all that's in the way of a placement may be pushed, or has yet to choose.
+fn Repair.may_come_open(self, feature: Feature, placement: Placement, board: Board) -> Bool {
+  proved require placement.first_zoom < board.scales.count()
+
+  board.last_obstructed(feature, placement) is none
+    and board.clashing_with(:label(Label { feature, placement })).all(other => {
+      choice.outranks(feature, other.feature) or @turns.waiting.has(other.feature.id)
+    })
+}
+
 fn Repair.make_offer(edit self, heir: Feature, board: Board) {
   @offers.add(Turn { feature: heir, ring: :outer }, @former_zoom(heir.id, board))
 }
@@ -89,7 +142,9 @@ fn Repair.as_expected(self, hold: Hold, board: Board) -> Hold {
   if not @contested.has(id) { return hold }
 
   turn = @turns.waiting[id]
-  Hold { ..hold, staying: @choice_for(@fallback_for(turn, board) else turn, board) }
+  chosen = @choice_for(turn, board)
+  fallback = @fallback_for(chosen, board) else return Hold { ..hold, staying: chosen }
+  Hold { ..hold, staying: @choice_for(fallback, board) }
 }
 
 // A turn may free the old place of the label that had it, and of each that it pushed or whose hold

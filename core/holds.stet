@@ -54,8 +54,9 @@ pub fn Vacated.add(edit self, label: Label) {
   @index.add(placement.first_zoom, Item { id: label.feature.id, extent: label.feature.reach() })
 }
 
-pub fn Vacated.near(self, feature: Feature) -> List<Id> {
-  proved require feature.min_zoom < @levels()
+// Returns those that were within the feature's reach at `zoom` or any closer level.
+pub fn Vacated.near(self, feature: Feature, zoom: Zoom) -> List<Id> {
+  proved require zoom < @levels()
 
-  @index.present_from(feature.reach(), feature.min_zoom, @scales)
+  @index.present_from(feature.reach(), zoom, @scales)
 }

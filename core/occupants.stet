@@ -17,6 +17,12 @@ pub fn Label.position_at(self, zoom: Zoom) -> Position? {
   if zoom >= placement.first_zoom { placement.position } else { none }
 }
 
+// Returns the level before a label appears, or the last if it never does, if it's wanted there.
+pub fn Label.earlier_zoom(self, scales: Scales) -> Zoom? {
+  earlier = (@placement?.first_zoom else scales.count()) - 1
+  if earlier < @feature.wanted_zoom() { none } else { earlier }
+}
+
 // A label is just where its pin says. Without one, it's on a side that's left, or hidden.
 pub fn Label.is_valid(self) -> Bool {
   if not @feature.has_a_side() { return false }
@@ -194,9 +200,7 @@ pub fn Occupant.holds_back(self, label: Label, scales: Scales) -> Bool {
   claim if @is_valid() { result or @lets_advance(label, scales) }
   claim if result { @is_neighbor_of(label.feature, scales) }
 
-  earlier = (label.placement?.first_zoom else scales.count()) - 1
-  if earlier < label.feature.wanted_zoom() { return false }
-
+  earlier = label.earlier_zoom(scales) else return false
   Side.all.any(side => {
     placement = Placement { position: :side(side), first_zoom: earlier }
     @last_blocked(label.feature, placement, scales) is not none
@@ -217,8 +221,7 @@ pub fn Occupant.delays(self, label: Label, first_zoom: Zoom, scales: Scales) -> 
 
 // Says whether this delays a label at the level before it appears.
 pub fn Occupant.keeps_waiting(self, label: Label, scales: Scales) -> Bool {
-  earlier = (label.placement?.first_zoom else scales.count()) - 1
-  earlier >= label.feature.wanted_zoom() and @delays(label, earlier, scales)
+  label.earlier_zoom(scales) is some(earlier) and @delays(label, earlier, scales)
 }
 
 // This meets the extent at `zoom` or when it appears, whichever is later.

@@ -12,7 +12,7 @@ import ./board { Board }
 import ./changes { has_originals }
 import ./choice
 import ./edits { Batch, Edit, pins_are_clear }
-import ./features { Feature, Id, Obstacle, Placement }
+import ./features { Feature, Id, Obstacle, Placement, Position, Side }
 import ./gaps { advancing_frees_nothing, only_advances }
 import ./holds { Hold, Vacated }
 import ./locality {
@@ -84,6 +84,7 @@ fn run(
   repair.start_trials(on_trial, board)
   repair.reconsider(batch, board)
   repair.free_neighbors(batch, board)
+  repair.name_edited_heirs(batch, board)
   repair.remove_obstacles(batch, edit board)
   repair.add_obstacles(batch, edit board)
   repair.add_features(batch, edit board)
@@ -309,53 +310,39 @@ fn Repair.take_turns(edit self, edit board: Board) {
     invariant @is_under_way(board) and @is_in_order(board) and @knows_heirs()
 
     @serve_heirs(edit board)
-    @postpone_failed_trials(board)
-    turn = @start_turn(edit board) else return
-    @take_turn(turn, edit board)
-
-    label = board.labels[turn.feature.id]
-    @end_trial(label, board)
-    @renew_offers(label, board)
-  }
-}
-
-// Takes the next label off the board.
-fn Repair.start_turn(edit self, edit board: Board) -> Turn? {
-  proved require @is_under_way(board) and @is_in_order(board)
-  claim @is_under_way(board) and @is_in_order(board)
-  claim identical(board.obstacles, old board.obstacles)
-  claim every id: Id {
-    if (old self).keeps_track_of(id, old board) {
-      @keeps_track_of(id, board) or result?.feature.id == id
+    turn = @turns.peek() else return
+    chosen = @choice_for(turn, board)
+    if @fallback_for(chosen, board) is some(fallback) {
+      _ = @trials.swap_remove(turn.feature.id)
+      @put_off(fallback, board)
+    } else if @turns_too_soon(turn, chosen, board) {
+      @put_off(Turn { ..turn, is_late: true }, board)
+    } else {
+      @take_turn(turn, chosen, edit board)
+      @end_trial(chosen, board)
+      @renew_offers(chosen, board)
     }
   }
+}
 
-  claim if result is some(turn) { @is_next(turn, board) } else { @turns.is_empty() }
+// Gives the next label this turn in place of the one that it has.
+fn Repair.put_off(edit self, later: Turn, board: Board) {
+  _ = @turns.pop()
+  @turns.add(later, @former_zoom(later.feature.id, board))
+}
 
-  turn = try @turns.pop()
+// Moves the next label to the place that it has chosen.
+fn Repair.take_turn(edit self, turn: Turn, chosen: Label, edit board: Board) {
+  _ = @turns.pop()
   @lift(turn.feature.id, edit board)
-  proof causes_remain(@start, old board, board)
-  proof distances_remain(@edits, @start, old board, board)
-  turn
+  @place(chosen, if turn.ring is :edited { :touched } else { :outer }, edit board)
 }
 
-fn Repair.take_turn(edit self, turn: Turn, edit board: Board) {
-  proved require @is_under_way(board) and @is_next(turn, board)
-  proved require @is_in_order(board)
-  claim @is_under_way(board) and @loses_nothing(board, old self, old board)
-  claim identical(board.obstacles, old board.obstacles) and board.labels.has(turn.feature.id)
-  claim @is_in_order(board)
-
-  label = @choice_for(turn, board)
-  prove has_cause(label, @start, board)
-  @place(label, if turn.ring is :edited { :touched } else { :outer }, edit board)
-}
-
-// Returns where a label that's off the board would go, if it had its turn now.
+// Returns where a label would go, if it had its turn now.
 fn Repair.choice_for(self, turn: Turn, board: Board) -> Label {
   proved require @agrees_with(board) and board.scales.suit(turn.feature)
 
-  Turn { feature, ring } = turn
+  Turn { feature, ring, .. } = turn
   former = @original(feature.id, board)?.placement?.position
   placement = choice.choose(board, feature, former, ring.manner, @holds_near(feature, board))
   Label { feature, placement }
@@ -368,7 +355,7 @@ fn Repair.holds_near(self, feature: Feature, board: Board) -> List<Hold> {
     @start.has(hold.was) and @turns.waiting.has(hold.was.feature.id)
   }
 
-  @vacated.near(feature).filter_map(id => {
+  @vacated.near(feature, feature.min_zoom).filter_map(id => {
     turn = try @turns.waiting.get(id)
     Hold.of(try @original(id, board), turn.feature)
   })

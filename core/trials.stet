@@ -10,20 +10,11 @@ fn Repair.start_trials(edit self, ids: [Id], board: Board) {
   }
 }
 
-// Returns the turn that a label on trial was given for another reason, if it has to make do with
-// that. One that was given none can take its own turn, since it will stay where it is.
-fn Repair.fallback_for(self, turn: Turn, board: Board) -> Turn? {
-  id = turn.feature.id
-  some(some(ring)) = @trials.get(id) else return none
-  if @appears_earlier(@choice_for(turn, board), board) { none } else { Turn { ..turn, ring } }
-}
-
-fn Repair.postpone_failed_trials(edit self, board: Board) {
-  while @turns.peek() is some(next) and @fallback_for(next, board) is some(turn) {
-    _ = @turns.pop()
-    _ = @trials.swap_remove(turn.feature.id)
-    @give_turn(turn.feature, turn.ring, board)
-  }
+// If this choice fails a label's trial, returns any turn that it's been given for another reason.
+// Without one it may as well take the choice, which is to stay where it is.
+fn Repair.fallback_for(self, chosen: Label, board: Board) -> Turn? {
+  some(some(ring)) = @trials.get(chosen.feature.id) else return none
+  if @appears_earlier(chosen, board) { none } else { Turn { feature: chosen.feature, ring } }
 }
 
 // If the label that has just chosen was on trial and has moved, those that waited for it choose

@@ -13,15 +13,16 @@ pub table Ring | manner: Manner {
   outer        | :yielding
 }
 
-pub data Turn { feature: Feature, ring: Ring }
+// A late turn comes after the other turns of its importance.
+pub data Turn { feature: Feature, ring: Ring, is_late: Bool = false }
 
-type Ticket { importance: Int, ring: Ring, former_zoom: Size, id: Id }
+type Ticket { importance: Int, is_late: Bool, ring: Ring, former_zoom: Size, id: Id }
 
 // Among equals, an edited label goes before those that it held back, and a label that used to
 // appear first goes before a later one, so that each keeps its place.
 fn goes_before(a: Ticket, b: Ticket) -> Bool {
-  (b.importance, Int(a.ring), a.former_zoom, a.id)
-    < (a.importance, Int(b.ring), b.former_zoom, b.id)
+  (b.importance, a.is_late, Int(a.ring), a.former_zoom, a.id)
+    < (a.importance, b.is_late, Int(b.ring), b.former_zoom, b.id)
 }
 
 pub type Turns { pub readonly waiting: Map<Id, Turn>, queue: Heap<Ticket> }
@@ -61,13 +62,13 @@ pub fn Turns.add(edit self, turn: Turn, former_zoom: Size) {
     }
   }
 
-  Turn { feature, ring } = turn
+  Turn { feature, ring, is_late } = turn
   if feature.pin is not none or @waiting.has(feature.id) { return }
 
   spec queued = @queue.items()
   prove queued.count(each => each.id == feature.id) == 0
   @waiting[feature.id] = turn
-  ticket = Ticket { importance: feature.importance, ring, former_zoom, id: feature.id }
+  ticket = Ticket { importance: feature.importance, is_late, ring, former_zoom, id: feature.id }
   @queue.push(ticket, goes_before)
 }
 

@@ -141,9 +141,21 @@ pub fn repaired(original: Model, edited: Model, reconsidered: [Id]) -> Map<Id, P
     line.serve(was, edit now, pending, ahead_of: next)
     id = next else break
     is_gaining = pending.gains_by_side(was, now, id)
-    if pending.allowed.swap_remove(id) and not is_gaining { continue }
+    if pending.allowed.has(id) and not is_gaining {
+      pending.end_first_turn(id)
+      continue
+    }
 
     step = if is_gaining { 0 } else { pending.steps[id] }
+    if step == 0
+        and not pending.late.has(id)
+        and line.heirs.has(now.features[id])
+        and pending.turns_too_soon(was, now, id) {
+      pending.late.add(id)
+      continue
+    }
+
+    pending.end_first_turn(id)
     pending.steps.swap_remove(id)
     others = choose(was, edit now, id, pending.steps.keys(), step < 2)
     for other in others { _ = pending.steps.get_or_insert(other, step + 1) }
@@ -155,22 +167,54 @@ pub fn repaired(original: Model, edited: Model, reconsidered: [Id]) -> Map<Id, P
   now.placements
 }
 
-// The labels that have yet to choose, with how many steps each is from an edit, and those that have
-// had a side allowed again and have yet to see whether they gain by it.
-data Pending { steps: Map<Id, Int> = Map(), allowed: Set<Id> = Set() }
+data Pending {
+  // The labels that have yet to choose, and how many steps each is from an edit.
+  steps: Map<Id, Int> = Map(),
+  // Those that have had a side allowed again, and have yet to see whether they gain by it.
+  allowed: Set<Id> = Set(),
+  // The edited heirs that are letting their equals go first.
+  late: Set<Id> = Set(),
+}
+
+fn Pending.ids(self) -> List<Id> { @steps.keys() + @allowed.keys() }
 
 fn Pending.next(self, was: Model, now: Model) -> Id? {
-  (@steps.keys() + @allowed.keys()).min_by(
-    id => rank(was, now.features[id], if @allowed.has(id) { 0 } else { @steps[id] })
-  )
+  @ids().min_by(id => {
+    step = if @late.has(id) { 3 } else if @allowed.has(id) { 0 } else { @steps[id] }
+    rank(was, now.features[id], step)
+  })
+}
+
+fn Pending.end_first_turn(edit self, id: Id) {
+  @allowed.swap_remove(id)
+  @late.swap_remove(id)
+}
+
+// Returns the sheet as it would be if a label chose now, and could push.
+fn Pending.tried(self, was: Model, now: Model, id: Id) -> Model {
+  var model = copy now
+  _ = choose(was, edit model, id, @steps.keys(), is_pushing: true)
+  model
 }
 
 fn Pending.gains_by_side(self, was: Model, now: Model, id: Id) -> Bool {
-  if not @allowed.has(id) { return false }
+  @allowed.has(id) and first_zoom(@tried(was, now, id), id) < first_zoom(was, id)
+}
 
-  var tried = copy now
-  _ = choose(was, edit tried, id, @steps.keys(), is_pushing: true)
-  first_zoom(tried, id) < first_zoom(was, id)
+// Says whether a label would turn, though it could do better where it was waiting if those that
+// have yet to choose all went away.
+fn Pending.turns_too_soon(self, was: Model, now: Model, id: Id) -> Bool {
+  feature = now.features[id]
+  chosen = copy @tried(was, now, id).placements.get(id) else return false
+  former = was.placements.get(id)?.position
+  options(now, feature).any(option => {
+    option.first_zoom < chosen.first_zoom
+      and option.position != chosen.position
+      and (former is none or former == option.position)
+      and now.in_the_way(feature, option).all(((kind, other), _) => {
+        kind is :label and (may_push(feature, now.features[other]) or @ids().has(other))
+      })
+  })
 }
 
 fn Pending.free_neighbors(edit self, was: Model, now: Model, moved: Id) {

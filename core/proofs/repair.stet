@@ -170,17 +170,6 @@ proof fn advancing_keeps_causes(was: Board, now: Board) {
   advancing_frees_nothing(was, now)
 }
 
-spec fn Repair.is_next(self, turn: Turn, board: Board) -> Bool {
-  turn.feature.pin is none
-    and not board.labels.has(turn.feature.id)
-    and @batch.feature_after(turn.feature.id, @start) == turn.feature
-    and is_in_order(turn.feature, @start, board)
-    and @is_within(Int(turn.ring), turn.feature.id, board)
-    and every id, other in @turns.waiting {
-      id != turn.feature.id and other.feature.importance <= turn.feature.importance
-    }
-}
-
 proof fn distances_remain(edits: [Edit], start: Board, was: Board, now: Board) {
   require keeps_placed(start, was, now)
 
