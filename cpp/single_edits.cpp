@@ -1,0 +1,88 @@
+// Times edits that are made one at a time, where thousands of names are waiting for what's edited.
+// Each series has to take not much longer than as many edits to an ordinary sheet.
+#include <ctime>
+
+#include "check.hpp"
+#include "labels.hpp"
+
+using namespace labels;
+
+namespace {
+
+using Edits = std::vector<Edit>;
+using Resolutions = std::vector<int64_t>;
+
+const Resolutions twelve_levels{102'400, 51'200, 25'600, 12'800, 6400, 3200,
+                                1600,    800,    400,    200,    100,  50};
+
+// This goes by the processor's time, so that other programs on the machine matter less.
+double seconds() { return double(std::clock()) / CLOCKS_PER_SEC; }
+
+Sheet sheet_of(const Resolutions& resolutions, const Edits& edits) {
+  Sheet sheet(resolutions);
+  sheet.apply(edits);
+  return sheet;
+}
+
+// Makes each edit in a batch of its own, and returns the number of changes.
+size_t run(const char* what, Sheet sheet, const Edits& edits, double limit) {
+  const double start = seconds();
+  size_t changes = 0;
+  for (const Edit& edit : edits) {
+    changes += sheet.apply({edit}).size();
+    CHECK(seconds() - start < limit * edits.size());
+  }
+  std::printf("%-42s %10.3f ms\n", what, 1000 * (seconds() - start) / edits.size());
+  return changes;
+}
+
+Feature on_grid(Feature place, int64_t step) {
+  place.x = step * int64_t(place.id % 100 + 1);
+  place.y = step * int64_t(place.id / 100 + 1);
+  return place;
+}
+
+// Returns the seconds that one edit takes, which is the yardstick for the other sheets.
+double run_ordinary_sheet() {
+  Edits puts, moves;
+  for (Id id = 0; id < 2500; id++) {
+    puts.push_back(put_feature(on_grid(feature(id, 0, 0, 40, 10, 5), -70'000)));
+    moves.push_back(put_feature(on_grid(feature(id, 0, 0, 40, 10, 5), 70'000)));
+  }
+
+  const double start = seconds();
+  run("move a place that's in the open", sheet_of(twelve_levels, puts), moves, 1);
+  return (seconds() - start) / moves.size();
+}
+
+const Id town_size = 25'600;
+
+Feature town_name(Id id) { return feature(id, 70 * (id % 160), 70 * (id / 160), 40, 10, 5); }
+
+Edit put_building(Id id, int64_t shift, Zoom last_zoom) {
+  const int64_t x = town_name(id).x + shift, y = town_name(id).y;
+  return put_obstacle({id, {x + 50, y + 30, x + 60, y + 40}, 0, 0, last_zoom});
+}
+
+// At level 0, each building is in the way of a quarter of the town's names.
+void run_town(double limit) {
+  Edits puts, moves, removals;
+  for (Id id = 0; id < town_size; id++) {
+    puts.push_back(put_feature(town_name(id)));
+    puts.push_back(put_building(id, 0, 1));
+  }
+  for (Id n = 0; n < 2000; n++) {
+    moves.push_back(put_building(7919 * n % town_size, 1, 1));
+    removals.push_back(remove_obstacle(7919 * n % town_size));
+  }
+
+  CHECK(run("move a building", sheet_of({200, 1}, puts), moves, limit) == 0);
+  CHECK(run("remove a building", sheet_of({200, 1}, puts), removals, limit) == 0);
+}
+
+}  // namespace
+
+int main() {
+  const double limit = 10 * run_ordinary_sheet();
+  run_town(limit);
+}
