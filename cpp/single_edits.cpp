@@ -1,6 +1,7 @@
 // Times edits that are made one at a time, where thousands of names are waiting for what's edited.
 // Each series has to take not much longer than as many edits to an ordinary sheet.
 #include <ctime>
+#include <random>
 
 #include "check.hpp"
 #include "labels.hpp"
@@ -24,16 +25,43 @@ Sheet sheet_of(const Resolutions& resolutions, const Edits& edits) {
   return sheet;
 }
 
-// Makes each edit in a batch of its own, and returns the number of changes.
-size_t run(const char* what, Sheet sheet, const Edits& edits, double limit) {
+// The limit is in seconds for each edit, on average.
+template <class Work>
+void timed(const char* what, const Edits& edits, double limit, Work work) {
   const double start = seconds();
-  size_t changes = 0;
   for (const Edit& edit : edits) {
-    changes += sheet.apply({edit}).size();
+    work(edit);
     CHECK(seconds() - start < limit * edits.size());
   }
   std::printf("%-42s %10.3f ms\n", what, 1000 * (seconds() - start) / edits.size());
+}
+
+// Makes each edit in a batch of its own, and returns the number of changes.
+size_t run(const char* what, Sheet sheet, const Edits& edits, double limit) {
+  size_t changes = 0;
+  timed(what, edits, limit, [&](const Edit& edit) { changes += sheet.apply({edit}).size(); });
   return changes;
+}
+
+// Makes each edit, takes it back and redoes it.
+void run_with_undo(const char* what, Sheet sheet, const Edits& edits, double limit) {
+  timed(what, edits, 3 * limit, [&](const Edit& edit) {
+    sheet.take_back(sheet.take_back(sheet.apply_with_receipt({edit}).receipt).receipt);
+  });
+}
+
+std::mt19937_64 generator(1);
+int64_t below(int64_t limit) { return generator() % limit; }
+
+Feature varied(Feature place) {
+  place.x += below(50);
+  place.y += below(50);
+  place.width = 20 + below(40);
+  place.height = 8 + below(5);
+  place.importance = below(100);
+  place.symbol_radius = below(3);
+  if (below(4) == 0) place.ruled_out = below(255);
+  return place;
 }
 
 Feature on_grid(Feature place, int64_t step) {
@@ -80,9 +108,28 @@ void run_town(double limit) {
   CHECK(run("remove a building", sheet_of({200, 1}, puts), removals, limit) == 0);
 }
 
+// The names all differ, and the buildings are moved here and there, or pulled down row by row.
+void run_varied_town(const Resolutions& resolutions, double limit) {
+  const Zoom closest = resolutions.size() - 1;
+  Edits puts, edits;
+  for (Id id = 0; id < town_size; id++) {
+    puts.push_back(put_feature(varied(town_name(id))));
+    puts.push_back(put_building(id, 0, below(closest + 1)));
+  }
+  for (Id id = 0; id < 150; id++) {
+    edits.push_back(put_building(below(town_size), below(100), closest));
+    edits.push_back(remove_obstacle(id));
+  }
+
+  run_with_undo("edit a building, undo and redo", sheet_of(resolutions, puts), edits, limit);
+}
+
 }  // namespace
 
 int main() {
   const double limit = 10 * run_ordinary_sheet();
   run_town(limit);
+  for (const Resolutions& resolutions : {Resolutions{200}, {200, 100, 1}, {1000, 1}}) {
+    run_varied_town(resolutions, limit);
+  }
 }
