@@ -201,7 +201,7 @@ export fn Sheet.view(self, area: Area, zoom: Zoom) -> List<ShownLabel> fails Pro
   }
 
   check_zoom(zoom, @board.scales)
-  (window, resolution) = (Extent { area, margin: 0 }, @board.scales.at(zoom))
+  (window, resolution) = (Extent { area }, @board.scales.at(zoom))
   visible = @board.shown_at(window, zoom)
     .filter_map(label => drawn_in(window.at(resolution), label, zoom, resolution))
   prove every shown in visible { @shows(shown, zoom) and @draws_in(area, shown, zoom) }
@@ -348,7 +348,7 @@ export fn Sheet.hidden(self, area: Area, zoom: Zoom) -> List<Id> fails Problem {
   }
 
   check_zoom(zoom, @board.scales)
-  @board.hidden_at(Extent { area, margin: 0 }, zoom)
+  @board.hidden_at(Extent { area }, zoom)
     .filter(label => area.has(label.feature.x, label.feature.y))
     .map(label => label.feature.id)
     .sorted()

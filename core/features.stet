@@ -54,7 +54,9 @@ pub data Feature {
 pub data Obstacle { id: Id, area: Area, margin: Pixels, first_zoom: Zoom, last_zoom: Zoom }
   where first_zoom <= last_zoom
 
-pub fn Obstacle.extent(self) -> Extent { Extent { area: @area, margin: @margin } }
+pub fn Obstacle.extent(self) -> Extent {
+  Extent { area: @area, x_margin: @margin, y_margin: @margin }
+}
 
 // Returns the first level at which the label would be shown if nothing were in its way.
 pub fn Feature.wanted_zoom(self) -> Zoom { @pin?.first_zoom else @min_zoom }
@@ -152,14 +154,15 @@ pub fn Feature.text_box(self, position: Position, resolution: Resolution) -> Rec
 // Returns an extent that covers the symbol, and the text in every position that it may take.
 pub fn Feature.reach(self) -> Extent {
   shift = if @pin?.position is some(:offset(by)) { max(by.east.abs(), by.north.abs()) } else { 0 }
-  Extent.around(@x, @y, max(@symbol_radius, shift) + max(@width, @height))
+  gap = max(@symbol_radius, shift)
+  Extent.around(@x, @y, gap + @width, gap + @height)
 }
 
 // The ground that a shown label takes at one zoom level.
 pub data Footprint { text: Rect, symbol: Rect }
 
 pub fn Feature.footprint(self, position: Position, resolution: Resolution) -> Footprint {
-  symbol = Extent.around(@x, @y, @symbol_radius).at(resolution)
+  symbol = Extent.around(@x, @y, @symbol_radius, @symbol_radius).at(resolution)
   Footprint { text: @text_box(position, resolution), symbol }
 }
 

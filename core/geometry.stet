@@ -22,8 +22,8 @@ pub data Area { west: Coordinate, south: Coordinate, east: Coordinate, north: Co
 // The ground that something covers at one zoom level, in map units.
 pub data Rect { west: Int, south: Int, east: Int, north: Int }
 
-// An area with a margin in pixels around it, which covers less ground as the map zooms in.
-pub data Extent { area: Area, margin: Margin }
+// An area with margins in pixels around it, which cover less ground as the map zooms in.
+pub data Extent { area: Area, x_margin: Margin = 0, y_margin: Margin = 0 }
 
 pub fn Area.has(self, x: Int, y: Int) -> Bool { @west <= x <= @east and @south <= y <= @north }
 
@@ -32,17 +32,17 @@ pub fn Rect.overlaps(self, other: Rect) -> Bool {
   @west < other.east and other.west < @east and @south < other.north and other.south < @north
 }
 
-pub fn Extent.around(x: Coordinate, y: Coordinate, margin: Margin) -> Extent {
-  Extent { area: Area { west: x, south: y, east: x, north: y }, margin }
+pub fn Extent.around(x: Coordinate, y: Coordinate, x_margin: Margin, y_margin: Margin) -> Extent {
+  Extent { area: Area { west: x, south: y, east: x, north: y }, x_margin, y_margin }
 }
 
 pub fn Extent.at(self, resolution: Resolution) -> Rect {
-  padding = @margin * resolution
+  (x_padding, y_padding) = (@x_margin * resolution, @y_margin * resolution)
   Rect {
-    west: @area.west - padding,
-    south: @area.south - padding,
-    east: @area.east + padding,
-    north: @area.north + padding,
+    west: @area.west - x_padding,
+    south: @area.south - y_padding,
+    east: @area.east + x_padding,
+    north: @area.north + y_padding,
   }
 }
 
@@ -59,7 +59,11 @@ pub fn Extent.union(self, other: Extent) -> Extent {
     north: max(@area.north, other.area.north),
   }
 
-  Extent { area, margin: max(@margin, other.margin) }
+  Extent {
+    area,
+    x_margin: max(@x_margin, other.x_margin),
+    y_margin: max(@y_margin, other.y_margin),
+  }
 }
 
 pub fn Extent.covers(self, other: Extent) -> Bool {
@@ -67,7 +71,8 @@ pub fn Extent.covers(self, other: Extent) -> Bool {
     and other.area.east <= @area.east
     and @area.south <= other.area.south
     and other.area.north <= @area.north
-    and other.margin <= @margin
+    and other.x_margin <= @x_margin
+    and other.y_margin <= @y_margin
 }
 
 // Extents that meet still do when the map is zoomed out.

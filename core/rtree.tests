@@ -4,7 +4,7 @@ import ./geometry { Area }
 fn random_extent(edit rng: random.Rng, spread: Int) -> Extent {
   (west, south) = (rng.between(-spread, spread), rng.between(-spread, spread))
   area = Area { west, south, east: west + rng.below(20), north: south + rng.below(20) }
-  Extent { area, margin: rng.below(6) }
+  Extent { area, x_margin: rng.below(6), y_margin: rng.below(6) }
 }
 
 test "a search finds what a scan of a list does, as the tree grows and empties" {
@@ -38,7 +38,10 @@ fn depth(nodes: [Node]) -> Int {
 
 test "items that arrive in order don't make a deep tree" {
   var tree = Tree.new()
-  for x in 0..5000 { tree.add(Item { id: Id(x), extent: Extent.around(x, 0, 1) }) }
+  for x in 0..5000 {
+    tree.add(Item { id: Id(x), extent: Extent.around(x, 0, 1, 1) })
+  }
+
   expect depth(tree.roots) <= 5
 }
 
