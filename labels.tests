@@ -225,6 +225,20 @@ test "a domino that's freed only topples the next one" {
   ]
 }
 
+// At level 0, a well is in the way of the first three dominoes, and a flood covers them all.
+test "a domino that an obstacle held back may topple the next, though a flood still hides it" {
+  banks = [lake(1, 5, 100), lake(2, -100, -5)].map(bank => Obstacle { ..bank, last_zoom: 1 })
+  obstacles = banks + [lake(3, -100, 100), well(4, -40)]
+  var sheet = Sheet.new([2, 1])
+  _ = sheet.apply(obstacles.map(obstacle => Edit.put_obstacle(obstacle)))
+  _ = sheet.apply(List.filled_by(9, n => Edit.put_feature(place(Id(n), -50 * n, 0, -n))))
+  changes = sheet.apply([:pin(Pin { id: 0, placement: on(:west, 1) }), :remove_obstacle(4)])
+  expect changes[2..] == [
+    Change { id: 2, before: on(:east, 1), after: on(:west, 1) },
+    Change { id: 3, before: on(:east, 1), after: none },
+  ]
+}
+
 // Past edits have left a town and a city waiting for a farm, and there's room for just one.
 test "room that's left over goes to the most important label" {
   farm = Label { feature: place(3, -100, -100, 0), placement: on(:north_east, 0) }

@@ -367,19 +367,14 @@ pub fn Board.held_back_by(self, gone: Occupant) -> List<Label> {
   near.map(id => @labels[id]).filter(label => gone.holds_back(label, @scales))
 }
 
-// Returns the labels that might appear earlier, now that all of the other board's obstacles have
-// gone. Far out, many labels are near the same obstacles, so this doesn't take those one by one.
-pub fn Board.held_back_by_obstacles(self, gone: Board) -> List<Label> {
+// Finds the labels that are near enough to be waiting for any of the other board's obstacles. Far
+// out, many labels are near the same obstacles, so this doesn't take those one by one.
+pub fn Board.waiting_near(self, gone: Board) -> Set<Id> {
   proved require identical(gone.scales, @scales)
-  claim every label in result {
-    @has(label) and any _, obstacle in gone.obstacles {
-      Occupant.obstacle(obstacle).is_neighbor_of(label.feature, @scales)
-    }
-  }
-
-  claim every _, label in @labels {
+  claim every id in result { @labels.has(id) }
+  claim every id, label in @labels {
     every _, obstacle in gone.obstacles {
-      Occupant.obstacle(obstacle).lets_advance(label, @scales) or result.has(label)
+      Occupant.obstacle(obstacle).lets_advance(label, @scales) or result.has(id)
     }
   }
 
@@ -392,11 +387,11 @@ pub fn Board.held_back_by_obstacles(self, gone: Board) -> List<Label> {
     waiting_label_is_found(label, obstacle, self, gone, near)
   }
 
-  near.keys().map(id => @labels[id]).filter(label => gone.obstacles_hold_back(label))
+  near
 }
 
 // Says whether an obstacle keeps a label from appearing a level earlier, on at least one side.
-fn Board.obstacles_hold_back(self, label: Label) -> Bool {
+pub fn Board.obstacles_hold_back(self, label: Label) -> Bool {
   claim result
     or every _, obstacle in @obstacles { Occupant.obstacle(obstacle).lets_advance(label, @scales) }
   claim if result {
@@ -442,7 +437,17 @@ pub fn Board.is_obstructed(self, feature: Feature, position: Position, zoom: Zoo
   proved require zoom < @scales.count()
   claim result == @obstructs(feature, position, zoom)
 
-  feature.pin is none and @has_obstacle_in(feature.text_box(position, @scales.at(zoom)), zoom)
+  @find_obstacle(feature, position, zoom) is not none
+}
+
+// Returns any one obstacle that's in the way of a label at this level.
+pub fn Board.find_obstacle(self, feature: Feature, position: Position, zoom: Zoom) -> Obstacle? {
+  proved require zoom < @scales.count()
+  claim (result is not none) == @obstructs(feature, position, zoom)
+  claim if result is some(obstacle) { @obstacles.get(obstacle.id) == obstacle }
+
+  if feature.pin is not none { return none }
+  @obstacles[try @find_obstacle_in(feature.text_box(position, @scales.at(zoom)), zoom)]
 }
 
 // Says whether an obstacle is near enough that it might be in the way of one of the label's sides.
@@ -450,19 +455,20 @@ pub fn Board.has_obstacle_near(self, feature: Feature, zoom: Zoom) -> Bool {
   proved require zoom < @scales.count()
   claim every side: Side { result or not @obstructs(feature, :side(side), zoom) }
 
-  @has_obstacle_in(feature.reach().at(@scales.at(zoom)), zoom)
+  @find_obstacle_in(feature.reach().at(@scales.at(zoom)), zoom) is not none
 }
 
 // Far out, a label may cover every obstacle on the sheet, so this stops at the first.
-fn Board.has_obstacle_in(self, box: Rect, zoom: Zoom) -> Bool {
+fn Board.find_obstacle_in(self, box: Rect, zoom: Zoom) -> Id? {
   proved require zoom < @scales.count()
-  claim result == any _, obstacle in @obstacles {
+  claim if result is some(id) { @obstacles.has(id) }
+  claim (result is not none) == any _, obstacle in @obstacles {
     obstacle.first_zoom <= zoom <= obstacle.last_zoom
       and obstacle.extent().at(@scales.at(zoom)).overlaps(box)
   }
 
   window = Window { box, zoom, resolution: @scales.at(zoom) }
-  @obstacle_index.has_any_in(window, id => {
+  @obstacle_index.find_in(window, id => {
     @obstacles.get(id) is some(obstacle)
       and obstacle.first_zoom <= zoom
       and window.shows(obstacle.extent(), obstacle.last_zoom)

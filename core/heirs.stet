@@ -72,13 +72,15 @@ fn Repair.turns_too_soon(self, turn: Turn, chosen: Label, board: Board) -> Bool 
   })
 }
 
-// Says whether all that's in the way of a placement may be pushed, or has yet to choose.
+// Says whether all that's in the way of a placement may be pushed, or is about to turn.
 fn Repair.may_come_open(self, feature: Feature, placement: Placement, board: Board) -> Bool {
   proved require placement.first_zoom < board.scales.count()
 
   board.last_obstructed(feature, placement) is none
     and board.clashing_with(:label(Label { feature, placement })).all(other => {
-      choice.outranks(feature, other.feature) or @turns.waiting.has(other.feature.id)
+      choice.outranks(feature, other.feature)
+        or (@turns.waiting.get(other.feature.id) is some(turn)
+          and @choice_for(turn, board).placement?.position != other.placement?.position)
     })
 }
 

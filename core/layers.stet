@@ -229,24 +229,21 @@ pub spec fn Layers.finds_near(
   }
 }
 
-// Says whether the window shows something that's wanted.
-pub fn Layers.has_any_in(self, window: Window, is_wanted: pure fn(Id) -> Bool) -> Bool {
+// Finds something that the window shows and that's wanted.
+pub fn Layers.find_in(self, window: Window, is_wanted: pure fn(Id) -> Bool) -> Id? {
   proved require window.zoom < @count()
-  claim if result {
-    any id: Id { is_wanted(id) }
-  }
-
+  claim if result is some(id) { is_wanted(id) }
   claim every layer in 0..window.zoom + 1 {
     every item: Item {
       if @has(layer, item) and window.shows(item.extent, item.last_zoom) and is_wanted(item.id) {
-        result
+        result is not none
       }
     }
   }
 
   for layer in 0..window.zoom + 1 {
-    if @trees[layer].has_any_in(window, is_wanted) { return true }
+    if @trees[layer].find_in(window, is_wanted) is some(id) { return id }
   }
 
-  false
+  none
 }

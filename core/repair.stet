@@ -19,6 +19,7 @@ import ./locality {
   an_obstacle_is_one_step, chains_remain, is_within_steps, keeps_placed,
   neighbors_are_a_step_farther,
 }
+import ./lookout { freed_from }
 import ./occupants { Label, Occupant }
 import ./turns { Ring, Turn, Turns }
 
@@ -29,6 +30,8 @@ type Repair {
   // new maps to none.
   before: Map<Id, Label?> = Map(),
   vacated: Vacated,
+  // A board of just the obstacles that the batch has removed or replaced.
+  removed: Board? = none,
   // The labels that were waiting for one that's been removed or moved.
   heirs: Set<Id> = Set(),
   // The heirs that may have more room than when they last looked.
@@ -188,6 +191,8 @@ fn Repair.remove_obstacles(edit self, batch: Batch, edit board: Board) {
       == if batch.obstacles.has(id) { none } else { (old board.obstacles).get(id) }
   }
 
+  if batch.obstacles.is_empty() { return }
+
   var gone = Board.new(board.scales)
   for id, _ in batch.obstacles {
     invariant identical(board.labels, old board.labels)
@@ -222,7 +227,8 @@ fn Repair.remove_obstacles(edit self, batch: Batch, edit board: Board) {
     an_obstacle_is_one_step(obstacle, @edits, @start, board)
   }
 
-  @give_turns(board.held_back_by_obstacles(gone), :touched, board)
+  @give_turns(freed_from(gone, board), :touched, board)
+  @removed = gone
 }
 
 fn Repair.add_obstacles(edit self, batch: Batch, edit board: Board) {
@@ -531,7 +537,13 @@ fn Repair.requeue(edit self, displaced: [Label], ring: Ring, board: Board) {
     @vacated.add(label)
   }
 
+  // A label that a removed obstacle held back is touched, even if it was given no turn for that.
+  @give_turns(displaced.filter(label => @was_held_back_by_obstacle(label)), :touched, board)
   @give_turns(displaced, ring, board)
+}
+
+fn Repair.was_held_back_by_obstacle(self, label: Label) -> Bool {
+  @removed is some(removed) and removed.obstacles_hold_back(label)
 }
 
 fn Repair.lift(edit self, id: Id, edit board: Board) {

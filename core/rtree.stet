@@ -152,41 +152,37 @@ fn search_in(nodes: [Node], extent: Extent, resolution: Resolution, edit found: 
   }
 }
 
-// Says whether the window shows an item that's wanted, and looks no further than the first.
-pub fn Tree.has_any_in(self, window: Window, is_wanted: pure fn(Id) -> Bool) -> Bool {
-  claim if result {
-    any id: Id { is_wanted(id) }
-  }
-
+// Finds an item that the window shows and that's wanted, and looks no further than the first.
+pub fn Tree.find_in(self, window: Window, is_wanted: pure fn(Id) -> Bool) -> Id? {
+  claim if result is some(id) { is_wanted(id) }
   claim every item: Item {
-    if @has(item) and window.shows(item.extent, item.last_zoom) and is_wanted(item.id) { result }
+    if @has(item) and window.shows(item.extent, item.last_zoom) and is_wanted(item.id) {
+      result is not none
+    }
   }
 
-  any_in(@roots, window, is_wanted)
+  find_under(@roots, window, is_wanted)
 }
 
-fn any_in(nodes: [Node], window: Window, is_wanted: pure fn(Id) -> Bool) -> Bool {
-  claim if result {
-    any id: Id { is_wanted(id) }
-  }
-
+fn find_under(nodes: [Node], window: Window, is_wanted: pure fn(Id) -> Bool) -> Id? {
+  claim if result is some(id) { is_wanted(id) }
   claim every item: Item {
     if holds(nodes, item) and window.shows(item.extent, item.last_zoom) and is_wanted(item.id) {
-      result
+      result is not none
     }
   }
 
   for node in nodes {
     if not window.shows(node.bounds.extent, node.bounds.last_zoom) { continue }
-    is_found = match node.content {
-      :item(id) => is_wanted(id)
-      :group(children) => any_in(children, window, is_wanted)
+    found = match node.content {
+      :item(id) => if is_wanted(id) { id } else { none }
+      :group(children) => find_under(children, window, is_wanted)
     }
 
-    if is_found { return true }
+    if found is not none { return found }
   }
 
-  false
+  none
 }
 
 spec fn Tree.meets(self, extent: Extent, resolution: Resolution) -> Bool {
@@ -215,7 +211,7 @@ fn search_near_in(nodes: [Node], other: Tree, resolution: Resolution, edit found
 
   for node in nodes {
     window = Window { box: node.bounds.extent.at(resolution), zoom: 0, resolution }
-    if not other.has_any_in(window, _ => true) { continue }
+    if other.find_in(window, _ => true) is none { continue }
     match node.content {
       :item(id) => found.add(id)
       :group(children) => search_near_in(children, other, resolution, edit found)

@@ -83,7 +83,10 @@ test "two trees find what a scan of every pair does" {
     expect found.has(item.id) == not near.is_empty()
 
     window = Window { box: item.extent.at(3), zoom: 1, resolution: 3 }
-    expect other.has_any_in(window, id => id % 2 == 0)
-      == near.any(their => their.last_zoom >= 1 and their.id % 2 == 0)
+    wanted = near.filter(their => their.last_zoom >= 1 and their.id % 2 == 0)
+    match other.find_in(window, id => id % 2 == 0) {
+      some(id) => expect wanted.any(their => their.id == id)
+      none => expect wanted.is_empty()
+    }
   }
 }

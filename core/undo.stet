@@ -8,6 +8,7 @@ import ./changes { are_changes_between, has_originals }
 import ./edits { Obstruction, Pair, Problem, check_sides, check_zoom }
 import ./features { Id, Obstacle, Placement }
 import ./gaps { advancing_frees_nothing, only_advances }
+import ./lookout { freed_from }
 import ./occupants { Label, Occupant, clearance_is_mutual }
 import ./receipts { Outcome, Receipt, Versions, is_difference }
 import ./scales { Scales }
@@ -371,7 +372,7 @@ fn find_gaps(replaced: Versions, start: ProofOnly<Board>, board: Board) -> Turns
   }
 
   spec for_labels = turns
-  give_turns(board.held_back_by_obstacles(gone), replaced, board, edit turns)
+  give_turns(freed_from(gone, board), replaced, board, edit turns)
   proof more_turns_keep_gaps(for_labels, turns, start, board)
   proof all_gaps_are_found(turns, gone, start, board)
   turns
