@@ -4,13 +4,14 @@
 part proofs/board
 
 import ./features { Feature, Id, Obstacle, Placement, Position, Side, Zoom }
-import ./geometry { Extent, Rect }
+import ./geometry { Area, Extent, Rect }
 import ./layers { Layers }
 import ./occupants {
   Label, Occupant, blocker_is_near, clashing_is_near, clearance_is_mutual, holding_back_is_near,
 }
 import ./rtree { Item, Window }
 import ./scales { Scales }
+import ./spans { Span }
 
 pub type Board {
   pub readonly scales: Scales,
@@ -65,7 +66,9 @@ fn layer_of(label: Label, scales: Scales) -> Size {
   label.placement?.first_zoom else scales.count()
 }
 
-fn label_item(label: Label) -> Item { Item { id: label.feature.id, extent: label.feature.reach() } }
+fn label_item(label: Label) -> Item {
+  Item { id: label.feature.id, extent: label.feature.reach(), span: Span.of(label.feature) }
+}
 
 fn obstacle_item(obstacle: Obstacle) -> Item {
   Item { id: obstacle.id, extent: obstacle.extent(), last_zoom: obstacle.last_zoom }
@@ -368,7 +371,8 @@ pub fn Board.held_back_by(self, gone: Occupant) -> List<Label> {
 }
 
 // Finds the labels that are near enough to be waiting for any of the other board's obstacles. Far
-// out, many labels are near the same obstacles, so this doesn't take those one by one.
+// out, many labels are near the same obstacles, so this doesn't take those one by one. It leaves
+// out groups of labels that this board's own obstacles wall in.
 pub fn Board.waiting_near(self, gone: Board) -> Set<Id> {
   proved require identical(gone.scales, @scales)
   claim every id in result { @labels.has(id) }
@@ -378,7 +382,11 @@ pub fn Board.waiting_near(self, gone: Board) -> Set<Id> {
     }
   }
 
-  near = @label_index.arriving_near(gone.obstacle_index, @scales)
+  near = @label_index.arriving_near(
+    gone.obstacle_index,
+    @scales,
+    (points, span, zoom) => @walls_in(points, span, zoom),
+  )
   prove every id, label in @labels {
     every _, obstacle in gone.obstacles {
       Occupant.obstacle(obstacle).lets_advance(label, @scales) or near.has(id)
@@ -388,6 +396,13 @@ pub fn Board.waiting_near(self, gone: Board) -> Set<Id> {
   }
 
   near
+}
+
+// Says whether a group of names has an obstacle in common on each side, at this level.
+fn Board.walls_in(self, points: Area, span: Span, zoom: Zoom) -> Bool {
+  zoom < @scales.count() and Side.all.all(side => {
+    @find_obstacle_in(span.box(points, side, @scales.at(zoom)), zoom) is not none
+  })
 }
 
 // Says whether an obstacle keeps a label from appearing a level earlier, on at least one side.

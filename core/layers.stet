@@ -5,9 +5,10 @@
 // a name that spans the country at level 0.
 
 import ./features { Id, Zoom }
-import ./geometry { Extent, Resolution }
+import ./geometry { Area, Extent, Resolution }
 import ./rtree { Item, Tree, Window }
 import ./scales { Scales }
+import ./spans { Span }
 
 // After the tree for each level comes one for what never appears.
 pub type Layers { trees: List<Tree> }
@@ -189,7 +190,13 @@ pub fn Layers.arriving_from(self, extent: Extent, zoom: Zoom, scales: Scales) ->
 }
 
 // Returns what's `arriving_from` any of the other index's items, at the level where that appears.
-pub fn Layers.arriving_near(self, other: Layers, scales: Scales) -> Set<Id> {
+// It leaves out any group that's skipped at the level before it arrives.
+pub fn Layers.arriving_near(
+  self,
+  other: Layers,
+  scales: Scales,
+  skips: pure fn(Area, Span, Zoom) -> Bool,
+) -> Set<Id> {
   proved require scales.count() < @count() and scales.count() < other.count()
   claim every id in result {
     any at: Size { @copies(at, id) > 0 }
@@ -202,7 +209,12 @@ pub fn Layers.arriving_near(self, other: Layers, scales: Scales) -> Set<Id> {
   var found = Set<Id>()
   for zoom in 0..scales.count() {
     for layer in 1..scales.count() + 1 {
-      @trees[layer].search_near(other.trees[zoom], scales.at(max(layer - 1, zoom)), edit found)
+      @trees[layer].search_near(
+        other.trees[zoom],
+        scales.at(max(layer - 1, zoom)),
+        (points, span) => skips(points, span, layer - 1),
+        edit found,
+      )
     }
   }
 

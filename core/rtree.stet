@@ -2,14 +2,15 @@
 
 import ./curve { CurvePlace, place_on_curve }
 import ./features { Id, Zoom }
-import ./geometry { Extent, Rect, Resolution }
+import ./geometry { Area, Extent, Rect, Resolution }
+import ./spans { Span }
 
 const max_children = 24
 
 const every_zoom: Zoom = 1 << 56
 
-// Only an obstacle has a last level.
-pub data Item { id: Id, extent: Extent, last_zoom: Zoom = every_zoom }
+// Only an obstacle has a last level, and only a label has a span.
+pub data Item { id: Id, extent: Extent, last_zoom: Zoom = every_zoom, span: Span = Span {} }
 
 // A rectangle of the map at one zoom level.
 pub data Window { box: Rect, zoom: Zoom, resolution: Resolution }
@@ -25,16 +26,17 @@ type Node { bounds: Bounds, content: Content }
 // So neighbors share a group, and just one path leads to an item, however many are on its spot.
 type Rank = (CurvePlace, Id)
 
-data Bounds { extent: Extent, last_zoom: Zoom, first: Rank, last: Rank }
+data Bounds { extent: Extent, last_zoom: Zoom, span: Span, first: Rank, last: Rank }
 
 fn Item.bounds(self) -> Bounds {
   rank = (place_on_curve(@extent.area), @id)
-  Bounds { extent: @extent, last_zoom: @last_zoom, first: rank, last: rank }
+  Bounds { extent: @extent, last_zoom: @last_zoom, span: @span, first: rank, last: rank }
 }
 
 fn Bounds.covers(self, other: Bounds) -> Bool {
   @extent.covers(other.extent)
     and other.last_zoom <= @last_zoom
+    and @span.is_part_of(other.span)
     and @first <= other.first
     and other.last <= @last
 }
@@ -43,6 +45,7 @@ fn Bounds.union(self, other: Bounds) -> Bounds {
   Bounds {
     extent: @extent.union(other.extent),
     last_zoom: max(@last_zoom, other.last_zoom),
+    span: @span.shared_with(other.span),
     first: min(@first, other.first),
     last: max(@last, other.last),
   }
@@ -189,8 +192,15 @@ spec fn Tree.meets(self, extent: Extent, resolution: Resolution) -> Bool {
   any item: Item { @has(item) and extent.meets(item.extent, resolution) }
 }
 
-// Adds to `found` the id of each item that meets any of the other tree's.
-pub fn Tree.search_near(self, other: Tree, resolution: Resolution, edit found: Set<Id>) {
+// Adds to `found` the id of each item that meets any of the other tree's, unless it's in a group
+// that's skipped.
+pub fn Tree.search_near(
+  self,
+  other: Tree,
+  resolution: Resolution,
+  skips: pure fn(Area, Span) -> Bool,
+  edit found: Set<Id>,
+) {
   claim every id in found { (old found).has(id) or @copies(id) > 0 }
   claim every item: Item {
     if @has(item) and other.meets(item.extent, resolution) { found.has(item.id) }
@@ -198,10 +208,16 @@ pub fn Tree.search_near(self, other: Tree, resolution: Resolution, edit found: S
 
   claim every id in old found { found.has(id) }
 
-  if not other.roots.is_empty() { search_near_in(@roots, other, resolution, edit found) }
+  if not other.roots.is_empty() { search_near_in(@roots, other, resolution, skips, edit found) }
 }
 
-fn search_near_in(nodes: [Node], other: Tree, resolution: Resolution, edit found: Set<Id>) {
+fn search_near_in(
+  nodes: [Node],
+  other: Tree,
+  resolution: Resolution,
+  skips: pure fn(Area, Span) -> Bool,
+  edit found: Set<Id>,
+) {
   claim every id in found { (old found).has(id) or copies_in(nodes, id) > 0 }
   claim every item: Item {
     if holds(nodes, item) and other.meets(item.extent, resolution) { found.has(item.id) }
@@ -214,7 +230,8 @@ fn search_near_in(nodes: [Node], other: Tree, resolution: Resolution, edit found
     if other.find_in(window, _ => true) is none { continue }
     match node.content {
       :item(id) => found.add(id)
-      :group(children) => search_near_in(children, other, resolution, edit found)
+      :group(_) if skips(node.bounds.extent.area, node.bounds.span) => {}
+      :group(children) => search_near_in(children, other, resolution, skips, edit found)
     }
   }
 }
