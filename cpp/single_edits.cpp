@@ -124,6 +124,20 @@ void run_varied_town(const Resolutions& resolutions, double limit) {
   run_with_undo("edit a building, undo and redo", sheet_of(resolutions, puts), edits, limit);
 }
 
+// A failed import leaves these on one point, so all wait for each that's shown.
+void run_pile(double limit) {
+  Edits puts, moves, removals;
+  for (Id id = 0; id < 2500; id++) {
+    const Feature place = feature(id, 0, 0, 40, 10, 5);
+    puts.push_back(put_feature(place));
+    moves.push_back(put_feature(on_grid(place, 70'000)));
+    removals.push_back(remove_feature(id));
+  }
+
+  CHECK(run("move a place off a pile", sheet_of(twelve_levels, puts), moves, limit) == 12'385);
+  CHECK(run("remove a place from a pile", sheet_of(twelve_levels, puts), removals, limit) == 4996);
+}
+
 }  // namespace
 
 int main() {
@@ -132,4 +146,6 @@ int main() {
   for (const Resolutions& resolutions : {Resolutions{200}, {200, 100, 1}, {1000, 1}}) {
     run_varied_town(resolutions, limit);
   }
+
+  run_pile(limit);
 }
