@@ -367,7 +367,7 @@ pub fn Board.held_back_by(self, gone: Occupant) -> List<Label> {
     holding_back_is_near(gone, label, zoom, @scales)
   }
 
-  near.map(id => @labels[id]).filter(label => gone.holds_back(label, @scales))
+  near.filter(id => gone.holds_back(@labels[id], @scales)).map(id => @labels[id])
 }
 
 // Finds the labels that are near enough to be waiting for any of the other board's obstacles. Far

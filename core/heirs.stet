@@ -34,10 +34,7 @@ fn Repair.name_edited_heirs(edit self, batch: Batch, board: Board) {
   for id, edited in batch.features {
     feature = edited else continue
     was = @original(id, board) else continue
-    if feature.pin is none and @was_waiting(was, batch, board) {
-      @heirs.add(id)
-      @make_offer(feature, board)
-    }
+    if feature.pin is none and @was_waiting(was, batch, board) { @heirs.add(id) }
   }
 }
 
@@ -84,7 +81,9 @@ fn Repair.may_come_open(self, feature: Feature, placement: Placement, board: Boa
     })
 }
 
+// An heir that has yet to choose gets its offer once it has.
 fn Repair.make_offer(edit self, heir: Feature, board: Board) {
+  if @turns.waiting.has(heir.id) { return }
   @offers.add(Turn { feature: heir, ring: :outer }, @former_zoom(heir.id, board))
 }
 
@@ -157,6 +156,7 @@ fn Repair.renew_offers(edit self, label: Label, board: Board) {
 
   if @heirs.is_empty() { return }
 
+  if @heirs.has(label.feature.id) { @make_offer(label.feature, board) }
   if @original(label.feature.id, board) is some(was) and was != label { @offer_room_of(was, board) }
   placement = label.placement else return
   for hold in @holds_near(label.feature, board) {

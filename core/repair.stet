@@ -19,7 +19,7 @@ import ./locality {
   an_obstacle_is_one_step, chains_remain, is_within_steps, keeps_placed,
   neighbors_are_a_step_farther,
 }
-import ./lookout { freed_from }
+import ./lookout { Lookout, freed_from, hopeful_without }
 import ./occupants { Label, Occupant }
 import ./turns { Ring, Turn, Turns }
 
@@ -172,8 +172,8 @@ fn Repair.free_neighbors(edit self, batch: Batch, board: Board) {
     proof neighbors_are_a_step_farther(1, gone, @edits, @start, @start)
 
     waiting = board.held_back_by(:label(gone))
-    if has_left(gone, edited) { @name_heirs(gone, waiting, board) }
     @give_turns(freed_by(gone, waiting), :touched, board)
+    if has_left(gone, edited) { @name_heirs(gone, waiting, board) }
   }
 }
 
@@ -315,6 +315,7 @@ fn Repair.take_turns(edit self, edit board: Board) {
     // Turns go by importance, so none disturbs a label that an earlier one placed.
     invariant @is_under_way(board) and @is_in_order(board) and @knows_heirs()
 
+    @skip_idle_turns(board)
     @serve_heirs(edit board)
     turn = @turns.peek() else return
     chosen = @choice_for(turn, board)
@@ -328,6 +329,16 @@ fn Repair.take_turns(edit self, edit board: Board) {
       @end_trial(chosen, board)
       @renew_offers(chosen, board)
     }
+  }
+}
+
+// Drops the next turns, for as long as they'd plainly leave their labels where they are.
+fn Repair.skip_idle_turns(edit self, board: Board) {
+  var lookout = Lookout.new()
+  while @turns.peek() is some(turn) and turn.ring is :touched {
+    label = board.labels.get(turn.feature.id) else return
+    if not lookout.is_stuck(label, :pushing, board) { return }
+    _ = @turns.pop()
   }
 }
 
@@ -380,7 +391,7 @@ fn Repair.find_gaps(edit self, board: Board) {
 
     was = @before[id] else continue
     proof neighbors_are_a_step_farther(3, was, @edits, @start, board)
-    if board.labels.get(id) != was { @give_turns(board.held_back_by(:label(was)), :outer, board) }
+    if board.labels.get(id) != was { @give_turns(hopeful_without(was, board), :outer, board) }
   }
 
   proof all_gaps_are_found(self, board)

@@ -8,7 +8,7 @@ import ./changes { are_changes_between, has_originals }
 import ./edits { Obstruction, Pair, Problem, check_sides, check_zoom }
 import ./features { Id, Obstacle, Placement }
 import ./gaps { advancing_frees_nothing, only_advances }
-import ./lookout { freed_from }
+import ./lookout { freed_from, hopeful_without }
 import ./occupants { Label, Occupant, clearance_is_mutual }
 import ./receipts { Outcome, Receipt, Versions, is_difference }
 import ./scales { Scales }
@@ -349,7 +349,7 @@ fn find_gaps(replaced: Versions, start: ProofOnly<Board>, board: Board) -> Turns
     if board.labels.get(id) is some(label) { give_turns([label], replaced, board, edit turns) }
     prove if board.labels.get(id) is some(label) { needs_no_turn(label, turns) }
     if version is some(was) {
-      give_turns(board.held_back_by(:label(was)), replaced, board, edit turns)
+      give_turns(hopeful_without(was, board), replaced, board, edit turns)
     }
 
     prove has_gaps_from(id, turns, start, board)
