@@ -5,7 +5,7 @@
 must only panic explicitly
 
 import ./core/board { Board }
-import ./core/changes { Change, are_changes_between, list_changes }
+import ./core/changes { Change, are_changes_between, list_changes, look_alike }
 import ./core/edits {
   Batch, Edit, Problem, are_acceptable, check_zoom, feature_after, obstacle_after,
 }
@@ -80,8 +80,26 @@ export fn Sheet.apply(edit self, edits: [Edit]) -> List<Change> fails Problem {
 
   batch = Batch.of(edits, @board)
   spec start = @board
+  spec is_quiet = only_rule_out_unused_sides(edits, start)
+  prove if is_quiet { repair.is_quiet(batch, start) } by {
+    unused_sides_are_quiet(batch, edits, start)
+  }
+
   originals = repair.apply(batch, proof_only(edits), edit @board)
+  prove if is_quiet {
+    every id: Id { look_alike(start.labels.get(id), @board.labels.get(id)) }
+  }
+
   list_changes(originals, proof_only(start), @board)
+}
+
+proof fn unused_sides_are_quiet(batch: Batch, edits: [Edit], board: Board) {
+  require only_rule_out_unused_sides(edits, board), batch.records(edits, board)
+  require batch.is_well_formed(board.scales), batch.has_nothing_extra(edits, board)
+
+  claim repair.is_quiet(batch, board)
+
+  prove every id, edited in batch.features { loses_only_unused_sides(board.labels.get(id), edited) }
 }
 
 spec fn only_rule_out_unused_sides(edits: [Edit], board: Board) -> Bool {

@@ -1,17 +1,15 @@
 // Holds the labels and the obstacles, and keeps them from overlapping: whatever is put on the
 // board knocks off the labels that are in its way. Choosing where a label goes is left to others.
 
-part proofs/board
-
 import ./features { Feature, Id, Obstacle, Placement, Position, Side, Zoom }
-import ./geometry { Area, Extent, Rect }
+import ./geometry { Extent, Rect }
 import ./layers { Layers }
 import ./occupants {
   Label, Occupant, blocker_is_near, clashing_is_near, clearance_is_mutual, holding_back_is_near,
 }
 import ./rtree { Item, Window }
 import ./scales { Scales }
-import ./spans { Span }
+import ./spans { Cluster, Span }
 
 pub type Board {
   pub readonly scales: Scales,
@@ -378,42 +376,54 @@ pub fn Board.waiting_near(self, gone: Board) -> Set<Id> {
   claim every id in result { @labels.has(id) }
   claim every id, label in @labels {
     every _, obstacle in gone.obstacles {
-      Occupant.obstacle(obstacle).lets_advance(label, @scales) or result.has(id)
+      Occupant.obstacle(obstacle).lets_advance(label, @scales)
+        or result.has(id)
+        or @is_settled(label)
     }
   }
 
   near = @label_index.arriving_near(
     gone.obstacle_index,
     @scales,
-    (points, span, zoom) => @walls_in(points, span, zoom),
+    (cluster, zoom) => @walls_in(cluster, zoom),
   )
   prove every id, label in @labels {
     every _, obstacle in gone.obstacles {
-      Occupant.obstacle(obstacle).lets_advance(label, @scales) or near.has(id)
+      Occupant.obstacle(obstacle).lets_advance(label, @scales) or near.has(id) or @is_settled(label)
     }
   } by {
-    waiting_label_is_found(label, obstacle, self, gone, near)
+    holding_back_is_near(:obstacle(obstacle), label, obstacle.first_zoom, @scales)
+    prove @label_index.has(layer_of(label, @scales), label_item(label))
+    prove gone.obstacle_index.has(obstacle.first_zoom, obstacle_item(obstacle))
   }
 
   near
 }
 
 // Says whether a group of names has an obstacle in common on each side, at this level.
-fn Board.walls_in(self, points: Area, span: Span, zoom: Zoom) -> Bool {
+fn Board.walls_in(self, cluster: Cluster, zoom: Zoom) -> Bool {
+  claim every _, label in @labels {
+    if result and label_item(label).is_in(cluster) and layer_of(label, @scales) == zoom + 1 {
+      @is_settled(label)
+    }
+  }
+
   zoom < @scales.count() and Side.all.all(side => {
-    @find_obstacle_in(span.box(points, side, @scales.at(zoom)), zoom) is not none
+    @find_obstacle_in(cluster.box(side, @scales.at(zoom)), zoom) is not none
   })
+}
+
+pub spec fn Board.has_obstacle_beside(self, feature: Feature) -> Bool {
+  any _, obstacle in @obstacles { Occupant.obstacle(obstacle).is_neighbor_of(feature, @scales) }
+}
+
+pub spec fn Board.obstacles_let_advance(self, label: Label) -> Bool {
+  every _, obstacle in @obstacles { Occupant.obstacle(obstacle).lets_advance(label, @scales) }
 }
 
 // Says whether an obstacle keeps a label from appearing a level earlier, on at least one side.
 pub fn Board.obstacles_hold_back(self, label: Label) -> Bool {
-  claim result
-    or every _, obstacle in @obstacles { Occupant.obstacle(obstacle).lets_advance(label, @scales) }
-  claim if result {
-    any _, obstacle in @obstacles {
-      Occupant.obstacle(obstacle).is_neighbor_of(label.feature, @scales)
-    }
-  }
+  claim if result { @has_obstacle_beside(label.feature) } else { @obstacles_let_advance(label) }
 
   earlier = label.earlier_zoom(@scales) else return false
   for side in Side.all {

@@ -9,7 +9,7 @@ import ./occupants { Label }
 pub data Change { id: Id, before: Placement?, after: Placement? }
 
 // Two versions of a label are both hidden, or differ in nothing that's drawn.
-spec fn look_alike(was: Label?, now: Label?) -> Bool {
+pub spec fn look_alike(was: Label?, now: Label?) -> Bool {
   was?.placement == now?.placement
     and if was is some(a) and now is some(b) and a.placement is not none {
       b.feature == Feature {

@@ -180,6 +180,10 @@ pub data Batch {
   reconsidered: Set<Id> = Set(),
 }
 
+pub fn Batch.is_empty(self) -> Bool {
+  @features.is_empty() and @obstacles.is_empty() and @reconsidered.is_empty()
+}
+
 pub spec fn Batch.feature_after(self, id: Id, board: Board) -> Feature? {
   if @features.get(id) is some(edited) { edited } else { board.labels.get(id)?.feature }
 }
@@ -201,6 +205,12 @@ pub spec fn Batch.comes_from(self, edits: [Edit], board: Board) -> Bool {
       (if edited is some(added) { names_obstacle(edits, added, board) })
         and if board.obstacles.get(id) is some(gone) { names_obstacle(edits, gone, board) }
     }
+}
+
+pub spec fn Batch.has_nothing_extra(self, edits: [Edit], board: Board) -> Bool {
+  (every id, edited in @features { edited != board.labels.get(id)?.feature })
+    and (every id, edited in @obstacles { edited != board.obstacles.get(id) })
+    and every id in @reconsidered { edits.has(:reconsider(id)) }
 }
 
 // Each thing is under its own id, and names only levels that the sheet has. A feature has a side.
@@ -241,10 +251,13 @@ pub fn Batch.of(edits: [Edit], board: Board) -> Batch fails Problem {
     result.is_well_formed(board.scales) and result.leaves_pins_clear(board)
   }
 
+  claim if succeeds { result.has_nothing_extra(edits, board) }
+
   var batch = Batch {}
   for at, next in edits {
     invariant batch.records(edits[..at], board) and batch.is_well_formed(board.scales)
     invariant batch.comes_from(edits, board)
+    invariant every id in batch.reconsidered { edits.has(:reconsider(id)) }
     invariant every i in 0..at { edits[i].may_follow(edits[..i], board) }
 
     batch.add(next, proof_only(edits[..at]), board)

@@ -31,7 +31,12 @@ fn Repair.name_heirs(edit self, gone: Label, waiting: [Label], board: Board) {
 
 // An edited label is off the board, where it can't be found, so it looks for what it waited for.
 fn Repair.name_edited_heirs(edit self, batch: Batch, board: Board) {
+  proved require @agrees_with(board) and @knows_heirs() and identical(batch, @batch)
+  claim @knows_heirs()
+
   for id, edited in batch.features {
+    invariant @knows_heirs()
+
     feature = edited else continue
     was = @original(id, board) else continue
     if feature.pin is none and @was_waiting(was, batch, board) { @heirs.add(id) }
@@ -54,6 +59,9 @@ fn Repair.was_waiting(self, label: Label, batch: Batch, board: Board) -> Bool {
 // An edited heir chooses before its equals, so it may mistake one that's about to go for one that
 // stays. This says whether its choice would turn it away from earlier room that only those block.
 fn Repair.turns_too_soon(self, turn: Turn, chosen: Label, board: Board) -> Bool {
+  proved require @agrees_with(board) and chosen.fits(board.scales)
+  claim if result { turn.ring is :edited }
+
   Turn { feature, ring, is_late } = turn
   if is_late or ring is not :edited or not @heirs.has(feature.id) { return false }
 
@@ -71,7 +79,7 @@ fn Repair.turns_too_soon(self, turn: Turn, chosen: Label, board: Board) -> Bool 
 
 // Says whether all that's in the way of a placement may be pushed, or is about to turn.
 fn Repair.may_come_open(self, feature: Feature, placement: Placement, board: Board) -> Bool {
-  proved require placement.first_zoom < board.scales.count()
+  proved require @agrees_with(board) and placement.first_zoom < board.scales.count()
 
   board.last_obstructed(feature, placement) is none
     and board.clashing_with(:label(Label { feature, placement })).all(other => {
@@ -83,6 +91,10 @@ fn Repair.may_come_open(self, feature: Feature, placement: Placement, board: Boa
 
 // An heir that has yet to choose gets its offer once it has.
 fn Repair.make_offer(edit self, heir: Feature, board: Board) {
+  proved require @knows_heirs() and @heirs.has(heir.id)
+  proved require @batch.feature_after(heir.id, @start) == heir
+  claim @knows_heirs()
+
   if @turns.waiting.has(heir.id) { return }
   @offers.add(Turn { feature: heir, ring: :outer }, @former_zoom(heir.id, board))
 }
@@ -160,6 +172,8 @@ fn Repair.renew_offers(edit self, label: Label, board: Board) {
   if @original(label.feature.id, board) is some(was) and was != label { @offer_room_of(was, board) }
   placement = label.placement else return
   for hold in @holds_near(label.feature, board) {
+    invariant @knows_heirs()
+
     if hold.last_blocked(label.feature, placement, board.scales) is not none {
       @offer_room_of(hold.was, board)
     }

@@ -5,10 +5,10 @@
 // a name that spans the country at level 0.
 
 import ./features { Id, Zoom }
-import ./geometry { Area, Extent, Resolution }
+import ./geometry { Extent, Resolution }
 import ./rtree { Item, Tree, Window }
 import ./scales { Scales }
-import ./spans { Span }
+import ./spans { Cluster }
 
 // After the tree for each level comes one for what never appears.
 pub type Layers { trees: List<Tree> }
@@ -195,7 +195,7 @@ pub fn Layers.arriving_near(
   self,
   other: Layers,
   scales: Scales,
-  skips: pure fn(Area, Span, Zoom) -> Bool,
+  skips: pure fn(Cluster, Zoom) -> Bool,
 ) -> Set<Id> {
   proved require scales.count() < @count() and scales.count() < other.count()
   claim every id in result {
@@ -203,31 +203,44 @@ pub fn Layers.arriving_near(
   }
 
   claim every zoom in 0..scales.count() {
-    every layer in 1..scales.count() + 1 { @finds_near(layer, other, zoom, scales, result) }
+    every layer in 1..scales.count() + 1 { @finds_near(layer, other, zoom, scales, skips, result) }
   }
 
   var found = Set<Id>()
   for zoom in 0..scales.count() {
+    invariant every done in 0..zoom {
+      every layer in 1..scales.count() + 1 { @finds_near(layer, other, done, scales, skips, found) }
+    }
+
+    spec before = found
     for layer in 1..scales.count() + 1 {
+      invariant every id in before { found.has(id) }
+      invariant every done in 1..layer { @finds_near(done, other, zoom, scales, skips, found) }
+
+      earlier: Zoom = layer - 1
+      resolution = scales.at(max(earlier, zoom))
       @trees[layer].search_near(
         other.trees[zoom],
-        scales.at(max(layer - 1, zoom)),
-        (points, span) => skips(points, span, layer - 1),
+        resolution,
+        cluster => skips(cluster, earlier),
         edit found,
       )
+      prove @finds_near(layer, other, zoom, scales, skips, found)
     }
   }
 
   found
 }
 
-// `found` has all of one layer that arrives near what the other index has at `zoom`.
+// `found` has all of one layer that arrives near what the other index has at `zoom`, and isn't
+// skipped.
 pub spec fn Layers.finds_near(
   self,
   layer: Int,
   other: Layers,
   zoom: Int,
   scales: Scales,
+  skips: pure fn(Cluster, Zoom) -> Bool,
   found: Set<Id>,
 ) -> Bool {
   every item: Item {
@@ -236,6 +249,7 @@ pub spec fn Layers.finds_near(
           and other.has(zoom, near)
           and item.extent.meets(near.extent, scales.at(max(layer - 1, zoom))) {
         found.has(item.id)
+          or any cluster: Cluster { item.is_in(cluster) and skips(cluster, layer - 1) }
       }
     }
   }

@@ -7,11 +7,11 @@
 
 part heirs, trials, proofs/repair
 
-import ./amendments
+import ./amendments { allows_a_side, amending_leaves_no_gaps, amends, chains_were_there }
 import ./board { Board }
 import ./changes { has_originals }
 import ./choice
-import ./edits { Batch, Edit, pins_are_clear }
+import ./edits { Batch, Edit, names_feature, names_obstacle, pins_are_clear }
 import ./features { Feature, Id, Obstacle, Placement, Position, Side }
 import ./gaps { advancing_frees_nothing, only_advances }
 import ./holds { Hold, Vacated }
@@ -66,23 +66,88 @@ pub fn apply(
     board.obstacles.get(id) == batch.obstacle_after(id, old board)
   }
 
-  amended = amendments.make(edit batch, edit board)
-  on_trial = amended.keys().filter(id => {
-    feature = board.labels[id].feature
-    feature.pin is none and feature.allows_more_than(amended[id].feature)
-  })
+  claim if is_quiet(old batch, old board) {
+    every id: Id {
+      board.labels.get(id)?.placement == (old board.labels).get(id)?.placement
+    }
+  }
 
+  amended = amendments.make(edit batch, edit board)
+  on_trial = amendments.allowing_sides(amended, board)
+
+  spec start = board
+  proof amending_leaves_no_gaps(amended, old board, start)
+  prove every id: Id {
+    batch.feature_after(id, start) == (old batch).feature_after(id, old board)
+  }
+
+  prove every id, _ in amended { names_feature(edits, id) }
+  prove if is_quiet(old batch, old board) { batch.is_empty() and on_trial.is_empty() }
   var originals = run(batch, on_trial, edits, edit board)
-  for id, was in amended { originals[id] = was }
+  prove every id, _ in originals { is_within_steps(3, id, edits, old board, board) } by {
+    chains_were_there(3, id, edits, amended, old board, start, board)
+  }
+
+  spec repaired = originals
+  for id, was in amended {
+    invariant every one: Id {
+      originals.get(one)
+        == if amended.has(one) and not _rest.has(one) {
+          some(amended.get(one))
+        } else {
+          repaired.get(one)
+        }
+    }
+
+    originals[id] = was
+  }
+
   originals
 }
 
+// The batch has only amendments, and none of them allows a side.
+pub spec fn is_quiet(batch: Batch, board: Board) -> Bool {
+  batch.obstacles.is_empty()
+    and batch.reconsidered.is_empty()
+    and every id, edited in batch.features {
+      amends(batch, id, board)
+        and edited is some(feature)
+        and not allows_a_side(board.labels[id].feature, feature)
+    }
+}
+
+// Does the rest of `apply`, once the amendments have been made.
 fn run(
   batch: Batch,
   on_trial: [Id],
   edits: ProofOnly<List<Edit>>,
   edit board: Board,
 ) -> Map<Id, Label?> {
+  proved require batch.comes_from(edits, board)
+  proved require batch.is_well_formed(board.scales) and batch.leaves_pins_clear(board)
+  proved require every id, label in board.labels { on_trial.has(id) or board.is_settled(label) }
+  proved require every id in on_trial {
+    board.labels.get(id) is some(label)
+      and label.feature.pin is none
+      and not batch.features.has(id)
+      and names_feature(edits, id)
+  }
+
+  claim board.has_no_gaps() and identical(board.scales, old board.scales)
+  claim has_originals(result, old board, board)
+  claim every id, _ in result { is_within_steps(3, id, edits, old board, board) }
+  claim every id: Id {
+    board.labels.get(id)?.feature == batch.feature_after(id, old board)
+  }
+
+  claim every id: Id {
+    board.obstacles.get(id) == batch.obstacle_after(id, old board)
+  }
+
+  claim if batch.is_empty() and on_trial.is_empty() { identical(board, old board) }
+
+  if batch.is_empty() and on_trial.is_empty() { return Map() }
+
   var repair = Repair.new(batch, edits, edit board)
   repair.start_trials(on_trial, board)
   repair.reconsider(batch, board)
@@ -100,10 +165,15 @@ fn run(
 // Takes the edited labels off the board.
 fn Repair.new(batch: Batch, edits: ProofOnly<List<Edit>>, edit board: Board) -> Repair {
   proved require batch.is_well_formed(board.scales) and batch.comes_from(edits, board)
-  proved require board.has_no_gaps()
   claim identical(result.start, old board) and identical(result.batch, batch)
   claim identical(result.edits, edits)
-  claim result.is_under_way(board) and identical(board.obstacles, old board.obstacles)
+  claim result.agrees_with(board) and result.is_near_edits(board)
+  claim identical(board.obstacles, old board.obstacles)
+  claim every _, label in board.labels {
+    (old board).has(label)
+      and if (old board).is_settled(label) { has_cause(label, old board, board) }
+  }
+
   claim every id, _ in old board.labels { batch.features.has(id) or board.labels.has(id) }
   claim every id, _ in batch.features { not board.labels.has(id) }
   claim only_pins_are_new(old board, board) and result.knows_heirs()
@@ -139,7 +209,10 @@ fn Repair.new(batch: Batch, edits: ProofOnly<List<Edit>>, edit board: Board) -> 
     if original is some(label) { repair.vacated.add(label) }
   }
 
-  prove every _, label in old board.labels { has_cause(label, old board, old board) }
+  prove every _, label in old board.labels {
+    if (old board).is_settled(label) { has_cause(label, old board, old board) }
+  }
+
   proof causes_remain(old board, old board, board)
   prove every id, _ in batch.features { repair.is_within(2, id, board) }
   repair
@@ -179,6 +252,10 @@ fn Repair.free_neighbors(edit self, batch: Batch, board: Board) {
 
 // A village's going is no reason for a city to move.
 fn freed_by(gone: Label, waiting: [Label]) -> List<Label> {
+  claim every label in result {
+    waiting.has(label) and not choice.outranks(label.feature, gone.feature)
+  }
+
   waiting.filter(label => not choice.outranks(label.feature, gone.feature))
 }
 
@@ -217,15 +294,7 @@ fn Repair.remove_obstacles(edit self, batch: Batch, edit board: Board) {
 
   proof causes_outlast_obstacles(gone, @start, old board, board)
   proof distances_remain(@edits, @start, old board, board)
-  prove every _, obstacle in gone.obstacles {
-    every id, label in @start.labels {
-      if Occupant.obstacle(obstacle).is_neighbor_of(label.feature, board.scales) {
-        @is_within(1, id, board)
-      }
-    }
-  } by {
-    an_obstacle_is_one_step(obstacle, @edits, @start, board)
-  }
+  proof removed_obstacles_are_one_step(gone, @edits, @start, board)
 
   @give_turns(freed_from(gone, board), :touched, board)
   @removed = gone
@@ -320,8 +389,8 @@ fn Repair.take_turns(edit self, edit board: Board) {
     turn = @turns.peek() else return
     chosen = @choice_for(turn, board)
     if @fallback_for(chosen, board) is some(fallback) {
-      _ = @trials.swap_remove(turn.feature.id)
       @put_off(fallback, board)
+      _ = @trials.swap_remove(turn.feature.id)
     } else if @turns_too_soon(turn, chosen, board) {
       @put_off(Turn { ..turn, is_late: true }, board)
     } else {
@@ -334,8 +403,16 @@ fn Repair.take_turns(edit self, edit board: Board) {
 
 // Drops the next turns, for as long as they'd plainly leave their labels where they are.
 fn Repair.skip_idle_turns(edit self, board: Board) {
+  proved require @is_under_way(board) and @is_in_order(board)
+  claim @is_under_way(board) and @is_in_order(board) and @loses_nothing(board, old self, board)
+
   var lookout = Lookout.new()
   while @turns.peek() is some(turn) and turn.ring is :touched {
+    invariant @is_under_way(board)
+      and @is_in_order(board)
+      and @loses_nothing(board, old self, board)
+    invariant lookout.watches(board)
+
     label = board.labels.get(turn.feature.id) else return
     if not lookout.is_stuck(label, :pushing, board) { return }
     _ = @turns.pop()
@@ -344,20 +421,53 @@ fn Repair.skip_idle_turns(edit self, board: Board) {
 
 // Gives the next label this turn in place of the one that it has.
 fn Repair.put_off(edit self, later: Turn, board: Board) {
+  proved require @is_under_way(board) and @is_in_order(board)
+  proved require @turns.peek()?.feature == later.feature and names_feature(@edits, later.feature.id)
+  claim @is_under_way(board) and @is_in_order(board) and @loses_nothing(board, old self, board)
+
   _ = @turns.pop()
   @turns.add(later, @former_zoom(later.feature.id, board))
 }
 
 // Moves the next label to the place that it has chosen.
 fn Repair.take_turn(edit self, turn: Turn, chosen: Label, edit board: Board) {
-  _ = @turns.pop()
-  @lift(turn.feature.id, edit board)
+  proved require @is_under_way(board) and @is_in_order(board)
+  proved require @turns.peek() == turn and chosen.feature == turn.feature
+  proved require may_choose(chosen, turn.ring, @start, board)
+  claim @is_under_way(board) and @loses_nothing(board, old self, old board)
+  claim identical(board.obstacles, old board.obstacles) and board.has(chosen)
+  claim @is_in_order(board) and has_placed_none_below(chosen.feature.importance, @start, board)
+
+  @lift_next(turn, edit board)
+  prove may_choose(chosen, turn.ring, @start, board) by { causes_remain(@start, old board, board) }
   @place(chosen, if turn.ring is :edited { :touched } else { :outer }, edit board)
+}
+
+// Takes the next label out of the queue, and off the board.
+fn Repair.lift_next(edit self, turn: Turn, edit board: Board) {
+  proved require @is_under_way(board) and @is_in_order(board) and @turns.peek() == turn
+  claim @is_under_way(board) and @is_in_order(board) and @is_next(turn, board)
+  claim identical(board.obstacles, old board.obstacles) and builds_on(@start, old board, board)
+  claim every _, label in board.labels { (old board).has(label) }
+  claim every id: Id {
+    if (old self).keeps_track_of(id, old board) {
+      @keeps_track_of(id, board) or id == turn.feature.id
+    }
+  }
+
+  _ = @turns.pop()
+  if board.remove_label(turn.feature.id) is some(label) { @remember(label) }
+  proof causes_remain(@start, old board, board)
+  proof distances_remain(@edits, @start, old board, board)
 }
 
 // Returns where a label would go, if it had its turn now.
 fn Repair.choice_for(self, turn: Turn, board: Board) -> Label {
   proved require @agrees_with(board) and board.scales.suit(turn.feature)
+  claim result.feature == turn.feature
+  claim if turn.feature.pin is none and turn.feature.has_a_side() {
+    may_choose(result, turn.ring, @start, board)
+  }
 
   Turn { feature, ring, .. } = turn
   former = @original(feature.id, board)?.placement?.position
@@ -392,6 +502,7 @@ fn Repair.find_gaps(edit self, board: Board) {
     was = @before[id] else continue
     proof neighbors_are_a_step_farther(3, was, @edits, @start, board)
     if board.labels.get(id) != was { @give_turns(hopeful_without(was, board), :outer, board) }
+    prove @has_offered_room_of(id, board)
   }
 
   proof all_gaps_are_found(self, board)
@@ -471,8 +582,7 @@ fn Repair.place(edit self, label: Label, ring: Ring, edit board: Board) {
   claim every _, now in board.labels { now == label or (old board).has(now) }
   claim every id, turn in @turns.waiting {
     (old @turns.waiting).get(id) == turn
-      or (turn.ring == ring
-        and (old board.labels).get(id) is some(pushed)
+      or ((old board.labels).get(id) is some(pushed)
         and not Occupant.label(pushed).is_clear_of(label, board.scales))
   }
 
@@ -509,6 +619,8 @@ fn Repair.place_obstacle(edit self, obstacle: Obstacle, edit board: Board) {
 }
 
 fn Repair.give_turn(edit self, feature: Feature, ring: Ring, board: Board) {
+  claim every id, _ in @trials { (old @trials).has(id) }
+
   if @trials.get(feature.id) is some(none) { @trials[feature.id] = ring }
   @turns.add(Turn { feature, ring }, @former_zoom(feature.id, board))
 }
@@ -519,8 +631,14 @@ fn Repair.former_zoom(self, id: Id, board: Board) -> Size {
 
 fn Repair.give_turns(edit self, labels: [Label], ring: Ring, board: Board) {
   claim @turns.extends(old @turns, labels, ring)
+  claim every id, _ in @trials { (old @trials).has(id) }
 
-  for label in labels { @give_turn(label.feature, ring, board) }
+  for at, label in labels {
+    invariant @turns.extends(old @turns, labels[..at], ring)
+    invariant every id, _ in @trials { (old @trials).has(id) }
+
+    @give_turn(label.feature, ring, board)
+  }
 }
 
 // Returns a label as it was before the batch.
@@ -530,9 +648,17 @@ fn Repair.original(self, id: Id, board: Board) -> Label? {
 
 fn Repair.requeue(edit self, displaced: [Label], ring: Ring, board: Board) {
   proved require every label in displaced { label.feature.pin is none and label.fits(board.scales) }
-  proved require @vacated.levels() == board.scales.count()
-  claim @vacated.levels() == board.scales.count()
-  claim @turns.extends(old @turns, displaced, ring)
+  proved require every label in displaced { @start.has(label) }
+  proved require @vacated.levels() == board.scales.count() and @knows_edits()
+  claim @vacated.levels() == board.scales.count() and @knows_edits()
+  claim every id, turn in old @turns.waiting { @turns.waiting.get(id) == turn }
+  claim every label in displaced { @turns.waiting.has(label.feature.id) }
+  claim every id, turn in @turns.waiting {
+    (old @turns.waiting).get(id) == turn
+      or ((turn.ring == ring or @is_within(Int(turn.ring), id, board))
+        and any label in displaced { label.feature == turn.feature })
+  }
+
   claim every id, _ in old @before { @before.has(id) }
   claim every label in displaced { @before.has(label.feature.id) }
   claim every id, was in @before {
@@ -548,19 +674,27 @@ fn Repair.requeue(edit self, displaced: [Label], ring: Ring, board: Board) {
     @vacated.add(label)
   }
 
-  // A label that a removed obstacle held back is touched, even if it was given no turn for that.
-  @give_turns(displaced.filter(label => @was_held_back_by_obstacle(label)), :touched, board)
+  touched = @held_back_by_removed(displaced, proof_only(board))
+  @give_turns(touched, :touched, board)
+  prove every id, turn in @turns.waiting {
+    (old @turns.waiting).get(id) == turn
+      or (turn.ring is :touched
+        and @is_within(1, id, board)
+        and any label in displaced { label.feature == turn.feature })
+  }
+
   @give_turns(displaced, ring, board)
 }
 
-fn Repair.was_held_back_by_obstacle(self, label: Label) -> Bool {
-  @removed is some(removed) and removed.obstacles_hold_back(label)
-}
+// A label that a removed obstacle held back is touched, even if it had no use for a turn until it
+// was pushed.
+fn Repair.held_back_by_removed(self, labels: [Label], board: ProofOnly<Board>) -> List<Label> {
+  proved require @knows_edits() and every label in labels { @start.has(label) }
+  claim every label in result { labels.has(label) and @is_within(1, label.feature.id, board) }
 
-fn Repair.lift(edit self, id: Id, edit board: Board) {
-  proved require board.labels.get(id)?.feature.pin is none
-
-  if board.remove_label(id) is some(label) { @remember(label) }
+  removed = @removed else return []
+  proof removed_obstacles_are_one_step(removed, @edits, @start, board)
+  labels.filter(label => removed.obstacles_hold_back(label))
 }
 
 // **Hands win.** Each label that the repair takes off the board of its own accord comes through

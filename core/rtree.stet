@@ -2,8 +2,8 @@
 
 import ./curve { CurvePlace, place_on_curve }
 import ./features { Id, Zoom }
-import ./geometry { Area, Extent, Rect, Resolution }
-import ./spans { Span }
+import ./geometry { Extent, Rect, Resolution }
+import ./spans { Cluster, Span }
 
 const max_children = 24
 
@@ -11,6 +11,8 @@ const every_zoom: Zoom = 1 << 56
 
 // Only an obstacle has a last level, and only a label has a span.
 pub data Item { id: Id, extent: Extent, last_zoom: Zoom = every_zoom, span: Span = Span {} }
+
+pub spec fn Item.is_in(self, cluster: Cluster) -> Bool { cluster.has(@extent.area, @span) }
 
 // A rectangle of the map at one zoom level.
 pub data Window { box: Rect, zoom: Zoom, resolution: Resolution }
@@ -32,6 +34,8 @@ fn Item.bounds(self) -> Bounds {
   rank = (place_on_curve(@extent.area), @id)
   Bounds { extent: @extent, last_zoom: @last_zoom, span: @span, first: rank, last: rank }
 }
+
+fn Bounds.cluster(self) -> Cluster { Cluster { points: @extent.area, span: @span } }
 
 fn Bounds.covers(self, other: Bounds) -> Bool {
   @extent.covers(other.extent)
@@ -147,6 +151,16 @@ fn search_in(nodes: [Node], extent: Extent, resolution: Resolution, edit found: 
       found.count_of(id) <= (old found).count_of(id) + copies_in(nodes[..at], id)
     }
 
+    invariant every item: Item {
+      if holds(nodes[..at], item) and item.extent.meets(extent, resolution) { found.has(item.id) }
+    }
+
+    prove every item: Item {
+      if node.bounds.extent.covers(item.extent) and item.extent.meets(extent, resolution) {
+        node.bounds.extent.meets(extent, resolution)
+      }
+    }
+
     if not node.bounds.extent.meets(extent, resolution) { continue }
     match node.content {
       :item(id) => found.push(id)
@@ -198,12 +212,14 @@ pub fn Tree.search_near(
   self,
   other: Tree,
   resolution: Resolution,
-  skips: pure fn(Area, Span) -> Bool,
+  skips: pure fn(Cluster) -> Bool,
   edit found: Set<Id>,
 ) {
   claim every id in found { (old found).has(id) or @copies(id) > 0 }
   claim every item: Item {
-    if @has(item) and other.meets(item.extent, resolution) { found.has(item.id) }
+    if @has(item) and other.meets(item.extent, resolution) {
+      found.has(item.id) or any cluster: Cluster { item.is_in(cluster) and skips(cluster) }
+    }
   }
 
   claim every id in old found { found.has(id) }
@@ -215,12 +231,14 @@ fn search_near_in(
   nodes: [Node],
   other: Tree,
   resolution: Resolution,
-  skips: pure fn(Area, Span) -> Bool,
+  skips: pure fn(Cluster) -> Bool,
   edit found: Set<Id>,
 ) {
   claim every id in found { (old found).has(id) or copies_in(nodes, id) > 0 }
   claim every item: Item {
-    if holds(nodes, item) and other.meets(item.extent, resolution) { found.has(item.id) }
+    if holds(nodes, item) and other.meets(item.extent, resolution) {
+      found.has(item.id) or any cluster: Cluster { item.is_in(cluster) and skips(cluster) }
+    }
   }
 
   claim every id in old found { found.has(id) }
@@ -230,7 +248,7 @@ fn search_near_in(
     if other.find_in(window, _ => true) is none { continue }
     match node.content {
       :item(id) => found.add(id)
-      :group(_) if skips(node.bounds.extent.area, node.bounds.span) => {}
+      :group(_) if skips(node.bounds.cluster()) => {}
       :group(children) => search_near_in(children, other, resolution, skips, edit found)
     }
   }

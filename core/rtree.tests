@@ -77,7 +77,7 @@ test "two trees find what a scan of every pair does" {
   for item in theirs { other.add(item) }
 
   var found = Set<Id>()
-  tree.search_near(other, 3, (_, _) => false, edit found)
+  tree.search_near(other, 3, _ => false, edit found)
   for item in ours {
     near = theirs.filter(their => their.extent.meets(item.extent, 3))
     expect found.has(item.id) == not near.is_empty()

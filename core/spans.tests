@@ -12,7 +12,7 @@ test "the box of two names is inside the text of each, on every side" {
 
   side = each(Side.all)
   points = Area { west: 0, south: 0, east: 30, north: 7 }
-  box = Span.of(farm).shared_with(Span.of(mill)).box(points, side, 10)
+  box = Cluster { points, span: Span.of(farm).shared_with(Span.of(mill)) }.box(side, 10)
   for text in [farm, mill].map(feature => feature.text_box(:side(side), 10)) {
     expect text.west <= box.west and box.east <= text.east
     expect text.south <= box.south and box.north <= text.north
@@ -20,7 +20,7 @@ test "the box of two names is inside the text of each, on every side" {
 }
 
 test "on a corner, the box of one name is all of its text" {
-  point = Area { west: 0, south: 0, east: 0, north: 0 }
+  points = Area { west: 0, south: 0, east: 0, north: 0 }
   side = each(Side.all[..4])
-  expect Span.of(farm).box(point, side, 10) == farm.text_box(:side(side), 10)
+  expect Cluster { points, span: Span.of(farm) }.box(side, 10) == farm.text_box(:side(side), 10)
 }

@@ -72,7 +72,14 @@ pub fn Turns.add(edit self, turn: Turn, former_zoom: Size) {
   @queue.push(ticket, goes_before)
 }
 
-pub fn Turns.peek(self) -> Turn? { @waiting.get((try @queue.peek()).id) }
+pub fn Turns.peek(self) -> Turn? {
+  claim if result is some(turn) { @waiting.get(turn.feature.id) == turn }
+  claim every _, other in @waiting {
+    result is some(turn) and other.feature.importance <= turn.feature.importance
+  }
+
+  @waiting.get((try @queue.peek()).id)
+}
 
 // Returns the next turn, if it's more important than every turn in `others`.
 pub fn Turns.pop_ahead_of(edit self, others: Turns) -> Turn? {
@@ -88,6 +95,7 @@ pub fn Turns.pop_ahead_of(edit self, others: Turns) -> Turn? {
 }
 
 pub fn Turns.pop(edit self) -> Turn? {
+  claim result == (old self).peek()
   claim if result is some(turn) { (old @waiting).get(turn.feature.id) == turn }
   claim every id: Id {
     @waiting.get(id) == if result?.feature.id == id { none } else { (old @waiting).get(id) }

@@ -347,7 +347,7 @@ fn find_gaps(replaced: Versions, start: ProofOnly<Board>, board: Board) -> Turns
 
     spec earlier = turns
     if board.labels.get(id) is some(label) { give_turns([label], replaced, board, edit turns) }
-    prove if board.labels.get(id) is some(label) { needs_no_turn(label, turns) }
+    prove if board.labels.get(id) is some(label) { needs_no_turn(label, turns, board) }
     if version is some(was) {
       give_turns(hopeful_without(was, board), replaced, board, edit turns)
     }

@@ -4,10 +4,31 @@ part of repair
 
 // What holds until the last label has chosen its place.
 spec fn Repair.is_under_way(self, board: Board) -> Bool {
-  @agrees_with(board)
-    and @hides_for_cause(board)
+  @agrees_with(board) and @hides_for_cause(board) and @is_near_edits(board)
+}
+
+spec fn Repair.is_near_edits(self, board: Board) -> Bool {
+  @knows_edits()
     and (every id, turn in @turns.waiting { @is_within(Int(turn.ring), id, board) })
     and every id, _ in @before { @is_within(2, id, board) }
+}
+
+spec fn Repair.knows_edits(self) -> Bool {
+  (every id, _ in @trials { names_feature(@edits, id) })
+    and if @removed is some(removed) { are_all_named(removed, @edits, @start) }
+}
+
+spec fn are_all_named(removed: Board, edits: [Edit], start: Board) -> Bool {
+  identical(removed.scales, start.scales)
+    and every _, obstacle in removed.obstacles { names_obstacle(edits, obstacle, start) }
+}
+
+proof fn removed_obstacles_are_one_step(removed: Board, edits: [Edit], start: Board, now: Board) {
+  require are_all_named(removed, edits, start)
+
+  claim every id, label in start.labels {
+    if removed.has_obstacle_beside(label.feature) { is_within_steps(1, id, edits, start, now) }
+  }
 }
 
 // What holds while the room that's left over is handed out.
@@ -46,9 +67,9 @@ spec fn Repair.loses_nothing(self, board: Board, earlier: Repair, was: Board) ->
   }
 }
 
-// The batch leaves this label's feature alone, and edits a neighbor.
+// The batch leaves this label on the sheet, and edits it or a neighbor.
 spec fn Repair.may_inherit(self, id: Id) -> Bool {
-  @start.labels.has(id) and not @batch.features.has(id) and @is_within(1, id, @start)
+  @batch.feature_after(id, @start) is not none and @is_within(1, id, @start)
 }
 
 spec fn Repair.knows_heirs(self) -> Bool {
@@ -133,11 +154,13 @@ proof fn cause_is_still_there(label: Label, start: Board, board: Board) {
   claim board.is_settled(label)
 }
 
-// If this label has left its place, each one that it held back there has a turn.
+// If this label has left its place, each one that it held back there has a turn or needs none.
 spec fn Repair.has_offered_room_of(self, id: Id, board: Board) -> Bool {
   if @start.labels.get(id) is some(was) and not board.has(was) {
     every other, label in board.labels {
-      @turns.waiting.has(other) or Occupant.label(was).lets_advance(label, board.scales)
+      @turns.waiting.has(other)
+        or board.is_settled(label)
+        or Occupant.label(was).lets_advance(label, board.scales)
     }
   }
 }
@@ -168,6 +191,37 @@ proof fn advancing_keeps_causes(was: Board, now: Board) {
   }
 
   advancing_frees_nothing(was, now)
+}
+
+spec fn has_placed_none_below(importance: Int, start: Board, board: Board) -> Bool {
+  every _, label in board.labels {
+    start.has(label) or label.feature.pin is not none or label.feature.importance >= importance
+  }
+}
+
+// The label would push only lesser automatic ones, if any, and isn't hidden for nothing.
+spec fn may_choose(label: Label, ring: Ring, start: Board, board: Board) -> Bool {
+  label.is_valid()
+    and label.fits(board.scales)
+    and board.has_no_obstacle_to(label)
+    and has_cause(label, start, board)
+    and every _, other in board.labels {
+      (ring is not :outer
+          and other.feature.pin is none
+          and other.feature.importance < label.feature.importance)
+        or Occupant.label(other).is_clear_of(label, board.scales)
+    }
+}
+
+spec fn Repair.is_next(self, turn: Turn, board: Board) -> Bool {
+  turn.feature.pin is none
+    and not board.labels.has(turn.feature.id)
+    and @batch.feature_after(turn.feature.id, @start) == turn.feature
+    and is_in_order(turn.feature, @start, board)
+    and @is_within(Int(turn.ring), turn.feature.id, board)
+    and every id, other in @turns.waiting {
+      id != turn.feature.id and other.feature.importance <= turn.feature.importance
+    }
 }
 
 proof fn distances_remain(edits: [Edit], start: Board, was: Board, now: Board) {

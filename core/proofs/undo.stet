@@ -170,16 +170,16 @@ spec fn has_all_gaps(turns: Turns, board: Board) -> Bool {
     and every id, label in board.labels { turns.waiting.has(id) or board.is_settled(label) }
 }
 
-spec fn needs_no_turn(label: Label, turns: Turns) -> Bool {
-  label.feature.pin is not none or turns.waiting.has(label.feature.id)
+spec fn needs_no_turn(label: Label, turns: Turns, board: Board) -> Bool {
+  label.feature.pin is not none or turns.waiting.has(label.feature.id) or board.is_settled(label)
 }
 
 // The label with this id has a turn, and so has each that it held back at the start.
 spec fn has_gaps_from(id: Id, turns: Turns, start: Board, board: Board) -> Bool {
-  (if board.labels.get(id) is some(label) { needs_no_turn(label, turns) })
+  (if board.labels.get(id) is some(label) { needs_no_turn(label, turns, board) })
     and if start.labels.get(id) is some(was) {
       every _, label in board.labels {
-        needs_no_turn(label, turns) or Occupant.label(was).lets_advance(label, board.scales)
+        needs_no_turn(label, turns, board) or Occupant.label(was).lets_advance(label, board.scales)
       }
     }
 }
@@ -204,14 +204,15 @@ proof fn all_gaps_are_found(turns: Turns, gone: Board, start: Board, board: Boar
 
   require every _, label in board.labels {
     every _, obstacle in gone.obstacles {
-      needs_no_turn(label, turns) or Occupant.obstacle(obstacle).lets_advance(label, board.scales)
+      needs_no_turn(label, turns, board)
+        or Occupant.obstacle(obstacle).lets_advance(label, board.scales)
     }
   }
 
   claim every id, label in board.labels { turns.waiting.has(id) or board.is_settled(label) }
 
   prove every _, label in board.labels {
-    if not needs_no_turn(label, turns) { board.is_settled(label) }
+    if not needs_no_turn(label, turns, board) { board.is_settled(label) }
   } by {
     stays_settled(label, start, board)
   }
