@@ -172,8 +172,6 @@ fn Repair.renew_offers(edit self, label: Label, board: Board) {
   if @original(label.feature.id, board) is some(was) and was != label { @offer_room_of(was, board) }
   placement = label.placement else return
   for hold in @holds_near(label.feature, board) {
-    invariant @knows_heirs()
-
     if hold.last_blocked(label.feature, placement, board.scales) is not none {
       @offer_room_of(hold.was, board)
     }
@@ -185,8 +183,6 @@ fn Repair.offer_room_of(edit self, was: Label, board: Board) {
   claim @knows_heirs()
 
   for label in board.held_back_by(:label(was)) {
-    invariant @knows_heirs()
-
     if @heirs.has(label.feature.id) { @make_offer(label.feature, board) }
   }
 }

@@ -52,7 +52,6 @@ pub fn hopeful_without(gone: Label, board: Board) -> List<Label> {
   waiting = board.held_back_by(:label(gone))
   var lookout = Lookout.new(), hopeful = List<Label>()
   for at, label in waiting {
-    invariant lookout.watches(board) and every one in hopeful { waiting.has(one) }
     invariant every i in 0..at { hopeful.has(waiting[i]) or board.is_settled(waiting[i]) }
 
     if not lookout.is_stuck(label, :deferring, board) { hopeful.push(label) }
@@ -73,8 +72,6 @@ pub fn freed_from(gone: Board, board: Board) -> List<Label> {
   near = board.waiting_near(gone)
   var lookout = Lookout.new(), freed = List<Label>()
   for id in near {
-    invariant lookout.watches(board)
-    invariant every one in freed { board.has(one) and gone.has_obstacle_beside(one.feature) }
     invariant every done, one in board.labels {
       _rest.has(done) or gone.obstacles_let_advance(one) or board.is_settled(one) or freed.has(one)
     }

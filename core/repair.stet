@@ -614,6 +614,8 @@ fn Repair.place_obstacle(edit self, obstacle: Obstacle, edit board: Board) {
 
   proof pushing_keeps_causes(old self, old board, self, board)
   proof distances_remain(@edits, @start, old board, board)
+
+  // What it pushes is a neighbor of the edit itself.
   proof an_obstacle_is_one_step(obstacle, @edits, @start, board)
   proof pushed_labels_are_near(:obstacle(obstacle), displaced, :touched, self, board)
 }

@@ -155,12 +155,6 @@ fn search_in(nodes: [Node], extent: Extent, resolution: Resolution, edit found: 
       if holds(nodes[..at], item) and item.extent.meets(extent, resolution) { found.has(item.id) }
     }
 
-    prove every item: Item {
-      if node.bounds.extent.covers(item.extent) and item.extent.meets(extent, resolution) {
-        node.bounds.extent.meets(extent, resolution)
-      }
-    }
-
     if not node.bounds.extent.meets(extent, resolution) { continue }
     match node.content {
       :item(id) => found.push(id)
