@@ -59,7 +59,7 @@ fn Repair.was_waiting(self, label: Label, batch: Batch, board: Board) -> Bool {
 // An edited heir chooses before its equals, so it may mistake one that's about to go for one that
 // stays. This says whether its choice would turn it away from earlier room that only those block.
 fn Repair.turns_too_soon(self, turn: Turn, chosen: Label, board: Board) -> Bool {
-  proved require @agrees_with(board) and chosen.fits(board.scales)
+  proved require chosen.fits(board.scales)
   claim if result { turn.ring is :edited }
 
   Turn { feature, ring, is_late } = turn
@@ -77,15 +77,15 @@ fn Repair.turns_too_soon(self, turn: Turn, chosen: Label, board: Board) -> Bool 
   })
 }
 
-// Says whether all that's in the way of a placement may be pushed, or is about to turn.
+// Says whether all that's in the way of a placement may be pushed, or has yet to choose.
 fn Repair.may_come_open(self, feature: Feature, placement: Placement, board: Board) -> Bool {
-  proved require @agrees_with(board) and placement.first_zoom < board.scales.count()
+  proved require placement.first_zoom < board.scales.count()
 
   board.last_obstructed(feature, placement) is none
     and board.clashing_with(:label(Label { feature, placement })).all(other => {
       choice.outranks(feature, other.feature)
-        or (@turns.waiting.get(other.feature.id) is some(turn)
-          and @choice_for(turn, board).placement?.position != other.placement?.position)
+        or @turns.waiting.has(other.feature.id)
+        or (other.feature.importance == feature.importance and @is_touched_by_removal(other))
     })
 }
 

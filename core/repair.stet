@@ -676,7 +676,15 @@ fn Repair.requeue(edit self, displaced: [Label], ring: Ring, board: Board) {
     @vacated.add(label)
   }
 
-  touched = @held_back_by_removed(displaced, proof_only(board))
+  touched = displaced.filter(label => @is_touched_by_removal(label))
+  prove every label in touched {
+    displaced.has(label) and @is_within(1, label.feature.id, board)
+  } by {
+    if @removed is some(removed) {
+      removed_obstacles_are_one_step(removed, @edits, @start, board)
+    }
+  }
+
   @give_turns(touched, :touched, board)
   prove every id, turn in @turns.waiting {
     (old @turns.waiting).get(id) == turn
@@ -688,15 +696,14 @@ fn Repair.requeue(edit self, displaced: [Label], ring: Ring, board: Board) {
   @give_turns(displaced, ring, board)
 }
 
-// A label that a removed obstacle held back is touched, even if it had no use for a turn until it
-// was pushed.
-fn Repair.held_back_by_removed(self, labels: [Label], board: ProofOnly<Board>) -> List<Label> {
-  proved require @knows_edits() and every label in labels { @start.has(label) }
-  claim every label in result { labels.has(label) and @is_within(1, label.feature.id, board) }
+// A label that a removed obstacle held back is touched. If others still wall it in, it's given no
+// turn, since it could only stay where it is. But it has all the rights of one that's waiting.
+fn Repair.is_touched_by_removal(self, label: Label) -> Bool {
+  claim if result {
+    @removed is some(removed) and removed.has_obstacle_beside(label.feature)
+  }
 
-  removed = @removed else return []
-  proof removed_obstacles_are_one_step(removed, @edits, @start, board)
-  labels.filter(label => removed.obstacles_hold_back(label))
+  @removed is some(removed) and removed.obstacles_hold_back(label)
 }
 
 // **Hands win.** Each label that the repair takes off the board of its own accord comes through

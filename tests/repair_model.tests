@@ -201,12 +201,8 @@ fn Pending.gains_by_side(self, was: Model, now: Model, id: Id) -> Bool {
   @allowed.has(id) and first_zoom(@tried(was, now, id), id) < first_zoom(was, id)
 }
 
-fn Pending.would_turn(self, was: Model, now: Model, id: Id) -> Bool {
-  @ids().has(id) and @tried(was, now, id).placements[id].position != now.placements[id].position
-}
-
-// Says whether a label would turn, though it could do better where it was waiting if those that are
-// off the sheet or would turn all went away.
+// Says whether a label would turn, though it could do better where it was waiting if those that
+// have yet to choose all went away.
 fn Pending.turns_too_soon(self, was: Model, now: Model, id: Id) -> Bool {
   feature = now.features[id]
   chosen = copy @tried(was, now, id).placements.get(id) else return false
@@ -216,7 +212,7 @@ fn Pending.turns_too_soon(self, was: Model, now: Model, id: Id) -> Bool {
       and option.position != chosen.position
       and (former is none or former == option.position)
       and now.in_the_way(feature, option).all(((kind, other), _) => {
-        kind is :label and (may_push(feature, now.features[other]) or @would_turn(was, now, other))
+        kind is :label and (may_push(feature, now.features[other]) or @ids().has(other))
       })
   })
 }

@@ -506,7 +506,7 @@ test "room goes first to those that were waiting for it, though the same batch e
   world = World { ..each(worlds), top_importance: 1 }
   var rng = random.new(u64(each(0..150)))
   was = world.much_edited(edit rng)
-  var model = copy was, sheet = restored(was), edits = List<Edit>()
+  var model = copy was, edits = List<Edit>()
   for id in was.features.keys() {
     if rng.chance(0.2) {
       edits.push(world.make_departure(edit rng, edit model, id))
@@ -518,7 +518,29 @@ test "room goes first to those that were waiting for it, though the same batch e
     }
   }
 
-  if model.with_only_pins().has_collision() { return }
+  if not model.with_only_pins().has_collision() { check_edited_heirs(edits, was, model) }
+}
+
+// In these two batches, the equal would have stayed if it had chosen at the name's first turn.
+test "an edited name waits for an equal that only turns once others have" {
+  world = World { ..equals_only, top_importance: 1 }
+  var rng = random.new(u64(each(1195, 7986)))
+  was = world.much_edited(edit rng)
+  var model = copy was, edits = List<Edit>()
+  for id in was.features.keys() {
+    if rng.chance(0.2) {
+      edits.push(world.make_departure(edit rng, edit model, id))
+    } else if rng.chance(0.5) {
+      world.nudge(edit rng, edit model.features[id])
+      edits.push(:put_feature(model.features[id]))
+    }
+  }
+
+  check_edited_heirs(edits, was, model)
+}
+
+fn check_edited_heirs(edits: [Edit], was: Model, take model: Model) {
+  var sheet = restored(was)
   check_batch(edits, was, edit model, edit sheet)
 
   // Nor does an edit make a name turn to a worse side, and so leave the room to a lesser one.
