@@ -909,6 +909,14 @@ test "allowing a side lets neighbors choose only if the batch lets the name appe
   }
 }
 
+test "a domino that's allowed a side which is of no use to it doesn't topple the next" {
+  third = place(2, -100, 0, -2)
+  var sheet = dominoes()
+  _ = sheet.apply([:put_feature(third.ruling_out([:north]))])
+  changes = sheet.apply([:pin(Pin { id: 0, placement: on(:west, 0) }), :put_feature(third)])
+  expect changes[2..] == [Change { id: 2, before: on(:east, 0), after: none }]
+}
+
 // The rival is in the city's way too, until the same batch floods it at level 0.
 test "a city gets the room that it was waiting for, though the same batch edits it" {
   rival = Label { feature: place(4, 90, 70, 900), placement: on(:north_west, 0) }
