@@ -15,7 +15,7 @@
 8. **Saved sheets.** Every snapshot that the library gives can be restored, with each label where it was.
 9. **Whole tiles.** Tiles drawn one by one show the same text and symbols as one view of their whole area.
 10. **Quiet pins.** Pinning a name where it is changes nothing that's drawn.
-11. **Room goes to those who waited.** Room that a removed or moved name gives up never goes to a lesser automatic name ahead of a greater one that was waiting for it and could use it without turning or pushing, even if the same batch edits the one that was waiting. Going back by a receipt comes ahead of this, and of importance.
+11. **Room goes to those who waited.** Room that a name gives up never goes to a lesser automatic name ahead of a greater one that was waiting for it and could use it without turning or pushing, even if the same batch edits the one that was waiting. Going back by a receipt comes ahead of this, and of importance.
 12. **Exact undo.** Taking back the latest batches, newest first, always succeeds, and leaves every feature, pin, placement and obstacle exactly as it was before them. Redoing them in order is just as exact.
 13. **Later work is kept.** Outside a receipt that's taken back, no feature, pin or obstacle changes, and no label changes side or appears later.
 14. **Any receipt is safe.** Whatever sheet or hand a receipt came from, taking it back leaves no overlaps, clear obstacles, no needless hiding and a snapshot that can be restored. A refused one changes nothing.
@@ -40,7 +40,7 @@
 - Of the sides that appear equally early, a label takes the one that it had, then the one that pushes the fewest labels, then the first of NE, SE, NW, SW, E, W, N and S.
 - Between labels of equal importance, the one that's already there stays, even if the same batch edits it or something stronger delays it. One that's moved or resized counts as being there only where it would be in the way both before and after. On a new sheet, the lower id goes first.
 - A label that has yet to choose holds its old side against its equals, even if it then goes elsewhere. They may appear earlier once it has gone, but don't change side for that. A label whose old side is now ruled out holds no place there, against an equal or a name that was waiting.
-- A name was waiting for another if that kept it from appearing a level earlier on its own side, or on any if it never appeared. Once the other is removed or moved, it appears as early as it can on that side without pushing anything. That's no reason for it to change side.
+- A name was waiting for another if that kept it from appearing a level earlier on its own side, or on any if it never appeared. Once the other gives up its room, it appears as early as it can on that side without pushing anything. That's no reason for it to change side.
 - An edited name was waiting if it was so before the batch. It chooses as any edited name does, but if it would turn while only equals that have yet to choose keep it from appearing earlier where it waited, it lets them choose first, once. If it then turns, it waits on its new side.
 - A name gives up room only if its feature is removed, its point is moved, it's pinned in another position, or it has to leave a ruled-out side, which it may on being unpinned. Otherwise, if it's only made smaller, wanted later, allowed a side or unpinned, a lesser name may get its room ahead of a greater one.
 - A moved name that the same batch then pushes away hasn't given up its room, since a name that was waiting would have had to push it. So a lesser name that chose in the meantime may keep that room. This can't happen in a batch that only moves one automatic name.

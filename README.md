@@ -83,20 +83,30 @@ The receipt needn't be the latest. No label chooses a side afresh, and nothing i
 
 A new sheet is placed in order of importance. Each label takes the side on which it can appear earliest and stay clear at every closer level.
 
-After that, an edited label may push less important ones. A label that the edit pushed or freed may push in turn, but the next ones only take free room. A label that was waiting for one that's removed, moved or has to leave a ruled-out side takes the room that it can use without turning or pushing, before any less important label chooses, even if it's edited itself. NOTES.md says just when a moved label has given up its room. Last, labels may appear earlier in what's left over, without changing side. So a change travels three neighbors at most. Neighbors are labels that could meet at some level, so a city's are farther off than a village's.
+After that, an edited label may push less important ones. A label that the edit pushed or freed may push in turn, but the next ones only take free room. A label that was waiting for one that's removed, moved or has to leave a ruled-out side takes the room that it can use without turning or pushing, before any less important label chooses, even if it's edited itself. NOTES.md says just when a label has given up its room. Last, labels may appear earlier in what's left over, without changing side. So a change travels three neighbors at most. Neighbors are labels that could meet at some level, so a city's are farther off than a village's.
 
 So three neighbors can be a long way. A small obstacle under a city's name, even at the closest level only, turns that name at every level, and may change three neighbors however far off they are. To avoid that, pin the city where it is, in the same batch as the obstacle. A pin may lie on an obstacle, and pinning a name where it is changes no other.
 
 | With a million names, 100,000 obstacles and 12 levels (cpp/scale.cpp) | Time |
 |-|-|
-| Place the whole sheet | 48 s |
-| Take a snapshot and restore it, with 1.5 GB at most for both sheets | 31 s |
-| Move three places, which changes 6 labels on average, and changed 58 at most | 1.5 ms |
-| The same with a receipt, which has 1.9 kB on average | 1.5 ms |
-| Take that back, or redo it | 0.8 ms |
-| Rule out the east for one place | 0.4 ms |
-| Rule it out for every place, in one batch | 181 s |
+| Place the whole sheet | 58 s |
+| Take a snapshot and restore it, with 1.5 GB at most for both sheets | 42 s |
+| Move three places, which changes 6 labels on average, and changed 58 at most | 0.7 ms |
+| The same with a receipt, which has 1.9 kB on average | 0.9 ms |
+| Take that back, or redo it | 0.5 ms |
+| Rule out the east for one place | 0.2 ms |
+| Rule it out for every place, in one batch | 275 s |
 | View a screen, or explain a label | 0.1 ms |
+
+| With one edit in each batch (cpp/single_edits.cpp) | Time in all |
+|-|-|
+| Move or remove 2,000 of a town's 25,600 buildings, with the resolutions 200 and 1 | 1 s |
+| Move 2,500 places off one point | 6 s |
+| Remove them instead | 3 s |
+
+These times vary by up to a factor of two between runs.
+
+**An edit still takes a few microseconds for each name that was waiting for what it changes,** unless other obstacles block that name on every side. In a pile, every hidden name waits for the few that are shown. So each edit to one of those is slower in a larger pile, and clearing it one place at a time grows as the square: moving 5,000 places takes 25 s, and 10,000 would take about 100 s. Clear a larger pile in one batch, which takes about a second for 200,000. In the same way, moving a lone obstacle in that town takes 8 ms.
 
 ## What's proved, and what isn't
 
@@ -107,6 +117,7 @@ The claims are in labels.stet. Proved, for every sheet and every call that retur
 - **Hands win.** Once `apply` accepts a pin, the label is in that position from that level on, until it's unpinned, given another pin or removed, or a receipt that has the label is taken back. Sending its feature without a pin leaves it pinned.
 - **Clear obstacles.** No automatic label's box lies on an obstacle or its margin at a level where both are shown.
 - **Ruled-out sides.** No automatic label is shown on a side that its feature rules out, whether the sheet was placed, repaired, restored or had a receipt taken back.
+- **Quiet sides.** `apply` lists no change for a batch that only rules out sides that automatic names aren't on, or changes the sides of pinned ones.
 - **Local repair.** `apply` lists exactly the labels that are drawn differently, in order of id, with their old and new placements. Each is three neighbors at most from something that the batch names, even if that was sent unchanged. A label's neighbor is anything that's in the way of one of its sides at some level, before the edit or after it. Far out, a city's name has a whole region for neighbors, so this sets no fixed limit on distance, or on how many labels change.
 - **No needless hiding.** An automatic label never appears before its `min_zoom`. If it appears later, its own side is blocked at the level before, though another side may be free. If it never appears, all of its sides are blocked. What blocks it may be a less important name.
 - **Explanations.** `explain` says truly whether a label is shown, not yet wanted or blocked. For one that's blocked it names at least one blocker, and just those that are in the way of one of its sides, at that level or a closer one. `hidden` has just the features in its area whose labels are hidden.
@@ -130,9 +141,9 @@ Only tested, by examples and by random editing sessions in tests/, which compare
 - That room which a label gives up goes first to those that were waiting for it, even if the same batch edits them.
 - That sending a feature or an obstacle again unchanged does nothing.
 - That pinning a label on the side and from the level that it has changes no other. A pin by offset may change others, even if the box is the same.
-- That allowing a side again moves a name only if it can then appear earlier.
+- That allowing a side again moves no name unless that one can then appear earlier, and that such a change of sides gives no label a reason to choose again in a batch that has other edits too.
 - Which label gets the room that's left when a receipt is taken back, and the order in which a receipt's problems are checked.
 - The order of the other lists, that they have no repeats, and which problem a refusal names.
 - That a restored sheet takes later edits as the original would.
-- That a pile of places on one point, or an area that's dense with obstacles, isn't much slower than an ordinary sheet when it's edited in one batch. cpp/scale.cpp times them, and checks that taking a small batch back isn't much slower than making it. Clearing a pile one place at a time can take minutes (bug 2 in REVIEWS.md).
+- That a pile of places on one point, or an area that's dense with obstacles, isn't much slower than an ordinary sheet when it's edited in one batch. cpp/scale.cpp times them, and checks that taking a small batch back isn't much slower than making it. cpp/single_edits.cpp times editing them one thing at a time.
 - All of cpp/labels.hpp, including its handling of numbers that are out of range. test/hosts.sh builds and runs the C++ programs.

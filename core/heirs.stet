@@ -1,4 +1,4 @@
-// A label that was waiting for one that's removed or moved is its heir. An heir doesn't have to
+// A label that was waiting for one that gives up its room is its heir. An heir doesn't have to
 // make do with what's left over: before any lesser label has a turn, it takes the room that it can
 // use without moving or pushing.
 
