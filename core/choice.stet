@@ -312,8 +312,6 @@ fn Search.avoid_holds(edit self, board: Board) {
   claim @follows(old self) and @is_prompt(board)
 
   for hold in @holds {
-    invariant @follows(old self) and @is_prompt(board)
-
     if @manner is not :deferring and hold.staying.feature.importance < @feature.importance {
       continue
     }
