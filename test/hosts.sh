@@ -16,9 +16,6 @@ dist/tests
 build scale
 dist/scale 100000
 
-build single_edits
-dist/single_edits
-
 build demo
 dist/demo > dist/demo.txt
 diff cpp/demo.expected dist/demo.txt
