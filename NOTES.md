@@ -41,7 +41,7 @@
 - Between labels of equal importance, the one that's already there stays, even if the same batch edits it or something stronger delays it. One that's moved or resized counts as being there only where it would be in the way both before and after. On a new sheet, the lower id goes first.
 - A label that has yet to choose holds its old side against its equals, even if it then goes elsewhere. They may appear earlier once it has gone, but don't change side for that. A label whose old side is now ruled out holds no place there, against an equal or a name that was waiting.
 - A name was waiting for another if that kept it from appearing a level earlier on its own side, or on any if it never appeared. Once the other gives up its room, it appears as early as it can on that side without pushing anything. That's no reason for it to change side.
-- An edited name was waiting if it was so before the batch. It chooses as any edited name does, but if it would turn while only equals that have yet to choose keep it from appearing earlier where it waited, it lets them choose first, once. If it then turns, it waits on its new side.
+- An edited name was waiting if it was so before the batch. It chooses as any edited name does, but if it would turn while only equals that may yet go elsewhere keep it from appearing earlier where it waited, it lets them choose first, once. If it then turns, it waits on its new side.
 - A name gives up room only if its feature is removed, its point is moved, it's pinned in another position, or it has to leave a ruled-out side, which it may on being unpinned. Otherwise, if it's only made smaller, wanted later, allowed a side or unpinned, a lesser name may get its room ahead of a greater one.
 - A moved name that the same batch then pushes away hasn't given up its room, since a name that was waiting would have had to push it. So a lesser name that chose in the meantime may keep that room. This can't happen in a batch that only moves one automatic name.
 - A name that was waiting doesn't take the place of an edited or pushed name that's still in its way: one that was in its way before, would be on its old side, and would be on the side that it then chooses. A moved name whose old side is out of the way of all who waited can't turn into their room.

@@ -77,16 +77,25 @@ fn Repair.turns_too_soon(self, turn: Turn, chosen: Label, board: Board) -> Bool 
   })
 }
 
-// Says whether all that's in the way of a placement may be pushed, or has yet to choose.
+// Says whether all that's in the way of a placement may be pushed, or may yet turn.
 fn Repair.may_come_open(self, feature: Feature, placement: Placement, board: Board) -> Bool {
   proved require placement.first_zoom < board.scales.count()
 
   board.last_obstructed(feature, placement) is none
     and board.clashing_with(:label(Label { feature, placement })).all(other => {
       choice.outranks(feature, other.feature)
-        or @turns.waiting.has(other.feature.id)
-        or (other.feature.importance == feature.importance and @is_touched_by_removal(other))
+        or (@turns.waiting.has(other.feature.id) and may_turn(other, board))
     })
+}
+
+// A label only turns to appear earlier, so it stays if obstacles leave it no side for that.
+fn may_turn(label: Label, board: Board) -> Bool {
+  first_zoom = label.earlier_zoom(board.scales) else return false
+  Side.all.any(side => {
+    placement = Placement { position: :side(side), first_zoom }
+    label.feature.allows(placement.position)
+      and board.last_obstructed(label.feature, placement) is none
+  })
 }
 
 // An heir that has yet to choose gets its offer once it has.

@@ -697,7 +697,7 @@ fn Repair.requeue(edit self, displaced: [Label], ring: Ring, board: Board) {
 }
 
 // A label that a removed obstacle held back is touched. If others still wall it in, it's given no
-// turn, since it could only stay where it is. But it has all the rights of one that's waiting.
+// turn, since it could only stay where it is. But once it's pushed, it may push others.
 fn Repair.is_touched_by_removal(self, label: Label) -> Bool {
   claim if result {
     @removed is some(removed) and removed.has_obstacle_beside(label.feature)

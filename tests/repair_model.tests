@@ -201,8 +201,16 @@ fn Pending.gains_by_side(self, was: Model, now: Model, id: Id) -> Bool {
   @allowed.has(id) and first_zoom(@tried(was, now, id), id) < first_zoom(was, id)
 }
 
-// Says whether a label would turn, though it could do better where it was waiting if those that
-// have yet to choose all went away.
+fn may_turn(model: Model, id: Id) -> Bool {
+  feature = model.features[id]
+  options(model, feature).any(option => {
+    option.first_zoom < first_zoom(model, id)
+      and model.in_the_way(feature, option).all(((kind, _), _) => kind is :label)
+  })
+}
+
+// Says whether a label would turn, though it could do better where it was waiting if those that may
+// yet turn all went away.
 fn Pending.turns_too_soon(self, was: Model, now: Model, id: Id) -> Bool {
   feature = now.features[id]
   chosen = copy @tried(was, now, id).placements.get(id) else return false
@@ -212,7 +220,9 @@ fn Pending.turns_too_soon(self, was: Model, now: Model, id: Id) -> Bool {
       and option.position != chosen.position
       and (former is none or former == option.position)
       and now.in_the_way(feature, option).all(((kind, other), _) => {
-        kind is :label and (may_push(feature, now.features[other]) or @ids().has(other))
+        kind is :label
+          and (may_push(feature, now.features[other])
+            or (@ids().has(other) and may_turn(now, other)))
       })
   })
 }
