@@ -21,15 +21,12 @@
 Collisions:
 - Boxes that only touch don't overlap. The caller adds any spacing to a label's size.
 - A symbol is taken to appear with its label. Text never covers another shown label's symbol or point, even if both are pinned. Symbols may overlap each other, and lie on obstacles.
-- The supported levels are the resolutions that the caller lists. Nothing is promised between them.
-- An obstacle is an upright rectangle on the ground, with a margin in pixels. A winding road is a row of them.
 
 Choosing a side:
 - Of the sides that appear equally early, a label takes the one that it had, even by a pin that's now gone, then the one that pushes the fewest labels, then the first of NE, SE, NW, SW, E, W, N and S.
 - Between labels of equal importance, the one that's already there stays, even if the same batch edits it or something stronger delays it. One that's moved or resized counts as being there only where it would be in the way both before and after. On a new sheet, the lower id goes first.
 - A label that has yet to choose holds its old side against its equals, even if it then goes elsewhere. They may appear earlier once it has gone, but don't change side for that. On a side that's now ruled out, it holds no place against anyone.
 - An edit to an automatic label never moves or delays one that's more important than it, both before the edit and after.
-- Steadiness beats importance, apart from rule 11. After edits, a label can be left waiting for a less important one, or on a side that's no longer its best, until the caller asks to reconsider it.
 
 What gives no label a reason to choose again:
 - Sending a feature or an obstacle again unchanged.
@@ -45,8 +42,6 @@ Waiting, in rule 11:
 Refusals:
 - A batch that leaves two pins colliding names the two. New pins are checked in the order in which the batch first changes their features. If one collides with several, the refusal names the lowest id among those that were there or have been checked.
 - A feature that rules out all eight sides is refused, and named, even if it's pinned or a later edit in the batch replaces it.
-- A snapshot that breaks a rule is refused, and not mended. It may be restored with other resolutions if it breaks no rule.
-- A pin gives the label's first level too, and overrides `min_zoom`. A feature that's sent with a pin takes it, and one that's sent without keeps the pin that it has at that point in the batch.
 
 Snapshots and receipts:
 - They give whole features, so there a feature without a pin is automatic. They may have a pin on a ruled-out side.

@@ -1,42 +1,76 @@
 # labels
 
-A library that places the names on a map for a C++ renderer. The renderer supplies points, label sizes, importance, obstacles, sides that are ruled out and positions fixed by hand. The library gives each label one of eight sides and the zoom level at which it first appears, and after an edit it mends only the labels nearby.
+This library places the names on a map for a C++ renderer, so that they never overlap at any zoom level. It's made for maps that are edited a few places at a time. After an edit it mends only the names nearby, so names don't jump across the whole sheet. The renderer keeps its own fonts and does the drawing.
 
-## Build and run
+## How names are placed
 
-    stet build --lib c labels.stet -o dist
-    cc -O2 -c dist/labels_rt.c -o dist/labels_rt.o
-    c++ -std=c++17 -O2 -Idist -Icpp cpp/demo.cpp dist/labels_rt.o dist/liblabels.a -pthread -o dist/demo
-    dist/demo
+A *sheet* is one map. You give it a list of resolutions, in map units to the pixel, and each is a zoom *level*. Level 0 is the farthest out. Nothing is promised between the levels.
 
-To ship it, write `release` in place of `build`. Your own program is compiled as the demo is:
+A *feature* is a point that has a name, which is also called its *label*. You give the label's size in pixels, and the feature's importance. The library gives the label one of the eight *sides* of its point, and the level at which it first appears. The label then stays on that side at every closer level. So to "appear earlier" is to be shown from farther out, and to "turn" is to change side. A feature's `min_zoom` is the first level at which its label is wanted.
+
+An *obstacle* is an upright rectangle on the ground, with a margin in pixels, that names keep off at the levels you choose. A winding road is a row of them.
+
+A *pin* fixes a label's position and first level by hand. A label without a pin is *automatic*.
+
+A new sheet is placed pins first, and then in order of importance. Each label takes the side on which it can appear earliest and stay clear at every closer level. If another label or an obstacle keeps it from appearing earlier, it's *waiting* for that. After an edit, a label may *push* a less important automatic one, which means that it takes that one's room and makes it choose again. Pins and obstacles push any automatic label.
+
+## Placing a sheet and editing it
+
+Save this program as example.cpp:
 
 ```cpp
 #include <iostream>
 #include "labels.hpp"
 
 int main() {
-  labels::Sheet sheet({100, 10, 1});  // Map units in a pixel, at zoom levels 0, 1 and 2.
+  labels::Sheet sheet({100, 10, 1});  // Map units in a pixel, at levels 0, 1 and 2.
 
   // A feature has an id, x and y, its label's width and height in pixels, and an importance.
-  sheet.apply({labels::put_feature(labels::feature(1, 0, 0, 40, 10, 900)),
-               labels::put_feature(labels::feature(2, 1000, 500, 40, 10, 5))});
+  auto city = labels::feature(1, 0, 0, 40, 10, 900);
+  auto village = labels::feature(2, 1000, 500, 40, 10, 5);
+  sheet.apply({labels::put_feature(city), labels::put_feature(village)});
 
   for (auto& label : sheet.view({-5000, -5000, 5000, 5000}, 0))
-    std::cout << "draw " << label.id << "\n";  // draw 1
-  std::cout << "2 waits for " << sheet.explain(2, 0).blockers[0].id << "\n";  // 2 waits for 1
+    std::cout << "draw " << label.id << "\n";
+  std::cout << "2 waits for " << sheet.explain(2, 0).blockers[0].id << "\n";
 
-  for (auto& change : sheet.apply({labels::pin(2, labels::on_side(labels_Side_north, 0))}))
-    std::cout << "redraw " << change.id << "\n";  // redraw 1, redraw 2
+  // Pin the village's name north of its point, from level 0. That pushes the city's name.
+  auto done = sheet.apply_with_receipt({labels::pin(2, labels::on_side(labels_Side_north, 0))});
+  for (auto& change : done.changes) std::cout << "the pin changes " << change.id << "\n";
+
+  auto undone = sheet.take_back(done.receipt);
+  for (auto& change : undone.changes) std::cout << "the undo changes " << change.id << "\n";
 }
 ```
+
+Then build the library, and compile and run the program:
+
+```sh
+stet build --lib c labels.stet -o dist
+cc -O2 -c dist/labels_rt.c -o dist/labels_rt.o
+c++ -std=c++17 -O2 -Idist -Icpp example.cpp dist/labels_rt.o dist/liblabels.a -pthread -o dist/example
+dist/example
+```
+
+It prints:
+
+```text
+draw 1
+2 waits for 1
+the pin changes 1
+the pin changes 2
+the undo changes 1
+the undo changes 2
+```
+
+To ship the library, write `release` in place of `build`. cpp/demo.cpp is a longer example.
 
 ## The calls
 
 | Call | What it does |
 |-|-|
 | `Sheet(resolutions)` | Makes an empty sheet. Any list of ever smaller resolutions will do, though each level adds to the time that edits take. |
-| `apply(edits)` | Makes all of the edits or none, and returns the labels that changed. The edits are `put_feature`, `remove_feature`, `pin`, `unpin`, `reconsider`, `put_obstacle` and `remove_obstacle`. |
+| `apply(edits)` | Makes a *batch* of edits, all or none, and returns the labels that changed. The edits are `put_feature`, `remove_feature`, `pin`, `unpin`, `reconsider`, `put_obstacle` and `remove_obstacle`. |
 | `apply_with_receipt(edits)` | Does the same, and returns the `changes` with a `receipt`. |
 | `take_back(receipt)` | Returns all that's in a receipt to what it was. It gives the `changes` and a `receipt` of its own, and taking that one back is a redo. |
 | `view(area, zoom)` | Returns the labels whose text or symbol overlaps the area, each with its text's box in map units. A feature whose symbol radius is 0 goes by its text alone. |
@@ -45,33 +79,29 @@ int main() {
 | `placement(id)` | Returns a label's side and first level. |
 | `snapshot()`, `Sheet(resolutions, snapshot)` | Carry a sheet to the next run, as plain structs for you to store. Placement depends on past edits, so placing the same features afresh would move names. |
 
-A feature that's sent without a pin keeps the one that it has, even if it's moved or resized, so a refresh from your source data loses no hand work. If that leaves two pins colliding, the batch is refused. To drop a pin, use `unpin`.
+Coordinates are whole numbers in a unit of your choice, and y grows to the north. A pixel is a whole number of units, so choose a small one, such as the millimeter. Coordinates are within ±10^18, sizes and offsets within 10^6 pixels, and resolutions at most 10^12, so that all arithmetic is exact in 64 bits. dist/labels.h describes each field and gives its range. A number that's out of range throws `std::invalid_argument`, and any other refusal throws `labels::Refused`. Either leaves the sheet as it was.
 
-Coordinates are whole numbers in a unit of your choice, and y grows to the north. A pixel is a whole number of units, so choose a small one, such as the millimeter. dist/labels.h describes each field and gives its range. A number that's out of range throws `std::invalid_argument`, and any other refusal throws `labels::Refused`. Either leaves the sheet as it was.
+A snapshot that breaks a rule is refused, and not mended. It may be restored with other resolutions if it breaks no rule.
 
-## Ruling out sides
+### Pins
 
-```cpp
-auto town = labels::feature(1, 0, 0, 40, 10, 900);
-town.ruled_out = labels::sides({labels_Side_north_east, labels_Side_east, labels_Side_south_east});
-sheet.apply({labels::put_feature(town)});  // Not to the east.
-```
+A pin gives a side (`on_side`) or an offset in pixels (`at_offset`), and a first level, which overrides `min_zoom`. A pinned label may lie on an obstacle, but a batch that leaves two pins colliding is refused.
 
-The name chooses among the sides that are left. If those are blocked, it appears later or stays hidden, however free the others are. To change the sides, send the feature again. A name leaves a side that's ruled out. Ruling out one that it isn't on moves no name, and nor does allowing one again, unless the name can then appear earlier. A pin overrides the ruled-out sides until it's removed, so changing a pinned name's sides moves nothing either. In the rest of this page, a label's sides are those that are left.
+A feature that's sent with a pin takes it. One that's sent without keeps the pin that it has at that point in the batch, even if it's moved or resized, so a refresh from your source data loses no hand work. To drop a pin, use `unpin`.
 
-`ruled_out` is one byte, with the bit `1 << side` for each side, and is 0 by default. Store it with the other fields of a snapshot or a receipt, and leave it 0 for one that was saved without it. A feature that rules out all eight is refused with `no_side_left`. An automatic label on a ruled-out side is refused with `misplaced_label` in a snapshot, and `impossible_placement` in a receipt.
+### Ruling out sides
 
-## Undo and redo
+To keep a name off some sides, set its feature's `ruled_out`, as in `city.ruled_out = labels::sides({labels_Side_north_east, labels_Side_east})`, and send the feature again. The name leaves a side that's ruled out, and chooses among those that are left. If those are blocked, it appears later or stays hidden, however free the others are. In the rest of this page and in NOTES.md, a label's sides are those that are left.
 
-```cpp
-auto done = sheet.apply_with_receipt({labels::remove_feature(1)});
-auto undone = sheet.take_back(done.receipt);  // Redraw undone.changes.
-sheet.take_back(undone.receipt);              // Redo.
-```
+Ruling out a side that a name isn't on moves no name. Nor does allowing one again, unless the name can then appear earlier, on any of its sides. A pin overrides the ruled-out sides until it's removed, so changing a pinned name's sides moves nothing either.
 
-A receipt has each label and obstacle that ended up different, drawn or not, in two lists like a snapshot's: `before` and `after`. What was added is only in `after`, and what was removed is only in `before`. It's plain data for you to store, and works on a restored sheet. The sheet keeps no history.
+`ruled_out` is one byte, with the bit `1 << side` for each side, and is 0 by default. Store it with the other fields of a snapshot or a receipt, and leave it 0 for one that was saved without it. A feature that rules out all eight is refused with `no_side_left`, in an edit, a snapshot or a receipt. An automatic label on a ruled-out side is refused with `misplaced_label` in a snapshot, and `impossible_placement` in a receipt.
 
-The receipt needn't be the latest. No label chooses a side afresh, and nothing is pushed. If that leaves an automatic label with nothing to keep it hidden, it appears as early as it can in free room, on its own side, or on any if it has none. Nothing else changes.
+### Undo and redo
+
+A *receipt* has each label and obstacle that a call left different, drawn or not, in two lists like a snapshot's: `before` and `after`. What was added is only in `after`, and what was removed is only in `before`. It's plain data for you to store, and works on a restored sheet. The sheet keeps no history.
+
+Taking a receipt back returns all that's in it to what it was, and it needn't be the latest. No label chooses a side afresh, and nothing is pushed. If that leaves an automatic label with nothing to keep it hidden, it appears as early as it can in free room, on its own side, or on any if it has none. Nothing else changes.
 
 | A receipt is refused, in this order, if | `Refused::problem` |
 |-|-|
@@ -79,13 +109,24 @@ The receipt needn't be the latest. No label chooses a side afresh, and nothing i
 | Something in it isn't now as its batch left it | `feature_changed` with the lowest such id, or else `obstacle_changed` |
 | Going back would leave two labels colliding, or an automatic label on an obstacle | `labels_collide` or `label_on_obstacle`, with both ids |
 
-## How it stays steady
+## How an edit stays local
 
-A new sheet is placed in order of importance. Each label takes the side on which it can appear earliest and stay clear at every closer level.
+An edited label may push less important ones. A label that the edit pushed or freed may push in turn, but the next ones only take free room. Last, labels may appear earlier in what's left over, without changing side. So a change travels three neighbors at most. *Neighbors* are labels that could meet at some level, so a city's are farther off than a village's.
 
-After that, an edited label may push less important ones. A label that the edit pushed or freed may push in turn, but the next ones only take free room. A label that was waiting for one that's removed, moved or has to leave a ruled-out side takes the room that it can use without turning or pushing, before any less important label chooses, even if it's edited itself. NOTES.md says just when a label has given up its room. Last, labels may appear earlier in what's left over, without changing side. So a change travels three neighbors at most. Neighbors are labels that could meet at some level, so a city's are farther off than a village's.
+If a label gives up its room, as when it's removed or moved, one that was waiting for it takes what it can use without turning or pushing, before any less important label chooses. NOTES.md has the exact rules for that, and for ties.
 
-So three neighbors can be a long way. A small obstacle under a city's name, even at the closest level only, turns that name at every level, and may change three neighbors however far off they are. To avoid that, pin the city where it is, in the same batch as the obstacle. A pin may lie on an obstacle, and pinning a name where it is changes no other.
+## Limits
+
+- Steadiness comes before importance. After edits, a label can be left waiting for a less important one, or on a side that's no longer its best, until you `reconsider` it.
+- A name can be hidden at every level though there's room for all. A greater name doesn't plan for lesser ones that have yet to be placed, so it may cover one's point. Reconsidering them doesn't help, but ruling out the greater name's side can.
+- Removing a name can delay or hide another, since a name that was waiting for it may then push others.
+- An edit that leaves a name where it's drawn can still turn its neighbors. Changing its importance can, and so can pinning it by an offset that gives the same box.
+- Three neighbors can be a long way. A small obstacle under a city's name, even at the closest level only, turns that name at every level, and may change three neighbors however far off they are. To avoid that, pin the city by the side and level that it has, in the same batch as the obstacle. Such a pin changes no other name.
+- Taking back one receipt can make another stale. If it lets a name appear earlier, a later receipt that has that name is refused with `feature_changed`.
+- A saved sheet may be refused if you add a closer level, since a hidden name may have room there. A level that's added in front shifts what the saved levels mean, with no warning.
+- Loading places one at a time, least important first, is slow, since each newcomer pushes others. Load them in one batch.
+
+## Speed
 
 | With a million names, 100,000 obstacles and 12 levels (cpp/scale.cpp) | Time |
 |-|-|
@@ -108,9 +149,9 @@ These times vary by up to a factor of two between runs.
 
 **An edit still takes a few microseconds for each name that was waiting for what it changes,** unless other obstacles block that name on every side. In a pile, every hidden name waits for the few that are shown. So each edit to one of those is slower in a larger pile, and clearing it one place at a time grows as the square: moving 5,000 places takes 25 s, and 10,000 would take about 100 s. Clear a larger pile in one batch, which takes about a second for 200,000. In the same way, moving a lone obstacle in that town takes 8 ms.
 
-## What's proved, and what isn't
+## What's proved, and what's only tested
 
-The claims are in labels.stet. Proved, for every sheet and every call that returns:
+`stet prove --thorough` proves the claims in labels.stet, which say the following of every sheet and every call that returns.
 - **No overlap.** No two shown labels' boxes overlap at any supported level. A box has its label's size, and is where its side or offset says.
 - **Steady views.** A label that's shown is still shown at every closer level, on the same side. Two views of one level agree on each label that they share.
 - **Whole tiles.** A view has just the shown labels whose text overlaps its area, or whose symbol does and has a radius above 0, each once and in order of id. Touching isn't overlapping. If an area is cut in two, the views of its parts together have just the labels of the whole.
@@ -130,13 +171,13 @@ The claims are in labels.stet. Proved, for every sheet and every call that retur
 
 It's also proved that no index, lookup or sum in the library's Stet code goes out of range, and that code has no `panic` of its own.
 
-Where the proofs stop:
+The proofs stop short in these places.
 - "Blocked", "in the way" and "collide" mean what the code's own test, `Occupant.blocks`, says. It's proved to catch boxes that overlap each other or an obstacle. That it keeps text off symbols, and objects to nothing else, is only tested.
 - No call is proved to finish, or to have enough memory. Running out of memory in a call that edits the sheet loses it.
 - The R-tree's stack depth, and the ranges of the caller's numbers, are checked at run time.
 - It isn't proved that the more important name gets the room, even on a new sheet. What's proved is that, of the labels that have yet to choose, the most important goes next, and that it never pushes a pin or a label that's at least as important. Where each label ends up is only tested.
 
-Only tested, by examples and by random editing sessions in tests/, which compare every placement with plain models of the repair and of taking back:
+The rest is only tested. `stet test --thorough --scripts` runs the examples, the C++ programs, and random editing sessions that compare every placement with plain models of the repair and of taking back. They check:
 - Which labels an edit lets choose again, how ties between labels and sides are settled, that a label keeps its place from its equals, and that an edit to an automatic label never moves or delays a more important one.
 - That room which a label gives up goes first to those that were waiting for it, even if the same batch edits them.
 - That sending a feature or an obstacle again unchanged does nothing.
