@@ -6,14 +6,13 @@ must only panic explicitly
 
 import ./core/board { Board }
 import ./core/changes { Change, are_changes_between, list_changes, look_alike }
-import ./core/edits {
-  Batch, Edit, Problem, are_acceptable, check_zoom, feature_after, obstacle_after,
-}
+import ./core/edits { Batch, Edit, are_acceptable, feature_after, obstacle_after }
 import ./core/explain { Visibility }
 import ./core/features { Feature, Footprint, Id, Placement, Side, Zoom, stays_in_reach }
 import ./core/geometry { Area, Extent, Rect, Resolution }
 import ./core/locality { is_within_steps }
 import ./core/occupants { Label }
+import ./core/problems { Problem, check_zoom }
 import ./core/receipts { Outcome, Receipt, Versions }
 import ./core/repair
 import ./core/scales { Scales }

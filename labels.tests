@@ -1,7 +1,8 @@
-import ./core/edits { Obstruction, Pair, Pin }
+import ./core/edits { Pin }
 import ./core/explain { Blocker }
 import ./core/features { Feature, Obstacle, Offset, Side }
 import ./core/geometry { Coordinate }
+import ./core/problems { Obstruction, Pair }
 
 const country = Area { west: -100_000, south: -100_000, east: 100_000, north: 100_000 }
 

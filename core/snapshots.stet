@@ -3,9 +3,9 @@
 
 import ./board { Board }
 import ./choice
-import ./edits { Problem, check_sides, check_zoom }
 import ./features { Id, Obstacle }
 import ./occupants { Label }
+import ./problems { Problem, check_sides, check_zoom }
 import ./scales { Scales }
 
 // A sheet's labels and obstacles, in order of id. It has all of them, unless it's in a receipt.

@@ -5,11 +5,11 @@ part proofs/undo
 
 import ./board { Board }
 import ./changes { are_changes_between, has_originals }
-import ./edits { Obstruction, Pair, Problem, check_sides, check_zoom }
 import ./features { Id, Obstacle, Placement }
 import ./gaps { advancing_frees_nothing, only_advances }
 import ./lookout { freed_from, hopeful_without }
 import ./occupants { Label, Occupant, clearance_is_mutual }
+import ./problems { Obstruction, Pair, Problem, check_sides, check_zoom }
 import ./receipts { Outcome, Receipt, Versions, is_difference }
 import ./scales { Scales }
 import ./snapshots { Snapshot }
