@@ -73,7 +73,8 @@ export fn Sheet.apply(edit self, edits: [Edit]) -> List<Change> fails Problem {
   // does any change to the sides of pinned names.
   claim if succeeds and only_rule_out_unused_sides(edits, old @board) { result.is_empty() }
 
-  // **All or nothing.** Edits are refused only if one names what isn't there, or two pins collide.
+  // **All or nothing.** Edits are refused only if one names what isn't there, one leaves a feature
+  // with no side, or two pins collide.
   claim succeeds == are_acceptable(edits, old @board)
   claim if fails { identical(self, old self) }
 

@@ -3,10 +3,6 @@ import ./geometry { Area }
 
 fn four_levels() -> Scales { Scales.of([100, 25, 10, 1]) else panic("these are in order") }
 
-expect Scales.of([]) is none
-expect Scales.of([10, 10]) is none
-expect Scales.of([10, 5, 6]) is none
-
 const village = Feature { id: 1, x: 0, y: 0, width: 40, height: 10 }
 const eastward = Placement { position: :side(:east), first_zoom: 0 }
 

@@ -7,7 +7,8 @@ import ./spans { Cluster, Span }
 
 const max_children = 24
 
-const every_zoom: Zoom = 1 << 56
+// No level comes after this, so an item that lasts until it is never left out for its level.
+const every_zoom: Zoom = Size.largest()
 
 // Only an obstacle has a last level, and only a label has a span.
 pub data Item { id: Id, extent: Extent, last_zoom: Zoom = every_zoom, span: Span = Span {} }
