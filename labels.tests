@@ -3,24 +3,10 @@ import ./core/explain { Blocker }
 import ./core/features { Feature, Obstacle, Offset, Side }
 import ./core/geometry { Coordinate }
 import ./core/problems { Obstruction, Pair }
-
-const country = Area { west: -100_000, south: -100_000, east: 100_000, north: 100_000 }
-
-fn place(id: Id, x: Coordinate, y: Coordinate, importance: Int) -> Feature {
-  Feature { id, x, y, width: 40, height: 10, importance }
+import ./tests/fixtures {
+  automatic, band, city, country, first_of_pair, ground, limited_to, obstacle, on, only, pair,
+  pinned_at, place, restored, ruling_out, second_of_pair, shed, sheet_of, village,
 }
-
-fn on(side: Side, first_zoom: Zoom) -> Placement { Placement { position: :side(side), first_zoom } }
-
-fn sheet_of(features: [Feature]) -> Sheet {
-  var sheet = Sheet.new([100, 10, 1])
-  _ = sheet.apply(features.map(feature => Edit.put_feature(feature)))
-  sheet
-}
-
-// At level 0, the village's point is under the city's name.
-const city = place(1, 0, 0, 9)
-const village = place(2, 1000, 500, 1)
 
 test "a village appears once zooming in has taken it clear of a city" {
   sheet = sheet_of([village, city])
@@ -114,14 +100,10 @@ test "a village appears earlier once the city that held it back has gone" {
   ]
 }
 
-fn lake(id: Id, south: Coordinate, north: Coordinate) -> Obstacle {
-  Obstacle { id, area: Area { ..country, south, north }, margin: 0, first_zoom: 0, last_zoom: 0 }
-}
-
 test "a label waits for an obstacle, and comes back when that's removed" {
   var sheet = sheet_of([city])
   (early, late) = (on(:north_east, 0), on(:north_east, 1))
-  expect sheet.apply([:put_obstacle(lake(1, -5, 5))])
+  expect sheet.apply([:put_obstacle(obstacle(1, band(-5, 5)))])
     == [Change { id: 1, before: early, after: late }]
   expect sheet.apply([:remove_obstacle(1)]) == [Change { id: 1, before: late, after: early }]
 }
@@ -161,8 +143,8 @@ test "a label that's unpinned from an offset holds no place there" {
 // The newcomer has its turn first, and waits for the city, which then moves out of its way.
 test "a new label had no placement before, though one repair places it twice" {
   var sheet = sheet_of([city])
-  northern = Obstacle { ..lake(1, 1, 100), last_zoom: 2 }
-  _ = sheet.apply([:put_obstacle(northern), :put_obstacle(lake(2, -100, -1))])
+  northern = obstacle(1, band(1, 100), last_zoom: 2)
+  _ = sheet.apply([:put_obstacle(northern), :put_obstacle(obstacle(2, band(-100, -1)))])
 
   newcomer = Feature { ..place(2, 100, -50, city.importance), height: 4 }
   expect sheet.apply([:remove_obstacle(1), :put_feature(newcomer)]) == [
@@ -175,7 +157,10 @@ test "a new label had no placement before, though one repair places it twice" {
 // points. Placing this row afresh with the first one turned west would turn every one of them.
 fn dominoes() -> Sheet {
   var sheet = Sheet.new([1])
-  _ = sheet.apply([:put_obstacle(lake(1, 5, 100)), :put_obstacle(lake(2, -100, -5))])
+  _ = sheet.apply([
+    :put_obstacle(obstacle(1, band(5, 100))),
+    :put_obstacle(obstacle(2, band(-100, -5))),
+  ])
   _ = sheet.apply(List.filled_by(100, n => Edit.put_feature(place(Id(n), -50 * n, 0, -n))))
   expect sheet.view(country, 0).count(label => label.placement == on(:east, 0)) == 100
   sheet
@@ -197,14 +182,9 @@ test "a row of dominoes doesn't fall" {
   ]
 }
 
-fn well(id: Id, x: Coordinate) -> Obstacle {
-  area = Area { west: x, south: 0, east: x, north: 0 }
-  Obstacle { id, area, margin: 1, first_zoom: 0, last_zoom: 0 }
-}
-
 test "a domino that an obstacle pushes only topples the next one" {
   var sheet = dominoes()
-  expect sheet.apply([:put_obstacle(well(3, 30))]) == [
+  expect sheet.apply([:put_obstacle(obstacle(3, ground(30, 0, 30, 0), margin: 1))]) == [
     Change { id: 0, before: on(:east, 0), after: on(:west, 0) },
     Change { id: 1, before: on(:east, 0), after: none },
   ]
@@ -213,12 +193,12 @@ test "a domino that an obstacle pushes only topples the next one" {
 test "a domino that's freed only topples the next one" {
   farm = Feature { id: 100, x: -8, y: 0, width: 2, height: 2 }
   (put, remove) = each(
-    (Edit.put_obstacle(well(4, -5)), Edit.remove_obstacle(4)),
+    (Edit.put_obstacle(obstacle(4, ground(-5, 0, -5, 0), margin: 1)), Edit.remove_obstacle(4)),
     (Edit.put_feature(farm), Edit.remove_feature(farm.id)),
   )
 
   var sheet = dominoes()
-  expect sheet.apply([:put_obstacle(well(3, 30)), put])[0]
+  expect sheet.apply([:put_obstacle(obstacle(3, ground(30, 0, 30, 0), margin: 1)), put])[0]
     == Change { id: 0, before: on(:east, 0), after: none }
   expect sheet.apply([remove]).filter(change => change.id != farm.id) == [
     Change { id: 0, before: none, after: on(:west, 0) },
@@ -228,10 +208,10 @@ test "a domino that's freed only topples the next one" {
 
 // At level 0, a well is in the way of the first three dominoes, and a flood covers them all.
 test "a domino that an obstacle held back may topple the next, though a flood still hides it" {
-  banks = [lake(1, 5, 100), lake(2, -100, -5)].map(bank => Obstacle { ..bank, last_zoom: 1 })
-  obstacles = banks + [lake(3, -100, 100), well(4, -40)]
+  lakes = [obstacle(1, band(5, 100), last_zoom: 1), obstacle(2, band(-100, -5), last_zoom: 1)]
+  (flood, well) = (obstacle(3, band(-100, 100)), obstacle(4, ground(-40, 0, -40, 0), margin: 1))
   var sheet = Sheet.new([2, 1])
-  _ = sheet.apply(obstacles.map(obstacle => Edit.put_obstacle(obstacle)))
+  _ = sheet.apply((lakes[..] + [flood, well]).map(one => Edit.put_obstacle(one)))
   _ = sheet.apply(List.filled_by(9, n => Edit.put_feature(place(Id(n), -50 * n, 0, -n))))
   changes = sheet.apply([:pin(Pin { id: 0, placement: on(:west, 1) }), :remove_obstacle(4)])
   expect changes[2..] == [
@@ -261,12 +241,6 @@ test "a city takes the room that a farm leaves, though the farm keeps its side a
     Change { id: 3, before: farm.placement, after: farm.placement },
   ]
 }
-
-fn automatic(id: Id, x: Coordinate, importance: Int, first_zoom: Zoom) -> Label {
-  Label { feature: place(id, x, 0, importance), placement: on(:north_east, first_zoom) }
-}
-
-fn restored(labels: [Label]) -> Sheet { Sheet.restore([10, 1], Snapshot { labels, obstacles: [] }) }
 
 // Past edits have left a city waiting for a farm, and a hamlet is waiting for it too.
 const waiting_city = automatic(1, 0, 900, 1)
@@ -314,16 +288,11 @@ test "a city that never appeared has its pick of the sides that a farm leaves" {
   expect sheet.placement(1) == on(:north_east, 0) and sheet.placement(3) == on(:south_east, 0)
 }
 
-// This is just east of a point at `x`, at level 1 only.
-fn shed_beside(x: Coordinate, south: Coordinate = 2) -> Edit {
-  area = Area { west: x + 10, south, east: x + 11, north: 3 }
-  :put_obstacle(Obstacle { id: 1, area, margin: 0, first_zoom: 1, last_zoom: 1 })
-}
-
 // On its old side, the farm would still be in the city's way, but not in the other's.
 test "a city gets the room that a moved farm turns away from, ahead of a town or a hamlet" {
   var sheet = restored([waiting_city, shown_farm, automatic(3, 350, each(500, 5), 1)])
-  _ = sheet.apply([move_farm(-100), shed_beside(-100)])
+  barn = obstacle(1, ground(-90, 2, -89, 3), first_zoom: 1, last_zoom: 1)
+  _ = sheet.apply([move_farm(-100), :put_obstacle(barn)])
   expect sheet.placement(1) == on(:north_east, 0) and sheet.placement(2) == on(:south_east, 0)
 }
 
@@ -332,7 +301,7 @@ test "a city gets the room that a moved farm turns away from, ahead of a town or
 test "a city gets a farm's room ahead of a hamlet, once a cottage has turned out of its way" {
   (farm, cottage) = (automatic(2, -200, 50, 0), automatic(4, 300, 20, 1))
   labels: List<Label> = [automatic(1, 0, 900, 2), farm, automatic(3, 100, 5, 2), cottage]
-  pond = Obstacle { ..lake(1, 0, 0), area: Area { west: 4200, south: 500, east: 4201, north: 501 } }
+  pond = obstacle(1, ground(4200, 500, 4201, 501))
   var sheet = Sheet.restore([100, 10, 1], Snapshot { labels, obstacles: [pond] })
   _ = sheet.apply([:remove_feature(2)])
   expect sheet.placement(4) == on(:south_east, 0) and sheet.placement(1) == on(:north_east, 0)
@@ -340,13 +309,14 @@ test "a city gets a farm's room ahead of a hamlet, once a cottage has turned out
 
 test "a farm that's moved can't turn into the room that it gave up" {
   var sheet = restored([waiting_city, shown_farm])
-  _ = sheet.apply([move_farm(450), shed_beside(450, south: -3)])
+  barn = obstacle(1, ground(460, -3, 461, 3), first_zoom: 1, last_zoom: 1)
+  _ = sheet.apply([move_farm(450), :put_obstacle(barn)])
   expect sheet.placement(1) == on(:north_east, 0) and sheet.placement(2) == on(:south_west, 0)
 }
 
 test "a city that's waiting for a farm still turns if the same batch pushes it" {
   var sheet = restored([waiting_city, shown_farm, waiting_hamlet])
-  _ = sheet.apply([:remove_feature(2), shed_beside(0)])
+  _ = sheet.apply([:remove_feature(2), :put_obstacle(shed)])
   expect sheet.placement(1) == on(:south_east, 0) and sheet.placement(3) == on(:north_east, 0)
 }
 
@@ -358,7 +328,7 @@ test "pinning a label where it is changes no other" {
     each(Edit.pin(Pin { id: 1, placement: on(:north_east, 0) }), Edit.put_feature(pinned.feature)),
   ]
 
-  if each(false, true) { edits.push(shed_beside(0)) }
+  if each(false, true) { edits.push(:put_obstacle(shed)) }
 
   var sheet = restored([town, waiting])
   expect sheet.apply(edits) == []
@@ -368,9 +338,10 @@ test "pinning a label where it is changes no other" {
 test "a small obstacle turns a city, unless the same batch pins the city where it is" {
   town = automatic(1, 0, 900, 0)
   var turned = restored([town]), pinned = restored([town])
-  expect turned.apply([shed_beside(0)])
+  expect turned.apply([:put_obstacle(shed)])
     == [Change { id: 1, before: on(:north_east, 0), after: on(:south_east, 0) }]
-  expect pinned.apply([shed_beside(0), :pin(Pin { id: 1, placement: on(:north_east, 0) })]) == []
+  expect pinned.apply([:put_obstacle(shed), :pin(Pin { id: 1, placement: on(:north_east, 0) })])
+    == []
 }
 
 test "two pins are refused though one's text only covers the other's point" {
@@ -394,7 +365,7 @@ test "a hidden label names what blocks each of its sides" {
 
 test "an obstacle that only appears closer in is named too" {
   var sheet = sheet_of([Feature { ..city, min_zoom: 1 }])
-  _ = sheet.apply([:put_obstacle(Obstacle { ..lake(7, -5, 5), first_zoom: 2, last_zoom: 2 })])
+  _ = sheet.apply([:put_obstacle(obstacle(7, band(-5, 5), first_zoom: 2, last_zoom: 2))])
   expect sheet.explain(1, 0) == :not_wanted_until(1)
   expect sheet.explain(1, 1)
     == :blocked(Side.all.map(side => Blocker { side, kind: :obstacle, id: 7, last_zoom: 2 }))
@@ -433,7 +404,7 @@ test "a snapshot can be restored with other resolutions, if it breaks no rule" {
 
 test "a snapshot with a repeated id or a missing level is refused" {
   Snapshot { labels, .. } = sheet_of([city, village]).snapshot()
-  lakes: List<Obstacle> = [lake(7, 0, 0), lake(7, 1, 1)]
+  lakes: List<Obstacle> = [obstacle(7, band(0, 0)), obstacle(7, band(1, 1))]
   expect Sheet.restore([100], Snapshot { labels, obstacles: [] }) fails :unsupported_zoom(1)
   expect Sheet.restore([100, 10], Snapshot {
     labels: labels + labels,
@@ -446,14 +417,7 @@ test "a snapshot with a repeated id or a missing level is refused" {
   expect Sheet.restore([100], Snapshot { labels: [], obstacles: [deep] }) fails :unsupported_zoom(1)
 }
 
-const first_of_pair = automatic(1, 0, 900, 0)
-const second_of_pair = automatic(2, 100, 5, 1)
-
-fn only(labels: [Label]) -> Snapshot { Snapshot { labels, obstacles: [] } }
-
-fn pinned_at(label: Label, placement: Placement) -> Label {
-  Label { feature: Feature { ..label.feature, pin: placement }, placement }
-}
+fn Sheet.receipt_for(edit self, edits: [Edit]) -> Receipt { @apply_with_receipt(edits).receipt }
 
 test "a receipt has what was edited and what the repair changed, as it was before and after" {
   var sheet = restored([first_of_pair, second_of_pair, automatic(3, 9000, 5, 0)])
@@ -473,10 +437,6 @@ test "a receipt has differences that aren't drawn" {
     receipt: Receipt { before: only([first_of_pair]), after: only([demoted]) },
   }
 }
-
-fn pair() -> Sheet { restored([first_of_pair, second_of_pair]) }
-
-fn Sheet.receipt_for(edit self, edits: [Edit]) -> Receipt { @apply_with_receipt(edits).receipt }
 
 test "a pin is taken back just once, and taking back the new receipt is a redo" {
   (early, late, turned) = (on(:north_east, 0), on(:north_east, 1), on(:south_west, 0))
@@ -526,14 +486,6 @@ test "a label can't return to room that a later one has taken" {
   expect sheet.snapshot() == only([newcomer])
 }
 
-const shed = Obstacle {
-  id: 7,
-  area: Area { west: 10, south: 2, east: 11, north: 3 },
-  margin: 0,
-  first_zoom: 1,
-  last_zoom: 1,
-}
-
 test "an obstacle can return under a pin, but not under an automatic label" {
   var sheet = Sheet.restore([10, 1], Snapshot { labels: [], obstacles: [shed] })
   receipt = sheet.receipt_for([:remove_obstacle(7)])
@@ -552,9 +504,8 @@ test "an automatic label can't return onto a later obstacle" {
 }
 
 test "labels that were waiting for what's taken back appear earlier, but don't change side" {
-  area = Area { west: -5000, south: -5000, east: 5000, north: 5000 }
   var sheet = restored([])
-  receipt = sheet.receipt_for([:put_obstacle(Obstacle { ..lake(7, 0, 0), area })])
+  receipt = sheet.receipt_for([:put_obstacle(obstacle(7, ground(-5000, -5000, 5000, 5000)))])
   _ = sheet.apply([:put_feature(first_of_pair.feature), :put_feature(second_of_pair.feature)])
   flooded = sheet.snapshot()
   expect flooded.labels == [automatic(1, 0, 900, 1), second_of_pair]
@@ -651,14 +602,8 @@ test "room that's left by going back goes by importance, and then to the label t
   expect sheet.view(country, 0).map(label => label.id) == [winner]
 }
 
-const riverside = first_of_pair.feature
-
-fn Feature.ruling_out(self, sides: [Side]) -> Feature {
-  Feature { ..self, ruled_out: u8(sides.sum(side => 1 << Int(side))) }
-}
-
 test "a receipt has a change to the ruled-out sides, though nothing is drawn differently" {
-  limited = Label { ..first_of_pair, feature: riverside.ruling_out([:south_west]) }
+  limited = Label { ..first_of_pair, feature: ruling_out(first_of_pair.feature, [:south_west]) }
   var sheet = restored([first_of_pair])
   outcome = sheet.apply_with_receipt([:put_feature(limited.feature)])
   expect outcome.changes == [] and sheet.snapshot() == only([limited])
@@ -669,9 +614,12 @@ test "a receipt has a change to the ruled-out sides, though nothing is drawn dif
 
 test "a feature that rules out all eight sides is refused in an edit, a snapshot or a receipt" {
   placement = each(none, some(on(:north_east, 0)))
-  feature = Feature { ..place(2, 9000, 0, 5).ruling_out(Side.all), pin: each(none, placement) }
+  feature = Feature { ..ruling_out(place(2, 9000, 0, 5), Side.all), pin: each(none, placement) }
   var sheet = restored([])
-  expect sheet.apply([:put_feature(riverside), :put_feature(feature)]) fails :no_side_left(2)
+  expect sheet.apply([
+    :put_feature(first_of_pair.feature),
+    :put_feature(feature),
+  ]) fails :no_side_left(2)
   expect sheet.apply([:put_feature(feature), :remove_feature(2)]) fails :no_side_left(2)
 
   saved = only([Label { feature, placement }])
@@ -681,20 +629,10 @@ test "a feature that rules out all eight sides is refused in an edit, a snapshot
   expect sheet.snapshot() == only([])
 }
 
-fn Feature.leaving(self, sides: [Side]) -> Feature {
-  @ruling_out(Side.all.filter(side => not sides.has(side)))
-}
-
-// This covers all that's north of `south`, around the origin.
-fn flood(south: Coordinate, last_zoom: Zoom) -> Edit {
-  area = Area { west: -5000, south, east: 5000, north: 5000 }
-  :put_obstacle(Obstacle { id: 7, area, margin: 0, first_zoom: 0, last_zoom })
-}
-
 test "a name takes the first of the sides that are left" {
   (feature, side) = each(
-    (riverside.ruling_out([:north_east, :south_east, :east]), Side.north_west),
-    (riverside.leaving([:south]), Side.south),
+    (ruling_out(first_of_pair.feature, [:north_east, :south_east, :east]), Side.north_west),
+    (limited_to(first_of_pair.feature, [:south]), Side.south),
   )
 
   var sheet = restored([])
@@ -704,24 +642,30 @@ test "a name takes the first of the sides that are left" {
 
 test "a name leaves a side that's ruled out, and doesn't return just because it's allowed" {
   var sheet = restored([first_of_pair])
-  expect sheet.apply([:put_feature(riverside.ruling_out([:north_east]))])
+  expect sheet.apply([:put_feature(ruling_out(first_of_pair.feature, [:north_east]))])
     == [Change { id: 1, before: on(:north_east, 0), after: on(:south_east, 0) }]
-  expect sheet.apply([:put_feature(riverside)]) == [] and sheet.placement(1) == on(:south_east, 0)
+  expect sheet.apply([:put_feature(first_of_pair.feature)]) == []
+    and sheet.placement(1) == on(:south_east, 0)
 }
 
 test "a name waits for what blocks the sides that are left, however free the others are" {
   left: List<Side> = [:north_east, :north_west]
+  flood = obstacle(7, ground(-5000, 1, 5000, 5000))
   var sheet = restored([])
-  _ = sheet.apply([flood(1, last_zoom: 0), :put_feature(riverside.leaving(left))])
+  _ = sheet.apply([:put_obstacle(flood), :put_feature(limited_to(first_of_pair.feature, left))])
   expect sheet.explain(1, 0)
     == :blocked(left.map(side => Blocker { side, kind: :obstacle, id: 7, last_zoom: 0 }))
-  expect sheet.apply([:put_feature(riverside)])
+  expect sheet.apply([:put_feature(first_of_pair.feature)])
     == [Change { id: 1, before: on(:north_east, 1), after: on(:south_east, 0) }]
 }
 
 test "a name stays hidden until one of the sides that are left comes free" {
+  flood = obstacle(7, ground(-5000, 1, 5000, 5000), last_zoom: 1)
   var sheet = restored([])
-  _ = sheet.apply([flood(1, last_zoom: 1), :put_feature(riverside.leaving([:north_west, :north]))])
+  _ = sheet.apply([
+    :put_obstacle(flood),
+    :put_feature(limited_to(first_of_pair.feature, [:north_west, :north])),
+  ])
   expect sheet.placement(1) is none
   expect Sheet.restore([10, 1], sheet.snapshot()).snapshot() == sheet.snapshot()
   expect sheet.apply([:remove_obstacle(7)])
@@ -731,16 +675,17 @@ test "a name stays hidden until one of the sides that are left comes free" {
 test "a greater name doesn't make way for one that has only one side left" {
   var sheet = restored([])
   _ = sheet.apply([
-    :put_feature(riverside),
-    :put_feature(place(2, 100, 0, 5).leaving([:north_east])),
+    :put_feature(first_of_pair.feature),
+    :put_feature(limited_to(place(2, 100, 0, 5), [:north_east])),
   ])
   expect sheet.placement(1) == on(:north_east, 0) and sheet.placement(2) == on(:north_east, 1)
 }
 
 test "a hidden name takes a side that's left when a receipt is taken back on a restored sheet" {
+  flood = obstacle(7, ground(-5000, -5000, 5000, 5000), last_zoom: 1)
   var sheet = restored([])
-  receipt = sheet.receipt_for([flood(-5000, last_zoom: 1)])
-  _ = sheet.apply([:put_feature(riverside.ruling_out([:north_east, :south_east]))])
+  receipt = sheet.receipt_for([:put_obstacle(flood)])
+  _ = sheet.apply([:put_feature(ruling_out(first_of_pair.feature, [:north_east, :south_east]))])
   var reopened = Sheet.restore([10, 1], sheet.snapshot())
   expect reopened.take_back(receipt).changes
     == [Change { id: 1, before: none, after: on(:north_west, 0) }]
@@ -749,7 +694,8 @@ test "a hidden name takes a side that's left when a receipt is taken back on a r
 test "a snapshot or a receipt that has a name on a ruled-out side is refused" {
   var sheet = restored([first_of_pair])
   sound = sheet.snapshot()
-  altered = only([Label { ..first_of_pair, feature: riverside.ruling_out([:north_east]) }])
+  altered =
+    only([Label { ..first_of_pair, feature: ruling_out(first_of_pair.feature, [:north_east]) }])
   expect Sheet.restore([10, 1], altered) fails :misplaced_label(1)
   expect sheet.take_back(Receipt { before: altered, after: sound }) fails :impossible_placement(1)
   expect sheet.take_back(Receipt { before: sound, after: altered }) fails :impossible_placement(1)
@@ -758,7 +704,7 @@ test "a snapshot or a receipt that has a name on a ruled-out side is refused" {
 
 test "a pin holds a name on a ruled-out side, until it's unpinned" {
   placement = on(:north_east, 0)
-  limited = riverside.ruling_out([:north_east])
+  limited = ruling_out(first_of_pair.feature, [:north_east])
   var sheet = restored([first_of_pair])
   expect sheet.apply([:put_feature(limited), :pin(Pin { id: 1, placement })]) == []
 
@@ -773,8 +719,8 @@ test "a pin holds a name on a ruled-out side, until it's unpinned" {
 // With a turn, the second of the pair would go south-east. These are only on its south-west side.
 test "the going of what only blocked a ruled-out side is no reason to choose again" {
   hut = Feature { id: 3, x: -250, y: -90, width: 2, height: 2, importance: 50 }
-  pond = Obstacle { ..lake(7, 0, 0), area: Area { west: -200, south: -90, east: -190, north: -80 } }
-  limited = Label { ..second_of_pair, feature: second_of_pair.feature.ruling_out([:south_west]) }
+  pond = obstacle(7, ground(-200, -90, -190, -80))
+  limited = Label { ..second_of_pair, feature: ruling_out(second_of_pair.feature, [:south_west]) }
   labels: List<Label> = [first_of_pair, limited, Label { ..first_of_pair, feature: hut }]
   var sheet = Sheet.restore([10, 1], Snapshot { labels, obstacles: [pond] })
   _ = sheet.apply([each(Edit.remove_feature(3), Edit.remove_obstacle(7))])
@@ -786,7 +732,7 @@ test "a name holds no place against an equal on a side that's now ruled out" {
   var sheet = restored([equal, first_of_pair])
   _ = sheet.apply([
     :put_feature(Feature { ..equal.feature, x: 100 }),
-    :put_feature(riverside.ruling_out([:north_east])),
+    :put_feature(ruling_out(first_of_pair.feature, [:north_east])),
   ])
 
   expect sheet.placement(0) == on(:north_east, 0) and sheet.placement(1) == on(:south_east, 0)
@@ -794,12 +740,12 @@ test "a name holds no place against an equal on a side that's now ruled out" {
 
 test "a city gets the room of a moved farm that can't stay on its old side" {
   var sheet = restored([waiting_city, shown_farm, waiting_hamlet])
-  _ = sheet.apply([:put_feature(Feature { ..shown_farm.feature, x: 101 }.leaving([:north]))])
+  _ = sheet.apply([:put_feature(limited_to(Feature { ..shown_farm.feature, x: 101 }, [:north]))])
   expect sheet.placement(1) == on(:north_east, 0) and sheet.placement(2) == on(:north, 1)
 }
 
 test "a farm that has to leave a ruled-out side gives up its room, at once or when it's unpinned" {
-  limited = Label { ..shown_farm, feature: shown_farm.feature.ruling_out([:north_east]) }
+  limited = Label { ..shown_farm, feature: ruling_out(shown_farm.feature, [:north_east]) }
   (farm, leaving) = each(
     (shown_farm, Edit.put_feature(limited.feature)),
     (pinned_at(limited, on(:north_east, 0)), Edit.unpin(2)),
@@ -818,7 +764,7 @@ const pinned_port = pinned_at(automatic(2, 9000, 50, 0), on(:south_west, 0))
 
 test "a town that's sent again without its pin isn't displaced by a new city" {
   placement = on(:south_west, 0)
-  limited = market_town.feature.ruling_out([:north_east, :east, :south_east])
+  limited = ruling_out(market_town.feature, [:north_east, :east, :south_east])
   var sheet = restored([])
   _ = sheet.apply([:put_feature(market_town.feature), :pin(Pin { id: 1, placement })])
   expect sheet.apply([:put_feature(limited)]) == []
@@ -844,7 +790,7 @@ test "a pin moves with its feature, unless it would then collide with another" {
 }
 
 test "a pin is kept when its side is ruled out, but not past an unpinning or a removal" {
-  ruling = Edit.put_feature(market_town.feature.ruling_out([:south_west]))
+  ruling = Edit.put_feature(ruling_out(market_town.feature, [:south_west]))
   var sheet = restored([pinned_town, pinned_port])
   changes = if each(false, true) {
     sheet.apply([each(Edit.unpin(1), Edit.remove_feature(1)), ruling])
@@ -879,17 +825,18 @@ test "a pin from earlier in the batch is kept, and goes when the batch is taken 
 // With a turn, the second of the pair would go south-east.
 test "ruling out a side that a name isn't on, or allowing it again, turns no neighbor" {
   var sheet = restored([first_of_pair, automatic(2, 100, 50, 1)])
-  expect sheet.apply([:put_feature(riverside.ruling_out([:south_west]))]) == []
-  expect sheet.apply([:put_feature(riverside)]) == []
+  expect sheet.apply([:put_feature(ruling_out(first_of_pair.feature, [:south_west]))]) == []
+  expect sheet.apply([:put_feature(first_of_pair.feature)]) == []
 
   pinning = Edit.pin(Pin { id: 1, placement: on(:north_east, 0) })
-  edits: List<Edit> = [pinning, :put_feature(riverside.ruling_out([:north_east]))]
+  edits: List<Edit> = [pinning, :put_feature(ruling_out(first_of_pair.feature, [:north_east]))]
   for batch in edits.chunks(each(1, 2)) { expect sheet.apply(batch) == [] }
-  expect sheet.apply([:put_feature(riverside)]) == [] and sheet.placement(2) == on(:north_east, 1)
+  expect sheet.apply([:put_feature(first_of_pair.feature)]) == []
+    and sheet.placement(2) == on(:north_east, 1)
 }
 
 test "ruling out a side that a name isn't on doesn't turn it, unless it's also reconsidered" {
-  ruling = Edit.put_feature(second_of_pair.feature.ruling_out([:south_west]))
+  ruling = Edit.put_feature(ruling_out(second_of_pair.feature, [:south_west]))
   var alone = pair(), reconsidered = pair()
   expect alone.apply([ruling]) == []
   expect reconsidered.apply([ruling, :reconsider(2)])
@@ -898,12 +845,17 @@ test "ruling out a side that a name isn't on doesn't turn it, unless it's also r
 
 // A lake keeps a city from level 0 on its one side, and the village is waiting for the city.
 test "allowing a side lets neighbors choose only if the batch lets the name appear earlier" {
-  limited = Label { feature: riverside.leaving([:north_east]), placement: on(:north_east, 1) }
+  limited = Label {
+    feature: limited_to(first_of_pair.feature, [:north_east]),
+    placement: on(:north_east, 1),
+  }
+
   labels: List<Label> = [limited, automatic(2, 100, 5, 2)]
-  var sheet = Sheet.restore([100, 10, 1], Snapshot { labels, obstacles: [lake(1, 1, 100)] })
-  allowing = Edit.put_feature(riverside.leaving([:north_east, :south_west]))
+  var sheet =
+    Sheet.restore([100, 10, 1], Snapshot { labels, obstacles: [obstacle(1, band(1, 100))] })
+  allowing = Edit.put_feature(limited_to(first_of_pair.feature, [:north_east, :south_west]))
   if each(false, true) {
-    expect sheet.apply([allowing, :put_obstacle(lake(2, -100, -1))]) == []
+    expect sheet.apply([allowing, :put_obstacle(obstacle(2, band(-100, -1)))]) == []
   } else {
     _ = sheet.apply([allowing])
     expect sheet.placement(1) == on(:south_west, 0) and sheet.placement(2) == on(:south_east, 0)
@@ -913,7 +865,7 @@ test "allowing a side lets neighbors choose only if the batch lets the name appe
 test "a domino that's allowed a side which is of no use to it doesn't topple the next" {
   third = place(2, -100, 0, -2)
   var sheet = dominoes()
-  _ = sheet.apply([:put_feature(third.ruling_out([:north]))])
+  _ = sheet.apply([:put_feature(ruling_out(third, [:north]))])
   changes = sheet.apply([:pin(Pin { id: 0, placement: on(:west, 0) }), :put_feature(third)])
   expect changes[2..] == [Change { id: 2, before: on(:east, 0), after: none }]
 }
@@ -922,13 +874,12 @@ test "a domino that's allowed a side which is of no use to it doesn't topple the
 test "a city gets the room that it was waiting for, though the same batch edits it" {
   rival = Label { feature: place(4, 90, 70, 900), placement: on(:north_west, 0) }
   labels: List<Label> = [waiting_city, shown_farm, waiting_hamlet, rival]
-  area = Area { west: -5000, south: -5000, east: 5000, north: 0 }
-  sea = Obstacle { ..lake(8, 0, 0), area }
-  river = Obstacle { ..sea, id: 7, area: Area { ..area, south: 110, north: 120 } }
+  sea = obstacle(8, ground(-5000, -5000, 5000, 0))
+  river = obstacle(7, ground(-5000, 110, 5000, 120))
   edited = each(
     Feature { ..waiting_city.feature, width: 39 },
     Feature { ..waiting_city.feature, x: 1 },
-    waiting_city.feature.ruling_out([:south_west]),
+    ruling_out(waiting_city.feature, [:south_west]),
   )
 
   var sheet = Sheet.restore([10, 1], Snapshot { labels, obstacles: [sea] })
@@ -939,8 +890,8 @@ test "a city gets the room that it was waiting for, though the same batch edits 
 
 // While the rival holds its place, the best that the city can do is south-east from level 1.
 test "an edited city doesn't turn away from its room because of an equal that's about to go" {
-  limited = riverside.leaving([:north_east, :south_east])
-  rival = place(4, 90, 70, 900).leaving([:north_west])
+  limited = limited_to(first_of_pair.feature, [:north_east, :south_east])
+  rival = limited_to(place(4, 90, 70, 900), [:north_west])
   labels: List<Label> = [
     Label { feature: limited, placement: on(:north_east, 2) },
     shown_farm,
@@ -948,10 +899,11 @@ test "an edited city doesn't turn away from its room because of an equal that's 
     Label { feature: rival, placement: on(:north_west, 0) },
   ]
 
-  var sheet = Sheet.restore([100, 10, 1], Snapshot { labels, obstacles: [lake(8, -5000, 0)] })
+  var sheet =
+    Sheet.restore([100, 10, 1], Snapshot { labels, obstacles: [obstacle(8, band(-5000, 0))] })
   _ = sheet.apply([
     :remove_feature(2),
-    :put_obstacle(Obstacle { ..lake(7, 110, 120), first_zoom: 1, last_zoom: 1 }),
+    :put_obstacle(obstacle(7, band(110, 120), first_zoom: 1, last_zoom: 1)),
     :put_feature(Feature { ..limited, width: 39 }),
   ])
 
