@@ -4,7 +4,7 @@
 import ./core/explain { Blocker }
 import ./core/features { Offset }
 import ./core/geometry { Coordinate }
-import ./tests/fixtures { band, city, country, obstacle, on, place, sheet_of, village }
+import ./tests/support/fixtures { band, city, country, obstacle, on, place, sheet_of, village }
 
 fn strip_to(east: Coordinate) -> Area { Area { west: -100, south: -100, east, north: 100 } }
 

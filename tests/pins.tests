@@ -7,7 +7,7 @@ import ../core/occupants { Label }
 import ../core/problems { Pair }
 import ../core/receipts { Outcome, Receipt }
 import ../labels { Sheet }
-import ./fixtures {
+import ./support/fixtures {
   automatic, city, first_of_pair, on, only, pinned_at, place, restored, ruling_out, shed, sheet_of,
   village,
 }

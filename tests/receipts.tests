@@ -8,7 +8,7 @@ import ../core/problems { Obstruction, Pair, Problem }
 import ../core/receipts { Outcome, Receipt }
 import ../core/snapshots { Snapshot }
 import ../labels { Sheet }
-import ./fixtures {
+import ./support/fixtures {
   automatic, country, first_of_pair, ground, obstacle, on, only, pair, pinned_at, restored,
   ruling_out, second_of_pair, shed,
 }

@@ -8,7 +8,7 @@ import ../core/occupants { Label }
 import ../core/receipts { Receipt }
 import ../core/snapshots { Snapshot }
 import ../labels { Sheet }
-import ./fixtures {
+import ./support/fixtures {
   automatic, band, first_of_pair, ground, limited_to, obstacle, on, only, pair, place, restored,
   ruling_out, second_of_pair,
 }

@@ -3,7 +3,7 @@
 import ../core/features { Obstacle, Offset, Placement }
 import ../core/snapshots { Snapshot }
 import ../labels { Sheet }
-import ./fixtures { band, city, obstacle, on, sheet_of, village }
+import ./support/fixtures { band, city, obstacle, on, sheet_of, village }
 
 test "a restored sheet keeps a side that placing it afresh wouldn't choose" {
   var sheet = sheet_of([village])

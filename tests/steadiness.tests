@@ -4,7 +4,7 @@ import ../core/changes { Change }
 import ../core/edits { Edit, Pin }
 import ../core/features { Feature, Id, Offset, Placement }
 import ../labels { Sheet }
-import ./fixtures {
+import ./support/fixtures {
   automatic, band, city, country, first_of_pair, ground, obstacle, on, place, restored, ruling_out,
   sheet_of, village,
 }

@@ -7,7 +7,7 @@ import ../core/geometry { Coordinate }
 import ../core/occupants { Label }
 import ../core/snapshots { Snapshot }
 import ../labels { Sheet }
-import ./fixtures {
+import ./support/fixtures {
   automatic, band, city, first_of_pair, ground, limited_to, obstacle, on, pinned_at, place,
   restored, ruling_out, shed, sheet_of, village,
 }

@@ -1,11 +1,11 @@
 // The places, obstacles and sheets that the examples share.
 
-import ../core/edits { Edit }
-import ../core/features { Feature, Id, Obstacle, Placement, Side, Zoom }
-import ../core/geometry { Area, Coordinate, Pixels }
-import ../core/occupants { Label }
-import ../core/snapshots { Snapshot }
-import ../labels { Sheet }
+import ../../core/edits { Edit }
+import ../../core/features { Feature, Id, Obstacle, Placement, Side, Zoom }
+import ../../core/geometry { Area, Coordinate, Pixels }
+import ../../core/occupants { Label }
+import ../../core/snapshots { Snapshot }
+import ../../labels { Sheet }
 
 pub const country = Area { west: -100_000, south: -100_000, east: 100_000, north: 100_000 }
 

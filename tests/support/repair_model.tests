@@ -1,7 +1,7 @@
 // A slow, plain account of a repair, which says where each label should be after a batch of edits.
 
-import ../core/explain { Blocker, BlockerKind }
-import ../core/features { Feature, Id, Placement, Position }
+import ../../core/explain { Blocker, BlockerKind }
+import ../../core/features { Feature, Id, Placement, Position }
 import ./model { Model, is_allowed, sides_left }
 
 pub fn first_zoom(model: Model, id: Id) -> Size {

@@ -1,8 +1,8 @@
 // A slow, plain account of a sheet. It shares only its types with the library, and has no index.
 
-import ../core/explain { Blocker, BlockerKind }
-import ../core/features { Feature, Id, Obstacle, Placement, Position, Side, Zoom }
-import ../core/geometry { Area, Rect, Resolution }
+import ../../core/explain { Blocker, BlockerKind }
+import ../../core/features { Feature, Id, Obstacle, Placement, Position, Side, Zoom }
+import ../../core/geometry { Area, Rect, Resolution }
 
 pub data Model {
   resolutions: List<Resolution>,

@@ -1,10 +1,10 @@
 // A slow, plain account of taking back a receipt. The only damage that it knows of is a name on a
 // side that's ruled out.
 
-import ../core/features { Id }
-import ../core/occupants { Label }
-import ../core/problems { Obstruction, Pair, Problem }
-import ../core/receipts { Receipt }
+import ../../core/features { Id }
+import ../../core/occupants { Label }
+import ../../core/problems { Obstruction, Pair, Problem }
+import ../../core/receipts { Receipt }
 import ./model { Model, is_allowed }
 import ./repair_model { fill_gaps }
 
