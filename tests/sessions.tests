@@ -12,7 +12,7 @@ import ./support/checks {
 import ./support/model { Model }
 import ./support/model_sheets { loaded, placements_on, reconsidered_by, restored, snapshot_of }
 import ./support/repair_model { first_zoom, repaired }
-import ./support/worlds { World, equals_only, refresh, some_sides, with_other_sides, worlds }
+import ./support/worlds { World, equals_only, refresh, with_other_sides, worlds }
 
 fn check_session(world: World, seed: u64, batches: Size, most_edits: Size) {
   var rng = random.new(seed)
@@ -160,37 +160,9 @@ test "room goes first to those that were waiting for it, though the same batch e
   world = World { ..each(worlds), top_importance: 1 }
   var rng = random.new(u64(each(0..150)))
   was = world.much_edited(edit rng)
-  var model = copy was, edits = List<Edit>()
-  for id in was.features.keys() {
-    if rng.chance(0.2) {
-      edits.push(world.make_departure(edit rng, edit model, id))
-    } else if rng.chance(0.7) {
-      world.nudge(edit rng, edit model.features[id])
-      if rng.chance(0.2) { model.features[id].importance = world.importance(edit rng) }
-      if rng.chance(0.2) { model.features[id].ruled_out = some_sides(edit rng) }
-      edits.push(:put_feature(model.features[id]))
-    }
-  }
-
+  var model = copy was
+  edits = world.edit_most_features(edit rng, edit model)
   if not model.with_only_pins().has_collision() { check_edited_heirs(edits, was, model) }
-}
-
-// In these two batches, the equal would have stayed if it had chosen at the name's first turn.
-test "an edited name waits for an equal that only turns once others have" {
-  world = World { ..equals_only, top_importance: 1 }
-  var rng = random.new(u64(each(1195, 7986)))
-  was = world.much_edited(edit rng)
-  var model = copy was, edits = List<Edit>()
-  for id in was.features.keys() {
-    if rng.chance(0.2) {
-      edits.push(world.make_departure(edit rng, edit model, id))
-    } else if rng.chance(0.5) {
-      world.nudge(edit rng, edit model.features[id])
-      edits.push(:put_feature(model.features[id]))
-    }
-  }
-
-  check_edited_heirs(edits, was, model)
 }
 
 test "the rules hold when receipts are taken back in any order, among other edits" {

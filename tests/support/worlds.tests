@@ -51,12 +51,10 @@ fn World.placement(self, edit rng: Rng) -> Placement {
   Placement { position, first_zoom: rng.below(@resolutions.size) }
 }
 
-pub fn World.importance(self, edit rng: Rng) -> Int {
-  rng.between(-@top_importance, @top_importance)
-}
+fn World.importance(self, edit rng: Rng) -> Int { rng.between(-@top_importance, @top_importance) }
 
 // Returns anything from none of the sides to all but one.
-pub fn some_sides(edit rng: Rng) -> Sides {
+fn some_sides(edit rng: Rng) -> Sides {
   var sides = Side.all.map(side => bit(side))
   rng.shuffle(edit sides)
   u8(sides[..rng.below(8)].sum())
@@ -97,7 +95,7 @@ pub fn World.much_edited(self, edit rng: Rng) -> Model {
 }
 
 // Changes just one field, so that a change to another can't cover for it.
-pub fn World.nudge(self, edit rng: Rng, edit feature: Feature) {
+fn World.nudge(self, edit rng: Rng, edit feature: Feature) {
   match rng.below(6) {
     0 => feature.x += rng.between(-5, 5)
     1 => feature.y += rng.between(-5, 5)
@@ -177,6 +175,23 @@ pub fn World.make_departure(self, edit rng: Rng, edit model: Model, id: Id) -> E
   }
 
   :put_feature(model.features[id])
+}
+
+// Makes a small edit to most of the model's features, and returns the edits.
+pub fn World.edit_most_features(self, edit rng: Rng, edit model: Model) -> List<Edit> {
+  var edits = List<Edit>()
+  for id in model.features.keys() {
+    if rng.chance(0.2) {
+      edits.push(@make_departure(edit rng, edit model, id))
+    } else if rng.chance(0.7) {
+      @nudge(edit rng, edit model.features[id])
+      if rng.chance(0.2) { model.features[id].importance = @importance(edit rng) }
+      if rng.chance(0.2) { model.features[id].ruled_out = some_sides(edit rng) }
+      edits.push(:put_feature(model.features[id]))
+    }
+  }
+
+  edits
 }
 
 // Gives some features other ruled-out sides, but takes no automatic label off its own.
