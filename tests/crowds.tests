@@ -4,7 +4,7 @@ import ../core/edits { Edit }
 import ../core/features { Feature, Id, Placement, TextSize }
 import ../core/geometry { Coordinate, Pixels, Resolution }
 import ./support/checks { check_edited_heirs }
-import ./support/fixtures { on }
+import ./support/fixtures { on, ruling_out }
 import ./support/model { Model }
 import ./support/model_sheets { placements_on, restored }
 
@@ -82,4 +82,29 @@ test "an edited name lets an equal that may turn choose first, though that one t
   edited.features[6] = Feature { ..was.features[6], x: -17, y: 23 }
   placements = placements_after(was, edited)
   expect placements[3] == on(:south_east, 4) and placements[5] == on(:north_west, 0)
+}
+
+// If 3 didn't count as giving up its room, it would take south-west from level 0, and 2 would wait.
+test "a name that's unpinned from a ruled-out side gives up its room" {
+  (first, second, third, fourth) = (
+    ruling_out(name(1, (-10, 9), (10, 5), importance: 0, symbol_radius: 0), [:north_east]),
+    ruling_out(name(2, (22, -26), (11, 6), importance: 0, symbol_radius: 1), [:north_east, :north]),
+    ruling_out(name(3, (18, -19), (4, 6), importance: 0, symbol_radius: 0), [:south_east]),
+    ruling_out(name(4, (35, -26), (7, 3), importance: 1, symbol_radius: 1), [:south_east, :west]),
+  )
+
+  was = model_of(
+    [8, 4, 2, 1],
+    [
+      (first, on(:south_east, 0)),
+      (second, on(:south_east, 3)),
+      (Feature { ..third, pin: on(:south_east, 1) }, on(:south_east, 1)),
+      (fourth, on(:north_east, 2)),
+    ],
+  )
+
+  var sheet = restored(was)
+  _ = sheet.apply([:unpin(3)])
+  expect sheet.placement(1) == on(:north_west, 0) and sheet.placement(2) == on(:south_east, 0)
+  expect sheet.placement(3) == on(:south_west, 1) and sheet.placement(4) == on(:north_east, 0)
 }

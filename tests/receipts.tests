@@ -2,15 +2,15 @@
 
 import ../core/changes { Change }
 import ../core/edits { Edit, Pin }
-import ../core/features { Feature, Id, Obstacle, Offset, Placement }
+import ../core/features { Feature, Id, Obstacle }
 import ../core/occupants { Label }
 import ../core/problems { Obstruction, Pair, Problem }
 import ../core/receipts { Outcome, Receipt }
 import ../core/snapshots { Snapshot }
 import ../labels { Sheet }
 import ./support/fixtures {
-  automatic, country, first_of_pair, ground, obstacle, on, only, pair, pinned_at, restored,
-  ruling_out, second_of_pair, shed,
+  automatic, country, first_of_pair, ground, no_offset, obstacle, on, only, pair, pinned_at,
+  restored, ruling_out, second_of_pair, shed,
 }
 
 fn Sheet.receipt_for(edit self, edits: [Edit]) -> Receipt { @apply_with_receipt(edits).receipt }
@@ -126,6 +126,15 @@ test "a pin that changed nothing that's drawn still has to be taken back first" 
   expect sheet.snapshot() == pair().snapshot()
 }
 
+test "taking back one receipt makes another stale, if it lets that one's label appear earlier" {
+  var sheet = restored([])
+  flooding = sheet.receipt_for([:put_obstacle(obstacle(7, ground(-5000, -5000, 5000, 5000)))])
+  adding = sheet.receipt_for([:put_feature(first_of_pair.feature)])
+  expect sheet.take_back(flooding).changes
+    == [Change { id: 1, before: on(:north_east, 1), after: on(:north_east, 0) }]
+  expect sheet.take_back(adding) fails :feature_changed(1)
+}
+
 test "a label can't return to room that a later one has taken" {
   newcomer = automatic(3, 100, 5, 0)
   var sheet = restored([first_of_pair])
@@ -167,7 +176,6 @@ test "an empty receipt changes nothing, and one with a level that the sheet lack
 // The sheet has neither feature 1 nor the shed, so damage has to be noticed first.
 test "a receipt that's damaged on either side is refused" {
   label = first_of_pair
-  offset = Placement { position: :offset(Offset { east: 0, north: 0 }), first_zoom: 0 }
   (damaged, expected): (Snapshot, Problem) = each(
     (
       only([Label { ..label, feature: Feature { ..label.feature, min_zoom: 2 } }]),
@@ -177,14 +185,14 @@ test "a receipt that's damaged on either side is refused" {
     (Snapshot { labels: [], obstacles: [Obstacle { ..shed, last_zoom: 2 }] }, :unsupported_zoom(2)),
     (only([label, second_of_pair, label]), :repeated_feature(1)),
     (Snapshot { labels: [], obstacles: [shed, shed] }, :repeated_obstacle(7)),
-    (only([Label { ..label, placement: offset }]), :impossible_placement(1)),
+    (only([Label { ..label, placement: no_offset }]), :impossible_placement(1)),
     (
       only([Label { ..label, feature: Feature { ..label.feature, min_zoom: 1 } }]),
       :impossible_placement(1),
     ),
-    (only([Label { ..pinned_at(label, offset), placement: none }]), :impossible_placement(1)),
+    (only([Label { ..pinned_at(label, no_offset), placement: none }]), :impossible_placement(1)),
     (
-      only([Label { ..pinned_at(label, offset), placement: label.placement }]),
+      only([Label { ..pinned_at(label, no_offset), placement: label.placement }]),
       :impossible_placement(1),
     ),
   )

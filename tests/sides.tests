@@ -65,6 +65,17 @@ test "a greater name doesn't make way for one that has only one side left" {
   expect sheet.placement(1) == on(:north_east, 0) and sheet.placement(2) == on(:north_east, 1)
 }
 
+test "a name that covers another's point hides it at every level, until that side is ruled out" {
+  greater = place(1, 0, 0, 900)
+  var sheet = restored([])
+  _ = sheet.apply([:put_feature(greater), :put_feature(place(2, 20, 5, 5))])
+  expect sheet.placement(1) == on(:north_east, 0) and sheet.placement(2) is none
+  expect sheet.apply([:reconsider(1), :reconsider(2)]) == []
+
+  _ = sheet.apply([:put_feature(ruling_out(greater, [:north_east]))])
+  expect sheet.placement(1) == on(:south_east, 0) and sheet.placement(2) == on(:north_east, 0)
+}
+
 // With a turn, the second of the pair would go south-east. These are only on its south-west side.
 test "the going of what only blocked a ruled-out side is no reason to choose again" {
   hut = Feature { id: 3, x: -250, y: -90, width: 2, height: 2, importance: 50 }
@@ -114,6 +125,14 @@ test "allowing a side lets neighbors choose only if the batch lets the name appe
     _ = sheet.apply([allowing])
     expect sheet.placement(1) == on(:south_west, 0) and sheet.placement(2) == on(:south_east, 0)
   }
+}
+
+test "a name that's allowed a side again may gain on any of its sides" {
+  second = automatic(2, 100, 50, 1)
+  limited = Label { ..second, feature: ruling_out(second.feature, [:south_west]) }
+  var sheet = restored([first_of_pair, limited])
+  expect sheet.apply([:put_feature(second.feature)])
+    == [Change { id: 2, before: on(:north_east, 1), after: on(:south_east, 0) }]
 }
 
 test "a feature that rules out all eight sides is refused in an edit, a snapshot or a receipt" {

@@ -3,10 +3,11 @@
 import ../core/changes { Change }
 import ../core/edits { Edit, Pin }
 import ../core/features { Feature, Id, Offset, Placement }
+import ../core/occupants { Label }
 import ../labels { Sheet }
 import ./support/fixtures {
-  automatic, band, city, country, first_of_pair, ground, obstacle, on, place, restored, ruling_out,
-  sheet_of, village,
+  automatic, band, city, country, first_of_pair, ground, no_offset, obstacle, on, place, restored,
+  ruling_out, sheet_of, village,
 }
 
 // Between the lakes, a name can only go east or west, and there's room for one between each two
@@ -69,6 +70,16 @@ test "a name holds no place against an equal on a side that's now ruled out" {
   ])
 
   expect sheet.placement(0) == on(:north_east, 0) and sheet.placement(1) == on(:south_east, 0)
+}
+
+test "an edit that leaves a name where it's drawn can still turn its neighbor" {
+  labels: List<Label> = [first_of_pair, automatic(2, 100, 50, 1)]
+  turned = Change { id: 2, before: on(:north_east, 1), after: on(:south_east, 0) }
+  var pinned = restored(labels), promoted = restored(labels)
+  expect pinned.apply([:pin(Pin { id: 1, placement: no_offset })])
+    == [Change { id: 1, before: on(:north_east, 0), after: no_offset }, turned]
+  expect pinned.view(country, 0)[0].box == restored(labels).view(country, 0)[0].box
+  expect promoted.apply([:put_feature(place(1, 0, 0, 901))]) == [turned]
 }
 
 test "a row of dominoes doesn't fall" {

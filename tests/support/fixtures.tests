@@ -1,7 +1,7 @@
 // The places, obstacles and sheets that the examples share.
 
 import ../../core/edits { Edit }
-import ../../core/features { Feature, Id, Obstacle, Placement, Side, Zoom }
+import ../../core/features { Feature, Id, Obstacle, Offset, Placement, Side, Zoom }
 import ../../core/geometry { Area, Coordinate, Pixels }
 import ../../core/occupants { Label }
 import ../../core/snapshots { Snapshot }
@@ -41,6 +41,9 @@ pub fn limited_to(feature: Feature, sides: [Side]) -> Feature {
 pub fn on(side: Side, first_zoom: Zoom) -> Placement {
   Placement { position: :side(side), first_zoom }
 }
+
+// This gives a name without a symbol the same box as north-east does.
+pub const no_offset = Placement { position: :offset(Offset { east: 0, north: 0 }), first_zoom: 0 }
 
 pub fn automatic(id: Id, x: Coordinate, importance: Int, first_zoom: Zoom) -> Label {
   Label { feature: place(id, x, 0, importance), placement: on(:north_east, first_zoom) }
