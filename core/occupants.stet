@@ -35,6 +35,15 @@ pub fn Label.is_valid(self) -> Bool {
   }
 }
 
+// Says whether a saved label has a placement that its feature could have had.
+pub fn Label.is_possible(self) -> Bool {
+  is_too_early = @placement is some(shown) and shown.first_zoom < @feature.wanted_zoom()
+  @is_valid() and not is_too_early
+}
+
+// Returns the closest level that a sheet needs for this label's `min_zoom` and placement.
+pub fn Label.needed_zoom(self) -> Zoom { max(@feature.min_zoom, @placement?.first_zoom else 0) }
+
 // Says whether an edit does no more than pin a label where it is, or change sides that it can do
 // without.
 pub fn Label.is_amended_by(self, feature: Feature) -> Bool {

@@ -148,13 +148,9 @@ fn add_label(label: Label, edit board: Board) fails Problem {
 
   id = label.feature.id
   check_sides(label.feature)
-  check_zoom(max(label.feature.min_zoom, label.placement?.first_zoom else 0), board.scales)
+  check_zoom(label.needed_zoom(), board.scales)
   if board.labels.has(id) { fail :repeated_id(id) }
-
-  is_too_early = label.placement is some(shown) and shown.first_zoom < label.feature.wanted_zoom()
-  if is_too_early or not label.is_valid() or not board.has_room_for(label) {
-    fail :misplaced_label(id)
-  }
+  if not label.is_possible() or not board.has_room_for(label) { fail :misplaced_label(id) }
 
   _ = board.add_label(label)
 }

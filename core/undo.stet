@@ -205,16 +205,13 @@ fn read_side(side: Snapshot, other: Snapshot, scales: Scales) -> Versions fails 
   versions
 }
 
+// Unlike a snapshot, a receipt is refused for a pin's level even if the label isn't at its pin.
 fn check_label(label: Label, scales: Scales) fails Problem {
   claim succeeds == (label.is_valid() and label.fits(scales))
 
-  Label { feature, placement } = label
-  check_sides(feature)
-  first_zoom = placement?.first_zoom else feature.wanted_zoom()
-  check_zoom(max(max(feature.min_zoom, feature.wanted_zoom()), first_zoom), scales)
-  if first_zoom < feature.wanted_zoom() or not label.is_valid() {
-    fail :impossible_placement(feature.id)
-  }
+  check_sides(label.feature)
+  check_zoom(max(label.needed_zoom(), label.feature.wanted_zoom()), scales)
+  if not label.is_possible() { fail :impossible_placement(label.feature.id) }
 }
 
 fn check_present(versions: Versions, board: Board) fails Problem {
