@@ -5,8 +5,9 @@ import ./features { Feature, Id, Obstacle, Placement, Position, Side, Zoom }
 import ./geometry { Extent, Rect }
 import ./layers { Layers }
 import ./occupants {
-  Label, Occupant, blocker_is_near, clashing_is_near, clearance_is_mutual, holding_back_is_near,
+  Label, Occupant, blocker_is_near, clashing_is_near, clearance_is_mutual, delaying_is_near,
 }
+import ./options { Options }
 import ./rtree { Item, Window }
 import ./scales { Scales }
 import ./spans { Cluster, Span }
@@ -349,23 +350,29 @@ pub fn Board.obstacles_at(self, extent: Extent, zoom: Zoom) -> List<Obstacle> {
   @obstacle_index.present_at(extent, zoom, @scales).map(id => @obstacles[id])
 }
 
-// Returns the labels that might appear earlier, now that this has gone.
-pub fn Board.held_back_by(self, gone: Occupant) -> List<Label> {
-  proved require gone.fits(@scales)
-  claim every label in result { @has(label) and gone.is_neighbor_of(label.feature, @scales) }
+// Returns the labels that one which has gone delayed, on any of their sides.
+pub fn Board.delayed_by(self, gone: Label) -> List<Label> {
+  proved require Occupant.label(gone).fits(@scales)
+  claim every label in result {
+    @has(label) and Occupant.label(gone).is_neighbor_of(label.feature, @scales)
+  }
+
   claim if gone.is_valid() {
-    every _, label in @labels { gone.lets_advance(label, @scales) or result.has(label) }
+    every _, label in @labels {
+      Occupant.label(gone).lets_advance(label, @scales) or result.has(label)
+    }
   }
 
-  zoom = gone.first_zoom() else return []
-  near = @label_index.arriving_from(gone.extent(), zoom, @scales)
+  occupant = Occupant.label(gone)
+  zoom = occupant.first_zoom() else return []
+  near = @label_index.arriving_from(occupant.extent(), zoom, @scales)
   prove every id, label in @labels {
-    if gone.is_valid() { gone.lets_advance(label, @scales) or near.has(id) }
+    if gone.is_valid() { occupant.lets_advance(label, @scales) or near.has(id) }
   } by {
-    holding_back_is_near(gone, label, zoom, @scales)
+    delaying_is_near(occupant, label, zoom, @scales)
   }
 
-  near.filter(id => gone.holds_back(@labels[id], @scales)).map(id => @labels[id])
+  near.filter(id => occupant.delays(@labels[id], :any_side, @scales)).map(id => @labels[id])
 }
 
 // Finds the labels that are near enough to be waiting for any of the other board's obstacles. Far
@@ -392,7 +399,7 @@ pub fn Board.waiting_near(self, gone: Board) -> Set<Id> {
       Occupant.obstacle(obstacle).lets_advance(label, @scales) or near.has(id) or @is_settled(label)
     }
   } by {
-    holding_back_is_near(:obstacle(obstacle), label, obstacle.first_zoom, @scales)
+    delaying_is_near(:obstacle(obstacle), label, obstacle.first_zoom, @scales)
     prove @label_index.has(layer_of(label, @scales), label_item(label))
     prove gone.obstacle_index.has(obstacle.first_zoom, obstacle_item(obstacle))
   }
@@ -421,18 +428,18 @@ pub spec fn Board.obstacles_let_advance(self, label: Label) -> Bool {
   every _, obstacle in @obstacles { Occupant.obstacle(obstacle).lets_advance(label, @scales) }
 }
 
-// Says whether an obstacle keeps a label from appearing a level earlier, on at least one side.
-pub fn Board.obstacles_hold_back(self, label: Label) -> Bool {
+// Says whether any of the obstacles delays a label, on any of its sides.
+pub fn Board.obstacles_delay_any_side(self, label: Label) -> Bool {
   claim if result { @has_obstacle_beside(label.feature) } else { @obstacles_let_advance(label) }
 
-  earlier = label.earlier_zoom(@scales) else return false
-  for side in Side.all {
-    placement = Placement { position: :side(side), first_zoom: earlier }
-    if not label.feature.allows(placement.position) { continue }
-    if @last_obstructed(label.feature, placement) is not none { return true }
-  }
+  label.earlier_options(:any_side, @scales)
+    .any(option => @last_obstructed(label.feature, option) is not none)
+}
 
-  false
+// Says whether obstacles delay a label on all of its sides.
+pub fn Board.obstacles_delay_all_sides(self, label: Label) -> Bool {
+  label.earlier_options(:any_side, @scales)
+    .all(option => @last_obstructed(label.feature, option) is not none)
 }
 
 // Returns the closest level at which an obstacle is in the way of a placement.

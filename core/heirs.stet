@@ -23,7 +23,7 @@ fn Repair.name_heirs(edit self, gone: Label, waiting: [Label], board: Board) {
   for label in waiting {
     invariant @knows_heirs()
 
-    if not Occupant.label(gone).keeps_waiting(label, board.scales) { continue }
+    if not Occupant.label(gone).delays(label, :own_side, board.scales) { continue }
     @heirs.add(label.feature.id)
     @make_offer(label.feature, board)
   }
@@ -52,7 +52,7 @@ fn Repair.was_waiting(self, label: Label, batch: Batch, board: Board) -> Bool {
     @original(id, board) is some(gone)
       and batch.features.get(id) is some(edited)
       and has_left(gone, edited)
-      and Occupant.label(gone).keeps_waiting(label, board.scales)
+      and Occupant.label(gone).delays(label, :own_side, board.scales)
   })
 }
 
@@ -66,36 +66,21 @@ fn Repair.turns_too_soon(self, turn: Turn, chosen: Label, board: Board) -> Bool 
   if is_late or ring is not :edited or not @heirs.has(feature.id) { return false }
 
   taken = chosen.placement?.position else return false
-  first_zoom = chosen.earlier_zoom(board.scales) else return false
-  former = @original(feature.id, board)?.placement?.position
-  Side.all.any(side => {
-    position = Position.side(side)
-    position != taken
-      and (former is none or former == position)
-      and feature.allows(position)
-      and @may_come_open(feature, Placement { position, first_zoom }, board)
-  })
+  kept = @original(feature.id, board)?.placement?.position
+  awaited = Options { feature, kept, first_zoom: chosen.earlier_zoom(board.scales) }
+  awaited.any(option => option.position != taken and @may_come_open(feature, option, board))
 }
 
-// Says whether all that's in the way of a placement may be pushed, or may yet turn.
+// Says whether all that's in the way of a placement may be pushed, or may yet turn. A label only
+// turns to appear earlier, so it stays if obstacles leave it no side for that.
 fn Repair.may_come_open(self, feature: Feature, placement: Placement, board: Board) -> Bool {
   proved require placement.first_zoom < board.scales.count()
 
   board.last_obstructed(feature, placement) is none
     and board.clashing_with(:label(Label { feature, placement })).all(other => {
       choice.outranks(feature, other.feature)
-        or (@turns.waiting.has(other.feature.id) and may_turn(other, board))
+        or (@turns.waiting.has(other.feature.id) and not board.obstacles_delay_all_sides(other))
     })
-}
-
-// A label only turns to appear earlier, so it stays if obstacles leave it no side for that.
-fn may_turn(label: Label, board: Board) -> Bool {
-  first_zoom = label.earlier_zoom(board.scales) else return false
-  Side.all.any(side => {
-    placement = Placement { position: :side(side), first_zoom }
-    label.feature.allows(placement.position)
-      and board.last_obstructed(label.feature, placement) is none
-  })
 }
 
 // An heir that has yet to choose gets its offer once it has.
@@ -140,10 +125,11 @@ fn Repair.inherit(edit self, heir: Label, edit board: Board) {
   free = choice.advance(board, heir) else return
   if free == heir.placement { return }
 
+  options = heir.options_from(free.first_zoom, :own_side)
   holds = @holds_near(heir.feature, board)
-    .filter(hold => Occupant.label(hold.was).delays(heir, free.first_zoom, board.scales))
+    .filter(hold => Occupant.label(hold.was).blocks_any(options, board.scales))
   for hold in holds {
-    if Occupant.label(hold.staying).delays(heir, free.first_zoom, board.scales) {
+    if Occupant.label(hold.staying).blocks_any(options, board.scales) {
       @contested.add(hold.was.feature.id)
     }
   }
@@ -170,7 +156,7 @@ fn Repair.as_expected(self, hold: Hold, board: Board) -> Hold {
 }
 
 // A turn may free the old place of the label that had it, and of each that it pushed or whose hold
-// it took. The heirs that were held back by those may look again.
+// it took. The heirs that were delayed by those may look again.
 fn Repair.renew_offers(edit self, label: Label, board: Board) {
   proved require @agrees_with(board) and @knows_heirs() and board.has(label)
   claim @knows_heirs()
@@ -191,7 +177,7 @@ fn Repair.offer_room_of(edit self, was: Label, board: Board) {
   proved require @agrees_with(board) and @knows_heirs() and @start.has(was)
   claim @knows_heirs()
 
-  for label in board.held_back_by(:label(was)) {
+  for label in board.delayed_by(was) {
     if @heirs.has(label.feature.id) { @make_offer(label.feature, board) }
   }
 }

@@ -1,6 +1,7 @@
 // Far out, thousands of labels may have been waiting for one thing that has gone, and nearly all
 // are still blocked by others. Neighbors tend to share those, so a lookout remembers what it last
-// found in the way, and tries that before it searches the board.
+// found in the way, and tries that before it searches the board. It only looks at the level before
+// a label appears, so an option that it sees as free may still be blocked closer in.
 
 import ./board { Board }
 import ./choice { Manner, outranks }
@@ -35,9 +36,9 @@ spec fn Sighting.is_on(self, board: Board) -> Bool {
 
 pub fn Lookout.new() -> Lookout { Lookout { sightings: [], obstacles: [none; 8] } }
 
-// Returns the labels that were held back by one that has gone, apart from those that plainly still
-// have no free room to appear earlier in.
-pub fn hopeful_without(gone: Label, board: Board) -> List<Label> {
+// Returns the labels that were delayed by one that has gone, apart from those that plainly still
+// have no free room to appear earlier in, on their own side.
+pub fn freed_by_label(gone: Label, board: Board) -> List<Label> {
   proved require gone.fits(board.scales) and gone.is_valid()
   claim every label in result {
     board.has(label) and Occupant.label(gone).is_neighbor_of(label.feature, board.scales)
@@ -49,20 +50,20 @@ pub fn hopeful_without(gone: Label, board: Board) -> List<Label> {
       or result.has(label)
   }
 
-  waiting = board.held_back_by(:label(gone))
-  var lookout = Lookout.new(), hopeful = List<Label>()
+  waiting = board.delayed_by(gone)
+  var lookout = Lookout.new(), freed = List<Label>()
   for at, label in waiting {
-    invariant every i in 0..at { hopeful.has(waiting[i]) or board.is_settled(waiting[i]) }
+    invariant every i in 0..at { freed.has(waiting[i]) or board.is_settled(waiting[i]) }
 
-    if not lookout.is_stuck(label, :deferring, board) { hopeful.push(label) }
+    if not lookout.sees_all_blocked(label, :deferring, board) { freed.push(label) }
   }
 
-  hopeful
+  freed
 }
 
-// Returns the labels that were held back by the obstacles that have gone, apart from those that the
+// Returns the labels that were delayed by the obstacles that have gone, apart from those that the
 // other obstacles still keep from appearing earlier on every side.
-pub fn freed_from(gone: Board, board: Board) -> List<Label> {
+pub fn freed_by_obstacles(gone: Board, board: Board) -> List<Label> {
   proved require identical(gone.scales, board.scales)
   claim every label in result { board.has(label) and gone.has_obstacle_beside(label.feature) }
   claim every _, label in board.labels {
@@ -77,7 +78,7 @@ pub fn freed_from(gone: Board, board: Board) -> List<Label> {
     }
 
     label = board.labels[id]
-    if not lookout.is_walled_in(label, board) and gone.obstacles_hold_back(label) {
+    if not lookout.sees_all_obstructed(label, board) and gone.obstacles_delay_any_side(label) {
       freed.push(label)
     }
   }
@@ -85,53 +86,56 @@ pub fn freed_from(gone: Board, board: Board) -> List<Label> {
   freed
 }
 
-// Says whether something that a label can't push is in its way, at the level before it appears. One
-// that's deferring has only its own side to try. One that isn't stuck may be blocked closer in.
-pub fn Lookout.is_stuck(edit self, label: Label, manner: Manner, board: Board) -> Bool {
+// Says whether each earlier option has an obstacle on it, or a label that can't be pushed. A label
+// that's deferring has only its own side to try.
+pub fn Lookout.sees_all_blocked(edit self, label: Label, manner: Manner, board: Board) -> Bool {
   proved require @watches(board) and board.has(label)
   claim @watches(board)
   claim if result { board.is_settled(label) }
 
-  Label { feature, placement } = label
-  zoom = label.earlier_zoom(board.scales) else return true
-  for at, side in Side.all {
-    invariant @watches(board) and every i in 0..at { is_no_use(Side.all[i], label, zoom, board) }
+  feature = label.feature
+  options =
+    label.earlier_options(if manner is :deferring { :own_side } else { :any_side }, board.scales)
+  options.all(option => {
+    invariant @watches(board)
 
-    if not feature.allows(:side(side)) { continue }
-    if manner is :deferring and placement is some(own) and own.position != :side(side) { continue }
-    if @knows_label(feature, side, zoom, manner, board) { continue }
-    if @finds_obstacle(feature, side, zoom, board) { continue }
+    if @knows_label(feature, option, manner, board) { return true }
+    if @finds_obstacle(feature, option, board) { return true }
 
-    @look_around(feature, zoom, board)
-    if not @knows_label(feature, side, zoom, manner, board) { return false }
-  }
-
-  true
+    @look_around(feature, option.first_zoom, board)
+    @knows_label(feature, option, manner, board)
+  })
 }
 
-spec fn is_no_use(side: Side, label: Label, first_zoom: Zoom, board: Board) -> Bool {
-  earlier = Placement { position: :side(side), first_zoom }
-  not (label.wants(earlier, board.scales) and board.is_free_for(label.feature, earlier))
+// Says whether each earlier option has an obstacle on it, whatever labels are there.
+fn Lookout.sees_all_obstructed(edit self, label: Label, board: Board) -> Bool {
+  proved require @watches(board) and board.has(label)
+  claim @watches(board)
+  claim if result { board.is_settled(label) }
+
+  label.earlier_options(:any_side, board.scales).all(option => {
+    invariant @watches(board)
+
+    @finds_obstacle(label.feature, option, board)
+  })
 }
 
 fn Lookout.knows_label(
   self,
   feature: Feature,
-  side: Side,
-  zoom: Zoom,
+  option: Placement,
   manner: Manner,
   board: Board,
 ) -> Bool {
-  proved require @watches(board) and zoom < board.scales.count()
-  proved require board.labels.get(feature.id) is some(label) and label.position_at(zoom) is none
-  claim if result {
-    not board.labels_leave_room(feature, Placement { position: :side(side), first_zoom: zoom })
-  }
+  proved require @watches(board) and option.first_zoom < board.scales.count()
+  proved require board.labels.get(feature.id) is some(label)
+    and label.position_at(option.first_zoom) is none
+  claim if result { not board.labels_leave_room(feature, option) }
 
-  footprint = feature.footprint(:side(side), board.scales.at(zoom))
+  footprint = feature.footprint(option.position, board.scales.at(option.first_zoom))
   @sightings.any(other => {
     other.footprint.collides(footprint)
-      and other.zoom == zoom
+      and other.zoom == option.first_zoom
       and not (manner is :pushing and outranks(feature, other.feature))
   })
 }
@@ -146,36 +150,13 @@ fn Lookout.look_around(edit self, feature: Feature, zoom: Zoom, board: Board) {
   })
 }
 
-// Says whether each of a label's sides has an obstacle on it, at the level before it appears.
-fn Lookout.is_walled_in(edit self, label: Label, board: Board) -> Bool {
-  proved require @watches(board) and board.has(label)
+fn Lookout.finds_obstacle(edit self, feature: Feature, option: Placement, board: Board) -> Bool {
+  proved require @watches(board) and option.first_zoom < board.scales.count()
   claim @watches(board)
-  claim if result { board.is_settled(label) }
+  claim if result { not board.is_free_for(feature, option) }
 
-  zoom = label.earlier_zoom(board.scales) else return true
-  for at, side in Side.all {
-    invariant @watches(board) and every i in 0..at { is_no_use(Side.all[i], label, zoom, board) }
-
-    if not label.feature.allows(:side(side)) { continue }
-    if not @finds_obstacle(label.feature, side, zoom, board) { return false }
-  }
-
-  true
-}
-
-fn Lookout.finds_obstacle(
-  edit self,
-  feature: Feature,
-  side: Side,
-  zoom: Zoom,
-  board: Board,
-) -> Bool {
-  proved require @watches(board) and zoom < board.scales.count()
-  claim @watches(board)
-  claim if result {
-    not board.is_free_for(feature, Placement { position: :side(side), first_zoom: zoom })
-  }
-
+  // Only a pin can be anywhere but on a side, and no obstacle blocks that.
+  Placement { position: :side(side), first_zoom: zoom } = option else return false
   if @obstacles[Int(side)] is some(last)
       and Occupant.obstacle(last).blocks(feature, :side(side), zoom, board.scales) {
     return true

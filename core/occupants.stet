@@ -4,6 +4,7 @@ part proofs/occupants
 
 import ./features { Feature, Obstacle, Placement, Position, Side, Zoom, stays_in_reach }
 import ./geometry { Extent, meets_farther_out }
+import ./options { Leeway, Options }
 import ./scales { Scales }
 
 // A feature and where its name is. It has no placement if it's hidden at every level.
@@ -21,6 +22,16 @@ pub fn Label.position_at(self, zoom: Zoom) -> Position? {
 pub fn Label.earlier_zoom(self, scales: Scales) -> Zoom? {
   earlier = (@placement?.first_zoom else scales.count()) - 1
   if earlier < @feature.wanted_zoom() { none } else { earlier }
+}
+
+pub fn Label.options_from(self, first_zoom: Zoom?, leeway: Leeway) -> Options {
+  kept = if leeway is :own_side { @placement?.position } else { none }
+  Options { feature: @feature, kept, first_zoom }
+}
+
+// Returns the placements that would let a label appear a level earlier.
+pub fn Label.earlier_options(self, leeway: Leeway, scales: Scales) -> Options {
+  @options_from(@earlier_zoom(scales), leeway)
 }
 
 // A label is just where its pin says. Without one, it's on a side that's left, or hidden.
@@ -204,33 +215,16 @@ pub spec fn Occupant.lets_advance(self, label: Label, scales: Scales) -> Bool {
   }
 }
 
-// Says whether this keeps a label from appearing a level earlier, on at least one of its sides.
-pub fn Occupant.holds_back(self, label: Label, scales: Scales) -> Bool {
+pub inline fn Occupant.blocks_any(self, options: Options, scales: Scales) -> Bool {
+  options.any(option => @last_blocked(options.feature, option, scales) is not none)
+}
+
+// Says whether this is in the way of at least one of a label's earlier options.
+pub inline fn Occupant.delays(self, label: Label, leeway: Leeway, scales: Scales) -> Bool {
   claim if @is_valid() { result or @lets_advance(label, scales) }
   claim if result { @is_neighbor_of(label.feature, scales) }
 
-  earlier = label.earlier_zoom(scales) else return false
-  Side.all.any(side => {
-    placement = Placement { position: :side(side), first_zoom: earlier }
-    @last_blocked(label.feature, placement, scales) is not none
-      and label.feature.allows(placement.position)
-  })
-}
-
-// Says whether this keeps a label from appearing at `first_zoom` on its own side, or on one that's
-// left if it has none.
-pub fn Occupant.delays(self, label: Label, first_zoom: Zoom, scales: Scales) -> Bool {
-  Side.all.any(side => {
-    placement = Placement { position: :side(side), first_zoom }
-    (label.placement is none or label.placement?.position == placement.position)
-      and @last_blocked(label.feature, placement, scales) is not none
-      and label.feature.allows(placement.position)
-  })
-}
-
-// Says whether this delays a label at the level before it appears.
-pub fn Occupant.keeps_waiting(self, label: Label, scales: Scales) -> Bool {
-  label.earlier_zoom(scales) is some(earlier) and @delays(label, earlier, scales)
+  @blocks_any(label.earlier_options(leeway, scales), scales)
 }
 
 // This meets the extent at `zoom` or when it appears, whichever is later.

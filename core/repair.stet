@@ -19,8 +19,9 @@ import ./locality {
   an_obstacle_is_one_step, chains_remain, is_within_steps, keeps_placed,
   neighbors_are_a_step_farther,
 }
-import ./lookout { Lookout, freed_from, hopeful_without }
+import ./lookout { Lookout, freed_by_obstacles, freed_by_label }
 import ./occupants { Label, Occupant }
+import ./options { Options }
 import ./turns { Ring, Turn, Turns }
 
 type Repair {
@@ -244,14 +245,14 @@ fn Repair.free_neighbors(edit self, batch: Batch, board: Board) {
     proof neighbors_are_a_step_farther(1, gone, @edits, @start, board)
     proof neighbors_are_a_step_farther(1, gone, @edits, @start, @start)
 
-    waiting = board.held_back_by(:label(gone))
-    @give_turns(freed_by(gone, waiting), :touched, board)
+    waiting = board.delayed_by(gone)
+    @give_turns(unable_to_push(gone, waiting), :touched, board)
     if has_left(gone, edited) { @name_heirs(gone, waiting, board) }
   }
 }
 
 // A village's going is no reason for a city to move.
-fn freed_by(gone: Label, waiting: [Label]) -> List<Label> {
+fn unable_to_push(gone: Label, waiting: [Label]) -> List<Label> {
   claim every label in result {
     waiting.has(label) and not choice.outranks(label.feature, gone.feature)
   }
@@ -296,7 +297,7 @@ fn Repair.remove_obstacles(edit self, batch: Batch, edit board: Board) {
   proof distances_remain(@edits, @start, old board, board)
   proof removed_obstacles_are_one_step(gone, @edits, @start, board)
 
-  @give_turns(freed_from(gone, board), :touched, board)
+  @give_turns(freed_by_obstacles(gone, board), :touched, board)
   @removed = gone
 }
 
@@ -414,7 +415,7 @@ fn Repair.skip_idle_turns(edit self, board: Board) {
     invariant lookout.watches(board)
 
     label = board.labels.get(turn.feature.id) else return
-    if not lookout.is_stuck(label, :pushing, board) { return }
+    if not lookout.sees_all_blocked(label, :pushing, board) { return }
     _ = @turns.pop()
   }
 }
@@ -501,7 +502,7 @@ fn Repair.find_gaps(edit self, board: Board) {
 
     was = @before[id] else continue
     proof neighbors_are_a_step_farther(3, was, @edits, @start, board)
-    if board.labels.get(id) != was { @give_turns(hopeful_without(was, board), :outer, board) }
+    if board.labels.get(id) != was { @give_turns(freed_by_label(was, board), :outer, board) }
     prove @has_offered_room_of(id, board)
   }
 
@@ -696,14 +697,14 @@ fn Repair.requeue(edit self, displaced: [Label], ring: Ring, board: Board) {
   @give_turns(displaced, ring, board)
 }
 
-// A label that a removed obstacle held back is touched. If others still wall it in, it's given no
+// A label that a removed obstacle delayed is touched. If others still wall it in, it's given no
 // turn, since it could only stay where it is. But once it's pushed, it may push others.
 fn Repair.is_touched_by_removal(self, label: Label) -> Bool {
   claim if result {
     @removed is some(removed) and removed.has_obstacle_beside(label.feature)
   }
 
-  @removed is some(removed) and removed.obstacles_hold_back(label)
+  @removed is some(removed) and removed.obstacles_delay_any_side(label)
 }
 
 // **Hands win.** Each label that the repair takes off the board of its own accord comes through

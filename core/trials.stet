@@ -46,9 +46,8 @@ fn Repair.end_trial(edit self, label: Label, board: Board) {
   was = @original(id, board) else return
   prove @is_within(0, id, board)
   proof neighbors_are_a_step_farther(1, was, @edits, @start, board)
-  waiting =
-    board.held_back_by(:label(was)).filter(other => @original(other.feature.id, board) == other)
-  freed = freed_by(label, waiting)
+  waiting = board.delayed_by(was).filter(other => @original(other.feature.id, board) == other)
+  freed = unable_to_push(label, waiting)
   prove every other in freed {
     board.has(other) and @start.has(other) and @is_within(1, other.feature.id, board)
   }

@@ -7,7 +7,7 @@ import ./occupants { Label }
 // How many steps a label is from an edit.
 pub table Ring | manner: Manner {
   edited       | :pushing
-  // Pushed by something that was edited, or held back by it until now.
+  // Pushed by something that was edited, or delayed by it until now.
   touched      | :pushing
   // Pushed by a label that was touched, or offered the room that's left over.
   outer        | :yielding
@@ -18,7 +18,7 @@ pub data Turn { feature: Feature, ring: Ring, is_late: Bool = false }
 
 type Ticket { importance: Int, is_late: Bool, ring: Ring, former_zoom: Size, id: Id }
 
-// Among equals, an edited label goes before those that it held back, and a label that used to
+// Among equals, an edited label goes before those that it delayed, and a label that used to
 // appear first goes before a later one, so that each keeps its place.
 fn goes_before(a: Ticket, b: Ticket) -> Bool {
   (b.importance, a.is_late, Int(a.ring), a.former_zoom, a.id)

@@ -7,7 +7,7 @@ import ./board { Board }
 import ./changes { are_changes_between, has_originals }
 import ./features { Id, Obstacle, Placement }
 import ./gaps { advancing_frees_nothing, only_advances }
-import ./lookout { freed_from, hopeful_without }
+import ./lookout { freed_by_label, freed_by_obstacles }
 import ./occupants { Label, Occupant, clearance_is_mutual }
 import ./problems { Obstruction, Pair, Problem, check_sides, check_zoom }
 import ./receipts { Outcome, Receipt, Versions, is_difference }
@@ -325,7 +325,7 @@ fn lowest_id(labels: [Label]) -> Id? {
   labels.map(label => label.feature.id).min()
 }
 
-// Gives a turn to each label that has gone back, or was held back by something that's been
+// Gives a turn to each label that has gone back, or was delayed by something that's been
 // replaced.
 fn find_gaps(replaced: Versions, start: ProofOnly<Board>, board: Board) -> Turns {
   proved require replaced.are_originals(start, board)
@@ -346,7 +346,7 @@ fn find_gaps(replaced: Versions, start: ProofOnly<Board>, board: Board) -> Turns
     if board.labels.get(id) is some(label) { give_turns([label], replaced, board, edit turns) }
     prove if board.labels.get(id) is some(label) { needs_no_turn(label, turns, board) }
     if version is some(was) {
-      give_turns(hopeful_without(was, board), replaced, board, edit turns)
+      give_turns(freed_by_label(was, board), replaced, board, edit turns)
     }
 
     prove has_gaps_from(id, turns, start, board)
@@ -369,7 +369,7 @@ fn find_gaps(replaced: Versions, start: ProofOnly<Board>, board: Board) -> Turns
   }
 
   spec for_labels = turns
-  give_turns(freed_from(gone, board), replaced, board, edit turns)
+  give_turns(freed_by_obstacles(gone, board), replaced, board, edit turns)
   proof more_turns_keep_gaps(for_labels, turns, start, board)
   proof all_gaps_are_found(turns, gone, start, board)
   turns

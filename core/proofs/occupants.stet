@@ -80,8 +80,8 @@ pub proof fn blocking_is_near(
   }
 }
 
-// A search around an occupant, a level before a label appears, finds it if it's held back.
-pub proof fn holding_back_is_near(occupant: Occupant, label: Label, from: Zoom, scales: Scales) {
+// A search around an occupant, a level before a label appears, finds it if it's delayed.
+pub proof fn delaying_is_near(occupant: Occupant, label: Label, from: Zoom, scales: Scales) {
   require occupant.is_valid(), occupant.first_zoom() == from
 
   spec layer = label.placement?.first_zoom else scales.count()

@@ -154,7 +154,7 @@ proof fn cause_is_still_there(label: Label, start: Board, board: Board) {
   claim board.is_settled(label)
 }
 
-// If this label has left its place, each one that it held back there has a turn or needs none.
+// If this label has left its place, each one that it delayed there has a turn or needs none.
 spec fn Repair.has_offered_room_of(self, id: Id, board: Board) -> Bool {
   if @start.labels.get(id) is some(was) and not board.has(was) {
     every other, label in board.labels {

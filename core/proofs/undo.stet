@@ -174,7 +174,7 @@ spec fn needs_no_turn(label: Label, turns: Turns, board: Board) -> Bool {
   label.feature.pin is not none or turns.waiting.has(label.feature.id) or board.is_settled(label)
 }
 
-// The label with this id has a turn, and so has each that it held back at the start.
+// The label with this id has a turn, and so has each that it delayed at the start.
 spec fn has_gaps_from(id: Id, turns: Turns, start: Board, board: Board) -> Bool {
   (if board.labels.get(id) is some(label) { needs_no_turn(label, turns, board) })
     and if start.labels.get(id) is some(was) {
