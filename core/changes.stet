@@ -3,6 +3,7 @@
 import ./board { Board }
 import ./features { Feature, Id, Placement }
 import ./occupants { Label }
+import ./originals { Originals, has_originals }
 
 // A label that has to be drawn differently. A placement is none if the label is hidden at every
 // level or its feature isn't on the sheet. The two are equal if it was only moved or resized.
@@ -35,18 +36,13 @@ pub spec fn are_changes_between(changes: [Change], was: Board, now: Board) -> Bo
     and every at in 1..changes.size { changes[at - 1].id < changes[at].id }
 }
 
-// `before` has the original of each label that may differ.
-pub spec fn has_originals(before: Map<Id, Label?>, was: Board, now: Board) -> Bool {
-  (every id, original in before { original == was.labels.get(id) })
-    and every id: Id { before.has(id) or now.labels.get(id) == was.labels.get(id) }
-}
-
-pub fn list_changes(before: Map<Id, Label?>, was: ProofOnly<Board>, now: Board) -> List<Change> {
-  proved require has_originals(before, was, now)
+pub fn list_changes(originals: Originals, was: ProofOnly<Board>, now: Board) -> List<Change> {
+  proved require has_originals(originals, was, now)
   claim are_changes_between(result, was, now)
-  claim every change in result { before.has(change.id) }
+  claim every change in result { originals.has(change.id) }
 
-  changed = before.keys().filter(id => appearance(before[id]) != appearance(now.labels.get(id)))
+  changed =
+    originals.keys().filter(id => appearance(originals[id]) != appearance(now.labels.get(id)))
   prove every id: Id {
     changed.has(id) == not look_alike(was.labels.get(id), now.labels.get(id))
   }
@@ -57,7 +53,11 @@ pub fn list_changes(before: Map<Id, Label?>, was: ProofOnly<Board>, now: Board) 
     ids.has(id) == not look_alike(was.labels.get(id), now.labels.get(id))
   }
 
-  ids.map(id => Change { id, before: before[id]?.placement, after: now.labels.get(id)?.placement })
+  ids.map(id => Change {
+    id,
+    before: originals[id]?.placement,
+    after: now.labels.get(id)?.placement,
+  })
 }
 
 // Returns all that decides how a label is drawn, or none if it never is.

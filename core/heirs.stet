@@ -90,7 +90,7 @@ fn Repair.make_offer(edit self, heir: Feature, board: Board) {
   claim @knows_heirs()
 
   if @turns.waiting.has(heir.id) { return }
-  @offers.add(Turn { feature: heir, ring: :outer }, @former_zoom(heir.id, board))
+  @offers.add(Turn { feature: heir, ring: :outer }, former_zoom(heir.id, @originals, board))
 }
 
 // Makes the offers to heirs that are more important than all who have yet to choose.

@@ -1,9 +1,10 @@
 // Records what a batch changed, for the caller to keep. The sheet keeps no history of its own.
 
 import ./board { Board }
-import ./changes { Change, are_changes_between, has_originals, list_changes }
+import ./changes { Change, are_changes_between, list_changes }
 import ./features { Id, Obstacle }
 import ./occupants { Label }
+import ./originals { has_originals }
 import ./snapshots { Snapshot }
 
 // The labels and obstacles that ended up different, as they were before and after. One that was

@@ -9,7 +9,6 @@ part heirs, trials, proofs/repair
 
 import ./amendments { allows_a_side, amending_leaves_no_gaps, amends, chains_were_there }
 import ./board { Board }
-import ./changes { has_originals }
 import ./choice
 import ./edits { Batch, Edit, names_feature, names_obstacle, pins_are_clear }
 import ./features { Feature, Id, Obstacle, Placement, Position, Side }
@@ -22,14 +21,14 @@ import ./locality {
 import ./lookout { Lookout, freed_by_obstacles, freed_by_label }
 import ./occupants { Label, Occupant }
 import ./options { Options }
+import ./originals { Originals, former_zoom, has_originals, original_of, remember }
 import ./turns { Ring, Turn, Turns }
 
 type Repair {
   // A label only pushes those that are less important, so none is pushed once it has had its turn.
   turns: Turns = Turns.new(),
-  // Each label that has been edited or taken off the board, as it was before the batch. One that's
-  // new maps to none.
-  before: Map<Id, Label?> = Map(),
+  // Each label that has been edited or taken off the board, as it was before the batch.
+  originals: Originals = Map(),
   vacated: Vacated,
   // A board of just the obstacles that the batch has removed or replaced.
   removed: Board? = none,
@@ -47,12 +46,8 @@ type Repair {
   edits: ProofOnly<List<Edit>>,
 }
 
-// Returns each label that may have changed, as it was before. One that's new maps to none.
-pub fn apply(
-  take batch: Batch,
-  edits: ProofOnly<List<Edit>>,
-  edit board: Board,
-) -> Map<Id, Label?> {
+// Returns each label that may have changed, as it was before.
+pub fn apply(take batch: Batch, edits: ProofOnly<List<Edit>>, edit board: Board) -> Originals {
   proved require batch.comes_from(edits, board)
   proved require batch.is_well_formed(board.scales) and batch.leaves_pins_clear(board)
   proved require board.has_no_gaps()
@@ -118,12 +113,7 @@ pub spec fn is_quiet(batch: Batch, board: Board) -> Bool {
 }
 
 // Does the rest of `apply`, once the amendments have been made.
-fn run(
-  batch: Batch,
-  on_trial: [Id],
-  edits: ProofOnly<List<Edit>>,
-  edit board: Board,
-) -> Map<Id, Label?> {
+fn run(batch: Batch, on_trial: [Id], edits: ProofOnly<List<Edit>>, edit board: Board) -> Originals {
   proved require batch.comes_from(edits, board)
   proved require batch.is_well_formed(board.scales) and batch.leaves_pins_clear(board)
   proved require every id, label in board.labels { on_trial.has(id) or board.is_settled(label) }
@@ -160,7 +150,7 @@ fn run(
   repair.take_turns(edit board)
   repair.find_gaps(board)
   repair.fill_gaps(edit board)
-  repair.before
+  repair.originals
 }
 
 // Takes the edited labels off the board.
@@ -199,14 +189,14 @@ fn Repair.new(batch: Batch, edits: ProofOnly<List<Edit>>, edit board: Board) -> 
     }
 
     invariant every other: Id {
-      repair.before.has(other) == (batch.features.has(other) and not _rest.has(other))
+      repair.originals.has(other) == (batch.features.has(other) and not _rest.has(other))
     }
 
-    invariant every other, was in repair.before { was == (old board.labels).get(other) }
+    invariant every other, was in repair.originals { was == (old board.labels).get(other) }
     invariant repair.vacated.levels() == board.scales.count()
 
     original = board.remove_label(id)
-    repair.before[id] = original
+    repair.originals[id] = original
     if original is some(label) { repair.vacated.add(label) }
   }
 
@@ -427,7 +417,7 @@ fn Repair.put_off(edit self, later: Turn, board: Board) {
   claim @is_under_way(board) and @is_in_order(board) and @loses_nothing(board, old self, board)
 
   _ = @turns.pop()
-  @turns.add(later, @former_zoom(later.feature.id, board))
+  @turns.add(later, former_zoom(later.feature.id, @originals, board))
 }
 
 // Moves the next label to the place that it has chosen.
@@ -457,7 +447,7 @@ fn Repair.lift_next(edit self, turn: Turn, edit board: Board) {
   }
 
   _ = @turns.pop()
-  if board.remove_label(turn.feature.id) is some(label) { @remember(label) }
+  if board.remove_label(turn.feature.id) is some(label) { remember(label, edit @originals) }
   proof causes_remain(@start, old board, board)
   proof distances_remain(@edits, @start, old board, board)
 }
@@ -495,12 +485,12 @@ fn Repair.find_gaps(edit self, board: Board) {
   claim @is_finishing(board)
 
   proof distances_remain(@edits, @start, board, board)
-  ids = @before.keys()
+  ids = @originals.keys()
   for at, id in ids {
     invariant @agrees_with(board) and @is_local(board)
     invariant every i in 0..at { @has_offered_room_of(ids[i], board) }
 
-    was = @before[id] else continue
+    was = @originals[id] else continue
     proof neighbors_are_a_step_farther(3, was, @edits, @start, board)
     if board.labels.get(id) != was { @give_turns(freed_by_label(was, board), :outer, board) }
     prove @has_offered_room_of(id, board)
@@ -550,13 +540,13 @@ fn Repair.advance(edit self, label: Label, holds: [Hold], edit board: Board) {
   proved require every hold in holds { @start.has(hold.was) }
   claim @agrees_with(board) and @loses_nothing(board, old self, old board)
   claim only_advances(old board, board)
-  claim every id, _ in @before { (old @before).has(id) or id == label.feature.id }
+  claim every id, _ in @originals { (old @originals).has(id) or id == label.feature.id }
   claim every id, now in board.labels { id == label.feature.id or (old board).has(now) }
   claim board.labels.get(label.feature.id) is some(now)
     and (if holds.is_empty() { (old board).is_settled(now) })
     and (now == label or has_cause(now, @start, old board))
 
-  if gaps.advance(label, holds, edit board) { @remember(label) }
+  if gaps.advance(label, holds, edit board) { remember(label, edit @originals) }
 }
 
 // Puts a label on the board, and gives a turn to each that it pushes off.
@@ -625,11 +615,7 @@ fn Repair.give_turn(edit self, feature: Feature, ring: Ring, board: Board) {
   claim every id, _ in @trials { (old @trials).has(id) }
 
   if @trials.get(feature.id) is some(none) { @trials[feature.id] = ring }
-  @turns.add(Turn { feature, ring }, @former_zoom(feature.id, board))
-}
-
-fn Repair.former_zoom(self, id: Id, board: Board) -> Size {
-  @original(id, board)?.placement?.first_zoom else board.scales.count()
+  @turns.add(Turn { feature, ring }, former_zoom(feature.id, @originals, board))
 }
 
 fn Repair.give_turns(edit self, labels: [Label], ring: Ring, board: Board) {
@@ -644,10 +630,7 @@ fn Repair.give_turns(edit self, labels: [Label], ring: Ring, board: Board) {
   }
 }
 
-// Returns a label as it was before the batch.
-fn Repair.original(self, id: Id, board: Board) -> Label? {
-  if @before.get(id) is some(was) { was } else { board.labels.get(id) }
-}
+fn Repair.original(self, id: Id, board: Board) -> Label? { original_of(id, @originals, board) }
 
 fn Repair.requeue(edit self, displaced: [Label], ring: Ring, board: Board) {
   proved require every label in displaced { label.feature.pin is none and label.fits(board.scales) }
@@ -662,18 +645,18 @@ fn Repair.requeue(edit self, displaced: [Label], ring: Ring, board: Board) {
         and any label in displaced { label.feature == turn.feature })
   }
 
-  claim every id, _ in old @before { @before.has(id) }
-  claim every label in displaced { @before.has(label.feature.id) }
-  claim every id, was in @before {
-    if (old @before).has(id) {
-      was == (old @before)[id]
+  claim every id, _ in old @originals { @originals.has(id) }
+  claim every label in displaced { @originals.has(label.feature.id) }
+  claim every id, was in @originals {
+    if (old @originals).has(id) {
+      was == (old @originals)[id]
     } else {
       was is some(label) and label.feature.id == id and displaced.has(label)
     }
   }
 
   for label in displaced {
-    @remember(label)
+    remember(label, edit @originals)
     @vacated.add(label)
   }
 
@@ -705,12 +688,4 @@ fn Repair.is_touched_by_removal(self, label: Label) -> Bool {
   }
 
   @removed is some(removed) and removed.obstacles_delay_any_side(label)
-}
-
-// **Hands win.** Each label that the repair takes off the board of its own accord comes through
-// here.
-fn Repair.remember(edit self, label: Label) {
-  proved require label.feature.pin is none
-
-  _ = @before.get_or_insert(label.feature.id, label)
 }

@@ -57,5 +57,5 @@ fn Repair.end_trial(edit self, label: Label, board: Board) {
 }
 
 fn Repair.appears_earlier(self, label: Label, board: Board) -> Bool {
-  label.placement is some(now) and now.first_zoom < @former_zoom(label.feature.id, board)
+  label.placement is some(now) and now.first_zoom < former_zoom(label.feature.id, @originals, board)
 }

@@ -4,11 +4,12 @@
 part proofs/undo
 
 import ./board { Board }
-import ./changes { are_changes_between, has_originals }
+import ./changes { are_changes_between }
 import ./features { Id, Obstacle, Placement }
 import ./gaps { advancing_frees_nothing, only_advances }
 import ./lookout { freed_by_label, freed_by_obstacles }
 import ./occupants { Label, Occupant, clearance_is_mutual }
+import ./originals { Originals, former_zoom, has_originals, remember }
 import ./problems { Obstruction, Pair, Problem, check_sides, check_zoom }
 import ./receipts { Outcome, Receipt, Versions, is_difference }
 import ./scales { Scales }
@@ -122,30 +123,30 @@ pub fn take_back(receipt: Receipt, edit board: Board) -> Outcome fails Problem {
   }
 
   earlier = read_side(receipt.before, receipt.after, board.scales)
-  var present = read_side(receipt.after, receipt.before, board.scales)
-  proof sides_agree(receipt, earlier, present, board)
-  check_present(present, board)
+  var originals = read_side(receipt.after, receipt.before, board.scales)
+  proof sides_agree(receipt, earlier, originals, board)
+  check_current(originals, board)
 
   // Far out, a label may be on thousands of obstacles that are about to go. So it's much quicker to
   // try the exchange and reverse it than to work out first whether it would fit.
   exchange(earlier, edit board) catch problem {
-    proof originals_fit(present, start, board)
-    exchange(present, edit board)
+    proof originals_fit(originals, start, board)
+    exchange(originals, edit board)
     proof same_boards_are_settled(start, board)
     fail problem
   }
 
   spec back = board
-  prove leads_back(receipt, start, back) and present.are_originals(start, back)
+  prove leads_back(receipt, start, back) and originals.are_originals(start, back)
   prove every goal: Board {
     if leads_back(receipt, start, goal) and goal.has_no_gaps() {
       back.is_same_as(goal) and back.has_no_gaps()
     }
   }
 
-  turns = find_gaps(present, proof_only(start), board)
-  fill_gaps(turns, edit present.labels, proof_only(start), edit board)
-  Outcome.of(present, proof_only(start), board)
+  turns = find_gaps(originals, proof_only(start), board)
+  fill_gaps(turns, edit originals.labels, proof_only(start), edit board)
+  Outcome.of(originals, proof_only(start), board)
 }
 
 // Returns what one side of a receipt says of each id that's on either.
@@ -214,7 +215,7 @@ fn check_label(label: Label, scales: Scales) fails Problem {
   if not label.is_possible() { fail :impossible_placement(label.feature.id) }
 }
 
-fn check_present(versions: Versions, board: Board) fails Problem {
+fn check_current(versions: Versions, board: Board) fails Problem {
   claim succeeds == versions.are_originals(board, board)
 
   Versions { labels, obstacles } = versions
@@ -327,26 +328,26 @@ fn lowest_id(labels: [Label]) -> Id? {
 
 // Gives a turn to each label that has gone back, or was delayed by something that's been
 // replaced.
-fn find_gaps(replaced: Versions, start: ProofOnly<Board>, board: Board) -> Turns {
-  proved require replaced.are_originals(start, board)
+fn find_gaps(originals: Versions, start: ProofOnly<Board>, board: Board) -> Turns {
+  proved require originals.are_originals(start, board)
   proved require identical(start.scales, board.scales) and start.has_no_gaps()
   claim has_all_gaps(result, board)
 
   var turns = Turns.new()
-  for id, version in replaced.labels {
+  for id, version in originals.labels {
     invariant every waiting, turn in turns.waiting {
       board.labels.get(waiting)?.feature == turn.feature
     }
 
-    invariant every done, _ in replaced.labels {
+    invariant every done, _ in originals.labels {
       _rest.has(done) or has_gaps_from(done, turns, start, board)
     }
 
     spec earlier = turns
-    if board.labels.get(id) is some(label) { give_turns([label], replaced, board, edit turns) }
+    if board.labels.get(id) is some(label) { give_turns([label], originals, board, edit turns) }
     prove if board.labels.get(id) is some(label) { needs_no_turn(label, turns, board) }
     if version is some(was) {
-      give_turns(freed_by_label(was, board), replaced, board, edit turns)
+      give_turns(freed_by_label(was, board), originals, board, edit turns)
     }
 
     prove has_gaps_from(id, turns, start, board)
@@ -354,11 +355,11 @@ fn find_gaps(replaced: Versions, start: ProofOnly<Board>, board: Board) -> Turns
   }
 
   var gone = Board.new(board.scales)
-  for _, version in replaced.obstacles {
+  for _, version in originals.obstacles {
     invariant identical(gone.scales, board.scales)
     invariant every id: Id {
       gone.obstacles.get(id)
-        == if replaced.obstacles.has(id) and not _rest.has(id) {
+        == if originals.obstacles.has(id) and not _rest.has(id) {
           start.obstacles.get(id)
         } else {
           none
@@ -369,26 +370,27 @@ fn find_gaps(replaced: Versions, start: ProofOnly<Board>, board: Board) -> Turns
   }
 
   spec for_labels = turns
-  give_turns(freed_by_obstacles(gone, board), replaced, board, edit turns)
+  give_turns(freed_by_obstacles(gone, board), originals, board, edit turns)
   proof more_turns_keep_gaps(for_labels, turns, start, board)
   proof all_gaps_are_found(turns, gone, start, board)
   turns
 }
 
 // As in a repair, equals go by the level at which they appeared before the call.
-fn give_turns(labels: [Label], replaced: Versions, board: Board, edit turns: Turns) {
+fn give_turns(labels: [Label], originals: Versions, board: Board, edit turns: Turns) {
   claim turns.extends(old turns, labels, :outer)
 
   for label in labels {
-    original = if replaced.labels.get(label.feature.id) is some(was) { was } else { label }
-    former_zoom = original?.placement?.first_zoom else board.scales.count()
-    turns.add(Turn { feature: label.feature, ring: :outer }, former_zoom)
+    turns.add(
+      Turn { feature: label.feature, ring: :outer },
+      former_zoom(label.feature.id, originals.labels, board),
+    )
   }
 }
 
 fn fill_gaps(
   take turns: Turns,
-  edit originals: Map<Id, Label?>,
+  edit originals: Originals,
   start: ProofOnly<Board>,
   edit board: Board,
 ) {
@@ -403,7 +405,7 @@ fn fill_gaps(
     spec before = board
     proof advancing_frees_nothing(old board, board)
     label = board.labels[turn.feature.id]
-    if gaps.advance(label, [], edit board) { _ = originals.get_or_insert(turn.feature.id, label) }
+    if gaps.advance(label, [], edit board) { remember(label, edit originals) }
     proof advancing_frees_nothing(before, board)
   }
 }

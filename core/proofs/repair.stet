@@ -10,7 +10,7 @@ spec fn Repair.is_under_way(self, board: Board) -> Bool {
 spec fn Repair.is_near_edits(self, board: Board) -> Bool {
   @knows_edits()
     and (every id, turn in @turns.waiting { @is_within(Int(turn.ring), id, board) })
-    and every id, _ in @before { @is_within(2, id, board) }
+    and every id, _ in @originals { @is_within(2, id, board) }
 }
 
 spec fn Repair.knows_edits(self) -> Bool {
@@ -38,7 +38,7 @@ spec fn Repair.is_finishing(self, board: Board) -> Bool {
 
 spec fn Repair.is_local(self, board: Board) -> Bool {
   (every id, _ in @turns.waiting { board.labels.has(id) and @is_within(3, id, board) })
-    and every id, _ in @before { @is_within(3, id, board) }
+    and every id, _ in @originals { @is_within(3, id, board) }
 }
 
 spec fn Repair.is_within(self, steps: Int, id: Id, board: Board) -> Bool {
@@ -51,8 +51,8 @@ spec fn Repair.agrees_with(self, board: Board) -> Bool {
     and @vacated.levels() == board.scales.count()
     and @batch.is_well_formed(board.scales)
     and @batch.comes_from(@edits, @start)
-    and has_originals(@before, @start, board)
-    and (every id, _ in @batch.features { @before.has(id) })
+    and has_originals(@originals, @start, board)
+    and (every id, _ in @batch.features { @originals.has(id) })
     and (every id, label in board.labels { @batch.feature_after(id, @start) == label.feature })
     and every id, turn in @turns.waiting { @batch.feature_after(id, @start) == turn.feature }
 }
@@ -167,9 +167,9 @@ spec fn Repair.has_offered_room_of(self, id: Id, board: Board) -> Bool {
 
 proof fn all_gaps_are_found(repair: Repair, board: Board) {
   require identical(repair.start.scales, board.scales),
-    has_originals(repair.before, repair.start, board)
+    has_originals(repair.originals, repair.start, board)
   require every _, label in board.labels { has_cause(label, repair.start, board) }
-  require every id, _ in repair.before { repair.has_offered_room_of(id, board) }
+  require every id, _ in repair.originals { repair.has_offered_room_of(id, board) }
 
   claim repair.knows_gaps(board)
 

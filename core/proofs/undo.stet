@@ -97,11 +97,11 @@ proof fn side_has_differences(side: Snapshot, board: Board, other: Board) {
   }
 }
 
-proof fn sides_agree(receipt: Receipt, earlier: Versions, present: Versions, board: Board) {
+proof fn sides_agree(receipt: Receipt, earlier: Versions, originals: Versions, board: Board) {
   require is_side(earlier, receipt.before, receipt.after)
-  require is_side(present, receipt.after, receipt.before)
+  require is_side(originals, receipt.after, receipt.before)
 
-  claim present.are_originals(board, board) == is_current(receipt, board)
+  claim originals.are_originals(board, board) == is_current(receipt, board)
   claim fit(earlier, board) == has_room(receipt, board)
   claim every id: Id {
     label_with(earlier, id, board) == label_back(receipt, id, board)
@@ -111,8 +111,8 @@ proof fn sides_agree(receipt: Receipt, earlier: Versions, present: Versions, boa
     obstacle_with(earlier, id, board) == obstacle_back(receipt, id, board)
   }
 
-  claim every id: Id { earlier.labels.has(id) == present.labels.has(id) }
-  claim every id: Id { earlier.obstacles.has(id) == present.obstacles.has(id) }
+  claim every id: Id { earlier.labels.has(id) == originals.labels.has(id) }
+  claim every id: Id { earlier.obstacles.has(id) == originals.obstacles.has(id) }
 
   prove every id: Id {
     label_with(earlier, id, board) == label_back(receipt, id, board)
