@@ -90,7 +90,7 @@ fn Repair.make_offer(edit self, heir: Feature, board: Board) {
   claim @knows_heirs()
 
   if @turns.waiting.has(heir.id) { return }
-  @offers.add(Turn { feature: heir, ring: :outer }, former_zoom(heir.id, @originals, board))
+  @offers.add(heir, former_zoom(heir.id, @originals, board))
 }
 
 // Makes the offers to heirs that are more important than all who have yet to choose.
@@ -101,12 +101,13 @@ fn Repair.serve_heirs(edit self, edit board: Board) {
   claim @loses_nothing(board, old self, old board)
   claim identical(board.obstacles, old board.obstacles)
 
-  while @offers.pop_ahead_of(@turns) is some(offer) {
+  next = @turns.peek()?.feature
+  while @offers.pop_ahead_of(next) is some(heir) {
     invariant @is_under_way(board) and @is_in_order(board) and @knows_heirs()
     invariant @loses_nothing(board, old self, old board)
     invariant identical(board.obstacles, old board.obstacles)
 
-    @inherit(board.labels[offer.feature.id], edit board)
+    @inherit(board.labels[heir.id], edit board)
   }
 }
 

@@ -12,7 +12,7 @@ import ./board { Board }
 import ./choice
 import ./edits { Batch, Edit, names_feature, names_obstacle, pins_are_clear }
 import ./features { Feature, Id, Obstacle, Placement, Position, Side }
-import ./gaps { advancing_frees_nothing, only_advances }
+import ./gaps { advancing_frees_nothing, has_cause, is_beside_any, only_advances, only_fills_gaps }
 import ./holds { Hold, Vacated }
 import ./locality {
   an_obstacle_is_one_step, chains_remain, is_within_steps, keeps_placed,
@@ -22,11 +22,12 @@ import ./lookout { Lookout, freed_by_obstacles, freed_by_label }
 import ./occupants { Label, Occupant }
 import ./options { Options }
 import ./originals { Originals, former_zoom, has_originals, original_of, remember }
-import ./turns { Ring, Turn, Turns }
+import ./queue { Queue }
+import ./turns { Ring, Turn, extends }
 
 type Repair {
   // A label only pushes those that are less important, so none is pushed once it has had its turn.
-  turns: Turns = Turns.new(),
+  turns: Queue<Turn> = Queue.new(),
   // Each label that has been edited or taken off the board, as it was before the batch.
   originals: Originals = Map(),
   vacated: Vacated,
@@ -35,7 +36,7 @@ type Repair {
   // The labels that were waiting for one that's been removed or moved.
   heirs: Set<Id> = Set(),
   // The heirs that may have more room than when they last looked.
-  offers: Turns = Turns.new(),
+  offers: Queue<Feature> = Queue.new(),
   // The labels whose holds have been in an heir's way.
   contested: Set<Id> = Set(),
   // The labels that are on trial, each with the ring of any other turn that it's been given.
@@ -148,7 +149,6 @@ fn run(batch: Batch, on_trial: [Id], edits: ProofOnly<List<Edit>>, edit board: B
   repair.add_obstacles(batch, edit board)
   repair.add_features(batch, edit board)
   repair.take_turns(edit board)
-  repair.find_gaps(board)
   repair.fill_gaps(edit board)
   repair.originals
 }
@@ -479,59 +479,16 @@ fn Repair.holds_near(self, feature: Feature, board: Board) -> List<Hold> {
   })
 }
 
-// Gives a turn to each label that might use the room that others have left.
-fn Repair.find_gaps(edit self, board: Board) {
-  proved require @is_under_way(board) and @turns.is_empty()
-  claim @is_finishing(board)
-
-  proof distances_remain(@edits, @start, board, board)
-  ids = @originals.keys()
-  for at, id in ids {
-    invariant @agrees_with(board) and @is_local(board)
-    invariant every i in 0..at { @has_offered_room_of(ids[i], board) }
-
-    was = @originals[id] else continue
-    proof neighbors_are_a_step_farther(3, was, @edits, @start, board)
-    if board.labels.get(id) != was { @give_turns(freed_by_label(was, board), :outer, board) }
-    prove @has_offered_room_of(id, board)
-  }
-
-  proof all_gaps_are_found(self, board)
-}
-
-// Lets those labels appear earlier, if they can without moving or pushing.
+// Hands out the room that's left over. That's a step farther than any label that has moved.
 fn Repair.fill_gaps(edit self, edit board: Board) {
-  proved require @is_finishing(board)
-  claim @is_finishing(board) and @loses_nothing(board, old self, old board)
-  claim identical(board.obstacles, old board.obstacles) and @turns.is_empty()
-  claim board.has_no_gaps()
+  proved require @is_under_way(board) and @turns.is_empty()
+  claim board.has_no_gaps() and only_fills_gaps(old board, board)
+  claim has_originals(@originals, @start, board)
+  claim every id, _ in @originals { @is_within(3, id, board) }
 
-  while @turns.pop() is some(turn) {
-    invariant @is_finishing(board) and @loses_nothing(board, old self, old board)
-    invariant identical(board.obstacles, old board.obstacles)
-
-    @fill_gap(board.labels[turn.feature.id], edit board)
-  }
-}
-
-fn Repair.fill_gap(edit self, label: Label, edit board: Board) {
-  proved require @agrees_with(board) and board.has(label) and label.feature.pin is none
-  proved require @is_local(board) and @is_within(3, label.feature.id, board)
-  claim @agrees_with(board) and @loses_nothing(board, old self, old board)
-  claim identical(board.obstacles, old board.obstacles)
-  claim every id, now in board.labels {
-    if id == label.feature.id { board.is_settled(now) } else { (old board).has(now) }
-  }
-
-  claim every other: Label {
-    if (old board).is_settled(other) { board.is_settled(other) }
-  }
-
-  claim @is_local(board)
-
-  @advance(label, [], edit board)
+  gaps.fill([], edit @originals, @start, edit board)
   proof distances_remain(@edits, @start, old board, board)
-  proof advancing_frees_nothing(old board, board)
+  proof gaps_are_a_step_farther(old @originals, @edits, @start, board)
 }
 
 // Lets a label appear earlier, in room that's free and isn't held.
@@ -619,11 +576,11 @@ fn Repair.give_turn(edit self, feature: Feature, ring: Ring, board: Board) {
 }
 
 fn Repair.give_turns(edit self, labels: [Label], ring: Ring, board: Board) {
-  claim @turns.extends(old @turns, labels, ring)
+  claim extends(@turns, old @turns, labels, ring)
   claim every id, _ in @trials { (old @trials).has(id) }
 
   for at, label in labels {
-    invariant @turns.extends(old @turns, labels[..at], ring)
+    invariant extends(@turns, old @turns, labels[..at], ring)
     invariant every id, _ in @trials { (old @trials).has(id) }
 
     @give_turn(label.feature, ring, board)

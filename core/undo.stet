@@ -6,7 +6,7 @@ part proofs/undo
 import ./board { Board }
 import ./changes { are_changes_between }
 import ./features { Id, Obstacle, Placement }
-import ./gaps { advancing_frees_nothing, only_advances }
+import ./gaps { has_cause }
 import ./lookout { freed_by_label, freed_by_obstacles }
 import ./occupants { Label, Occupant, clearance_is_mutual }
 import ./originals { Originals, former_zoom, has_originals, remember }
@@ -14,7 +14,6 @@ import ./problems { Obstruction, Pair, Problem, check_sides, check_zoom }
 import ./receipts { Outcome, Receipt, Versions, is_difference }
 import ./scales { Scales }
 import ./snapshots { Snapshot }
-import ./turns { Turn, Turns }
 
 spec fn label_in(side: Snapshot, id: Id) -> Label? {
   side.labels.first_where(label => label.feature.id == id)
@@ -144,8 +143,8 @@ pub fn take_back(receipt: Receipt, edit board: Board) -> Outcome fails Problem {
     }
   }
 
-  turns = find_gaps(originals, proof_only(start), board)
-  fill_gaps(turns, edit originals.labels, proof_only(start), edit board)
+  unsettled = unsettled_labels(originals, proof_only(start), board)
+  gaps.fill(unsettled, edit originals.labels, proof_only(start), edit board)
   Outcome.of(originals, proof_only(start), board)
 }
 
@@ -326,33 +325,13 @@ fn lowest_id(labels: [Label]) -> Id? {
   labels.map(label => label.feature.id).min()
 }
 
-// Gives a turn to each label that has gone back, or was delayed by something that's been
-// replaced.
-fn find_gaps(originals: Versions, start: ProofOnly<Board>, board: Board) -> Turns {
+// Returns the labels that have gone back, and those that were delayed by an obstacle that has been
+// replaced. These may have room, though no label has left them any.
+fn unsettled_labels(originals: Versions, start: ProofOnly<Board>, board: Board) -> List<Label> {
   proved require originals.are_originals(start, board)
   proved require identical(start.scales, board.scales) and start.has_no_gaps()
-  claim has_all_gaps(result, board)
-
-  var turns = Turns.new()
-  for id, version in originals.labels {
-    invariant every waiting, turn in turns.waiting {
-      board.labels.get(waiting)?.feature == turn.feature
-    }
-
-    invariant every done, _ in originals.labels {
-      _rest.has(done) or has_gaps_from(done, turns, start, board)
-    }
-
-    spec earlier = turns
-    if board.labels.get(id) is some(label) { give_turns([label], originals, board, edit turns) }
-    prove if board.labels.get(id) is some(label) { needs_no_turn(label, turns, board) }
-    if version is some(was) {
-      give_turns(freed_by_label(was, board), originals, board, edit turns)
-    }
-
-    prove has_gaps_from(id, turns, start, board)
-    proof more_turns_keep_gaps(earlier, turns, start, board)
-  }
+  claim every label in result { board.has(label) }
+  claim every _, label in board.labels { result.has(label) or has_cause(label, start, board) }
 
   var gone = Board.new(board.scales)
   for _, version in originals.obstacles {
@@ -369,43 +348,8 @@ fn find_gaps(originals: Versions, start: ProofOnly<Board>, board: Board) -> Turn
     if version is some(obstacle) { _ = gone.add_obstacle(obstacle) }
   }
 
-  spec for_labels = turns
-  give_turns(freed_by_obstacles(gone, board), originals, board, edit turns)
-  proof more_turns_keep_gaps(for_labels, turns, start, board)
-  proof all_gaps_are_found(turns, gone, start, board)
-  turns
-}
-
-// As in a repair, equals go by the level at which they appeared before the call.
-fn give_turns(labels: [Label], originals: Versions, board: Board, edit turns: Turns) {
-  claim turns.extends(old turns, labels, :outer)
-
-  for label in labels {
-    turns.add(
-      Turn { feature: label.feature, ring: :outer },
-      former_zoom(label.feature.id, originals.labels, board),
-    )
-  }
-}
-
-fn fill_gaps(
-  take turns: Turns,
-  edit originals: Originals,
-  start: ProofOnly<Board>,
-  edit board: Board,
-) {
-  proved require has_all_gaps(turns, board) and has_originals(originals, start, board)
-  claim board.has_no_gaps() and has_originals(originals, start, board)
-  claim only_fills_gaps(old board, board)
-
-  while turns.pop() is some(turn) {
-    invariant has_all_gaps(turns, board) and has_originals(originals, start, board)
-    invariant only_fills_gaps(old board, board)
-
-    spec before = board
-    proof advancing_frees_nothing(old board, board)
-    label = board.labels[turn.feature.id]
-    if gaps.advance(label, [], edit board) { remember(label, edit originals) }
-    proof advancing_frees_nothing(before, board)
-  }
+  proof causes_outlast_going_back(gone, start, board)
+  returned = originals.labels.keys().filter_map(id => copy board.labels.get(id))
+  prove every _, label in board.labels { returned.has(label) or start.has(label) }
+  freed_by_obstacles(gone, board) + returned
 }

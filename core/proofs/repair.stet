@@ -31,16 +31,6 @@ proof fn removed_obstacles_are_one_step(removed: Board, edits: [Edit], start: Bo
   }
 }
 
-// What holds while the room that's left over is handed out.
-spec fn Repair.is_finishing(self, board: Board) -> Bool {
-  @agrees_with(board) and @knows_gaps(board) and @is_local(board)
-}
-
-spec fn Repair.is_local(self, board: Board) -> Bool {
-  (every id, _ in @turns.waiting { board.labels.has(id) and @is_within(3, id, board) })
-    and every id, _ in @originals { @is_within(3, id, board) }
-}
-
 spec fn Repair.is_within(self, steps: Int, id: Id, board: Board) -> Bool {
   is_within_steps(steps, id, @edits, @start, board)
 }
@@ -73,28 +63,13 @@ spec fn Repair.may_inherit(self, id: Id) -> Bool {
 }
 
 spec fn Repair.knows_heirs(self) -> Bool {
-  (every id in @heirs { @may_inherit(id) }) and every id, offer in @offers.waiting {
-    @heirs.has(id) and @batch.feature_after(id, @start) == offer.feature
-  }
-}
-
-// What the label waits for is on the board, or is a label that was there at the start. The room
-// that those have left is handed out at the end.
-spec fn has_cause(label: Label, start: Board, board: Board) -> Bool {
-  every earlier: Placement {
-    if label.wants(earlier, board.scales) {
-      not board.is_free_for(label.feature, earlier)
-        or not start.labels_leave_room(label.feature, earlier)
-    }
+  (every id in @heirs { @may_inherit(id) }) and every id, heir in @offers.waiting {
+    @heirs.has(id) and @batch.feature_after(id, @start) == heir
   }
 }
 
 spec fn Repair.hides_for_cause(self, board: Board) -> Bool {
   every id, label in board.labels { @turns.waiting.has(id) or has_cause(label, @start, board) }
-}
-
-spec fn Repair.knows_gaps(self, board: Board) -> Bool {
-  every id, label in board.labels { @turns.waiting.has(id) or board.is_settled(label) }
 }
 
 // Only labels that were there at the start have been taken off.
@@ -145,39 +120,15 @@ proof fn causes_outlast_obstacles(gone: Board, start: Board, was: Board, now: Bo
   }
 }
 
-proof fn cause_is_still_there(label: Label, start: Board, board: Board) {
-  require identical(start.scales, board.scales), has_cause(label, start, board)
-  require every _, was in start.labels {
-    board.has(was) or Occupant.label(was).lets_advance(label, board.scales)
+proof fn gaps_are_a_step_farther(originals: Originals, edits: [Edit], start: Board, now: Board) {
+  require every id, was in originals {
+    was == start.labels.get(id) and is_within_steps(2, id, edits, start, now)
   }
 
-  claim board.is_settled(label)
-}
-
-// If this label has left its place, each one that it delayed there has a turn or needs none.
-spec fn Repair.has_offered_room_of(self, id: Id, board: Board) -> Bool {
-  if @start.labels.get(id) is some(was) and not board.has(was) {
-    every other, label in board.labels {
-      @turns.waiting.has(other)
-        or board.is_settled(label)
-        or Occupant.label(was).lets_advance(label, board.scales)
+  claim every id, label in start.labels {
+    if is_beside_any(originals, label.feature, start.scales) {
+      is_within_steps(3, id, edits, start, now)
     }
-  }
-}
-
-proof fn all_gaps_are_found(repair: Repair, board: Board) {
-  require identical(repair.start.scales, board.scales),
-    has_originals(repair.originals, repair.start, board)
-  require every _, label in board.labels { has_cause(label, repair.start, board) }
-  require every id, _ in repair.originals { repair.has_offered_room_of(id, board) }
-
-  claim repair.knows_gaps(board)
-
-  prove every id, _ in repair.start.labels { repair.has_offered_room_of(id, board) }
-  prove every id, label in board.labels {
-    if not repair.turns.waiting.has(id) { board.is_settled(label) }
-  } by {
-    cause_is_still_there(label, repair.start, board)
   }
 }
 

@@ -165,77 +165,15 @@ proof fn same_boards_are_settled(one: Board, other: Board) {
   prove every _, label in other.labels { one.has(label) }
 }
 
-spec fn has_all_gaps(turns: Turns, board: Board) -> Bool {
-  (every id, turn in turns.waiting { board.labels.get(id)?.feature == turn.feature })
-    and every id, label in board.labels { turns.waiting.has(id) or board.is_settled(label) }
-}
-
-spec fn needs_no_turn(label: Label, turns: Turns, board: Board) -> Bool {
-  label.feature.pin is not none or turns.waiting.has(label.feature.id) or board.is_settled(label)
-}
-
-// The label with this id has a turn, and so has each that it delayed at the start.
-spec fn has_gaps_from(id: Id, turns: Turns, start: Board, board: Board) -> Bool {
-  (if board.labels.get(id) is some(label) { needs_no_turn(label, turns, board) })
-    and if start.labels.get(id) is some(was) {
-      every _, label in board.labels {
-        needs_no_turn(label, turns, board) or Occupant.label(was).lets_advance(label, board.scales)
-      }
-    }
-}
-
-proof fn more_turns_keep_gaps(earlier: Turns, turns: Turns, start: Board, board: Board) {
-  require every id, _ in earlier.waiting { turns.waiting.has(id) }
-
-  claim every id: Id {
-    if has_gaps_from(id, earlier, start, board) { has_gaps_from(id, turns, start, board) }
-  }
-}
-
-proof fn all_gaps_are_found(turns: Turns, gone: Board, start: Board, board: Board) {
-  require identical(start.scales, board.scales), start.has_no_gaps()
-  require every id: Id {
-    start.labels.get(id) == board.labels.get(id) or has_gaps_from(id, turns, start, board)
-  }
-
+// A label that's as it was still has its cause, unless that was an obstacle that has gone.
+proof fn causes_outlast_going_back(gone: Board, start: Board, board: Board) {
+  require identical(start.scales, board.scales), identical(gone.scales, board.scales)
+  require start.has_no_gaps()
   require every id, obstacle in start.obstacles {
     board.obstacles.get(id) == obstacle or gone.obstacles.get(id) == obstacle
   }
 
-  require every _, label in board.labels {
-    every _, obstacle in gone.obstacles {
-      needs_no_turn(label, turns, board)
-        or Occupant.obstacle(obstacle).lets_advance(label, board.scales)
-    }
+  claim every _, label in start.labels {
+    if gone.obstacles_let_advance(label) { has_cause(label, start, board) }
   }
-
-  claim every id, label in board.labels { turns.waiting.has(id) or board.is_settled(label) }
-
-  prove every _, label in board.labels {
-    if not needs_no_turn(label, turns, board) { board.is_settled(label) }
-  } by {
-    stays_settled(label, start, board)
-  }
-}
-
-proof fn stays_settled(label: Label, start: Board, board: Board) {
-  require identical(start.scales, board.scales), start.is_settled(label)
-  require every _, was in start.labels {
-    board.has(was) or Occupant.label(was).lets_advance(label, board.scales)
-  }
-
-  require every id, was in start.obstacles {
-    board.obstacles.get(id) == was or Occupant.obstacle(was).lets_advance(label, board.scales)
-  }
-
-  claim board.is_settled(label)
-}
-
-// Labels only appear earlier, and only those that had nothing to keep them hidden.
-spec fn only_fills_gaps(was: Board, now: Board) -> Bool {
-  only_advances(was, now)
-    and (every id, _ in now.labels { was.labels.has(id) })
-    and every _, label in was.labels {
-      if was.is_settled(label) { now.has(label) }
-    }
 }
