@@ -58,12 +58,11 @@ fn Repair.was_waiting(self, label: Label, batch: Batch, board: Board) -> Bool {
 
 // An edited heir chooses before its equals, so it may mistake one that's about to go for one that
 // stays. This says whether its choice would turn it away from earlier room that only those block.
-fn Repair.turns_too_soon(self, turn: Turn, chosen: Label, board: Board) -> Bool {
+fn Repair.turns_too_soon(self, chosen: Label, board: Board) -> Bool {
   proved require chosen.fits(board.scales)
-  claim if result { turn.ring is :edited }
 
-  Turn { feature, ring, is_late } = turn
-  if is_late or ring is not :edited or not @heirs.has(feature.id) { return false }
+  feature = chosen.feature
+  if not @heirs.has(feature.id) { return false }
 
   taken = chosen.placement?.position else return false
   kept = @original(feature.id, board)?.placement?.position
@@ -152,7 +151,7 @@ fn Repair.as_expected(self, hold: Hold, board: Board) -> Hold {
 
   turn = @turns.waiting[id]
   chosen = @choice_for(turn, board)
-  fallback = @fallback_for(chosen, board) else return Hold { ..hold, staying: chosen }
+  fallback = @fallback_for(turn, chosen, board) else return Hold { ..hold, staying: chosen }
   Hold { ..hold, staying: @choice_for(fallback, board) }
 }
 

@@ -59,6 +59,16 @@ pub fn Queue.add(edit self, entry: Entry, former_zoom: Size) {
   @tickets.push(Ticket { importance, precedence: entry.precedence(), former_zoom, id }, goes_before)
 }
 
+// Gives a label another entry, at the place in the queue that it has.
+pub fn Queue.replace(edit self, entry: Entry) {
+  proved require @waiting.get(entry.owner().id) is some(had) and had.owner() == entry.owner()
+  claim every id: Id {
+    @waiting.get(id) == if id == entry.owner().id { some(entry) } else { (old @waiting).get(id) }
+  }
+
+  @waiting[entry.owner().id] = entry
+}
+
 pub fn Queue.peek(self) -> Entry? {
   claim if result is some(next) { @waiting.get(next.owner().id) == next }
   claim every _, other in @waiting {

@@ -23,7 +23,7 @@ import ./occupants { Label, Occupant }
 import ./options { Options }
 import ./originals { Originals, former_zoom, has_originals, original_of, remember }
 import ./queue { Queue }
-import ./turns { Ring, Turn, extends }
+import ./turns { Role, Turn, extends, keeps_turns }
 
 type Repair {
   // A label only pushes those that are less important, so none is pushed once it has had its turn.
@@ -32,15 +32,13 @@ type Repair {
   originals: Originals = Map(),
   vacated: Vacated,
   // A board of just the obstacles that the batch has removed or replaced.
-  removed: Board? = none,
+  removed_obstacles: Board? = none,
   // The labels that were waiting for one that's been removed or moved.
   heirs: Set<Id> = Set(),
   // The heirs that may have more room than when they last looked.
   offers: Queue<Feature> = Queue.new(),
   // The labels whose holds have been in an heir's way.
   contested: Set<Id> = Set(),
-  // The labels that are on trial, each with the ring of any other turn that it's been given.
-  trials: Map<Id, Ring?> = Map(),
   // The board before the repair, and what was asked of it.
   start: ProofOnly<Board>,
   batch: ProofOnly<Batch>,
@@ -288,7 +286,7 @@ fn Repair.remove_obstacles(edit self, batch: Batch, edit board: Board) {
   proof removed_obstacles_are_one_step(gone, @edits, @start, board)
 
   @give_turns(freed_by_obstacles(gone, board), :touched, board)
-  @removed = gone
+  @removed_obstacles = gone
 }
 
 fn Repair.add_obstacles(edit self, batch: Batch, edit board: Board) {
@@ -379,14 +377,11 @@ fn Repair.take_turns(edit self, edit board: Board) {
     @serve_heirs(edit board)
     turn = @turns.peek() else return
     chosen = @choice_for(turn, board)
-    if @fallback_for(chosen, board) is some(fallback) {
-      @put_off(fallback, board)
-      _ = @trials.swap_remove(turn.feature.id)
-    } else if @turns_too_soon(turn, chosen, board) {
-      @put_off(Turn { ..turn, is_late: true }, board)
+    if @later_turn(turn, chosen, board) is some(later) {
+      @put_off(later, board)
     } else {
       @take_turn(turn, chosen, edit board)
-      @end_trial(chosen, board)
+      if @passes_trial(turn, chosen, board) { @count_as_edited(chosen, board) }
       @renew_offers(chosen, board)
     }
   }
@@ -398,7 +393,7 @@ fn Repair.skip_idle_turns(edit self, board: Board) {
   claim @is_under_way(board) and @is_in_order(board) and @loses_nothing(board, old self, board)
 
   var lookout = Lookout.new()
-  while @turns.peek() is some(turn) and turn.ring is :touched {
+  while @turns.peek() is some(turn) and turn.role is :touched {
     invariant @is_under_way(board)
       and @is_in_order(board)
       and @loses_nothing(board, old self, board)
@@ -407,6 +402,19 @@ fn Repair.skip_idle_turns(edit self, board: Board) {
     label = board.labels.get(turn.feature.id) else return
     if not lookout.sees_all_blocked(label, :pushing, board) { return }
     _ = @turns.pop()
+  }
+}
+
+// Returns the turn that a label has to wait for, if it may not take this choice now.
+fn Repair.later_turn(self, turn: Turn, chosen: Label, board: Board) -> Turn? {
+  proved require chosen.fits(board.scales)
+  claim if result is some(later) { later.feature == turn.feature and turn.role.steps == 0 }
+
+  if @fallback_for(turn, chosen, board) is some(fallback) { return fallback }
+  if turn.role is :edited and @turns_too_soon(chosen, board) {
+    Turn { ..turn, role: :late }
+  } else {
+    none
   }
 }
 
@@ -424,14 +432,14 @@ fn Repair.put_off(edit self, later: Turn, board: Board) {
 fn Repair.take_turn(edit self, turn: Turn, chosen: Label, edit board: Board) {
   proved require @is_under_way(board) and @is_in_order(board)
   proved require @turns.peek() == turn and chosen.feature == turn.feature
-  proved require may_choose(chosen, turn.ring, @start, board)
+  proved require may_choose(chosen, turn.role, @start, board)
   claim @is_under_way(board) and @loses_nothing(board, old self, old board)
   claim identical(board.obstacles, old board.obstacles) and board.has(chosen)
   claim @is_in_order(board) and has_placed_none_below(chosen.feature.importance, @start, board)
 
   @lift_next(turn, edit board)
-  prove may_choose(chosen, turn.ring, @start, board) by { causes_remain(@start, old board, board) }
-  @place(chosen, if turn.ring is :edited { :touched } else { :outer }, edit board)
+  prove may_choose(chosen, turn.role, @start, board) by { causes_remain(@start, old board, board) }
+  @place(chosen, turn.role.next_out(), edit board)
 }
 
 // Takes the next label out of the queue, and off the board.
@@ -457,12 +465,12 @@ fn Repair.choice_for(self, turn: Turn, board: Board) -> Label {
   proved require @agrees_with(board) and board.scales.suit(turn.feature)
   claim result.feature == turn.feature
   claim if turn.feature.pin is none and turn.feature.has_a_side() {
-    may_choose(result, turn.ring, @start, board)
+    may_choose(result, turn.role, @start, board)
   }
 
-  Turn { feature, ring, .. } = turn
+  Turn { feature, role, .. } = turn
   former = @original(feature.id, board)?.placement?.position
-  placement = choice.choose(board, feature, former, ring.manner, @holds_near(feature, board))
+  placement = choice.choose(board, feature, former, role.manner, @holds_near(feature, board))
   Label { feature, placement }
 }
 
@@ -507,7 +515,7 @@ fn Repair.advance(edit self, label: Label, holds: [Hold], edit board: Board) {
 }
 
 // Puts a label on the board, and gives a turn to each that it pushes off.
-fn Repair.place(edit self, label: Label, ring: Ring, edit board: Board) {
+fn Repair.place(edit self, label: Label, role: Role, edit board: Board) {
   proved require @is_under_way(board) and not board.labels.has(label.feature.id)
   proved require @batch.feature_after(label.feature.id, @start) == label.feature
   proved require label.is_valid() and label.fits(board.scales)
@@ -519,9 +527,9 @@ fn Repair.place(edit self, label: Label, ring: Ring, edit board: Board) {
       or Occupant.label(other).is_clear_of(label, board.scales)
   }
 
-  // If it pushes anything, `ring` is the next one out from its own.
-  proved require ring is not :edited
-  proved require @is_within(Int(ring) - 1, label.feature.id, board)
+  // If it pushes anything, `role` is the next one out from its own.
+  proved require role.steps > 0
+  proved require @is_within(role.steps - 1, label.feature.id, board)
     or every _, other in board.labels { Occupant.label(other).is_clear_of(label, board.scales) }
 
   claim @is_under_way(board) and @loses_nothing(board, old self, old board)
@@ -529,7 +537,7 @@ fn Repair.place(edit self, label: Label, ring: Ring, edit board: Board) {
   claim builds_on(@start, old board, board)
   claim every _, now in board.labels { now == label or (old board).has(now) }
   claim every id, turn in @turns.waiting {
-    (old @turns.waiting).get(id) == turn
+    turn.continues((old @turns.waiting).get(id))
       or ((old board.labels).get(id) is some(pushed)
         and not Occupant.label(pushed).is_clear_of(label, board.scales))
   }
@@ -541,12 +549,12 @@ fn Repair.place(edit self, label: Label, ring: Ring, edit board: Board) {
   }
 
   displaced = board.add_label(label)
-  @requeue(displaced, ring, board)
+  @requeue(displaced, role, board)
 
   proof pushing_keeps_causes(old self, old board, self, board)
   proof distances_remain(@edits, @start, old board, board)
-  proof neighbors_are_a_step_farther(Int(ring), label, @edits, @start, board)
-  proof pushed_labels_are_near(:label(label), displaced, ring, self, board)
+  proof neighbors_are_a_step_farther(role.steps, label, @edits, @start, board)
+  proof pushed_labels_are_near(:label(label), displaced, role, self, board)
 }
 
 fn Repair.place_obstacle(edit self, obstacle: Obstacle, edit board: Board) {
@@ -568,37 +576,44 @@ fn Repair.place_obstacle(edit self, obstacle: Obstacle, edit board: Board) {
   proof pushed_labels_are_near(:obstacle(obstacle), displaced, :touched, self, board)
 }
 
-fn Repair.give_turn(edit self, feature: Feature, ring: Ring, board: Board) {
-  claim every id, _ in @trials { (old @trials).has(id) }
+// A label has one turn at most, and keeps the first. One that's on trial may fall back on the
+// second.
+fn Repair.give_turn(edit self, feature: Feature, role: Role, board: Board) {
+  claim keeps_turns(@turns, old @turns)
+  claim feature.pin is not none or @turns.waiting.has(feature.id)
+  claim every id, turn in @turns.waiting {
+    (old @turns.waiting).has(id) or turn == Turn { feature, role }
+  }
 
-  if @trials.get(feature.id) is some(none) { @trials[feature.id] = ring }
-  @turns.add(Turn { feature, ring }, former_zoom(feature.id, @originals, board))
+  match @turns.waiting.get(feature.id) {
+    none => @turns.add(Turn { feature, role }, former_zoom(feature.id, @originals, board))
+    some(turn) if turn.terms is :trial => @turns.replace(Turn { ..turn, terms: :trial_or(role) })
+    some(_) => {}
+  }
 }
 
-fn Repair.give_turns(edit self, labels: [Label], ring: Ring, board: Board) {
-  claim extends(@turns, old @turns, labels, ring)
-  claim every id, _ in @trials { (old @trials).has(id) }
+fn Repair.give_turns(edit self, labels: [Label], role: Role, board: Board) {
+  claim extends(@turns, old @turns, labels, role)
 
   for at, label in labels {
-    invariant extends(@turns, old @turns, labels[..at], ring)
-    invariant every id, _ in @trials { (old @trials).has(id) }
+    invariant extends(@turns, old @turns, labels[..at], role)
 
-    @give_turn(label.feature, ring, board)
+    @give_turn(label.feature, role, board)
   }
 }
 
 fn Repair.original(self, id: Id, board: Board) -> Label? { original_of(id, @originals, board) }
 
-fn Repair.requeue(edit self, displaced: [Label], ring: Ring, board: Board) {
+fn Repair.requeue(edit self, displaced: [Label], role: Role, board: Board) {
   proved require every label in displaced { label.feature.pin is none and label.fits(board.scales) }
   proved require every label in displaced { @start.has(label) }
-  proved require @vacated.levels() == board.scales.count() and @knows_edits()
-  claim @vacated.levels() == board.scales.count() and @knows_edits()
-  claim every id, turn in old @turns.waiting { @turns.waiting.get(id) == turn }
+  proved require @vacated.levels() == board.scales.count() and @knows_removals()
+  claim @vacated.levels() == board.scales.count() and @knows_removals()
+  claim keeps_turns(@turns, old @turns)
   claim every label in displaced { @turns.waiting.has(label.feature.id) }
   claim every id, turn in @turns.waiting {
-    (old @turns.waiting).get(id) == turn
-      or ((turn.ring == ring or @is_within(Int(turn.ring), id, board))
+    (old @turns.waiting).has(id)
+      or ((turn.role == role or @is_within(turn.role.steps, id, board))
         and any label in displaced { label.feature == turn.feature })
   }
 
@@ -617,32 +632,26 @@ fn Repair.requeue(edit self, displaced: [Label], ring: Ring, board: Board) {
     @vacated.add(label)
   }
 
-  touched = displaced.filter(label => @is_touched_by_removal(label))
-  prove every label in touched {
-    displaced.has(label) and @is_within(1, label.feature.id, board)
-  } by {
-    if @removed is some(removed) {
-      removed_obstacles_are_one_step(removed, @edits, @start, board)
+  for at, label in displaced {
+    invariant keeps_turns(@turns, old @turns)
+    invariant every i in 0..at { @turns.waiting.has(displaced[i].feature.id) }
+    invariant every id, turn in @turns.waiting {
+      (old @turns.waiting).has(id)
+        or ((turn.role == role or @is_within(turn.role.steps, id, board))
+          and any one in displaced { one.feature == turn.feature })
     }
-  }
 
-  @give_turns(touched, :touched, board)
-  prove every id, turn in @turns.waiting {
-    (old @turns.waiting).get(id) == turn
-      or (turn.ring is :touched
-        and @is_within(1, id, board)
-        and any label in displaced { label.feature == turn.feature })
+    @give_turn(label.feature, @role_once_pushed(label, role, proof_only(board)), board)
   }
-
-  @give_turns(displaced, ring, board)
 }
 
-// A label that a removed obstacle delayed is touched. If others still wall it in, it's given no
-// turn, since it could only stay where it is. But once it's pushed, it may push others.
-fn Repair.is_touched_by_removal(self, label: Label) -> Bool {
-  claim if result {
-    @removed is some(removed) and removed.has_obstacle_beside(label.feature)
-  }
+// A label that a removed obstacle delayed is touched, whatever pushes it. It may have no turn yet,
+// since other obstacles left it no side on which to appear earlier.
+fn Repair.role_once_pushed(self, label: Label, role: Role, board: ProofOnly<Board>) -> Role {
+  proved require @knows_removals() and @start.has(label)
+  claim result == role or (result is :touched and @is_within(1, label.feature.id, board))
 
-  @removed is some(removed) and removed.obstacles_delay_any_side(label)
+  removed = @removed_obstacles else return role
+  proof removed_obstacles_are_one_step(removed, @edits, @start, board)
+  if removed.obstacles_delay_any_side(label) { :touched } else { role }
 }

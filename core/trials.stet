@@ -12,37 +12,39 @@ fn Repair.start_trials(edit self, ids: [Id], board: Board) {
   proved require every id, label in board.labels { ids.has(id) or has_cause(label, @start, board) }
   claim @is_under_way(board)
 
-  labels = ids.map(id => board.labels[id])
-  @give_turns(labels, :edited, board)
-  prove every at, id in ids { labels[at].feature.id == id and @turns.waiting.has(id) }
-  for id in ids {
-    invariant @knows_edits()
+  for at, id in ids {
+    invariant @agrees_with(board) and @is_near_edits(board)
+    invariant every i in 0..at { @turns.waiting.has(ids[i]) }
 
-    @trials[id] = none
+    trial = Turn { feature: board.labels[id].feature, role: :edited, terms: :trial }
+    @turns.add(trial, former_zoom(id, @originals, board))
   }
 }
 
-// If this choice fails a label's trial, returns any turn that it's been given for another reason.
-// Without one it may as well take the choice, which is to stay where it is.
-fn Repair.fallback_for(self, chosen: Label, board: Board) -> Turn? {
-  claim if result is some(turn) {
-    turn.feature == chosen.feature and @trials.has(turn.feature.id)
-  }
-
-  some(some(ring)) = @trials.get(chosen.feature.id) else return none
-  if @appears_earlier(chosen, board) { none } else { Turn { feature: chosen.feature, ring } }
+// Says whether a turn is a trial, and this choice passes it.
+fn Repair.passes_trial(self, turn: Turn, chosen: Label, board: Board) -> Bool {
+  turn.terms is not :firm
+    and chosen.placement is some(now)
+    and now.first_zoom < former_zoom(chosen.feature.id, @originals, board)
 }
 
-// If a label has just passed its trial, those that were waiting for it choose too.
-fn Repair.end_trial(edit self, label: Label, board: Board) {
+// If this choice fails a trial, returns any turn that the label has to fall back on. Without one it
+// may as well take the choice, which is to stay where it is.
+fn Repair.fallback_for(self, turn: Turn, chosen: Label, board: Board) -> Turn? {
+  claim if result is some(fallback) { fallback.feature == turn.feature and turn.terms is not :firm }
+
+  :trial_or(role) = turn.terms else return none
+  if @passes_trial(turn, chosen, board) { none } else { Turn { feature: turn.feature, role } }
+}
+
+// Once a label has passed its trial, those that were waiting for it choose too.
+fn Repair.count_as_edited(edit self, label: Label, board: Board) {
   proved require @is_under_way(board) and @is_in_order(board) and board.has(label)
-  proved require label.feature.pin is none
+  proved require label.feature.pin is none and names_feature(@edits, label.feature.id)
   proved require has_placed_none_below(label.feature.importance, @start, board)
   claim @is_under_way(board) and @is_in_order(board) and @loses_nothing(board, old self, board)
 
   id = label.feature.id
-  if @trials.swap_remove(id) is none or not @appears_earlier(label, board) { return }
-
   was = @original(id, board) else return
   prove @is_within(0, id, board)
   proof neighbors_are_a_step_farther(1, was, @edits, @start, board)
@@ -54,8 +56,4 @@ fn Repair.end_trial(edit self, label: Label, board: Board) {
 
   prove every other in freed { is_in_order(other.feature, @start, board) }
   @give_turns(freed, :touched, board)
-}
-
-fn Repair.appears_earlier(self, label: Label, board: Board) -> Bool {
-  label.placement is some(now) and now.first_zoom < former_zoom(label.feature.id, @originals, board)
 }

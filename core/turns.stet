@@ -1,38 +1,62 @@
-// The labels that are waiting to choose a place, from the most important to the least.
+// A label's turn to choose its place. It says all that the label may do when that comes.
 
 import ./choice { Manner }
-import ./features { Feature, Id }
+import ./features { Feature }
 import ./occupants { Label }
 import ./queue { Queue, Queued }
 
-// How many steps a label is from an edit.
-pub table Ring | manner: Manner {
-  edited       | :pushing
+// Why a label chooses, and so how many steps it is from an edit. Equals go in this order.
+pub table Role | steps: Int | manner: Manner {
+  edited       | 0          | :pushing
   // Pushed by something that was edited, or delayed by it until now.
-  touched      | :pushing
-  // Pushed by a label that was touched, or offered the room that's left over.
-  outer        | :yielding
+  touched      | 1          | :pushing
+  // Pushed by a label that was touched.
+  outer        | 2          | :yielding
+  // Edited, and letting its equals choose first.
+  late         | 0          | :pushing
 }
 
-// A late turn comes after the other turns of its importance.
-pub data Turn { feature: Feature, ring: Ring, is_late: Bool = false }
+// Returns the role of a label that's pushed by one in this role.
+pub fn Role.next_out(self) -> Role {
+  if @steps == 0 { :touched } else { :outer }
+}
 
-// Among equals, an edited label goes before those that it delayed.
+// Whether a label is sure of its role. On trial, it only has that if it can appear earlier.
+pub type Terms =
+  | firm
+  // If it can't, it stays where it is.
+  | trial
+  // If it can't, it has this role, which it's been given for another reason.
+  | trial_or(Role)
+
+pub data Turn { feature: Feature, role: Role, terms: Terms = :firm }
+  where terms is :firm or role.steps == 0
+
 pub Turn is Queued {
   fn owner(self) -> Feature { @feature }
-  fn precedence(self) -> Int {
-    if @is_late { Ring.all.size } else { Int(@ring) }
-  }
+  fn precedence(self) -> Int { Int(@role) }
 }
 
-// These are the earlier turns, and one in this ring for each automatic label that had none.
-pub spec fn extends(turns: Queue<Turn>, earlier: Queue<Turn>, labels: [Label], ring: Ring) -> Bool {
-  (every id, turn in earlier.waiting { turns.waiting.get(id) == turn })
+// This is the earlier turn, though a trial may have gained a fallback.
+pub spec fn Turn.continues(self, earlier: Turn?) -> Bool {
+  earlier is some(had)
+    and @feature == had.feature
+    and @role == had.role
+    and (@terms == had.terms or (had.terms is :trial and @terms is :trial_or(_)))
+}
+
+pub spec fn keeps_turns(turns: Queue<Turn>, earlier: Queue<Turn>) -> Bool {
+  every id, had in earlier.waiting { turns.waiting.get(id) is some(turn) and turn.continues(had) }
+}
+
+// These are the earlier turns, and one in this role for each automatic label that had none.
+pub spec fn extends(turns: Queue<Turn>, earlier: Queue<Turn>, labels: [Label], role: Role) -> Bool {
+  keeps_turns(turns, earlier)
     and (every label in labels {
       label.feature.pin is not none or turns.waiting.has(label.feature.id)
     })
     and every id, turn in turns.waiting {
-      earlier.waiting.get(id) == turn
-        or (turn.ring == ring and any label in labels { label.feature == turn.feature })
+      earlier.waiting.has(id)
+        or (turn.role == role and any label in labels { label.feature == turn.feature })
     }
 }

@@ -8,14 +8,13 @@ spec fn Repair.is_under_way(self, board: Board) -> Bool {
 }
 
 spec fn Repair.is_near_edits(self, board: Board) -> Bool {
-  @knows_edits()
-    and (every id, turn in @turns.waiting { @is_within(Int(turn.ring), id, board) })
+  @knows_removals()
+    and (every id, turn in @turns.waiting { @is_within(turn.role.steps, id, board) })
     and every id, _ in @originals { @is_within(2, id, board) }
 }
 
-spec fn Repair.knows_edits(self) -> Bool {
-  (every id, _ in @trials { names_feature(@edits, id) })
-    and if @removed is some(removed) { are_all_named(removed, @edits, @start) }
+spec fn Repair.knows_removals(self) -> Bool {
+  if @removed_obstacles is some(removed) { are_all_named(removed, @edits, @start) }
 }
 
 spec fn are_all_named(removed: Board, edits: [Edit], start: Board) -> Bool {
@@ -151,13 +150,13 @@ spec fn has_placed_none_below(importance: Int, start: Board, board: Board) -> Bo
 }
 
 // The label would push only lesser automatic ones, if any, and isn't hidden for nothing.
-spec fn may_choose(label: Label, ring: Ring, start: Board, board: Board) -> Bool {
+spec fn may_choose(label: Label, role: Role, start: Board, board: Board) -> Bool {
   label.is_valid()
     and label.fits(board.scales)
     and board.has_no_obstacle_to(label)
     and has_cause(label, start, board)
     and every _, other in board.labels {
-      (ring is not :outer
+      (role is not :outer
           and other.feature.pin is none
           and other.feature.importance < label.feature.importance)
         or Occupant.label(other).is_clear_of(label, board.scales)
@@ -169,7 +168,7 @@ spec fn Repair.is_next(self, turn: Turn, board: Board) -> Bool {
     and not board.labels.has(turn.feature.id)
     and @batch.feature_after(turn.feature.id, @start) == turn.feature
     and is_in_order(turn.feature, @start, board)
-    and @is_within(Int(turn.ring), turn.feature.id, board)
+    and @is_within(turn.role.steps, turn.feature.id, board)
     and every id, other in @turns.waiting {
       id != turn.feature.id and other.feature.importance <= turn.feature.importance
     }
@@ -205,7 +204,7 @@ proof fn pushing_keeps_causes(earlier: Repair, was: Board, repair: Repair, now: 
 proof fn pushed_labels_are_near(
   pusher: Occupant,
   pushed: [Label],
-  ring: Ring,
+  role: Role,
   repair: Repair,
   board: Board,
 ) {
@@ -214,11 +213,11 @@ proof fn pushed_labels_are_near(
       and label.feature.pin is none
       and not pusher.is_clear_of(label, board.scales)
       and if pusher.is_neighbor_of(label.feature, board.scales) {
-        repair.is_within(Int(ring), label.feature.id, board)
+        repair.is_within(role.steps, label.feature.id, board)
       }
   }
 
-  claim every label in pushed { repair.is_within(Int(ring), label.feature.id, board) }
+  claim every label in pushed { repair.is_within(role.steps, label.feature.id, board) }
   claim every label in pushed { repair.is_within(2, label.feature.id, board) }
 
   distances_remain(repair.edits, repair.start, board, board)
