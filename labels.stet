@@ -6,6 +6,7 @@ must only panic explicitly
 
 import ./core/board { Board }
 import ./core/changes { Change, are_changes_between, list_changes, look_alike }
+import ./core/editing
 import ./core/edits { Batch, Edit, are_acceptable, feature_after, obstacle_after }
 import ./core/explain { Visibility }
 import ./core/features { Feature, Footprint, Id, Placement, Side, Zoom, stays_in_reach }
@@ -14,7 +15,6 @@ import ./core/locality { is_within_steps }
 import ./core/occupants { Label }
 import ./core/problems { Problem, check_zoom }
 import ./core/receipts { Outcome, Receipt, Versions }
-import ./core/repair
 import ./core/scales { Scales }
 import ./core/snapshots { Snapshot }
 import ./core/undo
@@ -81,11 +81,11 @@ export fn Sheet.apply(edit self, edits: [Edit]) -> List<Change> fails Problem {
   batch = Batch.of(edits, @board)
   spec start = @board
   spec is_quiet = only_rule_out_unused_sides(edits, start)
-  prove if is_quiet { repair.is_quiet(batch, start) } by {
+  prove if is_quiet { editing.is_quiet(batch, start) } by {
     unused_sides_are_quiet(batch, edits, start)
   }
 
-  originals = repair.apply(batch, proof_only(edits), edit @board)
+  originals = editing.apply(batch, proof_only(edits), edit @board)
   prove if is_quiet {
     every id: Id { look_alike(start.labels.get(id), @board.labels.get(id)) }
   }
@@ -97,7 +97,7 @@ proof fn unused_sides_are_quiet(batch: Batch, edits: [Edit], board: Board) {
   require only_rule_out_unused_sides(edits, board), batch.records(edits, board)
   require batch.is_well_formed(board.scales), batch.has_nothing_extra(edits, board)
 
-  claim repair.is_quiet(batch, board)
+  claim editing.is_quiet(batch, board)
 
   prove every id, edited in batch.features { loses_only_unused_sides(board.labels.get(id), edited) }
 }
@@ -133,7 +133,7 @@ export fn Sheet.apply_with_receipt(edit self, edits: [Edit]) -> Outcome fails Pr
   spec start = @board
   var originals = Versions {}
   for id, _ in batch.obstacles { originals.obstacles[id] = @board.obstacles.get(id) }
-  originals.labels = repair.apply(batch, proof_only(edits), edit @board)
+  originals.labels = editing.apply(batch, proof_only(edits), edit @board)
   Outcome.of(originals, proof_only(start), @board)
 }
 

@@ -140,6 +140,21 @@ fn Repair.inherit(edit self, heir: Label, edit board: Board) {
   proof distances_remain(@edits, @start, old board, board)
 }
 
+// Lets a label appear earlier, in room that's free and isn't held.
+fn Repair.advance(edit self, label: Label, holds: [Hold], edit board: Board) {
+  proved require @agrees_with(board) and board.has(label) and label.feature.pin is none
+  proved require every hold in holds { @start.has(hold.was) }
+  claim @agrees_with(board) and @loses_nothing(board, old self, old board)
+  claim only_advances(old board, board)
+  claim every id, _ in @originals { (old @originals).has(id) or id == label.feature.id }
+  claim every id, now in board.labels { id == label.feature.id or (old board).has(now) }
+  claim board.labels.get(label.feature.id) is some(now)
+    and (if holds.is_empty() { (old board).is_settled(now) })
+    and (now == label or has_cause(now, @start, old board))
+
+  if gaps.advance(label, holds, edit board) { remember(label, edit @originals) }
+}
+
 // A label that's in an heir's way may not stay there, and then a lesser heir mustn't get the room
 // first. So from then on, heirs take it to be where it would go if it chose now.
 fn Repair.as_expected(self, hold: Hold, board: Board) -> Hold {
