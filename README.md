@@ -187,4 +187,4 @@ The rest is only tested. `stet test --thorough --scripts` runs the examples, the
 - The order of the other lists, that they have no repeats, and which problem a refusal names.
 - That a restored sheet takes later edits as the original would.
 - That a pile of places on one point, or an area that's dense with obstacles, isn't much slower than an ordinary sheet when it's edited in one batch. cpp/scale.cpp times them, and checks that taking a small batch back isn't much slower than making it. cpp/single_edits.cpp times editing them one thing at a time.
-- All of cpp/labels.hpp, including its handling of numbers that are out of range. The scripts in test/ build and run the C++ programs.
+- All of cpp/labels.hpp, including its handling of numbers that are out of range, and the example above.

@@ -1,33 +1,19 @@
 // Runs each call on a country's worth of names, checks the answers, and prints the times.
-// Its argument is the number of places.
+// Its arguments are `country` or `crowds`, and the number of places. The crowds are a pile of
+// places on one point, and built-up areas.
 #include <algorithm>
-#include <chrono>
 #include <cmath>
-#include <random>
 
 #include "check.hpp"
 #include "labels.hpp"
+#include "timing.hpp"
 
 using namespace labels;
+using namespace timing;
 
 namespace {
 
-// In centimeters per pixel, from the whole country on one screen down to a street.
-const std::vector<int64_t> resolutions{102'400, 51'200, 25'600, 12'800, 6400, 3200,
-                                       1600,    800,    400,    200,    100,  50};
-const Zoom closest = 11;
-
-std::mt19937_64 generator(1);
-int64_t below(int64_t limit) { return generator() % limit; }
-
-template <class Work>
-double timed(const char* what, int repeats, Work work) {
-  auto start = std::chrono::steady_clock::now();
-  for (int n = 0; n < repeats; n++) work();
-  std::chrono::duration<double, std::milli> taken = std::chrono::steady_clock::now() - start;
-  std::printf("%-42s %10.3f ms\n", what, taken.count() / repeats);
-  return taken.count() / repeats;
-}
+const Zoom closest = twelve_levels.size() - 1;
 
 // Half of the places are scattered, and the rest gather within 3 km of earlier ones.
 std::vector<Feature> make_places(int64_t count, int64_t size) {
@@ -47,7 +33,7 @@ std::vector<Feature> make_places(int64_t count, int64_t size) {
 }
 
 Area screen_around(const Feature& place, Zoom zoom) {
-  int64_t across = 960 * resolutions[zoom], up = 540 * resolutions[zoom];
+  int64_t across = 960 * twelve_levels[zoom], up = 540 * twelve_levels[zoom];
   return {place.x - across, place.y - up, place.x + across, place.y + up};
 }
 
@@ -65,7 +51,7 @@ template <class MakeBatch>
 void run_undo(const char* what, Sheet& sheet, MakeBatch make_batch) {
   const int rounds = 1000;
   std::vector<Receipt> done, undone;
-  double forward = timed(what, rounds, [&] {
+  double forward = timed(what, rounds, no_limit, [&] {
     done.push_back(sheet.apply_with_receipt(make_batch()).receipt);
   });
 
@@ -78,8 +64,10 @@ void run_undo(const char* what, Sheet& sheet, MakeBatch make_batch) {
     to.push_back(sheet.take_back(from.back()).receipt);
     from.pop_back();
   };
-  CHECK(timed("  undo that", rounds, [&] { take_back_last(done, undone); }) < 3 * forward);
-  CHECK(timed("  redo it", rounds, [&] { take_back_last(undone, done); }) < 3 * forward);
+  // No label chooses in a take-back, so it's usually quicker than its batch. The rest is for noise.
+  const double limit = 3 * forward;
+  timed("  undo that", rounds, limit, [&] { take_back_last(done, undone); });
+  timed("  redo it", rounds, limit, [&] { take_back_last(undone, done); });
 }
 
 void run_undos(Sheet& sheet, const std::vector<Feature>& places) {
@@ -123,18 +111,26 @@ void run_ruling_out(Sheet& sheet, double limit) {
 
   run_undo("rule out a place's east, with a receipt", sheet,
            [&] { return std::vector{edits[below(edits.size())]}; });
-  CHECK(timed("rule out every place's east", 1, [&] { sheet.apply(edits); }) < limit);
-  CHECK(timed("  restore that", 1, [&] { sheet = Sheet(resolutions, sheet.snapshot()); }) < limit);
-  timed("  explain a label at level 0", 2000, [&] { sheet.explain(below(edits.size()), 0); });
+  timed("rule out every place's east", 1, limit, [&] { sheet.apply(edits); });
+  timed("  restore that", 1, limit, [&] { sheet = Sheet(twelve_levels, sheet.snapshot()); });
+  timed("  explain a label at level 0", 2000, no_limit, [&] {
+    sheet.explain(below(edits.size()), 0);
+  });
   for (const Label& label : sheet.snapshot().labels) {
     CHECK(!label.placement.is_some || (sides({label.placement.value.position.side}) & east) == 0);
   }
 }
 
-// Returns the time to place the sheet, which is the yardstick for odder sheets of this size.
-double run_country(int64_t count) {
+struct Country {
+  Area area;
+  std::vector<Feature> places;
+  std::vector<Edit> everything;
+  Sheet sheet;
+  double yardstick;  // The time to place the sheet, which other large batches are held to.
+};
+
+Country place_country(int64_t count) {
   const int64_t size = 70'000 * std::sqrt(count);  // About two places to a square kilometer.
-  const Area country{-size, -size, 2 * size, 2 * size};
   std::vector<Feature> places = make_places(count, size);
   std::vector<Edit> everything;
   for (const Feature& place : places) everything.push_back(put_feature(place));
@@ -144,13 +140,21 @@ double run_country(int64_t count) {
     everything.push_back(put_obstacle({Id(id), area, 2, 6 + below(4), closest}));
   }
 
-  Sheet sheet(resolutions);
-  double yardstick = timed("place the whole sheet", 1, [&] { sheet.apply(everything); });
-  timed("send it all again", 1, [&] { CHECK(sheet.apply(everything).empty()); });
+  Sheet sheet(twelve_levels);
+  double yardstick = timed("place the whole sheet", 1, no_limit, [&] { sheet.apply(everything); });
+  const Area area{-size, -size, 2 * size, 2 * size};
+  return {area, std::move(places), std::move(everything), std::move(sheet), yardstick};
+}
+
+void run_country(Country& country) {
+  Sheet& sheet = country.sheet;
+  std::vector<Feature>& places = country.places;
+  const int64_t count = places.size();
+  timed("send it all again", 1, no_limit, [&] { CHECK(sheet.apply(country.everything).empty()); });
 
   const int rounds = 2000;
   size_t total = 0, most = 0;
-  timed("move three places", rounds, [&] {
+  timed("move three places", rounds, no_limit, [&] {
     std::vector<Edit> edits;
     for (int n = 0; n < 3; n++) {
       Feature& place = places[below(count)];
@@ -166,27 +170,33 @@ double run_country(int64_t count) {
   CHECK(total < 10 * rounds && most < 100);
 
   auto somewhere = [&](Zoom zoom) { return screen_around(places[below(count)], zoom); };
-  timed("view a screen", rounds, [&] {
+  timed("view a screen", rounds, no_limit, [&] {
     Zoom zoom = below(closest + 1);
     sheet.view(somewhere(zoom), zoom);
   });
-  timed("list a screen's hidden labels at level 7", rounds, [&] { sheet.hidden(somewhere(7), 7); });
-  timed("explain a label at level 0", rounds, [&] { sheet.explain(below(count), 0); });
-  timed("take a snapshot and restore it", 1, [&] { sheet = Sheet(resolutions, sheet.snapshot()); });
+  timed("list a screen's hidden labels at level 7", rounds, no_limit, [&] {
+    sheet.hidden(somewhere(7), 7);
+  });
+  timed("explain a label at level 0", rounds, no_limit, [&] { sheet.explain(below(count), 0); });
+  timed("take a snapshot and restore it", 1, no_limit, [&] {
+    sheet = Sheet(twelve_levels, sheet.snapshot());
+  });
 
   for (Zoom zoom = 0; zoom <= closest; zoom++) {
-    std::vector<ShownLabel> shown = sheet.view(country, zoom);
-    CHECK(!shown.empty() && shown.size() + sheet.hidden(country, zoom).size() == places.size());
+    std::vector<ShownLabel> shown = sheet.view(country.area, zoom);
+    CHECK(!shown.empty());
+    CHECK(shown.size() + sheet.hidden(country.area, zoom).size() == places.size());
     check_no_overlap(std::move(shown));
   }
 
   run_undos(sheet, places);
-  run_ruling_out(sheet, 10 * yardstick);
-  return yardstick;
+  // Turning most of a sheet takes up to five times as long as placing it, since each name also has
+  // a hold and heirs to look after. This allows twice that.
+  run_ruling_out(sheet, 10 * country.yardstick);
 }
 
 // A failed import can leave many places on one point, which no spatial index can tell apart.
-void run_pile(int64_t count, double limit) {
+void run_pile_in_one_batch(int64_t count, double limit) {
   std::vector<Edit> puts, removals;
   for (int64_t id = 0; id < count; id++) {
     puts.push_back(put_feature(feature(id, 0, 0, 40, 10, below(100))));
@@ -194,17 +204,19 @@ void run_pile(int64_t count, double limit) {
   }
   std::shuffle(removals.begin(), removals.end(), generator);
 
-  Sheet sheet(resolutions);
-  timed("pile twice as many on one point", 1, [&] { CHECK(sheet.apply(puts).size() == 4); });
+  Sheet sheet(twelve_levels);
+  timed("pile twice as many on one point", 1, no_limit, [&] {
+    CHECK(sheet.apply(puts).size() == 4);
+  });
   Outcome last;
-  CHECK(timed("remove the pile", 1, [&] { last = sheet.apply_with_receipt(removals); }) < limit);
+  timed("remove the pile", 1, limit, [&] { last = sheet.apply_with_receipt(removals); });
   CHECK(last.changes.size() == 4);
-  CHECK(timed("  undo that", 1, [&] { last = sheet.take_back(last.receipt); }) < limit);
+  timed("  undo that", 1, limit, [&] { last = sheet.take_back(last.receipt); });
   CHECK(last.changes.size() == 4);
 }
 
 // On an overview, each name in a built-up area has thousands of buildings within its reach.
-void run_built_up_area(int64_t count, const std::vector<int64_t>& meters, Zoom last_zoom,
+void run_built_up_area(int64_t count, const Resolutions& meters, Zoom last_zoom,
                        double limit) {
   const int64_t size = 70 * std::sqrt(count);
   auto building = [&](Id id) {
@@ -222,19 +234,19 @@ void run_built_up_area(int64_t count, const std::vector<int64_t>& meters, Zoom l
   }
 
   Sheet sheet(meters);
-  CHECK(timed("place names among buildings", 1, [&] { sheet.apply(puts); }) < limit);
-  CHECK(timed("  restore them", 1, [&] { sheet = Sheet(meters, sheet.snapshot()); }) < limit);
-  CHECK(timed("  reconsider them", 1, [&] { sheet.apply(reconsiderations); }) < limit);
+  timed("place names among buildings", 1, limit, [&] { sheet.apply(puts); });
+  timed("  restore them", 1, limit, [&] { sheet = Sheet(meters, sheet.snapshot()); });
+  timed("  reconsider them", 1, limit, [&] { sheet.apply(reconsiderations); });
   Outcome last;
-  CHECK(timed("  move the buildings", 1, [&] { last = sheet.apply_with_receipt(moves); }) < limit);
-  CHECK(timed("  undo that", 1, [&] { last = sheet.take_back(last.receipt); }) < limit);
-  CHECK(timed("  redo it", 1, [&] { sheet.take_back(last.receipt); }) < limit);
-  CHECK(timed("  remove the buildings", 1, [&] { sheet.apply(removals); }) < limit);
+  timed("  move the buildings", 1, limit, [&] { last = sheet.apply_with_receipt(moves); });
+  timed("  undo that", 1, limit, [&] { last = sheet.take_back(last.receipt); });
+  timed("  redo it", 1, limit, [&] { sheet.take_back(last.receipt); });
+  timed("  remove the buildings", 1, limit, [&] { sheet.apply(removals); });
 }
 
 // Tries wide and narrow steps between levels, with the buildings shown down to each level in turn.
 void run_built_up_areas(int64_t count, double limit) {
-  const std::vector<std::vector<int64_t>> series{{200, 1}, {200}, {200, 100, 1}, {200, 50, 25}};
+  const std::vector<Resolutions> series{{200, 1}, {200}, {200, 100, 1}, {200, 50, 25}};
   for (const auto& meters : series) {
     for (size_t last_zoom = 0; last_zoom < meters.size(); last_zoom++) {
       run_built_up_area(count, meters, last_zoom, limit);
@@ -245,9 +257,20 @@ void run_built_up_areas(int64_t count, double limit) {
 }  // namespace
 
 int main(int argc, char** argv) {
-  CHECK(argc == 2);
-  int64_t count = std::stoll(argv[1]);
-  double limit = 3 * run_country(count);
-  run_pile(2 * count, limit);
+  CHECK(argc == 3);
+  const std::string part = argv[1];
+  const int64_t count = std::stoll(argv[2]);
+  CHECK(part == "country" || part == "crowds");
+
+  Country country = place_country(count);
+  if (part == "country") {
+    run_country(country);
+    return 0;
+  }
+
+  // These sheets take less time than the country. When their time grew as the square of their size,
+  // they took at least six times as long.
+  const double limit = 3 * country.yardstick;
+  run_pile_in_one_batch(2 * count, limit);
   run_built_up_areas(count / 4, limit);
 }

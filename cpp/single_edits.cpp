@@ -1,22 +1,14 @@
 // Times edits that are made one at a time, where thousands of names are waiting for what's edited.
-#include <ctime>
-#include <random>
-
 #include "check.hpp"
 #include "labels.hpp"
+#include "timing.hpp"
 
 using namespace labels;
+using namespace timing;
 
 namespace {
 
 using Edits = std::vector<Edit>;
-using Resolutions = std::vector<int64_t>;
-
-const Resolutions twelve_levels{102'400, 51'200, 25'600, 12'800, 6400, 3200,
-                                1600,    800,    400,    200,    100,  50};
-
-// This goes by the processor's time, so that other programs on the machine matter less.
-double seconds() { return double(std::clock()) / CLOCKS_PER_SEC; }
 
 Sheet sheet_of(const Resolutions& resolutions, const Edits& edits) {
   Sheet sheet(resolutions);
@@ -24,37 +16,25 @@ Sheet sheet_of(const Resolutions& resolutions, const Edits& edits) {
   return sheet;
 }
 
-// The limit is in seconds for each edit, on average.
-template <class Work>
-void timed(const char* what, const Edits& edits, double limit, Work work) {
-  const double start = seconds();
-  for (const Edit& edit : edits) {
-    work(edit);
-    CHECK(seconds() - start < limit * edits.size());
-  }
-  std::printf("%-42s %10.3f ms, of %.3f allowed\n", what, 1000 * (seconds() - start) / edits.size(),
-              1000 * limit);
-}
-
 // Makes each edit in a batch of its own, and returns the number of changes.
 size_t run(const char* what, Sheet sheet, const Edits& edits, double limit) {
   size_t changes = 0;
-  timed(what, edits, limit, [&](const Edit& edit) { changes += sheet.apply({edit}).size(); });
+  auto next = edits.begin();
+  timed(what, edits.size(), limit, [&] { changes += sheet.apply({*next++}).size(); });
   return changes;
 }
 
-// Makes each edit, takes it back and redoes it, in less time than it took to place the whole sheet.
+// Makes each edit, takes it back and redoes it. A local repair would be no use if that took as long
+// as placing the whole sheet, so that's the limit.
 void run_with_undo(const char* what, const Resolutions& resolutions, const Edits& puts,
                    const Edits& edits) {
-  const double start = seconds();
+  const double start = milliseconds();
   Sheet sheet = sheet_of(resolutions, puts);
-  timed(what, edits, seconds() - start, [&](const Edit& edit) {
-    sheet.take_back(sheet.take_back(sheet.apply_with_receipt({edit}).receipt).receipt);
+  auto next = edits.begin();
+  timed(what, edits.size(), milliseconds() - start, [&] {
+    sheet.take_back(sheet.take_back(sheet.apply_with_receipt({*next++}).receipt).receipt);
   });
 }
-
-std::mt19937_64 generator(1);
-int64_t below(int64_t limit) { return generator() % limit; }
 
 Feature varied(Feature place) {
   place.width = 20 + below(40);
@@ -71,7 +51,7 @@ Feature on_grid(Feature place, int64_t step) {
   return place;
 }
 
-// Returns the seconds that one edit takes, which is the yardstick for the other sheets.
+// Returns the milliseconds that one edit takes, which is the yardstick for the other sheets.
 double run_ordinary_sheet() {
   Edits puts, moves;
   for (Id id = 0; id < 2500; id++) {
@@ -79,9 +59,10 @@ double run_ordinary_sheet() {
     moves.push_back(put_feature(on_grid(feature(id, 0, 0, 40, 10, 5), 70'000)));
   }
 
-  const double start = seconds();
-  run("move a place that's in the open", sheet_of(twelve_levels, puts), moves, 1);
-  return (seconds() - start) / moves.size();
+  // There's no yardstick yet, so this limit of a second only stops a run that has gone badly wrong.
+  const double start = milliseconds();
+  run("move a place that's in the open", sheet_of(twelve_levels, puts), moves, 1000);
+  return (milliseconds() - start) / moves.size();
 }
 
 const Id town_size = 25'600;
@@ -126,7 +107,7 @@ void run_varied_town(const Resolutions& resolutions) {
 }
 
 // A failed import leaves these on one point, so all wait for each that's shown.
-void run_pile(double limit) {
+void run_pile_one_by_one(double limit) {
   Edits puts, moves, removals;
   for (Id id = 0; id < 2500; id++) {
     const Feature place = feature(id, 0, 0, 40, 10, 5);
@@ -158,12 +139,17 @@ void run_varied_pile(const Resolutions& resolutions) {
 
 int main() {
   const double ordinary = run_ordinary_sheet();
+
+  // Names that other buildings wall in are passed over in groups, so an edit costs about two
+  // ordinary ones. Giving each a turn would cost hundreds, so the limit can leave room for noise.
   run_town(10 * ordinary);
   for (const Resolutions& resolutions : {Resolutions{200}, {200, 100, 1}, {1000, 1}}) {
     run_varied_town(resolutions);
   }
 
-  run_pile(40 * ordinary);
+  // An edit has to glance at each name in the pile, which costs about ten ordinary edits. Letting
+  // each name choose would cost over a hundred. The limit is between the two, well clear of both.
+  run_pile_one_by_one(40 * ordinary);
   for (const Resolutions& resolutions : {twelve_levels, {200}, {200, 1}}) {
     run_varied_pile(resolutions);
   }

@@ -1,21 +1,20 @@
 #!/bin/sh
 set -e
-# Builds the library for C++, and runs its callers. It runs in the package's folder.
+# Runs the C++ tests, the demo and the README's example.
 
-stet build --lib c labels.stet -o dist
-cc -O2 -c dist/labels_rt.c -o dist/labels_rt.o
+out=tmp/hosts
+. test/support/build.sh
 
-build() {
-  c++ -std=c++17 -Wall -Wextra -Werror -O2 -Idist "cpp/$1.cpp" \
-    dist/labels_rt.o dist/liblabels.a -pthread -o "dist/$1"
-}
+build cpp/tests.cpp
+$out/tests
 
-build tests
-dist/tests
+build cpp/demo.cpp
+$out/demo > $out/demo.txt
+diff cpp/demo.expected $out/demo.txt
 
-build scale
-dist/scale 100000
+readme_block() { sed -n '/^```'"$1"'$/,/^```$/p' README.md | grep -v '^```'; }
 
-build demo
-dist/demo > dist/demo.txt
-diff cpp/demo.expected dist/demo.txt
+readme_block cpp > $out/example.cpp
+build $out/example.cpp
+$out/example > $out/example.txt
+readme_block text | diff - $out/example.txt
