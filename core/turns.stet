@@ -56,7 +56,7 @@ pub spec fn extends(turns: Queue<Turn>, earlier: Queue<Turn>, labels: [Label], r
       label.feature.pin is not none or turns.waiting.has(label.feature.id)
     })
     and every id, turn in turns.waiting {
-      earlier.waiting.has(id)
+      turn.continues(earlier.waiting.get(id))
         or (turn.role == role and any label in labels { label.feature == turn.feature })
     }
 }

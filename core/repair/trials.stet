@@ -56,4 +56,7 @@ fn Repair.count_as_edited(edit self, label: Label, board: Board) {
 
   prove every other in freed { is_in_order(other.feature, @start, board) }
   @give_turns(freed, :touched, board)
+  prove every one, turn in @turns.waiting {
+    @batch.feature_after(one, @start) == turn.feature and @is_within(turn.role.steps, one, board)
+  }
 }
