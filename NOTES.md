@@ -39,6 +39,11 @@ Waiting, in rule 11:
 - A name that was waiting doesn't take the place of an edited or pushed name that's still in its way: one that was in its way before, would be on its old side, and would be on the side that it then chooses. A moved name whose old side is out of the way of all who waited can't turn into their room.
 - If an edited name would turn while only equals that may yet go elsewhere keep it from appearing earlier where it waited, it lets them choose first, once. If it then turns, it waits on its new side. A name that the batch doesn't edit may turn just before an equal leaves its old side to a lesser name.
 
+Answers:
+- A change is reported if a label's position or first level differs, or if it's shown at some level and its point, size or symbol differs.
+- `explain` may show a side other than the label's own as free, which `reconsider` would then take. That can be so even just after all labels were reconsidered, if one waited for an equal that then moved.
+- Every list of labels is in order of id.
+
 Refusals:
 - A batch that leaves two pins colliding names the two. New pins are checked in the order in which the batch first changes their features. If one collides with several, the refusal names the lowest id among those that were there or have been checked.
 - A feature that rules out all eight sides is refused, and named, even if it's pinned or a later edit in the batch replaces it.
