@@ -7,7 +7,6 @@ import ./layers { Layers }
 import ./occupants {
   Label, Occupant, blocker_is_near, clashing_is_near, clearance_is_mutual, delaying_is_near,
 }
-import ./options { Options }
 import ./rtree { Item, Window }
 import ./scales { Scales }
 import ./spans { Cluster, Span }

@@ -4,8 +4,8 @@ part proofs/locality
 
 import ./board { Board }
 import ./edits { Edit, names_feature, names_obstacle }
-import ./features { Feature, Id, Obstacle, Placement }
-import ./occupants { Label, Occupant, covering_blocks_as_much }
+import ./features { Feature, Id, Obstacle }
+import ./occupants { Label, Occupant }
 import ./scales { Scales }
 
 // A chain of at most this many neighbors leads to the label from something that was edited. A

@@ -5,7 +5,7 @@
 
 import ./board { Board }
 import ./choice { Manner, outranks }
-import ./features { Feature, Footprint, Obstacle, Placement, Side, Zoom }
+import ./features { Feature, Footprint, Obstacle, Placement, Zoom }
 import ./occupants { Label, Occupant }
 
 // A label, and the ground that it takes at one level.

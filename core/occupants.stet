@@ -2,7 +2,7 @@
 
 part proofs/occupants
 
-import ./features { Feature, Obstacle, Placement, Position, Side, Zoom, stays_in_reach }
+import ./features { Feature, Obstacle, Placement, Position, Zoom, stays_in_reach }
 import ./geometry { Extent, meets_farther_out }
 import ./options { Leeway, Options }
 import ./scales { Scales }

@@ -10,14 +10,14 @@ part repair/opening, repair/choosing, repair/pushing, repair/heirs, repair/trial
 import ./board { Board }
 import ./choice
 import ./edits { Batch, Edit, names_feature, names_obstacle, pins_are_clear }
-import ./features { Feature, Id, Obstacle, Placement, Position, Side }
+import ./features { Feature, Id, Obstacle, Placement }
 import ./gaps { advancing_frees_nothing, has_cause, is_beside_any, only_advances, only_fills_gaps }
 import ./holds { Hold, Vacated }
 import ./locality {
   an_obstacle_is_one_step, chains_remain, is_within_steps, keeps_placed,
   neighbors_are_a_step_farther,
 }
-import ./lookout { Lookout, freed_by_obstacles, freed_by_label }
+import ./lookout { Lookout, freed_by_obstacles }
 import ./occupants { Label, Occupant }
 import ./options { Options }
 import ./originals { Originals, former_zoom, has_originals, original_of, remember }

@@ -5,11 +5,10 @@ part proofs/undo
 
 import ./board { Board }
 import ./changes { are_changes_between }
-import ./features { Id, Obstacle, Placement }
+import ./features { Id, Obstacle }
 import ./gaps { has_cause }
-import ./lookout { freed_by_label, freed_by_obstacles }
-import ./occupants { Label, Occupant, clearance_is_mutual }
-import ./originals { Originals, former_zoom, has_originals, remember }
+import ./lookout { freed_by_obstacles }
+import ./occupants { Label, Occupant }
 import ./problems { Obstruction, Pair, Problem, check_sides, check_zoom }
 import ./receipts { Outcome, Receipt, Versions, is_difference }
 import ./scales { Scales }
