@@ -97,8 +97,6 @@ pub fn Lookout.sees_all_blocked(edit self, label: Label, manner: Manner, board: 
   options =
     label.earlier_options(if manner is :deferring { :own_side } else { :any_side }, board.scales)
   options.all(option => {
-    invariant @watches(board)
-
     if @knows_label(feature, option, manner, board) { return true }
     if @finds_obstacle(feature, option, board) { return true }
 
